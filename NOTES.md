@@ -1,0 +1,34 @@
+# Notes
+
+## Open questions
+The brief leaves these open. Each says what the app does for now.
+
+- **Does "can't change afterward" mean after closing, or after sending?** After closing. Until then a player can change or clear their answers.
+- **May the host play, or read answers early?** Neither. A host knows the accepted answers and makes the rulings. A player who is made a host keeps the answers that they've given and can rule on them, so every ruling is shown to the club with its host's name.
+- **How many points is each prompt worth?** On a crowd prompt, 5 for being in the biggest group (or in any that tie for it), 2 for any other match, and 0 for matching nobody. On a lone prompt, 5 for being the only one with an accepted answer, and otherwise 0.
+- **How small is a small typo?** A typo is one letter added, dropped or changed, or two neighbors swapped. An answer of 3 to 7 letters is forgiven one, a longer one two, and a shorter one none.
+- **Does a round count while an answer waits for a ruling?** Yes. That answer scores nothing yet, and the round and the leaderboard say that their scores may change.
+
+## Rules that must always hold
+Who may do what:
+- A **visitor** can join or sign in, and sees nothing of the game.
+- A **player** sees the cast, the posted rounds, who has answered, the results and the leaderboard. They answer open rounds.
+- A **host** keeps the cast, writes, posts and closes rounds, makes rulings, and invites or disables players. A host doesn't answer.
+- An **admin** is a host who also gives out roles.
+
+The game:
+1. Nobody else sees my answers until the round closes, not even a host.
+2. Only I can give or change my answers, and only while the round is open.
+3. After closing, nobody can change what I answered, and the round never reopens.
+4. A posted round's prompts never change.
+5. Players see no draft, and no accepted answer until its round closes.
+6. Answers that are grouped together score alike.
+7. An answer that's equally close to two characters is in no group, and scores nothing, until a host rules on it.
+8. Regrouping an answer rescores the whole round, and the leaderboard is the sum of the rounds.
+9. Only a host changes the cast, a round or its groups, except that a round closes by itself when its time comes.
+
+## Other rules that a user would notice
+- Case, accents, spaces, punctuation and a leading "the" make no difference to an answer.
+- Answers that are spelled alike are always in the same group, so a ruling moves them all.
+- Two characters can share a nickname, but not a name. A shared nickname waits for a ruling.
+- Answers are grouped by the cast as it is at closing. Changing the cast later rescores nothing.
