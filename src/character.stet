@@ -11,3 +11,5 @@ pub data Character {
   // A character who is taken off the list keeps their row, since past results may name them.
   is_removed: Bool = false,
 }
+
+pub fn Character.all_names(self) -> List<CharacterName> { [@name] + @nicknames }
