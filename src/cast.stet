@@ -1,15 +1,73 @@
 // The list of characters and their nicknames, which the hosts keep.
-import server/backend { User }
+import calls { Edit, Seen }
+import server/backend { Staff, Tx, User }
 import ./access
-import ./character { CharacterName, Nicknames }
+import ./character { Character, CharacterName, Nicknames }
+import ./matching { Target }
 import ./state { State }
+import ./typos { spelling_of }
 
 pub data Names { name: CharacterName, nicknames: Nicknames = [] }
 pub data CastMember { key id: Text, names: Names }
 
-export query list(_user: User, db: State) -> List<CastMember> {
-  access.cast(db).map(((id, saved)) => CastMember {
-    id,
-    names: Names { name: saved.name, nicknames: saved.nicknames },
+// `shared` has those of the names that another character goes by too.
+pub data ListedMember { member: CastMember, shared: List<CharacterName> }
+
+fn CastMember.new(id: Str, saved: Character) -> CastMember {
+  CastMember { id, names: Names { name: saved.name, nicknames: saved.nicknames } }
+}
+
+pub fn targets(db: State) -> List<Target> {
+  access.cast(db).map(((id, saved)) => Target(id, saved))
+}
+
+// This also finds a character who has been taken off the list.
+pub fn name_of(db: State, id: Str) -> Text {
+  db.characters.get(id)?.name else panic("a character's row is never removed")
+}
+
+export query list(_user: User, db: State) -> List<ListedMember> {
+  var users_of = Map<Text, Int>()
+  for target in targets(db) {
+    for spelling in target.spellings { users_of.get_or_insert(spelling, 0) += 1 }
+  }
+
+  access.cast(db).map(((id, saved)) => ListedMember {
+    member: CastMember(id, saved),
+    shared: saved.all_names().filter(name => users_of.get(spelling_of(name)) != 1),
   })
+}
+
+// The names of the characters that this answer would be closest to if a round closed now.
+export query try_answer(_user: User, db: State, answer: CharacterName) -> List<Text> {
+  matching.closest(spelling_of(answer), targets(db)).map(id => name_of(db, id))
+}
+
+export mutation add(_host: Staff, edit db: State, edit tx: Tx, names: Names) -> Text {
+  id = tx.new_id()
+  check_name_is_free(db, id, names.name)
+  db.characters.insert(id, Character { name: names.name, nicknames: names.nicknames })
+  id
+}
+
+export mutation update(_host: Staff, edit db: State, id: Text, change: Edit<Names>) -> Names {
+  names = change.over(CastMember(id, access.cast_member(db, id)).names)
+  check_name_is_free(db, id, names.name)
+  db.characters.put(id, Character { name: names.name, nicknames: names.nicknames })
+  names
+}
+
+export mutation remove(_host: Staff, edit db: State, seen: Seen<CastMember>) {
+  id = seen.value.id
+  saved = access.cast_member(db, id)
+  seen.check_unchanged(CastMember(id, saved))
+  db.characters.put(id, Character { ..saved, is_removed: true })
+}
+
+fn check_name_is_free(db: State, id: Str, name: Str) {
+  for (other_id, other) in access.cast(db) {
+    if other_id != id and spelling_of(other.name) == spelling_of(name) {
+      fail calls.invalid("{other.name} is already on the list.", field: "name")
+    }
+  }
 }

@@ -1,13 +1,108 @@
-import test_tabs
-import server/scenarios { anonymous }
-import ./account { joined }
+import test_tabs { css }
+import server/scenarios { TestClient, anonymous, wait }
+import ./account { joined, signed_in }
 import ./main { play }
 
 with scenarios
+
+// Signs the admin in, and adds four characters. "Mora" is one typo from each of the twins.
+pub fn host_with_cast() -> TestClient {
+  host = signed_in("admin")
+  for names in [
+    Names { name: "Mara Quill", nicknames: ["Mara", "The Captain", "Quill"] },
+    Names { name: "Mira Quill", nicknames: ["Mira", "Quill"] },
+    Names { name: "Pip Tolliver", nicknames: ["Pip"] },
+    Names { name: "Barnacle" },
+  ] {
+    _ = host.send(Server.cast.add(names))
+  }
+
+  host
+}
+
+pub fn member_named(client: TestClient, name: Str) -> CastMember {
+  members = client.send(Server.cast.list()).map(listed => copy listed.member)
+  members.first_where(member => member.names.name == name) else panic("not in the cast")
+}
 
 test "a new club has no cast, and a visitor can't ask for it" with test_tabs {
   play(() => {
     expect joined("ann").open_tab("/cast").is_visible("Nobody is on the list yet.")
     expect anonymous().send(Server.cast.list()) fails e and e.kind is :signed_out
+  })
+}
+
+test "a host adds, edits and removes a character" with test_tabs {
+  play(() => {
+    tab = signed_in("admin").open_tab("/cast")
+    tab.click("Add a character")
+    tab.type("Name", "Pip")
+    tab.type("Nicknames", "Squeak, Cabin Boy")
+    tab.click("Save")
+    expect tab.texts(css(".cast .badge")) == ["Squeak", "Cabin Boy"]
+
+    tab.click("Edit Pip")
+    tab.type("Name", "Pip Tolliver")
+    tab.type("Nicknames", "Pip,")
+    tab.click("Save")
+    expect tab.texts(css(".cast h2")) == ["Pip Tolliver"]
+    expect tab.texts(css(".cast .badge")) == ["Squeak", "Cabin Boy", "Pip"]
+
+    tab.click("Remove Pip Tolliver")
+    tab.click("Remove")
+    expect tab.is_visible("Nobody is on the list yet.")
+  })
+}
+
+test "a repeated name and an overlong nickname are explained" with test_tabs {
+  play(() => {
+    tab = host_with_cast().open_tab("/cast")
+    tab.click(each("Add a character", "Edit Pip Tolliver"))
+    tab.type("Name", "the BARNACLE")
+    tab.click("Save")
+    expect tab.is_visible("Barnacle is already on the list.")
+    tab.type("Nicknames", "{"a".repeat(61)},")
+    tab.click("Save")
+    expect tab.has_text(css("dialog"), "Enter a name of up to 60 characters.")
+  })
+}
+
+test "a player reads the cast in order, and tries answers against it" with test_tabs {
+  play(() => {
+    _ = host_with_cast()
+    tab = joined("ann").open_tab("/cast")
+    expect tab.texts(css(".cast h2")) == ["Barnacle", "Mara Quill", "Mira Quill", "Pip Tolliver"]
+    expect tab.texts(css(".badge.warning")) == ["Quill (shared)", "Quill (shared)"]
+    expect tab.count(css("main button")) == 0
+    for (answer, verdict) in [
+      ("the captian", "Counts as Mara Quill."),
+      ("Mora", "Could be Mara Quill or Mira Quill, so the host would rule."),
+      ("A seagull", "Nobody on the list. It would be a write-in."),
+    ] {
+      tab.type("Try an answer", answer)
+      wait(1s)
+      expect tab.texts(css("output")) == [verdict]
+    }
+  })
+}
+
+test "the server doesn't let a player change the cast" {
+  play(() => {
+    (pip, ann) = (member_named(host_with_cast(), "Pip Tolliver"), joined("ann"))
+    renaming = Edit.of(pip.names, Names { name: "Ann" })
+    expect ann.send(Server.cast.add(Names { name: "Ann" })) fails e and e.kind is :forbidden
+    expect ann.send(Server.cast.update(pip.id, renaming)) fails e and e.kind is :forbidden
+    expect ann.send(Server.cast.remove(Seen.of(pip))) fails e and e.kind is :forbidden
+  })
+}
+
+test "a screen that's out of date can't undo an edit to a character" {
+  play(() => {
+    host = host_with_cast()
+    pip = member_named(host, "Pip Tolliver")
+    _ = host.send(Server.cast.update(pip.id, Edit.of(pip.names, Names { name: "Philip" })))
+    late_edit = Server.cast.update(pip.id, Edit.of(pip.names, Names { name: "Pippin" }))
+    expect host.send(late_edit) fails e and e.code == "changed_elsewhere"
+    expect host.send(Server.cast.remove(Seen.of(pip))) fails e and e.code == "changed_elsewhere"
   })
 }
