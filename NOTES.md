@@ -32,3 +32,5 @@ The game:
 - Answers that are spelled alike are always in the same group, so a ruling moves them all.
 - Two characters can share a nickname, but not a name. A shared nickname waits for a ruling.
 - Answers are grouped by the cast as it is at closing. Changing the cast later rescores nothing.
+- A character can't be removed while a draft or an open round accepts them.
+- A round has 1 to 12 prompts, and closes within a year. A lone prompt needs an accepted answer before it's posted. Several rounds can be open at once.

@@ -1,13 +1,16 @@
 // Who may see and do what. Queries and mutations get their rows from these functions, and don't
 // test the user themselves. An export that's only for hosts takes `Staff` in place of `User`.
 import calls
-import server/backend { User }
+import server/backend { Staff, User }
 import ./character { Character }
 import ./roles { Role }
+import ./round { Round }
 import ./state { State }
 import ./typos
 
 pub fn is_host(user: User) -> Bool { user.role >= Role.host.rank() }
+
+// ## The cast
 
 // The characters on the list and their ids, in order of name. Everyone who is signed in may see
 // them.
@@ -19,4 +22,43 @@ pub fn cast(db: State) -> List<(Text, Character)> {
 pub fn cast_member(db: State, id: Str) -> Character {
   if db.characters.get(id) is some(saved) and not saved.is_removed { return saved }
   fail calls.not_found("That character is no longer on the list.")
+}
+
+// ## Rounds
+
+const no_such_round = "There's no such round. The host may have taken it back."
+
+// Players see no draft, and no accepted answers until the round has closed.
+fn visible_part(user: User, take saved: Round) -> Round? {
+  claim if not is_host(user) and result is some(shown) {
+    shown.stage is :closed(_)
+      or (shown.stage is :open(_)
+        and every prompt in shown.plan.prompts { prompt.accepted.is_empty() })
+  }
+
+  if is_host(user) or saved.stage is :closed(_) { return saved }
+  if saved.stage is :draft { return none }
+  for edit prompt in saved.plan.prompts { prompt.accepted.clear() }
+  saved
+}
+
+pub fn round_for(db: State, user: User, id: Str) -> Round {
+  saved = db.rounds.get(id) else fail calls.not_found(no_such_round)
+  visible_part(user, saved) else fail calls.not_found(no_such_round)
+}
+
+pub fn rounds_for(db: State, user: User) -> List<(Text, Round)> {
+  db.rounds.all()
+    .to_list()
+    .filter_map(((id, saved)) => some((copy id, try visible_part(user, saved))))
+}
+
+pub fn hosted_round(db: State, _host: Staff, id: Str) -> Round {
+  db.rounds.get(id) else fail calls.not_found(no_such_round)
+}
+
+pub fn draft(db: State, host: Staff, id: Str) -> Round {
+  saved = hosted_round(db, host, id)
+  if saved.stage is not :draft { fail calls.forbidden("This round has already been posted.") }
+  saved
 }

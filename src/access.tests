@@ -2,8 +2,12 @@ import server/access_test { Customer }
 import server/scenarios { anonymous }
 import server/two_worlds
 import ./account { joined, signed_in }
+import ./cast { host_with_cast }
+import ./drafts { two_prompts }
 import ./main { play }
 import ./people { invited }
+import ./round { Plan }
+import ./schedule { posting }
 
 // This fails if a user can see or change what's another's, or use what's only for staff. It finds
 // each export by itself, so keep it as the app grows. If the app is meant to share
@@ -15,6 +19,7 @@ test "each route keeps users apart" with scenarios {
     :shared("/_calls/reset/*"),
     :shared("/_calls/cast/list"),
     :shared("/_calls/cast/try_answer"),
+    :shared("/_calls/rounds/*"),
   ])
 }
 
@@ -34,10 +39,46 @@ test "only hosts can tell what a player's email address is" with scenarios {
   })
 }
 
+test "a player can't tell what a draft says" with scenarios {
+  set_time_limit(5m)
+  two_worlds.run(play, worlds => {
+    (host, bo) = (host_with_cast(), joined("bo"))
+    plan = two_prompts(host)
+    _ = worlds.secretly_either(
+      owner: host,
+      outsiders: [bo, anonymous()],
+      () => host.post_call(Server.drafts.create(plan)),
+      () => host.post_call(Server.drafts.create(Plan {
+        title: "Finale",
+        prompts: [plan.prompts[1]],
+      })),
+    )
+  })
+}
+
+test "a player can't tell which answers an open round accepts" with scenarios {
+  set_time_limit(5m)
+  two_worlds.run(play, worlds => {
+    (host, bo) = (host_with_cast(), joined("bo"))
+    (plan, other_plan) = (two_prompts(host), two_prompts(host, accepted: ["Barnacle"]))
+    _ = worlds.secretly_either(
+      owner: host,
+      outsiders: [bo, anonymous()],
+      () => host.post_call(posting(host, host.send(Server.drafts.create(plan)))),
+      () => host.post_call(posting(host, host.send(Server.drafts.create(other_plan)))),
+    )
+  })
+}
+
 // List what a lower role may use after `except`, so that a route that's added later is refused too.
 const only_for_admins = """
   /_calls/people/* except /_calls/people/list /_calls/people/invite /_calls/people/withdraw
   /_calls/people/set_disabled
+  """
+
+const only_for_hosts = """
+  /_calls/people/* /_calls/drafts/* /_calls/schedule/* /_calls/cast/*
+  except /_calls/cast/list /_calls/cast/try_answer
   """
 
 // This is called for each of two users, on one server. If the test can't make an export work, it
@@ -49,7 +90,7 @@ fn set_up_users(name: Str) -> Customer {
   Customer {
     people: [user],
     staff: [copy admin, copy host],  // They may see every user's data.
-    staff_only: ["/_calls/people/*"],
+    staff_only: [only_for_hosts],
     refused: [(signed_out, "/_calls/account/my_name"), (host, only_for_admins)],
     leavers: [(leaver, admin.new_call(Server.people.set_disabled(leaver_id, true)))],
   }

@@ -61,6 +61,7 @@ export mutation remove(_host: Staff, edit db: State, seen: Seen<CastMember>) {
   id = seen.value.id
   saved = access.cast_member(db, id)
   seen.check_unchanged(CastMember(id, saved))
+  check_not_accepted(db, id)
   db.characters.put(id, Character { ..saved, is_removed: true })
 }
 
@@ -68,6 +69,15 @@ fn check_name_is_free(db: State, id: Str, name: Str) {
   for (other_id, other) in access.cast(db) {
     if other_id != id and spelling_of(other.name) == spelling_of(name) {
       fail calls.invalid("{other.name} is already on the list.", field: "name")
+    }
+  }
+}
+
+// Removing an accepted character before closing would make a right answer wrong.
+fn check_not_accepted(db: State, id: Str) {
+  for saved in db.rounds.all().values() {
+    if saved.stage is not :closed(_) and saved.plan.prompts.any(prompt => prompt.accepted.has(id)) {
+      fail calls.invalid("They're an accepted answer in “{saved.plan.title}”, which hasn't closed.")
     }
   }
 }

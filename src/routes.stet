@@ -4,8 +4,11 @@ import server/http
 import ./account
 import ./account_mail
 import ./cast
+import ./drafts
 import ./people
 import ./reset
+import ./rounds
+import ./schedule
 import ./state { database }
 
 // To keep one user from filling the server, add `calls_per_tenant` (`stet doc OVERLOAD`).
@@ -19,8 +22,11 @@ pub fn config() -> http.Config {
 pub fn add(edit router: backend.Router) {
   account.add_routes(edit router)
   cast.add_routes(edit router)
+  drafts.add_routes(edit router)
   people.add_routes(edit router)
   reset.add_routes(edit router)
+  rounds.add_routes(edit router)
+  schedule.add_routes(edit router)
   backend.add_sign_out(edit router, database)
   router.background(() => account_mail.send_codes(database))
   router.background(() => account_mail.send_links(database))

@@ -5,6 +5,7 @@ import server/saved_state
 import server/store
 import ./character { Character }
 import ./roles { Role }
+import ./round { Round }
 
 // A form shows the message that follows each `where`.
 pub type UserName = Text
@@ -14,6 +15,7 @@ pub type State {
   // By user id. Show these to others, and not email addresses.
   pub names: store.Table<Text, UserName> = store.Table(),
   pub characters: store.Table<Text, Character> = store.Table(),  // by id
+  pub rounds: store.Table<Text, Round> = store.Table(),          // by id
 }
 
 pub State is store.Tables
@@ -39,7 +41,7 @@ pub State is saved_state.Stored {
   // This runs after every change, whichever mutation, job or sign-up made it. If a rule is broken,
   // nothing is saved. Each `proved require` shows that nothing in this program can break its rule.
   fn rules(before: State, after: State, edit tx: saved_state.Tx) {
-    State { names, characters } = after
+    State { names, characters, rounds } = after
     is_host = tx.role >= Role.host.rank()
 
     only_own_name = names.all_changes(before.names, (member_id, _, _) => member_id == tx.user_id)
@@ -48,5 +50,18 @@ pub State is saved_state.Stored {
     hosts_keep_cast = characters.all_changes(before.characters, (_, _, _) => is_host)
     kept_cast = tx.keeps_rule("only a host changes the cast", hosts_keep_cast)
     proved require kept_cast
+
+    hosts_run_rounds = rounds.all_changes(before.rounds, (_, _, _) => is_host)
+    kept_hosts = tx.keeps_rule("only a host changes a round", hosts_run_rounds)
+    proved require kept_hosts
+
+    prompts_stay = rounds.all_changes(before.rounds, (_, old_round, new_round) => {
+      was = old_round else return true
+      was.stage is :draft
+        or (new_round is some(now) and now.plan == was.plan and now.stage is not :draft)
+    })
+
+    kept_prompts = tx.keeps_rule("a posted round's prompts never change", prompts_stay)
+    proved require kept_prompts
   }
 }

@@ -1,0 +1,39 @@
+// Writing a round. Only hosts see a draft, and it can be changed until it's posted.
+import calls { Edit, Seen }
+import server/backend { Staff, Tx }
+import ./access
+import ./round { Plan, Round }
+import ./state { State }
+
+export query plan_of(host: Staff, db: State, id: Text) -> Plan { access.draft(db, host, id).plan }
+
+export mutation create(_host: Staff, edit db: State, edit tx: Tx, plan: Plan) -> Text {
+  id = tx.new_id()
+  db.rounds.insert(id, Round { plan: tidied(db, plan) })
+  id
+}
+
+export mutation save(host: Staff, edit db: State, id: Text, change: Edit<Plan>) -> Plan {
+  plan = tidied(db, change.over(access.draft(db, host, id).plan))
+  db.rounds.put(id, Round { plan })
+  plan
+}
+
+export mutation delete(host: Staff, edit db: State, id: Text, seen: Seen<Plan>) {
+  seen.check_unchanged(access.draft(db, host, id).plan)
+  db.rounds.remove(id)
+}
+
+// Keeps only the accepted answers that mean something: those of lone prompts that are in the cast.
+fn tidied(db: State, take plan: Plan) -> Plan {
+  if Set.of(plan.prompts.map(prompt => prompt.id)).size < plan.prompts.size {
+    fail calls.invalid("That round has the same prompt twice.")
+  }
+
+  cast_ids = access.cast(db).map(((id, _)) => copy id)
+  for edit prompt in plan.prompts {
+    prompt.accepted = cast_ids.filter(id => prompt.goal is :lone and prompt.accepted.has(id))
+  }
+
+  plan
+}

@@ -1,0 +1,29 @@
+// The rounds, as everyone reads about them.
+import server/backend { User }
+import ./access
+import ./round { Plan, Stage }
+import ./state { State }
+
+pub data Overview { key id: Text, plan: Plan, stage: Stage }
+pub data Summary { key id: Text, title: Text, stage: Stage, prompt_count: Int }
+
+export query one(user: User, db: State, id: Text) -> Overview {
+  shown = access.round_for(db, user, id)
+  Overview { id, plan: shown.plan, stage: shown.stage }
+}
+
+// Drafts come first, then the open rounds that close soonest, and then the latest results.
+export query list(user: User, db: State) -> List<Summary> {
+  summaries = access.rounds_for(db, user).map(((id, shown)) => Summary {
+    id,
+    title: shown.plan.title,
+    stage: shown.stage,
+    prompt_count: shown.plan.prompts.size,
+  })
+
+  summaries.sorted_by(summary => match summary.stage {
+    :draft => (0, 0)
+    :open(closes) => (1, closes.ms())
+    :closed(at) => (2, -at.ms())
+  })
+}

@@ -1,0 +1,69 @@
+import calls { ExportCall }
+import server/scenarios { TestClient, wait }
+import ./account { joined }
+import ./cast { host_with_cast }
+import ./drafts { two_prompts }
+import ./main { play }
+import ./rounds
+
+with scenarios
+
+// The call that posts a draft, to close after `open_for`.
+pub fn posting(host: TestClient, id: Str, open_for: Duration = 1h) -> ExportCall<()> {
+  Server.schedule.post(id, Seen.of(host.send(Server.drafts.plan_of(id))), Clock.now() + open_for)
+}
+
+// Posts the round from `two_prompts`, and returns its id.
+pub fn open_round(
+  host: TestClient,
+  title: round.Title = "Week 1",
+  open_for: Duration = 1h,
+) -> Text {
+  id = host.send(Server.drafts.create(Plan { ..two_prompts(host), title }))
+  host.send(posting(host, id, open_for))
+  id
+}
+
+fn postponing(client: TestClient, id: Str, delay: Duration) -> ExportCall<Moment> {
+  :open(closes) = client.send(Server.rounds.one(id)).stage else panic("it isn't open")
+  Server.schedule.move_closing(id, Edit.of(closes, closes + delay))
+}
+
+test "players see a posted round without its accepted answers, and it can't be rewritten" {
+  play(() => {
+    (host, ann) = (host_with_cast(), joined("ann"))
+    (id, plan) = (open_round(host), two_prompts(host))
+    expect host.send(Server.rounds.one(id)).plan == plan
+    expect ann.send(Server.rounds.one(id)).plan == two_prompts(host, accepted: [])
+    expect host.send(Server.drafts.save(id, Edit.of(plan, Plan { ..plan, title: "New" }))) fails e
+      and e.message == "This round has already been posted."
+    expect host.send(Server.drafts.delete(id, Seen.of(plan))) fails e and e.kind is :forbidden
+  })
+}
+
+test "a round isn't posted with a bad closing time, or a lone prompt that accepts nothing" {
+  play(() => {
+    host = host_with_cast()
+    id = host.send(Server.drafts.create(two_prompts(host, accepted: [])))
+    for (open_for, message) in [
+      (-1s, "That time has already passed."),
+      (24h * 3650, "Choose a time within a year."),
+      (1h, "Prompt 2 needs at least one accepted answer."),
+    ] {
+      expect host.send(posting(host, id, open_for)) fails e and e.message == message
+    }
+  })
+}
+
+test "only a host can move the closing time, and only before it has passed" {
+  play(() => {
+    (host, ann) = (host_with_cast(), joined("ann"))
+    id = open_round(host)
+    expect ann.send(postponing(ann, id, 1h)) fails e and e.kind is :forbidden
+    _ = host.send(postponing(host, id, 1h))
+    wait(90m)
+    too_late = postponing(host, id, 5h)
+    wait(30m)
+    expect host.send(too_late) fails e and e.message == "This round has closed."
+  })
+}
