@@ -37,3 +37,14 @@ h1, h2, h3, .show-title { overflow-wrap: anywhere }
 .sign-in-again > .row { order: -1 }
 .sign-in-again::backdrop { background: var(--background) }
 fieldset[name=code] { display: contents }
+
+/* Each kind of prompt keeps its color on every screen. */
+.goal-crowd { --goal: light-dark(#6d28c4, #c9a6ff) }
+.goal-lone { --goal: light-dark(#0b6b66, #5fdccf) }
+.badge.goal { border: 0; color: var(--goal); background: color-mix(in srgb, var(--goal) 13%, transparent); font-weight: 600 }
+.prompt { --gap: 0.625rem }
+.prompt .question { font-size: 1.2rem; font-weight: 700; line-height: 1.3; overflow-wrap: anywhere }
+
+/* A main column with a narrower one beside it. */
+.with-aside { display: grid; grid-template-columns: minmax(0, 1fr) 21rem; gap: 1.5rem; align-items: start }
+@media (max-width: 56rem) { .with-aside { grid-template-columns: minmax(0, 1fr) } }

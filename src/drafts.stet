@@ -5,6 +5,8 @@ import ./access
 import ./round { Plan, Round }
 import ./state { State }
 
+export query next_title(_host: Staff, db: State) -> Text { "Week {db.rounds.size() + 1}" }
+
 export query plan_of(host: Staff, db: State, id: Text) -> Plan { access.draft(db, host, id).plan }
 
 export mutation create(_host: Staff, edit db: State, edit tx: Tx, plan: Plan) -> Text {

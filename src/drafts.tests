@@ -1,4 +1,5 @@
-import server/scenarios { TestClient }
+import test_tabs { css }
+import server/scenarios { TestClient, wait }
 import ./account { joined }
 import ./cast { host_with_cast, member_named }
 import ./main { play }
@@ -58,5 +59,57 @@ test "a draft has each prompt once, and accepts only characters who are in the c
     expect host.send(Server.drafts.create(plan)) fails e and e.message.contains("same prompt twice")
     expect host.send(Server.cast.remove(Seen.of(member_named(host, "Pip Tolliver")))) fails e
       and e.message == "They're an accepted answer in “Week 1”, which hasn't closed."
+  })
+}
+
+// ## Through the page
+
+test "a host writes a round, posts it and moves its closing time" with test_tabs {
+  play(() => {
+    tab = host_with_cast().open_tab("/rounds")
+    expect tab.is_visible("No round has been posted yet.")
+    tab.click("New round")
+    tab.type("Prompt 1", "Name the best sidekick")
+    tab.click("Add a prompt")
+    tab.click("Save draft")
+    expect tab.is_visible("Enter a prompt of up to 200 characters.")
+    tab.type("Prompt 2", "Name a twin")
+    tab.type("Goal of prompt 2", "Right and alone")
+    for name in ["mara", "mira"] {
+      tab.type("Accepted answers for prompt 2", name)
+      tab.press("enter")
+    }
+
+    tab.click("Save draft")
+    expect tab.texts(css("h1, .question")) == ["Week 1", "Name the best sidekick", "Name a twin"]
+    expect tab.is_visible("Accepted: Mara Quill and Mira Quill")
+
+    tab.click("Post round")
+    expect tab.has_text(css("hgroup"), "Closes Mar 8, 2027, 8:00 PM")
+    tab.type("Closing time", "2027-03-05T18:30")
+    tab.click("Save time")
+    expect tab.has_text(css("hgroup"), "Closes Mar 5, 2027, 6:30 PM (in 4 days)")
+  })
+}
+
+test "a host reorders a draft's prompts, removes one, and deletes the draft" with test_tabs {
+  play(() => {
+    host = host_with_cast()
+    tab = host.open_tab("/rounds/{host.send(Server.drafts.create(two_prompts(host)))}")
+    tab.click("Edit draft")
+    tab.press_in("Move Prompt 2", "space")
+    tab.press("up")
+    tab.press("space")
+    tab.click("Save draft")
+    expect tab.texts(css(".question")) == ["Name someone who steered", "Name the best sidekick"]
+
+    tab.click("Edit draft")
+    tab.click("Remove prompt 1")
+    tab.click("Save draft")
+    expect tab.texts(css(".question")) == ["Name the best sidekick"]
+
+    tab.click("Delete draft")
+    tab.click("Delete")
+    expect tab.is_visible("No round has been posted yet.")
   })
 }

@@ -1,15 +1,20 @@
 // The rounds, as everyone reads about them.
 import server/backend { User }
 import ./access
+import ./cast
 import ./round { Plan, Stage }
 import ./state { State }
 
-pub data Overview { key id: Text, plan: Plan, stage: Stage }
+// `accepted_names` has the name of each character that the plan accepts, by id.
+pub data Overview { key id: Text, plan: Plan, stage: Stage, accepted_names: Map<Text, Text> }
+
 pub data Summary { key id: Text, title: Text, stage: Stage, prompt_count: Int }
 
 export query one(user: User, db: State, id: Text) -> Overview {
   shown = access.round_for(db, user, id)
-  Overview { id, plan: shown.plan, stage: shown.stage }
+  accepted = shown.plan.prompts.flat_map(prompt => copy prompt.accepted)
+  accepted_names = Map.of(accepted, it => (copy it, cast.name_of(db, it)))
+  Overview { id, plan: shown.plan, stage: shown.stage, accepted_names }
 }
 
 // Drafts come first, then the open rounds that close soonest, and then the latest results.

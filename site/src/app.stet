@@ -5,9 +5,12 @@ import site
 import ./layout { Lobby }
 import ./account_screen
 import ./cast_screen
+import ./draft_screens
 import ./home_screen
 import ./people_screen
 import ./reset_screens
+import ./round_screen
+import ./rounds_screen
 import ./sign_in { SignInForm }
 
 // The page's settings, which an ordinary app leaves as they are.

@@ -1,0 +1,67 @@
+// The screens where a host starts a round or edits its draft.
+import editing { Draft }
+import router
+import widgets/combobox { Option }
+import ../../src/cast { ListedMember }
+import ../../src/drafts
+import ../../src/round { Plan }
+import ./layout { Shell }
+import ./plan_fields { PlanFields }
+
+view NewRoundScreen() at "/rounds/new" in Shell {
+  live members = await Server.cast.list()
+  live title = await Server.drafts.next_title()
+  var draft = Draft<Plan>.blank().preset((edit new) => {
+    editing.enter(edit new.title, @title)
+    new.prompts.add().id.set(1)
+  })
+
+  <title>"New round"</title>
+  <Heading title="New round"/>
+  <form
+    edits={edit @draft}
+    key="new"
+    on.submit={
+      id = await Server.drafts.create(form)
+      router.replace("/rounds/{id}")
+    }
+  >
+    <PlanFields plan={edit @draft} characters={options_for(@members)}/>
+    <Buttons on.cancel={router.push("/rounds")}/>
+  </form>
+}
+
+view EditRoundScreen(id: Text) at "/rounds/{id}/edit" in Shell {
+  live members = await Server.cast.list()
+  live plan = await Server.drafts.plan_of(id)
+  var draft = Draft.of(@plan)
+
+  <title>"Edit round"</title>
+  <Heading title="Edit round"/>
+  <form
+    edits={edit @draft}
+    key={id}
+    on.submit={
+      await Server.drafts.save(id, form)
+      router.push("/rounds/{id}")
+    }
+  >
+    <PlanFields plan={edit @draft} characters={options_for(@members)}/>
+    <Buttons on.cancel={router.push("/rounds/{id}")}/>
+  </form>
+}
+
+fn options_for(members: [ListedMember]) -> List<Option> {
+  members.map(listed => Option { value: listed.member.id, label: listed.member.names.name })
+}
+
+view Heading(title: Str) {
+  <hgroup><h1>{title}</h1><p>"Players see none of this until you post it."</p></hgroup>
+}
+
+view Buttons(on.cancel) {
+  <footer>
+    <button type="button" on.click={on.cancel()}>"Cancel"</button>
+    <button class="primary">"Save draft"</button>
+  </footer>
+}

@@ -1,0 +1,4 @@
+.prompt-editors { display: grid; gap: 0.75rem }
+.prompt-editors > :global(li) { display: flex; align-items: start; gap: 0.5rem; padding: 1rem 0.75rem; border: 1px solid var(--border); border-radius: var(--radius); background: var(--card) }
+.prompt-fields { display: grid; flex: 1; gap: 0.625rem; min-width: 0 }
+.prompt-fields select { width: auto }

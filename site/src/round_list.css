@@ -1,0 +1,1 @@
+.rounds a { font-weight: 600; overflow-wrap: anywhere }
