@@ -34,3 +34,5 @@ The game:
 - Answers are grouped by the cast as it is at closing. Changing the cast later rescores nothing.
 - A character can't be removed while a draft or an open round accepts them.
 - A round has 1 to 12 prompts, and closes within a year. A lone prompt needs an accepted answer before it's posted. Several rounds can be open at once.
+- A host can take a posted round back to edit it, until someone answers. It then becomes a new draft.
+- A player may skip prompts. Clearing every answer takes them out of the round.

@@ -1,10 +1,11 @@
 // Who may see and do what. Queries and mutations get their rows from these functions, and don't
 // test the user themselves. An export that's only for hosts takes `Staff` in place of `User`.
 import calls
-import server/backend { Staff, User }
+import server/backend { Staff, Tx, User }
+import server/private_rows
 import ./character { Character }
 import ./roles { Role }
-import ./round { Round }
+import ./round { Round, Sheet }
 import ./state { State }
 import ./typos
 
@@ -61,4 +62,37 @@ pub fn draft(db: State, host: Staff, id: Str) -> Round {
   saved = hosted_round(db, host, id)
   if saved.stage is not :draft { fail calls.forbidden("This round has already been posted.") }
   saved
+}
+
+// ## Answers
+
+// The rules would hold if every answer were refused, so this claims exactly when one is taken.
+pub fn round_to_answer(db: State, tx: Tx, id: Str) -> Round {
+  claim succeeds
+    == (tx.role < Role.host.rank()
+      and db.rounds.row(id) is some(found)
+      and found.stage is :open(closes)
+      and tx.now < closes)
+
+  if tx.role >= Role.host.rank() {
+    fail calls.forbidden("Hosts don't play, since they know the accepted answers.")
+  }
+
+  saved = db.rounds.get(id) else fail calls.not_found(no_such_round)
+  if saved.stage is :draft { fail calls.not_found(no_such_round) }
+  saved.check_open(tx.now)
+  saved
+}
+
+// It's empty if they haven't answered.
+pub fn own_sheet(db: State, user: User, round_id: Str) -> Sheet {
+  claim result.answers.is_empty() or db.sheets.row((round_id, user.id))?.owner == user.id
+
+  stored = db.sheets.get((round_id, user.id)) else return Sheet {}
+  stored.read(private_rows.read_as(user.id)) else Sheet {}
+}
+
+// Everyone may know who has answered, though not what.
+pub fn player_ids(db: State, round_id: Str) -> List<Text> {
+  db.sheets.all().under(round_id).keys().map(((_, player_id)) => copy player_id)
 }

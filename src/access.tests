@@ -2,12 +2,13 @@ import server/access_test { Customer }
 import server/scenarios { anonymous }
 import server/two_worlds
 import ./account { joined, signed_in }
+import ./answers { answer, answering }
 import ./cast { host_with_cast }
 import ./drafts { two_prompts }
 import ./main { play }
 import ./people { invited }
 import ./round { Plan }
-import ./schedule { posting }
+import ./schedule { open_round, posting }
 
 // This fails if a user can see or change what's another's, or use what's only for staff. It finds
 // each export by itself, so keep it as the app grows. If the app is meant to share
@@ -20,6 +21,7 @@ test "each route keeps users apart" with scenarios {
     :shared("/_calls/cast/list"),
     :shared("/_calls/cast/try_answer"),
     :shared("/_calls/rounds/*"),
+    :shared_input("/_calls/answers/*", "id"),
   ])
 }
 
@@ -67,6 +69,22 @@ test "a player can't tell which answers an open round accepts" with scenarios {
       () => host.post_call(posting(host, host.send(Server.drafts.create(plan)))),
       () => host.post_call(posting(host, host.send(Server.drafts.create(other_plan)))),
     )
+  })
+}
+
+test "neither another player nor a host can tell what someone has answered in an open round"
+    with scenarios {
+  set_time_limit(5m)
+  two_worlds.run(play, worlds => {
+    (host, ann, bo) = (host_with_cast(), joined("ann"), joined("bo"))
+    id = open_round(host)
+    _ = worlds.secretly_either(
+      owner: ann,
+      outsiders: [copy bo, host, anonymous()],
+      () => ann.post_call(answering(ann, id, "Pip", "Mara")),
+      () => ann.post_call(answering(ann, id, "Mora")),
+    )
+    answer(bo, id, "Pip", "Mara")
   })
 }
 

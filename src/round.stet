@@ -23,6 +23,11 @@ pub type Stage = draft | open(closes: Moment) | closed(at: Moment)
 
 pub data Round { plan: Plan, stage: Stage = :draft }
 
+pub type AnswerText = Text where it.char_count() <= 60, "Keep your answer to 60 characters."
+
+// One player's answers to a round, by prompt id.
+pub data Sheet { answers: Map<Int, AnswerText> = Map() }
+
 // This goes by the clock as well as the stage, since the job that closes a round may run late.
 pub fn Round.is_open(self, now: Moment) -> Bool { @stage is :open(closes) and now < closes }
 

@@ -1,12 +1,21 @@
 // The rounds, as everyone reads about them.
+import unicode
 import server/backend { User }
 import ./access
+import ./account
 import ./cast
 import ./round { Plan, Stage }
 import ./state { State }
 
-// `accepted_names` has the name of each character that the plan accepts, by id.
-pub data Overview { key id: Text, plan: Plan, stage: Stage, accepted_names: Map<Text, Text> }
+// `accepted_names` has the name of each character that the plan accepts, by id, and `players` has
+// the names of those who have answered.
+pub data Overview {
+  key id: Text,
+  plan: Plan,
+  stage: Stage,
+  accepted_names: Map<Text, Text>,
+  players: List<Text>,
+}
 
 pub data Summary { key id: Text, title: Text, stage: Stage, prompt_count: Int }
 
@@ -14,7 +23,10 @@ export query one(user: User, db: State, id: Text) -> Overview {
   shown = access.round_for(db, user, id)
   accepted = shown.plan.prompts.flat_map(prompt => copy prompt.accepted)
   accepted_names = Map.of(accepted, it => (copy it, cast.name_of(db, it)))
-  Overview { id, plan: shown.plan, stage: shown.stage, accepted_names }
+  players = access.player_ids(db, id)
+    .map(it => account.name_of(db, it))
+    .sorted_by(name => unicode.name_key(name))
+  Overview { id, plan: shown.plan, stage: shown.stage, accepted_names, players }
 }
 
 // Drafts come first, then the open rounds that close soonest, and then the latest results.

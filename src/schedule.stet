@@ -39,6 +39,21 @@ export mutation move_closing(
   closes
 }
 
+// Makes a draft of a round that nobody has answered, and returns its id. That's a new one, so that
+// a screen which still shows the old prompts can't answer the rewritten ones.
+export mutation take_back(host: Staff, edit db: State, edit tx: Tx, id: Text) -> Text {
+  saved = access.hosted_round(db, host, id)
+  saved.check_open(tx.now)
+  if db.sheets.count_under(id) > 0 {
+    fail calls.invalid("Someone has answered, so this round can't be taken back.")
+  }
+
+  draft_id = tx.new_id()
+  db.rounds.insert(draft_id, Round { plan: saved.plan })
+  db.rounds.remove(id)
+  draft_id
+}
+
 // A time that's over a year away is most likely a slip in the year.
 fn check_closing_time(closes: Moment, now: Moment) {
   if closes <= now {

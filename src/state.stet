@@ -1,11 +1,12 @@
 // What the server saves, and the rules that it follows. Rows are held in memory, and each change is
 // synced to a log on disk before the reply is sent.
 import server/members
+import server/private_rows { Private }
 import server/saved_state
 import server/store
 import ./character { Character }
 import ./roles { Role }
-import ./round { Round }
+import ./round { Round, Sheet }
 
 // A form shows the message that follows each `where`.
 pub type UserName = Text
@@ -14,8 +15,9 @@ pub type UserName = Text
 pub type State {
   // By user id. Show these to others, and not email addresses.
   pub names: store.Table<Text, UserName> = store.Table(),
-  pub characters: store.Table<Text, Character> = store.Table(),  // by id
-  pub rounds: store.Table<Text, Round> = store.Table(),          // by id
+  pub characters: store.Table<Text, Character> = store.Table(),           // by id
+  pub rounds: store.Table<Text, Round> = store.Table(),                   // by id
+  pub sheets: store.Table<(Text, Text), Private<Sheet>> = store.Table(),  // by round and player
 }
 
 pub State is store.Tables
@@ -41,7 +43,7 @@ pub State is saved_state.Stored {
   // This runs after every change, whichever mutation, job or sign-up made it. If a rule is broken,
   // nothing is saved. Each `proved require` shows that nothing in this program can break its rule.
   fn rules(before: State, after: State, edit tx: saved_state.Tx) {
-    State { names, characters, rounds } = after
+    State { names, characters, rounds, sheets } = after
     is_host = tx.role >= Role.host.rank()
 
     only_own_name = names.all_changes(before.names, (member_id, _, _) => member_id == tx.user_id)
@@ -55,13 +57,29 @@ pub State is saved_state.Stored {
     kept_hosts = tx.keeps_rule("only a host changes a round", hosts_run_rounds)
     proved require kept_hosts
 
-    prompts_stay = rounds.all_changes(before.rounds, (_, old_round, new_round) => {
+    // A host may still take back a round that nobody has answered.
+    prompts_stay = rounds.all_changes(before.rounds, (id, old_round, new_round) => {
       was = old_round else return true
-      was.stage is :draft
-        or (new_round is some(now) and now.plan == was.plan and now.stage is not :draft)
+      if was.stage is :draft { return true }
+      now = new_round else return was.stage is :open(_) and sheets.count_under(id) == 0
+      now.plan == was.plan and now.stage is not :draft
     })
 
     kept_prompts = tx.keeps_rule("a posted round's prompts never change", prompts_stay)
     proved require kept_prompts
+
+    only_own_sheet = sheets.all_changes(before.sheets, ((_, player_id), _, sheet) => {
+      player_id == tx.user_id and not is_host and (sheet is none or sheet?.owner == player_id)
+    })
+
+    kept_owners = tx.keeps_rule("only a player can give or change their answers", only_own_sheet)
+    proved require kept_owners
+
+    in_time = sheets.all_changes(before.sheets, ((round_id, _), _, _) => {
+      before.rounds.get(round_id)?.stage is some(:open(closes)) and tx.now < closes
+    })
+
+    kept_deadline = tx.keeps_rule("answers change only while their round is open", in_time)
+    proved require kept_deadline
   }
 }

@@ -8,20 +8,31 @@ fn round_at(stage: Stage, question: round.Question = "Who?") -> Round {
   Round { plan: Plan { title: "Week 1", prompts: [Prompt { id: 1, question }] }, stage }
 }
 
+fn put_sheet(edit db: State, round_id: Str, player_id: Str, text: round.AnswerText) {
+  var sheet = Sheet {}
+  sheet.answers[1] = text
+  db.sheets.put((round_id, player_id), Private(player_id, sheet))
+}
+
 // It has a round at each stage, whose id is that stage's name.
 fn sample_state() -> State {
   var db = State {}
   db.rounds.put("draft", round_at(:draft))
   db.rounds.put("open", round_at(:open(closing)))
   db.rounds.put("closed", round_at(:closed(Moment.epoch())))
+  put_sheet(edit db, "closed", "ann", "Pip")
   db
 }
 
 // Returns whether the rules let someone make this edit. "host" is a host, and the rest are players.
-fn is_allowed(user_id: Str, make_edit: fn(edit State)) -> Bool {
+fn is_allowed(
+  user_id: Str,
+  now: Moment = Moment.epoch(),
+  before: State = sample_state(),
+  make_edit: fn(edit State),
+) -> Bool {
   role = if user_id == "host" { Role.host } else { Role.player }
-  before = sample_state()
-  var after = copy before, tx = saved_state.fake_tx(user_id, Moment.epoch(), role.rank())
+  var after = copy before, tx = saved_state.fake_tx(user_id, now, role.rank())
   make_edit(edit after)
   saved_state.run_rules(before, after, edit tx)
   tx.broken_rule is none
@@ -47,4 +58,25 @@ test "a posted round's prompts never change" {
   expect is_allowed("host", db => db.rounds.put("draft", round_at(:draft, "Why?")))
   expect not is_allowed("host", db => db.rounds.put("open", round_at(:open(closing), "Why?")))
   expect not is_allowed("host", db => db.rounds.put("open", round_at(:draft)))
+}
+
+test "a posted round is removed only if it's open and unanswered" {
+  var answered = sample_state()
+  put_sheet(edit answered, "open", "ann", "Pip")
+  expect is_allowed("host", db => db.rounds.remove("open"))
+  expect not is_allowed("host", before: answered, db => db.rounds.remove(each("open", "closed")))
+}
+
+test "only a player can give or change their answers" {
+  expect is_allowed("ann", db => put_sheet(edit db, "open", "ann", "Pip"))
+  expect not is_allowed(each("bo", "host"), db => put_sheet(edit db, "open", "ann", "Pip"))
+  expect not is_allowed("host", db => put_sheet(edit db, "open", "host", "Pip"))
+  expect not is_allowed("ann", db => db.sheets.put(("open", "ann"), Private("bo", Sheet {})))
+}
+
+test "answers change only while their round is open" {
+  expect is_allowed("ann", now: closing - 1ms, db => put_sheet(edit db, "open", "ann", "Mara"))
+  expect not is_allowed("ann", now: closing, db => put_sheet(edit db, "open", "ann", "Mara"))
+  expect not is_allowed("ann", db => put_sheet(edit db, each("draft", "closed"), "ann", "Mara"))
+  expect not is_allowed("ann", db => db.sheets.remove(("closed", "ann")))
 }

@@ -11,6 +11,7 @@ import ../../src/rounds { Overview }
 import ../../src/schedule
 import ./goals { PromptCard }
 import ./layout { Field }
+import ./turnout { Turnout }
 
 pub view HostDesk(overview: Overview) {
   <div class="with-aside">
@@ -21,7 +22,11 @@ pub view HostDesk(overview: Overview) {
           if prompt.goal is :lone {
             names = prompt.accepted.filter_map(id => overview.accepted_names.get(id))
             <p class="muted">
-              if names.is_empty() { "No answer is accepted yet." } else { "Accepted: {locale.list(names)}" }
+              if names.is_empty() {
+                "No answer is accepted yet."
+              } else {
+                "Accepted: {locale.list(names)}"
+              }
             </p>
           }
         </PromptCard>
@@ -68,6 +73,14 @@ view DraftControls(overview: Overview) {
 view OpenControls(overview: Overview, closes: Moment) {
   var draft = Draft.of(closes)
 
+  action take_back() {
+    skip if running
+
+    draft_id = await Server.schedule.take_back(overview.id)
+    router.replace("/rounds/{draft_id}")
+  }
+
+  <Turnout players={overview.players}/>
   <form
     class="card"
     edits={edit @draft}
@@ -80,4 +93,9 @@ view OpenControls(overview: Overview, closes: Moment) {
     <Field label="Closing time" type="datetime-local" value={edit @draft} required/>
     <button>"Save time"</button>
   </form>
+  <div class="row">
+    if overview.players.is_empty() {
+      <button class="ghost" on.click={take_back()}>"Take back to edit"</button>
+    }
+  </div>
 }

@@ -58,7 +58,12 @@ view PromptFields(edit prompt: Draft<Prompt>, number: Int, characters: [Option])
   live goal = @prompt.goal.value() else Goal.crowd
 
   <div class="prompt-fields">
-    <Field label="Prompt {number}" placeholder={example(@goal)} value={edit @prompt.question} autocomplete="off"/>
+    <Field
+      label="Prompt {number}"
+      placeholder={example(@goal)}
+      value={edit @prompt.question}
+      autocomplete="off"
+    />
     <div class="row">
       <select aria-label="Goal of prompt {number}" value={edit @prompt.goal}>
         for choice in Goal.all { <option value={choice.name}>{goal_name(choice)}</option> }

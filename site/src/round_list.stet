@@ -29,7 +29,9 @@ pub view StageBadge(stage: Stage) {
 pub view Timing(stage: Stage) {
   match stage {
     :draft => "Only hosts can see this"
-    :open(closes) => { "Closes {locale.date_time(closes)} (" <RelativeTime at={closes}/> ")" }
+    :open(closes) => {
+      "Closes {locale.date_time(closes)} (" <RelativeTime at={closes}/> ")"
+    }
     :closed(at) => "Closed {locale.moment_date(at)}"
   }
 }

@@ -12,7 +12,9 @@ view RoundsScreen() at "/rounds" in Shell {
   <title>"Rounds"</title>
   <header>
     <h1>"Rounds"</h1>
-    if @is_host { <a class="button primary" href="/rounds/new"><Icon name={icons.plus}/>"New round"</a> }
+    if @is_host {
+      <a class="button primary" href="/rounds/new"><Icon name={icons.plus}/>"New round"</a>
+    }
   </header>
   if @summaries.is_empty() { <p class="empty">"No round has been posted yet."</p> }
   <RoundList summaries={@summaries}/>
