@@ -36,3 +36,4 @@ The game:
 - A round has 1 to 12 prompts, and closes within a year. A lone prompt needs an accepted answer before it's posted. Several rounds can be open at once.
 - A host can take a posted round back to edit it, until someone answers. It then becomes a new draft.
 - A player may skip prompts. Clearing every answer takes them out of the round.
+- An answer that matches nobody in the cast is a write-in. Write-ins of five letters or more join a commoner one that's a small typo away, unless their digits differ.

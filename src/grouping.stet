@@ -1,0 +1,82 @@
+// Sorts a prompt's answers into groups when its round closes.
+import ./board { Answer, Board, Group, Place }
+import ./matching { Target }
+import ./round { AnswerText, Prompt }
+import ./typos { spelling_of }
+
+pub data Typed { player_id: Text, text: AnswerText }
+
+// Write-ins have no list to be checked against, and "cake" is as likely to be meant as "lake".
+const shortest_misspelled_write_in = 5
+
+// Where the rules put an answer, given the characters that it's closest to.
+spec fn is_rightly_placed(place: Place, closest: [Text]) -> Bool {
+  match place {
+    :waiting(ids) => closest.size >= 2 and ids == closest
+    :grouped(:character(id)) => closest.size == 1 and closest[0] == id
+    :grouped(:write_in(_)) => closest.is_empty()
+  }
+}
+
+pub fn board_for(prompt: Prompt, typed: [Typed], cast: [Target]) -> Board {
+  // No answer is lost, changed or given to another player.
+  claim result.answers.size == typed.size
+  claim every i, answer in result.answers {
+    answer.player_id == typed[i].player_id and answer.text == typed[i].text
+  }
+
+  claim every answer in result.answers {
+    is_rightly_placed(answer.place, matching.closest(spelling_of(answer.text), cast))
+  }
+
+  places = places_of(typed.map(it => spelling_of(it.text)), cast)
+  answers = typed.map(it => {
+    spelling = spelling_of(it.text)
+    place = places.get(spelling) else panic("each spelling has a place")
+    Answer { player_id: it.player_id, text: it.text, spelling, place }
+  })
+
+  accepted = prompt.accepted.map(id => Group.character(id))
+  Board { question: prompt.question, goal: prompt.goal, accepted, answers }
+}
+
+fn places_of(spellings: [Text], cast: [Target]) -> Map<Text, Place> {
+  claim every spelling, place in result {
+    is_rightly_placed(place, matching.closest(spelling, cast))
+  }
+
+  var places = Map<Text, Place>(), write_ins = List<Text>()
+  for spelling in by_popularity(spellings) {
+    closest = matching.closest(spelling, cast)
+    places[spelling] = match closest {
+      [] => :grouped(:write_in(join_write_ins(edit write_ins, spelling)))
+      [id] => :grouped(:character(id))
+      else => :waiting(closest)
+    }
+  }
+
+  places
+}
+
+// Each text once, with the commonest first. Ties go by the alphabet, so that nothing depends on
+// who answered first.
+pub fn by_popularity(texts: [Text]) -> List<Text> {
+  var counts = Map<Text, Int>()
+  for text in texts { counts.get_or_insert(text, 0) += 1 }
+  counts.keys().sorted_by(text => (-(counts.get(text) else 0), copy text))
+}
+
+// Each group of write-ins is known by the spelling that began it. This returns the first that's
+// within a small typo of `spelling`, or else begins a new one.
+fn join_write_ins(edit groups: List<Text>, spelling: Str) -> Text {
+  if groups.first_where(it => is_misspelling(spelling, it)) is some(found) { return found }
+  groups.push(spelling)
+  spelling
+}
+
+// A different number is never a typo, since "episode 12" and "episode 13" are different answers.
+fn is_misspelling(spelling: Str, of: Str) -> Bool {
+  spelling.char_count() >= shortest_misspelled_write_in
+    and typos.between(spelling, of, typos.forgiven_in(spelling)) is not none
+    and spelling.bytes.filter(it => it.is_digit()) == of.bytes.filter(it => it.is_digit())
+}

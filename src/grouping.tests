@@ -1,0 +1,46 @@
+import ./matching { small_cast }
+
+// Says where each answer goes: to a character's id, a +write-in, or a ruling between ids.
+fn grouped(texts: [AnswerText]) -> List<Text> {
+  typed = texts.map(text => Typed { player_id: "someone", text })
+  board_for(Prompt { id: 1, question: "Who?" }, typed, small_cast()).answers
+    .map(answer => match answer.place {
+      :grouped(:character(id)) => copy id
+      :grouped(:write_in(id)) => "+{id}"
+      :waiting(ids) => ids.join(" or ")
+    })
+}
+
+test "names, nicknames and typos go to their character, and a tie waits" {
+  expect grouped(["Mara Quill", "the captian", "Mora", "MIRA!", "Quill", "Seagull"])
+    == ["mara", "mara", "mara or mira", "mira", "mara or mira", "+seagull"]
+  expect grouped([]).is_empty()
+}
+
+test "a tie waits even if everyone else has chosen one of the two" {
+  expect grouped(["Mara", "Mara", "Mara", "Mora"])[3] == "mara or mira"
+}
+
+test "a misspelled write-in joins the commoner spelling" {
+  expect grouped(["Seagul", "Seagull", "the seagull"]) == ["+seagull", "+seagull", "+seagull"]
+}
+
+test "write-ins aren't joined by a chain of typos" {
+  expect grouped(["storm", "storm", "store", "stare"]) == ["+storm", "+storm", "+storm", "+stare"]
+}
+
+test "short write-ins and different numbers are kept apart" {
+  expect grouped(["cake", "lake"]) == ["+cake", "+lake"]
+  expect grouped(["Episode 12", "Episode 13"]) == ["+episode12", "+episode13"]
+}
+
+const samples: [AnswerText] = [
+  "storm", "store", "stare", "Stork", "stark", "Mora", "Mara", "STORE!",
+]
+
+type Sample = Int where 0 <= it < 8
+
+test "the order of the answers makes no difference" (picks: List<Sample>) {
+  texts = picks.map(pick => copy samples[pick])
+  expect grouped(texts.reversed()) == grouped(texts).reversed()
+}
