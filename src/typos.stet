@@ -53,7 +53,11 @@ fn chars_of(text: Str) -> List<Char> {
 }
 
 // Tries each kind of typo at the first place where the two differ.
+// allow(deep-input): Each call uses up one of the two typos that can be forgiven.
 fn is_within(a: [Char], b: [Char], most: Int) -> Bool {
+  claim terminates
+  decreases most
+
   var at = 0
   while at < a.size and at < b.size and a[at] == b[at] { at += 1 }
   if at == a.size or at == b.size { return (a.size - b.size).abs() <= most }
