@@ -37,3 +37,5 @@ The game:
 - A host can take a posted round back to edit it, until someone answers. It then becomes a new draft.
 - A player may skip prompts. Clearing every answer takes them out of the round.
 - An answer that matches nobody in the cast is a write-in. Write-ins of five letters or more join a commoner one that's a small typo away, unless their digits differ.
+- A host can close a round early, or move its closing time until that has passed.
+- Players who tie share a rank, and the next rank is skipped.

@@ -3,9 +3,11 @@
 import calls
 import server/backend { Staff, Tx, User }
 import server/private_rows
+import ./board { Board }
 import ./character { Character }
 import ./roles { Role }
 import ./round { Round, Sheet }
+import ./scoring { Scores }
 import ./state { State }
 import ./typos
 
@@ -92,7 +94,24 @@ pub fn own_sheet(db: State, user: User, round_id: Str) -> Sheet {
   stored.read(private_rows.read_as(user.id)) else Sheet {}
 }
 
+// Each player's id and sheet. This is the only way to read someone else's.
+pub fn revealed_sheets(db: State, round_id: Str) -> List<(Text, Sheet)> {
+  claim result.is_empty() or db.rounds.row(round_id)?.stage is some(:closed(_))
+
+  if db.rounds.get(round_id)?.stage is not some(:closed(_)) { return [] }
+  db.sheets.all().under(round_id).values().filter_map(stored => {
+    some((copy stored.owner, copy try stored.read(private_rows.read_as(stored.owner))))
+  })
+}
+
 // Everyone may know who has answered, though not what.
 pub fn player_ids(db: State, round_id: Str) -> List<Text> {
   db.sheets.all().under(round_id).keys().map(((_, player_id)) => copy player_id)
+}
+
+// ## Results
+// Everyone who is signed in may see these, since a round has none until it closes.
+
+pub fn outcome(db: State, round_id: Str) -> (List<Board>, Scores)? {
+  (try db.boards.get(round_id), try db.scores.get(round_id))
 }

@@ -7,7 +7,7 @@ import ./cast { host_with_cast }
 import ./drafts { two_prompts }
 import ./main { play }
 import ./people { invited }
-import ./round { Plan }
+import ./round { AnswerText, Plan, Prompt }
 import ./schedule { open_round, posting }
 
 // This fails if a user can see or change what's another's, or use what's only for staff. It finds
@@ -22,6 +22,7 @@ test "each route keeps users apart" with scenarios {
     :shared("/_calls/cast/try_answer"),
     :shared("/_calls/rounds/*"),
     :shared_input("/_calls/answers/*", "id"),
+    :shared("/_calls/results/*"),
   ])
 }
 
@@ -95,7 +96,7 @@ const only_for_admins = """
   """
 
 const only_for_hosts = """
-  /_calls/people/* /_calls/drafts/* /_calls/schedule/* /_calls/cast/*
+  /_calls/people/* /_calls/drafts/* /_calls/schedule/* /_calls/closing/* /_calls/cast/*
   except /_calls/cast/list /_calls/cast/try_answer
   """
 
@@ -105,6 +106,14 @@ fn set_up_users(name: Str) -> Customer {
   (user, signed_out, admin) = (joined(name), joined("old-{name}"), signed_in("admin"))
   expect signed_out.post("/_calls/sign_out", "").status() == 204
   ((host, _), (leaver, leaver_id)) = (invited("host-{name}", :host), invited("left-{name}", :host))
+  plan = Plan {
+    title: "Week 1",
+    prompts: [Prompt { id: 1, question: "Who?" }, Prompt { id: 2, question: "Why?" }],
+  }
+
+  id = admin.send(Server.drafts.create(plan))
+  admin.send(posting(admin, id, 24h))
+  answer(user, id, AnswerText.of("{name}'s answer") else panic("that's too long"))
   Customer {
     people: [user],
     staff: [copy admin, copy host],  // They may see every user's data.

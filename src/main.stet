@@ -18,7 +18,7 @@ import ./routes
 import ./state { database }
 
 // Nothing else can look inside a saved sheet of answers.
-claim never uses private_rows.read_as except [access.own_sheet]
+claim never uses private_rows.read_as except [access.own_sheet, access.revealed_sheets]
 
 fn main() {
   system.private_file_modes()  // so that this machine's other users can't read what it saves

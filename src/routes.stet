@@ -5,9 +5,11 @@ import ./account
 import ./account_mail
 import ./answers
 import ./cast
+import ./closing
 import ./drafts
 import ./people
 import ./reset
+import ./results
 import ./rounds
 import ./schedule
 import ./state { database }
@@ -24,12 +26,15 @@ pub fn add(edit router: backend.Router) {
   account.add_routes(edit router)
   answers.add_routes(edit router)
   cast.add_routes(edit router)
+  closing.add_routes(edit router)
   drafts.add_routes(edit router)
   people.add_routes(edit router)
   reset.add_routes(edit router)
+  results.add_routes(edit router)
   rounds.add_routes(edit router)
   schedule.add_routes(edit router)
   backend.add_sign_out(edit router, database)
+  router.background(() => closing.close_rounds_on_time())
   router.background(() => account_mail.send_codes(database))
   router.background(() => account_mail.send_links(database))
 }

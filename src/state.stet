@@ -4,20 +4,38 @@ import server/members
 import server/private_rows { Private }
 import server/saved_state
 import server/store
+import ./board { Board }
 import ./character { Character }
 import ./roles { Role }
 import ./round { Round, Sheet }
+import ./scoring { Scores }
 
 // A form shows the message that follows each `where`.
 pub type UserName = Text
   where not it.is_blank() and it.char_count() <= 100, "Enter a name of up to 100 characters."
 
+pub data RoundIndexes { closes: store.Due }
+
+pub RoundIndexes is store.Indexes<Text, Round> {
+  fn add_keys(edit self, _id: Text, saved: Round) {
+    if saved.stage is :open(at) { @closes.add(at) }
+  }
+}
+
+// access.stet says who may see which of these rows.
 pub type State {
   // By user id. Show these to others, and not email addresses.
   pub names: store.Table<Text, UserName> = store.Table(),
-  pub characters: store.Table<Text, Character> = store.Table(),           // by id
-  pub rounds: store.Table<Text, Round> = store.Table(),                   // by id
-  pub sheets: store.Table<(Text, Text), Private<Sheet>> = store.Table(),  // by round and player
+  pub characters: store.Table<Text, Character> = store.Table(),
+  pub rounds: store.Table<Text, Round, store.InMemory, RoundIndexes> = store.Table(),
+
+  // By round id and player id.
+  pub sheets: store.Table<(Text, Text), Private<Sheet>> = store.Table(),
+
+  // By round id. A closed round has a board for each prompt. Its scores follow from those, and are
+  // saved so that the leaderboard needn't score every round again.
+  pub boards: store.Table<Text, List<Board>> = store.Table(),
+  pub scores: store.Table<Text, Scores> = store.Table(),
 }
 
 pub State is store.Tables
@@ -43,7 +61,7 @@ pub State is saved_state.Stored {
   // This runs after every change, whichever mutation, job or sign-up made it. If a rule is broken,
   // nothing is saved. Each `proved require` shows that nothing in this program can break its rule.
   fn rules(before: State, after: State, edit tx: saved_state.Tx) {
-    State { names, characters, rounds, sheets } = after
+    State { names, characters, rounds, sheets, boards, scores } = after
     is_host = tx.role >= Role.host.rank()
 
     only_own_name = names.all_changes(before.names, (member_id, _, _) => member_id == tx.user_id)
@@ -53,8 +71,12 @@ pub State is saved_state.Stored {
     kept_cast = tx.keeps_rule("only a host changes the cast", hosts_keep_cast)
     proved require kept_cast
 
-    hosts_run_rounds = rounds.all_changes(before.rounds, (_, _, _) => is_host)
-    kept_hosts = tx.keeps_rule("only a host changes a round", hosts_run_rounds)
+    hosts_run_rounds = rounds.all_changes(before.rounds, (_, old_round, new_round) => {
+      is_due = old_round?.stage is some(:open(closes)) and closes <= tx.now
+      is_host or (is_due and new_round?.stage is some(:closed(_)))
+    })
+
+    kept_hosts = tx.keeps_rule("only a host or the clock changes a round", hosts_run_rounds)
     proved require kept_hosts
 
     // A host may still take back a round that nobody has answered.
@@ -81,5 +103,31 @@ pub State is saved_state.Stored {
 
     kept_deadline = tx.keeps_rule("answers change only while their round is open", in_time)
     proved require kept_deadline
+
+    stays_closed = rounds.all_changes(
+      before.rounds,
+      (_, old_round, new_round) => match old_round?.stage {
+        some(:closed(_)) => false
+        some(:open(closes)) if closes <= tx.now => new_round?.stage is some(:closed(_))
+        else => true
+      },
+    )
+    kept_closed = tx.keeps_rule("a round never reopens", stays_closed)
+    proved require kept_closed
+
+    after_closing =
+      boards.all_changes(before.boards, (id, _, _) => rounds.get(id)?.stage is some(:closed(_)))
+    kept_hidden =
+      tx.keeps_rule("answers are only revealed once their round has closed", after_closing)
+    proved require kept_hidden
+
+    rescored = boards.all_changes(before.boards, (id, _, _) => after.is_scored(id))
+      and scores.all_changes(before.scores, (id, _, _) => after.is_scored(id))
+    kept_scores = tx.keeps_rule("a round's scores are those of its groups", rescored)
+    proved require kept_scores
   }
+}
+
+fn State.is_scored(self, round_id: Str) -> Bool {
+  @boards.get(round_id) is some(boards) and @scores.get(round_id) == scoring.scores_of(boards)
 }

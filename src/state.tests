@@ -1,6 +1,7 @@
 // These tests break each rule in `State.rules` on purpose. The mutations never do, so nothing else
 // would notice if a rule were weakened or removed.
 import ./round { Plan, Prompt, Stage }
+import ./scoring { board_of }
 
 const closing = Moment.epoch() + 1h
 
@@ -14,6 +15,11 @@ fn put_sheet(edit db: State, round_id: Str, player_id: Str, text: round.AnswerTe
   db.sheets.put((round_id, player_id), Private(player_id, sheet))
 }
 
+fn put_boards(edit db: State, round_id: Str, boards: List<Board>) {
+  db.scores.put(round_id, scoring.scores_of(boards))
+  db.boards.put(round_id, boards)
+}
+
 // It has a round at each stage, whose id is that stage's name.
 fn sample_state() -> State {
   var db = State {}
@@ -21,6 +27,7 @@ fn sample_state() -> State {
   db.rounds.put("open", round_at(:open(closing)))
   db.rounds.put("closed", round_at(:closed(Moment.epoch())))
   put_sheet(edit db, "closed", "ann", "Pip")
+  put_boards(edit db, "closed", [board_of(:crowd, "a a b")])
   db
 }
 
@@ -48,10 +55,12 @@ test "only a host changes the cast" {
   expect not is_allowed("ann", db => db.characters.put("pip", Character { name: "Pip" }))
 }
 
-test "only a host changes a round" {
+test "only a host or the clock changes a round" {
   id = each("new", "draft", "open")
   expect is_allowed("host", db => db.rounds.put(id, round_at(:open(closing + 1h))))
   expect not is_allowed("ann", db => db.rounds.put(id, round_at(:open(closing + 1h))))
+  expect is_allowed("", now: closing, db => db.rounds.put("open", round_at(:closed(closing))))
+  expect not is_allowed("", db => db.rounds.put("open", round_at(:closed(closing))))
 }
 
 test "a posted round's prompts never change" {
@@ -79,4 +88,31 @@ test "answers change only while their round is open" {
   expect not is_allowed("ann", now: closing, db => put_sheet(edit db, "open", "ann", "Mara"))
   expect not is_allowed("ann", db => put_sheet(edit db, each("draft", "closed"), "ann", "Mara"))
   expect not is_allowed("ann", db => db.sheets.remove(("closed", "ann")))
+}
+
+test "a round never reopens" {
+  reopened = round_at(:open(closing + 1h))
+  expect not is_allowed("host", db => db.rounds.put("closed", reopened))
+  expect not is_allowed("host", now: closing, db => db.rounds.put("open", reopened))
+}
+
+test "answers are only revealed once their round has closed" {
+  expect not is_allowed("host", db => put_boards(edit db, "open", [board_of(:crowd, "a")]))
+  expect is_allowed("host", db => {
+    db.rounds.put("open", round_at(:closed(Moment.epoch())))
+    put_boards(edit db, "open", [board_of(:crowd, "a")])
+  })
+}
+
+// The closed round's board, with its "b" moved in with the others.
+fn regrouped() -> Board {
+  var moved = board_of(:crowd, "a a b")
+  moved.answers[2].place = :grouped(:character("a"))
+  moved
+}
+
+test "a round's scores are those of its groups" {
+  expect is_allowed("host", db => put_boards(edit db, "closed", [regrouped()]))
+  expect not is_allowed("host", db => db.boards.put("closed", [regrouped()]))
+  expect not is_allowed("host", db => db.scores.put("closed", scoring.scores_of([regrouped()])))
 }

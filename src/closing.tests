@@ -1,0 +1,111 @@
+import calls { Seen }
+import tasks
+import server/scenarios { TestClient, anonymous, becomes_true, kill, start, wait }
+import ./account { joined }
+import ./answers { answer, answering }
+import ./cast { host_with_cast, member_named }
+import ./main { play }
+import ./results { Results }
+import ./schedule { open_round }
+
+with scenarios
+
+pub data Game { host: TestClient, ann: TestClient, id: Text }
+
+// An open round that five players have answered. Worked out by hand, it scores like this:
+// - The crowd prompt has two for Pip and two for Mara, who all score 5. Ed's "Mora" waits.
+// - On the lone prompt only Ann scores 5. Bo and Cy share Pip, Di's Barnacle isn't accepted, and
+//   Ed's "Skipper" is a write-in.
+pub fn answered_game() -> Game {
+  (host, ann) = (host_with_cast(), joined("ann"))
+  id = open_round(host)
+  answer(ann, id, "Pip", "the captian")
+  answer(joined("bo"), id, "pip toliver", "Pip")
+  answer(joined("cy"), id, "Mara", "Pip")
+  answer(joined("di"), id, "Captain", "Barnacle")
+  answer(joined("ed"), id, "Mora", "Skipper")
+  Game { host, ann, id }
+}
+
+pub const first_standings = "1 ann 10, 2 bo 5, 2 cy 5, 2 di 5, 5 ed 0"
+
+pub fn closed_game() -> Game {
+  game = answered_game()
+  game.host.send(Server.closing.close_now(game.id))
+  game
+}
+
+pub fn Game.results(self) -> Results {
+  @ann.send(Server.results.of_round(@id)) else panic("it hasn't closed")
+}
+
+pub fn Game.has_closed(self) -> Bool { @ann.send(Server.results.of_round(@id)) is not none }
+
+pub fn Game.standings(self) -> Text {
+  @results().standings.map(row => "{row.rank} {row.name} {row.points}").join(", ")
+}
+
+test "a round closes by itself on time, and not before" {
+  play(() => {
+    game = answered_game()
+    wait(58m)
+    expect not game.has_closed()
+    wait(2m)
+    expect game.standings() == first_standings and game.results().waiting == 1
+    expect anonymous().send(Server.results.of_round(game.id)) fails e and e.kind is :signed_out
+  })
+}
+
+test "a round whose time passed while the server was down closes when it starts" {
+  play(() => {
+    game = answered_game()
+    kill()
+    wait(2h)
+    start([])
+    expect becomes_true(5s, () => game.has_closed())
+    expect game.standings() == first_standings
+  })
+}
+
+test "only a host closes a round early, and it then stays closed" {
+  play(() => {
+    Game { host, ann, id } = answered_game()
+    expect ann.send(Server.closing.close_now(id)) fails e and e.kind is :forbidden
+    host.send(Server.closing.close_now(id))
+    expect answer(ann, id, "Mara") fails e and e.message == "This round has closed."
+    expect host.send(Server.closing.close_now(id)) fails e and e.message == "This round has closed."
+    expect host.send(Server.schedule.take_back(id)) fails e
+      and e.message == "This round has closed."
+  })
+}
+
+test "an answer that races the closing is either counted or refused" {
+  play(() => {
+    host = host_with_cast()
+    (players, id) = ([joined("ann"), joined("bo")], open_round(host))
+    saves = players.map(player => answering(player, id, "Pip"))
+    simulate(only: [], () => {
+      replies = tasks.map_index(3, i => {
+        if i == 2 {
+          host.post_call(Server.closing.close_now(id))
+        } else {
+          players[i].post_call(saves[i])
+        }
+      })
+
+      counted = Game { host, ann: players[0], id }.results().standings.map(row => copy row.name)
+      expect counted.has("ann") == (replies[0].status() == 200)
+      expect counted.has("bo") == (replies[1].status() == 200)
+    })
+  })
+}
+
+test "changing the cast after closing changes no result" {
+  play(() => {
+    game = closed_game()
+    at_closing = game.results()
+    game.host.send(Server.cast.remove(Seen.of(member_named(game.host, "Mira Quill"))))
+    _ = game.host.send(Server.cast.add(cast.Names { name: "Mora" }))
+    expect game.results() == at_closing
+  })
+}

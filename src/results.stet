@@ -1,0 +1,114 @@
+// A closed round's groups and points, as the whole club sees them.
+import server/backend { User }
+import ./access
+import ./account
+import ./board { Answer, Board, Group, Place }
+import ./cast
+import ./grouping
+import ./round { Goal }
+import ./scoring
+import ./standings { Standing }
+import ./state { State }
+
+pub data Player { key id: Text, name: Text }
+
+// The answers that are spelled alike. `text` is how most of their players typed it.
+pub data Spelled { key spelling: Text, text: Text, place: Place, players: List<Player> }
+
+pub data NamedGroup { key group: Group, name: Text }
+
+// `points` is what each of its players scores.
+pub data GroupResult {
+  key group: Group,
+  name: Text,
+  size: Int,
+  points: Int,
+  is_accepted: Bool,
+  answers: List<Spelled>,
+}
+
+pub data Tie { answer: Spelled, between: List<NamedGroup> }
+
+// `groups` has those that score most first, and `unclaimed` has the accepted answers that nobody
+// gave.
+pub data BoardResult {
+  question: Text,
+  goal: Goal,
+  groups: List<GroupResult> = [],
+  ties: List<Tie> = [],
+  unclaimed: List<Text> = [],
+}
+
+pub data Results { boards: List<BoardResult>, standings: List<Standing>, waiting: Int }
+
+// It's none until the round has closed.
+export query of_round(_user: User, db: State, id: Text) -> Results? {
+  (boards, scores) = try access.outcome(db, id)
+  Results {
+    boards: boards.map(saved => board_result(db, saved)),
+    standings: standings.ranked(db, scores.points),
+    waiting: scores.waiting,
+  }
+}
+
+// A group of write-ins is named by the way that most of them were typed.
+pub fn group_name(db: State, saved: Board, group: Group) -> Text {
+  match group {
+    :character(id) => cast.name_of(db, id)
+    :write_in(_) => commonest_text(saved.answers.filter(answer => answer.place == :grouped(group)))
+  }
+}
+
+fn board_result(db: State, saved: Board) -> BoardResult {
+  var shown = BoardResult { question: saved.question, goal: saved.goal }
+  var members = Map<Place, List<Answer>>(), points = Map<Place, Int>()
+  for i, earned in scoring.points_of(saved) {
+    answer = saved.answers[i]
+    members.get_or_insert(answer.place, []).push(answer)
+    points[answer.place] = earned
+  }
+
+  for place, answers in members {
+    match place {
+      :grouped(group) => shown.groups.push(GroupResult {
+        group,
+        name: group_name(db, saved, group),
+        size: answers.size,
+        points: points.get(place) else panic("each place was scored"),
+        is_accepted: saved.accepted.has(group),
+        answers: by_spelling(db, answers),
+      })
+      :waiting(ids) => shown.ties.append(ties_between(db, ids, answers))
+    }
+  }
+
+  shown.groups.sort_by(it => (-it.points, -it.size, it.name[..]))
+  shown.unclaimed = saved.accepted
+    .filter(group => group is :character(_) and not members.has(:grouped(group)))
+    .map(group => group_name(db, saved, group))
+  shown
+}
+
+fn ties_between(db: State, character_ids: [Text], answers: [Answer]) -> List<Tie> {
+  between =
+    character_ids.map(id => NamedGroup { group: :character(id), name: cast.name_of(db, id) })
+  by_spelling(db, answers).map(answer => Tie { answer, between })
+}
+
+// The commonest spelling comes first.
+pub fn by_spelling(db: State, answers: [Answer]) -> List<Spelled> {
+  grouping.by_popularity(answers.map(answer => copy answer.spelling)).map(spelling => {
+    alike = answers.filter(answer => answer.spelling == spelling)
+    players = alike.map(it => Player { id: it.player_id, name: account.name_of(db, it.player_id) })
+    Spelled {
+      spelling,
+      text: commonest_text(alike),
+      place: alike[0].place,
+      players: players.sorted_by(player => player.name[..]),
+    }
+  })
+}
+
+fn commonest_text(answers: [Answer]) -> Text {
+  grouping.by_popularity(answers.map(answer => Text(answer.text.trim())))[0]
+}
