@@ -20,6 +20,11 @@ h1, h2, h3, .show-title { overflow-wrap: anywhere }
 }
 .show-title { font-size: clamp(1.75rem, 5vw, 2.75rem); font-weight: 800; line-height: 1.1; letter-spacing: -0.02em }
 
+.banner { display: flex; flex-wrap: wrap; align-items: center; gap: 1rem 1.25rem; padding: clamp(1.25rem, 3vw, 2rem); border-radius: 1.25rem }
+.banner > svg { width: 2.75rem; height: 2.75rem; color: var(--gold) }
+.banner > div { display: grid; flex: 1 1 13rem; gap: 0.375rem }
+.banner h2:not(.show-title) { font-size: 1.5rem; font-weight: 800 }
+
 /* Signing in */
 .lobby { display: grid; grid-template-columns: 1fr 1fr; min-height: 100dvh }
 .lobby > aside { display: grid; align-content: center; gap: 1rem; padding: clamp(1.5rem, 6vw, 5rem); font-size: 1.15rem }
@@ -48,3 +53,6 @@ fieldset[name=code] { display: contents }
 /* A main column with a narrower one beside it. */
 .with-aside { display: grid; grid-template-columns: minmax(0, 1fr) 21rem; gap: 1.5rem; align-items: start }
 @media (max-width: 56rem) { .with-aside { grid-template-columns: minmax(0, 1fr) } }
+
+/* Marks the person who is looking. */
+mark { padding: 0.05rem 0.45rem; border-radius: 1rem; color: var(--on-gold); background: var(--gold); font-size: 0.8rem; font-weight: 700 }

@@ -6,6 +6,7 @@ import router
 import time
 import widgets/dialog
 import widgets/toasts
+import ../../src/closing
 import ../../src/drafts
 import ../../src/rounds { Overview }
 import ../../src/schedule
@@ -73,6 +74,15 @@ view DraftControls(overview: Overview) {
 view OpenControls(overview: Overview, closes: Moment) {
   var draft = Draft.of(closes)
 
+  action close_now() {
+    skip if running
+
+    detail = "Everyone's answers will be revealed and scored. A round can't be reopened."
+    if await dialog.confirm("Close this round now?", detail, accept: "Close and reveal") {
+      await Server.closing.close_now(overview.id)
+    }
+  }
+
   action take_back() {
     skip if running
 
@@ -94,6 +104,7 @@ view OpenControls(overview: Overview, closes: Moment) {
     <button>"Save time"</button>
   </form>
   <div class="row">
+    <button on.click={close_now()}>"Close now"</button>
     if overview.players.is_empty() {
       <button class="ghost" on.click={take_back()}>"Take back to edit"</button>
     }
