@@ -3,7 +3,7 @@
 import calls
 import server/backend { Staff, Tx, User }
 import server/private_rows
-import ./board { Board }
+import ./board { Board, Ruling }
 import ./character { Character }
 import ./roles { Role }
 import ./round { Round, Sheet }
@@ -114,4 +114,20 @@ pub fn player_ids(db: State, round_id: Str) -> List<Text> {
 
 pub fn outcome(db: State, round_id: Str) -> (List<Board>, Scores)? {
   (try db.boards.get(round_id), try db.scores.get(round_id))
+}
+
+// The earliest comes first.
+pub fn rulings(db: State, round_id: Str) -> List<((Text, Text), Ruling)> {
+  db.rulings.all().under(round_id).to_list()
+}
+
+// Returns all of the round's boards, if it has one at `position`.
+pub fn boards_to_rule_on(db: State, host: Staff, round_id: Str, position: Int) -> List<Board> {
+  if hosted_round(db, host, round_id).stage is not :closed(_) {
+    fail calls.invalid("That round hasn't closed yet.")
+  }
+
+  boards = db.boards.get(round_id) else panic("closing a round saves its boards")
+  if not (0 <= position < boards.size) { fail calls.not_found("There's no such prompt.") }
+  boards
 }

@@ -23,6 +23,7 @@ test "each route keeps users apart" with scenarios {
     :shared("/_calls/rounds/*"),
     :shared_input("/_calls/answers/*", "id"),
     :shared("/_calls/results/*"),
+    :shared("/_calls/rulings/of_round"),
   ])
 }
 
@@ -96,8 +97,8 @@ const only_for_admins = """
   """
 
 const only_for_hosts = """
-  /_calls/people/* /_calls/drafts/* /_calls/schedule/* /_calls/closing/* /_calls/cast/*
-  except /_calls/cast/list /_calls/cast/try_answer
+  /_calls/people/* /_calls/drafts/* /_calls/schedule/* /_calls/closing/* /_calls/cast/* /_calls/rulings/*
+  except /_calls/rulings/of_round /_calls/cast/list /_calls/cast/try_answer
   """
 
 // This is called for each of two users, on one server. If the test can't make an export work, it

@@ -10,3 +10,31 @@ pub type Place = grouped(Group) | waiting(List<Text>)
 pub data Answer { player_id: Text, text: AnswerText, spelling: Text, place: Place }
 
 pub data Board { question: Question, goal: Goal, accepted: List<Group>, answers: List<Answer> }
+
+// Each player's id and what they typed, which no ruling may change.
+pub fn Board.as_typed(self) -> List<(Text, AnswerText)> {
+  @answers.map(answer => (copy answer.player_id, copy answer.text))
+}
+
+// Moves every answer that has this spelling, so that a ruling can't favor one player over another
+// who typed the same thing.
+pub fn Board.regroup(edit self, spelling: Str, group: Group) {
+  claim @as_typed() == (old self).as_typed() and @answers.size == (old @answers).size
+  claim every i, was in old @answers {
+    @answers[i].place == if was.spelling == spelling { Place.grouped(group) } else { was.place }
+  }
+
+  for edit answer in @answers {
+    if answer.spelling == spelling { answer.place = :grouped(group) }
+  }
+}
+
+// What a host decided, in the words that were on the screen at the time.
+pub type Decision =
+  | counted_as(answer: Text, group: Text)
+  | set_apart(answer: Text)
+  | accepted(group: Text)
+  | rejected(group: Text)
+
+// `position` is that of the prompt in its round.
+pub data Ruling { host_id: Text, at: Moment, position: Int, decision: Decision }

@@ -28,8 +28,8 @@ fn close_if_due(edit db: State, edit tx: Tx, id: Str) {
 fn close(edit db: State, id: Str, saved: Round, at: Moment) {
   db.rounds.put(id, Round { plan: saved.plan, stage: :closed(at) })
   boards = boards_for(db, id, saved)
-  db.scores.put(id, scoring.scores_of(boards))
-  db.boards.put(id, boards)
+  db.scores.insert(id, scoring.scores_of(boards))
+  db.boards.insert(id, boards)
 }
 
 fn boards_for(db: State, id: Str, saved: Round) -> List<Board> {

@@ -1,4 +1,5 @@
 // A closed round's groups and points, as the whole club sees them.
+import unicode
 import server/backend { User }
 import ./access
 import ./account
@@ -59,7 +60,7 @@ pub fn group_name(db: State, saved: Board, group: Group) -> Text {
   }
 }
 
-fn board_result(db: State, saved: Board) -> BoardResult {
+pub fn board_result(db: State, saved: Board) -> BoardResult {
   var shown = BoardResult { question: saved.question, goal: saved.goal }
   var members = Map<Place, List<Answer>>(), points = Map<Place, Int>()
   for i, earned in scoring.points_of(saved) {
@@ -96,17 +97,21 @@ fn ties_between(db: State, character_ids: [Text], answers: [Answer]) -> List<Tie
 }
 
 // The commonest spelling comes first.
-pub fn by_spelling(db: State, answers: [Answer]) -> List<Spelled> {
-  grouping.by_popularity(answers.map(answer => copy answer.spelling)).map(spelling => {
-    alike = answers.filter(answer => answer.spelling == spelling)
-    players = alike.map(it => Player { id: it.player_id, name: account.name_of(db, it.player_id) })
-    Spelled {
-      spelling,
-      text: commonest_text(alike),
-      place: alike[0].place,
-      players: players.sorted_by(player => player.name[..]),
-    }
-  })
+fn by_spelling(db: State, answers: [Answer]) -> List<Spelled> {
+  spellings = grouping.by_popularity(answers.map(answer => copy answer.spelling))
+  spellings.filter_map(spelling => spelled(db, answers, spelling))
+}
+
+pub fn spelled(db: State, answers: [Answer], spelling: Str) -> Spelled? {
+  alike = answers.filter(answer => answer.spelling == spelling)
+  first = try alike.first()
+  players = alike.map(it => Player { id: it.player_id, name: account.name_of(db, it.player_id) })
+  Spelled {
+    spelling,
+    text: commonest_text(alike),
+    place: first.place,
+    players: players.sorted_by(player => unicode.name_key(player.name)),
+  }
 }
 
 fn commonest_text(answers: [Answer]) -> Text {

@@ -11,6 +11,7 @@ import ./people
 import ./reset
 import ./results
 import ./rounds
+import ./rulings
 import ./schedule
 import ./state { database }
 
@@ -32,6 +33,7 @@ pub fn add(edit router: backend.Router) {
   reset.add_routes(edit router)
   results.add_routes(edit router)
   rounds.add_routes(edit router)
+  rulings.add_routes(edit router)
   schedule.add_routes(edit router)
   backend.add_sign_out(edit router, database)
   router.background(() => closing.close_rounds_on_time())

@@ -4,7 +4,7 @@ import server/members
 import server/private_rows { Private }
 import server/saved_state
 import server/store
-import ./board { Board }
+import ./board { Board, Ruling }
 import ./character { Character }
 import ./roles { Role }
 import ./round { Round, Sheet }
@@ -36,6 +36,9 @@ pub type State {
   // saved so that the leaderboard needn't score every round again.
   pub boards: store.Table<Text, List<Board>> = store.Table(),
   pub scores: store.Table<Text, Scores> = store.Table(),
+
+  // By round id, and then in the order that they were made.
+  pub rulings: store.Table<(Text, Text), Ruling> = store.Table(),
 }
 
 pub State is store.Tables
@@ -61,7 +64,7 @@ pub State is saved_state.Stored {
   // This runs after every change, whichever mutation, job or sign-up made it. If a rule is broken,
   // nothing is saved. Each `proved require` shows that nothing in this program can break its rule.
   fn rules(before: State, after: State, edit tx: saved_state.Tx) {
-    State { names, characters, rounds, sheets, boards, scores } = after
+    State { names, characters, rounds, sheets, boards, scores, rulings } = after
     is_host = tx.role >= Role.host.rank()
 
     only_own_name = names.all_changes(before.names, (member_id, _, _) => member_id == tx.user_id)
@@ -125,6 +128,24 @@ pub State is saved_state.Stored {
       and scores.all_changes(before.scores, (id, _, _) => after.is_scored(id))
     kept_scores = tx.keeps_rule("a round's scores are those of its groups", rescored)
     proved require kept_scores
+
+    only_regrouped = boards.all_changes(before.boards, (_, old_boards, new_boards) => {
+      was = old_boards else return true
+      is_host
+        and new_boards is some(now)
+        and now.map(it => it.as_typed()) == was.map(it => it.as_typed())
+    })
+
+    kept_answers =
+      tx.keeps_rule("only a host regroups answers, and nobody rewrites them", only_regrouped)
+    proved require kept_answers
+
+    only_added = rulings.all_changes(before.rulings, (_, old_ruling, ruling) => {
+      old_ruling is none and is_host and ruling?.host_id == tx.user_id
+    })
+
+    kept_rulings = tx.keeps_rule("a ruling names its host, and stays on record", only_added)
+    proved require kept_rulings
   }
 }
 

@@ -116,3 +116,21 @@ test "a round's scores are those of its groups" {
   expect not is_allowed("host", db => db.boards.put("closed", [regrouped()]))
   expect not is_allowed("host", db => db.scores.put("closed", scoring.scores_of([regrouped()])))
 }
+
+test "only a host regroups answers, and nobody rewrites them" {
+  expect not is_allowed("ann", db => put_boards(edit db, "closed", [regrouped()]))
+  rewritten = board_of(:crowd, each("a a a", "a a", "a a b b"))
+  expect not is_allowed("host", db => put_boards(edit db, "closed", [rewritten]))
+}
+
+test "a ruling names its host, and stays on record" {
+  ruling = Ruling { host_id: "host", at: closing, position: 0, decision: :set_apart("b") }
+  anns = Ruling { ..ruling, host_id: "ann" }
+  key: (Text, Text) = ("closed", "1")
+  expect is_allowed("host", db => db.rulings.put(key, ruling))
+  expect not is_allowed(each("host", "ann"), db => db.rulings.put(key, anns))
+
+  var ruled = sample_state()
+  ruled.rulings.put(key, ruling)
+  expect not is_allowed("host", before: ruled, db => db.rulings.remove(key))
+}

@@ -15,7 +15,10 @@ pub view BoardCard(board: BoardResult, position: Int, my_id: Str) {
     <ul>
       for tie in board.ties key tie.answer.spelling {
         <li class="tie">
-          <p><strong>"Waiting for a ruling: "</strong> "{locale.list(tie.between.map(it => copy it.name), :disjunction)}?"</p>
+          <p>
+            <strong>"Waiting for a ruling: "</strong>
+            "{locale.list(tie.between.map(it => copy it.name), :disjunction)}?"
+          </p>
           <AnswerLine answer={tie.answer} my_id={my_id}/>
         </li>
       }
@@ -27,7 +30,9 @@ pub view BoardCard(board: BoardResult, position: Int, my_id: Str) {
       }
     </ul>
     if not board.unclaimed.is_empty() {
-      <p class="muted unclaimed">"Nobody thought of {locale.list(board.unclaimed, :disjunction)}."</p>
+      <p class="muted unclaimed">
+        "Nobody thought of {locale.list(board.unclaimed, :disjunction)}."
+      </p>
     }
   </PromptCard>
 }

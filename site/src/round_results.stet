@@ -28,7 +28,10 @@ pub view WaitingNotice(waiting: Int, children: view()) {
   if waiting > 0 {
     <div class="alert warning" role="status">
       <Icon name={icons.gavel}/>
-      <p>"{waiting.with_noun("answer is", "answers are")} waiting for the host's ruling, so scores may change. " children()</p>
+      <p>
+        "{waiting.with_noun("answer is", "answers are")} waiting for the host's ruling, so scores may change. "
+        children()
+      </p>
     </div>
   }
 }
@@ -48,7 +51,9 @@ view Headline(standings: [Standing], is_final: Bool, my_id: Str) {
         }
       </h2>
       if standings.first_where(row => row.player_id == my_id) is some(mine) {
-        <p>"You scored {mine.points} points, which puts you {ordinal(mine.rank)} of {standings.size}."</p>
+        <p>
+          "You scored {mine.points} points, which puts you {ordinal(mine.rank)} of {standings.size}."
+        </p>
       }
     </div>
   </div>

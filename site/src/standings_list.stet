@@ -32,4 +32,5 @@ pub fn ordinal(rank: Int) -> Text {
   }
 }
 
-expect [1, 2, 3, 4, 11, 13, 21, 112].map(ordinal).join(" ") == "1st 2nd 3rd 4th 11th 13th 21st 112th"
+expect [1, 2, 3, 4, 11, 13, 21, 112].map(ordinal).join(" ")
+  == "1st 2nd 3rd 4th 11th 13th 21st 112th"
