@@ -13,7 +13,7 @@ pub fn rows_of(tab: BrowserTab, selector: Str, width: Int) -> List<Text> {
 }
 
 pub fn bars(tab: BrowserTab, prompt: Int) -> List<Text> {
-  rows_of(tab, "#prompt-{prompt} .bar > :not(.fill)", 3)
+  rows_of(tab, "#prompt-{prompt} .bar > :not(.fill, button)", 3)
 }
 
 pub fn standings_on(tab: BrowserTab) -> List<Text> {

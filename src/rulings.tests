@@ -1,10 +1,12 @@
 import calls { ExportCall }
 import tasks
-import server/scenarios
+import test_tabs { css }
+import server/scenarios { becomes_true, wait }
 import ./cast { member_named }
 import ./closing { Game, closed_game, first_standings }
 import ./main { play }
 import ./people { invited }
+import ./results { bars, standings_on }
 import ./schedule { open_round }
 
 with scenarios
@@ -132,5 +134,57 @@ test "a ruling is saved once, with its scores, even if the server crashes or its
     same_call.send(move)
     expect game.standings() == "1 ann 7, 2 cy 5, 2 di 5, 2 ed 5, 5 bo 2"
     expect game.ann.send(Server.rulings.of_round(game.id)).size == 1
+  })
+}
+
+// ## Through the page
+
+test "a host rules on a tie, and a player's open screen follows" with test_tabs {
+  play(() => {
+    Game { host, ann, id } = closed_game()
+    (bench, tab) = (host.open_tab("/rounds/{id}"), ann.open_tab("/rounds/{id}"))
+    expect tab.count(css("main button")) == 0 and tab.count(css(".alert")) == 1
+    bench.click("Count “Mora” as Mara Quill")
+    expect becomes_true(5s, () => tab.is_visible("ann wins the round"))
+    expect bars(tab, 1) == ["3 | Mara Quill | +5 each", "2 | Pip Tolliver | +2 each"]
+    expect standings_on(tab)
+      == ["1 | ann | 7", "2 | cy | 5", "2 | di | 5", "2 | ed | 5", "5 | bo | 2"]
+    expect tab.is_visible("Admin counted “Mora” as Mara Quill.") and tab.count(css(".alert")) == 0
+  })
+}
+
+test "a host moves an answer by the dialog, sets it apart again, and accepts it" with test_tabs {
+  play(() => {
+    game = closed_game()
+    tab = game.host.open_tab("/rounds/{game.id}")
+    for search in ["mira", "own"] {
+      tab.click("Move “Skipper” in prompt 2")
+      tab.type("Group", search)
+      tab.press("enter")
+      wait(1s)
+    }
+
+    tab.click("Accept Skipper in prompt 2")
+    wait(1s)
+    tab.click("Reject Mara Quill in prompt 2")
+    expect bars(tab, 2)[0] == "1 | Skipper | +5" and tab.is_visible("5 fans tie for first")
+    expect tab.texts(css(".rulings p")) == [
+      "Admin rejected Mara Quill.",
+      "Admin accepted Skipper.",
+      "Admin gave “Skipper” a group of its own.",
+      "Admin counted “Skipper” as Mira Quill.",
+    ]
+  })
+}
+
+test "a host whose ruling is overtaken by another is told" with test_tabs {
+  play(() => {
+    game = closed_game()
+    tab = game.host.open_tab("/rounds/{game.id}")
+    tab.set_network(:late_request(2s))
+    tab.click("Count “Mora” as Mira Quill")
+    game.host.send(counting_as(game, 0, "Mora", "Mara Quill"))
+    expect becomes_true(10s, () => tab.has_text(css("body"), "changed since"))
+    expect group_in(game, 0, "Mara Quill").size == 3
   })
 }

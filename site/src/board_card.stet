@@ -3,8 +3,10 @@ import locale
 import ../../src/results { BoardResult, GroupResult, Spelled }
 import ../../src/round { Goal }
 import ./goals { PromptCard }
+import ./ruling_controls { AcceptButton, Bench, MoveButtons }
 
-pub view BoardCard(board: BoardResult, position: Int, my_id: Str) {
+// Only a host has a `bench`.
+pub view BoardCard(board: BoardResult, position: Int, my_id: Str, bench: Bench?) {
   live biggest = board.groups.map(group => group.size).max() else 1
 
   <PromptCard position={position} goal={board.goal} id="prompt-{position + 1}">
@@ -12,7 +14,7 @@ pub view BoardCard(board: BoardResult, position: Int, my_id: Str) {
     if board.groups.is_empty() and board.ties.is_empty() {
       <p class="muted">"Nobody answered this one."</p>
     }
-    <ul>
+    <ul tabindex="-1">
       for tie in board.ties key tie.answer.spelling {
         <li class="tie">
           <p>
@@ -20,12 +22,22 @@ pub view BoardCard(board: BoardResult, position: Int, my_id: Str) {
             "{locale.list(tie.between.map(it => copy it.name), :disjunction)}?"
           </p>
           <AnswerLine answer={tie.answer} my_id={my_id}/>
+          if bench is some(at) {
+            <div class="row"><MoveButtons bench={at} shown={board} answer={tie.answer} suggested={tie.between}/></div>
+          }
         </li>
       }
       for group in board.groups {
         <li class="group">
-          <Bar group={group} goal={board.goal} biggest={@biggest}/>
-          for answer in group.answers { <AnswerLine answer={answer} my_id={my_id}/> }
+          <Bar group={group} goal={board.goal} biggest={@biggest}>
+            if board.goal is :lone and bench is some(at) { <AcceptButton bench={at} group={group}/> }
+          </Bar>
+          for answer in group.answers {
+            <div class="line">
+              <AnswerLine answer={answer} my_id={my_id}/>
+              if bench is some(at) { <MoveButtons bench={at} shown={board} answer={answer}/> }
+            </div>
+          }
         </li>
       }
     </ul>
@@ -37,12 +49,13 @@ pub view BoardCard(board: BoardResult, position: Int, my_id: Str) {
   </PromptCard>
 }
 
-view Bar(group: GroupResult, goal: Goal, biggest: Int) {
+view Bar(group: GroupResult, goal: Goal, biggest: Int, children: view()) {
   <div class="bar" class.scored={group.points > 0}>
     <span class="fill" style.width="{group.size * 100 / biggest}%"></span>
     <span class="size" title={group.size.with_noun("player", "players")}>{group.size}</span>
     <strong>{group.name}</strong>
     <span class="verdict">{verdict(group, goal)}</span>
+    children()
   </div>
 }
 

@@ -2,16 +2,22 @@
 import icons { Icon }
 import locale
 import ../../src/results { Results }
+import ../../src/rulings { ShownRuling }
 import ../../src/standings { Standing }
 import ./board_card { BoardCard }
+import ./ruling_controls { Bench }
+import ./ruling_log { RulingLog }
 import ./standings_list { StandingsList, ordinal }
 
-pub view RoundResults(shown: Results, my_id: Str) {
+pub view RoundResults(round_id: Str, shown: Results, log: [ShownRuling], my_id: Str, may_rule: Bool) {
   <Headline standings={shown.standings} is_final={shown.waiting == 0} my_id={my_id}/>
   <WaitingNotice waiting={shown.waiting}/>
   <div class="with-aside">
     <div class="stack">
-      for i, board in shown.boards key i { <BoardCard board={board} position={i} my_id={my_id}/> }
+      for i, board in shown.boards key i {
+        bench = if may_rule { some(Bench { round_id, position: i }) } else { none }
+        <BoardCard board={board} position={i} my_id={my_id} bench={bench}/>
+      }
     </div>
     <aside class="stack">
       if not shown.standings.is_empty() {
@@ -20,6 +26,7 @@ pub view RoundResults(shown: Results, my_id: Str) {
           <StandingsList standings={shown.standings} my_id={my_id}/>
         </div>
       }
+      if not log.is_empty() { <RulingLog log={log}/> }
     </aside>
   </div>
 }
