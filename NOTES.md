@@ -38,5 +38,5 @@ The game:
 - A player may skip prompts. Clearing every answer takes them out of the round.
 - An answer that matches nobody in the cast is a write-in. Write-ins of five letters or more join a commoner one that's a small typo away, unless their digits differ.
 - A host can close a round early, or move its closing time until that has passed.
-- Players who tie share a rank, and the next rank is skipped.
+- Players who tie share a rank, and the next rank is skipped. All who tie for first win the round, unless nobody scored.
 - After closing, a host can move any answer to a character, to a group of write-ins or to a group of its own, and can accept or reject any group on a lone prompt. There is no time limit on that.

@@ -24,6 +24,7 @@ test "each route keeps users apart" with scenarios {
     :shared_input("/_calls/answers/*", "id"),
     :shared("/_calls/results/*"),
     :shared("/_calls/rulings/of_round"),
+    :shared("/_calls/leaderboard/*"),
   ])
 }
 

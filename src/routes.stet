@@ -7,6 +7,7 @@ import ./answers
 import ./cast
 import ./closing
 import ./drafts
+import ./leaderboard
 import ./people
 import ./reset
 import ./results
@@ -29,6 +30,7 @@ pub fn add(edit router: backend.Router) {
   cast.add_routes(edit router)
   closing.add_routes(edit router)
   drafts.add_routes(edit router)
+  leaderboard.add_routes(edit router)
   people.add_routes(edit router)
   reset.add_routes(edit router)
   results.add_routes(edit router)

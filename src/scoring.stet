@@ -18,6 +18,10 @@ spec fn points_due(board: Board, place: Place) -> Int {
   }
 }
 
+spec fn points_due_to(player_id: Str, board: Board) -> Int {
+  board.answers.sum(it => if it.player_id == player_id { points_due(board, it.place) } else { 0 })
+}
+
 // ## Scoring a round
 
 // The points for each of the board's answers, in their order.
@@ -76,6 +80,8 @@ fn group_sizes(board: Board) -> Map<Group, Int> {
 pub data Scores { points: Map<Text, Int>, waiting: Int }
 
 pub fn scores_of(boards: [Board]) -> Scores {
+  claim every id: Text { (result.points.get(id) else 0) == boards.sum(board => points_due_to(id, board)) }
+
   var totals = Map<Text, Int>()
   for board in boards {
     for i, earned in points_of(board) {
@@ -85,4 +91,10 @@ pub fn scores_of(boards: [Board]) -> Scores {
 
   waiting = boards.sum(board => board.answers.count(answer => answer.place is :waiting(_)))
   Scores { points: totals, waiting }
+}
+
+// The ids of those who scored the most. Nobody wins a round in which nobody scored.
+pub fn Scores.winners(self) -> List<Text> {
+  best = @points.values().max() else 0
+  @points.keys().filter(id => best > 0 and @points.get(id) == best)
 }

@@ -1,9 +1,12 @@
 // Who is ahead, in one round or over several.
+import fields
 import unicode
 import ./account
 import ./state { State }
 
 pub data Standing { key player_id: Text, rank: Int, name: Text, points: Int }
+
+pub Standing is fields.Fields
 
 // Players who tie share a rank, and the next rank is skipped.
 pub fn rank_of(points: Int, everyone: Map<Text, Int>) -> Int {

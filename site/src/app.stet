@@ -7,6 +7,7 @@ import ./account_screen
 import ./cast_screen
 import ./draft_screens
 import ./home_screen
+import ./leaderboard_screen
 import ./people_screen
 import ./reset_screens
 import ./round_screen

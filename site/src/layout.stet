@@ -45,6 +45,7 @@ pub view Shell(children: view()) in Layout {
       <a class="brand" href="/"><Icon name={icons.tv}/>"Match the Fandom"</a>
       <nav>
         <NavLink section="rounds" href="/rounds"><Icon name={icons.clapperboard}/>"Rounds"</NavLink>
+        <NavLink section="leaderboard" href="/leaderboard"><Icon name={icons.trophy}/>"Leaderboard"</NavLink>
         <NavLink section="cast" href="/cast"><Icon name={icons.drama}/>"Cast"</NavLink>
         if @is_host {
           <NavLink section="people" href="/people"><Icon name={icons.users}/>"People"</NavLink>

@@ -1,0 +1,83 @@
+// Everyone's points, added up over the closed rounds.
+import avatar { Avatar }
+import extra/data_table
+import widgets/tabs
+import ../../src/account
+import ../../src/leaderboard { Entry, Span }
+import ./layout { Shell }
+import ./round_results { WaitingNotice }
+import ./standings_list { PlayerName, ordinal }
+
+view LeaderboardScreen(edit span: Span = :all_time) at "/leaderboard" in Shell {
+  live board = await Server.leaderboard.over(@span)
+  live my_id = await Server.account.my_id()
+
+  <title>"Leaderboard"</title>
+  <header>
+    <hgroup>
+      <h1>"Leaderboard"</h1>
+      <p>"Points from {@board.round_count.with_noun("round", "rounds")}"</p>
+    </hgroup>
+    <tabs.Tabs id="span" aria-label="Rounds counted" items={Span.all} selected={@span} on.select={@span = value}>
+      view label(choice) { if choice is :all_time { "All time" } else { "Last 4 rounds" } }
+    </tabs.Tabs>
+  </header>
+  <tabs.Panel id="span" class="stack">
+    <WaitingNotice waiting={@board.waiting}/>
+    if @board.entries.is_empty() {
+      <p class="empty">"Scores will appear here when a round closes."</p>
+    } else {
+      <Podium entries={@board.entries}/>
+      <EntryTable entries={@board.entries} my_id={@my_id}/>
+    }
+  </tabs.Panel>
+}
+
+// Everyone in the first three ranks has a step, since those who tie deserve the same.
+view Podium(entries: [Entry]) {
+  live top = entries.map(it => copy it.standing).filter(it => it.rank <= 3 and it.points > 0)
+
+  if @top.is_empty() { return }
+  <ol class="podium marquee dark">
+    for standing in @top {
+      <li class="rank-{standing.rank}">
+        <Avatar name={standing.name}/>
+        <strong>{standing.name}</strong>
+        <p class="step"><b>{ordinal(standing.rank)}</b><span>"{standing.points} points"</span></p>
+      </li>
+    }
+  </ol>
+}
+
+view EntryTable(entries: List<Entry>, my_id: Str) {
+  live columns = [
+    data_table.column("standing.rank", "Rank", width: 96),
+    data_table.column("standing.name", "Player"),
+    data_table.column("standing.points", "Points"),
+    data_table.column("latest", "Last round"),
+    data_table.column("wins", "Wins"),
+    data_table.column("played", "Played"),
+  ]
+  live table = data_table.table(entries, it => it.standing.player_id, @columns, default_sort: "standing.rank")
+
+  <data_table.DataTable table={@table} label="Leaderboard" cards={false}>
+    view cell(entry, field) {
+      standing = entry.standing
+      match field {
+        "standing.rank" => { <Climb ranks={entry.climb else 0}/> "{standing.rank}" }
+        "standing.name" => <PlayerName name={standing.name} is_me={standing.player_id == my_id}/>
+        "standing.points" => <strong>{standing.points}</strong>
+        "latest" => if entry.latest is some(points) { "+{points}" } else { "–" }
+        else => "{@table.cell_text(entry, field)}"
+      }
+    }
+  </data_table.DataTable>
+}
+
+view Climb(ranks: Int) {
+  if ranks > 0 {
+    <small class="climb success" role="img" aria-label="Up {ranks}">"▲{ranks} "</small>
+  } else if ranks < 0 {
+    <small class="climb danger" role="img" aria-label="Down {-ranks}">"▼{-ranks} "</small>
+  }
+}

@@ -1,0 +1,57 @@
+// Adds up the closed rounds.
+import fields
+import server/backend { User }
+import ./access
+import ./scoring { Scores }
+import ./standings { Standing, rank_of }
+import ./state { State }
+
+// The short span gives a newcomer something to win.
+pub type Span = all_time | last_four
+
+// `latest` is their points in the last round, if they played it. `climb` is how many ranks that
+// round moved them up, if they had a rank before it.
+pub data Entry { standing: Standing, played: Int, wins: Int, latest: Int?, climb: Int? }
+
+pub Entry is fields.Fields
+
+pub data Leaderboard { entries: List<Entry>, round_count: Int, waiting: Int }
+
+export query over(_user: User, db: State, span: Span) -> Leaderboard {
+  history = access.scores_by_closing(db)
+  counted = within(span, history)
+  earlier_totals = totals_of(within(span, history[..max(0, history.size - 1)]))
+  winners = counted.flat_map(scores => scores.winners())
+  entries = standings.ranked(db, totals_of(counted)).map(standing => {
+    id = standing.player_id
+    Entry {
+      standing,
+      played: counted.count(scores => scores.points.has(id)),
+      wins: winners.count(winner => winner == id),
+      latest: counted.last()?.points.get(id),
+      climb: earlier_totals.get(id).map(points => rank_of(points, earlier_totals) - standing.rank),
+    }
+  })
+
+  Leaderboard { entries, round_count: counted.size, waiting: counted.sum(scores => scores.waiting) }
+}
+
+fn within(span: Span, history: [Scores]) -> [Scores] {
+  match span {
+    :all_time => history
+    :last_four => history[max(0, history.size - 4)..]
+  }
+}
+
+fn totals_of(history: [Scores]) -> Map<Text, Int> {
+  claim every id: Text {
+    (result.get(id) else 0) == history.sum(scores => scores.points.get(id) else 0)
+  }
+
+  var totals = Map<Text, Int>()
+  for scores in history {
+    for id, points in scores.points { totals.get_or_insert(id, 0) += points }
+  }
+
+  totals
+}

@@ -1,0 +1,72 @@
+import test_tabs { BrowserTab, css }
+import server/scenarios { anonymous, wait }
+import ./account { joined, signed_in }
+import ./answers { answer }
+import ./closing { closed_game }
+import ./main { play }
+import ./results { rows_of }
+import ./rulings { counting_as }
+import ./schedule { open_round }
+
+with scenarios, test_tabs
+
+// Each row has the rank, the name, the points, the last round's, the wins and the rounds played.
+fn table_on(tab: BrowserTab) -> List<Text> {
+  rows_of(tab, "tbody tr > :not(:nth-child(2)), tbody .name", 6)
+}
+
+test "the leaderboard is empty at first, and hidden from visitors" {
+  play(() => {
+    expect joined("ann")
+      .open_tab("/leaderboard")
+      .is_visible("Scores will appear here when a round closes.")
+    expect anonymous().send(Server.leaderboard.over(:all_time)) fails e and e.kind is :signed_out
+  })
+}
+
+test "the leaderboard adds up the closed rounds, and follows a ruling on an old one" {
+  play(() => {
+    game = closed_game()
+    (bo, second) = (signed_in("bo"), open_round(game.host))
+    answer(bo, second, "Barnacle", "Pip")
+    answer(joined("flo"), second, "Barnacle")
+    game.host.send(Server.closing.close_now(second))
+    answer(bo, open_round(game.host), "Pip", "Pip")
+
+    tab = game.ann.open_tab("/leaderboard")
+    expect tab.is_visible("Points from 2 rounds") and tab.count(css(".alert")) == 1
+    expect table_on(tab) == [
+      "▲1 1 | bo | 15 | +10 | 1 | 2",
+      "▼1 2 | ann | 10 | – | 1 | 1",
+      "▼1 3 | cy | 5 | – | 0 | 1",
+      "▼1 3 | di | 5 | – | 0 | 1",
+      "3 | flo | 5 | +5 | 0 | 1",
+      "▼1 6 | ed | 0 | – | 0 | 1",
+    ]
+    expect tab.texts(css(".podium strong")) == ["bo", "ann", "cy", "di", "flo"]
+
+    game.host.send(counting_as(game, 0, "Mora", "Mara Quill"))
+    wait(2s)
+    expect rows_of(tab, ".step > *", 2)[..3]
+      == ["1st | 12 points", "2nd | 7 points", "3rd | 5 points"]
+    expect tab.count(css(".alert")) == 0
+  })
+}
+
+test "the last four rounds are those that closed last, whenever they were posted" {
+  play(() => {
+    game = closed_game()
+    ids = List.filled_by(4, _ => open_round(game.host))
+    answer(game.ann, ids[0], "Pip", "Mara")
+    answer(game.ann, ids[3], "Pip")
+    for id in ids.reversed() {
+      wait(1s)
+      game.host.send(Server.closing.close_now(id))
+    }
+
+    tab = game.ann.open_tab("/leaderboard")
+    expect table_on(tab)[0] == "1 | ann | 15 | +5 | 2 | 3"
+    tab.click("Last 4 rounds")
+    expect table_on(tab) == ["1 | ann | 5 | +5 | 1 | 2"] and tab.is_visible("Points from 4 rounds")
+  })
+}
