@@ -109,12 +109,13 @@ pub fn player_ids(db: State, round_id: Str) -> List<Text> {
   db.sheets.all().under(round_id).keys().map(((_, player_id)) => copy player_id)
 }
 
+pub fn player_count(db: State, round_id: Str) -> Int { db.sheets.count_under(round_id) }
+
 // ## Results
 // Everyone who is signed in may see these, since a round has none until it closes.
 
-pub fn outcome(db: State, round_id: Str) -> (List<Board>, Scores)? {
-  (try db.boards.get(round_id), try db.scores.get(round_id))
-}
+pub fn boards(db: State, round_id: Str) -> List<Board>? { db.boards.get(round_id) }
+pub fn scores(db: State, round_id: Str) -> Scores? { db.scores.get(round_id) }
 
 // The scores of each closed round, with the one that closed earliest first.
 pub fn scores_by_closing(db: State) -> List<Scores> {
@@ -133,7 +134,7 @@ pub fn boards_to_rule_on(db: State, host: Staff, round_id: Str, position: Int) -
     fail calls.invalid("That round hasn't closed yet.")
   }
 
-  boards = db.boards.get(round_id) else panic("closing a round saves its boards")
-  if not (0 <= position < boards.size) { fail calls.not_found("There's no such prompt.") }
-  boards
+  saved = boards(db, round_id) else panic("closing a round saves its boards")
+  if not (0 <= position < saved.size) { fail calls.not_found("There's no such prompt.") }
+  saved
 }

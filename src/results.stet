@@ -44,7 +44,7 @@ pub data Results { boards: List<BoardResult>, standings: List<Standing>, waiting
 
 // It's none until the round has closed.
 export query of_round(_user: User, db: State, id: Text) -> Results? {
-  (boards, scores) = try access.outcome(db, id)
+  (boards, scores) = (try access.boards(db, id), try access.scores(db, id))
   Results {
     boards: boards.map(saved => board_result(db, saved)),
     standings: standings.ranked(db, scores.points),

@@ -4,7 +4,7 @@ import server/backend { User }
 import ./access
 import ./account
 import ./cast
-import ./round { Plan, Stage }
+import ./round { Plan, Round, Stage }
 import ./state { State }
 
 // `accepted_names` has the name of each character that the plan accepts, by id, and `players` has
@@ -17,7 +17,17 @@ pub data Overview {
   players: List<Text>,
 }
 
-pub data Summary { key id: Text, title: Text, stage: Stage, prompt_count: Int }
+// `answered` is how many of its prompts this user has answered, and `points` is what they scored.
+pub data Summary {
+  key id: Text,
+  title: Text,
+  stage: Stage,
+  prompt_count: Int,
+  player_count: Int,
+  waiting: Int,
+  answered: Int,
+  points: Int?,
+}
 
 export query one(user: User, db: State, id: Text) -> Overview {
   shown = access.round_for(db, user, id)
@@ -31,16 +41,24 @@ export query one(user: User, db: State, id: Text) -> Overview {
 
 // Drafts come first, then the open rounds that close soonest, and then the latest results.
 export query list(user: User, db: State) -> List<Summary> {
-  summaries = access.rounds_for(db, user).map(((id, shown)) => Summary {
-    id,
-    title: shown.plan.title,
-    stage: shown.stage,
-    prompt_count: shown.plan.prompts.size,
-  })
-
+  summaries = access.rounds_for(db, user).map(((id, shown)) => summary_of(db, user, id, shown))
   summaries.sorted_by(summary => match summary.stage {
     :draft => (0, 0)
     :open(closes) => (1, closes.ms())
     :closed(at) => (2, -at.ms())
   })
+}
+
+fn summary_of(db: State, user: User, id: Str, shown: Round) -> Summary {
+  scores = access.scores(db, id)
+  Summary {
+    id,
+    title: shown.plan.title,
+    stage: shown.stage,
+    prompt_count: shown.plan.prompts.size,
+    player_count: access.player_count(db, id),
+    waiting: scores?.waiting else 0,
+    answered: access.own_sheet(db, user, id).answers.size,
+    points: scores?.points.get(user.id),
+  }
 }

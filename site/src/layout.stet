@@ -44,6 +44,7 @@ pub view Shell(children: view()) in Layout {
     <header>
       <a class="brand" href="/"><Icon name={icons.tv}/>"Match the Fandom"</a>
       <nav>
+        <NavLink section="" href="/"><Icon name={icons.sparkles}/>"This week"</NavLink>
         <NavLink section="rounds" href="/rounds"><Icon name={icons.clapperboard}/>"Rounds"</NavLink>
         <NavLink section="leaderboard" href="/leaderboard"><Icon name={icons.trophy}/>"Leaderboard"</NavLink>
         <NavLink section="cast" href="/cast"><Icon name={icons.drama}/>"Cast"</NavLink>

@@ -10,9 +10,17 @@ pub view RoundList(summaries: [Summary]) {
       <li>
         <div>
           <a href="/rounds/{summary.id}">{summary.title}</a>
-          <small><Timing stage={summary.stage}/></small>
+          <small>
+            <Timing stage={summary.stage}/>
+            if summary.stage is not :draft { " · {summary.player_count.with_noun("player", "players")}" }
+          </small>
         </div>
-        <StageBadge stage={summary.stage}/>
+        if summary.waiting > 0 { <span class="badge warning">"Awaiting a ruling"</span> }
+        if summary.points is some(points) {
+          <span class="badge primary">"You scored {points}"</span>
+        } else {
+          <StageBadge stage={summary.stage}/>
+        }
       </li>
     }
   </ul>

@@ -1,0 +1,63 @@
+import test_tabs { css }
+import server/scenarios { wait }
+import ./account { joined }
+import ./answers { answer }
+import ./closing { closed_game }
+import ./drafts { two_prompts }
+import ./main { play }
+import ./results { standings_on }
+import ./schedule { open_round }
+
+with scenarios, test_tabs
+
+test "the first screen leads a player to the open round, and shows how they've done" {
+  play(() => {
+    game = closed_game()
+    tab = game.ann.open_tab("/")
+    expect tab.is_visible("No round is open right now.")
+    expect tab.texts(css(".rounds a, .rounds .badge"))
+      == ["Week 1", "Awaiting a ruling", "You scored 10"]
+    expect standings_on(tab)[..2] == ["1 | ann | 10", "2 | bo | 5"]
+
+    answer(joined("flo"), open_round(game.host, "Week 2"), "Pip", "Pip")
+    wait(2s)
+    expect tab.is_visible("1 fan has answered. You've answered 0 of 2.")
+    tab.click("Play now")
+    tab.type("Name the best sidekick", "Pip")
+    tab.click("Save answers")
+    tab.click("This week")
+    expect tab.is_visible("2 fans have answered. You've answered 1 of 2.")
+  })
+}
+
+test "a player who is outside the top five still sees their rank" {
+  play(() => {
+    (host, zoe) = (closed_game().host, joined("zoe"))
+    id = open_round(host)
+    answer(zoe, id, "Pip")
+    answer(joined("flo"), id, "Mara")
+    host.send(Server.closing.close_now(id))
+    expect standings_on(zoe.open_tab("/"))[4..] == ["5 | ed | 0", "5 | zoe | 0"]
+  })
+}
+
+test "the first screen leads a host to the answers that wait" {
+  play(() => {
+    tab = closed_game().host.open_tab("/")
+    tab.click("Rule on Week 1")
+    expect tab.is_visible("Count “Mora” as Mara Quill")
+  })
+}
+
+test "rounds are listed with drafts first, then those that close soonest, then the latest results" {
+  play(() => {
+    host = closed_game().host
+    _ = open_round(host, "Brief", 1m)
+    _ = open_round(host, "Later", 9h)
+    _ = open_round(host, "Sooner", 2h)
+    _ = host.send(Server.drafts.create(Plan { ..two_prompts(host), title: "Next" }))
+    wait(2m)
+    expect host.open_tab("/rounds").texts(css(".rounds a"))
+      == ["Next", "Sooner", "Later", "Brief", "Week 1"]
+  })
+}
