@@ -98,7 +98,8 @@ const only_for_admins = """
   """
 
 const only_for_hosts = """
-  /_calls/people/* /_calls/drafts/* /_calls/schedule/* /_calls/closing/* /_calls/cast/* /_calls/rulings/*
+  /_calls/people/* /_calls/drafts/* /_calls/schedule/* /_calls/closing/* /_calls/cast/*
+  /_calls/rulings/* /_calls/sample/*
   except /_calls/rulings/of_round /_calls/cast/list /_calls/cast/try_answer
   """
 

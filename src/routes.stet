@@ -13,6 +13,7 @@ import ./reset
 import ./results
 import ./rounds
 import ./rulings
+import ./sample
 import ./schedule
 import ./state { database }
 
@@ -36,6 +37,7 @@ pub fn add(edit router: backend.Router) {
   results.add_routes(edit router)
   rounds.add_routes(edit router)
   rulings.add_routes(edit router)
+  sample.add_routes(edit router)
   schedule.add_routes(edit router)
   backend.add_sign_out(edit router, database)
   router.background(() => closing.close_rounds_on_time())

@@ -1,9 +1,12 @@
 // The first screen: what there is to play or to rule on, and who is winning.
 import icons { Icon }
+import router
 import ../../src/account
+import ../../src/cast
 import ../../src/leaderboard { Entry }
 import ../../src/round { Goal }
 import ../../src/rounds { Summary }
+import ../../src/sample
 import ./goals { GoalBadge, goal_hint }
 import ./layout { Shell }
 import ./round_list { RoundList, Timing }
@@ -28,6 +31,7 @@ view HomeScreen() at "/" in Shell {
   }
   <div class="with-aside">
     <div class="stack">
+      if @is_host and @summaries.is_empty() { <FirstSteps/> }
       <Shelf title="Drafts" summaries={@summaries.filter(it => it.stage is :draft)}/>
       <Shelf title="Previously on…" summaries={@closed[..min(4, @closed.size)]}/>
       <HowToPlay/>
@@ -61,6 +65,27 @@ view OffAir(is_host: Bool) {
       <p>"No round is open right now."</p>
     </div>
     if is_host { <a class="button gold" href="/rounds/new">"Write a round"</a> }
+  </div>
+}
+
+view FirstSteps() {
+  live members = Server.cast.list()
+
+  if @members?.is_empty() != true { return }
+  <div class="card stack">
+    <h2>"Start with the cast"</h2>
+    <p>"List your series' characters and their nicknames, so that answers can be matched to them."</p>
+    <div class="row">
+      <a class="button" href="/cast">"Add characters"</a>
+      <button
+        on.click={
+          id = await Server.sample.load()
+          router.push("/rounds/{id}")
+        }
+      >
+        "Try a sample series"
+      </button>
+    </div>
   </div>
 }
 

@@ -1,0 +1,16 @@
+import test_tabs { css }
+import server/scenarios
+import ./account { joined, signed_in }
+import ./main { play }
+
+test "a host loads the sample once, and can post it as it is" with scenarios, test_tabs {
+  play(() => {
+    expect joined("ann").send(Server.sample.load()) fails e and e.kind is :forbidden
+    host = signed_in("admin")
+    tab = host.open_tab("/")
+    tab.click("Try a sample series")
+    tab.click("Post round")
+    expect tab.is_visible("Open") and tab.count(css(".question")) == 4
+    expect host.send(Server.sample.load()) fails e and e.message == "This club already has a cast."
+  })
+}
