@@ -75,20 +75,25 @@ test "a player can't tell which answers an open round accepts" with scenarios {
   })
 }
 
+// Closing the round is meant to tell them. closing.tests shows that only a host can do that.
 test "neither another player nor a host can tell what someone has answered in an open round"
     with scenarios {
   set_time_limit(5m)
-  two_worlds.run(play, worlds => {
-    (host, ann, bo) = (host_with_cast(), joined("ann"), joined("bo"))
-    id = open_round(host)
-    _ = worlds.secretly_either(
-      owner: ann,
-      outsiders: [copy bo, host, anonymous()],
-      () => ann.post_call(answering(ann, id, "Pip", "Mara")),
-      () => ann.post_call(answering(ann, id, "Mora")),
-    )
-    answer(bo, id, "Pip", "Mara")
-  })
+  two_worlds.run(
+    play,
+    worlds => {
+      (host, ann, bo) = (host_with_cast(), joined("ann"), joined("bo"))
+      id = open_round(host)
+      _ = worlds.secretly_either(
+        owner: ann,
+        outsiders: [copy bo, host, anonymous()],
+        () => ann.post_call(answering(ann, id, "Pip", "Mara")),
+        () => ann.post_call(answering(ann, id, "Mora")),
+      )
+      answer(bo, id, "Pip", "Mara")
+    },
+    except: ["POST /_calls/closing/close_now"],
+  )
 }
 
 // List what a lower role may use after `except`, so that a route that's added later is refused too.
