@@ -119,7 +119,12 @@ pub fn scores(db: State, round_id: Str) -> Scores? { db.scores.get(round_id) }
 
 // The scores of each closed round, with the one that closed earliest first.
 pub fn scores_by_closing(db: State) -> List<Scores> {
-  closed = db.rounds.all().to_list().filter_map(((id, saved)) => if saved.stage is :closed(at) { some((at, copy id)) } else { none })
+  closed = db.rounds.all().to_list().filter_map(((id, saved)) => if saved.stage is :closed(at) {
+    some((at, copy id))
+  } else {
+    none
+  })
+
   closed.sorted().map(((_, id)) => db.scores.get(id) else panic("closing a round scores it"))
 }
 

@@ -80,7 +80,9 @@ fn group_sizes(board: Board) -> Map<Group, Int> {
 pub data Scores { points: Map<Text, Int>, waiting: Int }
 
 pub fn scores_of(boards: [Board]) -> Scores {
-  claim every id: Text { (result.points.get(id) else 0) == boards.sum(board => points_due_to(id, board)) }
+  claim every id: Text {
+    (result.points.get(id) else 0) == boards.sum(board => points_due_to(id, board))
+  }
 
   var totals = Map<Text, Int>()
   for board in boards {

@@ -23,19 +23,25 @@ pub view BoardCard(board: BoardResult, position: Int, my_id: Str, bench: Bench?)
           </p>
           <AnswerLine answer={tie.answer} my_id={my_id}/>
           if bench is some(at) {
-            <div class="row"><MoveButtons bench={at} shown={board} answer={tie.answer} suggested={tie.between}/></div>
+            <div class="row">
+              <MoveButtons bench={at} shown={board} answer={tie.answer} suggested={tie.between}/>
+            </div>
           }
         </li>
       }
       for group in board.groups {
         <li class="group">
           <Bar group={group} goal={board.goal} biggest={@biggest}>
-            if board.goal is :lone and bench is some(at) { <AcceptButton bench={at} group={group}/> }
+            if board.goal is :lone and bench is some(at) {
+              <AcceptButton bench={at} group={group}/>
+            }
           </Bar>
           for answer in group.answers {
             <div class="line">
               <AnswerLine answer={answer} my_id={my_id}/>
-              if bench is some(at) { <MoveButtons bench={at} shown={board} answer={answer}/> }
+              if bench is some(at) {
+                <MoveButtons bench={at} shown={board} answer={answer}/>
+              }
             </div>
           }
         </li>

@@ -48,11 +48,19 @@ view OpenRound(summary: Summary, is_host: Bool) {
       <p><Timing stage={summary.stage}/></p>
       <p class="progress">
         "{summary.player_count.with_noun("fan has", "fans have")} answered."
-        if not is_host { " You've answered {summary.answered} of {summary.prompt_count}." }
+        if not is_host {
+          " You've answered {summary.answered} of {summary.prompt_count}."
+        }
       </p>
     </div>
     <a class="button gold" href="/rounds/{summary.id}">
-      if is_host { "Manage round" } else if summary.answered == 0 { "Play now" } else { "Review answers" }
+      if is_host {
+        "Manage round"
+      } else if summary.answered == 0 {
+        "Play now"
+      } else {
+        "Review answers"
+      }
       <Icon name={icons.arrow_right}/>
     </a>
   </div>
@@ -64,7 +72,9 @@ view OffAir(is_host: Bool) {
       <h2 class="show-title">"Stay tuned"</h2>
       <p>"No round is open right now."</p>
     </div>
-    if is_host { <a class="button gold" href="/rounds/new">"Write a round"</a> }
+    if is_host {
+      <a class="button gold" href="/rounds/new">"Write a round"</a>
+    }
   </div>
 }
 
@@ -74,7 +84,9 @@ view FirstSteps() {
   if @members?.is_empty() != true { return }
   <div class="card stack">
     <h2>"Start with the cast"</h2>
-    <p>"List your series' characters and their nicknames, so that answers can be matched to them."</p>
+    <p>
+      "List your series' characters and their nicknames, so that answers can be matched to them."
+    </p>
     <div class="row">
       <a class="button" href="/cast">"Add characters"</a>
       <button
@@ -104,7 +116,10 @@ view Leaders(entries: [Entry], my_id: Str) {
     if entries.is_empty() {
       <p class="muted">"The top spot is still free."</p>
     } else {
-      <StandingsList standings={@everyone[..@cut] + @everyone[@cut..].filter(it => it.player_id == my_id)} my_id={my_id}/>
+      <StandingsList
+        standings={@everyone[..@cut] + @everyone[@cut..].filter(it => it.player_id == my_id)}
+        my_id={my_id}
+      />
       <a href="/leaderboard">"See the whole leaderboard"</a>
     }
   </aside>
@@ -113,7 +128,9 @@ view Leaders(entries: [Entry], my_id: Str) {
 view HowToPlay() {
   <div class="card stack">
     <h2>"How to play"</h2>
-    <p>"Type a secret answer to each prompt. At closing they're all revealed, grouped and scored."</p>
+    <p>
+      "Type a secret answer to each prompt. At closing they're all revealed, grouped and scored."
+    </p>
     <div class="goals">
       for goal in Goal.all {
         <div><GoalBadge goal={goal}/><p class="muted">{goal_hint(goal)}</p></div>

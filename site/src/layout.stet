@@ -46,7 +46,9 @@ pub view Shell(children: view()) in Layout {
       <nav>
         <NavLink section="" href="/"><Icon name={icons.sparkles}/>"This week"</NavLink>
         <NavLink section="rounds" href="/rounds"><Icon name={icons.clapperboard}/>"Rounds"</NavLink>
-        <NavLink section="leaderboard" href="/leaderboard"><Icon name={icons.trophy}/>"Leaderboard"</NavLink>
+        <NavLink section="leaderboard" href="/leaderboard">
+          <Icon name={icons.trophy}/>"Leaderboard"
+        </NavLink>
         <NavLink section="cast" href="/cast"><Icon name={icons.drama}/>"Cast"</NavLink>
         if @is_host {
           <NavLink section="people" href="/people"><Icon name={icons.users}/>"People"</NavLink>

@@ -18,8 +18,16 @@ view LeaderboardScreen(edit span: Span = :all_time) at "/leaderboard" in Shell {
       <h1>"Leaderboard"</h1>
       <p>"Points from {@board.round_count.with_noun("round", "rounds")}"</p>
     </hgroup>
-    <tabs.Tabs id="span" aria-label="Rounds counted" items={Span.all} selected={@span} on.select={@span = value}>
-      view label(choice) { if choice is :all_time { "All time" } else { "Last 4 rounds" } }
+    <tabs.Tabs
+      id="span"
+      aria-label="Rounds counted"
+      items={Span.all}
+      selected={@span}
+      on.select={@span = value}
+    >
+      view label(choice) {
+        if choice is :all_time { "All time" } else { "Last 4 rounds" }
+      }
     </tabs.Tabs>
   </header>
   <tabs.Panel id="span" class="stack">
@@ -58,7 +66,8 @@ view EntryTable(entries: List<Entry>, my_id: Str) {
     data_table.column("wins", "Wins"),
     data_table.column("played", "Played"),
   ]
-  live table = data_table.table(entries, it => it.standing.player_id, @columns, default_sort: "standing.rank")
+  live table =
+    data_table.table(entries, it => it.standing.player_id, @columns, default_sort: "standing.rank")
 
   <data_table.DataTable table={@table} label="Leaderboard" cards={false}>
     view cell(entry, field) {

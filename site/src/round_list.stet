@@ -12,7 +12,9 @@ pub view RoundList(summaries: [Summary]) {
           <a href="/rounds/{summary.id}">{summary.title}</a>
           <small>
             <Timing stage={summary.stage}/>
-            if summary.stage is not :draft { " · {summary.player_count.with_noun("player", "players")}" }
+            if summary.stage is not :draft {
+              " · {summary.player_count.with_noun("player", "players")}"
+            }
           </small>
         </div>
         if summary.waiting > 0 { <span class="badge warning">"Awaiting a ruling"</span> }

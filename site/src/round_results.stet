@@ -9,7 +9,13 @@ import ./ruling_controls { Bench }
 import ./ruling_log { RulingLog }
 import ./standings_list { StandingsList, ordinal }
 
-pub view RoundResults(round_id: Str, shown: Results, log: [ShownRuling], my_id: Str, may_rule: Bool) {
+pub view RoundResults(
+  round_id: Str,
+  shown: Results,
+  log: [ShownRuling],
+  my_id: Str,
+  may_rule: Bool,
+) {
   <Headline standings={shown.standings} is_final={shown.waiting == 0} my_id={my_id}/>
   <WaitingNotice waiting={shown.waiting}/>
   <div class="with-aside">

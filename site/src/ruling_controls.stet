@@ -12,7 +12,12 @@ import ../../src/rulings
 pub data Bench { round_id: Text, position: Int }
 
 // Each of `suggested` gets a button, and the other groups are in a dialog.
-pub view MoveButtons(bench: Bench, shown: BoardResult, answer: Spelled, suggested: [NamedGroup] = []) {
+pub view MoveButtons(
+  bench: Bench,
+  shown: BoardResult,
+  answer: Spelled,
+  suggested: [NamedGroup] = [],
+) {
   live decision = calls.deciding_on(answer)
   var is_choosing = false
 
@@ -24,13 +29,28 @@ pub view MoveButtons(bench: Bench, shown: BoardResult, answer: Spelled, suggeste
   }
 
   for choice in suggested {
-    <button class="small" aria-label="Count “{answer.text}” as {choice.name}" on.click={move(choice.group)}>{choice.name}</button>
+    <button
+      class="small"
+      aria-label="Count “{answer.text}” as {choice.name}"
+      on.click={move(choice.group)}
+    >
+      {choice.name}
+    </button>
   }
-  <button class="ghost small" aria-label="Move “{answer.text}” in prompt {bench.position + 1}" on.click={@is_choosing = true}>
+  <button
+    class="ghost small"
+    aria-label="Move “{answer.text}” in prompt {bench.position + 1}"
+    on.click={@is_choosing = true}
+  >
     if suggested.is_empty() { "Move" } else { "Other…" }
   </button>
   if @is_choosing {
-    <GroupPicker shown={shown} answer={answer} on.pick={move(value.group)} on.close={@is_choosing = false}/>
+    <GroupPicker
+      shown={shown}
+      answer={answer}
+      on.pick={move(value.group)}
+      on.close={@is_choosing = false}
+    />
   }
 }
 
@@ -44,7 +64,9 @@ view GroupPicker(shown: BoardResult, answer: Spelled, on.pick: Destination, on.c
   <dialog.Dialog aria-label="Move an answer" on.close={on.close()}>
     <div class="stack">
       <h2>"Count “{answer.text}” as…"</h2>
-      <p class="muted">"This moves {answer.players.size.with_noun("answer", "answers")}, and rescores the whole round."</p>
+      <p class="muted">
+        "This moves {answer.players.size.with_noun("answer", "answers")}, and rescores the whole round."
+      </p>
       <combobox.Combobox
         aria-label="Group"
         placeholder="Search"
@@ -62,7 +84,11 @@ view GroupPicker(shown: BoardResult, answer: Spelled, on.pick: Destination, on.c
 }
 
 // The prompt's other groups, then a new one, and then the characters that nobody named.
-fn destinations(shown: BoardResult, answer: Spelled, members: [cast.ListedMember]) -> List<Destination> {
+fn destinations(
+  shown: BoardResult,
+  answer: Spelled,
+  members: [cast.ListedMember],
+) -> List<Destination> {
   others = shown.groups.filter(it => answer.place != :grouped(it.group))
   var found = others.map(it => Destination { group: it.group, name: "{it.name} ({it.size})" })
   found.push(Destination { group: none, name: "A group of its own" })
@@ -83,7 +109,14 @@ pub view AcceptButton(bench: Bench, group: GroupResult) {
   <button
     class="small"
     aria-label="{@verb} {group.name} in prompt {bench.position + 1}"
-    on.click={await Server.rulings.set_accepted(bench.round_id, bench.position, @decision.seen, not group.is_accepted)}
+    on.click={
+      await Server.rulings.set_accepted(
+        bench.round_id,
+        bench.position,
+        @decision.seen,
+        not group.is_accepted,
+      )
+    }
   >
     {@verb}
   </button>

@@ -11,7 +11,9 @@ pub view RulingLog(log: [ShownRuling]) {
         <li>
           <div>
             <p>"{ruling.host} {describe(ruling.decision)}."</p>
-            <small>"Prompt {ruling.position + 1}, " <RelativeTime at={ruling.at} is_past={true}/></small>
+            <small>
+              "Prompt {ruling.position + 1}, " <RelativeTime at={ruling.at} is_past={true}/>
+            </small>
           </div>
         </li>
       }
