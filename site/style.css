@@ -6,9 +6,15 @@
 :root {
   --radius: 12px;
   --font-size: 16px;
+  --secondary: light-dark(#eee7fa, #2d2540);
   --gold: #ffcb47;
   --on-gold: #2c1250;
 }
+
+body { background: light-dark(#faf8fe, #120d1c) }
+
+/* These space what's in them with gaps. */
+:where(.card, .marquee, .save-bar) :where(p, h2) { margin-block: 0 }
 
 h1, h2, h3, .show-title { overflow-wrap: anywhere }
 
@@ -24,6 +30,8 @@ h1, h2, h3, .show-title { overflow-wrap: anywhere }
 .banner > svg { width: 2.75rem; height: 2.75rem; color: var(--gold) }
 .banner > div { display: grid; flex: 1 1 13rem; gap: 0.375rem }
 .banner h2:not(.show-title) { font-size: 1.5rem; font-weight: 800 }
+
+.lost { display: grid; justify-items: center; gap: 1.5rem; max-width: 36rem; margin: 15vh auto 0; padding: 1rem; text-align: center }
 
 /* Signing in */
 .lobby { display: grid; grid-template-columns: 1fr 1fr; min-height: 100dvh }

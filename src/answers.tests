@@ -90,7 +90,8 @@ test "a player answers, changes their mind, and sees who else has played" with t
     tab = ann.open_tab("/rounds/{id}")
     expect tab.is_visible("No answers yet") and tab.is_visible("1 fan has answered")
     tab.type("Name the best sidekick", "Pip")
-    expect tab.is_visible("Not saved yet")
+    tab.click("Who's who")
+    expect tab.is_visible("Mara, The Captain, Quill") and tab.is_visible("Not saved yet")
     tab.click("Save answers")
     expect tab.is_visible("1 of 2 saved") and tab.texts(css(".turnout .name")) == ["ann", "bo"]
 

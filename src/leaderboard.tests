@@ -43,12 +43,11 @@ test "the leaderboard adds up the closed rounds, and follows a ruling on an old 
       "3 | flo | 5 | +5 | 0 | 1",
       "▼1 6 | ed | 0 | – | 0 | 1",
     ]
-    expect tab.texts(css(".podium strong")) == ["bo", "ann", "cy", "di", "flo"]
+    expect tab.texts(css(".podium strong")) == ["bo", "ann", "cy, di, and flo"]
 
     game.host.send(counting_as(game, 0, "Mora", "Mara Quill"))
     wait(2s)
-    expect rows_of(tab, ".step > *", 2)[..3]
-      == ["1st | 12 points", "2nd | 7 points", "3rd | 5 points"]
+    expect rows_of(tab, ".step > *", 2) == ["1st | 12 points", "2nd | 7 points", "3rd | 5 points"]
     expect tab.count(css(".alert")) == 0
   })
 }

@@ -1,6 +1,6 @@
 form { max-width: none }
-label { gap: 0.625rem }
-input { min-height: 2.875rem; font-size: 1.05rem }
+label { gap: 0.625rem; max-width: none }
+input { max-width: none; min-height: 2.875rem; font-size: 1.05rem }
 
 /* The button stays in reach however many prompts there are, above a phone's tab bar. */
 .save-bar {
@@ -16,3 +16,5 @@ input { min-height: 2.875rem; font-size: 1.05rem }
   box-shadow: 0 6px 24px #220d4526;
 }
 @media (max-width: 48rem) { .save-bar { bottom: 4.5rem } }
+
+.cheat-sheet { max-height: 22rem; overflow-y: auto; overflow-wrap: anywhere }

@@ -3,6 +3,7 @@ import editing { Draft }
 import icons { Icon }
 import router
 import ../../src/answers { Line }
+import ../../src/cast
 import ../../src/rounds { Overview }
 import ./goals { PromptCard, goal_hint }
 import ./turnout { Turnout }
@@ -47,10 +48,9 @@ pub view AnswerSheet(overview: Overview, lines: List<Line>) {
       <div class="card stack">
         <h2 class="row"><Icon name={icons.eye_off}/>"No spoilers"</h2>
         <p class="muted">
-          "Nobody sees your answers until closing, not even the host. You can change them until then. Nicknames from "
-          <a href="/cast">"the cast"</a>
-          " count, and small typos are forgiven."
+          "Nobody sees your answers until closing, not even the host. You can change them until then. Nicknames count, and small typos are forgiven."
         </p>
+        <CheatSheet/>
       </div>
       <Turnout players={overview.players}/>
     </aside>
@@ -69,4 +69,19 @@ view SaveStatus(lines: [Line], is_unsaved: Bool) {
       <span class="status success">"{@answered} of {lines.size} saved"</span>
     }
   </p>
+}
+
+// The cast, for a player who has forgotten a name and doesn't want to leave their answers.
+view CheatSheet() {
+  live members = Server.cast.list()
+
+  <details>
+    <summary>"Who's who"</summary>
+    <ul class="list cheat-sheet">
+      for listed in @members else [] key listed.member.id {
+        names = listed.member.names
+        <li><div><strong>{names.name}</strong><small>{names.nicknames.join(", ")}</small></div></li>
+      }
+    </ul>
+  </details>
 }

@@ -22,10 +22,12 @@ li { display: grid; grid-template-columns: minmax(0, 1fr); gap: 0.125rem; margin
 .scored .verdict { color: var(--goal); font-size: 1rem; font-weight: 700 }
 
 .line { display: flex; align-items: center; justify-content: space-between; gap: 0.5rem; padding-inline-end: 0.75rem }
+.line > :global(button) { color: var(--muted-foreground) }
 .answer { padding-inline-start: 0.5rem; color: var(--muted-foreground); font-size: 0.875rem; overflow-wrap: anywhere }
 .typed { color: var(--foreground) }
 
 .tie { padding: 0.625rem 0.75rem; border: 1px dashed light-dark(#a86a00, var(--gold)); border-radius: 0.625rem; background: color-mix(in srgb, var(--gold) 14%, transparent) }
 .tie .answer { padding: 0 }
+.tie .row > :global(button:not(.ghost)) { color: var(--on-gold); background: var(--gold); font-weight: 600 }
 .tie .row { margin-top: 0.375rem }
 .unclaimed { font-size: 0.875rem }

@@ -1,9 +1,9 @@
-.tester { padding: 0.75rem 1.25rem; border-radius: var(--radius); background: var(--muted) }
+.tester { padding: 0.75rem 1.25rem; border-radius: var(--radius); background: var(--secondary) }
 .tester input { width: 16rem; background: var(--background) }
 
 .cast { display: grid; grid-template-columns: repeat(auto-fill, minmax(min(19rem, 100%), 1fr)); gap: 1rem; padding: 0; list-style: none }
 .cast > li { display: grid; align-content: start; gap: 0.75rem; margin: 0; padding: 1rem }
-.cast header { display: flex; align-items: center }
-.cast h2 { flex: 1; margin-inline: 0.625rem; font-size: 1.05rem }
+.cast header { display: flex; align-items: center; margin: 0 }
+.cast h2 { flex: 1; margin-inline: 0.25rem; font-size: 1.05rem }
 .cast .row { --gap: 0.375rem }
 .cast .badge { white-space: normal; overflow-wrap: anywhere }

@@ -22,7 +22,7 @@ pub view Layout(children: view()) {
 }
 
 // Goes around the screens that a visitor may see.
-pub view Lobby(children: view()) in Layout {
+pub view Lobby(children: view()) {
   <div class="lobby">
     <aside class="marquee dark">
       <Icon name={icons.tv}/>

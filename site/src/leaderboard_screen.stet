@@ -1,9 +1,11 @@
 // Everyone's points, added up over the closed rounds.
 import avatar { Avatar }
+import locale
 import extra/data_table
 import widgets/tabs
 import ../../src/account
 import ../../src/leaderboard { Entry, Span }
+import ../../src/standings { Standing }
 import ./layout { Shell }
 import ./round_results { WaitingNotice }
 import ./standings_list { PlayerName, ordinal }
@@ -36,30 +38,42 @@ view LeaderboardScreen(edit span: Span = :all_time) at "/leaderboard" in Shell {
       <p class="empty">"Scores will appear here when a round closes."</p>
     } else {
       <Podium entries={@board.entries}/>
-      <EntryTable entries={@board.entries} my_id={@my_id}/>
+      <div class="card stack"><EntryTable entries={@board.entries} my_id={@my_id}/></div>
     }
   </tabs.Panel>
 }
 
-// Everyone in the first three ranks has a step, since those who tie deserve the same.
 view Podium(entries: [Entry]) {
-  live top = entries.map(it => copy it.standing).filter(it => it.rank <= 3 and it.points > 0)
+  live scorers = entries.map(it => copy it.standing).filter(it => it.points > 0)
 
-  if @top.is_empty() { return }
-  <ol class="podium marquee dark">
-    for standing in @top {
-      <li class="rank-{standing.rank}">
-        <Avatar name={standing.name}/>
-        <strong>{standing.name}</strong>
-        <p class="step"><b>{ordinal(standing.rank)}</b><span>"{standing.points} points"</span></p>
-      </li>
-    }
+  if @scorers.is_empty() { return }
+  <ol class="podium marquee">
+    for rank in 1..=3 { <Step sharers={@scorers.filter(it => it.rank == rank)}/> }
   </ol>
+}
+
+// Players who tie share a step, and a rank that's skipped has none.
+view Step(sharers: [Standing]) {
+  first = sharers.first() else return
+
+  <li class="rank-{first.rank}">
+    <div class="faces">
+      for standing in sharers[..min(3, sharers.size)] { <Avatar name={standing.name}/> }
+    </div>
+    <strong>
+      if sharers.size > 3 {
+        "{sharers.size} fans"
+      } else {
+        {locale.list(sharers.map(it => copy it.name))}
+      }
+    </strong>
+    <p class="step"><b>{ordinal(first.rank)}</b><span>"{first.points} points"</span></p>
+  </li>
 }
 
 view EntryTable(entries: List<Entry>, my_id: Str) {
   live columns = [
-    data_table.column("standing.rank", "Rank", width: 96),
+    data_table.column("standing.rank", "Rank", width: 76),
     data_table.column("standing.name", "Player"),
     data_table.column("standing.points", "Points"),
     data_table.column("latest", "Last round"),
@@ -69,7 +83,8 @@ view EntryTable(entries: List<Entry>, my_id: Str) {
   live table =
     data_table.table(entries, it => it.standing.player_id, @columns, default_sort: "standing.rank")
 
-  <data_table.DataTable table={@table} label="Leaderboard" cards={false}>
+  <data_table.Search table={@table}/>
+  <data_table.Table table={@table} label="Leaderboard" cards={false}>
     view cell(entry, field) {
       standing = entry.standing
       match field {
@@ -80,7 +95,8 @@ view EntryTable(entries: List<Entry>, my_id: Str) {
         else => "{@table.cell_text(entry, field)}"
       }
     }
-  </data_table.DataTable>
+  </data_table.Table>
+  <data_table.Footer table={@table}/>
 }
 
 view Climb(ranks: Int) {

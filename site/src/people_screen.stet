@@ -21,7 +21,7 @@ view PeopleScreen() at "/people" in Shell {
   <title>"People"</title>
   <hgroup><h1>"People"</h1><p>"Hosts and admins run the game, so they don't play it."</p></hgroup>
   <div class="with-aside">
-    <div class="stack">
+    <div class="card stack">
       <data_table.DataTable table={@table} label="People">
         view cell(person, field) {
           match field {

@@ -17,7 +17,11 @@ pub view RoundResults(
   may_rule: Bool,
 ) {
   <Headline standings={shown.standings} is_final={shown.waiting == 0} my_id={my_id}/>
-  <WaitingNotice waiting={shown.waiting}/>
+  <WaitingNotice waiting={shown.waiting}>
+    if may_rule and shown.boards.find_where(it => not it.ties.is_empty()) is some(i) {
+      <a href="#prompt-{i + 1}">"Go to prompt {i + 1}"</a>
+    }
+  </WaitingNotice>
   <div class="with-aside">
     <div class="stack">
       for i, board in shown.boards key i {

@@ -16,6 +16,9 @@ view RoundsScreen() at "/rounds" in Shell {
       <a class="button primary" href="/rounds/new"><Icon name={icons.plus}/>"New round"</a>
     }
   </header>
-  if @summaries.is_empty() { <p class="empty">"No round has been posted yet."</p> }
-  <RoundList summaries={@summaries}/>
+  if @summaries.is_empty() {
+    <p class="empty">"No round has been posted yet."</p>
+  } else {
+    <div class="card"><RoundList summaries={@summaries}/></div>
+  }
 }

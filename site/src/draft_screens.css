@@ -1,0 +1,1 @@
+form, hgroup { max-width: 52rem; margin-inline: auto }
