@@ -9,3 +9,9 @@
 .rank-2 .step { height: 5.5rem; background: #e2ddf0 }
 
 .climb { display: inline; margin-inline-end: 0.375rem; font-size: 0.75rem }
+
+/* A phone only has room for the rank, the name and the points. */
+@media (max-width: 40rem) {
+  .entries :global(:is(th, td)) { padding-inline: 0.375rem; white-space: normal }
+  .entries :global(:is(th, td):nth-child(n + 4)) { display: none }
+}

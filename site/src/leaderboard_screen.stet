@@ -38,7 +38,7 @@ view LeaderboardScreen(edit span: Span = :all_time) at "/leaderboard" in Shell {
       <p class="empty">"Scores will appear here when a round closes."</p>
     } else {
       <Podium entries={@board.entries}/>
-      <div class="card stack"><EntryTable entries={@board.entries} my_id={@my_id}/></div>
+      <div class="card stack entries"><EntryTable entries={@board.entries} my_id={@my_id}/></div>
     }
   </tabs.Panel>
 }
