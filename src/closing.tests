@@ -1,11 +1,15 @@
 import calls { Seen }
+import random
 import tasks
+import server/private_rows { Private }
 import server/scenarios { TestClient, anonymous, becomes_true, kill, start, wait }
 import ./account { joined }
 import ./answers { answer, answering }
 import ./cast { host_with_cast, member_named }
+import ./character { Character, CharacterName }
 import ./main { play }
 import ./results { Results }
+import ./round { AnswerText, Plan, Prompt, Prompts, Sheet }
 import ./schedule { open_round }
 
 with scenarios
@@ -108,4 +112,33 @@ test "changing the cast after closing changes no result" {
     _ = game.host.send(Server.cast.add(cast.Names { name: "Mora" }))
     expect game.results() == at_closing
   })
+}
+
+fn random_word(edit rng: random.Rng) -> Text {
+  var word = ""
+  for _ in 0..10 { word.push_char(Char(u8('a' + u8(rng.below(26))))) }
+  word
+}
+
+// Answers that are all different but equally long are the most work to group.
+test "a round with 300 players, 12 prompts and 100 characters closes" {
+  set_time_limit(120s)
+  var db = State {}, rng = random.new(1)
+  for i in 0..100 {
+    db.characters.put("{i}", Character { name: CharacterName.of(random_word(edit rng)) else never })
+  }
+
+  prompts = Prompts.of(List.filled_by(12, id => Prompt { id, question: "Who?" })) else never
+  for player in 0..300 {
+    var sheet = Sheet {}
+    for id in 0..12 {
+      sheet.answers[id] = AnswerText.of(random_word(edit rng)) else never
+    }
+
+    sheet.answers[player % 12] = "Pip"
+    db.sheets.put(("big", "{player}"), Private("{player}", sheet))
+  }
+
+  close(edit db, "big", Round { plan: Plan { title: "Big", prompts } }, Moment.epoch())
+  expect db.scores.get("big")?.points.values() == List.filled(300, 5)
 }

@@ -72,3 +72,16 @@ test "a host closes a round that nobody has answered" {
     expect tab.is_visible("Nobody thought of Mara Quill or Pip Tolliver.")
   })
 }
+
+test "a player whose save arrives just after closing is told" {
+  play(() => {
+    game = answered_game()
+    tab = game.ann.open_tab("/rounds/{game.id}")
+    tab.type("Name the best sidekick", "Barnacle")
+    tab.set_network(:late_request(2s))
+    tab.click("Save answers")
+    game.host.send(Server.closing.close_now(game.id))
+    expect becomes_true(20s, () => tab.has_text(css("body"), "This round has closed."))
+    expect becomes_true(20s, () => tab.is_visible("“Pip” You"))
+  })
+}
