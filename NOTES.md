@@ -28,6 +28,7 @@ The game:
 9. Only a host changes the cast, a round or its groups, except that a round closes by itself when its time comes.
 
 ## Other rules that a user would notice
+- An answer or a character's name has up to 60 characters, and a character has up to 20 nicknames.
 - Case, accents, spaces, punctuation and a leading "the" make no difference to an answer.
 - Answers that are spelled alike are always in the same group, so a ruling moves them all.
 - Two characters can share a nickname, but not a name. A shared nickname waits for a ruling.
@@ -38,5 +39,6 @@ The game:
 - A player may skip prompts. Clearing every answer takes them out of the round.
 - An answer that matches nobody in the cast is a write-in. Write-ins of five letters or more join a commoner one that's a small typo away, unless their digits differ.
 - A host can close a round early, or move its closing time until that has passed.
+- A player whose account is disabled keeps their answers and their points.
 - Players who tie share a rank, and the next rank is skipped. All who tie for first win the round, unless nobody scored.
 - After closing, a host can move any answer to a character, to a group of write-ins or to a group of its own, and can accept or reject any group on a lone prompt. There is no time limit on that.
