@@ -14,7 +14,7 @@ Anyone with an email address can join, so one person with two addresses could ma
 
 Of every mutation and job, by the rules in src/state.stet:
 - Only a player can change their own answers, and only before the closing time.
-- A posted round's prompts don't change, and a closed round doesn't reopen.
+- A posted round's prompts don't change, and a closed round doesn't reopen. A posted round can be taken back only while it has no answers.
 - Results are saved only for a closed round. Only a host can change them after that, and never who answered what.
 - A round's saved scores are worked out again whenever its groups change.
 - Only a host changes the cast or a round, apart from closing one that's due. A saved ruling names its host and is never changed.

@@ -8,6 +8,7 @@ import ./drafts { two_prompts }
 import ./main { play }
 import ./people { invited }
 import ./round { AnswerText, Plan, Prompt }
+import ./rounds
 import ./schedule { open_round, posting }
 
 // This fails if a user can see or change what's another's, or use what's only for staff. It finds
@@ -72,6 +73,7 @@ test "a player can't tell which answers an open round accepts" with scenarios {
       () => host.post_call(posting(host, host.send(Server.drafts.create(plan)))),
       () => host.post_call(posting(host, host.send(Server.drafts.create(other_plan)))),
     )
+    answer(bo, bo.send(Server.rounds.list())[0].id, "Pip", "Barnacle")
   })
 }
 

@@ -1,5 +1,7 @@
 import test_tabs { BrowserTab, css }
 import server/scenarios { becomes_true, wait }
+import ./account { joined, signed_in }
+import ./answers { answer }
 import ./cast { host_with_cast }
 import ./closing { answered_game, closed_game }
 import ./main { play }
@@ -36,6 +38,7 @@ test "the results show each group, who was in it, and what it scored" {
     ]
     expect tab.is_visible("“Pip” bo, cy")
     expect tab.attribute(css("#prompt-2 .scored .fill"), "style")?.contains("50%") == true
+    expect tab.attribute(css("#prompt-2 li:nth-child(2) .fill"), "style")?.contains("100%") == true
   })
 }
 
@@ -45,6 +48,8 @@ test "the results say who leads, how you did, and that scores may change" {
     tab = game.ann.open_tab("/rounds/{game.id}")
     expect tab.is_visible("ann is in the lead")
     expect tab.is_visible("You scored 10 points, which puts you 1st of 5.")
+    bos_tab = signed_in("bo").open_tab("/rounds/{game.id}")
+    expect bos_tab.is_visible("You scored 5 points, which puts you 2nd of 5.")
     expect tab.is_visible("1 answer is waiting for the host's ruling, so scores may change.")
     expect standings_on(tab)
       == ["1 | ann | 10", "2 | bo | 5", "2 | cy | 5", "2 | di | 5", "5 | ed | 0"]
@@ -83,5 +88,16 @@ test "a player whose save arrives just after closing is told" {
     game.host.send(Server.closing.close_now(game.id))
     expect becomes_true(20s, () => tab.has_text(css("body"), "This round has closed."))
     expect becomes_true(20s, () => tab.is_visible("“Pip” You"))
+  })
+}
+
+test "nobody wins a round in which nobody scored" {
+  play(() => {
+    (host, ann) = (host_with_cast(), joined("ann"))
+    id = open_round(host)
+    answer(ann, id, "Pip")
+    host.send(Server.closing.close_now(id))
+    tab = ann.open_tab("/rounds/{id}")
+    expect tab.is_visible("Nobody has scored") and bars(tab, 1) == ["1 | Pip Tolliver | No match"]
   })
 }

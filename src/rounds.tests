@@ -1,6 +1,6 @@
 import test_tabs { css }
 import server/scenarios { wait }
-import ./account { joined }
+import ./account { joined, signed_in }
 import ./answers { answer }
 import ./closing { closed_game }
 import ./drafts { two_prompts }
@@ -38,6 +38,14 @@ test "a player who is outside the top five still sees their rank" {
     answer(joined("flo"), id, "Mara")
     host.send(Server.closing.close_now(id))
     expect standings_on(zoe.open_tab("/"))[4..] == ["5 | ed | 0", "5 | zoe | 0"]
+  })
+}
+
+test "the list of rounds says how many played each, and what you scored" {
+  play(() => {
+    _ = closed_game()
+    tab = signed_in("bo").open_tab("/rounds")
+    expect tab.is_visible("Closed Mar 1, 2027 · 5 players") and tab.is_visible("You scored 5")
   })
 }
 

@@ -76,6 +76,15 @@ test "a host accepts a write-in, and stops accepting a character" {
   })
 }
 
+test "a group isn't accepted if it has changed since the host saw it" {
+  play(() => {
+    game = closed_game()
+    late = accepting(game, 1, "Barnacle", true)
+    game.host.send(counting_as(game, 1, "Skipper", "Barnacle"))
+    expect game.host.send(late) fails e and e.code == "changed_elsewhere"
+  })
+}
+
 test "a player can't make a ruling" {
   play(() => {
     game = closed_game()

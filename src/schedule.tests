@@ -67,3 +67,14 @@ test "only a host can move the closing time, and only before it has passed" {
     expect host.send(too_late) fails e and e.message == "This round has closed."
   })
 }
+
+test "a draft isn't posted if it has changed since the host read it" {
+  play(() => {
+    host = host_with_cast()
+    plan = two_prompts(host)
+    id = host.send(Server.drafts.create(plan))
+    late = posting(host, id)
+    _ = host.send(Server.drafts.save(id, Edit.of(plan, Plan { ..plan, title: "Half done" })))
+    expect host.send(late) fails e and e.code == "changed_elsewhere"
+  })
+}
