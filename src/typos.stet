@@ -5,24 +5,42 @@ import unicode
 // No answer is forgiven more typos than this.
 pub type Typos = Int where 0 <= it <= 2
 
-// What's left of some text without its case, accents, spaces and punctuation. Text that has no
-// letters or digits, such as an emoji, is kept whole so that it's still told from other such text.
+// What's left of some text without its case, accents, spaces and punctuation. If it has no letters
+// or digits beyond a "the", its emoji are kept, and text that's all punctuation is kept whole. So
+// such answers are still told from each other.
 pub fn letters_of(text: Str) -> Text {
-  var letters = ""
-  for letter in text_search.fold(text).chars {
-    if unicode.is_word_char(letter) and not unicode.is_default_ignorable(letter) {
-      letters.push_char(letter)
-    }
-  }
-
-  if letters.is_empty() { unicode.name_key(text) } else { letters }
+  letters = folded_chars(text, is_spelled)
+  if letters != "" and letters != "the" { return letters }
+  with_emoji = folded_chars(text, it => is_spelled(it) or unicode.category(it) is :other_symbol)
+  if with_emoji.is_empty() { unicode.name_key(text) } else { with_emoji }
 }
 
-// Answers that have the same spelling are the same answer. It also ignores a leading "the".
+fn is_spelled(letter: Char) -> Bool {
+  unicode.is_word_char(letter) and not unicode.is_default_ignorable(letter)
+}
+
+fn folded_chars(text: Str, is_kept: fn(Char) -> Bool) -> Text {
+  var kept = ""
+  for letter in text_search.fold(text).chars {
+    if is_kept(letter) { kept.push_char(letter) }
+  }
+
+  kept
+}
+
+// The letters of some text, without its first word if that's "the".
 pub fn spelling_of(text: Str) -> Text {
-  (first_word, rest) = unicode.trim(text).cut(' ')
-  if letters_of(first_word) == "the" and rest is some(name) { return letters_of(name) }
-  letters_of(text)
+  letters = letters_of(text)
+  rest = after_the(letters) else return letters
+  words = unicode.trim_where(text, it => not is_spelled(it))
+  (first_word, _) = unicode.split_prefix_where(words, is_spelled)
+  if letters_of(first_word) == "the" { rest } else { letters }
+}
+
+// It's none unless the letters begin with "the", and go on.
+pub fn after_the(letters: Str) -> Text? {
+  rest = try letters.strip_prefix("the")
+  if rest.is_empty() { none } else { Text(rest) }
 }
 
 // A short answer is forgiven less, since a typo or two would turn it into any other short word.

@@ -4,6 +4,17 @@ expect spelling_of("Unit 7") != spelling_of("Unit 9")
 expect spelling_of("❤️") != spelling_of("☀️")
 expect spelling_of("Мара") == spelling_of("МАРА")
 
+test "any space or punctuation sets a leading “the” apart" {
+  gap = each(" ", "-", "\u{a0}", "\t", "_", ". ", "\u{3000}", "\u{200b}")
+  expect spelling_of("the{gap}pip") == "pip" and spelling_of("{gap}“Thé{gap}Pip”") == "pip"
+}
+
+test "an emoji is an answer like any other, and so is a face made of punctuation" {
+  expect spelling_of(each("the 🐱", "The🐱", "🐱!", " 🐱 ")) == "🐱"
+  expect spelling_of("Pip 🐱") == "pip" and spelling_of("the !") == "the"
+  expect spelling_of(":-)") != spelling_of(":-(")
+}
+
 expect [2, 3, 7, 8].map(size => Int(forgiven_in("я".repeat(size)))) == [0, 1, 1, 2]
 
 expect between("mara", "mara", 0) == 0
