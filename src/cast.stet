@@ -5,7 +5,7 @@ import ./access
 import ./character { Character, CharacterName, Nicknames }
 import ./matching { Target }
 import ./state { State }
-import ./typos { spelling_of }
+import ./typos { letters_of, spelling_of }
 
 pub data Names { name: CharacterName, nicknames: Nicknames = [] }
 pub data CastMember { key id: Text, names: Names }
@@ -40,7 +40,7 @@ export query list(_user: User, db: State) -> List<ListedMember> {
 
 // The names of the characters that this answer would be closest to if a round closed now.
 export query try_answer(_user: User, db: State, answer: CharacterName) -> List<Text> {
-  matching.closest(spelling_of(answer), targets(db)).map(id => name_of(db, id))
+  matching.closest_to_typed(answer, targets(db)).map(id => name_of(db, id))
 }
 
 export mutation add(_host: Staff, edit db: State, edit tx: Tx, names: Names) -> Text {
@@ -67,7 +67,9 @@ export mutation remove(_host: Staff, edit db: State, seen: Seen<CastMember>) {
 
 fn check_name_is_free(db: State, id: Str, name: Str) {
   for (other_id, other) in access.cast(db) {
-    if other_id != id and spelling_of(other.name) == spelling_of(name) {
+    is_same =
+      spelling_of(other.name) == spelling_of(name) or letters_of(other.name) == letters_of(name)
+    if other_id != id and is_same {
       fail calls.invalid("{other.name} is already on the list.", field: "name")
     }
   }

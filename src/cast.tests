@@ -86,6 +86,15 @@ test "a player reads the cast in order, and tries answers against it" with test_
   })
 }
 
+test "two characters can't have names that differ only in their spaces" {
+  play(() => {
+    host = signed_in("admin")
+    _ = host.send(Server.cast.add(Names { name: "The Lamplighter" }))
+    expect host.send(Server.cast.add(Names { name: "TheLamplighter" })) fails e
+      and e.message == "The Lamplighter is already on the list."
+  })
+}
+
 test "the server doesn't let a player change the cast" {
   play(() => {
     (pip, ann) = (member_named(host_with_cast(), "Pip Tolliver"), joined("ann"))

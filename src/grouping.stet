@@ -2,7 +2,7 @@
 import ./board { Answer, Board, Group, Place }
 import ./matching { Target }
 import ./round { AnswerText, Prompt }
-import ./typos { spelling_of }
+import ./typos
 
 pub data Typed { player_id: Text, text: AnswerText }
 
@@ -25,19 +25,24 @@ pub fn board_for(prompt: Prompt, typed: [Typed], cast: [Target]) -> Board {
     answer.player_id == typed[i].player_id and answer.text == typed[i].text
   }
 
+  claim result.answers.map(answer => answer.spelling) == spellings_of(typed, cast)
   claim every answer in result.answers {
-    is_rightly_placed(answer.place, matching.closest(spelling_of(answer.text), cast))
+    is_rightly_placed(answer.place, matching.closest(answer.spelling, cast))
   }
 
-  places = places_of(typed.map(it => spelling_of(it.text)), cast)
-  answers = typed.map(it => {
-    spelling = spelling_of(it.text)
-    place = places.get(spelling) else panic("each spelling has a place")
-    Answer { player_id: it.player_id, text: it.text, spelling, place }
+  spellings = spellings_of(typed, cast)
+  places = places_of(spellings, cast)
+  answers = List.filled_by(typed.size, i => {
+    place = places.get(spellings[i]) else panic("each spelling has a place")
+    Answer { player_id: typed[i].player_id, text: typed[i].text, spelling: spellings[i], place }
   })
 
   accepted = prompt.accepted.map(id => Group.character(id))
   Board { question: prompt.question, goal: prompt.goal, accepted, answers }
+}
+
+fn spellings_of(typed: [Typed], cast: [Target]) -> List<Text> {
+  matching.spellings_of(typed.map(it => Text(it.text)), cast)
 }
 
 fn places_of(spellings: [Text], cast: [Target]) -> Map<Text, Place> {

@@ -25,6 +25,12 @@ test "a misspelled write-in joins the commoner spelling" {
   expect grouped(["Seagul", "Seagull", "the seagull"]) == ["+seagull", "+seagull", "+seagull"]
 }
 
+test "a write-in's “the” is dropped even with no space, if someone gave the rest" {
+  expect grouped(["TheSeagull", each("seagull", "the seagull")]) == ["+seagull", "+seagull"]
+  expect grouped(["theater", "Theatre"]) == ["+theater", "+theater"]
+  expect grouped(["the cake", "the lake"]) == ["+cake", "+lake"]
+}
+
 test "write-ins aren't joined by a chain of typos" {
   expect grouped(["storm", "storm", "store", "stare"]) == ["+storm", "+storm", "+storm", "+stare"]
 }

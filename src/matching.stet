@@ -2,8 +2,9 @@
 import ./character { Character }
 import ./typos
 
-// A character, with every spelling that names them.
-pub data Target { id: Text, spellings: List<Text> }
+// A character, with every spelling that names them. `like_theo` has those of the spellings that
+// begin with a "the" which is part of a longer word.
+pub data Target { id: Text, spellings: List<Text>, like_theo: List<Text> }
 
 // A name is kept with its "the" too, so that a typo in that word is forgiven like any other.
 pub fn Target.new(id: Str, named: Character) -> Target {
@@ -14,14 +15,55 @@ pub fn Target.new(id: Str, named: Character) -> Target {
     }
   }
 
-  Target { id, spellings }
+  like_theo = named.all_names()
+    .map(name => typos.spelling_of(name))
+    .filter(spelling => spelling.starts_with("the"))
+  Target { id, spellings, like_theo }
 }
 
 // The typos between an answer and the nearest of a character's names, or none if there are too
 // many to forgive. The allowance depends only on the answer, so it favors no character.
-pub fn Target.typos_from(self, spelling: Str) -> Int? {
+pub fn Target.typos_from(self, spelling: Str) -> Int? { fewest_typos(spelling, @spellings) }
+
+fn fewest_typos(spelling: Str, names: [Text]) -> Int? {
   most = typos.forgiven_in(spelling)
-  @spellings.filter_map(name => typos.between(spelling, name, most)).min()
+  names.filter_map(name => typos.between(spelling, name, most)).min()
+}
+
+// The spelling of each of a prompt's answers. Those that have the same one are the same answer.
+pub fn spellings_of(texts: [Text], cast: [Target]) -> List<Text> {
+  claim result.size == texts.size
+
+  // Nothing but an answer's letters makes a difference, and only a leading "the" is dropped.
+  claim every i, mine in texts {
+    every j, theirs in texts {
+      if typos.letters_of(mine) == typos.letters_of(theirs) { result[i] == result[j] }
+    }
+  }
+
+  claim every i, text in texts {
+    result[i] == typos.letters_of(text) or typos.after_the(typos.letters_of(text)) == result[i]
+  }
+
+  given = texts.map(text => typos.spelling_of(text))
+  texts.map(text => without_the(typos.letters_of(text), cast, given))
+}
+
+// Spaces make no difference, so it takes the cast and the other answers to tell that "thepip"
+// begins with the word "the", and that "theo" and "theater" don't.
+fn without_the(letters: Str, cast: [Target], given: [Text]) -> Text {
+  rest = typos.after_the(letters) else return letters
+  typos_without = cast.filter_map(target => target.typos_from(rest)).min()
+  typos_with = cast.filter_map(target => fewest_typos(letters, target.like_theo)).min()
+  if typos_with is some(count) and count <= (typos_without else count) { return letters }
+
+  is_write_in = typos_without is none and closest(letters, cast).is_empty()
+  if is_write_in and not given.has(rest) { letters } else { rest }
+}
+
+// The ids of the characters that one answer is closest to, as it was typed.
+pub fn closest_to_typed(text: Str, cast: [Target]) -> List<Text> {
+  closest(spellings_of([Text(text)], cast)[0], cast)
 }
 
 // Whether the answer is within a small typo of this character, and no other is nearer.

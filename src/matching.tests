@@ -1,3 +1,7 @@
+import random
+import unicode
+import ./character { CharacterName }
+
 // Each character's id is the first word of their name.
 pub fn small_cast() -> List<Target> {
   [
@@ -8,7 +12,7 @@ pub fn small_cast() -> List<Target> {
   ]
 }
 
-fn named_by(answer: Str) -> List<Text> { closest(typos.spelling_of(answer), small_cast()) }
+fn named_by(answer: Str) -> List<Text> { closest_to_typed(answer, small_cast()) }
 
 test "a name or a nickname is matched through a small typo" {
   expect named_by(each("Mara Quill", "captain", "the captian", "teh captain")) == ["mara"]
@@ -30,4 +34,42 @@ test "being equally close to two of one character's names is no tie" {
 test "an answer that's too far from every name matches nobody" {
   expect named_by(each("Moro", "Pi", "Bornicel", "the lighthouse")).is_empty()
   expect closest("mara", []).is_empty()
+}
+
+test "a leading “the” is ignored however it's joined on" {
+  expect named_by(each("the pip", "the-pip", "ThePip", "thepip", "the\u{a0}pip", "ThePips"))
+    == ["pip"]
+  expect named_by("TheMora") == ["mara", "mira"]
+}
+
+test "a name that begins with those three letters keeps them" {
+  names: [CharacterName] = ["Theo", "Theron", "Ron", "Bo"]
+  cast = names.map(name => Target(name, Character { name }))
+  for (answer, name) in [
+    ("Theo", "Theo"),
+    ("Theoo", "Theo"),
+    ("the Theo", "Theo"),
+    ("Theron", "Theron"),
+    ("the Ron", "Theron"),
+    ("Ron", "Ron"),
+    ("the Bo", "Bo"),
+  ] {
+    expect closest_to_typed(answer, cast) == [name]
+  }
+}
+
+const plain_answers: [Str] = ["pip", "pi", "mora", "captain", "captn", "barnicel", "seagull"]
+const gaps: [Str] = ["", " ", "-", "\u{a0}", "’", ". "]
+
+test "case, spaces, punctuation and a leading “the” never change who is named" (seed: u32) {
+  var rng = random.new(seed)
+  for plain in plain_answers {
+    var dressed = ""
+    for letter in "{["", "the"][rng.below(2)]}{plain}".chars {
+      dressed.add(gaps[rng.below(gaps.size)])
+      dressed.push_char(if rng.below(2) == 0 { letter } else { unicode.upper_char(letter) })
+    }
+
+    expect named_by(dressed) == named_by(plain)
+  }
 }

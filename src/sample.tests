@@ -2,6 +2,7 @@ import test_tabs { css }
 import server/scenarios
 import ./account { joined, signed_in }
 import ./main { play }
+import ./cast
 
 test "a host loads the sample once, and can post it as it is" with scenarios, test_tabs {
   play(() => {
@@ -12,5 +13,16 @@ test "a host loads the sample once, and can post it as it is" with scenarios, te
     tab.click("Post round")
     expect tab.is_visible("Open") and tab.count(css(".question")) == 4
     expect host.send(Server.sample.load()) fails e and e.message == "This club already has a cast."
+  })
+}
+
+test "the sample's Pip is found however “the” is joined on" with scenarios {
+  play(() => {
+    host = signed_in("admin")
+    _ = host.send(Server.sample.load())
+    answers: [character.CharacterName] = ["the pip", "the-pip", "ThePip", "the\u{a0}pip"]
+    for answer in answers {
+      expect host.send(Server.cast.try_answer(answer)) == ["Pip Tolliver"]
+    }
   })
 }
