@@ -1,5 +1,5 @@
 // Everyone's answers to one prompt, as they're grouped once the round has closed.
-import ./round { AnswerText, Goal, Question }
+import ./round { AnswerText, Goal, Prompt, Question }
 
 // A group is a character's, or holds write-ins, which name nobody in the cast.
 pub type Group = character(id: Text) | write_in(id: Text)
@@ -16,17 +16,46 @@ pub fn Board.as_typed(self) -> List<(Text, AnswerText)> {
   @answers.map(answer => (copy answer.player_id, copy answer.text))
 }
 
+// Whether it asks and accepts what this prompt does.
+pub fn Board.is_for(self, prompt: Prompt) -> Bool {
+  @question == prompt.question
+    and @goal == prompt.goal
+    and @accepted == prompt.accepted.map(id => Group.character(id))
+}
+
+pub spec fn Board.keeps_alike_together(self) -> Bool {
+  every mine in @answers {
+    every theirs in @answers {
+      mine.spelling != theirs.spelling or mine.place == theirs.place
+    }
+  }
+}
+
 // Moves every answer that has this spelling, so that a ruling can't favor one player over another
 // who typed the same thing.
 pub fn Board.regroup(edit self, spelling: Str, group: Group) {
+  claim identical(self, Board { ..old self, answers: @answers })
   claim @as_typed() == (old self).as_typed() and @answers.size == (old @answers).size
   claim every i, was in old @answers {
-    @answers[i].place == if was.spelling == spelling { Place.grouped(group) } else { was.place }
+    @answers[i]
+      == if was.spelling == spelling { Answer { ..was, place: :grouped(group) } } else { was }
   }
+
+  claim if (old self).keeps_alike_together() { @keeps_alike_together() }
 
   for edit answer in @answers {
     if answer.spelling == spelling { answer.place = :grouped(group) }
   }
+}
+
+pub fn Board.set_accepted(edit self, group: Group, is_accepted: Bool) {
+  claim identical(self, Board { ..old self, accepted: @accepted })
+  claim every other: Group {
+    @accepted.has(other) == if other == group { is_accepted } else { (old @accepted).has(other) }
+  }
+
+  @accepted.retain(other => other != group)
+  if is_accepted { @accepted.push(group) }
 }
 
 // What a host decided, in the words that were on the screen at the time.

@@ -18,7 +18,17 @@ spec fn is_rightly_placed(place: Place, closest: [Text]) -> Bool {
   }
 }
 
+// A group of write-ins is known by a spelling, and holds nothing that's far from that.
+spec fn is_near_its_group(spelling: Str, place: Place) -> Bool {
+  :grouped(:write_in(first)) = place else return true
+  spelling == first
+    or (spelling.char_count() >= 5
+      and typos.between(spelling, first, typos.forgiven_in(spelling)) is not none)
+}
+
 pub fn board_for(prompt: Prompt, typed: [Typed], cast: [Target]) -> Board {
+  claim result.is_for(prompt)
+
   // No answer is lost, changed or given to another player.
   claim result.answers.size == typed.size
   claim every i, answer in result.answers {
@@ -29,6 +39,10 @@ pub fn board_for(prompt: Prompt, typed: [Typed], cast: [Target]) -> Board {
   claim every answer in result.answers {
     is_rightly_placed(answer.place, matching.closest(answer.spelling, cast))
   }
+
+  // These cover write-ins, whose groups the claim above leaves open.
+  claim result.keeps_alike_together()
+  claim every answer in result.answers { is_near_its_group(answer.spelling, answer.place) }
 
   spellings = spellings_of(typed, cast)
   places = places_of(spellings, cast)
@@ -48,6 +62,7 @@ fn spellings_of(typed: [Typed], cast: [Target]) -> List<Text> {
 fn places_of(spellings: [Text], cast: [Target]) -> Map<Text, Place> {
   claim every spelling, place in result {
     is_rightly_placed(place, matching.closest(spelling, cast))
+      and is_near_its_group(spelling, place)
   }
 
   var places = Map<Text, Place>(), write_ins = List<Text>()

@@ -82,6 +82,9 @@ pub fn closest(spelling: Str, cast: [Target]) -> List<Text> {
     any target in cast { target.id == id and is_closest(target, spelling, cast) }
   }
 
+  // Nobody is listed twice, which would pass for a tie.
+  claim result.size == cast.count(target => is_closest(target, spelling, cast))
+
   fewest = cast.filter_map(target => target.typos_from(spelling)).min() else return []
   cast.filter(target => target.typos_from(spelling) == fewest).map(target => target.id)
 }

@@ -73,8 +73,7 @@ export mutation set_accepted(
   seen.check_unchanged(shown)
   if shown.is_accepted == is_accepted { return }
 
-  boards[position].accepted.retain(group => group != shown.group)
-  if is_accepted { boards[position].accepted.push(shown.group) }
+  boards[position].set_accepted(shown.group, is_accepted)
   decision: Decision = if is_accepted { :accepted(shown.name) } else { :rejected(shown.name) }
   save_ruling(edit db, edit tx, id, boards, position, decision)
 }

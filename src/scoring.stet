@@ -22,6 +22,10 @@ spec fn points_due_to(player_id: Str, board: Board) -> Int {
   board.answers.sum(it => if it.player_id == player_id { points_due(board, it.place) } else { 0 })
 }
 
+spec fn ungrouped_in(board: Board) -> Int {
+  board.answers.count(answer => answer.place is not :grouped(_))
+}
+
 // ## Scoring a round
 
 // The points for each of the board's answers, in their order.
@@ -84,6 +88,16 @@ pub fn scores_of(boards: [Board]) -> Scores {
     (result.points.get(id) else 0) == boards.sum(board => points_due_to(id, board))
   }
 
+  claim every id: Text {
+    result.points.has(id) == any board in boards { board.answers.any(it => it.player_id == id) }
+  }
+
+  // A round is shown as final only if every answer is in a group.
+  claim result.waiting == boards.sum(board => ungrouped_in(board))
+  claim (result.waiting == 0) == every board in boards {
+    every answer in board.answers { answer.place is :grouped(_) }
+  }
+
   var totals = Map<Text, Int>()
   for board in boards {
     for i, earned in points_of(board) {
@@ -97,6 +111,13 @@ pub fn scores_of(boards: [Board]) -> Scores {
 
 // The ids of those who scored the most. Nobody wins a round in which nobody scored.
 pub fn Scores.winners(self) -> List<Text> {
+  claim every id: Text {
+    result.has(id)
+      == (@points.get(id) is some(mine)
+        and mine > 0
+        and every _, theirs in @points { theirs <= mine })
+  }
+
   best = @points.values().max() else 0
   @points.keys().filter(id => best > 0 and @points.get(id) == best)
 }
