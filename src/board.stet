@@ -23,6 +23,23 @@ pub fn Board.is_for(self, prompt: Prompt) -> Bool {
     and @accepted == prompt.accepted.map(id => Group.character(id))
 }
 
+// Whether they differ only in what a host may rule on. That's where each answer is, and which
+// groups a lone prompt accepts.
+pub fn Board.is_same_but_for_rulings(self, was: Board) -> Bool {
+  @question == was.question
+    and @goal == was.goal
+    and (@goal is :lone or @accepted == was.accepted)
+    and @as_typed() == was.as_typed()
+    and @answers.map(it => copy it.spelling) == was.answers.map(it => copy it.spelling)
+}
+
+// Whether each way in which the board has changed has a decision of that kind.
+pub fn Board.is_explained_by(self, was: Board, decisions: [Decision]) -> Bool {
+  (@answers == was.answers or decisions.any(it => it is :counted_as(_, _) | :set_apart(_)))
+    and (@accepted.all(it => was.accepted.has(it)) or decisions.any(it => it is :accepted(_)))
+    and (was.accepted.all(it => @accepted.has(it)) or decisions.any(it => it is :rejected(_)))
+}
+
 pub spec fn Board.keeps_alike_together(self) -> Bool {
   every mine in @answers {
     every theirs in @answers {
@@ -35,7 +52,7 @@ pub spec fn Board.keeps_alike_together(self) -> Bool {
 // who typed the same thing.
 pub fn Board.regroup(edit self, spelling: Str, group: Group) {
   claim identical(self, Board { ..old self, answers: @answers })
-  claim @as_typed() == (old self).as_typed() and @answers.size == (old @answers).size
+  claim @is_same_but_for_rulings(old self) and @answers.size == (old @answers).size
   claim every i, was in old @answers {
     @answers[i]
       == if was.spelling == spelling { Answer { ..was, place: :grouped(group) } } else { was }

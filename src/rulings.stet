@@ -43,6 +43,8 @@ export mutation regroup(
 }
 
 fn decide_move(db: State, saved: Board, answer: Spelled, to: Group?) -> Decision {
+  claim if succeeds { result is :counted_as(_, _) | :set_apart(_) }
+
   group = to else return :set_apart(answer.text)
   if answer.place == :grouped(group) { fail calls.invalid("That answer is already in that group.") }
   if not saved.answers.any(other => other.place == :grouped(group)) {

@@ -4,7 +4,7 @@ import server/members
 import server/private_rows { Private }
 import server/saved_state
 import server/store
-import ./board { Board, Ruling }
+import ./board { Board, Decision, Ruling }
 import ./character { Character }
 import ./roles { Role }
 import ./round { Round, Sheet }
@@ -133,15 +133,26 @@ pub State is saved_state.Stored {
       was = old_boards else return true
       is_host
         and new_boards is some(now)
-        and now.map(it => it.as_typed()) == was.map(it => it.as_typed())
+        and now.size == was.size
+        and every i, saved in now { saved.is_same_but_for_rulings(was[i]) }
     })
 
     kept_answers =
       tx.keeps_rule("only a host regroups answers, and nobody rewrites them", only_regrouped)
     proved require kept_answers
 
+    on_record = boards.all_changes(before.boards, (id, old_boards, new_boards) => {
+      (some(was), some(now)) = (old_boards, new_boards) else return true
+      every i in 0..min(was.size, now.size) {
+        now[i].is_explained_by(was[i], after.decisions_since(before, id, i))
+      }
+    })
+
+    kept_record = tx.keeps_rule("each change to a board leaves a ruling", on_record)
+    proved require kept_record
+
     only_added = rulings.all_changes(before.rulings, (_, old_ruling, ruling) => {
-      old_ruling is none and is_host and ruling?.host_id == tx.user_id
+      old_ruling is none and is_host and ruling?.host_id == tx.user_id and ruling?.at == tx.now
     })
 
     kept_rulings = tx.keeps_rule("a ruling names its host, and stays on record", only_added)
@@ -151,4 +162,19 @@ pub State is saved_state.Stored {
 
 fn State.is_scored(self, round_id: Str) -> Bool {
   @boards.get(round_id) is some(boards) and @scores.get(round_id) == scoring.scores_of(boards)
+}
+
+// What a change has put on record about one prompt.
+fn State.decisions_since(self, before: State, round_id: Str, position: Int) -> List<Decision> {
+  claim every key: (Text, Text) {
+    if key.0 == round_id and before.rulings.row(key) is none and @rulings.row(key) is some(added) {
+      added.position != position or result.has(added.decision)
+    }
+  }
+
+  @rulings.all()
+    .under(round_id)
+    .to_list()
+    .filter(((key, ruling)) => ruling.position == position and not before.rulings.has(key))
+    .map(((_, ruling)) => copy ruling.decision)
 }

@@ -31,18 +31,27 @@ fn sample_state() -> State {
   db
 }
 
-// Returns whether the rules let someone make this edit. "host" is a host, and the rest are players.
+// Returns the first rule that this edit breaks. "host" is a host, and the rest are players.
+fn broken_by(
+  user_id: Str,
+  now: Moment = Moment.epoch(),
+  before: State = sample_state(),
+  make_edit: fn(edit State),
+) -> Text? {
+  role = if user_id == "host" { Role.host } else { Role.player }
+  var after = copy before, tx = saved_state.fake_tx(user_id, now, role.rank())
+  make_edit(edit after)
+  saved_state.run_rules(before, after, edit tx)
+  tx.broken_rule.map(rule => Text("{rule}"))
+}
+
 fn is_allowed(
   user_id: Str,
   now: Moment = Moment.epoch(),
   before: State = sample_state(),
   make_edit: fn(edit State),
 ) -> Bool {
-  role = if user_id == "host" { Role.host } else { Role.player }
-  var after = copy before, tx = saved_state.fake_tx(user_id, now, role.rank())
-  make_edit(edit after)
-  saved_state.run_rules(before, after, edit tx)
-  tx.broken_rule is none
+  broken_by(user_id, now, before, make_edit) is none
 }
 
 test "only a host can set someone else's name" {
@@ -111,24 +120,82 @@ fn regrouped() -> Board {
   moved
 }
 
+fn put_ruling(edit db: State, decision: Decision, round_id: Str = "closed", position: Int = 0) {
+  ruling = Ruling { host_id: "host", at: Moment.epoch(), position, decision }
+  db.rulings.put((round_id, "{db.rulings.size()}"), ruling)
+}
+
+// Saves the closed round's board with a ruling of each kind, so that it can't be refused for
+// lacking one.
+fn put_ruled(edit db: State, ruled: Board) {
+  put_boards(edit db, "closed", [ruled])
+  for decision in [Decision.set_apart("b"), :accepted("c"), :rejected("b")] {
+    put_ruling(edit db, decision)
+  }
+}
+
 test "a round's scores are those of its groups" {
-  expect is_allowed("host", db => put_boards(edit db, "closed", [regrouped()]))
-  expect not is_allowed("host", db => db.boards.put("closed", [regrouped()]))
-  expect not is_allowed("host", db => db.scores.put("closed", scoring.scores_of([regrouped()])))
+  expect is_allowed("host", db => put_ruled(edit db, regrouped()))
+  rule = "a round's scores are those of its groups"
+  expect broken_by("host", db => db.boards.put("closed", [regrouped()])) == rule
+  expect broken_by("host", db => db.scores.put("closed", scoring.scores_of([regrouped()]))) == rule
 }
 
 test "only a host regroups answers, and nobody rewrites them" {
-  expect not is_allowed("ann", db => put_boards(edit db, "closed", [regrouped()]))
-  rewritten = board_of(:crowd, each("a a a", "a a", "a a b b"))
-  expect not is_allowed("host", db => put_boards(edit db, "closed", [rewritten]))
+  rule = "only a host regroups answers, and nobody rewrites them"
+  expect broken_by("ann", db => put_boards(edit db, "closed", [regrouped()])) == rule
+
+  var respelled = regrouped()
+  respelled.answers[2].spelling = "a"
+  for rewritten in [
+    board_of(:crowd, "a a a"),
+    board_of(:crowd, "a a"),
+    board_of(:crowd, "a a b b"),
+    respelled,
+    Board { ..regrouped(), question: "Why?" },
+    Board { ..regrouped(), goal: :lone },
+    Board { ..regrouped(), accepted: [:character("c")] },
+  ] {
+    expect broken_by("host", db => put_ruled(edit db, rewritten)) == rule
+  }
+}
+
+test "each change to a board leaves a ruling" {
+  rule = "each change to a board leaves a ruling"
+  lone = board_of(:lone, "a a b")
+  changes = [
+    (Board { ..regrouped(), goal: :lone }, Decision.counted_as("b", "a")),
+    (Board { ..lone, accepted: lone.accepted + [:character("c")] }, Decision.accepted("c")),
+    (Board { ..lone, accepted: [:character("a")] }, Decision.rejected("b")),
+  ]
+
+  for (changed, right) in changes {
+    var before = sample_state()
+    put_boards(edit before, "closed", [lone])
+    put_ruling(edit before, right)  // An earlier ruling doesn't count.
+    expect broken_by("host", before: before, db => put_boards(edit db, "closed", [changed])) == rule
+
+    for (_, decision) in changes {
+      for (round_id, position) in [("closed", 0), ("closed", 1), ("open", 0)] {
+        broken = broken_by("host", before: before, db => {
+          put_boards(edit db, "closed", [changed])
+          put_ruling(edit db, decision, round_id, position)
+        })
+
+        is_right = decision == right and round_id == "closed" and position == 0
+        expect if is_right { broken is none } else { broken == rule }
+      }
+    }
+  }
 }
 
 test "a ruling names its host, and stays on record" {
-  ruling = Ruling { host_id: "host", at: closing, position: 0, decision: :set_apart("b") }
+  ruling = Ruling { host_id: "host", at: Moment.epoch(), position: 0, decision: :set_apart("b") }
   anns = Ruling { ..ruling, host_id: "ann" }
   key: (Text, Text) = ("closed", "1")
   expect is_allowed("host", db => db.rulings.put(key, ruling))
   expect not is_allowed(each("host", "ann"), db => db.rulings.put(key, anns))
+  expect not is_allowed("host", now: closing, db => db.rulings.put(key, ruling))
 
   var ruled = sample_state()
   ruled.rulings.put(key, ruling)
