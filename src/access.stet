@@ -2,7 +2,7 @@
 // test the user themselves. An export that's only for hosts takes `Staff` in place of `User`.
 import calls
 import server/backend { Staff, Tx, User }
-import server/private_rows
+import server/private_rows { Private }
 import ./board { Board, Ruling }
 import ./character { Character }
 import ./roles { Role }
@@ -98,11 +98,28 @@ pub fn own_sheet(db: State, user: User, round_id: Str) -> Sheet {
 pub fn revealed_sheets(db: State, round_id: Str) -> List<(Text, Sheet)> {
   claim result.is_empty() or db.rounds.row(round_id)?.stage is some(:closed(_))
 
+  // Once it has closed, these are just the round's saved sheets, each under its player's id.
+  claim every (player_id, sheet) in result {
+    db.sheets.row((round_id, player_id)) is some(stored) and identical(inside(stored), some(sheet))
+  }
+
+  claim if db.rounds.row(round_id)?.stage is some(:closed(_)) {
+    every player_id: Text {
+      db.sheets.row((round_id, player_id)) is none or result.any(((id, _)) => id == player_id)
+    }
+  }
+
+  claim result.all_distinct(((player_id, _)) => player_id)
+
   if db.rounds.get(round_id)?.stage is not some(:closed(_)) { return [] }
-  db.sheets.all().under(round_id).values().filter_map(stored => {
-    some((copy stored.owner, copy try stored.read(private_rows.read_as(stored.owner))))
+  db.sheets.keys_in(:under(round_id)).map(key => {
+    stored = db.sheets.get(key) else panic("its key was just found")
+    sheet = stored.read(private_rows.read_as(stored.owner)) else panic("its owner can read it")
+    (copy key.1, copy sheet)
   })
 }
+
+spec fn inside(stored: Private<Sheet>) -> Sheet? { stored.read(private_rows.read_as(stored.owner)) }
 
 // Everyone may know who has answered, though not what.
 pub fn player_ids(db: State, round_id: Str) -> List<Text> {

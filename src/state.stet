@@ -4,10 +4,11 @@ import server/members
 import server/private_rows { Private }
 import server/saved_state
 import server/store
+import ./access
 import ./board { Board, Decision, Ruling }
 import ./character { Character }
 import ./roles { Role }
-import ./round { Round, Sheet }
+import ./round { AnswerText, Prompt, Round, Sheet }
 import ./scoring { Scores }
 
 // A form shows the message that follows each `where`.
@@ -124,6 +125,15 @@ pub State is saved_state.Stored {
       tx.keeps_rule("answers are only revealed once their round has closed", after_closing)
     proved require kept_hidden
 
+    from_sheets = boards.all_changes(before.boards, (id, old_boards, new_boards) => {
+      (none, some(first)) = (old_boards, new_boards) else return true
+      prompts = rounds.get(id)?.plan.prompts else return false
+      shows_sheets(first, prompts, access.revealed_sheets(after, id))
+    })
+
+    kept_sheets = tx.keeps_rule("a round's first boards show its prompts and sheets", from_sheets)
+    proved require kept_sheets
+
     rescored = boards.all_changes(before.boards, (id, _, _) => after.is_scored(id))
       and scores.all_changes(before.scores, (id, _, _) => after.is_scored(id))
     kept_scores = tx.keeps_rule("a round's scores are those of its groups", rescored)
@@ -177,4 +187,17 @@ fn State.decisions_since(self, before: State, round_id: Str, position: Int) -> L
     .to_list()
     .filter(((key, ruling)) => ruling.position == position and not before.rulings.has(key))
     .map(((_, ruling)) => copy ruling.decision)
+}
+
+// Whether each prompt has a board with just the answers that the players saved for it.
+pub fn shows_sheets(boards: [Board], prompts: [Prompt], sheets: [(Text, Sheet)]) -> Bool {
+  boards.size == prompts.size and every i, prompt in prompts {
+    boards[i].is_for(prompt) and boards[i].as_typed() == answers_to(prompt, sheets)
+  }
+}
+
+fn answers_to(prompt: Prompt, sheets: [(Text, Sheet)]) -> List<(Text, AnswerText)> {
+  sheets.filter_map(
+    ((player_id, sheet)) => some((copy player_id, copy try sheet.answers.get(prompt.id)))
+  )
 }

@@ -105,12 +105,51 @@ test "a round never reopens" {
   expect not is_allowed("host", now: closing, db => db.rounds.put("open", reopened))
 }
 
+// The open round has the answers of `board_of(:crowd, "a b")`, and p3 has skipped its prompt.
+fn answered_state() -> State {
+  var db = sample_state()
+  put_sheet(edit db, "open", "p1", "a")
+  put_sheet(edit db, "open", "p2", "b")
+  db.sheets.put(("open", "p3"), Private("p3", Sheet {}))
+  db
+}
+
+fn first_board(words: Str) -> Board { Board { ..board_of(:crowd, words), accepted: [] } }
+
+fn close_with(edit db: State, boards: List<Board>) {
+  db.rounds.put("open", round_at(:closed(Moment.epoch())))
+  put_boards(edit db, "open", boards)
+}
+
 test "answers are only revealed once their round has closed" {
-  expect not is_allowed("host", db => put_boards(edit db, "open", [board_of(:crowd, "a")]))
-  expect is_allowed("host", db => {
-    db.rounds.put("open", round_at(:closed(Moment.epoch())))
-    put_boards(edit db, "open", [board_of(:crowd, "a")])
-  })
+  before = answered_state()
+  expect broken_by("host", before: before, db => put_boards(edit db, "open", [first_board("a b")]))
+    == "answers are only revealed once their round has closed"
+  expect is_allowed("host", before: before, db => close_with(edit db, [first_board("a b")]))
+}
+
+test "a round's first boards show its prompts and sheets" {
+  right = first_board("a b")
+  var swapped = copy right
+  swapped.answers[0].player_id = "p2"
+  swapped.answers[1].player_id = "p1"
+  wrong: List<List<Board>> = [
+    [],
+    [right, right],
+    [first_board("a")],
+    [first_board("a a")],
+    [first_board("a b b")],
+    [swapped],
+    [Board { ..right, answers: right.answers + right.answers }],
+    [Board { ..right, question: "Why?" }],
+    [Board { ..right, goal: :lone }],
+    [Board { ..right, accepted: [:character("a")] }],
+  ]
+
+  for boards in wrong {
+    expect broken_by("host", before: answered_state(), db => close_with(edit db, boards))
+      == "a round's first boards show its prompts and sheets"
+  }
 }
 
 // The closed round's board, with its "b" moved in with the others.
