@@ -167,6 +167,40 @@ pub State is saved_state.Stored {
 
     kept_rulings = tx.keeps_rule("a ruling names its host, and stays on record", only_added)
     proved require kept_rulings
+
+    // No change relies on `invariants` to refuse it.
+    if not tx.skips_proof {
+      proved require if before.is_valid() { after.is_valid() }
+    }
+  }
+
+  // These run after every change too, and a new release tests them on the rows that it starts with.
+  fn invariants(before: State, after: State, edit checks: saved_state.Checks) {
+    State { rounds, boards, scores, .. } = after
+    rounds_agree = rounds.all_changes(before.rounds, (id, _, _) => after.has_results_due(id))
+    boards_agree = boards.all_changes(before.boards, (id, _, _) => after.has_results_due(id))
+    scores_agree = scores.all_changes(before.scores, (id, _, _) => after.has_results_due(id))
+    checks.guard_rule(
+      "a round has boards and scores just if it has closed",
+      rounds_agree and boards_agree and scores_agree,
+    )
+    proved require if before.is_valid() and checks.have_passed() { after.is_valid() }
+  }
+}
+
+// The leaderboard and the rulings rely on this.
+pub spec fn State.is_valid(self) -> Bool {
+  every round_id: Text { @has_results_due(round_id) }
+}
+
+pub proof fn new_state_is_valid() { claim State {}.is_valid() }
+
+// A closed round has scores, and a board for each prompt. Any other has neither.
+fn State.has_results_due(self, round_id: Str) -> Bool {
+  if @rounds.get(round_id) is some(saved) and saved.stage is :closed(_) {
+    @scores.has(round_id) and @boards.get(round_id)?.size == saved.plan.prompts.size
+  } else {
+    not @scores.has(round_id) and not @boards.has(round_id)
   }
 }
 

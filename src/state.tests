@@ -68,8 +68,8 @@ test "only a host or the clock changes a round" {
   id = each("new", "draft", "open")
   expect is_allowed("host", db => db.rounds.put(id, round_at(:open(closing + 1h))))
   expect not is_allowed("ann", db => db.rounds.put(id, round_at(:open(closing + 1h))))
-  expect is_allowed("", now: closing, db => db.rounds.put("open", round_at(:closed(closing))))
-  expect not is_allowed("", db => db.rounds.put("open", round_at(:closed(closing))))
+  expect is_allowed("", now: closing, db => close_with(edit db, [first_board("")]))
+  expect not is_allowed("", db => close_with(edit db, [first_board("")]))
 }
 
 test "a posted round's prompts never change" {
@@ -82,7 +82,8 @@ test "a posted round is removed only if it's open and unanswered" {
   var answered = sample_state()
   put_sheet(edit answered, "open", "ann", "Pip")
   expect is_allowed("host", db => db.rounds.remove("open"))
-  expect not is_allowed("host", before: answered, db => db.rounds.remove(each("open", "closed")))
+  expect broken_by("host", before: answered, db => db.rounds.remove(each("open", "closed")))
+    == "a posted round's prompts never change"
 }
 
 test "only a player can give or change their answers" {
@@ -101,7 +102,7 @@ test "answers change only while their round is open" {
 
 test "a round never reopens" {
   reopened = round_at(:open(closing + 1h))
-  expect not is_allowed("host", db => db.rounds.put("closed", reopened))
+  expect broken_by("host", db => db.rounds.put("closed", reopened)) == "a round never reopens"
   expect not is_allowed("host", now: closing, db => db.rounds.put("open", reopened))
 }
 
@@ -150,6 +151,14 @@ test "a round's first boards show its prompts and sheets" {
     expect broken_by("host", before: answered_state(), db => close_with(edit db, boards))
       == "a round's first boards show its prompts and sheets"
   }
+}
+
+test "a round has boards and scores just if it has closed" {
+  closed = round_at(:closed(Moment.epoch()))
+  expect broken_by("host", db => db.rounds.put(each("new", "draft", "open"), closed))
+    == "a round has boards and scores just if it has closed"
+  expect not is_allowed("host", db => db.boards.remove("closed"))
+  expect not is_allowed("host", db => db.scores.remove("closed"))
 }
 
 // The closed round's board, with its "b" moved in with the others.
