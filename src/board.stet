@@ -40,12 +40,13 @@ pub fn Board.is_explained_by(self, was: Board, decisions: [Decision]) -> Bool {
     and (was.accepted.all(it => @accepted.has(it)) or decisions.any(it => it is :rejected(_)))
 }
 
-pub spec fn Board.keeps_alike_together(self) -> Bool {
-  every mine in @answers {
-    every theirs in @answers {
-      mine.spelling != theirs.spelling or mine.place == theirs.place
-    }
+pub fn Board.keeps_alike_together(self) -> Bool {
+  claim result == every mine in @answers {
+    every theirs in @answers { mine.spelling != theirs.spelling or mine.place == theirs.place }
   }
+
+  places = Map.of(@answers, answer => (copy answer.spelling, copy answer.place))
+  @answers.all(answer => places.get(answer.spelling) == answer.place)
 }
 
 // Moves every answer that has this spelling, so that a ruling can't favor one player over another

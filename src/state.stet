@@ -75,6 +75,11 @@ pub State is saved_state.Stored {
     kept_cast = tx.keeps_rule("only a host changes the cast", hosts_keep_cast)
     proved require kept_cast
 
+    // Past results name characters by these rows.
+    rows_stay = characters.all_changes(before.characters, (_, _, saved) => saved is not none)
+    kept_rows = tx.keeps_rule("a character's row is never removed", rows_stay)
+    proved require kept_rows
+
     hosts_run_rounds = rounds.all_changes(before.rounds, (_, old_round, new_round) => {
       is_due = old_round?.stage is some(:open(closes)) and closes <= tx.now
       is_host or (is_due and new_round?.stage is some(:closed(_)))
@@ -151,6 +156,14 @@ pub State is saved_state.Stored {
       tx.keeps_rule("only a host regroups answers, and nobody rewrites them", only_regrouped)
     proved require kept_answers
 
+    // A proof starts from any rows at all, so this lets off boards that were already split.
+    not_split = boards.all_changes(before.boards, (_, old_boards, new_boards) => {
+      keep_alike_together(new_boards else []) or not keep_alike_together(old_boards else [])
+    })
+
+    kept_together = tx.keeps_rule("answers that are spelled alike stay together", not_split)
+    proved require kept_together
+
     on_record = boards.all_changes(before.boards, (id, old_boards, new_boards) => {
       (some(was), some(now)) = (old_boards, new_boards) else return true
       every i in 0..min(was.size, now.size) {
@@ -207,6 +220,8 @@ fn State.has_results_due(self, round_id: Str) -> Bool {
 fn State.is_scored(self, round_id: Str) -> Bool {
   @boards.get(round_id) is some(boards) and @scores.get(round_id) == scoring.scores_of(boards)
 }
+
+fn keep_alike_together(boards: [Board]) -> Bool { boards.all(it => it.keeps_alike_together()) }
 
 // What a change has put on record about one prompt.
 fn State.decisions_since(self, before: State, round_id: Str, position: Int) -> List<Decision> {

@@ -64,6 +64,12 @@ test "only a host changes the cast" {
   expect not is_allowed("ann", db => db.characters.put("pip", Character { name: "Pip" }))
 }
 
+test "a character's row is never removed" {
+  var before = sample_state()
+  before.characters.put("pip", Character { name: "Pip" })
+  expect not is_allowed("host", before: before, db => db.characters.remove("pip"))
+}
+
 test "only a host or the clock changes a round" {
   id = each("new", "draft", "open")
   expect is_allowed("host", db => db.rounds.put(id, round_at(:open(closing + 1h))))
@@ -206,6 +212,18 @@ test "only a host regroups answers, and nobody rewrites them" {
   ] {
     expect broken_by("host", db => put_ruled(edit db, rewritten)) == rule
   }
+}
+
+test "answers that are spelled alike stay together" {
+  rule = "answers that are spelled alike stay together"
+  var split = board_of(:crowd, "a a b")
+  split.answers[0].place = :grouped(:write_in("apart"))
+  expect broken_by("host", db => put_ruled(edit db, split)) == rule
+
+  var before = answered_state(), first = first_board("a a")
+  put_sheet(edit before, "open", "p2", "a")
+  first.answers[0].place = :grouped(:write_in("apart"))
+  expect broken_by("host", before: before, db => close_with(edit db, [first])) == rule
 }
 
 test "each change to a board leaves a ruling" {
