@@ -1,15 +1,22 @@
+import calls { Edit, Seen }
 import server/access_test { Customer }
-import server/scenarios { anonymous }
+import server/scenarios { TestClient, anonymous, checkpoint }
 import server/two_worlds
-import ./account { joined, signed_in }
+import ./account { joined, mailed_code, signed_in }
 import ./answers { answer, answering }
+import ./board { Group }
 import ./cast { host_with_cast }
+import ./closing { Game }
 import ./drafts { two_prompts }
 import ./main { play }
 import ./people { invited }
+import ./results { GroupResult, Spelled }
 import ./round { AnswerText, Plan, Prompt }
 import ./rounds
+import ./rulings { accepting, moving }
 import ./schedule { open_round, posting }
+import ./sample
+import ./reset
 
 // This fails if a user can see or change what's another's, or use what's only for staff. It finds
 // each export by itself, so keep it as the app grows. If the app is meant to share
@@ -38,10 +45,13 @@ test "only hosts can tell what a player's email address is" with scenarios {
     (admin, (bo, _)) = (signed_in("admin"), invited("bo"))
     _ = worlds.secretly_either(
       owner: admin,
-      outsiders: [bo, anonymous()],
+      outsiders: [copy bo, anonymous()],
       () => admin.post_call(Server.people.invite("Ann", "ann@example.com", :player)),
       () => admin.post_call(Server.people.invite("Ann", "amy@example.com", :player)),
     )
+    id = crowd_round(admin)
+    answer(bo, id, "ann@example.com")
+    pry([bo, anonymous()], id)
   })
 }
 
@@ -52,13 +62,16 @@ test "a player can't tell what a draft says" with scenarios {
     plan = two_prompts(host)
     _ = worlds.secretly_either(
       owner: host,
-      outsiders: [bo, anonymous()],
+      outsiders: [copy bo, anonymous()],
       () => host.post_call(Server.drafts.create(plan)),
       () => host.post_call(Server.drafts.create(Plan {
         title: "Finale",
         prompts: [plan.prompts[1]],
       })),
     )
+    id = copy host.send(Server.rounds.list())[0].id
+    for outsider in [copy bo, anonymous()] { _ = outsider.post_call(Server.closing.close_now(id)) }
+    pry([bo, anonymous()], id)
   })
 }
 
@@ -69,11 +82,13 @@ test "a player can't tell which answers an open round accepts" with scenarios {
     (plan, other_plan) = (two_prompts(host), two_prompts(host, accepted: ["Barnacle"]))
     _ = worlds.secretly_either(
       owner: host,
-      outsiders: [bo, anonymous()],
+      outsiders: [copy bo, anonymous()],
       () => host.post_call(posting(host, host.send(Server.drafts.create(plan)))),
       () => host.post_call(posting(host, host.send(Server.drafts.create(other_plan)))),
     )
-    answer(bo, bo.send(Server.rounds.list())[0].id, "Pip", "Barnacle")
+    id = copy bo.send(Server.rounds.list())[0].id
+    answer(bo, id, "Pip", "Barnacle")
+    pry([bo, anonymous()], id)
   })
 }
 
@@ -81,21 +96,87 @@ test "a player can't tell which answers an open round accepts" with scenarios {
 test "neither another player nor a host can tell what someone has answered in an open round"
     with scenarios {
   set_time_limit(5m)
+
+  // A lone prompt needs a cast, and the sample only loads without one.
+  has_cast = each(true, false)
   two_worlds.run(
     play,
     worlds => {
-      (host, ann, bo) = (host_with_cast(), joined("ann"), joined("bo"))
-      id = open_round(host)
+      (host, ann, bo) = (signed_in("admin"), joined("ann"), joined("bo"))
+      load_sample_cast(host)
+      earlier = Game { host, ann, id: open_round(host) }
+      answer(ann, earlier.id, "Pip", "Mara")
+      host.send(Server.closing.close_now(earlier.id))
+      if not has_cast { remove_cast(host) }
+
+      id = if has_cast { open_round(host) } else { crowd_round(host) }
       _ = worlds.secretly_either(
         owner: ann,
-        outsiders: [copy bo, host, anonymous()],
+        outsiders: [copy bo, copy host, anonymous()],
         () => ann.post_call(answering(ann, id, "Pip", "Mara")),
         () => ann.post_call(answering(ann, id, "Mora")),
       )
       answer(bo, id, "Pip", "Mara")
+      host.send(moving(earlier, 0, "Pip", none))
+      host.send(accepting(earlier, 1, "Mara Quill", false))
+      pry([bo, host, anonymous()], id)
     },
     except: ["POST /_calls/closing/close_now"],
   )
+}
+
+// This deletes the sample's draft, which would stop its characters from being removed.
+fn load_sample_cast(host: TestClient) {
+  id = host.send(Server.sample.load())
+  host.send(Server.drafts.delete(id, Seen.of(host.send(Server.drafts.plan_of(id)))))
+}
+
+fn remove_cast(host: TestClient) {
+  for listed in host.send(Server.cast.list()) {
+    host.send(Server.cast.remove(Seen.of(listed.member)))
+  }
+}
+
+// Has each outsider send the writes whose arguments two_worlds can't make up. Those that take a
+// round are aimed at this one, and guess that Pip is one of its answers.
+fn pry(outsiders: [TestClient], id: Str) {
+  (admin, _) = (signed_in("admin"), joined("forgetful"))
+  closes = if admin.send(Server.rounds.one(id)).stage is :open(at) { at } else { Clock.now() }
+  listed = admin.send(Server.cast.list()).first_where(it => it.member.names.name == "Pip Tolliver")
+  group = Group.character(listed?.member.id else "pip")
+  spelled = Spelled { spelling: "pip", text: "Pip", place: :grouped(group), players: [] }
+  shown = GroupResult {
+    group,
+    name: "Pip Tolliver",
+    size: 1,
+    points: 5,
+    is_accepted: true,
+    answers: [spelled],
+  }
+
+  for outsider in outsiders {
+    _ = outsider.post_call(Server.rulings.regroup(id, 0, Seen.of(spelled), none))
+    _ = outsider.post_call(Server.rulings.set_accepted(id, 1, Seen.of(shown), false))
+    _ = outsider.post_call(Server.schedule.move_closing(id, Edit.of(closes, closes + 1h)))
+    _ = outsider.post_call(Server.sample.load())
+
+    // The link is for a spare account, since an outsider's own would sign them out.
+    since = checkpoint()
+    outsider.send(Server.reset.send_link("forgetful@example.com"))
+    outsider.send(Server.reset.set_password(mailed_code("forgetful", since), "another-password"))
+  }
+}
+
+// Posts a round of two prompts that needs no cast, and returns its id.
+fn crowd_round(host: TestClient) -> Text {
+  plan = Plan {
+    title: "Week 1",
+    prompts: [Prompt { id: 1, question: "Who?" }, Prompt { id: 2, question: "Why?" }],
+  }
+
+  id = host.send(Server.drafts.create(plan))
+  host.send(posting(host, id, 24h))
+  id
 }
 
 // List what a lower role may use after `except`, so that a route that's added later is refused too.
@@ -116,13 +197,7 @@ fn set_up_users(name: Str) -> Customer {
   (user, signed_out, admin) = (joined(name), joined("old-{name}"), signed_in("admin"))
   expect signed_out.post("/_calls/sign_out", "").status() == 204
   ((host, _), (leaver, leaver_id)) = (invited("host-{name}", :host), invited("left-{name}", :host))
-  plan = Plan {
-    title: "Week 1",
-    prompts: [Prompt { id: 1, question: "Who?" }, Prompt { id: 2, question: "Why?" }],
-  }
-
-  id = admin.send(Server.drafts.create(plan))
-  admin.send(posting(admin, id, 24h))
+  id = crowd_round(admin)
   answer(user, id, AnswerText.of("{name}'s answer") else panic("that's too long"))
   Customer {
     people: [user],

@@ -22,7 +22,7 @@ fn group_in(game: Game, position: Int, name: Str) -> GroupResult {
     else panic("no such group")
 }
 
-fn moving(game: Game, position: Int, text: Str, to: Group?) -> ExportCall<()> {
+pub fn moving(game: Game, position: Int, text: Str, to: Group?) -> ExportCall<()> {
   Server.rulings.regroup(game.id, position, Seen.of(answer_in(game, position, text)), to)
 }
 
@@ -31,7 +31,7 @@ pub fn counting_as(game: Game, position: Int, text: Str, name: Str) -> ExportCal
   moving(game, position, text, :character(member_named(game.host, name).id))
 }
 
-fn accepting(game: Game, position: Int, name: Str, is_accepted: Bool) -> ExportCall<()> {
+pub fn accepting(game: Game, position: Int, name: Str, is_accepted: Bool) -> ExportCall<()> {
   Server.rulings.set_accepted(
     game.id,
     position,
