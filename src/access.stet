@@ -134,15 +134,39 @@ pub fn player_count(db: State, round_id: Str) -> Int { db.sheets.count_under(rou
 pub fn boards(db: State, round_id: Str) -> List<Board>? { db.boards.get(round_id) }
 pub fn scores(db: State, round_id: Str) -> Scores? { db.scores.get(round_id) }
 
+spec fn saved_points(db: State, round_id: Str, player_id: Str) -> Int {
+  db.scores.row(round_id)?.points.get(player_id) else 0
+}
+
+// A player's points in all of the closed rounds.
+pub spec fn saved_total(db: State, player_id: Str) -> Int {
+  db.rounds.entries().sum(((id, saved)) => {
+    if saved.stage is :closed(_) { saved_points(db, id, player_id) } else { 0 }
+  })
+}
+
 // The scores of each closed round, with the one that closed earliest first.
 pub fn scores_by_closing(db: State) -> List<Scores> {
+  claim every player_id: Text {
+    result.sum(it => it.points.get(player_id) else 0) == saved_total(db, player_id)
+  }
+
+  closings(db).map(((_, id)) => db.scores.get(id) else panic("closing a round scores it"))
+}
+
+// When each closed round closed, and its id, in order.
+fn closings(db: State) -> List<(Moment, Text)> {
+  claim every player_id: Text {
+    result.sum(((_, id)) => saved_points(db, id, player_id)) == saved_total(db, player_id)
+  }
+
   closed = db.rounds.all().to_list().filter_map(((id, saved)) => if saved.stage is :closed(at) {
     some((at, copy id))
   } else {
     none
   })
 
-  closed.sorted().map(((_, id)) => db.scores.get(id) else panic("closing a round scores it"))
+  closed.sorted()
 }
 
 // The earliest comes first.

@@ -41,6 +41,19 @@ fn lines_of(plan: Plan, sheet: Sheet) -> List<Line> {
 }
 
 fn sheet_of(plan: Plan, lines: [Line]) -> Sheet {
+  claim succeeds == (lines.map(line => line.prompt_id) == plan.prompts.map(prompt => prompt.id))
+
+  // It has only what was typed, and leaves out only what's blank.
+  claim if succeeds {
+    every prompt_id, text in result.answers { lines.has(Line { prompt_id, text }) }
+  }
+
+  claim if succeeds {
+    every line in lines {
+      unicode.trim(line.text).is_empty() or result.answers.has(line.prompt_id)
+    }
+  }
+
   if lines.map(line => line.prompt_id) != plan.prompts.map(prompt => prompt.id) {
     fail calls.invalid("Those answers don't fit this round's prompts.")
   }

@@ -42,7 +42,9 @@ pub fn Board.is_explained_by(self, was: Board, decisions: [Decision]) -> Bool {
 
 pub fn Board.keeps_alike_together(self) -> Bool {
   claim result == every mine in @answers {
-    every theirs in @answers { mine.spelling != theirs.spelling or mine.place == theirs.place }
+    every theirs in @answers {
+      mine.spelling != theirs.spelling or mine.place == theirs.place
+    }
   }
 
   places = Map.of(@answers, answer => (copy answer.spelling, copy answer.place))

@@ -18,6 +18,20 @@ pub Entry is fields.Fields
 pub data Leaderboard { entries: List<Entry>, round_count: Int, waiting: Int }
 
 export query over(_user: User, db: State, span: Span) -> Leaderboard {
+  claim succeeds
+  claim if succeeds and span is :all_time {
+    every entry in result.entries {
+      entry.standing.points == access.saved_total(db, entry.standing.player_id)
+    }
+  }
+
+  // Nobody who has scored is left off.
+  claim if succeeds and span is :all_time {
+    every id: Text {
+      access.saved_total(db, id) == 0 or result.entries.any(entry => entry.standing.player_id == id)
+    }
+  }
+
   history = access.scores_by_closing(db)
   counted = within(span, history)
   earlier_totals = totals_of(within(span, history[..max(0, history.size - 1)]))

@@ -15,6 +15,15 @@ pub fn rank_of(points: Int, everyone: Map<Text, Int>) -> Int {
 
 // `totals` has each player's points, by id. The leader comes first, and ties go by name.
 pub fn ranked(db: State, totals: Map<Text, Int>) -> List<Standing> {
+  claim result.size == totals.size
+  claim every id, _ in totals { result.any(row => row.player_id == id) }
+  claim every row in result {
+    totals.get(row.player_id) == row.points
+      and row.rank == 1 + totals.count((_, theirs) => theirs > row.points)
+  }
+
+  claim every i in 1..result.size { result[i - 1].rank <= result[i].rank }
+
   rows = totals.map((player_id, points) => Standing {
     player_id,
     rank: rank_of(points, totals),
