@@ -2,12 +2,14 @@ import calls { Seen }
 import random
 import tasks
 import server/private_rows { Private }
+import server/saved_state
 import server/scenarios { TestClient, anonymous, becomes_true, kill, start, wait }
 import ./account { joined }
 import ./answers { answer, answering }
 import ./cast { host_with_cast, member_named }
 import ./character { Character, CharacterName }
 import ./main { play }
+import ./people { invited }
 import ./results { Results }
 import ./round { AnswerText, Plan, Prompt, Prompts, Sheet }
 import ./schedule { open_round }
@@ -114,6 +116,18 @@ test "changing the cast after closing changes no result" {
   })
 }
 
+test "a player who is disabled or made a host keeps their answers and their points" {
+  play(() => {
+    (game, (flo, flo_id)) = (answered_game(), invited("flo"))
+    answer(flo, game.id, "ThePip")
+    game.host.send(
+      each(Server.people.set_disabled(flo_id, true), Server.people.set_role(flo_id, :host))
+    )
+    game.host.send(Server.closing.close_now(game.id))
+    expect game.standings() == "1 ann 10, 2 bo 5, 2 flo 5, 4 cy 2, 4 di 2, 6 ed 0"
+  })
+}
+
 fn random_word(edit rng: random.Rng) -> Text {
   var word = ""
   for _ in 0..10 { word.push_char(Char(u8('a' + u8(rng.below(26))))) }
@@ -139,6 +153,12 @@ test "a round with 300 players, 12 prompts and 100 characters closes" {
     db.sheets.put(("big", "{player}"), Private("{player}", sheet))
   }
 
-  close(edit db, "big", Round { plan: Plan { title: "Big", prompts } }, Moment.epoch())
+  due = Round { plan: Plan { title: "Big", prompts }, stage: :open(Moment.epoch()) }
+  db.rounds.put("big", due)
+  before = copy db
+  var tx = saved_state.fake_tx("", Moment.epoch())
+  close(edit db, "big", due, Moment.epoch())
+  saved_state.run_rules(before, db, edit tx)
+  expect tx.broken_rule is none
   expect db.scores.get("big")?.points.values() == List.filled(300, 5)
 }

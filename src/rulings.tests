@@ -2,12 +2,15 @@ import calls { ExportCall }
 import tasks
 import test_tabs { css }
 import server/scenarios { becomes_true, wait }
+import ./account { joined }
+import ./answers { answer }
 import ./cast { member_named }
-import ./closing { Game, closed_game, first_standings }
+import ./closing { Game, answered_game, closed_game, first_standings }
 import ./main { play }
 import ./people { invited }
 import ./results { bars, standings_on }
 import ./schedule { open_round }
+import ./round
 
 with scenarios
 
@@ -64,6 +67,18 @@ test "answers that are spelled alike move together, but only on that prompt" {
     game = closed_game()
     game.host.send(moving(game, 1, "Pip", group_in(game, 1, "Skipper").group))
     expect group_in(game, 1, "Pip").size == 3 and group_in(game, 0, "Pip Tolliver").size == 2
+  })
+}
+
+test "a ruling moves an answer however its “the” was typed" {
+  play(() => {
+    game = answered_game()
+    texts: [round.AnswerText] = ["the mora", "the-mora", "TheMora", "the\u{a0}mora"]
+    for i, text in texts { answer(joined("fan{i}"), game.id, text) }
+    game.host.send(Server.closing.close_now(game.id))
+    expect game.results().waiting == 5
+    game.host.send(counting_as(game, 0, "Mora", "Mira Quill"))
+    expect group_in(game, 0, "Mira Quill").size == 5 and game.results().waiting == 0
   })
 }
 
