@@ -20,18 +20,20 @@ Who may do what:
 The game:
 1. Nobody else sees my answers until the round closes, not even a host.
 2. Only I can give or change my answers, and only while the round is open.
-3. After closing, nobody can change what I answered, and the round never reopens.
-4. A posted round's prompts never change.
+3. The results have just the answers that were saved at closing. After that nobody can change what I answered, and the round never reopens.
+4. A posted round's prompts never change, and its results have the same questions and goals.
 5. Players see no draft, and no accepted answer until its round closes.
 6. Answers that are grouped together score alike.
 7. An answer that's equally close to two characters is in no group, and scores nothing, until a host rules on it.
 8. Regrouping an answer rescores the whole round, and the leaderboard is the sum of the rounds.
 9. Only a host changes the cast, a round or its groups, except that a round closes by itself when its time comes.
+10. Every closed round has results for each of its prompts, and scores.
+11. Each change to a closed round's groups, or to what it accepts, leaves a ruling on record.
+12. Answers that are spelled alike are always in the same group, so a ruling moves them all.
 
 ## Other rules that a user would notice
 - An answer or a character's name has up to 60 characters, and a character has up to 20 nicknames.
 - Case, accents, spaces, punctuation and a leading "the" make no difference to an answer. Emoji count only in an answer that has no other letters or digits, and punctuation only in one that has nothing else.
-- Answers that are spelled alike are always in the same group, so a ruling moves them all.
 - Two characters can share a nickname, but not a name. A shared nickname waits for a ruling.
 - Answers are grouped by the cast as it is at closing. Changing the cast later rescores nothing.
 - A character can't be removed while a draft or an open round accepts them.

@@ -12,28 +12,43 @@ Anyone with an email address can join, so one person with two addresses could ma
 
 ## What's proved
 
-Of every mutation and job, by the rules in src/state.stet:
+Of every mutation and job, by the rules in src/state.stet, which are also checked at each change:
 - Only a player can change their own answers, and only before the closing time.
 - A posted round's prompts don't change, and a closed round doesn't reopen. A posted round can be taken back only while it has no answers.
-- Results are saved only for a closed round. Only a host can change them after that, and never who answered what.
-- A round's saved scores are worked out again whenever its groups change.
-- Only a host changes the cast or a round, apart from closing one that's due. A saved ruling names its host and is never changed.
+- Every closed round has scores and a board of answers for each prompt, and no other round has either. A new release checks that of the saved rows before it starts.
+- At closing, each board gets its prompt's question, goal and accepted characters, and just the answers that the players had saved, each once and under its own player.
+- After that only a host can change a board, and only where its answers are and what a lone prompt accepts. Answers that are spelled alike are never split up.
+- Each such change saves a ruling of that kind on that prompt. A ruling has its host and its time, and is never changed.
+- A round's saved scores are worked out again whenever its boards change.
+- Only a host changes the cast or a round, apart from closing one that's due. A character who is taken off the list stays saved, for the results that name them.
 
 Of the functions that decide:
-- Each answer scores what NOTES.md says. Answers in one group score alike, a bigger crowd never scores less, and an answer that waits scores nothing. A player's round is the sum of their answers, and their total is the sum of the rounds that are counted.
-- Grouping puts an answer with its one closest character, and has it wait if several are closest. It loses and changes no answer.
-- Regrouping moves every answer with the chosen spelling, and no other.
-- Only two functions can read a player's saved sheet of answers. One gives a user nothing unless they own the sheet, and the other gives nothing until the round has closed.
+- A sheet holds only what its player sent, and leaves a prompt out only if that's blank.
+- Two answers to a prompt that have the same letters are spelled alike, and a spelling drops nothing from those but a leading "the".
+- Grouping puts an answer with its one closest character, and has it wait if several are closest. Write-ins that are spelled alike share a group, and each is within a small typo of the spelling that its group is known by.
+- Regrouping moves every answer with the chosen spelling, and changes nothing else. Accepting or rejecting a group changes only that.
+- Each answer scores what NOTES.md says. Answers in one group score alike, a bigger crowd never scores less, and an answer that waits scores nothing.
+- A player's round is the sum of their answers. A round's scores list just those who answered, and count just the answers that wait. Its winners are all who scored most, unless nobody scored.
+- The all-time leaderboard has everyone who has scored, with the sum of their saved points in every closed round. A rank is one more than the number of players who are ahead.
 
-The proofs take Stet's store on trust, and say nothing of a call that panics.
+Of what stays hidden:
+- Only two functions can read a player's saved sheet of answers. One gives a user nothing unless they own the sheet, and the other gives nothing until the round has closed.
+- Other code could still compare a sheet with a guess. So five queries are proved to reply alike whatever is on someone else's sheet: your own answers, the list of rounds, the results, the rulings and the leaderboard (src/privacy.stet).
+
+The proofs take Stet's store on trust, and say nothing of a call that panics. Apart from the check at a start, they don't cover what an earlier release saved.
 
 ## What's only tested
 
-- Counting typos, which decides who is closest, and grouping write-ins. The count is compared with the textbook algorithm.
-- That closing hands every saved answer to the grouping, on time and after a restart, and that each ruling is put on record.
-- Which rounds the leaderboard counts, and its ranks and wins.
-- That no reply gives away a draft, an accepted answer or another player's answer early. Each scene is played twice with a different secret, and the replies are compared.
-- The screens, signing in, and what happens with stale screens, races, lost replies and crashes.
+- Which letters an answer has once its case, accents, spaces and punctuation are gone, and whether its "the" is dropped.
+- Counting typos, which decides who is closest. The count is compared with the textbook algorithm.
+- That a misspelled write-in does join a commoner one.
+- That valid answers and rulings are saved, and that a round closes on time, after a restart too, and is grouped by the cast as it is then.
+- That a ruling is applied to the answer or the group that the host chose, and that its words name those.
+- The leaderboard's last four rounds, and its counts of wins, rounds played and ranks climbed. How a board is turned into the results that the page shows.
+- That no other reply gives away a player's answer early, and that none gives away a draft, an accepted answer or an email address. Each scene is played twice with a different secret, and the replies to reads and writes are compared. Closing a round is left out for answers, since it's meant to reveal them. Timing and mail aren't compared.
+- The screens, signing in, and what happens with stale screens, races, lost replies and crashes. The two races are tried in only about ten orders each.
+
+That only a host can set someone else's name isn't proved, but is checked at each change.
 
 ## Finding your way
 
