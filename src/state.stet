@@ -203,7 +203,12 @@ pub State is saved_state.Stored {
 
 // The leaderboard and the rulings rely on this.
 pub spec fn State.is_valid(self) -> Bool {
-  every round_id: Text { @has_results_due(round_id) }
+  every id: Text {
+    is_closed = @rounds.row(id)?.stage is some(:closed(_))
+    (@scores.row(id) is not none) == is_closed
+      and (@boards.row(id) is not none) == is_closed
+      and (not is_closed or @boards.row(id)?.size == @rounds.row(id)?.plan.prompts.size)
+  }
 }
 
 pub proof fn new_state_is_valid() { claim State {}.is_valid() }
