@@ -58,6 +58,16 @@ test "a name that begins with those three letters keeps them" {
   }
 }
 
+fn cast_of(names: [CharacterName]) -> List<Target> {
+  names.map(name => Target(name, Character { name }))
+}
+
+test "a typo that happens to spell “the” is forgiven like any other" {
+  expect closest_to_typed("Thelby", cast_of(["Shelby"])) == ["Shelby"]
+  expect closest_to_typed("Thessa", cast_of(["Tessa"])) == ["Tessa"]
+  expect closest_to_typed("Thea", cast_of(["Rhea", "Shea"])) == ["Rhea", "Shea"]
+}
+
 const plain_answers: [Str] = ["pip", "pi", "mora", "captain", "captn", "barnicel", "seagull"]
 const gaps: [Str] = ["", " ", "-", "\u{a0}", "’", ". "]
 
