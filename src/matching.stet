@@ -2,9 +2,9 @@
 import ./character { Character }
 import ./typos
 
-// A character, with every spelling that names them. `like_theo` has those of the spellings that
-// begin with a "the" which is part of a longer word.
-pub data Target { id: Text, spellings: List<Text>, like_theo: List<Text> }
+// A character, with every spelling that names them. `names` has those without the word "the" in
+// front, and `like_theo` has those that begin with a "the" which is part of a longer word.
+pub data Target { id: Text, names: List<Text>, spellings: List<Text>, like_theo: List<Text> }
 
 // A name is kept with its "the" too, so that a typo in that word is forgiven like any other.
 pub fn Target.new(id: Str, named: Character) -> Target {
@@ -15,10 +15,9 @@ pub fn Target.new(id: Str, named: Character) -> Target {
     }
   }
 
-  like_theo = named.all_names()
-    .map(name => typos.spelling_of(name))
-    .filter(spelling => spelling.starts_with("the"))
-  Target { id, spellings, like_theo }
+  names = named.all_names().map(name => typos.spelling_of(name))
+  like_theo = names.filter(spelling => spelling.starts_with("the"))
+  Target { id, names, spellings, like_theo }
 }
 
 // The typos between an answer and the nearest of a character's names, or none if there are too
@@ -28,6 +27,11 @@ pub fn Target.typos_from(self, spelling: Str) -> Int? { fewest_typos(spelling, @
 fn fewest_typos(spelling: Str, names: [Text]) -> Int? {
   most = typos.forgiven_in(spelling)
   names.filter_map(name => typos.between(spelling, name, most)).min()
+}
+
+// The typos between an answer and the nearest name in the cast, if they can be forgiven.
+fn typos_to_names(spelling: Str, cast: [Target]) -> Int? {
+  cast.filter_map(target => fewest_typos(spelling, target.names)).min()
 }
 
 // The spelling of each of a prompt's answers. Those that have the same one are the same answer.
@@ -43,6 +47,13 @@ pub fn spellings_of(texts: [Text], cast: [Target]) -> List<Text> {
 
   claim every i, text in texts {
     result[i] == typos.letters_of(text) or typos.after_the(typos.letters_of(text)) == result[i]
+  }
+
+  // Deciding about a "the" never takes an answer further from the cast than it was as typed.
+  claim every i, text in texts {
+    if typos_to_names(typos.spelling_of(text), cast) is some(as_typed) {
+      typos_to_names(result[i], cast) is some(count) and count <= as_typed
+    }
   }
 
   given = texts.map(text => typos.spelling_of(text))
