@@ -7,7 +7,7 @@ The brief leaves these open. Each says what the app does for now.
 - **May the host play, or read answers early?** Neither. A host knows the accepted answers and makes the rulings. A player who is made a host keeps the answers that they've given and can rule on them, so every ruling is shown to the club with its host's name.
 - **How many points is each prompt worth?** On a crowd prompt, 5 for being in the biggest group (or in any that tie for it), 2 for any other match, and 0 for matching nobody. On a lone prompt, 5 for being the only one with an accepted answer, and otherwise 0.
 - **How small is a small typo?** A typo is one letter added, dropped or changed, or two neighbors swapped. An answer of 3 to 7 letters is forgiven one, a longer one two, and a shorter one none.
-- **If spaces make no difference, when is "the" a word of its own?** "ThePip" and "Theo" look alike, so the cast decides. The "the" is dropped unless the whole answer is within a small typo of a name such as Theo, and the rest is no nearer to anyone. So "the Ron" is Theron if the cast has both him and Ron, and "Theory" is a typo for a Rory. A write-in such as "theater" keeps its "the", unless someone answered that prompt with the rest, as "ater" or "the ater".
+- **If spaces make no difference, when is "the" a word of its own?** "ThePip" and "Theo" look alike, so the cast decides. The "the" is dropped unless the whole answer is within a small typo of a name, and the rest is no nearer to anyone. So "the Ron" is Theron if the cast has both him and Ron, and "Theory" is a typo for a Rory. A write-in such as "theater" keeps its "the", unless someone answered that prompt with the rest, as "ater" or "the ater".
 - **Does a round count while an answer waits for a ruling?** Yes. That answer scores nothing yet, and the round and the leaderboard say that their scores may change.
 
 ## Rules that must always hold

@@ -3,8 +3,8 @@ import ./character { Character }
 import ./typos
 
 // A character, with every spelling that names them. `names` has those without the word "the" in
-// front, and `like_theo` has those that begin with a "the" which is part of a longer word.
-pub data Target { id: Text, names: List<Text>, spellings: List<Text>, like_theo: List<Text> }
+// front.
+pub data Target { id: Text, names: List<Text>, spellings: List<Text> }
 
 // A name is kept with its "the" too, so that a typo in that word is forgiven like any other.
 pub fn Target.new(id: Str, named: Character) -> Target {
@@ -15,9 +15,7 @@ pub fn Target.new(id: Str, named: Character) -> Target {
     }
   }
 
-  names = named.all_names().map(name => typos.spelling_of(name))
-  like_theo = names.filter(spelling => spelling.starts_with("the"))
-  Target { id, names, spellings, like_theo }
+  Target { id, names: named.all_names().map(name => typos.spelling_of(name)), spellings }
 }
 
 // The typos between an answer and the nearest of a character's names, or none if there are too
@@ -64,11 +62,12 @@ pub fn spellings_of(texts: [Text], cast: [Target]) -> List<Text> {
 // begins with the word "the", and that "theo" and "theater" don't.
 fn without_the(letters: Str, cast: [Target], given: [Text]) -> Text {
   rest = typos.after_the(letters) else return letters
-  typos_without = cast.filter_map(target => target.typos_from(rest)).min()
-  typos_with = cast.filter_map(target => fewest_typos(letters, target.like_theo)).min()
-  if typos_with is some(count) and count <= (typos_without else count) { return letters }
+  typos_without = typos_to_names(rest, cast)
+  if typos_to_names(letters, cast) is some(count) and count <= (typos_without else count) {
+    return letters
+  }
 
-  is_write_in = typos_without is none and closest(letters, cast).is_empty()
+  is_write_in = closest(rest, cast).is_empty() and closest(letters, cast).is_empty()
   if is_write_in and not given.has(rest) { letters } else { rest }
 }
 
