@@ -50,7 +50,7 @@ test "a name that begins with those three letters keeps them" {
     ("Theoo", "Theo"),
     ("the Theo", "Theo"),
     ("Theron", "Theron"),
-    ("the Ron", "Theron"),
+    ("the Ron", "Ron"),
     ("Ron", "Ron"),
     ("the Bo", "Bo"),
   ] {
@@ -66,6 +66,16 @@ test "a typo that happens to spell “the” is forgiven like any other" {
   expect closest_to_typed("Thelby", cast_of(["Shelby"])) == ["Shelby"]
   expect closest_to_typed("Thessa", cast_of(["Tessa"])) == ["Tessa"]
   expect closest_to_typed("Thea", cast_of(["Rhea", "Shea"])) == ["Rhea", "Shea"]
+}
+
+test "a “the” that's typed as a word isn't taken for the start of someone's name" {
+  cast = cast_of(["Theo", "Theresa", "Theron", "Ron", "Hector"])
+  expect closest_to_typed(each("the dress", "the rest", "the Jo", "the actor"), cast).is_empty()
+  expect closest_to_typed(each("the Rin", "the-ron"), cast) == ["Ron"]
+}
+
+test "a stray space after “the” doesn't spoil a name" {
+  expect closest_to_typed("The resa", cast_of(["Theresa", "Rosa"])) == ["Theresa"]
 }
 
 const plain_answers: [Str] = ["pip", "pi", "mora", "captain", "captn", "barnicel", "seagull"]

@@ -82,6 +82,22 @@ test "a ruling moves an answer however its “the” was typed" {
   })
 }
 
+test "“the Ron” and “Theron” are different answers, and a ruling moves just one" {
+  play(() => {
+    game = answered_game()
+    for names in [cast.Names { name: "Ron" }, cast.Names { name: "Theron" }] {
+      _ = game.host.send(Server.cast.add(names))
+    }
+
+    answer(joined("flo"), game.id, "the Ron")
+    answer(joined("gil"), game.id, "Theron")
+    game.host.send(Server.closing.close_now(game.id))
+    expect group_in(game, 0, "Theron").size == 1 and group_in(game, 0, "Ron").size == 1
+    game.host.send(counting_as(game, 0, "the Ron", "Barnacle"))
+    expect group_in(game, 0, "Theron").size == 1 and group_in(game, 0, "Barnacle").size == 1
+  })
+}
+
 test "a host accepts a write-in, and stops accepting a character" {
   play(() => {
     game = closed_game()
