@@ -54,6 +54,18 @@ pub fn spellings_of(texts: [Text], cast: [Target]) -> List<Text> {
     }
   }
 
+  // A name that's typed correctly is never read as anything else.
+  claim every i, text in texts {
+    if typos_to_names(typos.spelling_of(text), cast) == 0 { result[i] == typos.spelling_of(text) }
+  }
+
+  // The word "the" makes no difference, unless it completes a name with no typo at all.
+  claim every i, text in texts {
+    if typos.spelling_of(text) != typos.letters_of(text) {
+      result[i] == typos.spelling_of(text) or typos_to_names(typos.letters_of(text), cast) == 0
+    }
+  }
+
   given = texts.map(text => typos.spelling_of(text))
   texts.map(text => without_the(typos.letters_of(text), cast, given))
 }
