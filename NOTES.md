@@ -7,7 +7,7 @@ The brief leaves these open. Each says what the app does for now.
 - **May the host play, or read answers early?** Neither. A host knows the accepted answers and makes the rulings. A player who is made a host keeps the answers that they've given and can rule on them, so every ruling is shown to the club with its host's name.
 - **How many points is each prompt worth?** On a crowd prompt, 5 for being in the biggest group (or in any that tie for it), 2 for any other match, and 0 for matching nobody. On a lone prompt, 5 for being the only one with an accepted answer, and otherwise 0.
 - **How small is a small typo?** A typo is one letter added, dropped or changed, or two neighbors swapped. An answer of 3 to 7 letters is forgiven one, a longer one two, and a shorter one none.
-- **If spaces make no difference, when is "the" a word of its own?** "ThePip" and "Theo" look alike, so the cast decides. The "the" is dropped unless the whole answer is within a small typo of a name, and the rest is no nearer to anyone. So "the Ron" is Theron if the cast has both him and Ron, and "Theory" is a typo for a Rory. A write-in such as "theater" keeps its "the", unless someone answered that prompt with the rest, as "ater" or "the ater".
+- **When is "the" a word of its own?** If it's set apart, it's dropped, so "the Ron" is Ron even beside a Theron. Only a stray space in a name that's otherwise exact is let off, as in "The resa". If it's run in, "ThePip" and "Theo" look alike, so the cast decides. It's dropped unless the whole answer is within a small typo of a name, and the rest is no nearer to anyone. So "Theory" is a typo for a Rory, until a host moves it. A write-in such as "theme" keeps its "the", unless someone answered that prompt with the rest, as "me". Those two are then one answer, which even a host can't split.
 - **Does a round count while an answer waits for a ruling?** Yes. That answer scores nothing yet, and the round and the leaderboard say that their scores may change.
 
 ## Rules that must always hold
@@ -33,7 +33,7 @@ The game:
 
 ## Other rules that a user would notice
 - An answer or a character's name has up to 60 characters, and a character has up to 20 nicknames.
-- Case, accents, spaces, punctuation and a leading "the" make no difference to an answer. Emoji count only in an answer that has no other letters or digits, and punctuation only in one that has nothing else.
+- Case, accents, spaces, punctuation and a leading "the" make no difference to an answer, except in telling whether "the" is a word. Emoji count only in an answer that has no other letters or digits, and punctuation only in one that has nothing else.
 - Two characters can share a nickname, but not a name. A shared nickname waits for a ruling.
 - Answers are grouped by the cast as it is at closing. Changing the cast later rescores nothing.
 - A character can't be removed while a draft or an open round accepts them.

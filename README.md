@@ -24,7 +24,8 @@ Of every mutation and job, by the rules in src/state.stet, which are also checke
 
 Of the functions that decide:
 - A sheet holds only what its player sent, and leaves a prompt out only if that's blank.
-- Two answers to a prompt that have the same letters are spelled alike, and a spelling drops nothing from those but a leading "the".
+- An answer's spelling is its letters, with or without a leading "the". That choice never takes it further from the cast's names than it was as typed, and never changes a name that was typed correctly. The word "the" is dropped if it's set apart, unless it completes a name exactly.
+- Two answers to a prompt that have the same letters are spelled alike, unless just one sets its "the" apart and the letters are near a name, as with "the Ron" and "Theron".
 - Grouping puts an answer with its one closest character, and has it wait if several are closest. Write-ins that are spelled alike share a group, and each is within a small typo of the spelling that its group is known by.
 - Regrouping moves every answer with the chosen spelling, and changes nothing else. Accepting or rejecting a group changes only that.
 - Each answer scores what NOTES.md says. Answers in one group score alike, a bigger crowd never scores less, and an answer that waits scores nothing.
@@ -39,7 +40,8 @@ The proofs take Stet's store on trust, and say nothing of a call that panics. Ap
 
 ## What's only tested
 
-- Which letters an answer has once its case, accents, spaces and punctuation are gone, and whether its "the" is dropped.
+- Which letters an answer has once its case, accents, spaces and punctuation are gone, whether it sets a "the" apart, and that one which is run in, as in "ThePip", is dropped.
+- That each of a character's names and nicknames is among those that answers are compared with.
 - Counting typos, which decides who is closest. The count is compared with the textbook algorithm.
 - That a misspelled write-in does join a commoner one.
 - That valid answers and rulings are saved, and that a round closes on time, after a restart too, and is grouped by the cast as it is then.

@@ -29,6 +29,8 @@ fn fewest_typos(spelling: Str, names: [Text]) -> Int? {
 
 // The typos between an answer and the nearest name in the cast, if they can be forgiven.
 fn typos_to_names(spelling: Str, cast: [Target]) -> Int? {
+  claim if result is some(count) { count >= 0 }
+
   cast.filter_map(target => fewest_typos(spelling, target.names)).min()
 }
 
@@ -36,13 +38,20 @@ fn typos_to_names(spelling: Str, cast: [Target]) -> Int? {
 pub fn spellings_of(texts: [Text], cast: [Target]) -> List<Text> {
   claim result.size == texts.size
 
-  // Nothing but an answer's letters makes a difference, and only a leading "the" is dropped.
+  // Only an answer's letters make a difference, except that a space may tell "the Ron" from a name
+  // like Theron.
   claim every i, mine in texts {
     every j, theirs in texts {
-      if typos.letters_of(mine) == typos.letters_of(theirs) { result[i] == result[j] }
+      letters = typos.letters_of(mine)
+      if letters == typos.letters_of(theirs)
+          and (typos.spelling_of(mine) == typos.spelling_of(theirs)
+            or typos_to_names(letters, cast) is none) {
+        result[i] == result[j]
+      }
     }
   }
 
+  // Only a leading "the" is dropped.
   claim every i, text in texts {
     result[i] == typos.letters_of(text) or typos.after_the(typos.letters_of(text)) == result[i]
   }
@@ -67,18 +76,20 @@ pub fn spellings_of(texts: [Text], cast: [Target]) -> List<Text> {
   }
 
   given = texts.map(text => typos.spelling_of(text))
-  texts.map(text => without_the(typos.letters_of(text), cast, given))
+  texts.map(text => without_the(typos.letters_of(text), typos.spelling_of(text), cast, given))
 }
 
-// Spaces make no difference, so it takes the cast and the other answers to tell that "thepip"
-// begins with the word "the", and that "theo" and "theater" don't.
-fn without_the(letters: Str, cast: [Target], given: [Text]) -> Text {
+// It takes the cast and the other answers to tell that "ThePip" begins with the word "the", and
+// that "Theo" and "theater" don't. `as_typed` has already lost a "the" that was set apart.
+fn without_the(letters: Str, as_typed: Str, cast: [Target], given: [Text]) -> Text {
   rest = typos.after_the(letters) else return letters
-  typos_without = typos_to_names(rest, cast)
-  if typos_to_names(letters, cast) is some(count) and count <= (typos_without else count) {
-    return letters
+  (typos_with, typos_without) = (typos_to_names(letters, cast), typos_to_names(rest, cast))
+  if as_typed == rest {
+    has_stray_space = typos_with == 0 and typos_without != 0  // as in "The resa"
+    return if has_stray_space { letters } else { rest }
   }
 
+  if typos_with is some(count) and count <= (typos_without else count) { return letters }
   is_write_in = closest(rest, cast).is_empty() and closest(letters, cast).is_empty()
   if is_write_in and not given.has(rest) { letters } else { rest }
 }
