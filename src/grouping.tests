@@ -40,6 +40,10 @@ test "short write-ins and different numbers are kept apart" {
   expect grouped(["Episode 12", "Episode 13"]) == ["+episode12", "+episode13"]
 }
 
+test "different numbers are kept apart even if they have the same digits" {
+  expect grouped(["S1E12", "S11E2"]) == ["+s1e12", "+s11e2"]
+}
+
 const samples: [AnswerText] = [
   "storm", "store", "stare", "Stork", "stark", "Mora", "Mara", "STORE!",
 ]
