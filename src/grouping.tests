@@ -44,6 +44,21 @@ test "different numbers are kept apart even if they have the same digits" {
   expect grouped(["S1E12", "S11E2"]) == ["+s1e12", "+s11e2"]
 }
 
+test "every episode of a series has its own group, which forgives a typo in its words" {
+  (first, second) = each(("Season ", " Episode "), ("Series ", "x"), ("Book ", ", part "))
+  var texts = List<AnswerText>()
+  for season in 1..=12 {
+    for episode in 1..=24 {
+      correct = "{first}{season}{second}{episode}"
+      for text in [correct, correct, correct[1..]] { texts.push(AnswerText.of(text) else never) }
+    }
+  }
+
+  groups = grouped(texts)
+  expect Set.of(groups.chunks(3).map(episode => copy episode[0])).size == 12 * 24
+  expect groups.chunks(3).all(episode => episode[2] == episode[0])
+}
+
 const samples: [AnswerText] = [
   "storm", "store", "stare", "Stork", "stark", "Mora", "Mara", "STORE!",
 ]
