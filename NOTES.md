@@ -40,7 +40,7 @@ The game:
 - A round has 1 to 12 prompts, and closes within a year. A lone prompt needs an accepted answer before it's posted. Several rounds can be open at once.
 - A host can take a posted round back to edit it, until someone answers. It then becomes a new draft.
 - A player may skip prompts. Clearing every answer takes them out of the round.
-- An answer that matches nobody in the cast is a write-in. Write-ins of five letters or more join a commoner one that's a small typo away, unless their digits differ.
+- An answer that matches nobody in the cast is a write-in. Write-ins of five letters or more join a commoner one that's a small typo away, unless their numbers differ. Only a letter parts two numbers, so "1x12" isn't "11x2", but "1.12" is "11.2".
 - A host can close a round early, or move its closing time until that has passed.
 - A player whose account is disabled keeps their answers and their points.
 - Players who tie share a rank, and the next rank is skipped. All who tie for first win the round, unless nobody scored.

@@ -43,7 +43,7 @@ The proofs take Stet's store on trust, and say nothing of a call that panics. Ap
 - Which letters an answer has once its case, accents, spaces and punctuation are gone, whether it sets a "the" apart, and that one which is run in, as in "ThePip", is dropped.
 - That each of a character's names and nicknames is among those that answers are compared with.
 - Counting typos, which decides who is closest. The count is compared with the textbook algorithm.
-- That a misspelled write-in does join a commoner one.
+- That a misspelled write-in does join a commoner one, and that one with a different number doesn't.
 - That valid answers and rulings are saved, and that a round closes on time, after a restart too, and is grouped by the cast as it is then.
 - That a ruling is applied to the answer or the group that the host chose, and that its words name those.
 - The leaderboard's last four rounds, and its counts of wins, rounds played and ranks climbed. How a board is turned into the results that the page shows.
