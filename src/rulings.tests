@@ -228,3 +228,25 @@ test "a host whose ruling is overtaken by another is told" with test_tabs {
     expect group_in(game, 0, "Mara Quill").size == 3
   })
 }
+
+test "a host can rule for a character who has been taken off the list since closing"
+    with test_tabs {
+  play(() => {
+    game = closed_game()
+    game.host.send(moving(game, 1, "the captian", none))
+    for name in ["Mara Quill", "Mira Quill"] {
+      game.host.send(Server.cast.remove(Seen.of(member_named(game.host, name))))
+    }
+
+    tab = game.host.open_tab("/rounds/{game.id}")
+    tab.click("Count “Mora” as Mira Quill")
+    expect game.results().waiting == 0 and group_in(game, 0, "Mira Quill").size == 1
+
+    // Mara is still a right answer to the second prompt, though nobody is in her group now.
+    wait(1s)
+    tab.click("Move “the captian” in prompt 2")
+    tab.type("Group", "mara")
+    tab.press("enter")
+    expect group_in(game, 1, "Mara Quill").points == 5
+  })
+}
