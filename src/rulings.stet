@@ -45,6 +45,14 @@ export mutation regroup(
 fn decide_move(db: State, saved: Board, answer: Spelled, to: Group?) -> Decision {
   claim if succeeds { result is :counted_as(_, _) | :set_apart(_) }
 
+  // An answer can go to any other group on its board, or to anyone who has ever been in the cast.
+  claim succeeds == match to {
+    none => true
+    some(group) => answer.place != :grouped(group)
+      and (saved.answers.any(other => other.place == :grouped(group))
+        or (group is :character(id) and db.characters.row(id) is not none))
+  }
+
   group = to else return :set_apart(answer.text)
   if answer.place == :grouped(group) { fail calls.invalid("That answer is already in that group.") }
   if not saved.answers.any(other => other.place == :grouped(group)) {
