@@ -35,7 +35,7 @@ The game:
 - An answer or a character's name has up to 60 characters, and a character has up to 20 nicknames.
 - Case, accents, spaces, punctuation and a leading "the" make no difference to an answer, except in telling whether "the" is a word. Emoji count only in an answer that has no other letters or digits, and punctuation only in one that has nothing else.
 - Two characters can share a nickname, but not a name. A shared nickname waits for a ruling.
-- Answers are grouped by the cast as it is at closing. Changing the cast later rescores nothing.
+- Answers are grouped by the cast as it is at closing. Changing the cast later rescores nothing, and a host can still rule for a removed character whom the results name.
 - A character can't be removed while a draft or an open round accepts them.
 - A round has 1 to 12 prompts, and closes within a year. A lone prompt needs an accepted answer before it's posted. Several rounds can be open at once.
 - A host can take a posted round back to edit it, until someone answers. It then becomes a new draft.

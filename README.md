@@ -27,6 +27,7 @@ Of the functions that decide:
 - An answer's spelling is its letters, with or without a leading "the". That choice never takes it further from the cast's names than it was as typed, and never changes a name that was typed correctly. The word "the" is dropped if it's set apart, unless it completes a name exactly.
 - Two answers to a prompt that have the same letters are spelled alike, unless just one sets its "the" apart and the letters are near a name, as with "the Ron" and "Theron".
 - Grouping puts an answer with its one closest character, and has it wait if several are closest. Write-ins that are spelled alike share a group, and each is within a small typo of the spelling that its group is known by.
+- A host may choose just these for an answer: another group on its board, a new one, or anyone who has ever been in the cast.
 - Regrouping moves every answer with the chosen spelling, and changes nothing else. Accepting or rejecting a group changes only that.
 - Each answer scores what NOTES.md says. Answers in one group score alike, a bigger crowd never scores less, and an answer that waits scores nothing.
 - A player's round is the sum of their answers. A round's scores list just those who answered, and count just the answers that wait. Its winners are all who scored most, unless nobody scored.

@@ -27,6 +27,11 @@ pub fn cast_member(db: State, id: Str) -> Character {
   fail calls.not_found("That character is no longer on the list.")
 }
 
+// A closed round may still need a character who has been taken off the list.
+pub fn check_ever_in_cast(db: State, id: Str) {
+  if not db.characters.has(id) { fail calls.not_found("There's no such character.") }
+}
+
 // ## Rounds
 
 const no_such_round = "There's no such round. The host may have taken it back."

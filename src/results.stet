@@ -37,7 +37,7 @@ pub data BoardResult {
   goal: Goal,
   groups: List<GroupResult> = [],
   ties: List<Tie> = [],
-  unclaimed: List<Text> = [],
+  unclaimed: List<NamedGroup> = [],
 }
 
 pub data Results { boards: List<BoardResult>, standings: List<Standing>, waiting: Int }
@@ -86,7 +86,7 @@ pub fn board_result(db: State, saved: Board) -> BoardResult {
   shown.groups.sort_by(it => (-it.points, -it.size, it.name[..]))
   shown.unclaimed = saved.accepted
     .filter(group => group is :character(_) and not members.has(:grouped(group)))
-    .map(group => group_name(db, saved, group))
+    .map(group => NamedGroup { group, name: group_name(db, saved, group) })
   shown
 }
 

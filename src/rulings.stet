@@ -58,7 +58,7 @@ fn decide_move(db: State, saved: Board, answer: Spelled, to: Group?) -> Decision
   if not saved.answers.any(other => other.place == :grouped(group)) {
     :character(character_id) =
       group else fail calls.invalid("That group has been merged into another.")
-    _ = access.cast_member(db, character_id)
+    access.check_ever_in_cast(db, character_id)
   }
 
   :counted_as(answer.text, results.group_name(db, saved, group))

@@ -138,7 +138,7 @@ test "a ruling that makes no sense is explained" {
       ),
       (Server.rulings.regroup(game.id, 2, mora, none), "There's no such prompt."),
       (Server.rulings.regroup(game.id, 1, mora, none), "Nobody gave that answer."),
-      (moving(game, 0, "Mora", :character("nobody")), "That character is no longer on the list."),
+      (moving(game, 0, "Mora", :character("nobody")), "There's no such character."),
       (moving(game, 1, "Pip", skipper), "That group has been merged into another."),
       (late_acceptance, "That group has been merged into another."),
       (counting_as(game, 0, "Pip", "Pip Tolliver"), "That answer is already in that group."),

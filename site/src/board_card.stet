@@ -49,7 +49,7 @@ pub view BoardCard(board: BoardResult, position: Int, my_id: Str, bench: Bench?)
     </ul>
     if not board.unclaimed.is_empty() {
       <p class="muted unclaimed">
-        "Nobody thought of {locale.list(board.unclaimed, :disjunction)}."
+        "Nobody thought of {locale.list(board.unclaimed.map(it => copy it.name), :disjunction)}."
       </p>
     }
   </PromptCard>

@@ -83,7 +83,8 @@ view GroupPicker(shown: BoardResult, answer: Spelled, on.pick: Destination, on.c
   </dialog.Dialog>
 }
 
-// The prompt's other groups, then a new one, and then the characters that nobody named.
+// The prompt's other groups, then a new one, and then the characters that nobody named. One whom
+// the prompt accepts is offered even if they've been taken off the list.
 fn destinations(
   shown: BoardResult,
   answer: Spelled,
@@ -92,10 +93,12 @@ fn destinations(
   others = shown.groups.filter(it => answer.place != :grouped(it.group))
   var found = others.map(it => Destination { group: it.group, name: "{it.name} ({it.size})" })
   found.push(Destination { group: none, name: "A group of its own" })
-  for listed in members {
-    group = Group.character(listed.member.id)
-    if not shown.groups.any(it => it.group == group) {
-      found.push(Destination { group, name: listed.member.names.name })
+  in_cast =
+    members.map(it => NamedGroup { group: :character(it.member.id), name: it.member.names.name })
+  removed = shown.unclaimed.filter(it => not in_cast.any(other => other.group == it.group))
+  for named in in_cast + removed {
+    if not shown.groups.any(it => it.group == named.group) {
+      found.push(Destination { group: named.group, name: named.name })
     }
   }
 
