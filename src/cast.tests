@@ -115,3 +115,18 @@ test "a screen that's out of date can't undo an edit to a character" {
     expect host.send(Server.cast.remove(Seen.of(pip))) fails e and e.code == "changed_elsewhere"
   })
 }
+
+test "a character's nicknames are still there after a reload" with test_tabs {
+  play(() => {
+    tab = host_with_cast().open_tab("/cast")
+    button = each("Add a character", "Edit Barnacle")
+    tab.click(button)
+    tab.type("Name", "Gus")
+    tab.type("Nicknames", "Cookie, Hal,")
+    tab.reload()
+    tab.click(button)
+    expect tab.value("Name") == "Gus"
+    tab.click("Save")
+    expect tab.is_visible("Cookie") and tab.is_visible("Hal")
+  })
+}

@@ -113,3 +113,33 @@ test "a host reorders a draft's prompts, removes one, and deletes the draft" wit
     expect tab.is_visible("No round has been posted yet.")
   })
 }
+
+test "a round that's being written is still there after a reload, or a visit to the cast"
+    with test_tabs {
+  play(() => {
+    host = host_with_cast()
+    saved_id = host.send(Server.drafts.create(Plan {
+      title: "Week 1",
+      prompts: [Prompt { id: 1, question: "Who?" }],
+    }))
+
+    tab = host.open_tab(if each(true, false) { "/rounds/new" } else { "/rounds/{saved_id}/edit" })
+    tab.type("Prompt 1", "Name the best sidekick")
+    tab.click("Add a prompt")
+    tab.type("Prompt 2", "Name a twin")
+    tab.type("Goal of prompt 2", "Right and alone")
+    tab.type("Accepted answers for prompt 2", "mara")
+    tab.press("enter")
+    if each(true, false) {
+      tab.reload()
+    } else {
+      tab.click("Cast")
+      tab.back()
+    }
+
+    expect tab.value("Prompt 1") == "Name the best sidekick"
+    tab.click("Save draft")
+    expect tab.texts(css(".question")) == ["Name the best sidekick", "Name a twin"]
+    expect tab.is_visible("Accepted: Mara Quill")
+  })
+}
