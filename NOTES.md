@@ -38,6 +38,7 @@ The game:
 - Answers are grouped by the cast as it is at closing. Changing the cast later rescores nothing, and a host can still rule for a removed character whom the results name.
 - A character can't be removed while a draft or an open round accepts them.
 - A round has 1 to 12 prompts, and closes within a year. A lone prompt needs an accepted answer before it's posted. Several rounds can be open at once.
+- What a host has typed of a round or a character stays on their device until they save it, cancel or sign out.
 - A host can take a posted round back to edit it, until someone answers. It then becomes a new draft.
 - A player may skip prompts. Clearing every answer takes them out of the round.
 - An answer that matches nobody in the cast is a write-in. Write-ins of five letters or more join a commoner one that's a small typo away, unless their numbers differ. Only a letter parts two numbers, so "1x12" isn't "11x2", but "1.12" is "11.2".

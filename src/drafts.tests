@@ -1,6 +1,6 @@
 import test_tabs { css }
 import server/scenarios { TestClient, wait }
-import ./account { joined }
+import ./account { joined, sign_in_by_form }
 import ./cast { host_with_cast, member_named }
 import ./main { play }
 import ./round { Prompt }
@@ -141,5 +141,32 @@ test "a round that's being written is still there after a reload, or a visit to 
     tab.click("Save draft")
     expect tab.texts(css(".question")) == ["Name the best sidekick", "Name a twin"]
     expect tab.is_visible("Accepted: Mara Quill")
+  })
+}
+
+test "a round that's being written is forgotten once it's saved or canceled, or its host signs out"
+    with test_tabs {
+  play(() => {
+    tab = host_with_cast().open_tab("/rounds/new")
+    tab.type("Prompt 1", "Name the best sidekick")
+    button = each("Save draft", "Cancel", "Sign out")
+    if button == "Sign out" { tab.click("Account") }
+    tab.click(button)
+    if button == "Sign out" { sign_in_by_form(tab, "admin", "a-password") }
+    tab.visit("/rounds/new")
+    expect tab.value("Prompt 1") == "" and not tab.screen().contains("Name the best sidekick")
+  })
+}
+
+test "a host can still read what they were writing if another deletes the draft" with test_tabs {
+  play(() => {
+    host = host_with_cast()
+    plan = two_prompts(host)
+    id = host.send(Server.drafts.create(plan))
+    tab = host.open_tab("/rounds/{id}/edit")
+    tab.type("Prompt 1", "Name the best villain")
+    host.send(Server.drafts.delete(id, Seen.of(plan)))
+    tab.reload()
+    expect tab.is_visible("Go to this week's game") and tab.is_visible("Name the best villain")
   })
 }

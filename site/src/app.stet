@@ -1,6 +1,7 @@
 // The page. Each screen is a view with an address. To add one, write it in a file of its own and
 // import that file here.
 import calls { CallError }
+import drafts
 import site
 import ./layout { Layout, Lobby }
 import ./account_screen
@@ -14,8 +15,9 @@ import ./round_screen
 import ./rounds_screen
 import ./sign_in { SignInForm }
 
-// The page's settings, which an ordinary app leaves as they are.
-const config = site.Config {}
+// A host's unsaved round has its accepted answers, so it isn't left on a device that a player may
+// use next.
+const config = site.Config { erase_unsent_at_sign_out: true }
 
 // This takes a screen's place if there's no such address, or if a query that the screen awaits is
 // refused.
@@ -27,6 +29,7 @@ view ErrorPage(error: CallError) at else in Layout {
     <div class="lost">
       <h1>{error.message}</h1>
       <a class="button primary" href="/">"Go to this week's game"</a>
+      <drafts.UnsavedDrafts/>
     </div>
   }
 }

@@ -1,4 +1,5 @@
 // The dialogs in which a host adds a character or edits one.
+import drafts
 import editing { Draft }
 import widgets/combobox
 import widgets/dialog
@@ -18,6 +19,7 @@ pub view NewCharacterDialog(on.close) {
       }
     >
       <h2>"New character"</h2>
+      <drafts.Autosave name="new character"/>
       <NameFields names={edit @draft} on.cancel={on.close()}/>
     </form>
   </dialog.Dialog>
@@ -36,6 +38,7 @@ pub view CharacterEditor(member: CastMember, on.close) {
       }
     >
       <h2>"Edit character"</h2>
+      <drafts.Autosave name="character {member.id}"/>
       <NameFields names={edit @draft} on.cancel={on.close()}/>
     </form>
   </dialog.Dialog>
@@ -64,7 +67,7 @@ view NameFields(edit names: Draft<Names>, on.cancel) {
     </small>
   </div>
   <footer>
-    <button type="button" on.click={on.cancel()}>"Cancel"</button>
+    <button type="button" on.click={form.reset(); on.cancel()}>"Cancel"</button>
     <button class="primary">"Save"</button>
   </footer>
 }

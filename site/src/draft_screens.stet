@@ -1,4 +1,5 @@
 // The screens where a host starts a round or edits its draft.
+import drafts as unsaved
 import editing { Draft }
 import router
 import widgets/combobox { Option }
@@ -27,6 +28,7 @@ view NewRoundScreen() at "/rounds/new" in Shell {
     }
   >
     <PlanFields plan={edit @draft} characters={options_for(@members)}/>
+    <unsaved.Autosave name="round"/>
     <Buttons on.cancel={router.push("/rounds")}/>
   </form>
 }
@@ -47,6 +49,7 @@ view EditRoundScreen(id: Text) at "/rounds/{id}/edit" in Shell {
     }
   >
     <PlanFields plan={edit @draft} characters={options_for(@members)}/>
+    <unsaved.Autosave name="round"/>
     <Buttons on.cancel={router.push("/rounds/{id}")}/>
   </form>
 }
@@ -61,7 +64,7 @@ view Heading(title: Str) {
 
 view Buttons(on.cancel) {
   <footer>
-    <button type="button" on.click={on.cancel()}>"Cancel"</button>
+    <button type="button" on.click={form.reset(); on.cancel()}>"Cancel"</button>
     <button class="primary">"Save draft"</button>
   </footer>
 }
