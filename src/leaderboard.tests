@@ -1,10 +1,14 @@
+import calls { Seen }
 import test_tabs { BrowserTab, css }
-import server/scenarios { anonymous, wait }
+import server/scenarios { TestClient, anonymous, wait }
 import ./account { joined, signed_in }
 import ./answers { answer }
+import ./cast { host_with_cast }
 import ./closing { closed_game }
+import ./drafts { two_prompts }
 import ./main { play }
 import ./results { rows_of }
+import ./rounds
 import ./rulings { counting_as }
 import ./schedule { open_round }
 
@@ -67,5 +71,22 @@ test "the last four rounds are those that closed last, whenever they were posted
     expect table_on(tab)[0] == "1 | ann | 15 | +5 | 2 | 3"
     tab.click("Last 4 rounds")
     expect table_on(tab) == ["1 | ann | 5 | +5 | 1 | 2"] and tab.is_visible("Points from 4 rounds")
+  })
+}
+
+fn round_closing_at(host: TestClient, closes: Moment) -> Text {
+  id = host.send(Server.drafts.create(two_prompts(host)))
+  host.send(Server.schedule.post(id, Seen.of(host.send(Server.drafts.plan_of(id))), closes))
+  id
+}
+
+test "of two rounds that close together, the list and the leaderboard take the same one as the last" {
+  play(() => {
+    (host, ann, closes) = (host_with_cast(), joined("ann"), Clock.now() + 1h)
+    ids = List.filled_by(2, _ => round_closing_at(host, closes))
+    answer(ann, ids[1], "Pip", "Mara")
+    wait(61m)
+    expect ann.send(Server.leaderboard.over(:all_time)).entries[0].latest == 5
+    expect ann.send(Server.rounds.list())[0].points == 5
   })
 }
