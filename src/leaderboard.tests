@@ -1,5 +1,6 @@
 import calls { Seen }
 import test_tabs { BrowserTab, css }
+import server/backend
 import server/scenarios { TestClient, anonymous, wait }
 import ./account { joined, signed_in }
 import ./answers { answer }
@@ -8,6 +9,7 @@ import ./closing { closed_game }
 import ./drafts { two_prompts }
 import ./main { play }
 import ./results { rows_of }
+import ./round { Plan, Prompt, Round }
 import ./rounds
 import ./rulings { counting_as }
 import ./schedule { open_round }
@@ -89,4 +91,25 @@ test "of two rounds that close together, the list and the leaderboard take the s
     expect ann.send(Server.leaderboard.over(:all_time)).entries[0].latest == 5
     expect ann.send(Server.rounds.list())[0].points == 5
   })
+}
+
+type Day = Int where 0 <= it < 3
+
+test "the leaderboard's last four rounds are the first four in the list" (days: [Day; 6]) {
+  var db = State {}
+  plan = Plan { title: "Week", prompts: [Prompt { id: 1, question: "Who?" }] }
+  for i, day in days {
+    db.rounds.put("{i}", Round { plan, stage: :closed(Moment.epoch() + 24h * day) })
+
+    // With powers of two, a total tells which rounds were counted.
+    db.scores.put("{i}", Scores {
+      points: Map.of(["ann"], id => (Text(id), Int(1) << i)),
+      waiting: 0,
+    })
+  }
+
+  ann = backend.fake_user("ann")
+  (listed, entry) = (rounds.list(ann, db), over(ann, db, :last_four).entries[0])
+  expect entry.latest == listed[0].points
+  expect entry.standing.points == listed[..4].sum(it => it.points else 0)
 }
