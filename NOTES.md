@@ -44,5 +44,6 @@ The game:
 - An answer that matches nobody in the cast is a write-in. Write-ins of five letters or more join a commoner one that's a small typo away, unless their numbers differ. Only a letter parts two numbers, so "1x12" isn't "11x2", but "1.12" is "11.2".
 - A host can close a round early, or move its closing time until that has passed.
 - A player whose account is disabled keeps their answers and their points.
+- Of two rounds that close together, the one that was written later counts as the later one.
 - Players who tie share a rank, and the next rank is skipped. All who tie for first win the round, unless nobody scored.
 - After closing, a host can move any answer to a character, to a group of write-ins or to a group of its own, and can accept or reject any group on a lone prompt. There is no time limit on that.

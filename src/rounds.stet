@@ -39,9 +39,11 @@ export query one(user: User, db: State, id: Text) -> Overview {
   Overview { id, plan: shown.plan, stage: shown.stage, accepted_names, players }
 }
 
-// Drafts come first, then the open rounds that close soonest, and then the latest results.
+// Drafts come first, then the open rounds that close soonest, and then the latest results. Of
+// two that tie, the newer comes first, since the leaderboard takes that as the later one.
 export query list(user: User, db: State) -> List<Summary> {
-  summaries = access.rounds_for(db, user).map(((id, shown)) => summary_of(db, user, id, shown))
+  newest_first = access.rounds_for(db, user).reversed()
+  summaries = newest_first.map(((id, shown)) => summary_of(db, user, id, shown))
   summaries.sorted_by(summary => match summary.stage {
     :draft => (0, 0)
     :open(closes) => (1, closes.ms())
