@@ -4,6 +4,7 @@ import server/scenarios { TestClient, anonymous, kill, start, wait }
 import ./account { joined }
 import ./cast { host_with_cast }
 import ./main { play }
+import ./rounds
 import ./schedule { open_round }
 
 with scenarios
@@ -48,6 +49,15 @@ test "an answer can't be given, changed or cleared after the closing time" {
     expect answer(bo, id, "Pip") fails e and e.message == "This round has closed."
     expect answer(ann, id, each("Mara", "")) fails e and e.message == "This round has closed."
     expect saved_answers(ann, id) == ["Pip", ""]
+  })
+}
+
+test "a zero-width space is no answer" {
+  play(() => {
+    (ann, id) = (joined("ann"), open_round(host_with_cast()))
+    answer(ann, id, "Pip")
+    answer(ann, id, "\u{200b}", " \u{2060}")
+    expect saved_answers(ann, id) == ["", ""] and ann.send(Server.rounds.one(id)).players.is_empty()
   })
 }
 
