@@ -1,6 +1,5 @@
 // A player's own answers to a round.
 import calls { Edit }
-import unicode
 import server/backend { Tx, User }
 import server/private_rows { Private }
 import ./access
@@ -49,9 +48,7 @@ fn sheet_of(plan: Plan, lines: [Line]) -> Sheet {
   }
 
   claim if succeeds {
-    every line in lines {
-      unicode.trim(line.text).is_empty() or result.answers.has(line.prompt_id)
-    }
+    every line in lines { line.text.is_blank() or result.answers.has(line.prompt_id) }
   }
 
   if lines.map(line => line.prompt_id) != plan.prompts.map(prompt => prompt.id) {
@@ -60,7 +57,7 @@ fn sheet_of(plan: Plan, lines: [Line]) -> Sheet {
 
   var sheet = Sheet {}
   for line in lines {
-    if not unicode.trim(line.text).is_empty() { sheet.answers[line.prompt_id] = line.text }
+    if not line.text.is_blank() { sheet.answers[line.prompt_id] = line.text }
   }
 
   sheet
