@@ -13,6 +13,7 @@ test "an emoji is an answer like any other, and so is a face made of punctuation
   expect spelling_of(each("the 🐱", "The🐱", "🐱!", " 🐱 ")) == "🐱"
   expect spelling_of("Pip 🐱") == "pip" and spelling_of("the !") == "the"
   expect spelling_of(":-)") != spelling_of(":-(")
+  expect spelling_of("? ? ?") == spelling_of("???")
 }
 
 expect [2, 3, 7, 8].map(size => Int(forgiven_in("я".repeat(size)))) == [0, 1, 1, 2]
