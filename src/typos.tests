@@ -16,6 +16,13 @@ test "an emoji is an answer like any other, and so is a face made of punctuation
   expect spelling_of("? ? ?") == spelling_of("???")
 }
 
+test "spacing out any answer leaves its letters as they were" (text: Text) {
+  gap = each(" ", "\u{a0}", "\u{200b}")
+  var spaced = ""
+  for piece in unicode.graphemes(text) { spaced.add("{piece}{gap}") }
+  expect letters_of(spaced) == letters_of(text)
+}
+
 expect [2, 3, 7, 8].map(size => Int(forgiven_in("я".repeat(size)))) == [0, 1, 1, 2]
 
 expect between("mara", "mara", 0) == 0
