@@ -6,13 +6,14 @@ import unicode
 pub type Typos = Int where 0 <= it <= 2
 
 // What's left of some text without its case, accents, spaces and punctuation. If it has no letters
-// or digits beyond a "the", its emoji are kept, and text that's all punctuation is kept whole. So
-// such answers are still told from each other.
+// or digits beyond a "the", its emoji are kept, and failing those its punctuation. So such
+// answers are still told from each other.
 pub fn letters_of(text: Str) -> Text {
   letters = folded_chars(text, is_spelled)
   if letters != "" and letters != "the" { return letters }
   with_emoji = folded_chars(text, it => is_spelled(it) or unicode.category(it) is :other_symbol)
-  if with_emoji.is_empty() { unicode.name_key(text) } else { with_emoji }
+  if not with_emoji.is_empty() { return with_emoji }
+  folded_chars(text, it => not it.is_space() and not unicode.is_default_ignorable(it))
 }
 
 fn is_spelled(letter: Char) -> Bool {
