@@ -5,9 +5,11 @@ The brief leaves these open. Each says what the app does for now.
 
 - **Does "can't change afterward" mean after closing, or after sending?** After closing. Until then a player can change or clear their answers.
 - **May the host play, or read answers early?** Neither. A host knows the accepted answers and makes the rulings. A player who is made a host keeps the answers that they've given and can rule on them, so every ruling is shown to the club with its host's name.
+- **May a host who is made a player answer a round that they've seen as a host?** Yes, though they know its accepted answers. So an admin should wait until those rounds have closed.
+- **May two people have the same name?** Yes, and anyone can change theirs at any time. Results and rulings show only the current name, so a player can pass for another, or for a host.
 - **How many points is each prompt worth?** On a crowd prompt, 5 for being in the biggest group (or in any that tie for it), 2 for any other match, and 0 for matching nobody. On a lone prompt, 5 for being the only one with an accepted answer, and otherwise 0.
 - **How small is a small typo?** A typo is one letter added, dropped or changed, or two neighbors swapped. An answer of 3 to 7 letters is forgiven one, a longer one two, and a shorter one none.
-- **When is "the" a word of its own?** If it's set apart, it's dropped, so "the Ron" is Ron even beside a Theron. Only a stray space in a name that's otherwise exact is let off, as in "The resa". If it's run in, "ThePip" and "Theo" look alike, so the cast decides. It's dropped unless the whole answer is within a small typo of a name, and the rest is no nearer to anyone. So "Theory" is a typo for a Rory, until a host moves it. A write-in such as "theme" keeps its "the", unless someone answered that prompt with the rest, as "me". Those two are then one answer, which even a host can't split.
+- **When is "the" a word of its own?** If it's set apart, it's dropped, so "the Ron" is Ron even beside a Theron. Only a stray space in a name that's otherwise exact is let off, as in "The resa". If it's run in, "ThePip" and "Theo" look alike, so the cast decides. It's dropped unless the whole answer is within a small typo of a name, and the rest is no nearer to anyone. So "Therin" is Theron and doesn't wait for a ruling against Ron, and "Theory" is a typo for a Rory, until a host moves it. A write-in such as "theme" keeps its "the", unless someone answered that prompt with the rest, as "me". Those two are then one answer, which even a host can't split.
 - **Does a round count while an answer waits for a ruling?** Yes. That answer scores nothing yet, and the round and the leaderboard say that their scores may change.
 
 ## Rules that must always hold

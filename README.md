@@ -49,9 +49,13 @@ The proofs take Stet's store on trust, and say nothing of a call that panics. Ap
 - That a ruling is applied to the answer or the group that the host chose, and that its words name those.
 - The leaderboard's last four rounds, and its counts of wins, rounds played and ranks climbed. How a board is turned into the results that the page shows.
 - That no other reply gives away a player's answer early, and that none gives away a draft, an accepted answer or an email address. Each scene is played twice with a different secret, and the replies to reads and writes are compared. Closing a round is left out for answers, since it's meant to reveal them. Timing and mail aren't compared.
-- The screens, signing in, and what happens with stale screens, races, lost replies and crashes. The two races are tried in only about ten orders each.
+- The screens, signing in, and what happens with stale screens, races, lost replies and crashes. A usual run tries the two races in only about ten orders each, and `stet test FILE --for 3m` runs them thousands of times.
 
 That only a host can set someone else's name isn't proved, but is checked at each change.
+
+## How large a club it suits
+
+Nothing else is saved while a round is being closed. On one machine that took about 2 seconds for 1,000 players, 12 prompts and 1,400 names and nicknames, with 3 answers in 10 being write-ins. With 2,000 players, 3,300 names and every answer different, it took about 10 seconds, and "Close now" was refused as too much work. A round like it still closed at its closing time.
 
 ## Finding your way
 

@@ -2,8 +2,8 @@
 import ./character { Character }
 import ./typos
 
-// A character, with every spelling that names them. `names` has those without the word "the" in
-// front.
+// A character, with every spelling that names them. `names` has just one for each name, which
+// leaves out a leading word "the".
 pub data Target { id: Text, names: List<Text>, spellings: List<Text> }
 
 // A name is kept with its "the" too, so that a typo in that word is forgiven like any other.

@@ -67,7 +67,15 @@ view NameFields(edit names: Draft<Names>, on.cancel) {
     </small>
   </div>
   <footer>
-    <button type="button" on.click={form.reset(); on.cancel()}>"Cancel"</button>
+    <button
+      type="button"
+      on.click={
+        form.reset()
+        on.cancel()
+      }
+    >
+      "Cancel"
+    </button>
     <button class="primary">"Save"</button>
   </footer>
 }

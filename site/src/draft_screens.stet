@@ -64,7 +64,15 @@ view Heading(title: Str) {
 
 view Buttons(on.cancel) {
   <footer>
-    <button type="button" on.click={form.reset(); on.cancel()}>"Cancel"</button>
+    <button
+      type="button"
+      on.click={
+        form.reset()
+        on.cancel()
+      }
+    >
+      "Cancel"
+    </button>
     <button class="primary">"Save draft"</button>
   </footer>
 }
