@@ -1,5 +1,4 @@
 // Sorts a prompt's answers into groups when its round closes.
-import unicode
 import ./board { Answer, Board, Group, Place }
 import ./matching { Target }
 import ./round { AnswerText, Prompt }
@@ -99,9 +98,5 @@ fn join_write_ins(edit groups: List<Text>, spelling: Str) -> Text {
 fn is_misspelling(spelling: Str, of: Str) -> Bool {
   spelling.char_count() >= shortest_misspelled_write_in
     and typos.between(spelling, of, typos.forgiven_in(spelling)) is not none
-    and numbers_in(spelling) == numbers_in(of)
-}
-
-fn numbers_in(spelling: Str) -> List<Str> {
-  unicode.split_where(spelling, it => not unicode.is_digit(it)).filter(it => not it.is_empty())
+    and typos.numbers_in(spelling) == typos.numbers_in(of)
 }

@@ -20,11 +20,33 @@ pub fn Target.new(id: Str, named: Character) -> Target {
 
 // The typos between an answer and the nearest of a character's names, or none if there are too
 // many to forgive. The allowance depends only on the answer, so it favors no character.
-pub fn Target.typos_from(self, spelling: Str) -> Int? { fewest_typos(spelling, @spellings) }
+pub fn Target.typos_from(self, spelling: Str) -> Int? {
+  // An answer that has numbers is only ever near a name that has the same ones, or none.
+  claim if result is not none and not typos.numbers_in(spelling).is_empty() {
+    any name in @spellings {
+      typos.between(spelling, name, typos.forgiven_in(spelling)) == result
+        and (typos.numbers_in(name).is_empty()
+          or typos.numbers_in(name) == typos.numbers_in(spelling))
+    }
+  }
+
+  fewest_typos(spelling, @spellings)
+}
 
 fn fewest_typos(spelling: Str, names: [Text]) -> Int? {
   most = typos.forgiven_in(spelling)
-  names.filter_map(name => typos.between(spelling, name, most)).min()
+  counts = names.filter_map(name => {
+    count = try typos.between(spelling, name, most)
+    if have_different_numbers(spelling, name) { none } else { some(count) }
+  })
+
+  counts.min()
+}
+
+// "Episode 3" is no typo for "Episode 2", though "Episode" is, and "Pip1" is one for "Pip".
+fn have_different_numbers(spelling: Str, name: Str) -> Bool {
+  (typed, named) = (typos.numbers_in(spelling), typos.numbers_in(name))
+  not typed.is_empty() and not named.is_empty() and typed != named
 }
 
 // The typos between an answer and the nearest name in the cast, if they can be forgiven.

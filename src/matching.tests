@@ -78,6 +78,18 @@ test "a stray space after “the” doesn't spoil a name" {
   expect closest_to_typed("The resa", cast_of(["Theresa", "Rosa"])) == ["Theresa"]
 }
 
+test "a different number is never a typo, if the answer and the name both have numbers" {
+  cast = small_cast() + cast_of(["Guard 1", "Episode 1", "Episode 2", "Episode 12", "S1E12"])
+  for answer in ["Guard 2", "TheGuard 2", "Guard 11", "Episode 3", "Episode 21", "S11E2"] {
+    expect closest_to_typed(answer, cast).is_empty()
+  }
+
+  expect closest_to_typed(each("Gaurd 1", "Guard", "TheGuard 1"), cast) == ["Guard 1"]
+  expect closest_to_typed("Episod 2", cast) == ["Episode 2"]
+  expect closest_to_typed("Episode", cast) == ["Episode 1", "Episode 2"]
+  expect closest_to_typed("Pip1", cast) == ["pip"]
+}
+
 const plain_answers: [Str] = ["pip", "pi", "mora", "captain", "captn", "barnicel", "seagull"]
 const gaps: [Str] = ["", " ", "-", "\u{a0}", "’", ". "]
 

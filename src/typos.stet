@@ -44,6 +44,11 @@ pub fn after_the(letters: Str) -> Text? {
   if rest.is_empty() { none } else { Text(rest) }
 }
 
+// Each run of digits, in order.
+pub fn numbers_in(spelling: Str) -> List<Str> {
+  unicode.split_where(spelling, it => not unicode.is_digit(it)).filter(it => not it.is_empty())
+}
+
 // A short answer is forgiven less, since a typo or two would turn it into any other short word.
 pub fn forgiven_in(spelling: Str) -> Typos {
   match spelling.char_count() {
