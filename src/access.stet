@@ -4,7 +4,7 @@ import calls
 import server/backend { Staff, Tx, User }
 import server/private_rows { Private }
 import ./board { Board, Ruling }
-import ./character { Character }
+import ./entry { Entry }
 import ./roles { Role }
 import ./round { Round, Sheet }
 import ./scoring { Scores }
@@ -17,19 +17,19 @@ pub fn is_host(user: User) -> Bool { user.role >= Role.host.rank() }
 
 // The characters on the list and their ids, in order of name. Everyone who is signed in may see
 // them.
-pub fn cast(db: State) -> List<(Text, Character)> {
-  listed = db.characters.all().to_list().filter(((_, saved)) => not saved.is_removed)
+pub fn cast(db: State) -> List<(Text, Entry)> {
+  listed = db.entries.all().to_list().filter(((_, saved)) => not saved.is_removed)
   listed.sorted_by(((_, saved)) => typos.spelling_of(saved.name))
 }
 
-pub fn cast_member(db: State, id: Str) -> Character {
-  if db.characters.get(id) is some(saved) and not saved.is_removed { return saved }
+pub fn cast_member(db: State, id: Str) -> Entry {
+  if db.entries.get(id) is some(saved) and not saved.is_removed { return saved }
   fail calls.not_found("That character is no longer on the list.")
 }
 
 // A closed round may still need a character who has been taken off the list.
 pub fn check_ever_in_cast(db: State, id: Str) {
-  if not db.characters.has(id) { fail calls.not_found("There's no such character.") }
+  if not db.entries.has(id) { fail calls.not_found("There's no such character.") }
 }
 
 // ## Rounds

@@ -5,7 +5,7 @@ import server/two_worlds
 import ./account { joined, mailed_code, signed_in }
 import ./answers { answer, answering }
 import ./board { Group }
-import ./cast { host_with_cast }
+import ./entries { host_with_cast }
 import ./closing { Game }
 import ./drafts { two_prompts }
 import ./main { play }
@@ -26,8 +26,8 @@ test "each route keeps users apart" with scenarios {
   access_test.run(play, set_up_users, [
     :shared("/_calls/account/join"),
     :shared("/_calls/reset/*"),
-    :shared("/_calls/cast/list"),
-    :shared("/_calls/cast/try_answer"),
+    :shared("/_calls/entries/list"),
+    :shared("/_calls/entries/try_answer"),
     :shared("/_calls/rounds/*"),
     :shared_input("/_calls/answers/*", "id"),
     :shared("/_calls/results/*"),
@@ -132,8 +132,8 @@ fn load_sample_cast(host: TestClient) {
 }
 
 fn remove_cast(host: TestClient) {
-  for listed in host.send(Server.cast.list()) {
-    host.send(Server.cast.remove(Seen.of(listed.member)))
+  for listed in host.send(Server.entries.list()) {
+    host.send(Server.entries.remove(Seen.of(listed.member)))
   }
 }
 
@@ -142,8 +142,9 @@ fn remove_cast(host: TestClient) {
 fn pry(outsiders: [TestClient], id: Str) {
   (admin, _) = (signed_in("admin"), joined("forgetful"))
   closes = if admin.send(Server.rounds.one(id)).stage is :open(at) { at } else { Clock.now() }
-  listed = admin.send(Server.cast.list()).first_where(it => it.member.names.name == "Pip Tolliver")
-  group = Group.character(listed?.member.id else "pip")
+  listed =
+    admin.send(Server.entries.list()).first_where(it => it.member.names.name == "Pip Tolliver")
+  group = Group.entry(listed?.member.id else "pip")
   spelled = Spelled { spelling: "pip", text: "Pip", place: :grouped(group), players: [] }
   shown = GroupResult {
     group,
@@ -186,9 +187,9 @@ const only_for_admins = """
   """
 
 const only_for_hosts = """
-  /_calls/people/* /_calls/drafts/* /_calls/schedule/* /_calls/closing/* /_calls/cast/*
+  /_calls/people/* /_calls/drafts/* /_calls/schedule/* /_calls/closing/* /_calls/entries/*
   /_calls/rulings/* /_calls/sample/*
-  except /_calls/rulings/of_round /_calls/cast/list /_calls/cast/try_answer
+  except /_calls/rulings/of_round /_calls/entries/list /_calls/entries/try_answer
   """
 
 // This is called for each of two users, on one server. If the test can't make an export work, it

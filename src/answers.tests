@@ -2,7 +2,7 @@ import calls { ExportCall }
 import test_tabs { css }
 import server/scenarios { TestClient, anonymous, kill, start, wait }
 import ./account { joined }
-import ./cast { host_with_cast }
+import ./entries { host_with_cast }
 import ./main { play }
 import ./rounds
 import ./schedule { open_round }

@@ -1,10 +1,13 @@
 // Everyone's answers to one prompt, as they're grouped once the round has closed.
+import server/store
 import ./round { AnswerText, Goal, Prompt, Question }
 
-// A group is a character's, or holds write-ins, which name nobody in the cast.
-pub type Group = character(id: Text) | write_in(id: Text)
+// A group is an entry's, or holds write-ins, which name nothing on the list.
+pub type Group = entry(id: Text) | write_in(id: Text)
 
-// An answer that waits for a ruling has the ids of the characters that it's equally close to.
+pub Group is store.Row { entry as "character" }
+
+// An answer that waits for a ruling has the ids of the entries that it's equally close to.
 pub type Place = grouped(Group) | waiting(List<Text>)
 
 pub data Answer { player_id: Text, text: AnswerText, spelling: Text, place: Place }
@@ -20,7 +23,7 @@ pub fn Board.as_typed(self) -> List<(Text, AnswerText)> {
 pub fn Board.is_for(self, prompt: Prompt) -> Bool {
   @question == prompt.question
     and @goal == prompt.goal
-    and @accepted == prompt.accepted.map(id => Group.character(id))
+    and @accepted == prompt.accepted.map(id => Group.entry(id))
 }
 
 // Whether they differ only in what a host may rule on. That's where each answer is, and which

@@ -3,7 +3,7 @@ import server/backend { Staff, Tx }
 import server/jobs
 import ./access
 import ./board { Board }
-import ./cast
+import ./entries
 import ./grouping { Typed }
 import ./round { Round }
 import ./scoring
@@ -35,7 +35,7 @@ fn close(edit db: State, id: Str, saved: Round, at: Moment) {
 fn boards_for(db: State, id: Str, saved: Round) -> List<Board> {
   claim state.shows_sheets(result, saved.plan.prompts, access.revealed_sheets(db, id))
 
-  (sheets, targets) = (access.revealed_sheets(db, id), cast.targets(db))
+  (sheets, targets) = (access.revealed_sheets(db, id), entries.targets(db))
   saved.plan.prompts.map(prompt => {
     typed = sheets.filter_map(((player_id, sheet)) => some(Typed {
       player_id,

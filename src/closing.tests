@@ -6,8 +6,8 @@ import server/saved_state
 import server/scenarios { TestClient, anonymous, becomes_true, kill, start, wait }
 import ./account { joined }
 import ./answers { answer, answering }
-import ./cast { host_with_cast, member_named }
-import ./character { Character, CharacterName }
+import ./entries { host_with_cast, member_named }
+import ./entry { Entry, EntryName }
 import ./main { play }
 import ./people { invited }
 import ./results { Results }
@@ -110,8 +110,8 @@ test "changing the cast after closing changes no result" {
   play(() => {
     game = closed_game()
     at_closing = game.results()
-    game.host.send(Server.cast.remove(Seen.of(member_named(game.host, "Mira Quill"))))
-    _ = game.host.send(Server.cast.add(cast.Names { name: "Mora" }))
+    game.host.send(Server.entries.remove(Seen.of(member_named(game.host, "Mira Quill"))))
+    _ = game.host.send(Server.entries.add(entries.Names { name: "Mora" }))
     expect game.results() == at_closing
   })
 }
@@ -139,7 +139,7 @@ test "a round with 300 players, 12 prompts and 100 characters closes" {
   set_time_limit(120s)
   var db = State {}, rng = random.new(1)
   for i in 0..100 {
-    db.characters.put("{i}", Character { name: CharacterName.of(random_word(edit rng)) else never })
+    db.entries.put("{i}", Entry { name: EntryName.of(random_word(edit rng)) else never })
   }
 
   prompts = Prompts.of(List.filled_by(12, id => Prompt { id, question: "Who?" })) else never

@@ -1,7 +1,7 @@
 import test_tabs { css }
 import server/scenarios { TestClient, wait }
 import ./account { joined, sign_in_by_form }
-import ./cast { host_with_cast, member_named }
+import ./entries { host_with_cast, member_named }
 import ./main { play }
 import ./round { Prompt }
 import ./rounds
@@ -57,7 +57,7 @@ test "a draft has each prompt once, and accepts only characters who are in the c
 
     plan.prompts[1].id = 1
     expect host.send(Server.drafts.create(plan)) fails e and e.message.contains("same prompt twice")
-    expect host.send(Server.cast.remove(Seen.of(member_named(host, "Pip Tolliver")))) fails e
+    expect host.send(Server.entries.remove(Seen.of(member_named(host, "Pip Tolliver")))) fails e
       and e.message == "They're an accepted answer in “Week 1”, which hasn't closed."
   })
 }

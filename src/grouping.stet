@@ -9,11 +9,11 @@ pub data Typed { player_id: Text, text: AnswerText }
 // Write-ins have no list to be checked against, and "cake" is as likely to be meant as "lake".
 const shortest_misspelled_write_in = 5
 
-// Where the rules put an answer, given the characters that it's closest to.
+// Where the rules put an answer, given the entries that it's closest to.
 spec fn is_rightly_placed(place: Place, closest: [Text]) -> Bool {
   match place {
     :waiting(ids) => closest.size >= 2 and ids == closest
-    :grouped(:character(id)) => closest.size == 1 and closest[0] == id
+    :grouped(:entry(id)) => closest.size == 1 and closest[0] == id
     :grouped(:write_in(_)) => closest.is_empty()
   }
 }
@@ -26,7 +26,7 @@ spec fn is_near_its_group(spelling: Str, place: Place) -> Bool {
       and typos.between(spelling, first, typos.forgiven_in(spelling)) is not none)
 }
 
-pub fn board_for(prompt: Prompt, typed: [Typed], cast: [Target]) -> Board {
+pub fn board_for(prompt: Prompt, typed: [Typed], list: [Target]) -> Board {
   claim result.is_for(prompt)
 
   // No answer is lost, changed or given to another player.
@@ -35,42 +35,42 @@ pub fn board_for(prompt: Prompt, typed: [Typed], cast: [Target]) -> Board {
     answer.player_id == typed[i].player_id and answer.text == typed[i].text
   }
 
-  claim result.answers.map(answer => answer.spelling) == spellings_of(typed, cast)
+  claim result.answers.map(answer => answer.spelling) == spellings_of(typed, list)
   claim every answer in result.answers {
-    is_rightly_placed(answer.place, matching.closest(answer.spelling, cast))
+    is_rightly_placed(answer.place, matching.closest(answer.spelling, list))
   }
 
   // These cover write-ins, whose groups the claim above leaves open.
   claim result.keeps_alike_together()
   claim every answer in result.answers { is_near_its_group(answer.spelling, answer.place) }
 
-  spellings = spellings_of(typed, cast)
-  places = places_of(spellings, cast)
+  spellings = spellings_of(typed, list)
+  places = places_of(spellings, list)
   answers = List.filled_by(typed.size, i => {
     place = places.get(spellings[i]) else panic("each spelling has a place")
     Answer { player_id: typed[i].player_id, text: typed[i].text, spelling: spellings[i], place }
   })
 
-  accepted = prompt.accepted.map(id => Group.character(id))
+  accepted = prompt.accepted.map(id => Group.entry(id))
   Board { question: prompt.question, goal: prompt.goal, accepted, answers }
 }
 
-fn spellings_of(typed: [Typed], cast: [Target]) -> List<Text> {
-  matching.spellings_of(typed.map(it => Text(it.text)), cast)
+fn spellings_of(typed: [Typed], list: [Target]) -> List<Text> {
+  matching.spellings_of(typed.map(it => Text(it.text)), list)
 }
 
-fn places_of(spellings: [Text], cast: [Target]) -> Map<Text, Place> {
+fn places_of(spellings: [Text], list: [Target]) -> Map<Text, Place> {
   claim every spelling, place in result {
-    is_rightly_placed(place, matching.closest(spelling, cast))
+    is_rightly_placed(place, matching.closest(spelling, list))
       and is_near_its_group(spelling, place)
   }
 
   var places = Map<Text, Place>(), write_ins = List<Text>()
   for spelling in by_popularity(spellings) {
-    closest = matching.closest(spelling, cast)
+    closest = matching.closest(spelling, list)
     places[spelling] = match closest {
       [] => :grouped(:write_in(join_write_ins(edit write_ins, spelling)))
-      [id] => :grouped(:character(id))
+      [id] => :grouped(:entry(id))
       else => :waiting(closest)
     }
   }

@@ -5,7 +5,7 @@ fn grouped(texts: [AnswerText]) -> List<Text> {
   typed = texts.map(text => Typed { player_id: "someone", text })
   board_for(Prompt { id: 1, question: "Who?" }, typed, small_cast()).answers
     .map(answer => match answer.place {
-      :grouped(:character(id)) => copy id
+      :grouped(:entry(id)) => copy id
       :grouped(:write_in(id)) => "+{id}"
       :waiting(ids) => ids.join(" or ")
     })

@@ -4,7 +4,7 @@ import server/backend
 import server/scenarios { TestClient, anonymous, wait }
 import ./account { joined, signed_in }
 import ./answers { answer }
-import ./cast { host_with_cast }
+import ./entries { host_with_cast }
 import ./closing { closed_game }
 import ./drafts { two_prompts }
 import ./main { play }

@@ -1,13 +1,13 @@
-// Which character an answer names.
-import ./character { Character }
+// Which entry of a list an answer names.
+import ./entry { Entry }
 import ./typos
 
-// A character, with every spelling that names them. `names` has just one for each name, which
+// An entry, with every spelling that names it. `names` has just one for each name, which
 // leaves out a leading word "the".
 pub data Target { id: Text, names: List<Text>, spellings: List<Text> }
 
 // A name is kept with its "the" too, so that a typo in that word is forgiven like any other.
-pub fn Target.new(id: Str, named: Character) -> Target {
+pub fn Target.new(id: Str, named: Entry) -> Target {
   var spellings = List<Text>()
   for name in named.all_names() {
     for spelling in [typos.spelling_of(name), typos.letters_of(name)] {
@@ -18,8 +18,8 @@ pub fn Target.new(id: Str, named: Character) -> Target {
   Target { id, names: named.all_names().map(name => typos.spelling_of(name)), spellings }
 }
 
-// The typos between an answer and the nearest of a character's names, or none if there are too
-// many to forgive. The allowance depends only on the answer, so it favors no character.
+// The typos between an answer and the nearest of an entry's names, or none if there are too
+// many to forgive. The allowance depends only on the answer, so it favors no entry.
 pub fn Target.typos_from(self, spelling: Str) -> Int? {
   // An answer that has numbers is only ever near a name that has the same ones, or none.
   claim if result is not none and not typos.numbers_in(spelling).is_empty() {
@@ -49,15 +49,15 @@ fn have_different_numbers(spelling: Str, name: Str) -> Bool {
   not typed.is_empty() and not named.is_empty() and typed != named
 }
 
-// The typos between an answer and the nearest name in the cast, if they can be forgiven.
-fn typos_to_names(spelling: Str, cast: [Target]) -> Int? {
+// The typos between an answer and the nearest name on the list, if they can be forgiven.
+fn typos_to_names(spelling: Str, list: [Target]) -> Int? {
   claim if result is some(count) { count >= 0 }
 
-  cast.filter_map(target => fewest_typos(spelling, target.names)).min()
+  list.filter_map(target => fewest_typos(spelling, target.names)).min()
 }
 
 // The spelling of each of a prompt's answers. Those that have the same one are the same answer.
-pub fn spellings_of(texts: [Text], cast: [Target]) -> List<Text> {
+pub fn spellings_of(texts: [Text], list: [Target]) -> List<Text> {
   claim result.size == texts.size
 
   // Only an answer's letters make a difference, except that a space may tell "the Ron" from a name
@@ -67,7 +67,7 @@ pub fn spellings_of(texts: [Text], cast: [Target]) -> List<Text> {
       letters = typos.letters_of(mine)
       if letters == typos.letters_of(theirs)
           and (typos.spelling_of(mine) == typos.spelling_of(theirs)
-            or typos_to_names(letters, cast) is none) {
+            or typos_to_names(letters, list) is none) {
         result[i] == result[j]
       }
     }
@@ -78,68 +78,68 @@ pub fn spellings_of(texts: [Text], cast: [Target]) -> List<Text> {
     result[i] == typos.letters_of(text) or typos.after_the(typos.letters_of(text)) == result[i]
   }
 
-  // Deciding about a "the" never takes an answer further from the cast than it was as typed.
+  // Deciding about a "the" never takes an answer further from the list than it was as typed.
   claim every i, text in texts {
-    if typos_to_names(typos.spelling_of(text), cast) is some(as_typed) {
-      typos_to_names(result[i], cast) is some(count) and count <= as_typed
+    if typos_to_names(typos.spelling_of(text), list) is some(as_typed) {
+      typos_to_names(result[i], list) is some(count) and count <= as_typed
     }
   }
 
   // A name that's typed correctly is never read as anything else.
   claim every i, text in texts {
-    if typos_to_names(typos.spelling_of(text), cast) == 0 { result[i] == typos.spelling_of(text) }
+    if typos_to_names(typos.spelling_of(text), list) == 0 { result[i] == typos.spelling_of(text) }
   }
 
   // The word "the" makes no difference, unless it completes a name with no typo at all.
   claim every i, text in texts {
     if typos.spelling_of(text) != typos.letters_of(text) {
-      result[i] == typos.spelling_of(text) or typos_to_names(typos.letters_of(text), cast) == 0
+      result[i] == typos.spelling_of(text) or typos_to_names(typos.letters_of(text), list) == 0
     }
   }
 
   given = texts.map(text => typos.spelling_of(text))
-  texts.map(text => without_the(typos.letters_of(text), typos.spelling_of(text), cast, given))
+  texts.map(text => without_the(typos.letters_of(text), typos.spelling_of(text), list, given))
 }
 
-// It takes the cast and the other answers to tell that "ThePip" begins with the word "the", and
+// It takes the list and the other answers to tell that "ThePip" begins with the word "the", and
 // that "Theo" and "theater" don't. `as_typed` has already lost a "the" that was set apart.
-fn without_the(letters: Str, as_typed: Str, cast: [Target], given: [Text]) -> Text {
+fn without_the(letters: Str, as_typed: Str, list: [Target], given: [Text]) -> Text {
   rest = typos.after_the(letters) else return letters
-  (typos_with, typos_without) = (typos_to_names(letters, cast), typos_to_names(rest, cast))
+  (typos_with, typos_without) = (typos_to_names(letters, list), typos_to_names(rest, list))
   if as_typed == rest {
     has_stray_space = typos_with == 0 and typos_without != 0  // as in "The resa"
     return if has_stray_space { letters } else { rest }
   }
 
   if typos_with is some(count) and count <= (typos_without else count) { return letters }
-  is_write_in = closest(rest, cast).is_empty() and closest(letters, cast).is_empty()
+  is_write_in = closest(rest, list).is_empty() and closest(letters, list).is_empty()
   if is_write_in and not given.has(rest) { letters } else { rest }
 }
 
-// The ids of the characters that one answer is closest to, as it was typed.
-pub fn closest_to_typed(text: Str, cast: [Target]) -> List<Text> {
-  closest(spellings_of([Text(text)], cast)[0], cast)
+// The ids of the entries that one answer is closest to, as it was typed.
+pub fn closest_to_typed(text: Str, list: [Target]) -> List<Text> {
+  closest(spellings_of([Text(text)], list)[0], list)
 }
 
-// Whether the answer is within a small typo of this character, and no other is nearer.
-pub spec fn is_closest(target: Target, spelling: Str, cast: [Target]) -> Bool {
+// Whether the answer is within a small typo of this entry, and no other is nearer.
+pub spec fn is_closest(target: Target, spelling: Str, list: [Target]) -> Bool {
   target.typos_from(spelling) is some(count)
-    and every other in cast { (other.typos_from(spelling) else count) >= count }
+    and every other in list { (other.typos_from(spelling) else count) >= count }
 }
 
-// The ids of the characters that an answer is closest to. There are several if they tie.
-pub fn closest(spelling: Str, cast: [Target]) -> List<Text> {
-  claim every target in cast {
-    if is_closest(target, spelling, cast) { result.has(target.id) }
+// The ids of the entries that an answer is closest to. There are several if they tie.
+pub fn closest(spelling: Str, list: [Target]) -> List<Text> {
+  claim every target in list {
+    if is_closest(target, spelling, list) { result.has(target.id) }
   }
 
   claim every id in result {
-    any target in cast { target.id == id and is_closest(target, spelling, cast) }
+    any target in list { target.id == id and is_closest(target, spelling, list) }
   }
 
-  // Nobody is listed twice, which would pass for a tie.
-  claim result.size == cast.count(target => is_closest(target, spelling, cast))
+  // Nothing is listed twice, which would pass for a tie.
+  claim result.size == list.count(target => is_closest(target, spelling, list))
 
-  fewest = cast.filter_map(target => target.typos_from(spelling)).min() else return []
-  cast.filter(target => target.typos_from(spelling) == fewest).map(target => target.id)
+  fewest = list.filter_map(target => target.typos_from(spelling)).min() else return []
+  list.filter(target => target.typos_from(spelling) == fewest).map(target => target.id)
 }

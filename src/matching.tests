@@ -1,14 +1,14 @@
 import random
 import unicode
-import ./character { CharacterName }
+import ./entry { EntryName }
 
 // Each character's id is the first word of their name.
 pub fn small_cast() -> List<Target> {
   [
-    Target("mara", Character { name: "Mara Quill", nicknames: ["Mara", "The Captain", "Quill"] }),
-    Target("mira", Character { name: "Mira Quill", nicknames: ["Mira", "Quill"] }),
-    Target("pip", Character { name: "Pip Tolliver", nicknames: ["Pip", "Pipp"] }),
-    Target("barnacle", Character { name: "Barnacle" }),
+    Target("mara", Entry { name: "Mara Quill", nicknames: ["Mara", "The Captain", "Quill"] }),
+    Target("mira", Entry { name: "Mira Quill", nicknames: ["Mira", "Quill"] }),
+    Target("pip", Entry { name: "Pip Tolliver", nicknames: ["Pip", "Pipp"] }),
+    Target("barnacle", Entry { name: "Barnacle" }),
   ]
 }
 
@@ -43,8 +43,8 @@ test "a leading “the” is ignored however it's joined on" {
 }
 
 test "a name that begins with those three letters keeps them" {
-  names: [CharacterName] = ["Theo", "Theron", "Ron", "Bo"]
-  cast = names.map(name => Target(name, Character { name }))
+  names: [EntryName] = ["Theo", "Theron", "Ron", "Bo"]
+  cast = names.map(name => Target(name, Entry { name }))
   for (answer, name) in [
     ("Theo", "Theo"),
     ("Theoo", "Theo"),
@@ -58,9 +58,7 @@ test "a name that begins with those three letters keeps them" {
   }
 }
 
-fn cast_of(names: [CharacterName]) -> List<Target> {
-  names.map(name => Target(name, Character { name }))
-}
+fn cast_of(names: [EntryName]) -> List<Target> { names.map(name => Target(name, Entry { name })) }
 
 test "a typo that happens to spell “the” is forgiven like any other" {
   expect closest_to_typed("Thelby", cast_of(["Shelby"])) == ["Shelby"]

@@ -4,7 +4,7 @@ import server/backend { User }
 import ./access
 import ./account
 import ./board { Answer, Board, Group, Place }
-import ./cast
+import ./entries
 import ./grouping
 import ./round { Goal }
 import ./scoring
@@ -55,7 +55,7 @@ export query of_round(_user: User, db: State, id: Text) -> Results? {
 // A group of write-ins is named by the way that most of them were typed.
 pub fn group_name(db: State, saved: Board, group: Group) -> Text {
   match group {
-    :character(id) => cast.name_of(db, id)
+    :entry(id) => entries.name_of(db, id)
     :write_in(_) => commonest_text(saved.answers.filter(answer => answer.place == :grouped(group)))
   }
 }
@@ -85,14 +85,13 @@ pub fn board_result(db: State, saved: Board) -> BoardResult {
 
   shown.groups.sort_by(it => (-it.points, -it.size, it.name[..]))
   shown.unclaimed = saved.accepted
-    .filter(group => group is :character(_) and not members.has(:grouped(group)))
+    .filter(group => group is :entry(_) and not members.has(:grouped(group)))
     .map(group => NamedGroup { group, name: group_name(db, saved, group) })
   shown
 }
 
-fn ties_between(db: State, character_ids: [Text], answers: [Answer]) -> List<Tie> {
-  between =
-    character_ids.map(id => NamedGroup { group: :character(id), name: cast.name_of(db, id) })
+fn ties_between(db: State, entry_ids: [Text], answers: [Answer]) -> List<Tie> {
+  between = entry_ids.map(id => NamedGroup { group: :entry(id), name: entries.name_of(db, id) })
   by_spelling(db, answers).map(answer => Tie { answer, between })
 }
 

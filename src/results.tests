@@ -2,7 +2,7 @@ import test_tabs { BrowserTab, css }
 import server/scenarios { becomes_true, wait }
 import ./account { joined, signed_in }
 import ./answers { answer }
-import ./cast { host_with_cast }
+import ./entries { host_with_cast }
 import ./closing { answered_game, closed_game }
 import ./main { play }
 import ./schedule { open_round }

@@ -3,7 +3,7 @@ import unicode
 import server/backend { User }
 import ./access
 import ./account
-import ./cast
+import ./entries
 import ./round { Plan, Round, Stage }
 import ./state { State }
 
@@ -32,7 +32,7 @@ pub data Summary {
 export query one(user: User, db: State, id: Text) -> Overview {
   shown = access.round_for(db, user, id)
   accepted = shown.plan.prompts.flat_map(prompt => copy prompt.accepted)
-  accepted_names = Map.of(accepted, it => (copy it, cast.name_of(db, it)))
+  accepted_names = Map.of(accepted, it => (copy it, entries.name_of(db, it)))
   players = access.player_ids(db, id)
     .map(it => account.name_of(db, it))
     .sorted_by(name => unicode.name_key(name))

@@ -4,7 +4,7 @@ import server/http
 import ./account
 import ./account_mail
 import ./answers
-import ./cast
+import ./entries
 import ./closing
 import ./drafts
 import ./leaderboard
@@ -28,7 +28,7 @@ pub fn config() -> http.Config {
 pub fn add(edit router: backend.Router) {
   account.add_routes(edit router)
   answers.add_routes(edit router)
-  cast.add_routes(edit router)
+  entries.add_routes(edit router)
   closing.add_routes(edit router)
   drafts.add_routes(edit router)
   leaderboard.add_routes(edit router)

@@ -50,15 +50,14 @@ fn decide_move(db: State, saved: Board, answer: Spelled, to: Group?) -> Decision
     none => true
     some(group) => answer.place != :grouped(group)
       and (saved.answers.any(other => other.place == :grouped(group))
-        or (group is :character(id) and db.characters.row(id) is not none))
+        or (group is :entry(id) and db.entries.row(id) is not none))
   }
 
   group = to else return :set_apart(answer.text)
   if answer.place == :grouped(group) { fail calls.invalid("That answer is already in that group.") }
   if not saved.answers.any(other => other.place == :grouped(group)) {
-    :character(character_id) =
-      group else fail calls.invalid("That group has been merged into another.")
-    access.check_ever_in_cast(db, character_id)
+    :entry(entry_id) = group else fail calls.invalid("That group has been merged into another.")
+    access.check_ever_in_cast(db, entry_id)
   }
 
   :counted_as(answer.text, results.group_name(db, saved, group))

@@ -4,7 +4,7 @@ import test_tabs { css }
 import server/scenarios { becomes_true, wait }
 import ./account { joined }
 import ./answers { answer }
-import ./cast { member_named }
+import ./entries { member_named }
 import ./closing { Game, answered_game, closed_game, first_standings }
 import ./main { play }
 import ./people { invited }
@@ -31,7 +31,7 @@ pub fn moving(game: Game, position: Int, text: Str, to: Group?) -> ExportCall<()
 
 // The call that counts an answer as the character who has this name.
 pub fn counting_as(game: Game, position: Int, text: Str, name: Str) -> ExportCall<()> {
-  moving(game, position, text, :character(member_named(game.host, name).id))
+  moving(game, position, text, :entry(member_named(game.host, name).id))
 }
 
 pub fn accepting(game: Game, position: Int, name: Str, is_accepted: Bool) -> ExportCall<()> {
@@ -85,8 +85,8 @@ test "a ruling moves an answer however its “the” was typed" {
 test "“the Ron” and “Theron” are different answers, and a ruling moves just one" {
   play(() => {
     game = answered_game()
-    for names in [cast.Names { name: "Ron" }, cast.Names { name: "Theron" }] {
-      _ = game.host.send(Server.cast.add(names))
+    for names in [entries.Names { name: "Ron" }, entries.Names { name: "Theron" }] {
+      _ = game.host.send(Server.entries.add(names))
     }
 
     answer(joined("flo"), game.id, "the Ron")
@@ -138,7 +138,7 @@ test "a ruling that makes no sense is explained" {
       ),
       (Server.rulings.regroup(game.id, 2, mora, none), "There's no such prompt."),
       (Server.rulings.regroup(game.id, 1, mora, none), "Nobody gave that answer."),
-      (moving(game, 0, "Mora", :character("nobody")), "There's no such character."),
+      (moving(game, 0, "Mora", :entry("nobody")), "There's no such character."),
       (moving(game, 1, "Pip", skipper), "That group has been merged into another."),
       (late_acceptance, "That group has been merged into another."),
       (counting_as(game, 0, "Pip", "Pip Tolliver"), "That answer is already in that group."),
@@ -235,7 +235,7 @@ test "a host can rule for a character who has been taken off the list since clos
     game = closed_game()
     game.host.send(moving(game, 1, "the captian", none))
     for name in ["Mara Quill", "Mira Quill"] {
-      game.host.send(Server.cast.remove(Seen.of(member_named(game.host, name))))
+      game.host.send(Server.entries.remove(Seen.of(member_named(game.host, name))))
     }
 
     tab = game.host.open_tab("/rounds/{game.id}")

@@ -2,23 +2,23 @@
 import calls
 import server/backend { Staff, Tx }
 import ./access
-import ./character { Character }
+import ./entry { Entry }
 import ./round { Plan, Prompt, Round }
 import ./state { State }
 
-const crew: List<Character> = [
-  Character { name: "Mara Quill", nicknames: ["Mara", "The Captain", "Cap", "Quill"] },
-  Character { name: "Mira Quill", nicknames: ["Mira", "The Navigator", "Quill"] },
-  Character { name: "Pip Tolliver", nicknames: ["Pip", "Tolliver", "Pipsqueak"] },
-  Character { name: "Dr. Zoë Okafor", nicknames: ["Zoë", "Okafor", "Doc"] },
-  Character { name: "Gus Halloran", nicknames: ["Gus", "Halloran", "Cookie"] },
-  Character { name: "Barnacle", nicknames: ["The Cat", "Barney"] },
+const crew: List<Entry> = [
+  Entry { name: "Mara Quill", nicknames: ["Mara", "The Captain", "Cap", "Quill"] },
+  Entry { name: "Mira Quill", nicknames: ["Mira", "The Navigator", "Quill"] },
+  Entry { name: "Pip Tolliver", nicknames: ["Pip", "Tolliver", "Pipsqueak"] },
+  Entry { name: "Dr. Zoë Okafor", nicknames: ["Zoë", "Okafor", "Doc"] },
+  Entry { name: "Gus Halloran", nicknames: ["Gus", "Halloran", "Cookie"] },
+  Entry { name: "Barnacle", nicknames: ["The Cat", "Barney"] },
 ]
 
-const villains: List<Character> = [
-  Character { name: "Lord Ambrose Vane", nicknames: ["Ambrose", "Vane", "Lord Vane"] },
-  Character { name: "The Lamplighter", nicknames: ["Old Wick"] },
-  Character { name: "Sister Juniper", nicknames: ["Juniper", "The Nun"] },
+const villains: List<Entry> = [
+  Entry { name: "Lord Ambrose Vane", nicknames: ["Ambrose", "Vane", "Lord Vane"] },
+  Entry { name: "The Lamplighter", nicknames: ["Old Wick"] },
+  Entry { name: "Sister Juniper", nicknames: ["Juniper", "The Nun"] },
 ]
 
 // Returns the draft's id.
@@ -31,11 +31,11 @@ export mutation load(_host: Staff, edit db: State, edit tx: Tx) -> Text {
   id
 }
 
-fn add_all(edit db: State, edit tx: Tx, characters: [Character]) -> List<Text> {
+fn add_all(edit db: State, edit tx: Tx, characters: [Entry]) -> List<Text> {
   var ids = List<Text>()
   for added in characters {
     id = tx.new_id()
-    db.characters.insert(id, added)
+    db.entries.insert(id, added)
     ids.push(id)
   }
 

@@ -2,7 +2,7 @@ import test_tabs { css }
 import server/scenarios
 import ./account { joined, signed_in }
 import ./main { play }
-import ./cast
+import ./entries
 
 test "a host loads the sample once, and can post it as it is" with scenarios, test_tabs {
   play(() => {
@@ -20,9 +20,9 @@ test "the sample's Pip is found however “the” is joined on" with scenarios {
   play(() => {
     host = signed_in("admin")
     _ = host.send(Server.sample.load())
-    answers: [character.CharacterName] = ["the pip", "the-pip", "ThePip", "the\u{a0}pip"]
+    answers: [entry.EntryName] = ["the pip", "the-pip", "ThePip", "the\u{a0}pip"]
     for answer in answers {
-      expect host.send(Server.cast.try_answer(answer)) == ["Pip Tolliver"]
+      expect host.send(Server.entries.try_answer(answer)) == ["Pip Tolliver"]
     }
   })
 }

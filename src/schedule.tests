@@ -1,7 +1,7 @@
 import calls { ExportCall }
 import server/scenarios { TestClient, wait }
 import ./account { joined }
-import ./cast { host_with_cast }
+import ./entries { host_with_cast }
 import ./drafts { two_prompts }
 import ./main { play }
 import ./rounds

@@ -5,12 +5,12 @@ import ./round { Goal }
 pub fn board_of(goal: Goal, words: Str) -> Board {
   var answers = List<Answer>()
   for word in words.words() {
-    place: Place = if word == "?" { :waiting(["a", "b"]) } else { :grouped(:character(word)) }
+    place: Place = if word == "?" { :waiting(["a", "b"]) } else { :grouped(:entry(word)) }
     text = round.AnswerText.of(word) else panic("that's too long")
     answers.push(Answer { player_id: "p{answers.size + 1}", text, spelling: word, place })
   }
 
-  Board { question: "Who?", goal, accepted: [:character("a"), :character("b")], answers }
+  Board { question: "Who?", goal, accepted: [:entry("a"), :entry("b")], answers }
 }
 
 test "the biggest crowd scores 5, a smaller one 2, and an answer by itself nothing" {

@@ -6,7 +6,7 @@ import server/saved_state
 import server/store
 import ./access
 import ./board { Board, Decision, Ruling }
-import ./character { Character }
+import ./entry { Entry }
 import ./roles { Role }
 import ./round { AnswerText, Prompt, Round, Sheet }
 import ./scoring { Scores }
@@ -27,7 +27,7 @@ pub RoundIndexes is store.Indexes<Text, Round> {
 pub type State {
   // By user id. Show these to others, and not email addresses.
   pub names: store.Table<Text, UserName> = store.Table(),
-  pub characters: store.Table<Text, Character> = store.Table(),
+  pub entries: store.Table<Text, Entry> = store.Table(),
   pub rounds: store.Table<Text, Round, store.InMemory, RoundIndexes> = store.Table(),
 
   // By round id and player id.
@@ -42,7 +42,7 @@ pub type State {
   pub rulings: store.Table<(Text, Text), Ruling> = store.Table(),
 }
 
-pub State is store.Tables
+pub State is store.Tables { entries as "characters" }
 
 pub const database = saved_state.Database<State>.new()
 
@@ -65,19 +65,19 @@ pub State is saved_state.Stored {
   // This runs after every change, whichever mutation, job or sign-up made it. If a rule is broken,
   // nothing is saved. Each `proved require` shows that nothing in this program can break its rule.
   fn rules(before: State, after: State, edit tx: saved_state.Tx) {
-    State { names, characters, rounds, sheets, boards, scores, rulings } = after
+    State { names, entries, rounds, sheets, boards, scores, rulings } = after
     is_host = tx.role >= Role.host.rank()
 
     only_own_name = names.all_changes(before.names, (member_id, _, _) => member_id == tx.user_id)
     tx.guard_rule("only a host can set someone else's name", only_own_name or is_host)
 
-    hosts_keep_cast = characters.all_changes(before.characters, (_, _, _) => is_host)
+    hosts_keep_cast = entries.all_changes(before.entries, (_, _, _) => is_host)
     kept_cast = tx.keeps_rule("only a host changes the cast", hosts_keep_cast)
     proved require kept_cast
 
-    // Past results name characters by these rows.
-    rows_stay = characters.all_changes(before.characters, (_, _, saved) => saved is not none)
-    kept_rows = tx.keeps_rule("a character's row is never removed", rows_stay)
+    // Past results name entries by these rows.
+    rows_stay = entries.all_changes(before.entries, (_, _, saved) => saved is not none)
+    kept_rows = tx.keeps_rule("an entry's row is never removed", rows_stay)
     proved require kept_rows
 
     hosts_run_rounds = rounds.all_changes(before.rounds, (_, old_round, new_round) => {

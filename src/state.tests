@@ -60,14 +60,14 @@ test "only a host can set someone else's name" {
 }
 
 test "only a host changes the cast" {
-  expect is_allowed("host", db => db.characters.put("pip", Character { name: "Pip" }))
-  expect not is_allowed("ann", db => db.characters.put("pip", Character { name: "Pip" }))
+  expect is_allowed("host", db => db.entries.put("pip", Entry { name: "Pip" }))
+  expect not is_allowed("ann", db => db.entries.put("pip", Entry { name: "Pip" }))
 }
 
-test "a character's row is never removed" {
+test "an entry's row is never removed" {
   var before = sample_state()
-  before.characters.put("pip", Character { name: "Pip" })
-  expect not is_allowed("host", before: before, db => db.characters.remove("pip"))
+  before.entries.put("pip", Entry { name: "Pip" })
+  expect not is_allowed("host", before: before, db => db.entries.remove("pip"))
 }
 
 test "only a host or the clock changes a round" {
@@ -150,7 +150,7 @@ test "a round's first boards show its prompts and sheets" {
     [Board { ..right, answers: right.answers + right.answers }],
     [Board { ..right, question: "Why?" }],
     [Board { ..right, goal: :lone }],
-    [Board { ..right, accepted: [:character("a")] }],
+    [Board { ..right, accepted: [:entry("a")] }],
   ]
 
   for boards in wrong {
@@ -170,7 +170,7 @@ test "a round has boards and scores just if it has closed" {
 // The closed round's board, with its "b" moved in with the others.
 fn regrouped() -> Board {
   var moved = board_of(:crowd, "a a b")
-  moved.answers[2].place = :grouped(:character("a"))
+  moved.answers[2].place = :grouped(:entry("a"))
   moved
 }
 
@@ -208,7 +208,7 @@ test "only a host regroups answers, and nobody rewrites them" {
     respelled,
     Board { ..regrouped(), question: "Why?" },
     Board { ..regrouped(), goal: :lone },
-    Board { ..regrouped(), accepted: [:character("c")] },
+    Board { ..regrouped(), accepted: [:entry("c")] },
   ] {
     expect broken_by("host", db => put_ruled(edit db, rewritten)) == rule
   }
@@ -231,8 +231,8 @@ test "each change to a board leaves a ruling" {
   lone = board_of(:lone, "a a b")
   changes = [
     (Board { ..regrouped(), goal: :lone }, Decision.counted_as("b", "a")),
-    (Board { ..lone, accepted: lone.accepted + [:character("c")] }, Decision.accepted("c")),
-    (Board { ..lone, accepted: [:character("a")] }, Decision.rejected("b")),
+    (Board { ..lone, accepted: lone.accepted + [:entry("c")] }, Decision.accepted("c")),
+    (Board { ..lone, accepted: [:entry("a")] }, Decision.rejected("b")),
   ]
 
   for (changed, right) in changes {

@@ -3,7 +3,7 @@ import editing { Draft }
 import icons { Icon }
 import router
 import ../../src/answers { Line }
-import ../../src/cast
+import ../../src/entries
 import ../../src/rounds { Overview }
 import ./goals { PromptCard, goal_hint }
 import ./turnout { Turnout }
@@ -73,7 +73,7 @@ view SaveStatus(lines: [Line], is_unsaved: Bool) {
 
 // The cast, for a player who has forgotten a name and doesn't want to leave their answers.
 view CheatSheet() {
-  live members = Server.cast.list()
+  live members = Server.entries.list()
 
   <details>
     <summary>"Who's who"</summary>

@@ -5,13 +5,13 @@ import icons { Icon }
 import locale
 import widgets/dialog
 import ../../src/account
-import ../../src/cast { ListedMember }
-import ../../src/character { CharacterName }
-import ./character_forms { CharacterEditor, NewCharacterDialog }
+import ../../src/entries { ListedMember }
+import ../../src/entry { EntryName }
+import ./entry_forms { EntryEditor, NewEntryDialog }
 import ./layout { Shell }
 
 view CastScreen() at "/cast" in Shell {
-  live members = await Server.cast.list()
+  live members = await Server.entries.list()
   live is_host = await Server.account.is_host()
   var is_adding = false
 
@@ -37,7 +37,7 @@ view CastScreen() at "/cast" in Shell {
       <CastCard listed={listed} may_edit={@is_host}/>
     }
   </ul>
-  if @is_adding { <NewCharacterDialog on.close={@is_adding = false}/> }
+  if @is_adding { <NewEntryDialog on.close={@is_adding = false}/> }
 }
 
 view AnswerTester() {
@@ -54,13 +54,13 @@ view AnswerTester() {
       value={edit @typed}
     />
     <output>
-      if CharacterName.of(@typed) is some(answer) { <Verdict answer={answer}/> }
+      if EntryName.of(@typed) is some(answer) { <Verdict answer={answer}/> }
     </output>
   </div>
 }
 
-view Verdict(answer: CharacterName) {
-  live closest = Server.cast.try_answer(answer)
+view Verdict(answer: EntryName) {
+  live closest = Server.entries.try_answer(answer)
 
   names = @closest else return
 
@@ -86,7 +86,7 @@ view CastCard(listed: ListedMember, may_edit: Bool) {
       accept: "Remove",
       is_destructive: true,
     ) {
-      await Server.cast.remove(@decision.seen)
+      await Server.entries.remove(@decision.seen)
     }
   }
 
@@ -126,7 +126,7 @@ view CastCard(listed: ListedMember, may_edit: Bool) {
       }
     </p>
     if @is_editing {
-      <CharacterEditor member={listed.member} on.close={@is_editing = false}/>
+      <EntryEditor member={listed.member} on.close={@is_editing = false}/>
     }
   </li>
 }

@@ -2,7 +2,7 @@
 import icons { Icon }
 import router
 import ../../src/account
-import ../../src/cast
+import ../../src/entries
 import ../../src/leaderboard { Entry }
 import ../../src/round { Goal }
 import ../../src/rounds { Summary }
@@ -79,7 +79,7 @@ view OffAir(is_host: Bool) {
 }
 
 view FirstSteps() {
-  live members = Server.cast.list()
+  live members = Server.entries.list()
 
   if @members?.is_empty() != true { return }
   <div class="card stack">

@@ -4,7 +4,7 @@ import text_search
 import widgets/combobox
 import widgets/dialog
 import ../../src/board { Group }
-import ../../src/cast
+import ../../src/entries
 import ../../src/results { BoardResult, GroupResult, NamedGroup, Spelled }
 import ../../src/rulings
 
@@ -58,7 +58,7 @@ data Destination { group: Group?, name: Text }
 
 view GroupPicker(shown: BoardResult, answer: Spelled, on.pick: Destination, on.close) {
   var search = ""
-  live members = Server.cast.list()
+  live members = Server.entries.list()
   live offered = destinations(shown, answer, @members else [])
 
   <dialog.Dialog aria-label="Move an answer" on.close={on.close()}>
@@ -88,13 +88,13 @@ view GroupPicker(shown: BoardResult, answer: Spelled, on.pick: Destination, on.c
 fn destinations(
   shown: BoardResult,
   answer: Spelled,
-  members: [cast.ListedMember],
+  members: [entries.ListedMember],
 ) -> List<Destination> {
   others = shown.groups.filter(it => answer.place != :grouped(it.group))
   var found = others.map(it => Destination { group: it.group, name: "{it.name} ({it.size})" })
   found.push(Destination { group: none, name: "A group of its own" })
   in_cast =
-    members.map(it => NamedGroup { group: :character(it.member.id), name: it.member.names.name })
+    members.map(it => NamedGroup { group: :entry(it.member.id), name: it.member.names.name })
   removed = shown.unclaimed.filter(it => not in_cast.any(other => other.group == it.group))
   for named in in_cast + removed {
     if not shown.groups.any(it => it.group == named.group) {

@@ -3,10 +3,10 @@ import drafts
 import editing { Draft }
 import widgets/combobox
 import widgets/dialog
-import ../../src/cast { CastMember, Names }
+import ../../src/entries { Member, Names }
 import ./layout { Field }
 
-pub view NewCharacterDialog(on.close) {
+pub view NewEntryDialog(on.close) {
   var draft = Draft<Names>.blank()
 
   <dialog.Dialog aria-label="New character" on.close={on.close()}>
@@ -14,7 +14,7 @@ pub view NewCharacterDialog(on.close) {
       edits={edit @draft}
       key="new"
       on.submit={
-        _ = await Server.cast.add(form)
+        _ = await Server.entries.add(form)
         on.close()
       }
     >
@@ -25,7 +25,7 @@ pub view NewCharacterDialog(on.close) {
   </dialog.Dialog>
 }
 
-pub view CharacterEditor(member: CastMember, on.close) {
+pub view EntryEditor(member: Member, on.close) {
   var draft = Draft.of(member.names)
 
   <dialog.Dialog aria-label="Edit character" on.close={on.close()}>
@@ -33,7 +33,7 @@ pub view CharacterEditor(member: CastMember, on.close) {
       edits={edit @draft}
       key={member.id}
       on.submit={
-        await Server.cast.update(member.id, form)
+        await Server.entries.update(member.id, form)
         on.close()
       }
     >

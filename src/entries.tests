@@ -14,21 +14,21 @@ pub fn host_with_cast() -> TestClient {
     Names { name: "Pip Tolliver", nicknames: ["Pip"] },
     Names { name: "Barnacle" },
   ] {
-    _ = host.send(Server.cast.add(names))
+    _ = host.send(Server.entries.add(names))
   }
 
   host
 }
 
-pub fn member_named(client: TestClient, name: Str) -> CastMember {
-  members = client.send(Server.cast.list()).map(listed => copy listed.member)
+pub fn member_named(client: TestClient, name: Str) -> Member {
+  members = client.send(Server.entries.list()).map(listed => copy listed.member)
   members.first_where(member => member.names.name == name) else panic("not in the cast")
 }
 
 test "a new club has no cast, and a visitor can't ask for it" with test_tabs {
   play(() => {
     expect joined("ann").open_tab("/cast").is_visible("Nobody is on the list yet.")
-    expect anonymous().send(Server.cast.list()) fails e and e.kind is :signed_out
+    expect anonymous().send(Server.entries.list()) fails e and e.kind is :signed_out
   })
 }
 
@@ -89,8 +89,8 @@ test "a player reads the cast in order, and tries answers against it" with test_
 test "two characters can't have names that differ only in their spaces" {
   play(() => {
     host = signed_in("admin")
-    _ = host.send(Server.cast.add(Names { name: "The Lamplighter" }))
-    expect host.send(Server.cast.add(Names { name: "TheLamplighter" })) fails e
+    _ = host.send(Server.entries.add(Names { name: "The Lamplighter" }))
+    expect host.send(Server.entries.add(Names { name: "TheLamplighter" })) fails e
       and e.message == "The Lamplighter is already on the list."
   })
 }
@@ -99,9 +99,9 @@ test "the server doesn't let a player change the cast" {
   play(() => {
     (pip, ann) = (member_named(host_with_cast(), "Pip Tolliver"), joined("ann"))
     renaming = Edit.of(pip.names, Names { name: "Ann" })
-    expect ann.send(Server.cast.add(Names { name: "Ann" })) fails e and e.kind is :forbidden
-    expect ann.send(Server.cast.update(pip.id, renaming)) fails e and e.kind is :forbidden
-    expect ann.send(Server.cast.remove(Seen.of(pip))) fails e and e.kind is :forbidden
+    expect ann.send(Server.entries.add(Names { name: "Ann" })) fails e and e.kind is :forbidden
+    expect ann.send(Server.entries.update(pip.id, renaming)) fails e and e.kind is :forbidden
+    expect ann.send(Server.entries.remove(Seen.of(pip))) fails e and e.kind is :forbidden
   })
 }
 
@@ -109,10 +109,10 @@ test "a screen that's out of date can't undo an edit to a character" {
   play(() => {
     host = host_with_cast()
     pip = member_named(host, "Pip Tolliver")
-    _ = host.send(Server.cast.update(pip.id, Edit.of(pip.names, Names { name: "Philip" })))
-    late_edit = Server.cast.update(pip.id, Edit.of(pip.names, Names { name: "Pippin" }))
+    _ = host.send(Server.entries.update(pip.id, Edit.of(pip.names, Names { name: "Philip" })))
+    late_edit = Server.entries.update(pip.id, Edit.of(pip.names, Names { name: "Pippin" }))
     expect host.send(late_edit) fails e and e.code == "changed_elsewhere"
-    expect host.send(Server.cast.remove(Seen.of(pip))) fails e and e.code == "changed_elsewhere"
+    expect host.send(Server.entries.remove(Seen.of(pip))) fails e and e.code == "changed_elsewhere"
   })
 }
 

@@ -2,19 +2,19 @@
 import calls { Edit, Seen }
 import server/backend { Staff, Tx, User }
 import ./access
-import ./character { Character, CharacterName, Nicknames }
+import ./entry { Entry, EntryName, Nicknames }
 import ./matching { Target }
 import ./state { State }
 import ./typos { letters_of, spelling_of }
 
-pub data Names { name: CharacterName, nicknames: Nicknames = [] }
-pub data CastMember { key id: Text, names: Names }
+pub data Names { name: EntryName, nicknames: Nicknames = [] }
+pub data Member { key id: Text, names: Names }
 
 // `shared` has those of the names that another character goes by too.
-pub data ListedMember { member: CastMember, shared: List<CharacterName> }
+pub data ListedMember { member: Member, shared: List<EntryName> }
 
-fn CastMember.new(id: Str, saved: Character) -> CastMember {
-  CastMember { id, names: Names { name: saved.name, nicknames: saved.nicknames } }
+fn Member.new(id: Str, saved: Entry) -> Member {
+  Member { id, names: Names { name: saved.name, nicknames: saved.nicknames } }
 }
 
 pub fn targets(db: State) -> List<Target> {
@@ -23,7 +23,7 @@ pub fn targets(db: State) -> List<Target> {
 
 // This also finds a character who has been taken off the list.
 pub fn name_of(db: State, id: Str) -> Text {
-  db.characters.get(id)?.name else panic("a character's row is never removed")
+  db.entries.get(id)?.name else panic("an entry's row is never removed")
 }
 
 export query list(_user: User, db: State) -> List<ListedMember> {
@@ -33,36 +33,36 @@ export query list(_user: User, db: State) -> List<ListedMember> {
   }
 
   access.cast(db).map(((id, saved)) => ListedMember {
-    member: CastMember(id, saved),
+    member: Member(id, saved),
     shared: saved.all_names().filter(name => users_of.get(spelling_of(name)) != 1),
   })
 }
 
 // The names of the characters that this answer would be closest to if a round closed now.
-export query try_answer(_user: User, db: State, answer: CharacterName) -> List<Text> {
+export query try_answer(_user: User, db: State, answer: EntryName) -> List<Text> {
   matching.closest_to_typed(answer, targets(db)).map(id => name_of(db, id))
 }
 
 export mutation add(_host: Staff, edit db: State, edit tx: Tx, names: Names) -> Text {
   id = tx.new_id()
   check_name_is_free(db, id, names.name)
-  db.characters.insert(id, Character { name: names.name, nicknames: names.nicknames })
+  db.entries.insert(id, Entry { name: names.name, nicknames: names.nicknames })
   id
 }
 
 export mutation update(_host: Staff, edit db: State, id: Text, change: Edit<Names>) -> Names {
-  names = change.over(CastMember(id, access.cast_member(db, id)).names)
+  names = change.over(Member(id, access.cast_member(db, id)).names)
   check_name_is_free(db, id, names.name)
-  db.characters.put(id, Character { name: names.name, nicknames: names.nicknames })
+  db.entries.put(id, Entry { name: names.name, nicknames: names.nicknames })
   names
 }
 
-export mutation remove(_host: Staff, edit db: State, seen: Seen<CastMember>) {
+export mutation remove(_host: Staff, edit db: State, seen: Seen<Member>) {
   id = seen.value.id
   saved = access.cast_member(db, id)
-  seen.check_unchanged(CastMember(id, saved))
+  seen.check_unchanged(Member(id, saved))
   check_not_accepted(db, id)
-  db.characters.put(id, Character { ..saved, is_removed: true })
+  db.entries.put(id, Entry { ..saved, is_removed: true })
 }
 
 fn check_name_is_free(db: State, id: Str, name: Str) {
