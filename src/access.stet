@@ -1,10 +1,11 @@
 // Who may see and do what. Queries and mutations get their rows from these functions, and don't
 // test the user themselves. An export that's only for hosts takes `Staff` in place of `User`.
 import calls
+import unicode
 import server/backend { Staff, Tx, User }
 import server/private_rows { Private }
 import ./board { Board, Ruling }
-import ./entry { Entry }
+import ./entry { Entry, SavedList, Source }
 import ./roles { Role }
 import ./round { Round, Sheet }
 import ./scoring { Scores }
@@ -13,23 +14,42 @@ import ./typos
 
 pub fn is_host(user: User) -> Bool { user.role >= Role.host.rank() }
 
-// ## The cast
+// ## Lists
+// Everyone who is signed in may see these.
 
-// The characters on the list and their ids, in order of name. Everyone who is signed in may see
-// them.
-pub fn cast(db: State) -> List<(Text, Entry)> {
-  listed = db.entries.all().to_list().filter(((_, saved)) => not saved.is_removed)
+// The lists beside the cast and their ids, in order of name.
+pub fn lists(db: State) -> List<(Text, SavedList)> {
+  kept = db.lists.all().to_list().filter(((_, saved)) => not saved.is_deleted)
+  kept.sorted_by(((_, saved)) => unicode.name_key(saved.name))
+}
+
+pub fn saved_list(db: State, id: Str) -> SavedList {
+  if db.lists.get(id) is some(saved) and not saved.is_deleted { return saved }
+  fail calls.not_found("That list has been deleted.")
+}
+
+pub fn check_list(db: State, list: Source) {
+  if list is :list(id) { _ = saved_list(db, id) }
+}
+
+// The entries on a list and their ids, in order of name.
+pub fn entries_on(db: State, list: Source) -> List<(Text, Entry)> {
+  listed = db.entries.all().to_list().filter(((_, it)) => it.list == list and not it.is_removed)
   listed.sorted_by(((_, saved)) => typos.spelling_of(saved.name))
 }
 
-pub fn cast_member(db: State, id: Str) -> Entry {
-  if db.entries.get(id) is some(saved) and not saved.is_removed { return saved }
-  fail calls.not_found("That character is no longer on the list.")
+pub fn listed_entry(db: State, id: Str) -> Entry {
+  if db.entries.get(id) is some(saved) and not saved.is_removed {
+    check_list(db, saved.list)
+    return saved
+  }
+
+  fail calls.not_found("That entry is no longer on the list.")
 }
 
 // A closed round may still need a character who has been taken off the list.
 pub fn check_ever_in_cast(db: State, id: Str) {
-  if not db.entries.has(id) { fail calls.not_found("There's no such character.") }
+  if db.entries.get(id)?.list != Source.cast { fail calls.not_found("There's no such character.") }
 }
 
 // ## Rounds

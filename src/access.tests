@@ -26,8 +26,9 @@ test "each route keeps users apart" with scenarios {
   access_test.run(play, set_up_users, [
     :shared("/_calls/account/join"),
     :shared("/_calls/reset/*"),
-    :shared("/_calls/entries/list"),
+    :shared("/_calls/entries/on_list"),
     :shared("/_calls/entries/try_answer"),
+    :shared("/_calls/lists/all"),
     :shared("/_calls/rounds/*"),
     :shared_input("/_calls/answers/*", "id"),
     :shared("/_calls/results/*"),
@@ -132,7 +133,7 @@ fn load_sample_cast(host: TestClient) {
 }
 
 fn remove_cast(host: TestClient) {
-  for listed in host.send(Server.entries.list()) {
+  for listed in host.send(Server.entries.on_list(:cast)) {
     host.send(Server.entries.remove(Seen.of(listed.member)))
   }
 }
@@ -142,8 +143,8 @@ fn remove_cast(host: TestClient) {
 fn pry(outsiders: [TestClient], id: Str) {
   (admin, _) = (signed_in("admin"), joined("forgetful"))
   closes = if admin.send(Server.rounds.one(id)).stage is :open(at) { at } else { Clock.now() }
-  listed =
-    admin.send(Server.entries.list()).first_where(it => it.member.names.name == "Pip Tolliver")
+  listed = admin.send(Server.entries.on_list(:cast))
+    .first_where(it => it.member.names.name == "Pip Tolliver")
   group = Group.entry(listed?.member.id else "pip")
   spelled = Spelled { spelling: "pip", text: "Pip", place: :grouped(group), players: [] }
   shown = GroupResult {
@@ -188,8 +189,8 @@ const only_for_admins = """
 
 const only_for_hosts = """
   /_calls/people/* /_calls/drafts/* /_calls/schedule/* /_calls/closing/* /_calls/entries/*
-  /_calls/rulings/* /_calls/sample/*
-  except /_calls/rulings/of_round /_calls/entries/list /_calls/entries/try_answer
+  /_calls/lists/* /_calls/rulings/* /_calls/sample/*
+  except /_calls/rulings/of_round /_calls/entries/on_list /_calls/entries/try_answer /_calls/lists/all
   """
 
 // This is called for each of two users, on one server. If the test can't make an export work, it

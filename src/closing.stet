@@ -35,7 +35,7 @@ fn close(edit db: State, id: Str, saved: Round, at: Moment) {
 fn boards_for(db: State, id: Str, saved: Round) -> List<Board> {
   claim state.shows_sheets(result, saved.plan.prompts, access.revealed_sheets(db, id))
 
-  (sheets, targets) = (access.revealed_sheets(db, id), entries.targets(db))
+  (sheets, targets) = (access.revealed_sheets(db, id), entries.targets(db, :cast))
   saved.plan.prompts.map(prompt => {
     typed = sheets.filter_map(((player_id, sheet)) => some(Typed {
       player_id,

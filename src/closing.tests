@@ -111,7 +111,7 @@ test "changing the cast after closing changes no result" {
     game = closed_game()
     at_closing = game.results()
     game.host.send(Server.entries.remove(Seen.of(member_named(game.host, "Mira Quill"))))
-    _ = game.host.send(Server.entries.add(entries.Names { name: "Mora" }))
+    _ = game.host.send(Server.entries.add(:cast, entries.Names { name: "Mora" }))
     expect game.results() == at_closing
   })
 }

@@ -32,7 +32,7 @@ fn tidied(db: State, take plan: Plan) -> Plan {
     fail calls.invalid("That round has the same prompt twice.")
   }
 
-  cast_ids = access.cast(db).map(((id, _)) => copy id)
+  cast_ids = access.entries_on(db, :cast).map(((id, _)) => copy id)
   for edit prompt in plan.prompts {
     prompt.accepted = cast_ids.filter(id => prompt.goal is :lone and prompt.accepted.has(id))
   }

@@ -14,21 +14,21 @@ pub fn host_with_cast() -> TestClient {
     Names { name: "Pip Tolliver", nicknames: ["Pip"] },
     Names { name: "Barnacle" },
   ] {
-    _ = host.send(Server.entries.add(names))
+    _ = host.send(Server.entries.add(:cast, names))
   }
 
   host
 }
 
 pub fn member_named(client: TestClient, name: Str) -> Member {
-  members = client.send(Server.entries.list()).map(listed => copy listed.member)
+  members = client.send(Server.entries.on_list(:cast)).map(listed => copy listed.member)
   members.first_where(member => member.names.name == name) else panic("not in the cast")
 }
 
 test "a new club has no cast, and a visitor can't ask for it" with test_tabs {
   play(() => {
     expect joined("ann").open_tab("/cast").is_visible("Nobody is on the list yet.")
-    expect anonymous().send(Server.entries.list()) fails e and e.kind is :signed_out
+    expect anonymous().send(Server.entries.on_list(:cast)) fails e and e.kind is :signed_out
   })
 }
 
@@ -89,8 +89,8 @@ test "a player reads the cast in order, and tries answers against it" with test_
 test "two characters can't have names that differ only in their spaces" {
   play(() => {
     host = signed_in("admin")
-    _ = host.send(Server.entries.add(Names { name: "The Lamplighter" }))
-    expect host.send(Server.entries.add(Names { name: "TheLamplighter" })) fails e
+    _ = host.send(Server.entries.add(:cast, Names { name: "The Lamplighter" }))
+    expect host.send(Server.entries.add(:cast, Names { name: "TheLamplighter" })) fails e
       and e.message == "The Lamplighter is already on the list."
   })
 }
@@ -99,7 +99,8 @@ test "the server doesn't let a player change the cast" {
   play(() => {
     (pip, ann) = (member_named(host_with_cast(), "Pip Tolliver"), joined("ann"))
     renaming = Edit.of(pip.names, Names { name: "Ann" })
-    expect ann.send(Server.entries.add(Names { name: "Ann" })) fails e and e.kind is :forbidden
+    expect ann.send(Server.entries.add(:cast, Names { name: "Ann" })) fails e
+      and e.kind is :forbidden
     expect ann.send(Server.entries.update(pip.id, renaming)) fails e and e.kind is :forbidden
     expect ann.send(Server.entries.remove(Seen.of(pip))) fails e and e.kind is :forbidden
   })

@@ -8,6 +8,7 @@ import ./entries
 import ./closing
 import ./drafts
 import ./leaderboard
+import ./lists
 import ./people
 import ./reset
 import ./results
@@ -32,6 +33,7 @@ pub fn add(edit router: backend.Router) {
   closing.add_routes(edit router)
   drafts.add_routes(edit router)
   leaderboard.add_routes(edit router)
+  lists.add_routes(edit router)
   people.add_routes(edit router)
   reset.add_routes(edit router)
   results.add_routes(edit router)

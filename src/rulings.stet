@@ -4,6 +4,7 @@ import server/backend { Staff, Tx, User }
 import ./access
 import ./account
 import ./board { Board, Decision, Group, Ruling }
+import ./entry
 import ./results { GroupResult, Spelled }
 import ./scoring
 import ./state { State }
@@ -50,7 +51,7 @@ fn decide_move(db: State, saved: Board, answer: Spelled, to: Group?) -> Decision
     none => true
     some(group) => answer.place != :grouped(group)
       and (saved.answers.any(other => other.place == :grouped(group))
-        or (group is :entry(id) and db.entries.row(id) is not none))
+        or (group is :entry(id) and db.entries.row(id)?.list == entry.Source.cast))
   }
 
   group = to else return :set_apart(answer.text)

@@ -86,7 +86,7 @@ test "“the Ron” and “Theron” are different answers, and a ruling moves j
   play(() => {
     game = answered_game()
     for names in [entries.Names { name: "Ron" }, entries.Names { name: "Theron" }] {
-      _ = game.host.send(Server.entries.add(names))
+      _ = game.host.send(Server.entries.add(:cast, names))
     }
 
     answer(joined("flo"), game.id, "the Ron")

@@ -23,7 +23,10 @@ const villains: List<Entry> = [
 
 // Returns the draft's id.
 export mutation load(_host: Staff, edit db: State, edit tx: Tx) -> Text {
-  if not access.cast(db).is_empty() { fail calls.invalid("This club already has a cast.") }
+  if not access.entries_on(db, :cast).is_empty() {
+    fail calls.invalid("This club already has a cast.")
+  }
+
   crew_ids = add_all(edit db, edit tx, crew)
   villain_ids = add_all(edit db, edit tx, villains)
   id = tx.new_id()

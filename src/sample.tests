@@ -22,7 +22,7 @@ test "the sample's Pip is found however “the” is joined on" with scenarios {
     _ = host.send(Server.sample.load())
     answers: [entry.EntryName] = ["the pip", "the-pip", "ThePip", "the\u{a0}pip"]
     for answer in answers {
-      expect host.send(Server.entries.try_answer(answer)) == ["Pip Tolliver"]
+      expect host.send(Server.entries.try_answer(:cast, answer)) == ["Pip Tolliver"]
     }
   })
 }

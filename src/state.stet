@@ -6,7 +6,7 @@ import server/saved_state
 import server/store
 import ./access
 import ./board { Board, Decision, Ruling }
-import ./entry { Entry }
+import ./entry { Entry, SavedList }
 import ./roles { Role }
 import ./round { AnswerText, Prompt, Round, Sheet }
 import ./scoring { Scores }
@@ -27,6 +27,7 @@ pub RoundIndexes is store.Indexes<Text, Round> {
 pub type State {
   // By user id. Show these to others, and not email addresses.
   pub names: store.Table<Text, UserName> = store.Table(),
+  pub lists: store.Table<Text, SavedList> = store.Table(),
   pub entries: store.Table<Text, Entry> = store.Table(),
   pub rounds: store.Table<Text, Round, store.InMemory, RoundIndexes> = store.Table(),
 
@@ -65,20 +66,36 @@ pub State is saved_state.Stored {
   // This runs after every change, whichever mutation, job or sign-up made it. If a rule is broken,
   // nothing is saved. Each `proved require` shows that nothing in this program can break its rule.
   fn rules(before: State, after: State, edit tx: saved_state.Tx) {
-    State { names, entries, rounds, sheets, boards, scores, rulings } = after
+    State { names, lists, entries, rounds, sheets, boards, scores, rulings } = after
     is_host = tx.role >= Role.host.rank()
 
     only_own_name = names.all_changes(before.names, (member_id, _, _) => member_id == tx.user_id)
     tx.guard_rule("only a host can set someone else's name", only_own_name or is_host)
 
-    hosts_keep_cast = entries.all_changes(before.entries, (_, _, _) => is_host)
-    kept_cast = tx.keeps_rule("only a host changes the cast", hosts_keep_cast)
-    proved require kept_cast
+    hosts_keep_lists = lists.all_changes(before.lists, (_, _, _) => is_host)
+      and entries.all_changes(before.entries, (_, _, _) => is_host)
+    kept_lists = tx.keeps_rule("only a host changes a list", hosts_keep_lists)
+    proved require kept_lists
 
-    // Past results name entries by these rows.
-    rows_stay = entries.all_changes(before.entries, (_, _, saved) => saved is not none)
-    kept_rows = tx.keeps_rule("an entry's row is never removed", rows_stay)
+    // Past results name lists and entries by these rows.
+    rows_stay = lists.all_changes(before.lists, (_, _, saved) => saved is not none)
+      and entries.all_changes(before.entries, (_, _, saved) => saved is not none)
+    kept_rows = tx.keeps_rule("a list's or an entry's row is never removed", rows_stay)
     proved require kept_rows
+
+    entries_stay = entries.all_changes(before.entries, (_, old_entry, new_entry) => {
+      old_entry is none or new_entry?.list == old_entry?.list
+    })
+
+    kept_entries = tx.keeps_rule("an entry never moves to another list", entries_stay)
+    proved require kept_entries
+
+    lists_are_same = lists.all_changes(before.lists, (_, _, _) => false)
+      and entries.all_changes(before.entries, (_, _, _) => false)
+    results_stay = boards.all_changes(before.boards, (_, _, _) => lists_are_same)
+      and scores.all_changes(before.scores, (_, _, _) => lists_are_same)
+    kept_results = tx.keeps_rule("no change to a list alters any groups or scores", results_stay)
+    proved require kept_results
 
     hosts_run_rounds = rounds.all_changes(before.rounds, (_, old_round, new_round) => {
       is_due = old_round?.stage is some(:open(closes)) and closes <= tx.now

@@ -59,15 +59,36 @@ test "only a host can set someone else's name" {
   expect not is_allowed("bo", db => db.names.put("ann", "Ann"))
 }
 
-test "only a host changes the cast" {
-  expect is_allowed("host", db => db.entries.put("pip", Entry { name: "Pip" }))
-  expect not is_allowed("ann", db => db.entries.put("pip", Entry { name: "Pip" }))
+test "only a host changes a list" {
+  for user_id in ["host", "ann"] {
+    is_host = user_id == "host"
+    expect is_allowed(user_id, db => db.entries.put("pip", Entry { name: "Pip" })) == is_host
+    expect is_allowed(user_id, db => db.lists.put("ports", SavedList { name: "Ports" })) == is_host
+  }
 }
 
-test "an entry's row is never removed" {
+test "a list's or an entry's row is never removed, and an entry never moves to another list" {
   var before = sample_state()
+  before.lists.put("ports", SavedList { name: "Ports" })
   before.entries.put("pip", Entry { name: "Pip" })
+  expect not is_allowed("host", before: before, db => db.lists.remove("ports"))
   expect not is_allowed("host", before: before, db => db.entries.remove("pip"))
+  moved = Entry { name: "Pip", list: :list("ports") }
+  expect not is_allowed("host", before: before, db => db.entries.put("pip", moved))
+}
+
+test "no change to a list alters any groups or scores" {
+  is_entry = each(true, false)
+  broken = broken_by("host", db => {
+    put_ruled(edit db, regrouped())
+    if is_entry {
+      db.entries.put("pip", Entry { name: "Pip" })
+    } else {
+      db.lists.put("ports", SavedList { name: "Ports" })
+    }
+  })
+
+  expect broken == "no change to a list alters any groups or scores"
 }
 
 test "only a host or the clock changes a round" {

@@ -73,7 +73,7 @@ view SaveStatus(lines: [Line], is_unsaved: Bool) {
 
 // The cast, for a player who has forgotten a name and doesn't want to leave their answers.
 view CheatSheet() {
-  live members = Server.entries.list()
+  live members = Server.entries.on_list(:cast)
 
   <details>
     <summary>"Who's who"</summary>

@@ -11,7 +11,7 @@ import ./entry_forms { EntryEditor, NewEntryDialog }
 import ./layout { Shell }
 
 view CastScreen() at "/cast" in Shell {
-  live members = await Server.entries.list()
+  live members = await Server.entries.on_list(:cast)
   live is_host = await Server.account.is_host()
   var is_adding = false
 
@@ -60,7 +60,7 @@ view AnswerTester() {
 }
 
 view Verdict(answer: EntryName) {
-  live closest = Server.entries.try_answer(answer)
+  live closest = Server.entries.try_answer(:cast, answer)
 
   names = @closest else return
 

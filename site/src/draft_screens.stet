@@ -10,7 +10,7 @@ import ./layout { Shell }
 import ./plan_fields { PlanFields }
 
 view NewRoundScreen() at "/rounds/new" in Shell {
-  live members = await Server.entries.list()
+  live members = await Server.entries.on_list(:cast)
   live title = await Server.drafts.next_title()
   var draft = Draft<Plan>.blank().preset((edit new) => {
     editing.enter(edit new.title, @title)
@@ -34,7 +34,7 @@ view NewRoundScreen() at "/rounds/new" in Shell {
 }
 
 view EditRoundScreen(id: Text) at "/rounds/{id}/edit" in Shell {
-  live members = await Server.entries.list()
+  live members = await Server.entries.on_list(:cast)
   live plan = await Server.drafts.plan_of(id)
   var draft = Draft.of(@plan)
 

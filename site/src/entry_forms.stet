@@ -14,7 +14,7 @@ pub view NewEntryDialog(on.close) {
       edits={edit @draft}
       key="new"
       on.submit={
-        _ = await Server.entries.add(form)
+        _ = await Server.entries.add(:cast, form)
         on.close()
       }
     >

@@ -79,7 +79,7 @@ view OffAir(is_host: Bool) {
 }
 
 view FirstSteps() {
-  live members = Server.entries.list()
+  live members = Server.entries.on_list(:cast)
 
   if @members?.is_empty() != true { return }
   <div class="card stack">

@@ -58,7 +58,7 @@ data Destination { group: Group?, name: Text }
 
 view GroupPicker(shown: BoardResult, answer: Spelled, on.pick: Destination, on.close) {
   var search = ""
-  live members = Server.entries.list()
+  live members = Server.entries.on_list(:cast)
   live offered = destinations(shown, answer, @members else [])
 
   <dialog.Dialog aria-label="Move an answer" on.close={on.close()}>

@@ -1,0 +1,43 @@
+// The lists that hosts keep beside the cast, such as Episodes or Places.
+import calls { Edit, Seen }
+import unicode
+import server/backend { Staff, Tx, User }
+import ./access
+import ./entry { ListName, SavedList }
+import ./state { State }
+
+pub data ShownList { key id: Text, name: ListName }
+
+export query all(_user: User, db: State) -> List<ShownList> {
+  access.lists(db).map(((id, saved)) => ShownList { id, name: saved.name })
+}
+
+export mutation create(_host: Staff, edit db: State, edit tx: Tx, name: ListName) -> Text {
+  id = tx.new_id()
+  check_name_is_free(db, id, name)
+  db.lists.insert(id, SavedList { name })
+  id
+}
+
+export mutation rename(_host: Staff, edit db: State, id: Text, change: Edit<ListName>) -> ListName {
+  name = change.over(access.saved_list(db, id).name)
+  check_name_is_free(db, id, name)
+  db.lists.put(id, SavedList { name })
+  name
+}
+
+export mutation delete(_host: Staff, edit db: State, seen: Seen<ShownList>) {
+  id = seen.value.id
+  saved = access.saved_list(db, id)
+  seen.check_unchanged(ShownList { id, name: saved.name })
+  db.lists.put(id, SavedList { ..saved, is_deleted: true })
+}
+
+fn check_name_is_free(db: State, id: Str, name: Str) {
+  others = access.lists(db).filter(((other_id, _)) => other_id != id)
+  for taken in others.map(((_, other)) => Text(other.name)) + ["Cast"] {
+    if unicode.name_key(taken) == unicode.name_key(name) {
+      fail calls.invalid("There's already a list called “{taken}”.")
+    }
+  }
+}
