@@ -133,7 +133,7 @@ test "a round that's being written is still there after a reload, or a visit to 
     if each(true, false) {
       tab.reload()
     } else {
-      tab.click("Cast")
+      tab.click("Cast & lists")
       tab.back()
     }
 

@@ -73,7 +73,7 @@ test "a player reads the cast in order, and tries answers against it" with test_
     tab = joined("ann").open_tab("/cast")
     expect tab.texts(css(".cast h2")) == ["Barnacle", "Mara Quill", "Mira Quill", "Pip Tolliver"]
     expect tab.texts(css(".badge.warning")) == ["Quill (shared)", "Quill (shared)"]
-    expect tab.count(css("main button")) == 0
+    expect tab.texts(css("main button")) == ["Cast"]  // That's its tab.
     for (answer, verdict) in [
       ("the captian", "Counts as Mara Quill."),
       ("Mora", "Could be Mara Quill or Mira Quill, so the host would rule."),

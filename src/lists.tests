@@ -1,4 +1,5 @@
-import server/scenarios { TestClient, anonymous }
+import test_tabs { css }
+import server/scenarios { TestClient, anonymous, wait }
 import ./account { joined }
 import ./entries { Names, host_with_cast }
 import ./entry { Source }
@@ -77,5 +78,57 @@ test "only a host changes a list, and nobody changes one that's deleted" {
         client.post_call(Server.entries.remove(Seen.of(entries.Member { id, names }))),
       ].all(reply => reply.status() == status)
     }
+  })
+}
+
+// ## Through the page
+
+test "a host makes a list, adds to it, renames it and deletes it" with test_tabs {
+  play(() => {
+    tab = host_with_cast().open_tab("/cast")
+    tab.click("New list")
+    tab.type("Name", "cast")
+    tab.click("Save")
+    expect tab.is_visible("There's already a list called “Cast”.")
+    tab.type("Name", "Boats")
+    tab.click("Save")
+    expect tab.texts(css("h1")) == ["Boats"] and tab.is_visible("Nothing is on the list yet.")
+
+    tab.click("Add an entry")
+    tab.type("Name", "Petrel")
+    tab.click("Save")
+    tab.click("Rename list")
+    tab.type("Name", "Ships")
+    tab.click("Save")
+    expect tab.texts(css("[role=tab], h1, .cast h2")) == ["Cast", "Ships", "Ships", "Petrel"]
+
+    tab.click("Delete list")
+    tab.click("Delete")
+    expect tab.texts(css("[role=tab], h1")) == ["Cast", "The cast"] and tab.address() == "/cast"
+  })
+}
+
+test "a player reads every list, and tries an answer against each" with test_tabs {
+  play(() => {
+    host = host_with_cast()
+    _ = host.send(Server.entries.add(new_list(host, "Ships"), Names { name: "Petrel" }))
+    _ = new_list(host, "episodes")
+    tab = joined("ann").open_tab("/cast")
+    expect tab.texts(css("main button")) == ["Cast", "episodes", "Ships"]
+    tab.click("Ships")
+    tab.reload()
+    expect tab.texts(css(".cast h2")) == ["Petrel"] and tab.count(css("main button")) == 3
+    for (answer, verdict) in [
+      ("the petrol", "Counts as Petrel."),
+      ("Pip", "Nothing on the list. It would be a write-in."),
+    ] {
+      tab.type("Try an answer", answer)
+      wait(1s)
+      expect tab.texts(css("output")) == [verdict]
+    }
+
+    tab.click("Cast")
+    wait(1s)
+    expect tab.texts(css("output")) == ["Counts as Pip Tolliver."]
   })
 }

@@ -1,3 +1,8 @@
+.lists { flex-wrap: nowrap }
+.lists > :global([role=tablist]) { flex: 1; min-width: 0 }
+.lists > button { flex: none }
+hgroup { flex: 1 1 22rem; margin: 0 }
+
 .tester { padding: 0.75rem 1.25rem; border-radius: var(--radius); background: var(--secondary) }
 .tester input { width: 16rem; background: var(--background) }
 

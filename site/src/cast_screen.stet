@@ -1,46 +1,90 @@
-// The characters that answers are matched to. Everyone can read the list, and hosts can edit it.
+// The cast and the other lists that answers are matched to. Everyone can read them, and hosts can
+// edit them.
 import avatar { Avatar }
 import calls
 import icons { Icon }
 import locale
 import widgets/dialog
+import widgets/tabs
 import ../../src/account
 import ../../src/entries { ListedMember }
-import ../../src/entry { EntryName }
+import ../../src/entry { EntryName, Source }
+import ../../src/lists
 import ./entry_forms { EntryEditor, NewEntryDialog }
 import ./layout { Shell }
+import ./list_forms { ListButtons, NewListDialog }
 
-view CastScreen() at "/cast" in Shell {
-  live members = await Server.entries.on_list(:cast)
+// `list` is the id of the list that's shown, or none for the cast.
+view CastScreen(edit list: Text? = none) at "/cast" in Shell {
+  live members = await Server.entries.on_list(source_of(@list))
+  live others = await Server.lists.all()
   live is_host = await Server.account.is_host()
+  live source = source_of(@list)
+  live shown = @others.first_where(it => it.id == @list)
+  live title = if @shown is some(other) { Text(other.name) } else { "The cast" }
+  live ids: List<Text?> = [none] + @others.map(it => some(copy it.id))
   var is_adding = false
+  var is_making_list = false
 
-  <title>"The cast"</title>
-  <header>
-    <hgroup>
-      <h1>"The cast"</h1>
-      <p>"A name and its nicknames all count as the same answer."</p>
-    </hgroup>
+  <title>{@title}</title>
+  <div class="row lists">
+    <tabs.Tabs
+      id="lists"
+      aria-label="Lists"
+      items={@ids}
+      selected={@list}
+      on.select={@list = value}
+    >
+      view label(id) {
+        if @others.first_where(it => it.id == id) is some(other) { {other.name} } else { "Cast" }
+      }
+    </tabs.Tabs>
     if @is_host {
-      <button class="primary" on.click={@is_adding = true}>
-        <Icon name={icons.plus}/>"Add a character"
+      <button class="ghost" on.click={@is_making_list = true}>
+        <Icon name={icons.list_plus}/>"New list"
       </button>
     }
-  </header>
-  if @members.is_empty() {
-    <p class="empty">"Nobody is on the list yet."</p>
-  } else {
-    <AnswerTester/>
-  }
-  <ul class="cast" tabindex="-1">
-    for listed in @members key listed.member.id {
-      <CastCard listed={listed} may_edit={@is_host}/>
+  </div>
+  <tabs.Panel id="lists" class="stack">
+    <header class="row">
+      <hgroup>
+        <h1>{@title}</h1>
+        <p>"A name and its nicknames all count as the same answer."</p>
+      </hgroup>
+      if @is_host {
+        if @shown is some(other) { <ListButtons shown={other} on.delete={@list = none}/> }
+        <button class="primary" on.click={@is_adding = true}>
+          <Icon name={icons.plus}/>
+          if @source is :cast { "Add a character" } else { "Add an entry" }
+        </button>
+      }
+    </header>
+    if @members.is_empty() {
+      <p class="empty">
+        if @source is :cast { "Nobody is on the list yet." } else { "Nothing is on the list yet." }
+      </p>
+    } else {
+      <AnswerTester list={@source}/>
     }
-  </ul>
-  if @is_adding { <NewEntryDialog on.close={@is_adding = false}/> }
+    <ul class="cast" tabindex="-1">
+      for listed in @members key listed.member.id {
+        <EntryCard list={@source} listed={listed} may_edit={@is_host}/>
+      }
+    </ul>
+  </tabs.Panel>
+  if @is_adding {
+    <NewEntryDialog list={@source} on.close={@is_adding = false}/>
+  }
+  if @is_making_list {
+    <NewListDialog on.create={@list = value} on.close={@is_making_list = false}/>
+  }
 }
 
-view AnswerTester() {
+fn source_of(list_id: Text?) -> Source {
+  if list_id is some(id) { :list(id) } else { :cast }
+}
+
+view AnswerTester(list: Source) {
   var typed = ""
 
   <div class="tester row">
@@ -54,24 +98,25 @@ view AnswerTester() {
       value={edit @typed}
     />
     <output>
-      if EntryName.of(@typed) is some(answer) { <Verdict answer={answer}/> }
+      if EntryName.of(@typed) is some(answer) { <Verdict list={list} answer={answer}/> }
     </output>
   </div>
 }
 
-view Verdict(answer: EntryName) {
-  live closest = Server.entries.try_answer(:cast, answer)
+view Verdict(list: Source, answer: EntryName) {
+  live closest = Server.entries.try_answer(list, answer)
 
   names = @closest else return
 
   match names {
-    [] => "Nobody on the list. It would be a write-in."
+    [] if list is :cast => "Nobody on the list. It would be a write-in."
+    [] => "Nothing on the list. It would be a write-in."
     [name] => "Counts as {name}."
     else => "Could be {locale.list(names, :disjunction)}, so the host would rule."
   }
 }
 
-view CastCard(listed: ListedMember, may_edit: Bool) {
+view EntryCard(list: Source, listed: ListedMember, may_edit: Bool) {
   live names = listed.member.names
   live decision = calls.deciding_on(listed.member)
   var is_editing = false
@@ -126,7 +171,7 @@ view CastCard(listed: ListedMember, may_edit: Bool) {
       }
     </p>
     if @is_editing {
-      <EntryEditor member={listed.member} on.close={@is_editing = false}/>
+      <EntryEditor list={list} member={listed.member} on.close={@is_editing = false}/>
     }
   </li>
 }

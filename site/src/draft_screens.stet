@@ -6,7 +6,7 @@ import widgets/combobox { Option }
 import ../../src/entries { ListedMember }
 import ../../src/drafts
 import ../../src/round { Plan }
-import ./layout { Shell }
+import ./layout { FormButtons, Shell }
 import ./plan_fields { PlanFields }
 
 view NewRoundScreen() at "/rounds/new" in Shell {
@@ -29,7 +29,7 @@ view NewRoundScreen() at "/rounds/new" in Shell {
   >
     <PlanFields plan={edit @draft} characters={options_for(@members)}/>
     <unsaved.Autosave name="round"/>
-    <Buttons on.cancel={router.push("/rounds")}/>
+    <FormButtons label="Save draft" on.cancel={router.push("/rounds")}/>
   </form>
 }
 
@@ -50,7 +50,7 @@ view EditRoundScreen(id: Text) at "/rounds/{id}/edit" in Shell {
   >
     <PlanFields plan={edit @draft} characters={options_for(@members)}/>
     <unsaved.Autosave name="round"/>
-    <Buttons on.cancel={router.push("/rounds/{id}")}/>
+    <FormButtons label="Save draft" on.cancel={router.push("/rounds/{id}")}/>
   </form>
 }
 
@@ -60,19 +60,4 @@ fn options_for(members: [ListedMember]) -> List<Option> {
 
 view Heading(title: Str) {
   <hgroup><h1>{title}</h1><p>"Players see none of this until you post it."</p></hgroup>
-}
-
-view Buttons(on.cancel) {
-  <footer>
-    <button
-      type="button"
-      on.click={
-        form.reset()
-        on.cancel()
-      }
-    >
-      "Cancel"
-    </button>
-    <button class="primary">"Save draft"</button>
-  </footer>
 }

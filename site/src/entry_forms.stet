@@ -1,34 +1,41 @@
-// The dialogs in which a host adds a character or edits one.
+// The dialogs in which a host adds an entry to a list, or edits one.
 import drafts
 import editing { Draft }
 import widgets/combobox
 import widgets/dialog
 import ../../src/entries { Member, Names }
-import ./layout { Field }
+import ../../src/entry { Source }
+import ./layout { Field, FormButtons }
 
-pub view NewEntryDialog(on.close) {
+fn noun(list: Source) -> Str {
+  if list is :cast { "character" } else { "entry" }
+}
+
+pub view NewEntryDialog(list: Source, on.close) {
   var draft = Draft<Names>.blank()
 
-  <dialog.Dialog aria-label="New character" on.close={on.close()}>
+  <dialog.Dialog aria-label="New {noun(list)}" on.close={on.close()}>
     <form
       edits={edit @draft}
       key="new"
       on.submit={
-        _ = await Server.entries.add(:cast, form)
+        _ = await Server.entries.add(list, form)
         on.close()
       }
     >
-      <h2>"New character"</h2>
-      <drafts.Autosave name="new character"/>
+      <h2>"New {noun(list)}"</h2>
+      <drafts.Autosave
+        name={if list is :list(id) { "new entry on {id}" } else { "new character" }}
+      />
       <NameFields names={edit @draft} on.cancel={on.close()}/>
     </form>
   </dialog.Dialog>
 }
 
-pub view EntryEditor(member: Member, on.close) {
+pub view EntryEditor(list: Source, member: Member, on.close) {
   var draft = Draft.of(member.names)
 
-  <dialog.Dialog aria-label="Edit character" on.close={on.close()}>
+  <dialog.Dialog aria-label="Edit {noun(list)}" on.close={on.close()}>
     <form
       edits={edit @draft}
       key={member.id}
@@ -37,8 +44,8 @@ pub view EntryEditor(member: Member, on.close) {
         on.close()
       }
     >
-      <h2>"Edit character"</h2>
-      <drafts.Autosave name="character {member.id}"/>
+      <h2>"Edit {noun(list)}"</h2>
+      <drafts.Autosave name="{noun(list)} {member.id}"/>
       <NameFields names={edit @draft} on.cancel={on.close()}/>
     </form>
   </dialog.Dialog>
@@ -66,16 +73,5 @@ view NameFields(edit names: Draft<Names>, on.cancel) {
       "Put a comma after each. Include the first name, if fans use it alone."
     </small>
   </div>
-  <footer>
-    <button
-      type="button"
-      on.click={
-        form.reset()
-        on.cancel()
-      }
-    >
-      "Cancel"
-    </button>
-    <button class="primary">"Save"</button>
-  </footer>
+  <FormButtons label="Save" on.cancel={on.cancel()}/>
 }

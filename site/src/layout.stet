@@ -50,7 +50,7 @@ pub view Shell(children: view()) in Layout {
         <NavLink section="leaderboard" href="/leaderboard">
           <Icon name={icons.trophy}/>"Leaderboard"
         </NavLink>
-        <NavLink section="cast" href="/cast"><Icon name={icons.drama}/>"Cast"</NavLink>
+        <NavLink section="cast" href="/cast"><Icon name={icons.drama}/>"Cast & lists"</NavLink>
         if @is_host {
           <NavLink section="people" href="/people"><Icon name={icons.users}/>"People"</NavLink>
         }
@@ -83,3 +83,19 @@ view AccountMenu(name: Str) {
 // An input and its label. If what's typed is refused, Stet puts the reason after the label, inside
 // the div.
 pub view Field(label: Str, ...input) {<div><label>{label} <input .../></label></div>}
+
+// Cancel resets the form, so that what was typed isn't kept on the device.
+pub view FormButtons(label: Str, on.cancel) {
+  <footer>
+    <button
+      type="button"
+      on.click={
+        form.reset()
+        on.cancel()
+      }
+    >
+      "Cancel"
+    </button>
+    <button class="primary">{label}</button>
+  </footer>
+}
