@@ -2,10 +2,11 @@
 import calls { Edit, Seen }
 import server/backend { Staff, Tx, User }
 import ./access
-import ./entry { Entry, EntryName, Nicknames, Source }
+import ./entry { Entry, EntryName, Nicknames, Source, TakenNames }
 import ./matching { Target }
+import ./pasting
 import ./state { State }
-import ./typos { letters_of, spelling_of }
+import ./typos { spelling_of }
 
 pub data Names { name: EntryName, nicknames: Nicknames = [] }
 pub data Member { key id: Text, names: Names }
@@ -53,6 +54,17 @@ export mutation add(_host: Staff, edit db: State, edit tx: Tx, list: Source, nam
   id
 }
 
+// Adds an entry for each line, or none if any line is refused.
+export mutation paste(_host: Staff, edit db: State, edit tx: Tx, list: Source, lines: Text) {
+  access.check_list(db, list)
+  if lines.is_blank() { fail calls.invalid("Enter at least one name.") }
+  pasting.check(lines, names_of(access.entries_on(db, list)), 500) catch bad {
+    fail calls.invalid("Line {bad.number}: {bad.reason}")
+  }
+
+  for added in pasting.entries_in(lines, list) { db.entries.insert(tx.new_id(), added) }
+}
+
 export mutation update(_host: Staff, edit db: State, id: Text, change: Edit<Names>) -> Names {
   saved = access.listed_entry(db, id)
   names = change.over(Member(id, saved).names)
@@ -70,13 +82,12 @@ export mutation remove(_host: Staff, edit db: State, seen: Seen<Member>) {
 }
 
 fn check_name_is_free(db: State, list: Source, id: Str, name: Str) {
-  for (other_id, other) in access.entries_on(db, list) {
-    is_same =
-      spelling_of(other.name) == spelling_of(name) or letters_of(other.name) == letters_of(name)
-    if other_id != id and is_same {
-      fail calls.invalid("{other.name} is already on the list.", field: "name")
-    }
-  }
+  others = access.entries_on(db, list).filter(((other_id, _)) => other_id != id)
+  if names_of(others).clash_with(name) is some(reason) { fail calls.invalid(reason, field: "name") }
+}
+
+fn names_of(listed: [(Text, Entry)]) -> TakenNames {
+  TakenNames(listed.map(((_, saved)) => copy saved.name))
 }
 
 // Removing an accepted entry before closing would make a right answer wrong.

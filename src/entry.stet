@@ -1,4 +1,5 @@
 // The lists that answers are matched to, and their entries, such as the cast and its characters.
+import ./typos { letters_of, spelling_of }
 
 pub type EntryName = Text
   where not it.is_blank() and it.char_count() <= 60, "Enter a name of up to 60 characters."
@@ -24,3 +25,23 @@ pub data Entry {
 }
 
 pub fn Entry.all_names(self) -> List<EntryName> { [@name] + @nicknames }
+
+// The names on one list, which another entry there can't have.
+pub type TakenNames { by_spelling: Map<Text, Text> = Map(), by_letters: Map<Text, Text> = Map() }
+
+pub fn TakenNames.new(names: [EntryName]) -> TakenNames {
+  var taken = TakenNames {}
+  for name in names { taken.add(name) }
+  taken
+}
+
+pub fn TakenNames.add(edit self, name: Str) {
+  @by_spelling[spelling_of(name)] = name
+  @by_letters[letters_of(name)] = name
+}
+
+// Says why an entry can't have this name, or is none if it can.
+pub fn TakenNames.clash_with(self, name: Str) -> Text? {
+  other = try (@by_spelling.get(spelling_of(name)) else @by_letters.get(letters_of(name)))
+  "{other} is already on the list."
+}

@@ -1,3 +1,4 @@
+import tasks
 import test_tabs { css }
 import server/scenarios { TestClient, anonymous, wait }
 import ./account { joined }
@@ -9,6 +10,17 @@ with scenarios
 
 pub fn new_list(host: TestClient, name: ListName) -> Source {
   :list(host.send(Server.lists.create(name)))
+}
+
+pub fn new_ports(host: TestClient) -> Source {
+  ports = new_list(host, "Ports")
+  host.send(Server.entries.paste(ports, """
+    Gull Rock | The Rock
+    Barnacle Bay | Barnacle
+    North Light | The Light
+    South Light | The Light
+    """))
+  ports
 }
 
 pub fn list_named(client: TestClient, name: Str) -> ShownList {
@@ -74,6 +86,7 @@ test "only a host changes a list, and nobody changes one that's deleted" {
         client.post_call(Server.lists.rename(shown.id, Edit.of(shown.name, "Boats"))),
         client.post_call(Server.lists.delete(Seen.of(shown))),
         client.post_call(Server.entries.add(ships, Names { name: "Tern" })),
+        client.post_call(Server.entries.paste(ships, "Tern")),
         client.post_call(Server.entries.update(id, Edit.of(names, Names { name: "Tern" }))),
         client.post_call(Server.entries.remove(Seen.of(entries.Member { id, names }))),
       ].all(reply => reply.status() == status)
@@ -81,7 +94,58 @@ test "only a host changes a list, and nobody changes one that's deleted" {
   })
 }
 
+test "a paste has from 1 to 500 entries, and may go into the cast" {
+  play(() => {
+    host = host_with_cast()
+    guards = List.filled_by(501, i => Text("Guard {i}"))
+    expect host.send(Server.entries.paste(:cast, guards.join("\n"))) fails e
+      and e.message == "Line 501: Keep to 500 entries."
+    expect host.send(Server.entries.paste(:cast, " \n")) fails e
+      and e.message == "Enter at least one name."
+    host.send(Server.entries.paste(:cast, guards[..500].join("\n\n")))
+    expect names_on(host, :cast).size == 504
+  })
+}
+
+test "of two pastes at once that share a name, one is taken whole and the other not at all" {
+  play(() => {
+    host = host_with_cast()
+    ships = new_list(host, "Ships")
+    pastes = ["Auk\nTern", "Petrel\ntern"].map(lines => Server.entries.paste(ships, lines))
+    simulate(only: [], () => {
+      statuses = tasks.map_index(2, i => host.post_call(pastes[i]).status())
+      expect statuses.count(status => status == 200) == 1
+      expect names_on(host, ships).join(" ")
+        == if statuses[0] == 200 { "Auk Tern" } else { "Petrel tern" }
+    })
+  })
+}
+
 // ## Through the page
+
+test "a paste that repeats a name adds nothing, and its text stays to be mended" with test_tabs {
+  play(() => {
+    (host, ann) = (host_with_cast(), joined("ann"))
+    (ports, tab) = (new_ports(host), host.open_tab("/cast"))
+    tab.click("Ports")
+    tab.click("Paste entries")
+    tab.type("Entries", "Skull Cove\n\nthe gull rock")
+    tab.click("Add all")
+    expect tab.is_visible("Line 3: Gull Rock is already on the list.")
+    expect ann.send(Server.entries.paste(ports, "Skull Cove")) fails e and e.kind is :forbidden
+    expect names_on(ann, ports).size == 4
+    if each(false, true) {
+      tab.reload()
+      tab.click("Paste entries")
+    }
+
+    expect tab.value("Entries") == "Skull Cove\n\nthe gull rock"
+    tab.type("Entries", "Skull Cove")
+    tab.click("Add all")
+    expect tab.texts(css(".cast h2"))
+      == ["Barnacle Bay", "Gull Rock", "North Light", "Skull Cove", "South Light"]
+  })
+}
 
 test "a host makes a list, adds to it, renames it and deletes it" with test_tabs {
   play(() => {

@@ -10,7 +10,7 @@ import ../../src/account
 import ../../src/entries { ListedMember }
 import ../../src/entry { EntryName, Source }
 import ../../src/lists
-import ./entry_forms { EntryEditor, NewEntryDialog }
+import ./entry_forms { EntryEditor, NewEntryDialog, PasteDialog }
 import ./layout { Shell }
 import ./list_forms { ListButtons, NewListDialog }
 
@@ -24,6 +24,7 @@ view CastScreen(edit list: Text? = none) at "/cast" in Shell {
   live title = if @shown is some(other) { Text(other.name) } else { "The cast" }
   live ids: List<Text?> = [none] + @others.map(it => some(copy it.id))
   var is_adding = false
+  var is_pasting = false
   var is_making_list = false
 
   <title>{@title}</title>
@@ -53,6 +54,7 @@ view CastScreen(edit list: Text? = none) at "/cast" in Shell {
       </hgroup>
       if @is_host {
         if @shown is some(other) { <ListButtons shown={other} on.delete={@list = none}/> }
+        <button on.click={@is_pasting = true}>"Paste entries"</button>
         <button class="primary" on.click={@is_adding = true}>
           <Icon name={icons.plus}/>
           if @source is :cast { "Add a character" } else { "Add an entry" }
@@ -74,6 +76,9 @@ view CastScreen(edit list: Text? = none) at "/cast" in Shell {
   </tabs.Panel>
   if @is_adding {
     <NewEntryDialog list={@source} on.close={@is_adding = false}/>
+  }
+  if @is_pasting {
+    <PasteDialog list={@source} on.close={@is_pasting = false}/>
   }
   if @is_making_list {
     <NewListDialog on.create={@list = value} on.close={@is_making_list = false}/>

@@ -1,4 +1,4 @@
-// The dialogs in which a host adds an entry to a list, or edits one.
+// The dialogs in which a host adds entries to a list, or edits one.
 import drafts
 import editing { Draft }
 import widgets/combobox
@@ -49,6 +49,44 @@ pub view EntryEditor(list: Source, member: Member, on.close) {
       <NameFields names={edit @draft} on.cancel={on.close()}/>
     </form>
   </dialog.Dialog>
+}
+
+pub view PasteDialog(list: Source, on.close) {
+  var draft = Draft<Text>.blank()
+
+  <dialog.Dialog aria-label="Paste entries" on.close={on.close()}>
+    <form
+      edits={edit @draft}
+      key="paste"
+      on.submit={
+        await Server.entries.paste(list, form)
+        on.close()
+      }
+    >
+      <h2>"Paste entries"</h2>
+      <drafts.Autosave name={if list is :list(id) { "paste on {id}" } else { "paste" }}/>
+      <LinesField label="Entries" most={500} value={edit @draft} required autofocus/>
+      <FormButtons label="Add all" on.cancel={on.close()}/>
+    </form>
+  </dialog.Dialog>
+}
+
+// The lines don't wrap, so that a host can count to the one that a message names.
+pub view LinesField(label: Str, most: Int, ...textarea) {
+  <div>
+    <label>
+      {label}
+      <textarea
+        aria-label={label}
+        class="lines"
+        wrap="off"
+        spellcheck="false"
+        placeholder="Name | Nickname | Another nickname"
+        ...
+      ></textarea>
+      <small>"Up to {most}, one on each line. Put a | before each nickname."</small>
+    </label>
+  </div>
 }
 
 view NameFields(edit names: Draft<Names>, on.cancel) {
