@@ -7,7 +7,7 @@ import server/private_rows { Private }
 import ./board { Board, Ruling }
 import ./entry { Entry, SavedList, Source }
 import ./roles { Role }
-import ./round { Round, Sheet }
+import ./round { Prompt, Round, Sheet }
 import ./scoring { Scores }
 import ./state { State }
 import ./typos
@@ -17,6 +17,8 @@ pub fn is_host(user: User) -> Bool { user.role >= Role.host.rank() }
 // ## Lists
 // Everyone who is signed in may see these.
 
+const no_such_list = "That list has been deleted."
+
 // The lists beside the cast and their ids, in order of name.
 pub fn lists(db: State) -> List<(Text, SavedList)> {
   kept = db.lists.all().to_list().filter(((_, saved)) => not saved.is_deleted)
@@ -25,11 +27,16 @@ pub fn lists(db: State) -> List<(Text, SavedList)> {
 
 pub fn saved_list(db: State, id: Str) -> SavedList {
   if db.lists.get(id) is some(saved) and not saved.is_deleted { return saved }
-  fail calls.not_found("That list has been deleted.")
+  fail calls.not_found(no_such_list)
+}
+
+pub fn has_list(db: State, list: Source) -> Bool {
+  :list(id) = list else return true
+  db.lists.get(id)?.is_deleted == false
 }
 
 pub fn check_list(db: State, list: Source) {
-  if list is :list(id) { _ = saved_list(db, id) }
+  if not has_list(db, list) { fail calls.not_found(no_such_list) }
 }
 
 // The entries on a list and their ids, in order of name.
@@ -47,9 +54,22 @@ pub fn listed_entry(db: State, id: Str) -> Entry {
   fail calls.not_found("That entry is no longer on the list.")
 }
 
-// A closed round may still need a character who has been taken off the list.
-pub fn check_ever_in_cast(db: State, id: Str) {
-  if db.entries.get(id)?.list != Source.cast { fail calls.not_found("There's no such character.") }
+// The ids of the entries that a host may count an answer to this prompt as, in order of name. The
+// list may have been deleted, and an entry removed if the round's `boards` name it.
+pub fn entries_to_rule_for(db: State, prompt: Prompt, boards: [Board]) -> List<Text> {
+  claim every id: Text { result.has(id) == may_rule_for(db, prompt, boards, id) }
+
+  offered = db.entries.all().to_list().filter(((id, saved)) => {
+    saved.list == prompt.source and (not saved.is_removed or boards.any(it => it.names_entry(id)))
+  })
+
+  offered.sorted_by(((_, saved)) => typos.spelling_of(saved.name)).map(((id, _)) => copy id)
+}
+
+pub spec fn may_rule_for(db: State, prompt: Prompt, boards: [Board], id: Text) -> Bool {
+  db.entries.row(id) is some(saved)
+    and saved.list == prompt.source
+    and (not saved.is_removed or boards.any(it => it.names_entry(id)))
 }
 
 // ## Rounds
@@ -199,13 +219,17 @@ pub fn rulings(db: State, round_id: Str) -> List<((Text, Text), Ruling)> {
   db.rulings.all().under(round_id).to_list()
 }
 
-// Returns all of the round's boards, if it has one at `position`.
-pub fn boards_to_rule_on(db: State, host: Staff, round_id: Str, position: Int) -> List<Board> {
-  if hosted_round(db, host, round_id).stage is not :closed(_) {
-    fail calls.invalid("That round hasn't closed yet.")
-  }
+// Returns the prompt at `position`, and all of the round's boards.
+pub fn boards_to_rule_on(
+  db: State,
+  host: Staff,
+  round_id: Str,
+  position: Int,
+) -> (Prompt, List<Board>) {
+  ruled = hosted_round(db, host, round_id)
+  if ruled.stage is not :closed(_) { fail calls.invalid("That round hasn't closed yet.") }
 
   saved = boards(db, round_id) else panic("closing a round saves its boards")
   if not (0 <= position < saved.size) { fail calls.not_found("There's no such prompt.") }
-  saved
+  (copy ruled.plan.prompts[position], saved)
 }

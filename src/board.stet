@@ -1,5 +1,6 @@
 // Everyone's answers to one prompt, as they're grouped once the round has closed.
 import server/store
+import ./entry { Source }
 import ./round { AnswerText, Goal, Prompt, Question }
 
 // A group is an entry's, or holds write-ins, which name nothing on the list.
@@ -12,7 +13,27 @@ pub type Place = grouped(Group) | waiting(List<Text>)
 
 pub data Answer { player_id: Text, text: AnswerText, spelling: Text, place: Place }
 
-pub data Board { question: Question, goal: Goal, accepted: List<Group>, answers: List<Answer> }
+pub data Board {
+  question: Question,
+  goal: Goal,
+  accepted: List<Group>,
+  answers: List<Answer>,
+  source: Source = :cast,
+}
+
+// The entries that an answer in this place counts as, or waits between.
+pub fn Place.entry_ids(self) -> List<Text> {
+  match self {
+    :grouped(:entry(id)) => [id]
+    :grouped(:write_in(_)) => []
+    :waiting(ids) => ids
+  }
+}
+
+// Whether its results show this entry, as a group, in a tie or as an accepted answer.
+pub fn Board.names_entry(self, id: Text) -> Bool {
+  @accepted.has(:entry(id)) or @answers.any(answer => answer.place.entry_ids().has(id))
+}
 
 // Each player's id and what they typed, which no ruling may change.
 pub fn Board.as_typed(self) -> List<(Text, AnswerText)> {
@@ -23,6 +44,7 @@ pub fn Board.as_typed(self) -> List<(Text, AnswerText)> {
 pub fn Board.is_for(self, prompt: Prompt) -> Bool {
   @question == prompt.question
     and @goal == prompt.goal
+    and @source == prompt.source
     and @accepted == prompt.accepted.map(id => Group.entry(id))
 }
 
@@ -31,6 +53,7 @@ pub fn Board.is_for(self, prompt: Prompt) -> Bool {
 pub fn Board.is_same_but_for_rulings(self, was: Board) -> Bool {
   @question == was.question
     and @goal == was.goal
+    and @source == was.source
     and (@goal is :lone or @accepted == was.accepted)
     and @as_typed() == was.as_typed()
     and @answers.map(it => copy it.spelling) == was.answers.map(it => copy it.spelling)

@@ -34,14 +34,15 @@ fn close(edit db: State, id: Str, saved: Round, at: Moment) {
 
 fn boards_for(db: State, id: Str, saved: Round) -> List<Board> {
   claim state.shows_sheets(result, saved.plan.prompts, access.revealed_sheets(db, id))
+  claim db.keeps_to_lists(result, saved.plan.prompts)
 
-  (sheets, targets) = (access.revealed_sheets(db, id), entries.targets(db, :cast))
+  sheets = access.revealed_sheets(db, id)
   saved.plan.prompts.map(prompt => {
     typed = sheets.filter_map(((player_id, sheet)) => some(Typed {
       player_id,
       text: try sheet.answers.get(prompt.id),
     }))
 
-    grouping.board_for(prompt, typed, targets)
+    grouping.board_for(prompt, typed, entries.targets(db, prompt.source))
   })
 }

@@ -1,4 +1,4 @@
-import calls { Seen }
+import calls { Edit, Seen }
 import random
 import tasks
 import server/private_rows { Private }
@@ -12,7 +12,8 @@ import ./main { play }
 import ./people { invited }
 import ./results { Results }
 import ./round { AnswerText, Plan, Prompt, Prompts, Sheet }
-import ./schedule { open_round }
+import ./schedule { open_round, posting }
+import ./drafts
 
 with scenarios
 
@@ -39,6 +40,40 @@ pub fn closed_game() -> Game {
   game = answered_game()
   game.host.send(Server.closing.close_now(game.id))
   game
+}
+
+// Posts a round of just this prompt, which a new player answers with each text. They're called ann,
+// fan1, fan2 and so on.
+pub fn game_of(host: TestClient, prompt: Prompt, texts: [AnswerText]) -> Game {
+  id = host.send(Server.drafts.create(Plan { title: "Shore leave", prompts: [prompt] }))
+  host.send(posting(host, id))
+  game = Game { host, ann: joined("ann"), id }
+  for i, text in texts {
+    player = if i == 0 { copy game.ann } else { joined("fan{i}") }
+    lines: List<answers.Line> = [answers.Line { prompt_id: prompt.id, text }]
+    _ = player.send(Server.answers.save(id, Edit.of(player.send(Server.answers.mine(id)), lines)))
+  }
+
+  game
+}
+
+pub fn Game.close_now(self) { @host.send(Server.closing.close_now(@id)) }
+
+// The first prompt's groups and then its ties, each with what was typed. A + marks a write-in.
+pub fn Game.groups(self) -> List<Text> {
+  shown = copy @results().boards[0]
+  groups = shown.groups.map(it => {
+    mark = if it.group is :write_in(_) { "+" } else { "" }
+    Text(
+      "{it.size} {mark}{it.name} for {it.points}: {it.answers.map(one => copy one.spelling).join(" ")}"
+    )
+  })
+
+  groups + shown.ties.map(it => {
+    Text(
+      "{it.answer.players.size} {it.between.map(one => copy one.name).join(" or ")}: {it.answer.spelling}"
+    )
+  })
 }
 
 pub fn Game.results(self) -> Results {

@@ -26,15 +26,19 @@ export mutation delete(host: Staff, edit db: State, id: Text, seen: Seen<Plan>) 
   db.rounds.remove(id)
 }
 
-// Keeps only the accepted answers that mean something: those of lone prompts that are in the cast.
+// Keeps only the accepted answers that mean something: those of a lone prompt that are on its list.
 fn tidied(db: State, take plan: Plan) -> Plan {
   if Set.of(plan.prompts.map(prompt => prompt.id)).size < plan.prompts.size {
     fail calls.invalid("That round has the same prompt twice.")
   }
 
-  cast_ids = access.entries_on(db, :cast).map(((id, _)) => copy id)
-  for edit prompt in plan.prompts {
-    prompt.accepted = cast_ids.filter(id => prompt.goal is :lone and prompt.accepted.has(id))
+  for i, edit prompt in plan.prompts {
+    if not access.has_list(db, prompt.source) {
+      fail calls.invalid("The list for prompt {i + 1} has been deleted.")
+    }
+
+    ids = access.entries_on(db, prompt.source).map(((id, _)) => copy id)
+    prompt.accepted = ids.filter(id => prompt.goal is :lone and prompt.accepted.has(id))
   }
 
   plan

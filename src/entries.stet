@@ -77,7 +77,7 @@ export mutation remove(_host: Staff, edit db: State, seen: Seen<Member>) {
   id = seen.value.id
   saved = access.listed_entry(db, id)
   seen.check_unchanged(Member(id, saved))
-  check_not_accepted(db, id)
+  check_not_accepted(db, saved.list, id)
   db.entries.put(id, Entry { ..saved, is_removed: true })
 }
 
@@ -91,10 +91,13 @@ fn names_of(listed: [(Text, Entry)]) -> TakenNames {
 }
 
 // Removing an accepted entry before closing would make a right answer wrong.
-fn check_not_accepted(db: State, id: Str) {
+fn check_not_accepted(db: State, list: Source, id: Str) {
+  subject = if list is :cast { "They're" } else { "It's" }
   for saved in db.rounds.all().values() {
     if saved.stage is not :closed(_) and saved.plan.prompts.any(prompt => prompt.accepted.has(id)) {
-      fail calls.invalid("They're an accepted answer in “{saved.plan.title}”, which hasn't closed.")
+      fail calls.invalid(
+        "{subject} an accepted answer in “{saved.plan.title}”, which hasn't closed."
+      )
     }
   }
 }

@@ -13,7 +13,7 @@ pub type ListName = Text
 // keeps its row and its entries, since past results may name them.
 pub data SavedList { name: ListName, is_deleted: Bool = false }
 
-// The list that an entry is on.
+// The list that an entry is on, or that a prompt is answered from.
 pub type Source = cast | list(id: Text)
 
 pub data Entry {

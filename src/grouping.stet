@@ -40,6 +40,11 @@ pub fn board_for(prompt: Prompt, typed: [Typed], list: [Target]) -> Board {
     is_rightly_placed(answer.place, matching.closest(answer.spelling, list))
   }
 
+  // No answer counts as anything that isn't on this list.
+  claim every answer in result.answers {
+    every id in answer.place.entry_ids() { list.any(target => target.id == id) }
+  }
+
   // These cover write-ins, whose groups the claim above leaves open.
   claim result.keeps_alike_together()
   claim every answer in result.answers { is_near_its_group(answer.spelling, answer.place) }
@@ -52,7 +57,7 @@ pub fn board_for(prompt: Prompt, typed: [Typed], list: [Target]) -> Board {
   })
 
   accepted = prompt.accepted.map(id => Group.entry(id))
-  Board { question: prompt.question, goal: prompt.goal, accepted, answers }
+  Board { question: prompt.question, goal: prompt.goal, accepted, answers, source: prompt.source }
 }
 
 fn spellings_of(typed: [Typed], list: [Target]) -> List<Text> {

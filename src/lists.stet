@@ -3,10 +3,22 @@ import calls { Edit, Seen }
 import unicode
 import server/backend { Staff, Tx, User }
 import ./access
-import ./entry { ListName, SavedList }
+import ./entry { ListName, SavedList, Source }
 import ./state { State }
 
 pub data ShownList { key id: Text, name: ListName }
+
+pub data NamedSource { key source: Source, name: Text }
+
+// This also finds a list that has been deleted.
+pub fn named(db: State, source: Source) -> NamedSource {
+  name: Text = match source {
+    :cast => "Cast"
+    :list(id) => db.lists.get(id)?.name else panic("a list's row is never removed")
+  }
+
+  NamedSource { source, name }
+}
 
 export query all(_user: User, db: State) -> List<ShownList> {
   access.lists(db).map(((id, saved)) => ShownList { id, name: saved.name })
@@ -30,6 +42,7 @@ export mutation delete(_host: Staff, edit db: State, seen: Seen<ShownList>) {
   id = seen.value.id
   saved = access.saved_list(db, id)
   seen.check_unchanged(ShownList { id, name: saved.name })
+  check_not_used(db, id)
   db.lists.put(id, SavedList { ..saved, is_deleted: true })
 }
 
@@ -38,6 +51,14 @@ fn check_name_is_free(db: State, id: Str, name: Str) {
   for taken in others.map(((_, other)) => Text(other.name)) + ["Cast"] {
     if unicode.name_key(taken) == unicode.name_key(name) {
       fail calls.invalid("There's already a list called “{taken}”.")
+    }
+  }
+}
+
+fn check_not_used(db: State, id: Text) {
+  for saved in db.rounds.all().values() {
+    if saved.stage is not :closed(_) and saved.plan.prompts.any(it => it.source == :list(id)) {
+      fail calls.invalid("That list is used in “{saved.plan.title}”, which hasn't closed.")
     }
   }
 }

@@ -1,10 +1,15 @@
 import tasks
 import test_tabs { css }
 import server/scenarios { TestClient, anonymous, wait }
-import ./account { joined }
-import ./entries { Names, host_with_cast }
+import ./account { joined, signed_in }
+import ./closing { Game, game_of }
+import ./entries { Names, host_with_cast, member_named }
 import ./entry { Source }
 import ./main { play }
+import ./round { Plan, Prompt }
+import ./rulings { counting_as, moving }
+import ./sample
+import ./drafts
 
 with scenarios
 
@@ -117,6 +122,167 @@ test "of two pastes at once that share a name, one is taken whole and the other 
       expect statuses.count(status => status == 200) == 1
       expect names_on(host, ships).join(" ")
         == if statuses[0] == 200 { "Auk Tern" } else { "Petrel tern" }
+    })
+  })
+}
+
+// ## Prompts on a list
+
+pub fn host_with_sample() -> TestClient {
+  host = signed_in("admin")
+  _ = host.send(Server.sample.load())
+  host
+}
+
+pub fn ports_game() -> (Game, Source) {
+  host = host_with_sample()
+  ports = new_ports(host)
+  game = game_of(host, Prompt { id: 1, question: "Where to?", source: ports }, [
+    "Gull Rock", "the rock", "gul rock", "Barnacle", "Barnacle Bay", "Pip", "the light", "Light",
+  ])
+
+  (game, ports)
+}
+
+pub fn member_on(client: TestClient, list: Source, name: Str) -> entries.Member {
+  members = client.send(Server.entries.on_list(list)).map(listed => copy listed.member)
+  members.first_where(member => member.names.name == name) else panic("not on the list")
+}
+
+test "a prompt's answers are matched to its list alone, and a host can't move one off it" {
+  play(() => {
+    (game, _) = ports_game()
+    game.close_now()
+    expect game.groups() == [
+      "3 Gull Rock for 5: gullrock gulrock rock",
+      "2 Barnacle Bay for 2: barnacle barnaclebay",
+      "1 +Pip for 0: pip",
+      "2 North Light or South Light: light",
+    ]
+    expect game.host.send(counting_as(game, 0, "Pip", "Pip Tolliver")) fails e
+      and e.message == "That isn't on this prompt's list."
+  })
+}
+
+test "a list can't be deleted until its rounds have closed, and they can be ruled on afterward" {
+  play(() => {
+    (game, ports) = ports_game()
+    (host, north) = (copy game.host, member_on(game.host, ports, "North Light"))
+    deleting = Server.lists.delete(Seen.of(list_named(host, "Ports")))
+    expect host.send(deleting) fails e
+      and e.message == "That list is used in “Shore leave”, which hasn't closed."
+
+    game.close_now()
+    plan = Plan { title: "Next", prompts: [Prompt { id: 1, question: "Where?", source: ports }] }
+    draft_id = host.send(Server.drafts.create(plan))
+    expect host.send(deleting) fails e
+      and e.message == "That list is used in “Next”, which hasn't closed."
+
+    host.send(Server.drafts.delete(draft_id, Seen.of(plan)))
+    at_closing = game.results()
+    host.send(deleting)
+    expect game.results() == at_closing and at_closing.boards[0].source.name == "Ports"
+    expect host.send(Server.drafts.create(plan)) fails e
+      and e.message == "The list for prompt 1 has been deleted."
+
+    host.send(moving(game, 0, "Light", :entry(north.id)))
+    expect game.groups()[2..] == ["2 North Light for 2: light", "1 +Pip for 0: pip"]
+  })
+}
+
+test "a list counts as it is at closing, and a removed entry is ruled for only if the results name it" {
+  play(() => {
+    (game, ports) = ports_game()
+    host = copy game.host
+    (bay, south) = (member_on(host, ports, "Barnacle Bay"), member_on(host, ports, "South Light"))
+    host.send(Server.entries.remove(Seen.of(bay)))
+    host.send(Server.entries.paste(ports, "Pip's Landing | Pip"))
+    game.close_now()
+    at_closing = game.results()
+    expect game.groups()[1..4] == [
+      "1 +Barnacle for 0: barnacle",
+      "1 +Barnacle Bay for 0: barnaclebay",
+      "1 Pip's Landing for 0: pip",
+    ]
+
+    host.send(Server.entries.remove(Seen.of(south)))
+    host.send(Server.entries.paste(ports, "Light"))
+    expect game.results() == at_closing
+    expect host.send(Server.rulings.entries_for(game.id, 0)).map(it => copy it.name)
+      == ["Gull Rock", "Light", "North Light", "Pip's Landing", "South Light"]
+    expect host.send(moving(game, 0, "Barnacle", :entry(bay.id))) fails e and e.kind is :not_found
+    host.send(moving(game, 0, "Barnacle", :entry(south.id)))
+  })
+}
+
+test "episodes are told apart by their numbers, and from the cast" {
+  play(() => {
+    host = host_with_sample()
+    episodes = new_list(host, "Episodes")
+    host.send(
+      Server.entries.paste(
+        episodes,
+        "The Pilot | Episode 1\nHello, Sailor | Episode 2\nBarnacle | Episode 12",
+      )
+    )
+
+    game = game_of(host, Prompt { id: 1, question: "Best episode?", source: episodes }, [
+      "Episod 2", "hello sailor", "Barnacle", "Episode 3", "Episode 21", "Episode",
+    ])
+
+    game.close_now()
+    expect game.groups() == [
+      "2 Hello, Sailor for 5: episod2 hellosailor",
+      "1 Barnacle for 0: barnacle",
+      "1 +Episode 21 for 0: episode21",
+      "1 +Episode 3 for 0: episode3",
+      "1 Hello, Sailor or The Pilot: episode",
+    ]
+    expect game.results().boards[0].groups[1].group
+      == :entry(member_on(host, episodes, "Barnacle").id)
+
+    host.send(Server.entries.paste(:cast, "Guard 1"))
+    expect host.send(Server.entries.try_answer(:cast, "Guard 2")).is_empty()
+    expect host.send(Server.entries.try_answer(:cast, "Pip1")) == ["Pip Tolliver"]
+  })
+}
+
+test "a lone prompt accepts only entries of its own list, which then can't be removed" {
+  play(() => {
+    host = host_with_cast()
+    ports = new_ports(host)
+    (pip, rock) = (member_named(host, "Pip Tolliver"), member_on(host, ports, "Gull Rock"))
+    prompt = Prompt {
+      id: 1,
+      question: "A rock?",
+      goal: :lone,
+      accepted: [pip.id, rock.id],
+      source: ports,
+    }
+
+    game = game_of(host, prompt, ["the rock", "Pip"])
+    expect host.send(Server.entries.remove(Seen.of(rock))) fails e
+      and e.message == "It's an accepted answer in “Shore leave”, which hasn't closed."
+    game.close_now()
+    expect game.groups() == ["1 Gull Rock for 5: rock", "1 +Pip for 0: pip"]
+    expect game.results().boards[0].unclaimed.is_empty()
+  })
+}
+
+test "a list isn't deleted just as a draft that uses it is saved" {
+  play(() => {
+    host = host_with_cast()
+    prompt = Prompt { id: 1, question: "Where?", source: new_ports(host) }
+    saving = Server.drafts.create(Plan { title: "Next", prompts: [prompt] })
+    deleting = Server.lists.delete(Seen.of(list_named(host, "Ports")))
+    simulate(only: [], () => {
+      replies = tasks.map_index(2, i => if i == 0 {
+        host.post_call(saving)
+      } else {
+        host.post_call(deleting)
+      })
+
+      expect replies.count(reply => reply.status() == 200) == 1
     })
   })
 }

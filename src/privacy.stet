@@ -3,7 +3,7 @@
 //
 // `rounds.one` is left to access.tests. It walks the sheets to list who has answered, and a proof
 // can't tell that a walk finds the same keys once a row has changed.
-import server/backend { User }
+import server/backend { Staff, User }
 import server/private_rows { Private }
 import ./answers
 import ./leaderboard { Span }
@@ -24,14 +24,14 @@ pub fn hidden_from_own_answers(
 ) -> ProofOnly<Bool> fails nothing {
   claim result
 
-  is_hidden(edit db, viewer, secret, saved => answers.mine(viewer, saved, id))
+  is_hidden(edit db, viewer.id, secret, saved => answers.mine(viewer, saved, id))
 }
 
 pub fn hidden_from_round_list(edit db: State, viewer: User, secret: Secret) -> ProofOnly<Bool>
     fails nothing {
   claim result
 
-  is_hidden(edit db, viewer, secret, saved => rounds.list(viewer, saved))
+  is_hidden(edit db, viewer.id, secret, saved => rounds.list(viewer, saved))
 }
 
 pub fn hidden_from_results(
@@ -42,7 +42,7 @@ pub fn hidden_from_results(
 ) -> ProofOnly<Bool> fails nothing {
   claim result
 
-  is_hidden(edit db, viewer, secret, saved => results.of_round(viewer, saved, id))
+  is_hidden(edit db, viewer.id, secret, saved => results.of_round(viewer, saved, id))
 }
 
 pub fn hidden_from_rulings(
@@ -53,7 +53,19 @@ pub fn hidden_from_rulings(
 ) -> ProofOnly<Bool> fails nothing {
   claim result
 
-  is_hidden(edit db, viewer, secret, saved => rulings.of_round(viewer, saved, id))
+  is_hidden(edit db, viewer.id, secret, saved => rulings.of_round(viewer, saved, id))
+}
+
+pub fn hidden_from_entries_to_rule_for(
+  edit db: State,
+  host: Staff,
+  secret: Secret,
+  id: Text,
+  position: Int,
+) -> ProofOnly<Bool> fails nothing {
+  claim result
+
+  is_hidden(edit db, host.id, secret, saved => rulings.entries_for(host, saved, id, position))
 }
 
 pub fn hidden_from_leaderboard(
@@ -64,18 +76,18 @@ pub fn hidden_from_leaderboard(
 ) -> ProofOnly<Bool> fails nothing {
   claim result
 
-  is_hidden(edit db, viewer, secret, saved => leaderboard.over(viewer, saved, span))
+  is_hidden(edit db, viewer.id, secret, saved => leaderboard.over(viewer, saved, span))
 }
 
 fn is_hidden<T: Owned, E: Owned>(
   edit db: State,
-  viewer: User,
+  viewer_id: Str,
   secret: Secret,
   ask: fn(State) -> T fails E,
 ) -> ProofOnly<Bool> {
   // Everyone may know who has answered, so this changes only what.
   key: (Text, Text) = (secret.round_id, secret.player_id)
-  if viewer.id == secret.player_id or not db.sheets.has(key) { return proof_only(true) }
+  if viewer_id == secret.player_id or not db.sheets.has(key) { return proof_only(true) }
 
   before = outcome(() => ask(db))
   db.sheets.put(key, Private(secret.player_id, secret.sheet))

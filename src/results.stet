@@ -6,6 +6,7 @@ import ./account
 import ./board { Answer, Board, Group, Place }
 import ./entries
 import ./grouping
+import ./lists { NamedSource }
 import ./round { Goal }
 import ./scoring
 import ./standings { Standing }
@@ -35,6 +36,7 @@ pub data Tie { answer: Spelled, between: List<NamedGroup> }
 pub data BoardResult {
   question: Text,
   goal: Goal,
+  source: NamedSource,
   groups: List<GroupResult> = [],
   ties: List<Tie> = [],
   unclaimed: List<NamedGroup> = [],
@@ -61,7 +63,12 @@ pub fn group_name(db: State, saved: Board, group: Group) -> Text {
 }
 
 pub fn board_result(db: State, saved: Board) -> BoardResult {
-  var shown = BoardResult { question: saved.question, goal: saved.goal }
+  var shown = BoardResult {
+    question: saved.question,
+    goal: saved.goal,
+    source: lists.named(db, saved.source),
+  }
+
   var members = Map<Place, List<Answer>>(), points = Map<Place, Int>()
   for i, earned in scoring.points_of(saved) {
     answer = saved.answers[i]

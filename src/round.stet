@@ -1,5 +1,6 @@
 // One week's game: its prompts, and how far along it is.
 import calls
+import ./entry { Source }
 
 pub type Title = Text
   where not it.is_blank() and it.char_count() <= 80, "Enter a title of up to 80 characters."
@@ -11,8 +12,14 @@ pub type Question = Text
 // an accepted answer.
 pub type Goal = crowd | lone
 
-// `accepted` has the ids of the characters who are right answers to a lone prompt.
-pub data Prompt { key id: Int, question: Question, goal: Goal = :crowd, accepted: List<Text> = [] }
+// `accepted` has the ids of the entries that are right answers to a lone prompt.
+pub data Prompt {
+  key id: Int,
+  question: Question,
+  goal: Goal = :crowd,
+  accepted: List<Text> = [],
+  source: Source = :cast,
+}
 
 pub type Prompts = List<Prompt> where 1 <= it.size <= 12, "A round has from 1 to 12 prompts."
 

@@ -4,15 +4,17 @@ import server/backend { User }
 import ./access
 import ./account
 import ./entries
+import ./lists { NamedSource }
 import ./round { Plan, Round, Stage }
 import ./state { State }
 
-// `accepted_names` has the name of each character that the plan accepts, by id, and `players` has
-// the names of those who have answered.
+// `sources` has what each prompt is answered from. `accepted_names` has the name of each entry that
+// the plan accepts, by id, and `players` has the names of those who have answered.
 pub data Overview {
   key id: Text,
   plan: Plan,
   stage: Stage,
+  sources: List<NamedSource>,
   accepted_names: Map<Text, Text>,
   players: List<Text>,
 }
@@ -36,7 +38,8 @@ export query one(user: User, db: State, id: Text) -> Overview {
   players = access.player_ids(db, id)
     .map(it => account.name_of(db, it))
     .sorted_by(name => unicode.name_key(name))
-  Overview { id, plan: shown.plan, stage: shown.stage, accepted_names, players }
+  sources = shown.plan.prompts.map(prompt => lists.named(db, prompt.source))
+  Overview { id, plan: shown.plan, stage: shown.stage, sources, accepted_names, players }
 }
 
 // Drafts come first, then the open rounds that close soonest, and then the latest results. Of

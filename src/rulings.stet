@@ -4,8 +4,9 @@ import server/backend { Staff, Tx, User }
 import ./access
 import ./account
 import ./board { Board, Decision, Group, Ruling }
-import ./entry
-import ./results { GroupResult, Spelled }
+import ./entries
+import ./results { GroupResult, NamedGroup, Spelled }
+import ./round { Prompt }
 import ./scoring
 import ./state { State }
 
@@ -22,6 +23,13 @@ export query of_round(_user: User, db: State, id: Text) -> List<ShownRuling> {
   })
 }
 
+// The entries that an answer to the prompt at `position` may be counted as.
+export query entries_for(host: Staff, db: State, id: Text, position: Int) -> List<NamedGroup> {
+  (prompt, boards) = access.boards_to_rule_on(db, host, id, position)
+  access.entries_to_rule_for(db, prompt, boards)
+    .map(it => NamedGroup { group: :entry(it), name: entries.name_of(db, it) })
+}
+
 // Moves the answers that are spelled like `seen` to a group, or with none to a new one of their
 // own.
 export mutation regroup(
@@ -33,32 +41,43 @@ export mutation regroup(
   seen: Seen<Spelled>,
   to: Group?,
 ) {
-  var boards = access.boards_to_rule_on(db, host, id, position)
+  var (prompt, boards) = access.boards_to_rule_on(db, host, id, position)
   answer = results.spelled(db, boards[position].answers, seen.value.spelling)
     else fail calls.not_found("Nobody gave that answer.")
   seen.check_unchanged(answer)
 
-  decision = decide_move(db, boards[position], answer, to)
+  decision = decide_move(db, prompt, boards, position, answer, to)
   boards[position].regroup(answer.spelling, to else :write_in(tx.new_id()))
   save_ruling(edit db, edit tx, id, boards, position, decision)
 }
 
-fn decide_move(db: State, saved: Board, answer: Spelled, to: Group?) -> Decision {
+fn decide_move(
+  db: State,
+  prompt: Prompt,
+  boards: [Board],
+  position: Int,
+  answer: Spelled,
+  to: Group?,
+) -> Decision {
+  require 0 <= position < boards.size
   claim if succeeds { result is :counted_as(_, _) | :set_apart(_) }
 
-  // An answer can go to any other group on its board, or to anyone who has ever been in the cast.
+  // An answer can go to any other group on its board, or to an entry of its prompt's list.
   claim succeeds == match to {
     none => true
     some(group) => answer.place != :grouped(group)
-      and (saved.answers.any(other => other.place == :grouped(group))
-        or (group is :entry(id) and db.entries.row(id)?.list == entry.Source.cast))
+      and (boards[position].answers.any(other => other.place == :grouped(group))
+        or (group is :entry(id) and access.may_rule_for(db, prompt, boards, id)))
   }
 
+  saved = boards[position]
   group = to else return :set_apart(answer.text)
   if answer.place == :grouped(group) { fail calls.invalid("That answer is already in that group.") }
   if not saved.answers.any(other => other.place == :grouped(group)) {
     :entry(entry_id) = group else fail calls.invalid("That group has been merged into another.")
-    access.check_ever_in_cast(db, entry_id)
+    if not access.entries_to_rule_for(db, prompt, boards).has(entry_id) {
+      fail calls.not_found("That isn't on this prompt's list.")
+    }
   }
 
   :counted_as(answer.text, results.group_name(db, saved, group))
@@ -75,7 +94,7 @@ export mutation set_accepted(
   seen: Seen<GroupResult>,
   is_accepted: Bool,
 ) {
-  var boards = access.boards_to_rule_on(db, host, id, position)
+  var (_, boards) = access.boards_to_rule_on(db, host, id, position)
   if boards[position].goal is :crowd { fail calls.invalid("A crowd prompt has no wrong answers.") }
   groups = results.board_result(db, boards[position]).groups
   shown = groups.first_where(it => it.group == seen.value.group)

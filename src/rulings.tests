@@ -20,7 +20,7 @@ fn answer_in(game: Game, position: Int, text: Str) -> Spelled {
   answers.first_where(it => it.text == text) else panic("nobody typed that")
 }
 
-fn group_in(game: Game, position: Int, name: Str) -> GroupResult {
+pub fn group_in(game: Game, position: Int, name: Str) -> GroupResult {
   game.results().boards[position].groups.first_where(it => it.name == name)
     else panic("no such group")
 }
@@ -138,7 +138,7 @@ test "a ruling that makes no sense is explained" {
       ),
       (Server.rulings.regroup(game.id, 2, mora, none), "There's no such prompt."),
       (Server.rulings.regroup(game.id, 1, mora, none), "Nobody gave that answer."),
-      (moving(game, 0, "Mora", :entry("nobody")), "There's no such character."),
+      (moving(game, 0, "Mora", :entry("nobody")), "That isn't on this prompt's list."),
       (moving(game, 1, "Pip", skipper), "That group has been merged into another."),
       (late_acceptance, "That group has been merged into another."),
       (counting_as(game, 0, "Pip", "Pip Tolliver"), "That answer is already in that group."),

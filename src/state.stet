@@ -181,6 +181,17 @@ pub State is saved_state.Stored {
     kept_together = tx.keeps_rule("answers that are spelled alike stay together", not_split)
     proved require kept_together
 
+    // This too lets off boards that had already strayed.
+    on_own_lists = boards.all_changes(before.boards, (id, old_boards, new_boards) => {
+      prompts = rounds.get(id)?.plan.prompts else return false
+      after.keeps_to_lists(new_boards else [], prompts)
+        or not after.keeps_to_lists(old_boards else [], prompts)
+    })
+
+    kept_to_lists =
+      tx.keeps_rule("an answer only counts as an entry of its prompt's list", on_own_lists)
+    proved require kept_to_lists
+
     on_record = boards.all_changes(before.boards, (id, old_boards, new_boards) => {
       (some(was), some(now)) = (old_boards, new_boards) else return true
       every i in 0..min(was.size, now.size) {
@@ -244,6 +255,17 @@ fn State.is_scored(self, round_id: Str) -> Bool {
 }
 
 fn keep_alike_together(boards: [Board]) -> Bool { boards.all(it => it.keeps_alike_together()) }
+
+// Whether each entry that an answer counts as, or waits between, is on its own prompt's list.
+pub fn State.keeps_to_lists(self, boards: [Board], prompts: [Prompt]) -> Bool {
+  every i in 0..min(boards.size, prompts.size) { @keeps_to_list(boards[i], prompts[i]) }
+}
+
+fn State.keeps_to_list(self, saved: Board, prompt: Prompt) -> Bool {
+  saved.answers.all(answer => {
+    answer.place.entry_ids().all(id => @entries.get(id)?.list == prompt.source)
+  })
+}
 
 // What a change has put on record about one prompt.
 fn State.decisions_since(self, before: State, round_id: Str, position: Int) -> List<Decision> {

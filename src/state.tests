@@ -23,6 +23,7 @@ fn put_boards(edit db: State, round_id: Str, boards: List<Board>) {
 // It has a round at each stage, whose id is that stage's name.
 fn sample_state() -> State {
   var db = State {}
+  for id in ["a", "b"] { db.entries.put(id, Entry { name: "In the cast" }) }
   db.rounds.put("draft", round_at(:draft))
   db.rounds.put("open", round_at(:open(closing)))
   db.rounds.put("closed", round_at(:closed(Moment.epoch())))
@@ -171,6 +172,7 @@ test "a round's first boards show its prompts and sheets" {
     [Board { ..right, answers: right.answers + right.answers }],
     [Board { ..right, question: "Why?" }],
     [Board { ..right, goal: :lone }],
+    [Board { ..right, source: :list("ports") }],
     [Board { ..right, accepted: [:entry("a")] }],
   ]
 
@@ -229,6 +231,7 @@ test "only a host regroups answers, and nobody rewrites them" {
     respelled,
     Board { ..regrouped(), question: "Why?" },
     Board { ..regrouped(), goal: :lone },
+    Board { ..regrouped(), source: :list("ports") },
     Board { ..regrouped(), accepted: [:entry("c")] },
   ] {
     expect broken_by("host", db => put_ruled(edit db, rewritten)) == rule
@@ -245,6 +248,20 @@ test "answers that are spelled alike stay together" {
   put_sheet(edit before, "open", "p2", "a")
   first.answers[0].place = :grouped(:write_in("apart"))
   expect broken_by("host", before: before, db => close_with(edit db, [first])) == rule
+}
+
+test "an answer only counts as an entry of its prompt's list" {
+  rule = "an answer only counts as an entry of its prompt's list"
+  var before = answered_state()
+  before.entries.put("port", Entry { name: "Port", list: :list("ports") })
+  id: Text = each("port", "nowhere")
+  place = each(board.Place.grouped(:entry(id)), board.Place.waiting(["a", id]))
+
+  var first = first_board("a b"), moved = regrouped()
+  first.answers[1].place = place
+  moved.answers[2].place = place
+  expect broken_by("host", before: before, db => close_with(edit db, [first])) == rule
+  expect broken_by("host", before: before, db => put_ruled(edit db, moved)) == rule
 }
 
 test "each change to a board leaves a ruling" {

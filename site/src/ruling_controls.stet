@@ -4,7 +4,6 @@ import text_search
 import widgets/combobox
 import widgets/dialog
 import ../../src/board { Group }
-import ../../src/entries
 import ../../src/results { BoardResult, GroupResult, NamedGroup, Spelled }
 import ../../src/rulings
 
@@ -46,6 +45,7 @@ pub view MoveButtons(
   </button>
   if @is_choosing {
     <GroupPicker
+      bench={bench}
       shown={shown}
       answer={answer}
       on.pick={move(value.group)}
@@ -56,10 +56,16 @@ pub view MoveButtons(
 
 data Destination { group: Group?, name: Text }
 
-view GroupPicker(shown: BoardResult, answer: Spelled, on.pick: Destination, on.close) {
+view GroupPicker(
+  bench: Bench,
+  shown: BoardResult,
+  answer: Spelled,
+  on.pick: Destination,
+  on.close,
+) {
   var search = ""
-  live members = Server.entries.on_list(:cast)
-  live offered = destinations(shown, answer, @members else [])
+  live listed = Server.rulings.entries_for(bench.round_id, bench.position)
+  live offered = destinations(shown, answer, @listed else [])
 
   <dialog.Dialog aria-label="Move an answer" on.close={on.close()}>
     <div class="stack">
@@ -83,20 +89,12 @@ view GroupPicker(shown: BoardResult, answer: Spelled, on.pick: Destination, on.c
   </dialog.Dialog>
 }
 
-// The prompt's other groups, then a new one, and then the characters that nobody named. One whom
-// the prompt accepts is offered even if they've been taken off the list.
-fn destinations(
-  shown: BoardResult,
-  answer: Spelled,
-  members: [entries.ListedMember],
-) -> List<Destination> {
+// The prompt's other groups, then a new one, and then the entries that nobody named.
+fn destinations(shown: BoardResult, answer: Spelled, listed: [NamedGroup]) -> List<Destination> {
   others = shown.groups.filter(it => answer.place != :grouped(it.group))
   var found = others.map(it => Destination { group: it.group, name: "{it.name} ({it.size})" })
   found.push(Destination { group: none, name: "A group of its own" })
-  in_cast =
-    members.map(it => NamedGroup { group: :entry(it.member.id), name: it.member.names.name })
-  removed = shown.unclaimed.filter(it => not in_cast.any(other => other.group == it.group))
-  for named in in_cast + removed {
+  for named in listed {
     if not shown.groups.any(it => it.group == named.group) {
       found.push(Destination { group: named.group, name: named.name })
     }
