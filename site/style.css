@@ -55,6 +55,7 @@ fieldset[name=code] { display: contents }
 .goal-crowd { --goal: light-dark(#6d28c4, #c9a6ff) }
 .goal-lone { --goal: light-dark(#0b6b66, #5fdccf) }
 .badge.goal { border: 0; color: var(--goal); background: color-mix(in srgb, var(--goal) 13%, transparent); font-weight: 600 }
+.badge.source { white-space: normal; overflow-wrap: anywhere }
 .prompt { --gap: 0.625rem }
 .prompt .question { font-size: 1.2rem; font-weight: 700; line-height: 1.3; overflow-wrap: anywhere }
 

@@ -2,6 +2,7 @@ import test_tabs { css }
 import server/scenarios { TestClient, wait }
 import ./account { joined, sign_in_by_form }
 import ./entries { host_with_cast, member_named }
+import ./lists { new_ports }
 import ./main { play }
 import ./round { Prompt }
 import ./rounds
@@ -89,6 +90,55 @@ test "a host writes a round, posts it and moves its closing time" with test_tabs
     tab.type("Closing time", "2027-03-05T18:30")
     tab.click("Save time")
     expect tab.has_text(css("hgroup"), "Closes Mar 5, 2027, 6:30 PM (in 4 days)")
+  })
+}
+
+test "changing what a prompt is answered from clears its accepted answers" with test_tabs {
+  play(() => {
+    host = host_with_cast()
+    _ = new_ports(host)
+    id = host.send(Server.drafts.create(two_prompts(host, accepted: ["Pip Tolliver"])))
+    tab = host.open_tab("/rounds/{id}/edit")
+    expect tab.count(css(".chip")) == 1
+    for choice in ["Ports", "Cast", "Ports"] {
+      tab.type("Prompt 2 is answered from", choice)
+      expect tab.count(css(".chip")) == 0
+    }
+
+    if each(false, true) { tab.reload() }
+    tab.click("Save draft")
+    expect tab.texts(css(".source")) == ["Answered from the cast", "Answered from “Ports”"]
+    expect tab.is_visible("No answer is accepted yet.")
+    tab.click("Post round")
+    expect tab.is_visible("Prompt 2 needs at least one accepted answer.")
+
+    tab.click("Edit draft")
+    tab.type("Accepted answers for prompt 2", "pip")
+    expect tab.is_visible("Nothing on the list has that name.")
+    tab.type("Accepted answers for prompt 2", "barnacle")
+    tab.press("enter")
+    tab.click("Save draft")
+    tab.click("Post round")
+    expect tab.is_visible("Accepted: Barnacle Bay") and tab.is_visible("Close now")
+  })
+}
+
+test "a host whose list is deleted while they write is told, and can choose another"
+    with test_tabs {
+  play(() => {
+    host = host_with_cast()
+    _ = new_ports(host)
+    tab = host.open_tab("/rounds/new")
+    tab.type("Prompt 1", "Name a port")
+    tab.type("Goal of prompt 1", "Right and alone")
+    tab.type("Prompt 1 is answered from", "Ports")
+    host.send(Server.lists.delete(Seen.of(lists.list_named(host, "Ports"))))
+    wait(2s)
+    tab.click("Save draft")
+    expect tab.is_visible("The list for prompt 1 has been deleted.")
+    tab.type("Prompt 1 is answered from", "Cast")
+    tab.click("Save draft")
+    expect tab.texts(css(".question")) == ["Name a port"]
   })
 }
 

@@ -3,13 +3,15 @@ import test_tabs { css }
 import server/scenarios { TestClient, anonymous, wait }
 import ./account { joined, signed_in }
 import ./closing { Game, game_of }
+import ./drafts
 import ./entries { Names, host_with_cast, member_named }
 import ./entry { Source }
 import ./main { play }
+import ./results { bars }
 import ./round { Plan, Prompt }
 import ./rulings { counting_as, moving }
 import ./sample
-import ./drafts
+import ./schedule { posting }
 
 with scenarios
 
@@ -360,5 +362,60 @@ test "a player reads every list, and tries an answer against each" with test_tab
     tab.click("Cast")
     wait(1s)
     expect tab.texts(css("output")) == ["Counts as Pip Tolliver."]
+  })
+}
+
+test "the answer sheet says what each prompt is answered from, and has just the round's lists"
+    with test_tabs {
+  play(() => {
+    (host, ann) = (host_with_cast(), joined("ann"))
+    (ports, _) = (new_ports(host), new_list(host, "Ships"))
+    id = host.send(Server.drafts.create(Plan {
+      title: "Week 1",
+      prompts: [
+        Prompt { id: 1, question: "Where from?", source: ports },
+        Prompt { id: 2, question: "With whom?" },
+        Prompt { id: 3, question: "Where to?", source: ports },
+      ],
+    }))
+
+    host.send(posting(host, id))
+    tab = ann.open_tab("/rounds/{id}")
+    expect tab.texts(css(".source"))
+      == ["Answered from “Ports”", "Answered from the cast", "Answered from “Ports”"]
+    expect tab.texts(css("summary")) == ["Ports", "Who's who"]
+    tab.click("Ports")
+    expect tab.texts(css("details[open] strong"))
+      == ["Barnacle Bay", "Gull Rock", "North Light", "South Light"]
+  })
+}
+
+test "a host is told which round uses a list, and is offered only its entries once it's deleted"
+    with test_tabs {
+  play(() => {
+    (game, _) = ports_game()
+    tab = game.host.open_tab("/cast")
+    tab.click("Ports")
+    tab.click("Delete list")
+    tab.click("Delete")
+    expect tab.has_text(css("body"), "That list is used in “Shore leave”, which hasn't closed.")
+
+    game.close_now()
+    tab.click("Delete list")
+    tab.click("Delete")
+    expect tab.texts(css("h1")) == ["The cast"]
+    tab.visit("/rounds/{game.id}")
+    expect tab.texts(css(".source")) == ["Answered from “Ports”"]
+    tab.click("Move “Pip” in prompt 1")
+    expect tab.texts(css("[role=option]"))
+      == ["Gull Rock (3)", "Barnacle Bay (2)", "A group of its own", "North Light", "South Light"]
+    tab.click("Cancel")
+    tab.click("Count “Light” as North Light")
+    expect bars(tab, 1) == [
+      "3 | Gull Rock | +5 each",
+      "2 | Barnacle Bay | +2 each",
+      "2 | North Light | +2 each",
+      "1 | Pip | No match",
+    ]
   })
 }

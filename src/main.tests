@@ -46,6 +46,10 @@ test "a club that was saved before there were lists keeps everything" with scena
     expect tab.texts(css(".cast h2")) == ["Mara Quill", "Mira Quill", "Pip Tolliver"]
     expect tab.texts(css(".cast .badge")) == ["Mara", "The Captain", "Mira", "Pip"]
     expect host.open_tab("/rounds/{draft.id}").is_visible("Accepted: Mara Quill and Pip Tolliver")
+    for summary in [draft, open, closed] {
+      expect host.send(Server.rounds.one(summary.id)).sources.all(it => it.source is :cast)
+    }
+
     expect saved_answers(ann, open.id) == ["Pip", "Barnacle"]
 
     tab.visit("/rounds/{closed.id}")

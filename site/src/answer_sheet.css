@@ -17,4 +17,5 @@ input { max-width: none; min-height: 2.875rem; font-size: 1.05rem }
 }
 @media (max-width: 48rem) { .save-bar { bottom: 4.5rem } }
 
+summary { overflow-wrap: anywhere }
 .cheat-sheet { max-height: 22rem; overflow-y: auto; overflow-wrap: anywhere }

@@ -4,6 +4,7 @@ import icons { Icon }
 import router
 import ../../src/answers { Line }
 import ../../src/entries
+import ../../src/lists { NamedSource }
 import ../../src/rounds { Overview }
 import ./goals { PromptCard, goal_hint }
 import ./turnout { Turnout }
@@ -25,7 +26,7 @@ pub view AnswerSheet(overview: Overview, lines: List<Line>) {
       on.submit={await Server.answers.save(overview.id, form)}
     >
       for i, prompt in overview.plan.prompts {
-        <PromptCard position={i} goal={prompt.goal}>
+        <PromptCard position={i} goal={prompt.goal} source={overview.sources[i]}>
           <label>
             <span class="question">{prompt.question}</span>
             <input
@@ -50,7 +51,9 @@ pub view AnswerSheet(overview: Overview, lines: List<Line>) {
         <p class="muted">
           "Nobody sees your answers until closing, not even the host. You can change them until then. Nicknames count, and small typos are forgiven."
         </p>
-        <CheatSheet/>
+        for i, named in overview.sources if overview.sources.find(named) == i {
+          <CheatSheet named={named}/>
+        }
       </div>
       <Turnout players={overview.players}/>
     </aside>
@@ -71,12 +74,15 @@ view SaveStatus(lines: [Line], is_unsaved: Bool) {
   </p>
 }
 
-// The cast, for a player who has forgotten a name and doesn't want to leave their answers.
-view CheatSheet() {
-  live members = Server.entries.on_list(:cast)
+// One of the round's lists, for a player who has forgotten a name and doesn't want to leave their
+// answers.
+view CheatSheet(named: NamedSource) {
+  live members = Server.entries.on_list(named.source)
 
   <details>
-    <summary>"Who's who"</summary>
+    <summary>
+      if named.source is :cast { "Who's who" } else { {named.name} }
+    </summary>
     <ul class="list cheat-sheet">
       for listed in @members else [] key listed.member.id {
         names = listed.member.names

@@ -9,7 +9,12 @@ import ./ruling_controls { AcceptButton, Bench, MoveButtons }
 pub view BoardCard(board: BoardResult, position: Int, my_id: Str, bench: Bench?) {
   live biggest = board.groups.map(group => group.size).max() else 1
 
-  <PromptCard position={position} goal={board.goal} id="prompt-{position + 1}">
+  <PromptCard
+    position={position}
+    goal={board.goal}
+    source={board.source}
+    id="prompt-{position + 1}"
+  >
     <h2 class="question">{board.question}</h2>
     if board.groups.is_empty() and board.ties.is_empty() {
       <p class="muted">"Nobody answered this one."</p>

@@ -2,15 +2,14 @@
 import drafts as unsaved
 import editing { Draft }
 import router
-import widgets/combobox { Option }
-import ../../src/entries { ListedMember }
 import ../../src/drafts
+import ../../src/lists
 import ../../src/round { Plan }
 import ./layout { FormButtons, Shell }
 import ./plan_fields { PlanFields }
 
 view NewRoundScreen() at "/rounds/new" in Shell {
-  live members = await Server.entries.on_list(:cast)
+  live choices = await Server.lists.all()
   live title = await Server.drafts.next_title()
   var draft = Draft<Plan>.blank().preset((edit new) => {
     editing.enter(edit new.title, @title)
@@ -27,14 +26,14 @@ view NewRoundScreen() at "/rounds/new" in Shell {
       router.replace("/rounds/{id}")
     }
   >
-    <PlanFields plan={edit @draft} characters={options_for(@members)}/>
+    <PlanFields plan={edit @draft} lists={@choices}/>
     <unsaved.Autosave name="round"/>
     <FormButtons label="Save draft" on.cancel={router.push("/rounds")}/>
   </form>
 }
 
 view EditRoundScreen(id: Text) at "/rounds/{id}/edit" in Shell {
-  live members = await Server.entries.on_list(:cast)
+  live choices = await Server.lists.all()
   live plan = await Server.drafts.plan_of(id)
   var draft = Draft.of(@plan)
 
@@ -48,14 +47,10 @@ view EditRoundScreen(id: Text) at "/rounds/{id}/edit" in Shell {
       router.push("/rounds/{id}")
     }
   >
-    <PlanFields plan={edit @draft} characters={options_for(@members)}/>
+    <PlanFields plan={edit @draft} lists={@choices}/>
     <unsaved.Autosave name="round"/>
     <FormButtons label="Save draft" on.cancel={router.push("/rounds/{id}")}/>
   </form>
-}
-
-fn options_for(members: [ListedMember]) -> List<Option> {
-  members.map(listed => Option { value: listed.member.id, label: listed.member.names.name })
 }
 
 view Heading(title: Str) {

@@ -1,6 +1,7 @@
 // How the two kinds of prompt are named and explained.
 import icons { Icon }
 import ../../share/points
+import ../../src/lists { NamedSource }
 import ../../src/round { Goal }
 
 pub table goal_name(goal: Goal) -> Str {
@@ -22,10 +23,21 @@ pub view GoalBadge(goal: Goal) {
   </span>
 }
 
+fn source_hint(named: NamedSource) -> Text {
+  match named.source {
+    :cast => "Answered from the cast"
+    :list(_) => "Answered from “{named.name}”"
+  }
+}
+
 // A card for the prompt at this position, whatever stage its round is at.
-pub view PromptCard(position: Int, goal: Goal, children: view(), ...article) {
+pub view PromptCard(position: Int, goal: Goal, source: NamedSource, children: view(), ...article) {
   <article class="card stack prompt goal-{goal.name}" ...>
-    <p class="row"><GoalBadge goal={goal}/><small class="muted">"Prompt {position + 1}"</small></p>
+    <p class="row">
+      <GoalBadge goal={goal}/>
+      <span class="badge source">{source_hint(source)}</span>
+      <small class="muted">"Prompt {position + 1}"</small>
+    </p>
     children()
   </article>
 }

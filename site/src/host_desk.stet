@@ -18,7 +18,7 @@ pub view HostDesk(overview: Overview) {
   <div class="with-aside">
     <div class="stack">
       for i, prompt in overview.plan.prompts {
-        <PromptCard position={i} goal={prompt.goal}>
+        <PromptCard position={i} goal={prompt.goal} source={overview.sources[i]}>
           <h2 class="question">{prompt.question}</h2>
           if prompt.goal is :lone {
             names = prompt.accepted.filter_map(id => overview.accepted_names.get(id))

@@ -4,12 +4,15 @@ import icons { Icon }
 import text_search
 import extra/sortable { Sortable }
 import widgets/combobox { Option }
+import ../../src/entries
+import ../../src/entry { Source }
+import ../../src/lists { ShownList }
 import ../../src/round { Goal, Plan, Prompt }
 import ./goals { goal_hint, goal_name }
 import ./layout { Field }
 
-// `characters` has an option for each member of the cast.
-pub view PlanFields(edit plan: Draft<Plan>, characters: [Option]) {
+// `lists` has those beside the cast.
+pub view PlanFields(edit plan: Draft<Plan>, lists: [ShownList]) {
   live ids = @plan.prompts.filter_map(prompt => prompt.id.value())
 
   fn move_prompt(move: sortable.Move<Int>) {
@@ -29,7 +32,7 @@ pub view PlanFields(edit plan: Draft<Plan>, characters: [Option]) {
   >
     view row(id) {
       if @ids.find(id) is some(i) {
-        <PromptFields prompt={edit @plan.prompts[i]} number={i + 1} characters={characters}/>
+        <PromptFields prompt={edit @plan.prompts[i]} number={i + 1} lists={lists}/>
         <button
           type="button"
           class="ghost icon"
@@ -54,8 +57,15 @@ table example(goal: Goal) -> Str {
   :lone  => "Name someone who has steered the ship"
 }
 
-view PromptFields(edit prompt: Draft<Prompt>, number: Int, characters: [Option]) {
+view PromptFields(edit prompt: Draft<Prompt>, number: Int, lists: [ShownList]) {
   live goal = @prompt.goal.value() else Goal.crowd
+  live source = @prompt.source.value() else Source.cast
+
+  fn change_source(to: Source) {
+    if to == @source { return }
+    @prompt.source.set(to)
+    @prompt.accepted.clear()
+  }
 
   <div class="prompt-fields">
     <Field
@@ -70,22 +80,62 @@ view PromptFields(edit prompt: Draft<Prompt>, number: Int, characters: [Option])
       </select>
       <small class="muted">{goal_hint(@goal)}</small>
     </div>
+    <SourceField source={@source} number={number} lists={lists} on.change={change_source(value)}/>
     if @goal is :lone {
-      <AcceptedField accepted={edit @prompt.accepted} number={number} characters={characters}/>
+      <AcceptedField accepted={edit @prompt.accepted} number={number} list={@source}/>
     }
   </div>
 }
 
-view AcceptedField(edit accepted: Draft<List<Text>>, number: Int, characters: [Option]) {
+fn option_value(source: Source) -> Text {
+  match source {
+    :cast => "cast"
+    :list(id) => id
+  }
+}
+
+table source_chosen(option: Str) -> Source {
+  "cast" => :cast
+  else   => :list(option)
+}
+
+view SourceField(source: Source, number: Int, lists: [ShownList], on.change: Source) {
+  <label class="source-field">
+    "Answered from"
+    <select
+      aria-label="Prompt {number} is answered from"
+      value={option_value(source)}
+      on.change={on.change(source_chosen(value))}
+    >
+      <option value="cast">"Cast"</option>
+      for list in lists { <option value={list.id}>{list.name}</option> }
+      if source is :list(id) and not lists.any(it => it.id == id) {
+        <option value={id}>"A deleted list"</option>
+      }
+    </select>
+  </label>
+}
+
+view AcceptedField(edit accepted: Draft<List<Text>>, number: Int, list: Source) {
   var search = ""
-  live chosen = @accepted.filter_map(id => characters.first_where(it => it.value == id.text()))
+  live members = Server.entries.on_list(list)
+
+  // Until the list has come, a change would drop what's already accepted.
+  listed = @members else return
+  options = listed.map(it => Option { value: it.member.id, label: it.member.names.name })
 
   <combobox.MultiSelect
     aria-label="Accepted answers for prompt {number}"
     placeholder="Add an accepted answer"
-    chosen={@chosen}
-    options={characters.filter(it => text_search.contains(it.label, @search))}
-    no_options="Nobody in the cast has that name."
+    chosen={@accepted.filter_map(id => options.first_where(it => it.value == id.text()))}
+    options={options.filter(it => text_search.contains(it.label, @search))}
+    no_options={
+      if list is :cast {
+        "Nobody in the cast has that name."
+      } else {
+        "Nothing on the list has that name."
+      }
+    }
     on.search={@search = value}
     on.change={@accepted.set(value.map(it => copy it.value))}
   />
