@@ -31,8 +31,11 @@ pub fn saved_list(db: State, id: Str) -> SavedList {
 }
 
 pub fn has_list(db: State, list: Source) -> Bool {
-  :list(id) = list else return true
-  db.lists.get(id)?.is_deleted == false
+  match list {
+    :cast => true
+    :list(id) => db.lists.get(id)?.is_deleted == false
+    :anything => false
+  }
 }
 
 pub fn check_list(db: State, list: Source) {
@@ -54,11 +57,12 @@ pub fn listed_entry(db: State, id: Str) -> Entry {
   fail calls.not_found("That entry is no longer on the list.")
 }
 
-// The ids of the entries that a host may count an answer to this prompt as, in order of name. The
-// list may have been deleted, and an entry removed if the round's `boards` name it.
+// The ids of the entries that a host may count an answer to this prompt as. Its list may have
+// been deleted, and an entry removed if the round's `boards` name it.
 pub fn entries_to_rule_for(db: State, prompt: Prompt, boards: [Board]) -> List<Text> {
   claim every id: Text { result.has(id) == may_rule_for(db, prompt, boards, id) }
 
+  if prompt.source is :anything { return prompt.own_list().map(it => Text(it.name)) }
   offered = db.entries.all().to_list().filter(((id, saved)) => {
     saved.list == prompt.source and (not saved.is_removed or boards.any(it => it.names_entry(id)))
   })
@@ -67,6 +71,7 @@ pub fn entries_to_rule_for(db: State, prompt: Prompt, boards: [Board]) -> List<T
 }
 
 pub spec fn may_rule_for(db: State, prompt: Prompt, boards: [Board], id: Text) -> Bool {
+  if prompt.source is :anything { return prompt.own_list().any(it => it.name == id) }
   db.entries.row(id) is some(saved)
     and saved.list == prompt.source
     and (not saved.is_removed or boards.any(it => it.names_entry(id)))
@@ -80,13 +85,18 @@ const no_such_round = "There's no such round. The host may have taken it back."
 fn visible_part(user: User, take saved: Round) -> Round? {
   claim if not is_host(user) and result is some(shown) {
     shown.stage is :closed(_)
-      or (shown.stage is :open(_)
-        and every prompt in shown.plan.prompts { prompt.accepted.is_empty() })
+      or (shown.stage is :open(_) and every prompt in shown.plan.prompts {
+        prompt.accepted.is_empty() and prompt.own_lines.is_empty()
+      })
   }
 
   if is_host(user) or saved.stage is :closed(_) { return saved }
   if saved.stage is :draft { return none }
-  for edit prompt in saved.plan.prompts { prompt.accepted.clear() }
+  for edit prompt in saved.plan.prompts {
+    prompt.accepted.clear()
+    prompt.own_lines = ""
+  }
+
   saved
 }
 

@@ -11,7 +11,7 @@ import ./drafts { two_prompts }
 import ./main { play }
 import ./people { invited }
 import ./results { GroupResult, Spelled }
-import ./round { AnswerText, Plan, Prompt }
+import ./round { AnswerText, Plan, Prompt, cabin }
 import ./rounds
 import ./rulings { accepting, moving }
 import ./schedule { open_round, posting }
@@ -89,6 +89,32 @@ test "a player can't tell which answers an open round accepts" with scenarios {
     )
     id = copy bo.send(Server.rounds.list())[0].id
     answer(bo, id, "Pip", "Barnacle")
+    pry([bo, anonymous()], id)
+  })
+}
+
+test "a player can't tell which answers a host typed, or how many" with scenarios {
+  set_time_limit(5m)
+  two_worlds.run(play, worlds => {
+    (host, bo) = (host_with_cast(), joined("bo"))
+    plans = [cabin(), cabin("Hammock")].map(prompt => Plan {
+      title: "Week 1",
+      prompts: [prompt, Prompt { id: 2, question: "Who?" }],
+    })
+
+    _ = worlds.secretly_either(
+      owner: host,
+      outsiders: [copy bo, anonymous()],
+      () => host.post_call(posting(host, host.send(Server.drafts.create(plans[0])))),
+      () => host.post_call(posting(host, host.send(Server.drafts.create(plans[1])))),
+    )
+    id = copy bo.send(Server.rounds.list())[0].id
+    answer(bo, id, "Compass", "Hammock")
+    for list in [entry.Source.cast, :anything, :list(id)] {
+      _ = bo.post_call(Server.entries.on_list(list))
+      _ = bo.post_call(Server.entries.try_answer(list, "Compass"))
+    }
+
     pry([bo, anonymous()], id)
   })
 }

@@ -43,6 +43,6 @@ fn boards_for(db: State, id: Str, saved: Round) -> List<Board> {
       text: try sheet.answers.get(prompt.id),
     }))
 
-    grouping.board_for(prompt, typed, entries.targets(db, prompt.source))
+    grouping.board_for(prompt, typed, entries.targets_for(db, prompt))
   })
 }

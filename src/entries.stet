@@ -5,6 +5,7 @@ import ./access
 import ./entry { Entry, EntryName, Nicknames, Source, TakenNames }
 import ./matching { Target }
 import ./pasting
+import ./round { Prompt }
 import ./state { State }
 import ./typos { spelling_of }
 
@@ -18,12 +19,19 @@ fn Member.new(id: Str, saved: Entry) -> Member {
   Member { id, names: Names { name: saved.name, nicknames: saved.nicknames } }
 }
 
-pub fn targets(db: State, list: Source) -> List<Target> {
+fn targets(db: State, list: Source) -> List<Target> {
   access.entries_on(db, list).map(((id, saved)) => Target(id, saved))
 }
 
+// All that this prompt's answers are matched to.
+pub fn targets_for(db: State, prompt: Prompt) -> List<Target> {
+  if prompt.source is :anything { return prompt.own_list().map(it => Target(it.name, it)) }
+  targets(db, prompt.source)
+}
+
 // This also finds an entry that has been taken off its list.
-pub fn name_of(db: State, id: Str) -> Text {
+pub fn name_of(db: State, list: Source, id: Str) -> Text {
+  if list is :anything { return id }
   db.entries.get(id)?.name else panic("an entry's row is never removed")
 }
 
@@ -43,7 +51,7 @@ export query on_list(_user: User, db: State, list: Source) -> List<ListedMember>
 // The names of the entries that this answer would be closest to if a round closed now.
 export query try_answer(_user: User, db: State, list: Source, answer: EntryName) -> List<Text> {
   access.check_list(db, list)
-  matching.closest_to_typed(answer, targets(db, list)).map(id => name_of(db, id))
+  matching.closest_to_typed(answer, targets(db, list)).map(id => name_of(db, list, id))
 }
 
 export mutation add(_host: Staff, edit db: State, edit tx: Tx, list: Source, names: Names) -> Text {

@@ -13,8 +13,9 @@ pub type ListName = Text
 // keeps its row and its entries, since past results may name them.
 pub data SavedList { name: ListName, is_deleted: Bool = false }
 
-// The list that an entry is on, or that a prompt is answered from.
-pub type Source = cast | list(id: Text)
+// The list that an entry is on, or that a prompt is answered from. A prompt on anything has only
+// its own list, whose entries have no rows and use their names as ids.
+pub type Source = cast | list(id: Text) | anything
 
 pub data Entry {
   name: EntryName,

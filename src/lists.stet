@@ -15,6 +15,7 @@ pub fn named(db: State, source: Source) -> NamedSource {
   name: Text = match source {
     :cast => "Cast"
     :list(id) => db.lists.get(id)?.name else panic("a list's row is never removed")
+    :anything => "Anything"
   }
 
   NamedSource { source, name }

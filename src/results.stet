@@ -57,7 +57,7 @@ export query of_round(_user: User, db: State, id: Text) -> Results? {
 // A group of write-ins is named by the way that most of them were typed.
 pub fn group_name(db: State, saved: Board, group: Group) -> Text {
   match group {
-    :entry(id) => entries.name_of(db, id)
+    :entry(id) => entries.name_of(db, saved.source, id)
     :write_in(_) => commonest_text(saved.answers.filter(answer => answer.place == :grouped(group)))
   }
 }
@@ -86,7 +86,7 @@ pub fn board_result(db: State, saved: Board) -> BoardResult {
         is_accepted: saved.accepted.has(group),
         answers: by_spelling(db, answers),
       })
-      :waiting(ids) => shown.ties.append(ties_between(db, ids, answers))
+      :waiting(ids) => shown.ties.append(ties_between(db, saved, ids, answers))
     }
   }
 
@@ -97,8 +97,9 @@ pub fn board_result(db: State, saved: Board) -> BoardResult {
   shown
 }
 
-fn ties_between(db: State, entry_ids: [Text], answers: [Answer]) -> List<Tie> {
-  between = entry_ids.map(id => NamedGroup { group: :entry(id), name: entries.name_of(db, id) })
+fn ties_between(db: State, saved: Board, entry_ids: [Text], answers: [Answer]) -> List<Tie> {
+  between =
+    entry_ids.map(id => NamedGroup { group: :entry(id), name: group_name(db, saved, :entry(id)) })
   by_spelling(db, answers).map(answer => Tie { answer, between })
 }
 

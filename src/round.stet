@@ -1,6 +1,7 @@
 // One week's game: its prompts, and how far along it is.
 import calls
-import ./entry { Source }
+import ./entry { Entry, Source }
+import ./pasting
 
 pub type Title = Text
   where not it.is_blank() and it.char_count() <= 80, "Enter a title of up to 80 characters."
@@ -12,13 +13,21 @@ pub type Question = Text
 // an accepted answer.
 pub type Goal = crowd | lone
 
-// `accepted` has the ids of the entries that are right answers to a lone prompt.
+// `accepted` has the ids of the entries that are right answers to a lone prompt. If that's on
+// anything, they're the names in `own_lines`, which the host typed as for a paste.
 pub data Prompt {
   key id: Int,
   question: Question,
   goal: Goal = :crowd,
   accepted: List<Text> = [],
   source: Source = :cast,
+  own_lines: Text = "",
+}
+
+pub fn Prompt.has_own_list(self) -> Bool { @source is :anything and @goal is :lone }
+
+pub fn Prompt.own_list(self) -> List<Entry> {
+  if @has_own_list() { pasting.entries_in(@own_lines, :anything) } else { [] }
 }
 
 pub type Prompts = List<Prompt> where 1 <= it.size <= 12, "A round has from 1 to 12 prompts."

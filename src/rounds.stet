@@ -33,8 +33,11 @@ pub data Summary {
 
 export query one(user: User, db: State, id: Text) -> Overview {
   shown = access.round_for(db, user, id)
-  accepted = shown.plan.prompts.flat_map(prompt => copy prompt.accepted)
-  accepted_names = Map.of(accepted, it => (copy it, entries.name_of(db, it)))
+  var accepted_names = Map<Text, Text>()
+  for prompt in shown.plan.prompts {
+    for it in prompt.accepted { accepted_names[it] = entries.name_of(db, prompt.source, it) }
+  }
+
   players = access.player_ids(db, id)
     .map(it => account.name_of(db, it))
     .sorted_by(name => unicode.name_key(name))

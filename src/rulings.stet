@@ -27,7 +27,7 @@ export query of_round(_user: User, db: State, id: Text) -> List<ShownRuling> {
 export query entries_for(host: Staff, db: State, id: Text, position: Int) -> List<NamedGroup> {
   (prompt, boards) = access.boards_to_rule_on(db, host, id, position)
   access.entries_to_rule_for(db, prompt, boards)
-    .map(it => NamedGroup { group: :entry(it), name: entries.name_of(db, it) })
+    .map(it => NamedGroup { group: :entry(it), name: entries.name_of(db, prompt.source, it) })
 }
 
 // Moves the answers that are spelled like `seen` to a group, or with none to a new one of their

@@ -262,9 +262,12 @@ pub fn State.keeps_to_lists(self, boards: [Board], prompts: [Prompt]) -> Bool {
 }
 
 fn State.keeps_to_list(self, saved: Board, prompt: Prompt) -> Bool {
-  saved.answers.all(answer => {
-    answer.place.entry_ids().all(id => @entries.get(id)?.list == prompt.source)
-  })
+  own_list = prompt.own_list()
+  saved.answers.all(answer => answer.place.entry_ids().all(id => if prompt.source is :anything {
+    own_list.any(it => it.name == id)
+  } else {
+    @entries.get(id)?.list == prompt.source
+  }))
 }
 
 // What a change has put on record about one prompt.

@@ -264,6 +264,12 @@ test "an answer only counts as an entry of its prompt's list" {
   expect broken_by("host", before: before, db => put_ruled(edit db, moved)) == rule
 }
 
+test "an answer to a prompt on anything only counts as an entry that the host typed for it" {
+  (goal, id) = (each(round.Goal.crowd, round.Goal.lone), each("a", "c"))
+  prompt = Prompt { id: 1, question: "Who?", goal, source: :anything, own_lines: "c" }
+  expect sample_state().keeps_to_list(board_of(goal, id), prompt) == (goal is :lone and id == "c")
+}
+
 test "each change to a board leaves a ruling" {
   rule = "each change to a board leaves a ruling"
   lone = board_of(:lone, "a a b")

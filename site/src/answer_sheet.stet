@@ -52,7 +52,7 @@ pub view AnswerSheet(overview: Overview, lines: List<Line>) {
           "Nobody sees your answers until closing, not even the host. You can change them until then. Nicknames count, and small typos are forgiven."
         </p>
         for i, named in overview.sources if overview.sources.find(named) == i {
-          <CheatSheet named={named}/>
+          if named.source is not :anything { <CheatSheet named={named}/> }
         }
       </div>
       <Turnout players={overview.players}/>

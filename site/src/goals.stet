@@ -27,6 +27,7 @@ fn source_hint(named: NamedSource) -> Text {
   match named.source {
     :cast => "Answered from the cast"
     :list(_) => "Answered from “{named.name}”"
+    :anything => "Answer with anything"
   }
 }
 

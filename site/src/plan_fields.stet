@@ -8,6 +8,7 @@ import ../../src/entries
 import ../../src/entry { Source }
 import ../../src/lists { ShownList }
 import ../../src/round { Goal, Plan, Prompt }
+import ./entry_forms { LinesField }
 import ./goals { goal_hint, goal_name }
 import ./layout { Field }
 
@@ -65,6 +66,7 @@ view PromptFields(edit prompt: Draft<Prompt>, number: Int, lists: [ShownList]) {
     if to == @source { return }
     @prompt.source.set(to)
     @prompt.accepted.clear()
+    @prompt.own_lines.set("")
   }
 
   <div class="prompt-fields">
@@ -81,7 +83,13 @@ view PromptFields(edit prompt: Draft<Prompt>, number: Int, lists: [ShownList]) {
       <small class="muted">{goal_hint(@goal)}</small>
     </div>
     <SourceField source={@source} number={number} lists={lists} on.change={change_source(value)}/>
-    if @goal is :lone {
+    if @goal is :lone and @source is :anything {
+      <LinesField
+        label="Accepted answers for prompt {number}"
+        most={50}
+        value={edit @prompt.own_lines}
+      />
+    } else if @goal is :lone {
       <AcceptedField accepted={edit @prompt.accepted} number={number} list={@source}/>
     }
   </div>
@@ -91,12 +99,14 @@ fn option_value(source: Source) -> Text {
   match source {
     :cast => "cast"
     :list(id) => id
+    :anything => "anything"
   }
 }
 
 table source_chosen(option: Str) -> Source {
-  "cast" => :cast
-  else   => :list(option)
+  "cast"     => :cast
+  "anything" => :anything
+  else       => :list(option)
 }
 
 view SourceField(source: Source, number: Int, lists: [ShownList], on.change: Source) {
@@ -108,7 +118,12 @@ view SourceField(source: Source, number: Int, lists: [ShownList], on.change: Sou
       on.change={on.change(source_chosen(value))}
     >
       <option value="cast">"Cast"</option>
-      for list in lists { <option value={list.id}>{list.name}</option> }
+      <option value="anything">"Anything"</option>
+      if not lists.is_empty() {
+        <optgroup label="Lists">
+          for list in lists { <option value={list.id}>{list.name}</option> }
+        </optgroup>
+      }
       if source is :list(id) and not lists.any(it => it.id == id) {
         <option value={id}>"A deleted list"</option>
       }
