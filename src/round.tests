@@ -102,6 +102,29 @@ test "a host types from 1 to 50 accepted answers, under the rules for a paste" {
   })
 }
 
+// Each line has the most names, which have the most letters, which have the most bytes.
+fn longest_lines(count: Int) -> Text {
+  names = List.filled_by(count, i => Text("{i.zero_pad(3)}{"𠀀".repeat(57)}"))
+  names.map(name => List.filled(21, name).join(" | ")).join("\n")
+}
+
+test "the longest paste is taken, and the longest round can be edited" {
+  set_time_limit(120s)
+  play(() => {
+    host = host_with_cast()
+    host.send(Server.entries.paste(:cast, longest_lines(500)))
+    prompts = List.filled_by(12, id => Prompt { ..cabin(longest_lines(50)), id })
+    id = host.send(Server.drafts.create(Plan {
+      title: "Long",
+      prompts: Prompts.of(prompts) else never,
+    }))
+
+    plan = host.send(Server.drafts.plan_of(id))
+    expect host.send(Server.drafts.save(id, Edit.of(plan, Plan { ..plan, title: "Longest" }))).title
+      == "Longest"
+  })
+}
+
 test "what a host typed is cleared when a draft's prompt changes to a list, and is on no list" {
   play(() => {
     host = host_with_cast()

@@ -22,6 +22,8 @@ import ./state { database }
 pub fn config() -> http.Config {
   http.Config {
     logged_params: ["id"],  // The log shows each mutation's id, so it mustn't be a secret.
+    // The longest round's typed answers take 3.3 MB, and an edit sends them as they were too.
+    max_body: 8_000_000,
   }
 }
 
