@@ -5,7 +5,7 @@ import ./access
 import ./board { Board }
 import ./entries
 import ./grouping { Typed }
-import ./round { Round }
+import ./round { Prompt, Round }
 import ./scoring
 import ./state { database, State }
 
@@ -26,6 +26,9 @@ fn close_if_due(edit db: State, edit tx: Tx, id: Str) {
 }
 
 fn close(edit db: State, id: Str, saved: Round, at: Moment) {
+  // These are the round's first boards, so they need no ruling.
+  claim (old db).boards.row(id) is none
+
   db.rounds.put(id, Round { plan: saved.plan, stage: :closed(at) })
   boards = boards_for(db, id, saved)
   db.scores.insert(id, scoring.scores_of(boards))
@@ -43,6 +46,12 @@ fn boards_for(db: State, id: Str, saved: Round) -> List<Board> {
       text: try sheet.answers.get(prompt.id),
     }))
 
-    grouping.board_for(prompt, typed, entries.targets_for(db, prompt))
+    board_for(db, prompt, typed)
   })
+}
+
+fn board_for(db: State, prompt: Prompt, typed: [Typed]) -> Board {
+  claim db.keeps_to_list(result, prompt)
+
+  grouping.board_for(prompt, typed, entries.targets_for(db, prompt))
 }

@@ -25,6 +25,14 @@ fn targets(db: State, list: Source) -> List<Target> {
 
 // All that this prompt's answers are matched to.
 pub fn targets_for(db: State, prompt: Prompt) -> List<Target> {
+  claim every target in result {
+    if prompt.source is :anything {
+      prompt.own_list().any(it => it.name == target.id)
+    } else {
+      db.entries.row(target.id)?.list == prompt.source
+    }
+  }
+
   if prompt.source is :anything { return prompt.own_list().map(it => Target(it.name, it)) }
   targets(db, prompt.source)
 }

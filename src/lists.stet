@@ -57,6 +57,10 @@ fn check_name_is_free(db: State, id: Str, name: Str) {
 }
 
 fn check_not_used(db: State, id: Text) {
+  claim succeeds == every (_, saved) in db.rounds.entries() {
+    saved.stage is :closed(_) or every prompt in saved.plan.prompts { prompt.source != :list(id) }
+  }
+
   for saved in db.rounds.all().values() {
     if saved.stage is not :closed(_) and saved.plan.prompts.any(it => it.source == :list(id)) {
       fail calls.invalid("That list is used in “{saved.plan.title}”, which hasn't closed.")

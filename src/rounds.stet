@@ -32,6 +32,13 @@ pub data Summary {
 }
 
 export query one(user: User, db: State, id: Text) -> Overview {
+  // Until it closes, a player is sent no accepted answer, and nothing that counts them.
+  claim if succeeds and not access.is_host(user) and result.stage is not :closed(_) {
+    result.accepted_names.is_empty() and every prompt in result.plan.prompts {
+      prompt.accepted.is_empty() and prompt.own_lines.is_empty()
+    }
+  }
+
   shown = access.round_for(db, user, id)
   var accepted_names = Map<Text, Text>()
   for prompt in shown.plan.prompts {

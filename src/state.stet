@@ -231,18 +231,22 @@ pub State is saved_state.Stored {
 
 // The leaderboard and the rulings rely on this.
 pub spec fn State.is_valid(self) -> Bool {
-  every id: Text {
-    is_closed = @rounds.row(id)?.stage is some(:closed(_))
-    (@scores.row(id) is not none) == is_closed
-      and (@boards.row(id) is not none) == is_closed
-      and (not is_closed or @boards.row(id)?.size == @rounds.row(id)?.plan.prompts.size)
-  }
+  every id: Text { @is_valid_round(id) }
+}
+
+spec fn State.is_valid_round(self, id: Str) -> Bool {
+  is_closed = @rounds.row(id)?.stage is some(:closed(_))
+  (@scores.row(id) is not none) == is_closed
+    and (@boards.row(id) is not none) == is_closed
+    and (not is_closed or @boards.row(id)?.size == @rounds.row(id)?.plan.prompts.size)
 }
 
 pub proof fn new_state_is_valid() { claim State {}.is_valid() }
 
 // A closed round has scores, and a board for each prompt. Any other has neither.
 fn State.has_results_due(self, round_id: Str) -> Bool {
+  claim result == @is_valid_round(round_id)
+
   if @rounds.get(round_id) is some(saved) and saved.stage is :closed(_) {
     @scores.has(round_id) and @boards.get(round_id)?.size == saved.plan.prompts.size
   } else {
@@ -261,7 +265,7 @@ pub fn State.keeps_to_lists(self, boards: [Board], prompts: [Prompt]) -> Bool {
   every i in 0..min(boards.size, prompts.size) { @keeps_to_list(boards[i], prompts[i]) }
 }
 
-fn State.keeps_to_list(self, saved: Board, prompt: Prompt) -> Bool {
+pub fn State.keeps_to_list(self, saved: Board, prompt: Prompt) -> Bool {
   own_list = prompt.own_list()
   saved.answers.all(answer => answer.place.entry_ids().all(id => if prompt.source is :anything {
     own_list.any(it => it.name == id)
