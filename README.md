@@ -1,14 +1,30 @@
 # Match the Fandom
 
-A fan club's weekly guessing game. A host keeps the series' cast and posts a round of prompts, and players type hidden answers. At closing the app groups the answers by character, forgiving small typos. Some prompts reward matching the crowd, and others being right and alone. The host rules on answers that could be either of two characters, and a leaderboard adds it all up. NOTES.md has the rules.
+A fan club's weekly guessing game. A host keeps the series' cast and other lists, such as episodes or places, and posts a round of prompts. Each is answered from one list, or with anything, and players type hidden answers. At closing the app groups the answers by the entry that they name, forgiving small typos. Some prompts reward matching the crowd, and others being right and alone. The host rules on answers that could be either of two entries, and a leaderboard adds it all up. NOTES.md has the rules.
 
 ## Starting it
 
     ADMIN_EMAIL=you@example.com ADMIN_PASSWORD='a long password' stet run --watch
 
-Open http://127.0.0.1:8081 and sign in as that admin, who is the first host. Add your characters, or press "Try a sample series", and post a round. Hosts don't play, so create a second account to answer it. Its code is printed in the terminal, in place of being mailed. `stet run --watch` and `stet test` need Node 22.15 or later.
+Open http://127.0.0.1:8081 and sign in as that admin, who is the first host. Add or paste your characters, or press "Try a sample series", and post a round. Hosts don't play, so create a second account to answer it. Its code is printed in the terminal, in place of being mailed. `stet run --watch` and `stet test` need Node 22.15 or later.
 
 Anyone with an email address can join, so one person with two addresses could match themselves. To have hosts invite everyone, change share/joining.stet. Admins give roles on the People screen, and can demote or disable each other.
+
+## Where grouping can be wrong
+
+**A run-in "the" is a guess.** "ThePip" and "Theo" look alike, so the prompt's list decides, and nothing warns the host when it's wrong:
+- A word that only begins with those letters can lose them, so "Theory" counts for a Rory.
+- If the whole answer is near a name, a real "the" can be kept. "TheActor" counts for a Hector, and "Therin" goes to Theron without waiting against a Ron.
+- A write-in loses its run-in "the" only if someone gave exactly the rest. So "TheSeagull" joins "seagull" but not "seagul", and "theme" joins "me".
+
+A host can move the first two kinds, and can join "TheSeagull" to "seagul". A player avoids the guess by typing "the" as a word.
+
+**A host can't split answers that are spelled alike,** since a ruling moves them all. On one prompt, those are answers that differ only in:
+- Case, accents, spaces or punctuation, such as "Rosé" and "rose", or "C++" and "C". An emoji beside letters doesn't count either.
+- The punctuation in or before a number, such as "1.12" and "11.2", or "-1" and "1". "1x12" and "11x2" are different.
+- A leading "the" that was dropped, such as "The Who" and "who", "theme" and "me", or "Theory" and "Ory" where there's a Rory.
+
+Answers that were joined as typos of each other, or as two names of one entry, can be split.
 
 ## What's proved
 
@@ -16,40 +32,48 @@ Of every mutation and job, by the rules in src/state.stet, which are also checke
 - Only a player can change their own answers, and only before the closing time.
 - A posted round's prompts don't change, and a closed round doesn't reopen. A posted round can be taken back only while it has no answers.
 - Every closed round has scores and a board of answers for each prompt, and no other round has either. A new release checks that of the saved rows before it starts.
-- At closing, each board gets its prompt's question, goal and accepted characters, and just the answers that the players had saved, each once and under its own player.
+- At closing, each board gets its prompt's question, goal, list and accepted answers, and just the answers that the players had saved, each once and under its own player.
 - After that only a host can change a board, and only where its answers are and what a lone prompt accepts. Answers that are spelled alike are never split up.
 - Each such change saves a ruling of that kind on that prompt. A ruling has its host and its time, and is never changed.
 - A round's saved scores are worked out again whenever its boards change.
-- Only a host changes the cast or a round, apart from closing one that's due. A character who is taken off the list stays saved, for the results that name them.
+- An answer only ever counts as, or waits between, entries of its own prompt's list, at closing and after every ruling. For a lone prompt on anything, that's what the host typed. A crowd prompt on anything has only write-ins. An entry never moves to another list.
+- A change to a list or an entry changes no round's boards or scores. A new name does show in past results.
+- Only a host changes a list or a round, apart from closing one that's due. A deleted list and a removed entry stay saved, for the results that name them.
 
 Of the functions that decide:
 - A sheet holds only what its player sent, and leaves a prompt out only if that's blank.
-- An answer's spelling is its letters, with or without a leading "the". That choice never takes it further from the cast's names than it was as typed, and never changes a name that was typed correctly. The word "the" is dropped if it's set apart, unless it completes a name exactly.
+- An answer's spelling is its letters, with or without a leading "the". That choice never takes it further from the list's names than it was as typed, and never changes a name that was typed correctly. The word "the" is dropped if it's set apart, unless it completes a name exactly.
 - Two answers to a prompt that have the same letters are spelled alike, unless just one sets its "the" apart and the letters are near a name, as with "the Ron" and "Theron".
-- Grouping puts an answer with its one closest character, and has it wait if several are closest. Write-ins that are spelled alike share a group, and each is within a small typo of the spelling that its group is known by.
-- A host may choose just these for an answer: another group on its board, a new one, or anyone who has ever been in the cast.
+- An answer that has numbers is only near a name that has the same numbers, or none.
+- Grouping puts an answer with its one closest entry, and has it wait if several are closest. Write-ins that are spelled alike share a group, and each is within a small typo of the spelling that its group is known by.
+- A host may choose just these for an answer: another group on its board, a new one, or an entry of its prompt's list. A removed entry is allowed only if the round's boards name it.
+- The check before a list is deleted passes just if no draft or open round uses it.
 - Regrouping moves every answer with the chosen spelling, and changes nothing else. Accepting or rejecting a group changes only that.
 - Each answer scores what NOTES.md says. Answers in one group score alike, a bigger crowd never scores less, and an answer that waits scores nothing.
 - A player's round is the sum of their answers. A round's scores list just those who answered, and count just the answers that wait. Its winners are all who scored most, unless nobody scored.
 - The all-time leaderboard has everyone who has scored, with the sum of their saved points in every closed round. A rank is one more than the number of players who are ahead.
 
 Of what stays hidden:
+- A round that a player reads before closing comes with no accepted answers and none of the lines that the host typed, so there's nothing in it to count. That no other reply gives them away is only tested.
 - Only two functions can read a player's saved sheet of answers. One gives a user nothing unless they own the sheet, and the other gives nothing until the round has closed.
-- Other code could still compare a sheet with a guess. So five queries are proved to reply alike whatever is on someone else's sheet: your own answers, the list of rounds, the results, the rulings and the leaderboard (src/privacy.stet).
+- Other code could still compare a sheet with a guess. So six queries are proved to reply alike whatever is on someone else's sheet: your own answers, the list of rounds, the results, the rulings, the entries that a host may rule for and the leaderboard (src/privacy.stet).
 
 The proofs take Stet's store on trust, and say nothing of a call that panics. Apart from the check at a start, they don't cover what an earlier release saved.
 
 ## What's only tested
 
-- Which letters an answer has once its case, accents, spaces and punctuation are gone, whether it sets a "the" apart, and that one which is run in, as in "ThePip", is dropped.
-- That each of a character's names and nicknames is among those that answers are compared with.
-- Counting typos, which decides who is closest. The count is compared with the textbook algorithm.
+- Which letters an answer has once its case, accents, spaces and punctuation are gone, which numbers it has, whether it sets a "the" apart, and that one which is run in, as in "ThePip", is dropped.
+- That every entry of the prompt's list, by each of its names and nicknames, is among those that answers are compared with.
+- Reading a paste or a host's typed answers, with their limits and their messages, and that names on a list and of lists aren't repeated.
+- That a draft accepts only entries of each prompt's list, and can't use a deleted one.
+- Counting typos, which decides which is closest. The count is compared with the textbook algorithm.
 - That a misspelled write-in does join a commoner one, and that one with a different number doesn't.
-- That valid answers and rulings are saved, and that a round closes on time, after a restart too, and is grouped by the cast as it is then.
+- That valid answers and rulings are saved, and that a round closes on time, after a restart too, and is grouped by its lists as they are then.
+- That a club which was saved before there were lists keeps everything. src/club_before_lists/ has one that the earlier build wrote.
 - That a ruling is applied to the answer or the group that the host chose, and that its words name those.
 - The leaderboard's last four rounds, and its counts of wins, rounds played and ranks climbed. How a board is turned into the results that the page shows.
-- That no other reply gives away a player's answer early, and that none gives away a draft, an accepted answer or an email address. Each scene is played twice with a different secret, and the replies to reads and writes are compared. Closing a round is left out for answers, since it's meant to reveal them. Timing and mail aren't compared.
-- The screens, signing in, and what happens with stale screens, races, lost replies and crashes. A usual run tries the two races in only about ten orders each, and `stet test FILE --for 3m` runs them thousands of times.
+- That no other reply gives away a player's answer early, and that none gives away a draft, an accepted answer, how many answers a host typed or an email address. Each scene is played twice with a different secret, and the replies to reads and writes are compared. Closing a round is left out for answers, since it's meant to reveal them. Timing and mail aren't compared.
+- The screens, signing in, and what happens with stale screens, races, lost replies and crashes. A usual run tries the four races in only about ten orders each, and `stet test FILE --for 3m` runs them thousands of times.
 
 That only a host can set someone else's name isn't proved, but is checked at each change.
 
@@ -57,16 +81,20 @@ That only a host can set someone else's name isn't proved, but is checked at eac
 
 Nothing else is saved while a round is being closed. On one machine that took about 2 seconds for 1,000 players, 12 prompts and 1,400 names and nicknames, with 3 answers in 10 being write-ins. With 2,000 players, 3,300 names and every answer different, it took about 10 seconds, and "Close now" was refused as too much work. A round like it still closed at its closing time.
 
+That time grows with the number of different answers times the number of names on the prompt's list. With 12 prompts and 60 players whose answers all differed, a list of 500 entries with 2 nicknames each took 0.2 seconds. The longest paste, in which each has 20 nicknames of 60 letters, took 2.6 seconds, or 5 in Cyrillic. Pasting it or reading it took 0.1 seconds at most.
+
 ## Finding your way
 
-- src/ is the server. state.stet has the tables and their rules, and access.stet says who may see what. An answer goes through typos, matching, grouping and scoring.stet, which are plain functions. routes.stet lists the files that the page calls.
+- src/ is the server. state.stet has the tables and their rules, and access.stet says who may see what. An answer goes through typos, matching, grouping and scoring.stet, which are plain functions. lists.stet and entries.stet keep the lists, and pasting.stet reads lines of entries. routes.stet lists the files that the page calls.
 - site/src/ is the page, which starts in app.stet. A file's styles are beside it.
 - Run `stet prove --thorough` and `stet test --thorough --scripts` before you land a change, and `stet accept` if it changes a saved type.
 
-The page uses Stet's look, data table, sortable list, dialogs, menus, tabs, toasts, tooltips and comboboxes. Two that might have fitted were left. The answer field isn't a combobox, since suggestions would steer the crowd. Rounds and the short lists of scores aren't data tables, since each has one fixed order and no columns to compare.
+The page uses Stet's look, data table, sortable list, dialogs, menus, tabs, toasts, tooltips and comboboxes. Some that might have fitted were left. The answer field isn't a combobox, since suggestions would steer the crowd. Rounds and the short lists of scores aren't data tables, since each has one fixed order and no columns to compare. A paste and a prompt's typed answers are plain text areas and not MultiSelect's chips, since a message names a line by its number.
 
 ## Putting it online
 Stet's pages are experimental.
+
+A club from before there were lists opens as it is. Once this version has saved to it, the earlier one may refuse it, so take a backup first.
 
 For a hosting service, run `stet release --verify --target x86_64-linux-gnu` and then `stet deploy docker`, which adds a Dockerfile and out/backup. Ship everything in out/, and give it these settings. `stet doc DEPLOY BACKUPS` has the rest.
 - HOST=0.0.0.0 serves other machines, and PORT is 8080 by default. HOSTS lists the names that people call it by, separated by commas, such as notes.example.com or a router's nas.lan or nas.fritz.box. The server refuses any other, apart from an address or a local name such as localhost.
