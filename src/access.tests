@@ -110,11 +110,6 @@ test "a player can't tell which answers a host typed, or how many" with scenario
     )
     id = copy bo.send(Server.rounds.list())[0].id
     answer(bo, id, "Compass", "Hammock")
-    for list in [entry.Source.cast, :anything, :list(id)] {
-      _ = bo.post_call(Server.entries.on_list(list))
-      _ = bo.post_call(Server.entries.try_answer(list, "Compass"))
-    }
-
     pry([bo, anonymous()], id)
   })
 }
@@ -164,7 +159,7 @@ fn remove_cast(host: TestClient) {
   }
 }
 
-// Has each outsider send the writes whose arguments two_worlds can't make up. Those that take a
+// Has each outsider send the calls whose arguments two_worlds can't make up. Those that take a
 // round are aimed at this one, and guess that Pip is one of its answers.
 fn pry(outsiders: [TestClient], id: Str) {
   (admin, _) = (signed_in("admin"), joined("forgetful"))
@@ -186,7 +181,15 @@ fn pry(outsiders: [TestClient], id: Str) {
     _ = outsider.post_call(Server.rulings.regroup(id, 0, Seen.of(spelled), none))
     _ = outsider.post_call(Server.rulings.set_accepted(id, 1, Seen.of(shown), false))
     _ = outsider.post_call(Server.schedule.move_closing(id, Edit.of(closes, closes + 1h)))
+    _ = outsider.post_call(Server.rulings.entries_for(id, 0))
     _ = outsider.post_call(Server.sample.load())
+    for list in [entry.Source.cast, :anything, :list(id)] {
+      _ = outsider.post_call(Server.entries.on_list(list))
+      guesses: [entry.EntryName] = ["Pip", "Mora", "Compass"]
+      for guess in guesses {
+        _ = outsider.post_call(Server.entries.try_answer(list, guess))
+      }
+    }
 
     // The link is for a spare account, since an outsider's own would sign them out.
     since = checkpoint()

@@ -27,6 +27,9 @@ pub data Prompt {
 pub fn Prompt.has_own_list(self) -> Bool { @source is :anything and @goal is :lone }
 
 pub fn Prompt.own_list(self) -> List<Entry> {
+  // So every answer to a crowd prompt on anything is a write-in.
+  claim if @goal is :crowd { result.is_empty() }
+
   if @has_own_list() { pasting.entries_in(@own_lines, :anything) } else { [] }
 }
 
