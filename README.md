@@ -81,7 +81,7 @@ That only a host can set someone else's name isn't proved, but is checked at eac
 
 Nothing else is saved while a round is being closed. On one machine that took about 2 seconds for 1,000 players, 12 prompts and 1,400 names and nicknames, with 3 answers in 10 being write-ins. With 2,000 players, 3,300 names and every answer different, it took about 10 seconds, and "Close now" was refused as too much work. A round like it still closed at its closing time.
 
-That time grows with the number of different answers times the number of names on the prompt's list. With 12 prompts and 60 players whose answers all differed, a list of 500 entries with 2 nicknames each took 0.2 seconds. The longest paste, in which each has 20 nicknames of 60 letters, took 2.6 seconds, or 5 in Cyrillic. Pasting it or reading it took 0.1 seconds at most.
+That time grows with the number of different answers times the number of names on the prompt's list. With 12 prompts and 60 players whose answers all differed, a list of 500 entries with 2 nicknames each took 0.2 seconds. The longest paste, in which each has 20 nicknames of 60 letters, took 3 or 4 seconds, and up to 9 in other alphabets. Pasting it or reading it took about 0.1 seconds.
 
 ## Finding your way
 
