@@ -3,8 +3,8 @@
 ## Open questions
 Each says what the app does for now.
 
-- **Does renaming a list or an entry show in closed rounds?** Yes, as it always has for a character, so that a misspelled name can be mended. No answer moves, and no score changes.
-- **Is "Episode 01" the same as "Episode 1"?** No. Numbers are compared digit by digit, as they are for write-ins, so a host who expects both should give one as a nickname. For the same reason "1.12" and "11.2" are one name, and a list can't have both. "1x12" and "11x2" are two.
+- **Is an open round one of a list's "latest eight rounds"?** No. Not even a host may see its answers (rule 1), so "Answers that matched nothing" reads the latest eight that have closed.
+- **What if a row has stopped matching nothing by the time that a host adds it,** as when another host got there first? Nothing changes, and the message says what its text matches now. Giving it to a second entry would make that answer wait for a ruling (rule 16).
 
 ## Rules that must always hold
 The cast is a list like any other, whose entries are the characters.
@@ -31,6 +31,13 @@ The game:
 13. An answer never counts as an entry of any list but its own prompt's, whether the app or a host put it there.
 14. No change to a list alters a closed round's groups or scores.
 
+A list's "Answers that matched nothing":
+
+15. A row counts only answers to prompts on its own list.
+16. Once a row is added to an entry, trying its text gives that entry.
+17. Adding a row changes nothing but that entry's nicknames.
+18. Only a host sees the rows, or adds one.
+
 ## Other rules that a user would notice
 The owner has decided these, which the brief left open:
 - A player can change or clear their answers until closing.
@@ -41,6 +48,8 @@ The owner has decided these, which the brief left open:
 - A typo is one letter added, dropped or changed, or two neighbors swapped. An answer of 3 to 7 letters is forgiven one, a longer one two, and a shorter one none.
 - A "the" that's set apart is dropped, so "the Ron" is Ron even beside a Theron. Only a stray space in a name that's otherwise exact is let off, as in "The resa". One that's run in is dropped unless the whole answer is within a small typo of a name on the prompt's list, and the rest is no nearer to any. A write-in such as "theme" keeps its "the", unless someone answered that prompt with the rest, as "me".
 - A round counts while an answer waits for a ruling. That answer scores nothing yet, and the round and the leaderboard say that their scores may change.
+- A list's or an entry's new name shows in closed rounds, so that a misspelled name can be mended. No answer moves, and no score changes.
+- "Episode 01" isn't "Episode 1". Numbers are compared digit by digit, as they are for write-ins, so a host who expects both should give one as a nickname. For the same reason "1.12" and "11.2" are one name, and a list can't have both. "1x12" and "11x2" are two.
 
 Lists:
 - A host can make, rename and delete lists beside the cast. Players can read every list, and try an answer against it.
@@ -50,6 +59,14 @@ Lists:
 - A host can paste up to 500 entries at once into any list. Each line is a name and then any nicknames, parted by "|". Blank lines, empty nicknames and spaces around a name or a nickname are skipped. If a line breaks a rule or repeats a name, nothing is added, the text stays, and the message gives the first such line's number, counting blank lines, and the reason.
 - An entry can't be removed while a draft or an open round accepts it.
 - A list can't be deleted while a draft or an open round uses it, and the message names that round. Closed rounds still show a deleted list's name and its entries.
+
+Answers that matched nothing:
+- Each list's screen shows a host the answers to prompts on that list that would be write-ins on the list as it is now. That includes one that a host has moved by hand, but not one that would wait between entries.
+- They come from the latest eight closed rounds that have a prompt on the list, whether or not anyone answered it.
+- Answers that are spelled alike share a row, whichever of those prompts they were given to. So "TheSeagull" joins a "seagull" from another week. A typo has a row of its own.
+- A row shows the commonest way that its answers were typed, and how many there were. The most given row comes first. All ties go by the alphabet, ignoring case, accents, spaces and punctuation.
+- Twenty rows show at first, and the host can ask for the rest. With none, the section is left out. It never pushes the list off the first screen.
+- From a row, a host picks one of the list's entries, and the row's text is added after the nicknames that the entry has by then. Every row that now matches goes. That's refused, with the reason, if the entry has 20 nicknames or has been removed.
 
 Rounds:
 - A round has 1 to 12 prompts, and closes within a year. A lone prompt needs an accepted answer before it's posted. Several rounds can be open at once.
