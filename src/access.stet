@@ -209,6 +209,20 @@ pub fn scores_by_closing(db: State) -> List<Scores> {
   closings(db).map(((_, id)) => db.scores.get(id) else panic("closing a round scores it"))
 }
 
+// The boards of the prompts on this list, in the latest `round_count` closed rounds that have one.
+pub fn latest_boards_on(db: State, _host: Staff, list: Source, round_count: Size) -> List<Board> {
+  var found = List<Board>(), rounds_found = 0
+  for (_, id) in reverse closings(db) {
+    if rounds_found == round_count { break }
+    saved = db.boards.get(id) else panic("closing a round saves its boards")
+    on_list = saved.filter(it => it.source == list)
+    if not on_list.is_empty() { rounds_found += 1 }
+    found.append(on_list)
+  }
+
+  found
+}
+
 // When each closed round closed, and its id, in order.
 fn closings(db: State) -> List<(Moment, Text)> {
   claim every player_id: Text {

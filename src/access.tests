@@ -17,6 +17,7 @@ import ./rulings { accepting, moving }
 import ./schedule { open_round, posting }
 import ./sample
 import ./reset
+import ./unmatched
 
 // This fails if a user can see or change what's another's, or use what's only for staff. It finds
 // each export by itself, so keep it as the app grows. If the app is meant to share
@@ -185,6 +186,7 @@ fn pry(outsiders: [TestClient], id: Str) {
     _ = outsider.post_call(Server.sample.load())
     for list in [entry.Source.cast, :anything, :list(id)] {
       _ = outsider.post_call(Server.entries.on_list(list))
+      _ = outsider.post_call(Server.unmatched.on_list(list))
       guesses: [entry.EntryName] = ["Pip", "Mora", "Compass"]
       for guess in guesses {
         _ = outsider.post_call(Server.entries.try_answer(list, guess))
@@ -218,7 +220,7 @@ const only_for_admins = """
 
 const only_for_hosts = """
   /_calls/people/* /_calls/drafts/* /_calls/schedule/* /_calls/closing/* /_calls/entries/*
-  /_calls/lists/* /_calls/rulings/* /_calls/sample/*
+  /_calls/lists/* /_calls/rulings/* /_calls/sample/* /_calls/unmatched/*
   except /_calls/rulings/of_round /_calls/entries/on_list /_calls/entries/try_answer /_calls/lists/all
   """
 

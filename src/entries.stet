@@ -19,7 +19,7 @@ fn Member.new(id: Str, saved: Entry) -> Member {
   Member { id, names: Names { name: saved.name, nicknames: saved.nicknames } }
 }
 
-fn targets(db: State, list: Source) -> List<Target> {
+pub fn targets(db: State, list: Source) -> List<Target> {
   access.entries_on(db, list).map(((id, saved)) => Target(id, saved))
 }
 

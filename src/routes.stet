@@ -17,6 +17,7 @@ import ./rulings
 import ./sample
 import ./schedule
 import ./state { database }
+import ./unmatched
 
 // To keep one user from filling the server, add `calls_per_tenant` (`stet doc OVERLOAD`).
 pub fn config() -> http.Config {
@@ -43,6 +44,7 @@ pub fn add(edit router: backend.Router) {
   rulings.add_routes(edit router)
   sample.add_routes(edit router)
   schedule.add_routes(edit router)
+  unmatched.add_routes(edit router)
   backend.add_sign_out(edit router, database)
   router.background(() => closing.close_rounds_on_time())
   router.background(() => account_mail.send_codes(database))
