@@ -1,13 +1,15 @@
-import calls { Edit, Seen }
+import calls { Edit, ExportCall, Seen }
+import tasks
 import server/scenarios { TestClient, anonymous, wait }
 import ./account { joined }
 import ./answers { Line }
 import ./closing { Game }
 import ./drafts
 import ./entries { Names, member_named }
-import ./lists { host_with_sample, list_named }
+import ./lists { host_with_sample, list_named, member_on }
 import ./main { play }
 import ./matching { small_cast }
+import ./people { invited }
 import ./round { AnswerText, Plan, Prompt, Prompts }
 import ./rulings { counting_as }
 import ./schedule { posting }
@@ -19,7 +21,7 @@ fn described(rows: [Row]) -> List<Text> { rows.map(row => Text("{row.text} {row.
 
 // ## Making rows
 
-fn rows_for(texts: [Text]) -> List<Text> { described(rows_of(texts, small_cast())) }
+fn rows_for(texts: [EntryName]) -> List<Text> { described(rows_of(texts, small_cast())) }
 
 test "a name, a typo in one and an answer that would wait have no row" {
   expect rows_for(["Pip", "the captian", "Mora", "Quill", "Moro"]) == ["Moro 1"]
@@ -32,10 +34,10 @@ test "a row has the commonest way that it was typed, and counts every way" {
 }
 
 test "ties go by the alphabet, whatever the case, the accents or the order of the answers" {
-  texts: List<Text> = ["Zed", "ant", "Éclair", "¡Fog!", "The Kraken", "Moose", "Bee"]
+  texts: List<EntryName> = ["Zed", "ant", "Éclair", "¡Fog!", "The Kraken", "Moose", "Bee"]
   expect rows_for(each(texts, texts.reversed()))
     == ["ant 1", "Bee 1", "Éclair 1", "¡Fog! 1", "Moose 1", "The Kraken 1", "Zed 1"]
-  ways: List<Text> = ["The Moose", "moose"]
+  ways: List<EntryName> = ["The Moose", "moose"]
   expect rows_for(each(ways, ways.reversed())) == ["moose 2"]
 }
 
@@ -76,6 +78,14 @@ fn Club.play_week(self, asked: [Asked]) -> ignorable Game {
 
 fn Club.rows(self, list: Source) -> List<Text> {
   described(@host.send(Server.unmatched.on_list(list)))
+}
+
+// This first deletes the sample's draft, which accepts every character.
+fn Club.remove(self, name: Str) {
+  draft = @host.send(Server.rounds.list()).first_where(it => it.stage is :draft)
+  id = draft?.id else panic("the sample has a draft")
+  @host.send(Server.drafts.delete(id, Seen.of(@host.send(Server.drafts.plan_of(id)))))
+  @host.send(Server.entries.remove(Seen.of(member_named(@host, name))))
 }
 
 fn Club.play_week_1(self) -> ignorable Game {
@@ -121,7 +131,6 @@ test "a list's rows count only its own prompts' answers, even one that a host ha
     club.play_two_weeks()
     expect club.rows(:cast) == after_week_2
     expect club.rows(club.episodes) == ["Captain Mara 1", "Ep 2 1"]
-
     expect club.rows(:anything) fails e and e.kind is :not_found
   })
 }
@@ -165,10 +174,125 @@ test "the rows go by the list as it is now, and join answers to different prompt
     expect club.rows(:cast) == ["seagull 3", "Skipper 1"]
 
     _ = club.host.send(Server.entries.add(:cast, Names { name: "Skipper" }))
-    sample_draft = club.host.send(Server.rounds.list()).first_where(it => it.stage is :draft)
-    id = sample_draft?.id else panic("the sample has a draft")
-    club.host.send(Server.drafts.delete(id, Seen.of(club.host.send(Server.drafts.plan_of(id)))))
-    club.host.send(Server.entries.remove(Seen.of(member_named(club.host, "Barnacle"))))
+    club.remove("Barnacle")
     expect club.rows(:cast) == ["seagull 3", "Barney 2"]
+  })
+}
+
+// ## Adding a row
+
+fn Club.adding(self, text: EntryName, name: Str) -> ExportCall<()> {
+  Server.unmatched.add_nickname(member_named(@host, name).id, text)
+}
+
+fn Club.nicknames(self, name: Str) -> Text { member_named(@host, name).names.nicknames.join(", ") }
+
+fn Club.set_nicknames(self, name: Str, nicknames: [EntryName]) {
+  member = member_named(@host, name)
+  names = Names { ..member.names, nicknames: Nicknames.of(nicknames) else panic("too many") }
+  _ = @host.send(Server.entries.update(member.id, Edit.of(member.names, names)))
+}
+
+fn titles(count: Size) -> List<EntryName> {
+  List.filled_by(count, i => EntryName.of("Title {i}") else never)
+}
+
+test "adding a row clears those that now match, until the nickname is removed again" {
+  play(() => {
+    club = sample_club(8)
+    club.play_two_weeks()
+    adding = club.adding("Captain Mara", "Mara Quill")
+    expect club.fans[0].send(adding) fails e and e.kind is :forbidden
+    expect club.rows(:cast) == after_week_2
+
+    club.host.send(adding)
+    expect club.nicknames("Mara Quill") == "Mara, The Captain, Cap, Quill, Captain Mara"
+    expect club.rows(:cast) == ["Doctor Okafor 2", "Ambrose Vane 1"]
+    expect club.rows(club.episodes) == ["Captain Mara 1", "Ep 2 1"]
+    answers: [EntryName] = ["Captain Mara", "Captain Marra"]
+    for answer in answers {
+      expect club.host.send(Server.entries.try_answer(:cast, answer)) == ["Mara Quill"]
+    }
+
+    club.set_nicknames("Mara Quill", ["Mara", "The Captain", "Cap", "Quill"])
+    expect club.rows(:cast) == after_week_2
+  })
+}
+
+test "a row can be an entry's 20th nickname, but not its 21st" {
+  play(() => {
+    club = sample_club(8)
+    club.play_week_1()
+    club.set_nicknames("Lord Ambrose Vane", titles(20))
+    expect club.host.send(club.adding("Ambrose Vane", "Lord Ambrose Vane")) fails e
+      and e.message == "Lord Ambrose Vane already has 20 nicknames, which is the limit."
+    expect club.nicknames("Lord Ambrose Vane") == titles(20).join(", ")
+    expect club.rows(:cast) == after_week_1
+
+    club.set_nicknames("Lord Ambrose Vane", titles(19))
+    club.host.send(club.adding("Ambrose Vane", "Lord Ambrose Vane"))
+    expect not club.rows(:cast).has("Ambrose Vane 1")
+  })
+}
+
+test "a row isn't added to an entry that has been removed, or whose list has been deleted" {
+  play(() => {
+    club = sample_club(8)
+    club.play_two_weeks()
+    adding = club.adding("Captain Mara", "Barnacle")
+    club.remove("Barnacle")
+    expect club.host.send(adding) fails e and e.message == "That entry is no longer on the list."
+    expect club.rows(:cast) == after_week_2
+
+    id = copy member_on(club.host, club.episodes, "A Mutiny of One").id
+    club.host.send(Server.lists.delete(Seen.of(list_named(club.host, "Lanternfall episodes"))))
+    expect club.host.send(Server.unmatched.add_nickname(id, "Ep 2")) fails e
+      and e.message == "That list has been deleted."
+    expect club.rows(club.episodes) fails e and e.message == "That list has been deleted."
+  })
+}
+
+test "adding a row and editing its entry never undo each other" {
+  play(() => {
+    club = sample_club(0)
+    (adding, pip) = (club.adding("Squeak", "Pip Tolliver"), member_named(club.host, "Pip Tolliver"))
+    editing = Server.entries.update(pip.id, Edit.of(pip.names, Names { name: "Philip" }))
+    if each(true, false) {
+      _ = club.host.send(editing)
+      club.host.send(adding)
+      expect club.nicknames("Philip") == "Squeak"
+    } else {
+      club.host.send(adding)
+      expect club.host.send(editing) fails e and e.code == "changed_elsewhere"
+    }
+  })
+}
+
+test "a row that another host has just added isn't added again, to any entry" {
+  play(() => {
+    club = sample_club(0)
+    club.host.send(club.adding("Captain Mara", "Mara Quill"))
+    expect club.host.send(club.adding("Captain Mara", each("Mara Quill", "Mira Quill"))) fails e
+      and e.message == "“Captain Mara” already matches Mara Quill."
+  })
+}
+
+test "when hosts add rows at once, a row goes to one entry, and an entry loses no row" {
+  play(() => {
+    club = sample_club(0)
+    hosts = [copy club.host, invited("hal", :host).0, invited("ida", :host).0]
+    additions = [
+      club.adding("Skipper", "Mara Quill"),
+      club.adding("Skipper", "Barnacle"),
+      club.adding("Whiskers", "Barnacle"),
+    ]
+
+    simulate(only: [], () => {
+      saved = tasks.map_index(3, i => hosts[i].post_call(additions[i]).status() == 200)
+      expect saved[0] != saved[1] and saved[2]
+      expect club.host.send(Server.entries.try_answer(:cast, "Skipper"))
+        == [if saved[0] { "Mara Quill" } else { "Barnacle" }]
+      expect club.host.send(Server.entries.try_answer(:cast, "Whiskers")) == ["Barnacle"]
+    })
   })
 }
