@@ -1,5 +1,6 @@
 // The answers that matched nothing on a list, from which a host learns what nicknames it's missing.
 import calls
+import fields
 import server/backend { Staff }
 import ./access
 import ./entries
@@ -13,6 +14,8 @@ const rounds_read = 8
 
 // Answers that are spelled alike. `text` is the commonest way that they were typed.
 pub data Row { key text: EntryName, count: Int }
+
+pub Row is fields.Fields
 
 export query on_list(host: Staff, db: State, list: Source) -> List<Row> {
   access.check_list(db, list)

@@ -1,5 +1,6 @@
 import calls { Edit, ExportCall, Seen }
 import tasks
+import test_tabs { BrowserTab, css }
 import server/scenarios { TestClient, anonymous, wait }
 import ./account { joined }
 import ./answers { Line }
@@ -294,5 +295,91 @@ test "when hosts add rows at once, a row goes to one entry, and an entry loses n
         == [if saved[0] { "Mara Quill" } else { "Barnacle" }]
       expect club.host.send(Server.entries.try_answer(:cast, "Whiskers")) == ["Barnacle"]
     })
+  })
+}
+
+// ## The screen
+
+fn rows_on(tab: BrowserTab) -> List<Text> {
+  tab.texts(css(".unmatched tbody td")).chunks(3).map(cells => Text("{cells[0]} {cells[1]}"))
+}
+
+test "a host sees each list's rows on its screen, if it has any, and a player sees none"
+    with test_tabs {
+  play(() => {
+    club = sample_club(8)
+    tab = club.host.open_tab("/cast")
+    expect not tab.has_text(css("main"), "matched nothing")
+    club.play_two_weeks()
+    wait(2s)
+    expect tab.texts(css(".unmatched h2")) == ["Answers that matched nothing"]
+    expect rows_on(tab) == after_week_2 and tab.count(css(".unmatched > button")) == 0
+    tab.click("Lanternfall episodes")
+    expect rows_on(tab) == ["Captain Mara 1", "Ep 2 1"]
+
+    fan_tab = club.fans[0].open_tab("/cast")
+    expect fan_tab.is_visible("Mara Quill") and not fan_tab.has_text(css("main"), "matched nothing")
+    expect not fan_tab.received_text().contains("Captain Marra")
+  })
+}
+
+test "a host picks an entry for a row, and the rows that now match go" with test_tabs {
+  play(() => {
+    club = sample_club(8)
+    club.play_two_weeks()
+    tab = club.host.open_tab("/cast")
+    tab.click("Add “Captain Mara” as a nickname")
+    tab.type("Entry", "quill")
+    expect tab.texts(css("[role=option]")) == ["Mara Quill", "Mira Quill"]
+    tab.click(css("[role=option]", text: "Mara Quill"))
+    expect tab.is_visible("“Captain Mara” now counts as Mara Quill.")
+    expect tab.count(css("[role=option]")) == 0
+    expect rows_on(tab) == ["Doctor Okafor 2", "Ambrose Vane 1"]
+    expect tab.texts(css(".cast .badge")).has("Captain Mara")
+
+    tab.click("Lanternfall episodes")
+    tab.click("Add “Ep 2” as a nickname")
+    expect tab.texts(css("[role=option]"))
+      == ["A Mutiny of One", "First Light", "Fog Over Gull Rock", "The Last Lantern"]
+    tab.click(css("[role=option]", text: "A Mutiny of One"))
+    expect rows_on(tab) == ["Captain Mara 1"]
+  })
+}
+
+test "a host is told why a row wasn't added, and the row stays" with test_tabs {
+  play(() => {
+    club = sample_club(8)
+    club.play_week_1()
+    club.set_nicknames("Lord Ambrose Vane", titles(20))
+    tab = club.host.open_tab("/cast")
+    tab.click("Add “Ambrose Vane” as a nickname")
+    tab.click(css("[role=option]", text: "Lord Ambrose Vane"))
+    expect tab.texts(css("dialog .alert"))
+      == ["Lord Ambrose Vane already has 20 nicknames, which is the limit."]
+
+    tab.set_network(:late_request(2s))
+    tab.click(css("[role=option]", text: "Barnacle"))
+    club.remove("Barnacle")
+    tab.set_network(:ok)
+    wait(5s)
+    expect tab.texts(css("dialog .alert")) == ["That entry is no longer on the list."]
+    tab.click("Cancel")
+    expect rows_on(tab) == after_week_1
+  })
+}
+
+test "twenty rows show until the host asks for the rest, and the list stays on the first screen"
+    with test_tabs {
+  play(() => {
+    club = sample_club(7)
+    extras = List.filled_by(21, i => AnswerText.of("Extra {i + 1}") else never)
+    club.play_week(extras.chunks(7).map(texts => on_cast(texts)))
+    expected = extras.sorted().map(text => Text("{text} 1"))
+    tab = club.host.open_tab("/cast")
+    tab.resize(each(390, 1280), 700)
+    expect rows_on(tab) == expected[..20]
+    expect tab.bounding_boxes(css(".cast > li"))[0].y < 500.0
+    tab.click("Show all 21")
+    expect rows_on(tab) == expected and not tab.is_visible("Show all 21")
   })
 }

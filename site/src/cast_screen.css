@@ -12,3 +12,8 @@ hgroup { flex: 1 1 22rem; margin: 0 }
 .cast h2 { flex: 1; margin-inline: 0.25rem; font-size: 1.05rem }
 .cast .row { --gap: 0.375rem }
 .cast .badge { white-space: normal; overflow-wrap: anywhere }
+
+/* A host's unmatched answers go beside the list, or after it where there's no room. */
+.entries { display: flex; align-items: start; gap: 1rem }
+.entries > .cast { flex: 1; min-width: 0; margin: 0 }
+@media (max-width: 56rem) { .entries { flex-direction: column; align-items: stretch } }

@@ -13,6 +13,7 @@ import ../../src/lists
 import ./entry_forms { EntryEditor, NewEntryDialog, PasteDialog }
 import ./layout { Shell }
 import ./list_forms { ListButtons, NewListDialog }
+import ./unmatched_answers { UnmatchedAnswers }
 
 // `list` is the id of the list that's shown, or none for the cast.
 view CastScreen(edit list: Text? = none) at "/cast" in Shell {
@@ -68,11 +69,16 @@ view CastScreen(edit list: Text? = none) at "/cast" in Shell {
     } else {
       <AnswerTester list={@source}/>
     }
-    <ul class="cast" tabindex="-1">
-      for listed in @members key listed.member.id {
-        <EntryCard list={@source} listed={listed} may_edit={@is_host}/>
+    <div class="entries">
+      <ul class="cast" tabindex="-1">
+        for listed in @members key listed.member.id {
+          <EntryCard list={@source} listed={listed} may_edit={@is_host}/>
+        }
+      </ul>
+      if @is_host {
+        <UnmatchedAnswers key={@source} list={@source} members={@members}/>
       }
-    </ul>
+    </div>
   </tabs.Panel>
   if @is_adding {
     <NewEntryDialog list={@source} on.close={@is_adding = false}/>
