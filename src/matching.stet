@@ -98,7 +98,12 @@ pub fn spellings_of(texts: [Text], list: [Target]) -> List<Text> {
   }
 
   given = texts.map(text => typos.spelling_of(text))
-  texts.map(text => without_the(typos.letters_of(text), typos.spelling_of(text), list, given))
+  texts.map(text => spelling_among(text, list, given))
+}
+
+// One answer's spelling. `given` has the `typos.spelling_of` of every answer beside it.
+pub fn spelling_among(text: Str, list: [Target], given: [Text]) -> Text {
+  without_the(typos.letters_of(text), typos.spelling_of(text), list, given)
 }
 
 // It takes the list and the other answers to tell that "ThePip" begins with the word "the", and

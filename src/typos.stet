@@ -70,6 +70,17 @@ pub fn between(a: Str, b: Str, most: Typos) -> Int? {
   none
 }
 
+// Has a bit set for each letter that's there an odd number of times. Some letters share a bit.
+pub fn fingerprint(spelling: Str) -> u64 {
+  var bits: u64 = 0
+  for letter in spelling.chars { bits ^= u64(1) << (Int(letter) % 64) }
+  bits
+}
+
+// A typo changes at most two bits of a fingerprint. So if this is false, `between` would be none,
+// and it's far quicker to ask.
+pub fn may_be_within(a: u64, b: u64, most: Typos) -> Bool { (a ^ b).count_ones() <= 2 * most }
+
 fn chars_of(text: Str) -> List<Char> {
   var chars = List<Char>()
   for letter in text.chars { chars.push(letter) }

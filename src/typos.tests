@@ -67,3 +67,17 @@ test "typos are counted as the textbook counts them" {
     }
   }
 }
+
+test "fingerprints never rule out a spelling that's within a small typo" {
+  set_time_limit(120s)
+  words = short_words().map(word => word.replace("c", "ж"))
+  for a in words {
+    for b in words {
+      count = between(a, b, 2) else continue
+      expect may_be_within(fingerprint(a), fingerprint(b), Typos.of(count) else never)
+    }
+  }
+
+  expect may_be_within(fingerprint("barnacle"), fingerprint("bornacly"), 2)
+  expect not may_be_within(fingerprint("barnacle"), fingerprint("tolliver"), 2)
+}

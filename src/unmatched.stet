@@ -50,21 +50,41 @@ fn as_name(answer: AnswerText) -> EntryName {
 fn rows_of(texts: [EntryName], list: [Target]) -> List<Row> {
   var counts = Map<EntryName, Int>()
   for text in texts { counts.get_or_insert(text, 0) += 1 }
-  ways = counts.map((text, count) => Row { text, count })
-  write_ins = ways.filter(way => matching.closest_to_typed(way.text, list).is_empty())
-  in_order(merged(in_order(write_ins)))
-}
+  ways = in_order(counts.map((text, count) => Row { text, count }))
+  given = ways.map(way => typos.spelling_of(way.text))
+  fingerprints = list.map(target => target.spellings.map(it => typos.fingerprint(it)))
 
-// Joins the ways of typing each spelling, under the text of the first.
-fn merged(ways: [Row]) -> List<Row> {
-  // They name nothing on the list, so it's left out of spelling them.
-  spellings = matching.spellings_of(ways.map(way => Text(way.text)), [])
+  // The commonest way of typing a spelling comes first, and so gives the row its text.
   var rows = Map<Text, Row>()
-  for i, way in ways {
-    rows.get_or_insert(spellings[i], Row { text: way.text, count: 0 }).count += way.count
+  for way in ways {
+    near = entries_near(way.text, list, fingerprints)
+    spelling = matching.spelling_among(way.text, near, given)
+    if matching.closest(spelling, near).is_empty() {
+      rows.get_or_insert(spelling, Row { text: way.text, count: 0 }).count += way.count
+    }
   }
 
-  rows.values()
+  in_order(rows.values())
+}
+
+// Leaves out most of the entries that an answer is far from, with or without a leading "the". The
+// rows are found again after each save in the club, and matching eight rounds' answers to every
+// name would take seconds.
+fn entries_near(text: Str, list: [Target], fingerprints: [List<u64>]) -> List<Target> {
+  letters = typos.letters_of(text)
+  most = typos.forgiven_in(letters)
+  whole = typos.fingerprint(letters)
+  rest = typos.fingerprint(typos.after_the(letters) else letters)
+  var near = List<Target>()
+  for i, names in fingerprints {
+    if names.any(
+      it => typos.may_be_within(it, whole, most) or typos.may_be_within(it, rest, most)
+    ) {
+      near.push(list[i])
+    }
+  }
+
+  near
 }
 
 // The most given comes first. Ties go by the letters, or else "Zed" would come before "ant".

@@ -1,4 +1,5 @@
 import calls { Edit, ExportCall, Seen }
+import random
 import tasks
 import test_tabs { BrowserTab, css }
 import server/scenarios { TestClient, anonymous, wait }
@@ -15,6 +16,7 @@ import ./round { AnswerText, Plan, Prompt, Prompts }
 import ./rulings { counting_as }
 import ./schedule { posting }
 import ./rounds
+import ./grouping
 
 with scenarios
 
@@ -40,6 +42,68 @@ test "ties go by the alphabet, whatever the case, the accents or the order of th
     == ["ant 1", "Bee 1", "Éclair 1", "¡Fog! 1", "Moose 1", "The Kraken 1", "Zed 1"]
   ways: List<EntryName> = ["The Moose", "moose"]
   expect rows_for(each(ways, ways.reversed())) == ["moose 2"]
+}
+
+test "an answer that matches still has a say in another's run-in “the”, as it does at closing" {
+  expect rows_for(["TheThePip", "the TheThePip"]) == ["TheThePip 2"]
+  expect rows_for(["TheThePip", "the TheThePip", "ThePip"]) == ["TheThePip 1", "the TheThePip 1"]
+}
+
+// These make names and answers that are often alike, a typo apart, or apart by just a "the".
+const pieces: [Str] = ["the", "The ", "ron", "Ró", "n", "a", "ptain", "1", "2", " ", "!", "ж", "🐱"]
+
+fn drawn_names(edit rng: random.Rng, count: Size) -> List<EntryName> {
+  var names = List<EntryName>()
+  while names.size < count {
+    var text = ""
+    for _ in 0..=rng.below(4) { text.add(pieces[rng.below(pieces.size)]) }
+    if EntryName.of(text.trim()) is some(name) { names.push(name) }
+  }
+
+  names
+}
+
+fn drawn_entries(edit rng: random.Rng) -> List<Entry> {
+  drawn_names(edit rng, 8).chunks(2).map(names => Entry { name: names[0], nicknames: [names[1]] })
+}
+
+fn targets_of(list: [Entry]) -> List<Target> {
+  List.filled_by(list.size, i => Target("{i}", list[i]))
+}
+
+// The ticket's rule, with no shortcuts: close one prompt that got every answer, and count its
+// write-ins by their spelling.
+fn plain_rows(texts: [EntryName], list: [Target]) -> List<Row> {
+  typed = texts.map(text => grouping.Typed { player_id: "", text })
+  closed = grouping.board_for(Prompt { id: 1, question: "Who?" }, typed, list)
+  missed = closed.answers.filter(answer => answer.place is :grouped(:write_in(_)))
+  var rows = List<Row>()
+  for answer in missed {
+    alike = missed.filter(it => it.spelling == answer.spelling).map(it => as_name(it.text))
+    ways = alike.sorted_by(way => (-alike.count(it => it == way), typos.letters_of(way), copy way))
+    row = Row { text: ways[0], count: alike.size }
+    if not rows.has(row) { rows.push(row) }
+  }
+
+  rows.sorted_by(row => (-row.count, typos.letters_of(row.text), copy row.text))
+}
+
+test "the rows are the write-ins that closing a round would find" (seed: u32) {
+  var rng = random.new(seed)
+  list = targets_of(drawn_entries(edit rng))
+  texts = drawn_names(edit rng, 60)
+  expect rows_of(texts, list) == plain_rows(texts, list)
+}
+
+test "whichever entry a row is added to, its text then gives just that entry" (seed: u32) {
+  var rng = random.new(seed)
+  list = drawn_entries(edit rng)
+  for row in rows_of(drawn_names(edit rng, 30), targets_of(list)) {
+    var after = copy list
+    chosen = rng.below(list.size)
+    after[chosen].nicknames = Nicknames.of(list[chosen].nicknames + [row.text]) else never
+    expect matching.closest_to_typed(row.text, targets_of(after)) == ["{chosen}"]
+  }
 }
 
 // ## A club's rows
