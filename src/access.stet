@@ -211,6 +211,8 @@ pub fn scores_by_closing(db: State) -> List<Scores> {
 
 // The boards of the prompts on this list, in the latest `round_count` closed rounds that have one.
 pub fn latest_boards_on(db: State, _host: Staff, list: Source, round_count: Size) -> List<Board> {
+  claim every saved in result { is_board_on(db, list, saved) }
+
   var found = List<Board>(), rounds_found = 0
   for (_, id) in reverse closings(db) {
     if rounds_found == round_count { break }
@@ -221,6 +223,10 @@ pub fn latest_boards_on(db: State, _host: Staff, list: Source, round_count: Size
   }
 
   found
+}
+
+pub spec fn is_board_on(db: State, list: Source, saved: Board) -> Bool {
+  saved.source == list and any id: Text { db.boards.row(id) is some(boards) and boards.has(saved) }
 }
 
 // When each closed round closed, and its id, in order.

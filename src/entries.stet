@@ -20,6 +20,20 @@ fn Member.new(id: Str, saved: Entry) -> Member {
 }
 
 pub fn targets(db: State, list: Source) -> List<Target> {
+  claim every target in result {
+    db.entries.row(target.id) is some(saved)
+      and saved.list == list
+      and not saved.is_removed
+      and target == Target(target.id, saved)
+  }
+
+  claim every target in result { target.has_each_spelling() }
+  claim every id: Text {
+    if db.entries.row(id) is some(saved) and saved.list == list and not saved.is_removed {
+      result.has(Target(id, saved))
+    }
+  }
+
   access.entries_on(db, list).map(((id, saved)) => Target(id, saved))
 }
 

@@ -8,14 +8,31 @@ pub data Target { id: Text, names: List<Text>, spellings: List<Text> }
 
 // A name is kept with its "the" too, so that a typo in that word is forgiven like any other.
 pub fn Target.new(id: Str, named: Entry) -> Target {
+  claim result.id == id and result.has_each_spelling()
+  claim every name in named.all_names() { result.names.has(typos.spelling_of(name)) }
+
   var spellings = List<Text>()
-  for name in named.all_names() {
+  for at, name in named.all_names() {
+    invariant every done in named.all_names()[..at] { spellings.has(typos.spelling_of(done)) }
+    invariant every spelling in spellings {
+      any one in named.all_names() {
+        spelling == typos.spelling_of(one) or spelling == typos.letters_of(one)
+      }
+    }
+
     for spelling in [typos.spelling_of(name), typos.letters_of(name)] {
       if not spellings.has(spelling) { spellings.push(spelling) }
     }
   }
 
   Target { id, names: named.all_names().map(name => typos.spelling_of(name)), spellings }
+}
+
+// Whether its spellings are its names, and otherwise only those with a "the" before them.
+pub spec fn Target.has_each_spelling(self) -> Bool {
+  (every name in @names { @spellings.has(name) }) and every spelling in @spellings {
+    @names.has(spelling) or (typos.after_the(spelling) is some(rest) and @names.has(rest))
+  }
 }
 
 // The typos between an answer and the nearest of an entry's names, or none if there are too
@@ -34,6 +51,9 @@ pub fn Target.typos_from(self, spelling: Str) -> Int? {
 }
 
 fn fewest_typos(spelling: Str, names: [Text]) -> Int? {
+  claim (result == 0) == names.has(spelling)
+  claim if result is some(count) { count >= 0 }
+
   most = typos.forgiven_in(spelling)
   counts = names.filter_map(name => {
     count = try typos.between(spelling, name, most)
@@ -52,6 +72,7 @@ fn have_different_numbers(spelling: Str, name: Str) -> Bool {
 // The typos between an answer and the nearest name on the list, if they can be forgiven.
 fn typos_to_names(spelling: Str, list: [Target]) -> Int? {
   claim if result is some(count) { count >= 0 }
+  claim (result == 0) == list.any(target => target.names.has(spelling))
 
   list.filter_map(target => fewest_typos(spelling, target.names)).min()
 }
@@ -147,4 +168,42 @@ pub fn closest(spelling: Str, list: [Target]) -> List<Text> {
 
   fewest = list.filter_map(target => target.typos_from(spelling)).min() else return []
   list.filter(target => target.typos_from(spelling) == fewest).map(target => target.id)
+}
+
+pub spec fn has_only(ids: [Text], id: Text) -> Bool {
+  ids.has(id) and every other in ids { other == id }
+}
+
+// An answer that matched nothing gives just the entry that it's then made a name of.
+pub proof fn new_name_is_found(text: Str, named: Target, before: [Target], after: [Target]) {
+  require closest_to_typed(text, before).is_empty()
+  require every target in before + after { target.has_each_spelling() }
+  require every target in after { target.id == named.id or before.has(target) }
+  require after.has(named) and named.names.has(typos.spelling_of(text))
+
+  claim has_only(closest_to_typed(text, after), named.id)
+
+  typed = typos.spelling_of(text)
+  prove every target in before { not target.spellings.has(typed) } by {
+    own_name_is_found(text, target, before)
+  }
+
+  prove typos_to_names(typed, after) == 0
+  prove spellings_of([Text(text)], after)[0] == typed
+}
+
+// An answer that's one of an entry's spellings is no write-in, whatever becomes of its "the".
+proof fn own_name_is_found(text: Str, target: Target, list: [Target]) {
+  require list.has(target) and every other in list { other.has_each_spelling() }
+  claim if target.spellings.has(typos.spelling_of(text)) {
+    not closest_to_typed(text, list).is_empty()
+  }
+
+  typed = typos.spelling_of(text)
+  if target.spellings.has(typed) {
+    spelling = spellings_of([Text(text)], list)[0]
+    prove spelling == spelling_among(text, list, [typed])
+    prove spelling == typed or list.any(other => other.names.has(spelling))
+    prove any other in list { other.spellings.has(spelling) }
+  }
 }

@@ -6,12 +6,14 @@
 import server/backend { Staff, User }
 import server/private_rows { Private }
 import ./answers
+import ./entry { Source }
 import ./leaderboard { Span }
 import ./results
 import ./round { Sheet }
 import ./rounds
 import ./rulings
 import ./state { State }
+import ./unmatched
 
 // What a player might have answered instead.
 pub data Secret { round_id: Text, player_id: Text, sheet: Sheet }
@@ -77,6 +79,17 @@ pub fn hidden_from_leaderboard(
   claim result
 
   is_hidden(edit db, viewer.id, secret, saved => leaderboard.over(viewer, saved, span))
+}
+
+pub fn hidden_from_unmatched_answers(
+  edit db: State,
+  host: Staff,
+  secret: Secret,
+  list: Source,
+) -> ProofOnly<Bool> fails nothing {
+  claim result
+
+  is_hidden(edit db, host.id, secret, saved => unmatched.on_list(host, saved, list))
 }
 
 fn is_hidden<T: Owned, E: Owned>(

@@ -31,6 +31,8 @@ fn folded_chars(text: Str, is_kept: fn(Char) -> Bool) -> Text {
 
 // The letters of some text, without its first word if that's "the".
 pub fn spelling_of(text: Str) -> Text {
+  claim result == letters_of(text) or after_the(letters_of(text)) == result
+
   letters = letters_of(text)
   rest = after_the(letters) else return letters
   words = unicode.trim_where(text, it => not is_spelled(it))
@@ -61,6 +63,9 @@ pub fn forgiven_in(spelling: Str) -> Typos {
 // The fewest typos that turn one spelling into the other, or none if it takes more than `most`. A
 // typo is a letter that's added, dropped or changed, or two neighbors that are swapped.
 pub fn between(a: Str, b: Str, most: Typos) -> Int? {
+  claim (result == 0) == (a == b)
+
+  proof utf8_back(a, b)
   if (a.char_count() - b.char_count()).abs() > most { return none }
   (a_chars, b_chars) = (chars_of(a), chars_of(b))
   for count in 0..=most {
@@ -82,6 +87,8 @@ pub fn fingerprint(spelling: Str) -> u64 {
 pub fn may_be_within(a: u64, b: u64, most: Typos) -> Bool { (a ^ b).count_ones() <= 2 * most }
 
 fn chars_of(text: Str) -> List<Char> {
+  claim result.map(letter => Int(letter)) == utf8_chars(text)
+
   var chars = List<Char>()
   for letter in text.chars { chars.push(letter) }
   chars
@@ -90,6 +97,7 @@ fn chars_of(text: Str) -> List<Char> {
 // Tries each kind of typo at the first place where the two differ.
 // allow(deep-input): Each call uses up one of the two typos that can be forgiven.
 fn is_within(a: [Char], b: [Char], most: Int) -> Bool {
+  claim if most == 0 { result == (a == b) }
   claim terminates
   decreases most
 

@@ -8,7 +8,7 @@ import ./entry { Entry, EntryName, Nicknames, Source }
 import ./matching { Target }
 import ./round { AnswerText }
 import ./state { State }
-import ./typos
+import ./typos { may_be_within }
 
 const rounds_read = 8
 
@@ -18,21 +18,69 @@ pub data Row { key text: EntryName, count: Int }
 pub Row is fields.Fields
 
 export query on_list(host: Staff, db: State, list: Source) -> List<Row> {
-  access.check_list(db, list)
-  boards = access.latest_boards_on(db, host, list, rounds_read)
+  // The rows have only answers to prompts on this list, and count no more than there were.
+  spec answers = answers_on(db, host, list)
+  claim if succeeds {
+    every row in result { answers.has(row.text) }
+  }
 
-  // A saved answer's spelling and place came from the list as it was, so only its text is used.
-  texts = boards.flat_map(saved => saved.answers.map(answer => as_name(answer.text)))
-  rows_of(texts, entries.targets(db, list))
+  claim if succeeds { result.sum(row => row.count) <= answers.size }
+
+  access.check_list(db, list)
+  rows_of(answers_on(db, host, list), entries.targets(db, list))
+}
+
+// A saved answer's spelling and place came from the list as it was, so this has only its text.
+fn answers_on(db: State, host: Staff, list: Source) -> List<EntryName> {
+  spec boards = access.latest_boards_on(db, host, list, rounds_read)
+  claim result.size == boards.sum(saved => saved.answers.size)
+  claim every text in result {
+    any saved in boards {
+      saved.source == list and saved.answers.any(it => it.text.trim() == text)
+    }
+  }
+
+  answers = access.latest_boards_on(db, host, list, rounds_read).flat_map(saved => saved.answers)
+  answers.map(answer => as_name(answer.text))
 }
 
 // Makes a row's text a nickname of an entry. It takes no Edit, since it adds to whatever the entry
 // has by now, and so can't undo another host's change.
 export mutation add_nickname(_host: Staff, edit db: State, id: Text, text: EntryName) {
+  claim succeeds
+    == ((old db).entries.row(id) is some(was)
+      and not was.is_removed
+      and access.has_list(old db, was.list)
+      and was.nicknames.size < 20
+      and matching.closest_to_typed(text, entries.targets(old db, was.list)).is_empty())
+
+  // Nothing changes but this entry's nicknames, and none of those is lost.
+  claim identical(db, State { ..old db, entries: db.entries })
+  claim every other: Text {
+    other == id or db.entries.row(other) == (old db).entries.row(other)
+  }
+
+  claim if fails {
+    identical(db, old db)
+  } else {
+    (old db).entries.row(id) is some(was)
+      and db.entries.row(id) is some(now)
+      and now.nicknames == was.nicknames + [text]
+      and now == Entry { ..was, nicknames: now.nicknames }
+  }
+
+  // Trying the text then gives this entry, and no other.
+  claim if succeeds and db.entries.row(id) is some(now) {
+    if entries.targets(db, now.list) returns after and Target(id, now) returns _ {
+      if matching.closest_to_typed(text, after) returns found { matching.has_only(found, id) }
+    }
+  }
+
   saved = access.listed_entry(db, id)
 
   // The row may be out of date, and a nickname that two entries share would wait for a ruling.
-  matches = matching.closest_to_typed(text, entries.targets(db, saved.list))
+  before = entries.targets(db, saved.list)
+  matches = matching.closest_to_typed(text, before)
   if not matches.is_empty() {
     names = matches.map(it => entries.name_of(db, saved.list, it))
     fail calls.invalid("“{text}” already matches {names.join(" or ")}.")
@@ -41,6 +89,10 @@ export mutation add_nickname(_host: Staff, edit db: State, id: Text, text: Entry
   nicknames = Nicknames.of(saved.nicknames + [text])
     else fail calls.invalid("{saved.name} already has 20 nicknames, which is the limit.")
   db.entries.put(id, Entry { ..saved, nicknames })
+
+  spec named = db.entries.row(id) else never
+  prove named.all_names().has(text)
+  proof matching.new_name_is_found(text, Target(id, named), before, entries.targets(db, named.list))
 }
 
 fn as_name(answer: AnswerText) -> EntryName {
@@ -48,15 +100,19 @@ fn as_name(answer: AnswerText) -> EntryName {
 }
 
 fn rows_of(texts: [EntryName], list: [Target]) -> List<Row> {
-  var counts = Map<EntryName, Int>()
-  for text in texts { counts.get_or_insert(text, 0) += 1 }
-  ways = in_order(counts.map((text, count) => Row { text, count }))
+  claim every row in result { texts.has(row.text) }
+  claim result.sum(row => row.count) <= texts.size
+
+  ways = in_order(counted(texts))
   given = ways.map(way => typos.spelling_of(way.text))
   fingerprints = list.map(target => target.spellings.map(it => typos.fingerprint(it)))
 
   // The commonest way of typing a spelling comes first, and so gives the row its text.
   var rows = Map<Text, Row>()
-  for way in ways {
+  for at, way in ways {
+    invariant every _, row in rows { texts.has(row.text) }
+    invariant rows.values().sum(row => row.count) <= ways[..at].sum(it => it.count)
+
     near = entries_near(way.text, list, fingerprints)
     spelling = matching.spelling_among(way.text, near, given)
     if matching.closest(spelling, near).is_empty() {
@@ -65,6 +121,15 @@ fn rows_of(texts: [EntryName], list: [Target]) -> List<Row> {
   }
 
   in_order(rows.values())
+}
+
+fn counted(texts: [EntryName]) -> List<Row> {
+  claim every row in result { texts.has(row.text) and row.count > 0 }
+  claim result.sum(row => row.count) == texts.size
+
+  var counts = Map<EntryName, Int>()
+  for text in texts { counts.get_or_insert(text, 0) += 1 }
+  counts.map((text, count) => Row { text, count })
 }
 
 // Leaves out most of the entries that an answer is far from, with or without a leading "the". The
@@ -77,11 +142,8 @@ fn entries_near(text: Str, list: [Target], fingerprints: [List<u64>]) -> List<Ta
   rest = typos.fingerprint(typos.after_the(letters) else letters)
   var near = List<Target>()
   for i, names in fingerprints {
-    if names.any(
-      it => typos.may_be_within(it, whole, most) or typos.may_be_within(it, rest, most)
-    ) {
-      near.push(list[i])
-    }
+    may_match = names.any(it => may_be_within(it, whole, most) or may_be_within(it, rest, most))
+    if may_match { near.push(list[i]) }
   }
 
   near
@@ -89,6 +151,9 @@ fn entries_near(text: Str, list: [Target], fingerprints: [List<u64>]) -> List<Ta
 
 // The most given comes first. Ties go by the letters, or else "Zed" would come before "ant".
 fn in_order(rows: [Row]) -> List<Row> {
+  claim every row in result { rows.has(row) }
+  claim result.sum(row => row.count) == rows.sum(row => row.count)
+
   keyed = rows.map(row => (-row.count, typos.letters_of(row.text), copy row.text))
   keyed.sorted().map(((count, _, text)) => Row { text, count: -count })
 }
