@@ -41,12 +41,12 @@ view RowTable(rows: List<Row>, on.add: EntryName) {
   live shown: List<Row> = rows[..if @shows_all { rows.size } else { min(rows.size, rows_at_first) }]
   live columns = [
     data_table.column("text", "Answer", sortable: false, cell_class: "wrap"),
-    data_table.column("count", "Times", sortable: false),
+    data_table.column("count", "Times", sortable: false, width: 72),
     data_table.actions_column("Add as a nickname", width: 72),
   ]
   live table = data_table.table(@shown, row => Text(row.text), @columns, is_paged: false)
 
-  <data_table.Table table={@table} label="Answers that matched nothing" cards={false} class="rows">
+  <data_table.Table table={@table} label="Answers that matched nothing" cards={false} class="rows" class.all={@shows_all}>
     view cell(row, field) {
       if field == "actions" {
         <button
@@ -62,7 +62,7 @@ view RowTable(rows: List<Row>, on.add: EntryName) {
     }
   </data_table.Table>
   if @shown.size < rows.size {
-    <button class="ghost" on.click={@shows_all = true}>"Show all {rows.size.with_commas()}"</button>
+    <button on.click={@shows_all = true}>"Show all {rows.size.with_commas()}"</button>
   }
 }
 
