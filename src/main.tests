@@ -8,6 +8,7 @@ import ./reset
 import ./results { bars, standings_on }
 import ./rounds
 import ./rulings { counting_as }
+import ./unmatched
 
 // Starts the server and runs a scene. Put any settings that the server needs here, as in "LIMIT=5".
 pub fn play(scene: fn()) { play_on([], scene) }
@@ -51,6 +52,8 @@ test "a club that was saved before there were lists keeps everything" with scena
     }
 
     expect saved_answers(ann, open.id) == ["Pip", "Barnacle"]
+    expect host.send(Server.unmatched.on_list(:cast)).map(row => Text("{row.text} {row.count}"))
+      == ["Barnacle 1", "Seagull 1"]
 
     tab.visit("/rounds/{closed.id}")
     expect bars(tab, 1) == ["2 | Mara Quill | +5 each", "1 | Seagull | No match"]
