@@ -1,6 +1,6 @@
 # Match the Fandom
 
-A fan club's weekly guessing game. A host keeps the series' cast and other lists, such as episodes or places, and posts a round of prompts. Each is answered from one list, or with anything, and players type hidden answers. At closing the app groups the answers by the entry that they name, forgiving small typos. Some prompts reward matching the crowd, and others being right and alone. The host rules on answers that could be either of two entries, and a leaderboard adds it all up. NOTES.md has the rules.
+A fan club's weekly guessing game. A host keeps the series' cast and other lists, such as episodes or places, and posts a round of prompts. Each is answered from one list, or with anything, and players type hidden answers. At closing the app groups the answers by the entry that they name, forgiving small typos. Some prompts reward matching the crowd, and others being right and alone. The host rules on answers that could be either of two entries, and a leaderboard adds it all up. Each list's screen shows a host the recent answers that matched nothing, to add as nicknames. NOTES.md has the rules.
 
 ## Starting it
 
@@ -18,6 +18,8 @@ Anyone with an email address can join, so one person with two addresses could ma
 - A write-in loses its run-in "the" only if someone gave exactly the rest. So "TheSeagull" joins "seagull" but not "seagul", and "theme" joins "me".
 
 A host can move the first two kinds, and can join "TheSeagull" to "seagul". A player avoids the guess by typing "the" as a word.
+
+"Answers that matched nothing" makes the same guess over all of its rounds. If a row shows "TheSeagull" and also counts "seagull", adding it leaves a row for "seagull", which still matches nothing.
 
 **A host can't split answers that are spelled alike,** since a ruling moves them all. On one prompt, those are answers that differ only in:
 - Case, accents, spaces or punctuation, such as "Rosé" and "rose", or "C++" and "C". An emoji beside letters doesn't count either.
@@ -53,10 +55,16 @@ Of the functions that decide:
 - A player's round is the sum of their answers. A round's scores list just those who answered, and count just the answers that wait. Its winners are all who scored most, unless nobody scored.
 - The all-time leaderboard has everyone who has scored, with the sum of their saved points in every closed round. A rank is one more than the number of players who are ahead.
 
+Of "Answers that matched nothing":
+- A list's rows are made only from answers to prompts on that list. Each row's text is one of those, and the counts add up to no more than there were. Which rows there are, and each one's exact count, are only tested.
+- Adding a row succeeds just if the entry and its list are still there, it has fewer than 20 nicknames, and the text still matches nothing on that list.
+- The text then goes after the entry's other nicknames, and no other entry, list, round or result changes.
+- Matching that text to the list then gives that entry and no other. That "Try an answer" shows its name is only tested.
+
 Of what stays hidden:
 - A round that a player reads before closing comes with no accepted answers and none of the lines that the host typed, so there's nothing in it to count. That no other reply gives them away is only tested.
 - Only two functions can read a player's saved sheet of answers. One gives a user nothing unless they own the sheet, and the other gives nothing until the round has closed.
-- Other code could still compare a sheet with a guess. So six queries are proved to reply alike whatever is on someone else's sheet: your own answers, the list of rounds, the results, the rulings, the entries that a host may rule for and the leaderboard (src/privacy.stet).
+- Other code could still compare a sheet with a guess. So seven queries are proved to reply alike whatever is on someone else's sheet: your own answers, the list of rounds, the results, the rulings, the entries that a host may rule for, the answers that matched nothing and the leaderboard (src/privacy.stet).
 
 The proofs take Stet's store on trust, and say nothing of a call that panics. Apart from the check at a start, they don't cover what an earlier release saved.
 
@@ -70,10 +78,11 @@ The proofs take Stet's store on trust, and say nothing of a call that panics. Ap
 - That a misspelled write-in does join a commoner one, and that one with a different number doesn't.
 - That valid answers and rulings are saved, and that a round closes on time, after a restart too, and is grouped by its lists as they are then.
 - That a club which was saved before there were lists keeps everything. src/club_before_lists/ has one that the earlier build wrote.
+- That "Answers that matched nothing" reads the latest eight closed rounds, has just their write-ins with the right texts, counts and order, and is refused to players. Its rows are compared with the write-ins that closing a round would find.
 - That a ruling is applied to the answer or the group that the host chose, and that its words name those.
 - The leaderboard's last four rounds, and its counts of wins, rounds played and ranks climbed. How a board is turned into the results that the page shows.
 - That no other reply gives away a player's answer early, and that none gives away a draft, an accepted answer, how many answers a host typed or an email address. Each scene is played twice with a different secret, and the replies to reads and writes are compared. Closing a round is left out for answers, since it's meant to reveal them. Timing and mail aren't compared.
-- The screens, signing in, and what happens with stale screens, races, lost replies and crashes. A usual run tries the four races in only about ten orders each, and `stet test FILE --for 3m` runs them thousands of times.
+- The screens, signing in, and what happens with stale screens, races, lost replies and crashes. A usual run tries the five races in only about ten orders each, and `stet test FILE --for 3m` runs them thousands of times.
 
 That only a host can set someone else's name isn't proved, but is checked at each change.
 
@@ -83,9 +92,11 @@ Nothing else is saved while a round is being closed. On one machine that took ab
 
 That time grows with the number of different answers times the number of names on the prompt's list. With 12 prompts and 60 players whose answers all differed, a list of 500 entries with 2 nicknames each took 0.2 seconds. The longest paste, in which each has 20 nicknames of 60 letters, took 3 or 4 seconds, and up to 9 in other alphabets. Pasting it or reading it took about 0.1 seconds.
 
+A list's answers that matched nothing are found again after each save, while a host has that list on the screen. For eight such rounds of 60 players that took 0.1 seconds, and 0.5 on the longest paste. For 1,000 players, with 96,000 rows, it took 1.2 seconds. It's slower where names and answers have nearly the same letters: 5,900 different answers such as "Episode 4321" took 2 seconds against 1,500 names like them. The screen doesn't wait for the rows, and still shows the list if they can't be found.
+
 ## Finding your way
 
-- src/ is the server. state.stet has the tables and their rules, and access.stet says who may see what. An answer goes through typos, matching, grouping and scoring.stet, which are plain functions. lists.stet and entries.stet keep the lists, and pasting.stet reads lines of entries. routes.stet lists the files that the page calls.
+- src/ is the server. state.stet has the tables and their rules, and access.stet says who may see what. An answer goes through typos, matching, grouping and scoring.stet, which are plain functions. lists.stet and entries.stet keep the lists, pasting.stet reads lines of entries, and unmatched.stet finds the answers that a list missed. routes.stet lists the files that the page calls.
 - site/src/ is the page, which starts in app.stet. A file's styles are beside it.
 - Run `stet prove --thorough` and `stet test --thorough --scripts` before you land a change, and `stet accept` if it changes a saved type.
 
