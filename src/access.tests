@@ -184,6 +184,7 @@ fn pry(outsiders: [TestClient], id: Str) {
     _ = outsider.post_call(Server.schedule.move_closing(id, Edit.of(closes, closes + 1h)))
     _ = outsider.post_call(Server.rulings.entries_for(id, 0))
     _ = outsider.post_call(Server.sample.load())
+    _ = outsider.post_call(Server.unmatched.add_nickname(listed?.member.id else "pip", "Compass"))
     for list in [entry.Source.cast, :anything, :list(id)] {
       _ = outsider.post_call(Server.entries.on_list(list))
       _ = outsider.post_call(Server.unmatched.on_list(list))

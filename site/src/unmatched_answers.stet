@@ -46,7 +46,13 @@ view RowTable(rows: List<Row>, on.add: EntryName) {
   ]
   live table = data_table.table(@shown, row => Text(row.text), @columns, is_paged: false)
 
-  <data_table.Table table={@table} label="Answers that matched nothing" cards={false} class="rows" class.all={@shows_all}>
+  <data_table.Table
+    table={@table}
+    label="Answers that matched nothing"
+    cards={false}
+    class="rows"
+    class.all={@shows_all}
+  >
     view cell(row, field) {
       if field == "actions" {
         <button
