@@ -30,41 +30,47 @@ Answers that were joined as typos of each other, or as two names of one entry, c
 
 ## What's proved
 
-Of every mutation and job, by the rules in src/state.stet, which are also checked at each change:
-- Only a player can change their own answers, and only before the closing time.
+Two answers are "spelled alike" if they differ only in the ways listed above. A "write-in" is an answer that matches nothing on its prompt's list.
+
+Of every change that the app saves (src/state.stet, whose rules are also checked at each change):
+- Only you can change your answers, and only before the closing time.
 - A posted round's prompts don't change, and a closed round doesn't reopen. A posted round can be taken back only while it has no answers.
-- Every closed round has scores and a board of answers for each prompt, and no other round has either. A new release checks that of the saved rows before it starts.
-- At closing, each board gets its prompt's question, goal, list and accepted answers, and just the answers that the players had saved, each once and under its own player.
-- After that only a host can change a board, and only where its answers are and what a lone prompt accepts. Answers that are spelled alike are never split up.
+- Every closed round has scores, and results for each prompt. No other round has either. A new release checks this of the saved rounds before it starts.
+- At closing, a prompt's results get its question, goal, list and accepted answers. They have just the answers that were saved, each once and under its own player.
+- After that only a host can change them, and only by moving answers or by changing what a lone prompt accepts. Answers that are spelled alike are never split up.
 - Each such change saves a ruling of that kind on that prompt. A ruling has its host and its time, and is never changed.
-- A round's saved scores are worked out again whenever its boards change.
-- An answer only ever counts as, or waits between, entries of its own prompt's list, at closing and after every ruling. For a lone prompt on anything, that's what the host typed. A crowd prompt on anything has only write-ins. An entry never moves to another list.
-- A change to a list or an entry changes no round's boards or scores. A new name does show in past results.
+- Each such change also scores the whole round again.
+- An answer only ever counts as, or waits between, entries of its own prompt's list. For a lone prompt on anything, that's what the host typed. A crowd prompt on anything has only write-ins. An entry never moves to another list.
+- A change to a list or an entry alters no closed round's groups or scores. A new name does show in past results.
 - Only a host changes a list or a round, apart from closing one that's due. A deleted list and a removed entry stay saved, for the results that name them.
 
-Of the functions that decide:
-- A sheet holds only what its player sent, and leaves a prompt out only if that's blank.
-- An answer's spelling is its letters, with or without a leading "the". That choice never takes it further from the list's names than it was as typed, and never changes a name that was typed correctly. The word "the" is dropped if it's set apart, unless it completes a name exactly.
-- Two answers to a prompt that have the same letters are spelled alike, unless just one sets its "the" apart and the letters are near a name, as with "the Ron" and "Theron".
-- An answer that has numbers is only near a name that has the same numbers, or none.
-- Grouping puts an answer with its one closest entry, and has it wait if several are closest. Write-ins that are spelled alike share a group, and each is within a small typo of the spelling that its group is known by.
-- A host may choose just these for an answer: another group on its board, a new one, or an entry of its prompt's list. A removed entry is allowed only if the round's boards name it.
-- The check before a list is deleted passes just if no draft or open round uses it.
-- Regrouping moves every answer with the chosen spelling, and changes nothing else. Accepting or rejecting a group changes only that.
+Of scores:
 - Each answer scores what NOTES.md says. Answers in one group score alike, a bigger crowd never scores less, and an answer that waits scores nothing.
-- A player's round is the sum of their answers. A round's scores list just those who answered, and count just the answers that wait. Its winners are all who scored most, unless nobody scored.
-- The all-time leaderboard has everyone who has scored, with the sum of their saved points in every closed round. A rank is one more than the number of players who are ahead.
+- A player's score for a round is the sum of their answers' points. A round's scores list just those who answered, and say exactly how many answers are waiting.
+- The all-time leaderboard has everyone who has scored, with the sum of their points in every closed round.
+
+Of the functions that decide. Each is proved by itself. That the app gives it the right input, and saves or shows its answer, is only tested:
+- A player's sheet of answers holds only what they sent, and leaves a prompt out only if that's blank.
+- An answer is matched by its letters, with or without a leading "the". Choosing between those never takes it further from the list's names, and never changes a name that was typed correctly. A "the" that's set apart is dropped, unless it completes a name exactly.
+- Two answers to a prompt that have the same letters are spelled alike. The exception is where just one sets its "the" apart and the letters are near a name, as with "the Ron" and "Theron".
+- An answer that has numbers never matches a name that has different ones. It can match a name that has none.
+- Grouping puts an answer with its one closest entry, and has it wait if several are closest.
+- Write-ins that are spelled alike share a group. At closing, all of a group's write-ins are within a small typo of one spelling, though that may not be the name that the results show.
+- A host may move an answer just to another group on its prompt, to a new one, or to an entry of its prompt's list. A removed entry is allowed only if the round's results name it.
+- Regrouping moves every answer with the chosen spelling, and changes nothing else. Accepting or rejecting a group changes only that.
+- A list counts as in use, which stops it being deleted, just if a draft or an open round has a prompt on it.
+- A rank is one more than the number of players who are ahead. A round's winners are all who scored most, unless nobody scored. The banner that names them on the results works them out separately, and is only tested.
 
 Of "Answers that matched nothing":
-- A list's rows are made only from answers to prompts on that list. Each row's text is one of those, and the counts add up to no more than there were. Which rows there are, and each one's exact count, are only tested.
-- Adding a row succeeds just if the entry and its list are still there, it has fewer than 20 nicknames, and the text still matches nothing on that list.
+- Each row's text was given as an answer to a prompt on that list. Which rows there are, and that a row's count has just that list's answers, are only tested.
+- A host's adding a row succeeds just if the entry and its list are still there, the entry has fewer than 20 nicknames, and the text still matches nothing on that list.
 - The text then goes after the entry's other nicknames, and no other entry, list, round or result changes.
-- Matching that text to the list then gives that entry and no other. That "Try an answer" shows its name is only tested.
+- That text then matches that entry and no other. That "Try an answer" shows its name is only tested.
 
 Of what stays hidden:
-- A round that a player reads before closing comes with no accepted answers and none of the lines that the host typed, so there's nothing in it to count. That no other reply gives them away is only tested.
-- Only two functions can read a player's saved sheet of answers. One gives a user nothing unless they own the sheet, and the other gives nothing until the round has closed.
-- Other code could still compare a sheet with a guess. So seven queries are proved to reply alike whatever is on someone else's sheet: your own answers, the list of rounds, the results, the rulings, the entries that a host may rule for, the answers that matched nothing and the leaderboard (src/privacy.stet).
+- A round that a player reads before closing comes with no accepted answers, whether the host picked or typed them. That the app tells a player from a host here, and that no other reply gives them away, are only tested.
+- Only two functions can read a player's saved answers. One gives you only your own, and the other gives nothing until the round has closed.
+- Other code could still compare those answers with a guess. So seven replies are proved to be the same whatever someone else has on their sheet: your own answers, the list of rounds, the results, the rulings, the entries that a host may rule for, the answers that matched nothing and the leaderboard (src/privacy.stet). After closing, answers are shown from the results' own copy.
 
 The proofs take Stet's store on trust, and say nothing of a call that panics. Apart from the check at a start, they don't cover what an earlier release saved.
 
@@ -74,13 +80,13 @@ The proofs take Stet's store on trust, and say nothing of a call that panics. Ap
 - That every entry of the prompt's list, by each of its names and nicknames, is among those that answers are compared with.
 - Reading a paste or a host's typed answers, with their limits and their messages, and that names on a list and of lists aren't repeated.
 - That a draft accepts only entries of each prompt's list, and can't use a deleted one.
-- Counting typos, which decides which is closest. The count is compared with the textbook algorithm.
+- Counting typos, and how many are forgiven, which decide what's near and what's closest. The count is compared with the textbook algorithm.
 - That a misspelled write-in does join a commoner one, and that one with a different number doesn't.
 - That valid answers and rulings are saved, and that a round closes on time, after a restart too, and is grouped by its lists as they are then.
 - That a club which was saved before there were lists keeps everything. src/club_before_lists/ has one that the earlier build wrote.
 - That "Answers that matched nothing" reads the latest eight closed rounds, has just their write-ins with the right texts, counts and order, and is refused to players. Its rows are compared with the write-ins that closing a round would find.
 - That a ruling is applied to the answer or the group that the host chose, and that its words name those.
-- The leaderboard's last four rounds, and its counts of wins, rounds played and ranks climbed. How a board is turned into the results that the page shows.
+- The leaderboard's last four rounds, and its counts of wins, rounds played and ranks climbed. How the saved results are turned into what the page shows, such as a group's name.
 - That no other reply gives away a player's answer early, and that none gives away a draft, an accepted answer, how many answers a host typed or an email address. Each scene is played twice with a different secret, and the replies to reads and writes are compared. Closing a round is left out for answers, since it's meant to reveal them. Timing and mail aren't compared.
 - The screens, signing in, and what happens with stale screens, races, lost replies and crashes. A usual run tries the five races in only about ten orders each, and `stet test FILE --for 3m` runs them thousands of times.
 
