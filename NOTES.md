@@ -1,10 +1,7 @@
 # Notes
 
 ## Open questions
-Each says what the app does for now.
-
-- **Is an open round one of a list's "latest eight rounds"?** No. Not even a host may see its answers (rule 1), so "Answers that matched nothing" reads the latest eight that have closed.
-- **What if a row has stopped matching nothing by the time that a host adds it,** as when another host got there first? Nothing changes, and the message says what its text matches now. Giving it to a second entry would make that answer wait for a ruling (rule 16).
+None.
 
 ## Rules that must always hold
 The cast is a list like any other, whose entries are the characters.
@@ -50,6 +47,11 @@ The owner has decided these, which the brief left open:
 - A round counts while an answer waits for a ruling. That answer scores nothing yet, and the round and the leaderboard say that their scores may change.
 - A list's or an entry's new name shows in closed rounds, so that a misspelled name can be mended. No answer moves, and no score changes.
 - "Episode 01" isn't "Episode 1". Numbers are compared digit by digit, as they are for write-ins, so a host who expects both should give one as a nickname. For the same reason "1.12" and "11.2" are one name, and a list can't have both. "1x12" and "11x2" are two.
+- An open round isn't one of a list's "latest eight rounds", since not even a host may see its answers (rule 1).
+- If a row has stopped matching nothing by the time that a host adds it, nothing changes, and the message says what its text matches now.
+- For the sake of shared devices, a host's unsaved typing may be erased once their sign-in has ended, as after 30 days or a change of password elsewhere.
+- Changes to a list aren't shown as rulings. So a player who is made a host can give an accepted entry their own answer as a nickname, with nothing on record.
+- A different word can pass for a typo, as "Dog" does for "Log". README.md's other limits stand too: the guess about a run-in "the", the answers that can't be split, a second account, a huge round that refuses "Close now" and an invitation that isn't delivered.
 
 Lists:
 - A host can make, rename and delete lists beside the cast. Players can read every list, and try an answer against it.
@@ -73,7 +75,7 @@ Rounds:
 - Each prompt is answered from the cast (the default), one list, or anything. The answer sheet and the results say which, and a player can read the round's lists on the sheet.
 - A lone prompt on a list takes its accepted answers from that list. For one on anything, the host types 1 to 50, in lines as for a paste, and they serve as that prompt's own list.
 - Changing what a draft's prompt is answered from clears its accepted answers.
-- What a host has typed of a round, an entry or a paste stays on their device until they save it, cancel or sign out.
+- What a host has typed of a round, an entry or a paste stays on their device until they save it, cancel or sign out, or their sign-in ends.
 - A host can take a posted round back to edit it, until someone answers. It then becomes a new draft.
 - A host can close a round early, or move its closing time until that has passed.
 - Of two rounds that close together, the one that was written later counts as the later one.

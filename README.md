@@ -8,14 +8,14 @@ A fan club's weekly guessing game. A host keeps the series' cast and other lists
 
 Open http://127.0.0.1:8081 and sign in as that admin, who is the first host. Add or paste your characters, or press "Try a sample series", and post a round. Hosts don't play, so create a second account to answer it. Its code is printed in the terminal, in place of being mailed. `stet run --watch` and `stet test` need Node 22.15 or later.
 
-Anyone with an email address can join, so one person with two addresses could match themselves. To have hosts invite everyone, change share/joining.stet. Admins give roles on the People screen, and can demote or disable each other.
+Anyone with an email address can join, so one person with two addresses could match themselves. To have hosts invite everyone, change share/joining.stet. A host isn't told when an invitation can't be delivered: it's still listed as invited, and only the server's log says so. Admins give roles on the People screen, and can demote or disable each other.
 
 ## Where grouping can be wrong
 
 **A run-in "the" is a guess.** "ThePip" and "Theo" look alike, so the prompt's list decides, and nothing warns the host when it's wrong:
 - A word that only begins with those letters can lose them, so "Theory" counts for a Rory.
 - If the whole answer is near a name, a real "the" can be kept. "TheActor" counts for a Hector, and "Therin" goes to Theron without waiting against a Ron.
-- A write-in loses its run-in "the" only if someone gave exactly the rest. So "TheSeagull" joins "seagull" but not "seagul", and "theme" joins "me".
+- A write-in loses its run-in "the" only if someone gave exactly the rest. So "TheSeagull" joins "seagull" but not "seagul", and "theme" joins "me", which parts it from "The theme".
 
 A host can move the first two kinds, and can join "TheSeagull" to "seagul". A player avoids the guess by typing "the" as a word.
 
