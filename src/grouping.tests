@@ -1,4 +1,5 @@
 import ./matching { small_cast }
+import ./scoring
 
 // Says where each answer goes: to a character's id, a +write-in, or a ruling between ids.
 fn grouped(texts: [AnswerText]) -> List<Text> {
@@ -68,4 +69,42 @@ type Sample = Int where 0 <= it < 8
 test "the order of the answers makes no difference" (picks: List<Sample>) {
   texts = picks.map(pick => copy samples[pick])
   expect grouped(texts.reversed()) == grouped(texts).reversed()
+}
+
+// ## A crowd prompt on anything
+
+pub fn open_board(texts: [AnswerText]) -> Board {
+  typed = List.filled_by(texts.size, i => Typed { player_id: "fan{i}", text: texts[i] })
+  board_for(Prompt { id: 1, question: "What?", source: :anything }, typed, [])
+}
+
+fn points_for(texts: [AnswerText]) -> List<Int> { scoring.points_of(open_board(texts)) }
+
+// The spelling that began each answer's group.
+fn firsts_for(texts: [AnswerText]) -> List<Text> {
+  open_board(texts).answers.map(answer => {
+    :grouped(:write_in(first)) = answer.place else panic("there's no list")
+    copy first
+  })
+}
+
+test "a typo is forgiven wherever it falls in the alphabet, and whichever is commoner" {
+  typo: AnswerText = each("Roope", "Roppe")
+  expect points_for(["Rope", typo]) == [5, 5]
+  expect points_for(["Tent", "Tent", "Tent", "Rope", "Rope", typo, typo]) == [2, 2, 2, 5, 5, 5, 5]
+  expect firsts_for(["Books", "Books", "Book"]) == ["books", "books", "books"]
+  expect points_for(["cake", "lake"]) == [0, 0]
+}
+
+test "of write-ins that are given equally often, the one that's near most others begins the group" {
+  expect firsts_for(["parrot", "parot", "parrott", "parret"]).all(it => it == "parrot")
+  expect points_for(["parrot", "parot", "parrott", "parret"]) == [5, 5, 5, 5]
+  expect firsts_for(["Lantern", "Lanern", "Lanterm"]).all(it => it == "lantern")
+}
+
+test "a write-in joins the nearest group, but only by the spelling that began it" {
+  books: [AnswerText] = ["Notebook", "Notebook", "Notebook", "Cookbook", "Cookbook", "Nookbook"]
+  expect firsts_for(books)[5] == "cookbook" and points_for(books) == [5, 5, 5, 5, 5, 5]
+  expect points_for(["Hammock", "Hammock", "Hammock", "Hamock", "Hamock", "Hamok"])
+    == [5, 5, 5, 5, 5, 0]
 }
