@@ -1,3 +1,4 @@
+import random
 import ./matching { small_cast }
 import ./scoring
 
@@ -107,4 +108,72 @@ test "a write-in joins the nearest group, but only by the spelling that began it
   expect firsts_for(books)[5] == "cookbook" and points_for(books) == [5, 5, 5, 5, 5, 5]
   expect points_for(["Hammock", "Hammock", "Hammock", "Hamock", "Hamock", "Hamok"])
     == [5, 5, 5, 5, 5, 0]
+}
+
+// These lie on both sides of five letters and of eight, where more is forgiven.
+const stems: [Str] = ["abca", "abcab", "cbacbac", "cbacbaca", "abc1ab"]
+
+// Answers that are often the same, or a typo or two apart.
+fn drawn_write_ins(seed: u32) -> List<AnswerText> {
+  var rng = random.new(seed), texts = List<AnswerText>()
+  for _ in 0..=rng.below(10) {
+    var text = Text(stems[rng.below(stems.size)])
+    for _ in 0..rng.below(3) {
+      at = rng.below(text.size)
+      text = "{text[..at]}{["", "a", "b", "c", "2"][rng.below(5)]}{text[at + rng.below(2)..]}"
+    }
+
+    for _ in 0..=rng.below(4) / 2 { texts.push(AnswerText.of(text) else never) }
+  }
+
+  texts
+}
+
+// NOTES.md's rule for when two write-ins are near. It's the typos between them, if they are.
+fn plain_typos(a: Str, b: Str) -> Int? {
+  (longer, count) = (max(a.size, b.size), typos.distance_by_table(a, b))
+  forgiven = if longer >= 8 { 2 } else { 1 }
+  is_near = longer >= 5 and count <= forgiven and typos.numbers_in(a) == typos.numbers_in(b)
+  if is_near { count } else { none }
+}
+
+fn near_to(text: Str, texts: [AnswerText]) -> List<AnswerText> {
+  texts.filter(other => other != text and plain_typos(text, other) is not none)
+}
+
+// NOTES.md's rule for grouping them, with no shortcuts.
+fn plain_firsts(texts: [AnswerText]) -> List<Text> {
+  in_order =
+    texts.sorted_by(it => (-texts.count(other => other == it), -near_to(it, texts).size, copy it))
+  var firsts = List<Text>(), first_of = Map<Text, Text>()
+  for text in in_order {
+    if first_of.has(text) { continue }
+    by_typos = [1, 2].flat_map(count => firsts.filter(it => plain_typos(text, it) == count))
+    first_of[text] = by_typos.first() else text
+    if by_typos.is_empty() { firsts.push(text) }
+  }
+
+  texts.map(text => first_of.get(text) else never)
+}
+
+test "write-ins are grouped as the plain rule groups them" (seeds: List<u32>) {
+  for seed in seeds {
+    texts = drawn_write_ins(seed)
+    expect firsts_for(texts) == plain_firsts(texts)
+  }
+}
+
+test "two write-ins that are near each other, and near no other, are grouped" (seeds: List<u32>) {
+  for seed in seeds {
+    texts = drawn_write_ins(seed)
+    firsts = firsts_for(texts)
+    for i, mine in texts {
+      for j, theirs in texts {
+        if Set.of(near_to(mine, texts)) == Set.of([theirs])
+            and Set.of(near_to(theirs, texts)) == Set.of([mine]) {
+          expect firsts[i] == firsts[j]
+        }
+      }
+    }
+  }
 }

@@ -31,7 +31,7 @@ expect between("barnacle", "branacel", 2) == 2
 expect between("barnacle", "branacel", 1) is none
 
 // The textbook table of edit distances, with swaps.
-fn distance_by_table(a: Str, b: Str) -> Int {
+pub fn distance_by_table(a: Str, b: Str) -> Int {
   var rows = List.filled_by(a.size + 1, i => List.filled_by(b.size + 1, j => Int(i + j)))
   for i in 1..=a.size {
     for j in 1..=b.size {
