@@ -35,6 +35,10 @@ A list's "Answers that matched nothing":
 17. Adding a row changes nothing but that entry's nicknames.
 18. Only a host sees the rows, or adds one.
 
+Write-ins:
+
+19. Two write-ins that are near each other, and near no other, are grouped at closing, whichever is commoner or first in the alphabet.
+
 ## Other rules that a user would notice
 The owner has decided these, which the brief left open:
 - A player can change or clear their answers until closing.
@@ -85,7 +89,10 @@ Answers:
 - Case, accents, spaces, punctuation and a leading "the" make no difference to an answer, except in telling whether "the" is a word. Emoji count only in an answer that has no other letters or digits, and punctuation only in one that has nothing else.
 - Answers are grouped by their prompt's list alone, as it is at closing.
 - Where an answer and a name or a nickname both have numbers, a different number is never a typo. Only a letter parts two numbers, so "1x12" isn't "11x2", but "1.12" is "11.2".
-- An answer that matches nothing on its prompt's list is a write-in, and so is every answer to a crowd prompt on anything. Write-ins of five letters or more join a commoner one that's a small typo away, unless their numbers differ.
+- An answer that matches nothing on its prompt's list is a write-in, and so is every answer to a crowd prompt on anything.
+- Two write-ins are near if the longer has five letters or more, they're within the typos that the longer is forgiven, and they have the same numbers in digits.
+- The spellings of write-ins are taken with the most given first. Among equals, the one that's near the write-ins of most players who spelled theirs otherwise goes first, and only then the alphabet.
+- Each joins the group whose first spelling is near it and fewest typos away, the earlier group in a tie. Failing that, it begins a group. So there are no chains.
 
 Results:
 - After closing, a host can move an answer to another group on its prompt, to a group of its own or to an entry of that prompt's list, and nowhere else. That holds for a deleted list too, and for a removed entry if the round's results name it.

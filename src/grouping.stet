@@ -2,12 +2,9 @@
 import ./board { Answer, Board, Group, Place }
 import ./matching { Target }
 import ./round { AnswerText, Prompt }
-import ./typos
+import ./write_ins { WriteIn }
 
 pub data Typed { player_id: Text, text: AnswerText }
-
-// Write-ins have no list to be checked against, and "cake" is as likely to be meant as "lake".
-const shortest_misspelled_write_in = 5
 
 // Where the rules put an answer, given the entries that it's closest to.
 spec fn is_rightly_placed(place: Place, closest: [Text]) -> Bool {
@@ -21,9 +18,7 @@ spec fn is_rightly_placed(place: Place, closest: [Text]) -> Bool {
 // A group of write-ins is known by a spelling, and holds nothing that's far from that.
 spec fn is_near_its_group(spelling: Str, place: Place) -> Bool {
   :grouped(:write_in(first)) = place else return true
-  spelling == first
-    or (spelling.char_count() >= 5
-      and typos.between(spelling, first, typos.forgiven_in(spelling)) is not none)
+  spelling == first or write_ins.are_near(spelling, first)
 }
 
 pub fn board_for(prompt: Prompt, typed: [Typed], list: [Target]) -> Board {
@@ -70,14 +65,18 @@ fn places_of(spellings: [Text], list: [Target]) -> Map<Text, Place> {
       and is_near_its_group(spelling, place)
   }
 
-  var places = Map<Text, Place>(), write_ins = List<Text>()
-  for spelling in by_popularity(spellings) {
+  var places = Map<Text, Place>(), unlisted = List<WriteIn>()
+  for spelling, count in counted(spellings) {
     closest = matching.closest(spelling, list)
-    places[spelling] = match closest {
-      [] => :grouped(:write_in(join_write_ins(edit write_ins, spelling)))
-      [id] => :grouped(:entry(id))
-      else => :waiting(closest)
+    match closest {
+      [] => unlisted.push(WriteIn { spelling, count })
+      [id] => places[spelling] = :grouped(:entry(id))
+      else => places[spelling] = :waiting(closest)
     }
+  }
+
+  for spelling, first in write_ins.grouped(unlisted) {
+    places[spelling] = :grouped(:write_in(first))
   }
 
   places
@@ -86,22 +85,12 @@ fn places_of(spellings: [Text], list: [Target]) -> Map<Text, Place> {
 // Each text once, with the commonest first. Ties go by the alphabet, so that nothing depends on
 // who answered first.
 pub fn by_popularity(texts: [Text]) -> List<Text> {
-  var counts = Map<Text, Int>()
-  for text in texts { counts.get_or_insert(text, 0) += 1 }
+  counts = counted(texts)
   counts.keys().sorted_by(text => (-(counts.get(text) else 0), copy text))
 }
 
-// Each group of write-ins is known by the spelling that began it. This returns the first that's
-// within a small typo of `spelling`, or else begins a new one.
-fn join_write_ins(edit groups: List<Text>, spelling: Str) -> Text {
-  if groups.first_where(it => is_misspelling(spelling, it)) is some(found) { return found }
-  groups.push(spelling)
-  spelling
-}
-
-// A different number is never a typo, since "episode 12" and "episode 13" are different answers.
-fn is_misspelling(spelling: Str, of: Str) -> Bool {
-  spelling.char_count() >= shortest_misspelled_write_in
-    and typos.between(spelling, of, typos.forgiven_in(spelling)) is not none
-    and typos.numbers_in(spelling) == typos.numbers_in(of)
+fn counted(texts: [Text]) -> Map<Text, Int> {
+  var counts = Map<Text, Int>()
+  for text in texts { counts.get_or_insert(text, 0) += 1 }
+  counts
 }

@@ -1,6 +1,7 @@
 import random
 import ./matching { small_cast }
 import ./scoring
+import ./typos
 
 // Says where each answer goes: to a character's id, a +write-in, or a ruling between ids.
 fn grouped(texts: [AnswerText]) -> List<Text> {
