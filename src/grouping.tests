@@ -111,6 +111,14 @@ test "a write-in joins the nearest group, but only by the spelling that began it
     == [5, 5, 5, 5, 5, 0]
 }
 
+test "a different number in letters is no typo, though a misspelled one is" {
+  expect firsts_for(["Season II", "Season III", "Season IV"])
+    == ["seasonii", "seasoniii", "seasoniv"]
+  expect points_for(["Season II", "Season III", "Season IV"]) == [0, 0, 0]
+  expect points_for(["Season Five", "Season Fiv", "Season Nine"]) == [5, 5, 0]
+  expect points_for(["Season Five", "Season Nine"]) == [0, 0]
+}
+
 // These lie on both sides of five letters and of eight, where more is forgiven.
 const stems: [Str] = ["abca", "abcab", "cbacbac", "cbacbaca", "abc1ab"]
 

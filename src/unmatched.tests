@@ -5,10 +5,10 @@ import test_tabs { BrowserTab, css }
 import server/scenarios { TestClient, anonymous, wait }
 import ./account { joined }
 import ./answers { Line }
-import ./closing { Game }
+import ./closing { Game, game_of }
 import ./drafts
 import ./entries { Names, member_named }
-import ./lists { host_with_sample, list_named, member_on }
+import ./lists { host_with_sample, list_named, member_on, new_list }
 import ./main { play }
 import ./matching { small_cast }
 import ./people { invited }
@@ -241,6 +241,32 @@ test "the rows go by the list as it is now, and join answers to different prompt
     _ = club.host.send(Server.entries.add(:cast, Names { name: "Skipper" }))
     club.remove("Barnacle")
     expect club.rows(:cast) == ["seagull 3", "Barney 2"]
+  })
+}
+
+test "a part counts as the one with its number, and one that isn't listed matches nothing" {
+  play(() => {
+    host = host_with_sample()
+    parts = new_list(host, "Parts")
+    host.send(Server.entries.paste(parts, "The Storm, Part I\nThe Storm, Part II"))
+    texts: [EntryName] = [
+      "The Storm part 2",
+      "The Strom, Part II",
+      "Storm part 1",
+      "The Storm, Part III",
+    ]
+    expect texts.map(text => host.send(Server.entries.try_answer(parts, text)).join(" or "))
+      == ["The Storm, Part II", "The Storm, Part II", "The Storm, Part I", ""]
+
+    prompt = Prompt { id: 1, question: "Which part?", source: parts }
+    game = game_of(host, prompt, texts.map(text => AnswerText.of(text) else never))
+    game.close_now()
+    expect game.groups() == [
+      "2 The Storm, Part II for 5: stormpart2 strompartii",
+      "1 The Storm, Part I for 0: stormpart1",
+      "1 +The Storm, Part III for 0: stormpartiii",
+    ]
+    expect described(host.send(Server.unmatched.on_list(parts))) == ["The Storm, Part III 1"]
   })
 }
 
