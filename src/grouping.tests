@@ -1,5 +1,5 @@
 import random
-import ./matching { small_cast }
+import ./matching { small_cast, ways_to_count }
 import ./scoring
 import ./typos
 
@@ -117,6 +117,21 @@ test "a different number in letters is no typo, though a misspelled one is" {
   expect points_for(["Season II", "Season III", "Season IV"]) == [0, 0, 0]
   expect points_for(["Season Five", "Season Fiv", "Season Nine"]) == [5, 5, 0]
   expect points_for(["Season Five", "Season Nine"]) == [0, 0]
+}
+
+test "every season has its own group however it's counted, which forgives a typo in its words" {
+  var texts = List<AnswerText>()
+  for number in ways_to_count().flat_map(way => copy way) {
+    for word in ["Season", "Seasno"] { texts.push(AnswerText.of("{word} {number}") else never) }
+  }
+
+  firsts = firsts_for(texts)
+  for i, mine in firsts {
+    for j, theirs in firsts {
+      if i / 2 == j / 2 { expect mine == theirs }
+      if i / 2 % 20 != j / 2 % 20 { expect mine != theirs }
+    }
+  }
 }
 
 // These lie on both sides of five letters and of eight, where more is forgiven.

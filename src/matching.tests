@@ -88,6 +88,30 @@ test "a different number is never a typo, if the answer and the name both have n
   expect closest_to_typed("Pip1", cast) == ["pip"]
 }
 
+// The numbers from 1 to 20, in each way that an answer may end with one.
+pub fn ways_to_count() -> List<List<Text>> {
+  [
+    "1 2 3 4 5 6 7 8 9 10 11 12 13 14 15 16 17 18 19 20",
+    "I II III IV V VI VII VIII IX X XI XII XIII XIV XV XVI XVII XVIII XIX XX",
+    "one two three four five six seven eight nine ten eleven twelve thirteen fourteen fifteen "
+      + "sixteen seventeen eighteen nineteen twenty",
+  ].map(line => line.words().list().map(word => Text(word)))
+}
+
+test "an answer that ends in a number counts just as a name that's near and has that number" {
+  (typed, named) = (ways_to_count()[each(0..3)], ways_to_count()[each(0..3)])
+  (before, after) = each(("Part ", ""), ("The Storm, part-", "!"))
+  for i, number in typed {
+    for j, other in named {
+      (answer, name) = ("{before}{number}{after}", "{before}{other}")
+      (spelling, listed) = (typos.spelling_of(answer), typos.spelling_of(name))
+      is_near = typos.distance_by_table(spelling, listed) <= typos.forgiven_in(spelling)
+      matches = closest_to_typed(answer, cast_of([EntryName.of(name) else never]))
+      expect matches.size == if i == j and is_near { 1 } else { 0 }
+    }
+  }
+}
+
 const plain_answers: [Str] = ["pip", "pi", "mora", "captain", "captn", "barnicel", "seagull"]
 const gaps: [Str] = ["", " ", "-", "\u{a0}", "’", ". "]
 
