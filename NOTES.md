@@ -1,7 +1,10 @@
 # Notes
 
 ## Open questions
-None.
+Each says what the app does for now.
+
+- **May two different numbers in letters share a group through a third write-in that has none?** Yes, as the rule for joining has it. "Season Five" and "Season Nine" are apart, but both join a "Season Fine", and "Season II" and "Season IV" both join a plain "Season". A host can split them.
+- **Do the numbers of the write-ins "Season 2" and "Season II" agree?** No. Write-ins need the same digits, as they always have, so those are two groups until a host joins them. On a list, "Season 2" does count as a "Season II".
 
 ## Rules that must always hold
 The cast is a list like any other, whose entries are the characters.
@@ -70,7 +73,7 @@ Answers that matched nothing:
 - Each list's screen shows a host the answers to prompts on that list that would be write-ins on the list as it is now. That includes one that a host has moved by hand, but not one that would wait between entries.
 - They come from the latest eight closed rounds that have a prompt on the list, whether or not anyone answered it.
 - Answers that are spelled alike share a row, whichever of those prompts they were given to. So "TheSeagull" joins a "seagull" from another week. A typo has a row of its own.
-- A row shows the commonest way that its answers were typed, and how many there were. The most given row comes first. All ties go by the alphabet, ignoring case, accents, spaces and punctuation.
+- A row shows how many answers it has, and the commonest way that they were typed, of those that would match nothing by themselves. If each way would match, there's no row. The most given row comes first. All ties go by the alphabet, ignoring case, accents, spaces and punctuation.
 - Twenty rows show at first, and the host can ask for the rest. With none, the section is left out. It never pushes the list off the first screen.
 - From a row, a host picks one of the list's entries, and the row's text is added after the nicknames that the entry has by then. Every row that now matches goes. That's refused, with the reason, if the entry has 20 nicknames or has been removed.
 
@@ -89,8 +92,10 @@ Answers:
 - Case, accents, spaces, punctuation and a leading "the" make no difference to an answer, except in telling whether "the" is a word. Emoji count only in an answer that has no other letters or digits, and punctuation only in one that has nothing else.
 - Answers are grouped by their prompt's list alone, as it is at closing.
 - Where an answer and a name or a nickname both have numbers, a different number is never a typo. Only a letter parts two numbers, so "1x12" isn't "11x2", but "1.12" is "11.2".
+- Where the last word of an answer, a name or a nickname is a Roman numeral up to XX or an English number up to twenty, it's never a typo for one whose last word is a different number, in letters or in digits. That goes for lists and for write-ins. Any space or punctuation parts words, and "02" is the same number as "II".
+- Answers that are spelled alike end with every number that any of them does. So "SeasonII" is no typo for "Season III" if someone else typed "Season II".
 - An answer that matches nothing on its prompt's list is a write-in, and so is every answer to a crowd prompt on anything.
-- Two write-ins are near if the longer has five letters or more, they're within the typos that the longer is forgiven, and they have the same numbers in digits.
+- Two write-ins are near if the longer has five letters or more, they're within the typos that the longer is forgiven, they have the same numbers in digits, and they don't end with different numbers.
 - The spellings of write-ins are taken with the most given first. Among equals, the one that's near the write-ins of most players who spelled theirs otherwise goes first, and only then the alphabet.
 - Each joins the group whose first spelling is near it and fewest typos away, the earlier group in a tie. Failing that, it begins a group. So there are no chains.
 

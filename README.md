@@ -21,6 +21,14 @@ A host can move the first two kinds, and can join "TheSeagull" to "seagul". A pl
 
 "Answers that matched nothing" makes the same guess over all of its rounds. If a row shows "TheSeagull" and also counts "seagull", adding it leaves a row for "seagull", which still matches nothing.
 
+**A number in letters is only read as a whole last word,** if it's a Roman numeral up to XX or an English number up to twenty. Otherwise a different number can still pass for a typo:
+- If it's run in. "SeasonII" joins "Season III", and "Storm Part2" counts as "Storm Part I", unless someone who spelled theirs alike set the number apart. "Try an answer" can't know of them.
+- If it's in mid-answer, as in "Henry V Returns" and "Henry VI Returns".
+- If it's larger, an ordinal or in another language, as in "Part XXI" and "Part XXII".
+- If a third write-in without a number is near both, and begins their group. "Season Fine" joins up "Season Five" and "Season Nine".
+
+The same number in another form is only matched if it's within a small typo. So on a list "Storm Part 2" counts as "Storm Part II", but "Storm Part Two" needs a nickname. A host can move all of these.
+
 **A host can't split answers that are spelled alike,** since a ruling moves them all. On one prompt, those are answers that differ only in:
 - Case, accents, spaces or punctuation, such as "Rosé" and "rose", or "C++" and "C". An emoji beside letters doesn't count either.
 - The punctuation in or before a number, such as "1.12" and "11.2", or "-1" and "1". "1x12" and "11x2" are different.

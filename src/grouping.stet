@@ -1,5 +1,6 @@
 // Sorts a prompt's answers into groups when its round closes.
 import ./board { Answer, Board, Group, Place }
+import ./endings { Ending }
 import ./matching { Target }
 import ./round { AnswerText, Prompt }
 import ./write_ins { WriteIn }
@@ -31,8 +32,10 @@ pub fn board_for(prompt: Prompt, typed: [Typed], list: [Target]) -> Board {
   }
 
   claim result.answers.map(answer => answer.spelling) == spellings_of(typed, list)
+  spec ends_of = endings.by_spelling(texts_of(typed), spellings_of(typed, list))
   claim every answer in result.answers {
-    is_rightly_placed(answer.place, matching.closest(answer.spelling, list))
+    ends = ends_of.get(answer.spelling) else []
+    is_rightly_placed(answer.place, matching.closest(answer.spelling, ends, list))
   }
 
   // No answer counts as anything that isn't on this list.
@@ -45,7 +48,7 @@ pub fn board_for(prompt: Prompt, typed: [Typed], list: [Target]) -> Board {
   claim every answer in result.answers { is_near_its_group(answer.spelling, answer.place) }
 
   spellings = spellings_of(typed, list)
-  places = places_of(spellings, list)
+  places = places_of(spellings, endings.by_spelling(texts_of(typed), spellings), list)
   answers = List.filled_by(typed.size, i => {
     place = places.get(spellings[i]) else panic("each spelling has a place")
     Answer { player_id: typed[i].player_id, text: typed[i].text, spelling: spellings[i], place }
@@ -55,21 +58,28 @@ pub fn board_for(prompt: Prompt, typed: [Typed], list: [Target]) -> Board {
   Board { question: prompt.question, goal: prompt.goal, accepted, answers, source: prompt.source }
 }
 
+fn texts_of(typed: [Typed]) -> List<Text> { typed.map(it => Text(it.text)) }
+
 fn spellings_of(typed: [Typed], list: [Target]) -> List<Text> {
-  matching.spellings_of(typed.map(it => Text(it.text)), list)
+  matching.spellings_of(texts_of(typed), list)
 }
 
-fn places_of(spellings: [Text], list: [Target]) -> Map<Text, Place> {
+fn places_of(
+  spellings: [Text],
+  ends_of: Map<Text, List<Ending>>,
+  list: [Target],
+) -> Map<Text, Place> {
   claim every spelling, place in result {
-    is_rightly_placed(place, matching.closest(spelling, list))
+    is_rightly_placed(place, matching.closest(spelling, ends_of.get(spelling) else [], list))
       and is_near_its_group(spelling, place)
   }
 
   var places = Map<Text, Place>(), unlisted = List<WriteIn>()
   for spelling, count in counted(spellings) {
-    closest = matching.closest(spelling, list)
+    ends = ends_of.get(spelling) else []
+    closest = matching.closest(spelling, ends, list)
     match closest {
-      [] => unlisted.push(WriteIn { spelling, count })
+      [] => unlisted.push(WriteIn { spelling, count, endings: ends })
       [id] => places[spelling] = :grouped(:entry(id))
       else => places[spelling] = :waiting(closest)
     }

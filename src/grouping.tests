@@ -1,4 +1,5 @@
 import random
+import ./entry { Entry }
 import ./matching { small_cast, ways_to_count }
 import ./scoring
 import ./typos
@@ -119,6 +120,28 @@ test "a different number in letters is no typo, though a misspelled one is" {
   expect points_for(["Season Five", "Season Nine"]) == [0, 0]
 }
 
+test "answers that are spelled alike share a group, and so the number that any of them ends with" {
+  expect firsts_for(["SeasonII", "Season III"]) == ["seasonii", "seasonii"]
+  expect firsts_for(["SeasonII", "SeasonII", "Season II", "Season III"])
+    == ["seasonii", "seasonii", "seasonii", "seasoniii"]
+
+  parts = [Target("ii", Entry { name: "Storm Part II" })]
+  typed = [
+    Typed { player_id: "a", text: "Storm PartIII" },
+    Typed { player_id: "b", text: "Storm Part III" },
+  ]
+  prompt = Prompt { id: 1, question: "Which?" }
+  expect board_for(prompt, typed[..1], parts).answers[0].place == :grouped(:entry("ii"))
+  expect board_for(prompt, typed, parts).answers
+    .all(it => it.place == :grouped(:write_in("stormpartiii")))
+}
+
+test "a write-in with no number in letters is near those with any, and digits count as before" {
+  expect firsts_for(["Season Five", "Season Fine", "Season Nine"]).all(it => it == "seasonfine")
+  expect points_for(["Season 2", "Season II"]) == [0, 0]
+  expect points_for(["Episode 1.12", "Episod 11.2"]) == [5, 5]
+}
+
 test "every season has its own group however it's counted, which forgives a typo in its words" {
   var texts = List<AnswerText>()
   for number in ways_to_count().flat_map(way => copy way) {
@@ -128,9 +151,13 @@ test "every season has its own group however it's counted, which forgives a typo
   firsts = firsts_for(texts)
   for i, mine in firsts {
     for j, theirs in firsts {
-      if i / 2 == j / 2 { expect mine == theirs }
       if i / 2 % 20 != j / 2 % 20 { expect mine != theirs }
     }
+  }
+
+  // Each way is by itself here, or "Season Six" could join "Season VI" and leave its typo behind.
+  for one_way in texts.chunks(40) {
+    expect firsts_for(one_way).chunks(2).all(pair => pair[0] == pair[1])
   }
 }
 

@@ -1,10 +1,16 @@
 // Which entry of a list an answer names.
+import ./endings { Ending }
 import ./entry { Entry }
 import ./typos
 
 // An entry, with every spelling that names it. `names` has just one for each name, which
-// leaves out a leading word "the".
-pub data Target { id: Text, names: List<Text>, spellings: List<Text> }
+// leaves out a leading word "the". `endings` has the spellings of those that end with a number.
+pub data Target {
+  id: Text,
+  names: List<Text>,
+  spellings: List<Text>,
+  endings: List<(Text, Ending)>,
+}
 
 // A name is kept with its "the" too, so that a typo in that word is forgiven like any other.
 pub fn Target.new(id: Str, named: Entry) -> Target {
@@ -25,7 +31,20 @@ pub fn Target.new(id: Str, named: Entry) -> Target {
     }
   }
 
-  Target { id, names: named.all_names().map(name => typos.spelling_of(name)), spellings }
+  names = named.all_names().map(name => typos.spelling_of(name))
+  Target { id, names, spellings, endings: endings_of(named) }
+}
+
+fn endings_of(named: Entry) -> List<(Text, Ending)> {
+  var found = List<(Text, Ending)>()
+  for name in named.all_names() {
+    for ending in endings.of(name) {
+      found.push((typos.spelling_of(name), ending))
+      found.push((typos.letters_of(name), ending))
+    }
+  }
+
+  found
 }
 
 // Whether its spellings are its names, and otherwise only those with a "the" before them.
@@ -37,7 +56,7 @@ pub spec fn Target.has_each_spelling(self) -> Bool {
 
 // The typos between an answer and the nearest of an entry's names, or none if there are too
 // many to forgive. The allowance depends only on the answer, so it favors no entry.
-pub fn Target.typos_from(self, spelling: Str) -> Int? {
+pub fn Target.typos_from(self, spelling: Str, ends: [Ending]) -> Int? {
   // An answer that has numbers is only ever near a name that has the same ones, or none.
   claim if result is not none and not typos.numbers_in(spelling).is_empty() {
     any name in @spellings {
@@ -47,17 +66,24 @@ pub fn Target.typos_from(self, spelling: Str) -> Int? {
     }
   }
 
-  fewest_typos(spelling, @spellings)
+  fewest_typos(spelling, @spellings, name => @ends_otherwise(name, ends))
 }
 
-fn fewest_typos(spelling: Str, names: [Text]) -> Int? {
+// Whether this one of its spellings ends with a different number than an answer does.
+fn Target.ends_otherwise(self, name: Str, ends: [Ending]) -> Bool {
+  @endings.any(((spelling, ending)) => spelling == name and ends.any(it => it.clashes_with(ending)))
+}
+
+// A name that `needs_exact` is forgiven no typo.
+fn fewest_typos(spelling: Str, names: [Text], needs_exact: fn(Str) -> Bool) -> Int? {
   claim (result == 0) == names.has(spelling)
   claim if result is some(count) { count >= 0 }
 
   most = typos.forgiven_in(spelling)
   counts = names.filter_map(name => {
     count = try typos.between(spelling, name, most)
-    if have_different_numbers(spelling, name) { none } else { some(count) }
+    if have_different_numbers(spelling, name) or (count > 0 and needs_exact(name)) { return none }
+    some(count)
   })
 
   counts.min()
@@ -69,12 +95,14 @@ fn have_different_numbers(spelling: Str, name: Str) -> Bool {
   not typed.is_empty() and not named.is_empty() and typed != named
 }
 
-// The typos between an answer and the nearest name on the list, if they can be forgiven.
+// The typos between an answer and the nearest name on the list, if they can be forgiven. This
+// is for deciding about a "the". That goes by letters alone, since the spaces that set an ending
+// apart mustn't change how an answer is spelled.
 fn typos_to_names(spelling: Str, list: [Target]) -> Int? {
   claim if result is some(count) { count >= 0 }
   claim (result == 0) == list.any(target => target.names.has(spelling))
 
-  list.filter_map(target => fewest_typos(spelling, target.names)).min()
+  list.filter_map(target => fewest_typos(spelling, target.names, _ => false)).min()
 }
 
 // The spelling of each of a prompt's answers. Those that have the same one are the same answer.
@@ -138,36 +166,36 @@ fn without_the(letters: Str, as_typed: Str, list: [Target], given: [Text]) -> Te
   }
 
   if typos_with is some(count) and count <= (typos_without else count) { return letters }
-  is_write_in = closest(rest, list).is_empty() and closest(letters, list).is_empty()
+  is_write_in = closest(rest, [], list).is_empty() and closest(letters, [], list).is_empty()
   if is_write_in and not given.has(rest) { letters } else { rest }
 }
 
 // The ids of the entries that one answer is closest to, as it was typed.
 pub fn closest_to_typed(text: Str, list: [Target]) -> List<Text> {
-  closest(spellings_of([Text(text)], list)[0], list)
+  closest(spellings_of([Text(text)], list)[0], endings.of(text), list)
 }
 
 // Whether the answer is within a small typo of this entry, and no other is nearer.
-pub spec fn is_closest(target: Target, spelling: Str, list: [Target]) -> Bool {
-  target.typos_from(spelling) is some(count)
-    and every other in list { (other.typos_from(spelling) else count) >= count }
+pub spec fn is_closest(target: Target, spelling: Str, ends: [Ending], list: [Target]) -> Bool {
+  target.typos_from(spelling, ends) is some(count)
+    and every other in list { (other.typos_from(spelling, ends) else count) >= count }
 }
 
 // The ids of the entries that an answer is closest to. There are several if they tie.
-pub fn closest(spelling: Str, list: [Target]) -> List<Text> {
+pub fn closest(spelling: Str, ends: [Ending], list: [Target]) -> List<Text> {
   claim every target in list {
-    if is_closest(target, spelling, list) { result.has(target.id) }
+    if is_closest(target, spelling, ends, list) { result.has(target.id) }
   }
 
   claim every id in result {
-    any target in list { target.id == id and is_closest(target, spelling, list) }
+    any target in list { target.id == id and is_closest(target, spelling, ends, list) }
   }
 
   // Nothing is listed twice, which would pass for a tie.
-  claim result.size == list.count(target => is_closest(target, spelling, list))
+  claim result.size == list.count(target => is_closest(target, spelling, ends, list))
 
-  fewest = list.filter_map(target => target.typos_from(spelling)).min() else return []
-  list.filter(target => target.typos_from(spelling) == fewest).map(target => target.id)
+  fewest = list.filter_map(target => target.typos_from(spelling, ends)).min() else return []
+  list.filter(target => target.typos_from(spelling, ends) == fewest).map(target => target.id)
 }
 
 pub spec fn has_only(ids: [Text], id: Text) -> Bool {

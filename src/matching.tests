@@ -33,7 +33,7 @@ test "being equally close to two of one character's names is no tie" {
 
 test "an answer that's too far from every name matches nobody" {
   expect named_by(each("Moro", "Pi", "Bornicel", "the lighthouse")).is_empty()
-  expect closest("mara", []).is_empty()
+  expect closest("mara", [], []).is_empty()
 }
 
 test "a leading “the” is ignored however it's joined on" {
@@ -86,6 +86,21 @@ test "a different number is never a typo, if the answer and the name both have n
   expect closest_to_typed("Episod 2", cast) == ["Episode 2"]
   expect closest_to_typed("Episode", cast) == ["Episode 1", "Episode 2"]
   expect closest_to_typed("Pip1", cast) == ["pip"]
+}
+
+test "only a whole last word is read as a number, and it never spoils a name that's spelled right" {
+  parts = cast_of(["The Storm, Part I", "The Storm, Part II", "Henry V Returns", "Part XX"])
+  for answer in ["Storm Part 02", "Storm Part I I", "Storm PartIII", "Storm Part Ⅱ"] {
+    expect closest_to_typed(answer, parts) == ["The Storm, Part II"]
+  }
+
+  for answer in ["Storm Part Ⅲ", "TheStorm Part III 🎉", "Storm Part 1/2", "Storm Part 0"] {
+    expect closest_to_typed(answer, parts).is_empty()
+  }
+
+  expect closest_to_typed("Storm Part", parts) == ["The Storm, Part I"]
+  expect closest_to_typed("Henry VI Returns", parts) == ["Henry V Returns"]
+  expect closest_to_typed("Part XXI", parts) == ["Part XX"]
 }
 
 // The numbers from 1 to 20, in each way that an answer may end with one.

@@ -40,6 +40,12 @@ pub fn spelling_of(text: Str) -> Text {
   if letters_of(first_word) == "the" { rest } else { letters }
 }
 
+// Any space or punctuation parts two words.
+pub fn last_word(text: Str) -> Text {
+  words = unicode.trim_where(text, it => not is_spelled(it))
+  unicode.split_suffix_where(words, is_spelled).1
+}
+
 // It's none unless the letters begin with "the", and go on.
 pub fn after_the(letters: Str) -> Text? {
   rest = try letters.strip_prefix("the")

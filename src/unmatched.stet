@@ -3,6 +3,7 @@ import calls
 import fields
 import server/backend { Staff }
 import ./access
+import ./endings
 import ./entries
 import ./entry { Entry, EntryName, Nicknames, Source }
 import ./matching { Target }
@@ -107,19 +108,25 @@ fn rows_of(texts: [EntryName], list: [Target]) -> List<Row> {
   given = ways.map(way => typos.spelling_of(way.text))
   fingerprints = list.map(target => target.spellings.map(it => typos.fingerprint(it)))
 
-  // The commonest way of typing a spelling comes first, and so gives the row its text.
-  var rows = Map<Text, Row>()
+  // The commonest way of typing a spelling comes first, and so gives the row its text. But that has
+  // to match nothing by itself, or a host couldn't add it. "PartIII" may pass for "Part II".
+  var rows = Map<Text, Row>(), missed = Set<Text>()
   for at, way in ways {
-    invariant every _, row in rows { texts.has(row.text) }
+    invariant every _, row in rows { texts.has(row.text) and row.count >= 0 }
     invariant rows.values().sum(row => row.count) <= ways[..at].sum(it => it.count)
 
     near = entries_near(way.text, list, fingerprints)
     spelling = matching.spelling_among(way.text, near, given)
-    if matching.closest(spelling, near).is_empty() {
-      rows.get_or_insert(spelling, Row { text: way.text, count: 0 }).count += way.count
+    edit row = rows.get_or_insert(spelling, Row { text: way.text, count: 0 })
+    row.count += way.count
+    if missed.has(spelling) { continue }
+    if matching.closest(spelling, endings.of(way.text), near).is_empty() {
+      missed.add(spelling)
+      row.text = way.text
     }
   }
 
+  rows.retain((spelling, _) => missed.has(spelling))
   in_order(rows.values())
 }
 

@@ -49,8 +49,17 @@ test "an answer that matches still has a say in another's run-in “the”, as i
   expect rows_for(["TheThePip", "the TheThePip", "ThePip"]) == ["TheThePip 1", "the TheThePip 1"]
 }
 
+test "a row's text is the commonest way that can be added, where a space sets a number apart" {
+  parts = [Target("ii", Entry { name: "Storm Part II" })]
+  expect rows_of(["Storm PartIII", "Storm PartIII"], parts).is_empty()
+  expect described(rows_of(["Storm PartIII", "Storm PartIII", "Storm Part III"], parts))
+    == ["Storm Part III 3"]
+}
+
 // These make names and answers that are often alike, a typo apart, or apart by just a "the".
-const pieces: [Str] = ["the", "The ", "ron", "Ró", "n", "a", "ptain", "1", "2", " ", "!", "ж", "🐱"]
+const pieces: [Str] = [
+  "the", "The ", "ron", "Ró", "n", "a", "ptain", "1", "2", " ", "!", "ж", "🐱", "i", " i", " II",
+]
 
 fn drawn_names(edit rng: random.Rng, count: Size) -> List<EntryName> {
   var names = List<EntryName>()
@@ -72,7 +81,7 @@ fn targets_of(list: [Entry]) -> List<Target> {
 }
 
 // The ticket's rule, with no shortcuts: close one prompt that got every answer, and count its
-// write-ins by their spelling.
+// write-ins by their spelling. A row's text has to be one that a host could add.
 fn plain_rows(texts: [EntryName], list: [Target]) -> List<Row> {
   typed = texts.map(text => grouping.Typed { player_id: "", text })
   closed = grouping.board_for(Prompt { id: 1, question: "Who?" }, typed, list)
@@ -81,7 +90,8 @@ fn plain_rows(texts: [EntryName], list: [Target]) -> List<Row> {
   for answer in missed {
     alike = missed.filter(it => it.spelling == answer.spelling).map(it => as_name(it.text))
     ways = alike.sorted_by(way => (-alike.count(it => it == way), typos.letters_of(way), copy way))
-    row = Row { text: ways[0], count: alike.size }
+    text = ways.first_where(way => matching.closest_to_typed(way, list).is_empty()) else continue
+    row = Row { text, count: alike.size }
     if not rows.has(row) { rows.push(row) }
   }
 

@@ -1,8 +1,9 @@
 // Groups the answers that match nothing on their prompt's list.
+import ./endings { Ending }
 import ./typos
 
-// One spelling, and how many players gave it.
-pub data WriteIn { spelling: Text, count: Int }
+// One spelling, how many players gave it, and the numbers that they ended it with.
+pub data WriteIn { spelling: Text, count: Int, endings: List<Ending> }
 
 // Write-ins have no list to be checked against, and "cake" is as likely to be meant as "lake".
 const shortest_misspelled = 5
@@ -59,5 +60,7 @@ fn typos_apart(a: WriteIn, b: WriteIn) -> Int? {
   count = try typos.between(longer, shorter, typos.forgiven_in(longer))
 
   // A different number is never a typo, since "episode 12" and "episode 13" are different answers.
-  if typos.numbers_in(longer) == typos.numbers_in(shorter) { count } else { none }
+  if typos.numbers_in(longer) != typos.numbers_in(shorter) { return none }
+  if a.endings.any(mine => b.endings.any(it => it.clashes_with(mine))) { return none }
+  count
 }
