@@ -161,6 +161,10 @@ test "every season has its own group however it's counted, which forgives a typo
   }
 }
 
+test "a fraction is read as its digits" {
+  expect points_for(["Platform 9¾", "Platform 9 3/4", "Platform 9½", "Platform 9"]) == [5, 5, 0, 0]
+}
+
 // These lie on both sides of five letters and of eight, where more is forgiven.
 const stems: [Str] = ["abca", "abcab", "cbacbac", "cbacbaca", "abc1ab"]
 

@@ -249,6 +249,18 @@ test "episodes are told apart by their numbers, and from the cast" {
   })
 }
 
+test "a raised digit tells two entries apart, and is matched by a plain one" {
+  play(() => {
+    host = host_with_cast()
+    films = new_list(host, "Films")
+    host.send(Server.entries.paste(films, "Alien\nAlien³"))
+    expect host.send(Server.entries.try_answer(films, "Alien 3")) == ["Alien³"]
+    expect host.send(Server.entries.try_answer(films, "Alien")) == ["Alien"]
+    expect host.send(Server.entries.paste(films, "Alien 3")) fails e
+      and e.message == "Line 1: Alien³ is already on the list."
+  })
+}
+
 test "a lone prompt accepts only entries of its own list, which then can't be removed" {
   play(() => {
     host = host_with_cast()
