@@ -23,6 +23,22 @@ test "spacing out any answer leaves its letters as they were" (text: Text) {
   expect letters_of(spaced) == letters_of(text)
 }
 
+test "every sign that stands for digits is read as those digits" {
+  var signs = 0
+  for code in 0..0x20000 {
+    sign = Char.of(code) else continue
+    if unicode.category(sign) is not :other_number { continue }
+    plain = unicode.nfkd("{sign}")
+    if not plain.chars.any(it => it.is_digit()) { continue }
+    signs += 1
+    expect spelling_of("Room 9{sign}") == spelling_of("Room 9 {plain}")
+    expect spelling_of("The{sign}") == spelling_of("The {plain}")
+    expect spelling_of("Room{sign}") != spelling_of("Room")
+  }
+
+  expect signs > 100
+}
+
 expect [2, 3, 7, 8].map(size => Int(forgiven_in("я".repeat(size)))) == [0, 1, 1, 2]
 
 expect between("mara", "mara", 0) == 0
