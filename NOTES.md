@@ -90,6 +90,7 @@ Rounds:
 Answers:
 - An answer has up to 60 characters. A player may skip prompts, and clearing every answer takes them out of the round.
 - Case, accents, spaces, punctuation and a leading "the" make no difference to an answer, except in telling whether "the" is a word. Emoji count only in an answer that has no other letters or digits, and punctuation only in one that has nothing else.
+- A fraction, or a raised, lowered or circled digit, is read as its plain digits: "9¾" as "9 3/4", and "Alien³" as "Alien 3". If a list was saved with both "Alien³" and "Alien 3", that answer waits for a ruling, and neither entry can be edited without giving it another name.
 - Answers are grouped by their prompt's list alone, as it is at closing.
 - Where an answer and a name or a nickname both have numbers, a different number is never a typo. Only a letter parts two numbers, so "1x12" isn't "11x2", but "1.12" is "11.2".
 - Where the last word of an answer, a name or a nickname is a Roman numeral up to XX or an English number up to twenty, it's never a typo for one whose last word is a different number, in letters or in digits. That goes for lists and for write-ins. Any space or punctuation parts words, and "02" is the same number as "II".

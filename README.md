@@ -32,6 +32,7 @@ The same number in another form is only matched if it's within a small typo. So 
 **A host can't split answers that are spelled alike,** since a ruling moves them all. On one prompt, those are answers that differ only in:
 - Case, accents, spaces or punctuation, such as "Rosé" and "rose", or "C++" and "C". An emoji beside letters doesn't count either.
 - The punctuation in or before a number, such as "1.12" and "11.2", or "-1" and "1". "1x12" and "11x2" are different.
+- How their digits are written, such as "Alien³" and "Alien 3", or "9¾", "9 3/4" and "934". A sign that Unicode gives no plain form, such as "❶", counts as punctuation.
 - A leading "the" that was dropped, such as "The Who" and "who", "theme" and "me", or "Theory" and "Ory" where there's a Rory.
 
 Answers that were joined as typos of each other, or as two names of one entry, can be split.

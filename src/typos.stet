@@ -22,11 +22,25 @@ fn is_spelled(letter: Char) -> Bool {
 
 fn folded_chars(text: Str, is_kept: fn(Char) -> Bool) -> Text {
   var kept = ""
-  for letter in text_search.fold(text).chars {
+  for letter in text_search.fold(with_plain_digits(text)).chars {
     if is_kept(letter) { kept.push_char(letter) }
   }
 
   kept
+}
+
+// Reads "9¾" as "9 3/4", and "Alien³" as "Alien 3".
+fn with_plain_digits(text: Str) -> Text {
+  var plain = ""
+  for letter in text.chars {
+    if unicode.category(letter) is :other_number {
+      plain.add(" {unicode.nfkd("{letter}")} ")
+    } else {
+      plain.push_char(letter)
+    }
+  }
+
+  plain
 }
 
 // The letters of some text, without its first word if that's "the".
@@ -42,7 +56,8 @@ pub fn spelling_of(text: Str) -> Text {
 
 // Any space or punctuation parts two words.
 pub fn last_word(text: Str) -> Text {
-  words = unicode.trim_where(text, it => not is_spelled(it))
+  plain = with_plain_digits(text)
+  words = unicode.trim_where(plain, it => not is_spelled(it))
   unicode.split_suffix_where(words, is_spelled).1
 }
 
