@@ -4,13 +4,13 @@ import test_tabs { css }
 import server/scenarios { becomes_true, wait }
 import ./account { joined }
 import ./answers { answer }
-import ./entries { member_named }
-import ./closing { Game, answered_game, closed_game, first_standings }
+import ./entries { host_with_cast, member_named }
+import ./closing { Game, answered_game, closed_game, first_standings, game_of }
 import ./main { play }
 import ./people { invited }
 import ./results { bars, standings_on }
 import ./schedule { open_round }
-import ./round
+import ./round { AnswerText }
 
 with scenarios
 
@@ -73,7 +73,7 @@ test "answers that are spelled alike move together, but only on that prompt" {
 test "a ruling moves an answer however its “the” was typed" {
   play(() => {
     game = answered_game()
-    texts: [round.AnswerText] = ["the mora", "the-mora", "TheMora", "the\u{a0}mora"]
+    texts: [AnswerText] = ["the mora", "the-mora", "TheMora", "the\u{a0}mora"]
     for i, text in texts { answer(joined("fan{i}"), game.id, text) }
     game.host.send(Server.closing.close_now(game.id))
     expect game.results().waiting == 5
@@ -174,6 +174,65 @@ test "a ruling is saved once, with its scores, even if the server crashes or its
     same_call.send(move)
     expect game.standings() == "1 ann 7, 2 cy 5, 2 di 5, 2 ed 5, 5 bo 2"
     expect game.ann.send(Server.rulings.of_round(game.id)).size == 1
+  })
+}
+
+// ## The names of write-ins
+
+fn closed_on_anything(texts: [AnswerText]) -> Game {
+  game = game_of(host_with_cast(), Prompt { id: 1, question: "What?", source: :anything }, texts)
+  game.close_now()
+  game
+}
+
+test "a group is shown, offered and recorded by its most given spelling" with test_tabs {
+  play(() => {
+    game = closed_on_anything(["Mouse", "mouse", "House", "Rope"])
+    tab = game.host.open_tab("/rounds/{game.id}")
+    expect bars(tab, 1) == ["3 | Mouse | +5 each", "1 | Rope | No match"]
+    tab.click("Move “Rope” in prompt 1")
+    tab.click(css("[role=option]", text: "Mouse (3)"))
+    expect tab.texts(css(".rulings p")) == ["Admin counted “Rope” as Mouse."]
+  })
+}
+
+test "a host is asked to accept a group by its most given spelling" with test_tabs {
+  play(() => {
+    prompt = Prompt {
+      id: 1,
+      question: "What?",
+      goal: :lone,
+      source: :anything,
+      own_lines: "Compass",
+    }
+
+    game = game_of(host_with_cast(), prompt, ["Sextant", "Sextant!", "Extant"])
+    game.close_now()
+    tab = game.host.open_tab("/rounds/{game.id}")
+    tab.click("Accept Sextant in prompt 1")
+    expect tab.texts(css(".rulings p")) == ["Admin accepted Sextant."]
+  })
+}
+
+test "a group is called by the spelling that its typos are nearest to" {
+  play(() => {
+    game =
+      closed_on_anything(["parrot", "parot", "parrott", "parret", "Lantern", "Lanern", "Lanterm"])
+    expect game.results().boards[0].groups.map(it => Text("{it.size} {it.name}"))
+      == ["4 parrot", "3 Lantern"]
+  })
+}
+
+test "of tied spellings, the one that began the group names it, and then the alphabet" {
+  play(() => {
+    game = closed_on_anything(["parrot", "parot", "parrott", "Parret"])
+    expect game.groups() == ["4 +parrot for 5: parot parret parrot parrott"]
+    game.host.send(moving(game, 0, "parrot", none))
+    expect game.groups() == ["3 +parot for 5: parot parret parrott", "1 +parrot for 0: parrot"]
+
+    // A group that a host made was begun by the answer that they set apart.
+    game.host.send(moving(game, 0, "Parret", group_in(game, 0, "parrot").group))
+    expect game.groups() == ["2 +parot for 5: parot parrott", "2 +parrot for 5: parret parrot"]
   })
 }
 
