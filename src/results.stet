@@ -56,10 +56,24 @@ export query of_round(_user: User, db: State, id: Text) -> Results? {
 
 // A group of write-ins is named by the way that most of them were typed.
 pub fn group_name(db: State, saved: Board, group: Group) -> Text {
+  // No answer in it was given more often than the one that names it.
+  spec members = saved.answers.filter(answer => answer.place == :grouped(group))
+  claim if group is :write_in(_) {
+    any named in members {
+      named.text.trim() == result and every other in members {
+        times_given(other.spelling, members) <= times_given(named.spelling, members)
+      }
+    }
+  }
+
   match group {
     :entry(id) => entries.name_of(db, saved.source, id)
     :write_in(_) => commonest_text(saved.answers.filter(answer => answer.place == :grouped(group)))
   }
+}
+
+spec fn times_given(spelling: Str, answers: [Answer]) -> Int {
+  answers.count(answer => answer.spelling == spelling)
 }
 
 pub fn board_result(db: State, saved: Board) -> BoardResult {

@@ -4,7 +4,9 @@ import ./account { joined, signed_in }
 import ./answers { answer }
 import ./entries { host_with_cast }
 import ./closing { answered_game, closed_game }
+import ./grouping { open_board }
 import ./main { play }
+import ./round { AnswerText }
 import ./schedule { open_round }
 
 with scenarios, test_tabs
@@ -40,6 +42,29 @@ test "the results show each group, who was in it, and what it scored" {
     expect tab.attribute(css("#prompt-2 .scored .fill"), "style")?.contains("50%") == true
     expect tab.attribute(css("#prompt-2 li:nth-child(2) .fill"), "style")?.contains("100%") == true
   })
+}
+
+const ways: [AnswerText] = [
+  "Mouse", "mouse", "the mouse ", "House", "HOUSE", "Louse", "Ant", "ant!",
+]
+
+type Way = Int where 0 <= it < 8
+
+test "however answers are typed or moved, a group has the words shown for a most given spelling" (
+  picks: List<Way>,
+  moves: List<(u8, u8)>,
+) {
+  var saved = open_board(picks.map(pick => copy ways[pick]))
+  for (from, to) in moves {
+    if picks.is_empty() { break }
+    :grouped(group) = copy saved.answers[to % picks.size].place else panic("there's no list")
+    saved.regroup(copy saved.answers[from % picks.size].spelling, group)
+  }
+
+  for group in board_result(State {}, saved).groups {
+    named = group.answers.first_where(it => it.text == group.name)
+    expect named?.players.size == group.answers.map(it => it.players.size).max()
+  }
 }
 
 test "the results say who leads, how you did, and that scores may change" {
