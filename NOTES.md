@@ -41,6 +41,8 @@ A list's "Answers that matched nothing":
 Write-ins:
 
 19. Two write-ins that are near each other, and near no other, are grouped at closing, whichever is commoner or first in the alphabet.
+20. No answer in a group of write-ins was given more often than the one that names it.
+21. A round that has closed keeps its groups and scores when the rules for grouping change.
 
 ## Other rules that a user would notice
 The owner has decided these, which the brief left open:
@@ -101,6 +103,7 @@ Answers:
 - Each joins the group whose first spelling is near it and fewest typos away, the earlier group in a tie. Failing that, it begins a group. So there are no chains.
 
 Results:
+- A group of write-ins is named after its most given spelling, in the words that the results show for that spelling. Of tied spellings, it's the one that began the group, and then the first in the alphabet. A group that a host made was begun by the answer that they set apart. That goes for every closed round, but a recorded ruling keeps its words.
 - After closing, a host can move an answer to another group on its prompt, to a group of its own or to an entry of that prompt's list, and nowhere else. That holds for a deleted list too, and for a removed entry if the round's results name it.
 - A host can accept or reject any group on a lone prompt. There is no time limit on rulings.
 - A player whose account is disabled keeps their answers and their points.

@@ -48,14 +48,15 @@ pub data Results { boards: List<BoardResult>, standings: List<Standing>, waiting
 export query of_round(_user: User, db: State, id: Text) -> Results? {
   (boards, scores) = (try access.boards(db, id), try access.scores(db, id))
   Results {
-    boards: boards.map(saved => board_result(db, saved)),
+    boards: boards.map(saved => board_result(db, id, saved)),
     standings: standings.ranked(db, scores.points),
     waiting: scores.waiting,
   }
 }
 
-// A group of write-ins is named by the way that most of them were typed.
-pub fn group_name(db: State, saved: Board, group: Group) -> Text {
+// A group of write-ins is named after its most given spelling. In a tie that's the one that began
+// the group, and failing that the first in the alphabet.
+pub fn group_name(db: State, round_id: Str, saved: Board, group: Group) -> Text {
   // No answer in it was given more often than the one that names it.
   spec members = saved.answers.filter(answer => answer.place == :grouped(group))
   claim if group is :write_in(_) {
@@ -68,15 +69,33 @@ pub fn group_name(db: State, saved: Board, group: Group) -> Text {
 
   match group {
     :entry(id) => entries.name_of(db, saved.source, id)
-    :write_in(_) => commonest_text(saved.answers.filter(answer => answer.place == :grouped(group)))
+    :write_in(id) => {
+      answers = saved.answers.filter(answer => answer.place == :grouped(group))
+      commonest = grouping.by_popularity(answers.map(answer => copy answer.spelling))[0]
+      first = first_spelling(db, round_id, saved, id)
+      most_given = answers.filter(answer => answer.spelling == commonest)
+      founding = answers.filter(answer => answer.spelling == first)
+      commonest_text(if founding.size == most_given.size { founding } else { most_given })
+    }
   }
+}
+
+// The spelling that began a group of write-ins, which may have been moved out since. For a group
+// that was there at closing, it's the id. A host's group got its id just before the ruling that set
+// that spelling apart, and ids sort by when they were made.
+fn first_spelling(db: State, round_id: Str, saved: Board, group_id: Str) -> Text? {
+  if saved.answers.any(answer => answer.spelling == group_id) { return Text(group_id) }
+  rulings = access.rulings(db, round_id)
+  (_, ruling) = try rulings.first_where(((key, _)) => key.1 > group_id)
+  :set_apart(text) = ruling.decision else return none
+  saved.answers.first_where(answer => answer.text.trim() == text)?.spelling
 }
 
 spec fn times_given(spelling: Str, answers: [Answer]) -> Int {
   answers.count(answer => answer.spelling == spelling)
 }
 
-pub fn board_result(db: State, saved: Board) -> BoardResult {
+pub fn board_result(db: State, round_id: Str, saved: Board) -> BoardResult {
   var shown = BoardResult {
     question: saved.question,
     goal: saved.goal,
@@ -94,7 +113,7 @@ pub fn board_result(db: State, saved: Board) -> BoardResult {
     match place {
       :grouped(group) => shown.groups.push(GroupResult {
         group,
-        name: group_name(db, saved, group),
+        name: group_name(db, round_id, saved, group),
         size: answers.size,
         points: points.get(place) else panic("each place was scored"),
         is_accepted: saved.accepted.has(group),
@@ -107,13 +126,13 @@ pub fn board_result(db: State, saved: Board) -> BoardResult {
   shown.groups.sort_by(it => (-it.points, -it.size, it.name[..]))
   shown.unclaimed = saved.accepted
     .filter(group => group is :entry(_) and not members.has(:grouped(group)))
-    .map(group => NamedGroup { group, name: group_name(db, saved, group) })
+    .map(group => NamedGroup { group, name: group_name(db, round_id, saved, group) })
   shown
 }
 
 fn ties_between(db: State, saved: Board, entry_ids: [Text], answers: [Answer]) -> List<Tie> {
   between =
-    entry_ids.map(id => NamedGroup { group: :entry(id), name: group_name(db, saved, :entry(id)) })
+    entry_ids.map(id => NamedGroup { group: :entry(id), name: entries.name_of(db, saved.source, id) })
   by_spelling(db, answers).map(answer => Tie { answer, between })
 }
 

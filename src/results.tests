@@ -61,10 +61,33 @@ test "however answers are typed or moved, a group has the words shown for a most
     saved.regroup(copy saved.answers[from % picks.size].spelling, group)
   }
 
-  for group in board_result(State {}, saved).groups {
+  for group in board_result(State {}, "week", saved).groups {
     named = group.answers.first_where(it => it.text == group.name)
     expect named?.players.size == group.answers.map(it => it.players.size).max()
   }
+}
+
+test "a round that closed under earlier rules keeps its groups, which are named by today's" {
+  saved_as: [(AnswerText, Str, Str)] = [
+    ("House", "house", "mouse"),
+    ("Mouse", "mouse", "mouse"),
+    ("mouse", "mouse", "mouse"),
+    ("Platform 9¾", "platform9", "platform9"),
+    ("Platform 9½", "platform9", "platform9"),
+    ("Rope", "rope", "rope"),
+    ("Roope", "roope", "roope"),
+  ]
+
+  answers = saved_as.map(((text, spelling, first)) => Answer {
+    player_id: Text(text),
+    text,
+    spelling,
+    place: :grouped(:write_in(first)),
+  })
+
+  shown = board_result(State {}, "week", Board { question: "What?", goal: :crowd, accepted: [], answers })
+  expect shown.groups.map(it => Text("{it.size} {it.name} {it.points}"))
+    == ["3 Mouse 5", "2 Platform 9½ 2", "1 Roope 0", "1 Rope 0"]
 }
 
 test "the results say who leads, how you did, and that scores may change" {

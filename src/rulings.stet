@@ -46,13 +46,16 @@ export mutation regroup(
     else fail calls.not_found("Nobody gave that answer.")
   seen.check_unchanged(answer)
 
-  decision = decide_move(db, prompt, boards, position, answer, to)
+  decision = decide_move(db, id, prompt, boards, position, answer, to)
+
+  // The results find what began a new group by the ruling whose id comes next after the group's.
   boards[position].regroup(answer.spelling, to else :write_in(tx.new_id()))
   save_ruling(edit db, edit tx, id, boards, position, decision)
 }
 
 fn decide_move(
   db: State,
+  round_id: Str,
   prompt: Prompt,
   boards: [Board],
   position: Int,
@@ -80,7 +83,7 @@ fn decide_move(
     }
   }
 
-  :counted_as(answer.text, results.group_name(db, saved, group))
+  :counted_as(answer.text, results.group_name(db, round_id, saved, group))
 }
 
 // Settles whether a group is a right answer to a lone prompt, as when a fan knows better than the
@@ -96,7 +99,7 @@ export mutation set_accepted(
 ) {
   var (_, boards) = access.boards_to_rule_on(db, host, id, position)
   if boards[position].goal is :crowd { fail calls.invalid("A crowd prompt has no wrong answers.") }
-  groups = results.board_result(db, boards[position]).groups
+  groups = results.board_result(db, id, boards[position]).groups
   shown = groups.first_where(it => it.group == seen.value.group)
     else fail calls.invalid("That group has been merged into another.")
   seen.check_unchanged(shown)
