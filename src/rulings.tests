@@ -1,11 +1,12 @@
 import calls { ExportCall }
 import tasks
-import test_tabs { css }
+import test_tabs { BrowserTab, css }
 import server/scenarios { becomes_true, wait }
 import ./account { joined }
 import ./answers { answer }
 import ./entries { host_with_cast, member_named }
 import ./closing { Game, answered_game, closed_game, first_standings, game_of }
+import ./lists { host_with_sample }
 import ./main { play }
 import ./people { invited }
 import ./results { bars, standings_on }
@@ -307,5 +308,40 @@ test "a host can rule for a character who has been taken off the list since clos
     tab.type("Group", "mara")
     tab.press("enter")
     expect group_in(game, 1, "Mara Quill").points == 5
+  })
+}
+
+fn is_offered_own_group(tab: BrowserTab, text: Str) -> Bool {
+  tab.click("Move “{text}” in prompt 1")
+  is_offered = tab.texts(css("[role=option]")).has("A group of its own")
+  tab.click("Cancel")
+  is_offered
+}
+
+fn closed_on_pip(texts: [AnswerText]) -> Game {
+  host = host_with_sample()
+  accepted: List<Text> = [member_named(host, "Pip Tolliver").id]
+  game = game_of(host, Prompt { id: 1, question: "Who?", goal: :lone, accepted }, texts)
+  game.close_now()
+  game
+}
+
+test "a write-in that's already alone can't be given a group of its own" with test_tabs {
+  play(() => {
+    game = closed_on_pip(["Pip", "Skipper"])
+    game.host.send(accepting(game, 0, "Skipper", true))
+    both_score: List<Text> = ["1 Pip Tolliver for 5: pip", "1 +Skipper for 5: skipper"]
+    expect game.groups() == both_score
+
+    tab = game.host.open_tab("/rounds/{game.id}")
+    expect not is_offered_own_group(tab, "Skipper")
+    expect game.host.send(moving(game, 0, "Skipper", none)) fails e
+      and e.message == "That answer already has a group of its own."
+    expect game.groups() == both_score
+    expect game.ann.send(Server.rulings.of_round(game.id)).size == 1
+
+    tab.click("Move “Pip” in prompt 1")
+    tab.click(css("[role=option]", text: "A group of its own"))
+    expect bars(tab, 1) == ["1 | Skipper | +5", "1 | Pip | Not accepted"]
   })
 }
