@@ -73,6 +73,18 @@ fn decide_move(
         or (group is :entry(id) and access.may_rule_for(db, prompt, boards, id)))
   }
 
+  // What's accepted is a group, so a move that left a write-in in the same company could only
+  // take its points away. It has to leave another spelling behind, or join some other group.
+  claim if succeeds and answer.place is :grouped(:write_in(_)) and to is not some(:entry(_)) {
+    any other in boards[position].answers {
+      if to is some(group) {
+        other.place == :grouped(group) and other.place != answer.place
+      } else {
+        other.place == answer.place and other.spelling != answer.spelling
+      }
+    }
+  }
+
   saved = boards[position]
   group = to else return :set_apart(answer.text)
   if answer.place == :grouped(group) { fail calls.invalid("That answer is already in that group.") }

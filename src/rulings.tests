@@ -345,3 +345,38 @@ test "a write-in that's already alone can't be given a group of its own" with te
     expect bars(tab, 1) == ["1 | Skipper | +5", "1 | Pip | Not accepted"]
   })
 }
+
+test "a group of its own is offered and allowed just where it would part an answer from something"
+    with test_tabs {
+  play(() => {
+    game = closed_on_pip(["Pip", "Mora", "Skipper", "Seagull", "seagull!", "Kraken", "Krakken"])
+    tab = game.host.open_tab("/rounds/{game.id}")
+
+    // These are taken in order, so setting "Kraken" apart leaves "Krakken" alone.
+    for (text, parts) in [
+      ("Skipper", false), ("Seagull", false), ("Kraken", true), ("Kraken", false),
+      ("Krakken", false), ("Pip", true), ("Pip", false), ("Mora", true), ("Mora", false),
+    ] {
+      wait(1s)
+      before = game.results()
+      expect is_offered_own_group(tab, text) == parts
+      expect game.host.post_call(moving(game, 0, text, none)).status()
+        == if parts { 200 } else { 400 }
+      expect (game.results() != before) == parts
+    }
+  })
+}
+
+test "of two hosts who each set one of a group's two spellings apart, just one succeeds" {
+  play(() => {
+    game = closed_on_pip(["Skipper", "Skiper"])
+    game.host.send(accepting(game, 0, "Skiper", true))
+    hosts = [copy game.host, invited("flo", :host).0]
+    moves = ["Skipper", "Skiper"].map(text => moving(game, 0, text, none))
+    simulate(only: [], () => {
+      statuses = tasks.map_index(2, i => hosts[i].post_call(moves[i]).status())
+      expect statuses.sorted() == [200, 400]
+      expect game.results().boards[0].groups.map(it => it.points) == [5, 0]
+    })
+  })
+}
