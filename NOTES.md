@@ -105,6 +105,7 @@ Answers:
 Results:
 - A group of write-ins is named after its most given spelling, in the words that the results show for that spelling. Of tied spellings, it's the one that began the group, and then the first in the alphabet. A group that a host made was begun by the answer that they set apart. That goes for every closed round, but a recorded ruling keeps its words.
 - After closing, a host can move an answer to another group on its prompt, to a group of its own or to an entry of that prompt's list, and nowhere else. That holds for a deleted list too, and for a removed entry if the round's results name it.
+- The only spelling in a group of write-ins isn't offered a group of its own. If that's asked for anyway, it's refused with the reason.
 - A host can accept or reject any group on a lone prompt. There is no time limit on rulings.
 - A player whose account is disabled keeps their answers and their points.
 - Players who tie share a rank, and the next rank is skipped. All who tie for first win the round, unless nobody scored.

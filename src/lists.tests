@@ -420,7 +420,7 @@ test "a host is told which round uses a list, and is offered only its entries on
     expect tab.texts(css(".source")) == ["Answered from “Ports”"]
     tab.click("Move “Pip” in prompt 1")
     expect tab.texts(css("[role=option]"))
-      == ["Gull Rock (3)", "Barnacle Bay (2)", "A group of its own", "North Light", "South Light"]
+      == ["Gull Rock (3)", "Barnacle Bay (2)", "North Light", "South Light"]
     tab.click("Cancel")
     tab.click("Count “Light” as North Light")
     expect bars(tab, 1) == [

@@ -65,9 +65,11 @@ fn decide_move(
   require 0 <= position < boards.size
   claim if succeeds { result is :counted_as(_, _) | :set_apart(_) }
 
-  // An answer can go to any other group on its board, or to an entry of its prompt's list.
+  // An answer can go to any other group on its board, or to an entry of its prompt's list. It can
+  // go to a new group unless it's the only spelling in a group of write-ins.
   claim succeeds == match to {
-    none => true
+    none => answer.place is not :grouped(:write_in(_))
+      or boards[position].answers.any(it => it.place == answer.place and it.spelling != answer.spelling)
     some(group) => answer.place != :grouped(group)
       and (boards[position].answers.any(other => other.place == :grouped(group))
         or (group is :entry(id) and access.may_rule_for(db, prompt, boards, id)))
@@ -86,7 +88,15 @@ fn decide_move(
   }
 
   saved = boards[position]
-  group = to else return :set_apart(answer.text)
+  group = to else {
+    has_company = saved.answers.any(it => it.place == answer.place and it.spelling != answer.spelling)
+    if answer.place is :grouped(:write_in(_)) and not has_company {
+      fail calls.invalid("That answer already has a group of its own.")
+    }
+
+    return :set_apart(answer.text)
+  }
+
   if answer.place == :grouped(group) { fail calls.invalid("That answer is already in that group.") }
   if not saved.answers.any(other => other.place == :grouped(group)) {
     :entry(entry_id) = group else fail calls.invalid("That group has been merged into another.")

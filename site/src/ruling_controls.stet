@@ -89,11 +89,16 @@ view GroupPicker(
   </dialog.Dialog>
 }
 
-// The prompt's other groups, then a new one, and then the entries that nobody named.
+// The prompt's other groups, then a new one unless it has that already, and then the entries that
+// nobody named.
 fn destinations(shown: BoardResult, answer: Spelled, listed: [NamedGroup]) -> List<Destination> {
   others = shown.groups.filter(it => answer.place != :grouped(it.group))
   var found = others.map(it => Destination { group: it.group, name: "{it.name} ({it.size})" })
-  found.push(Destination { group: none, name: "A group of its own" })
+  has_own_group = shown.groups.any(it => {
+    answer.place == :grouped(it.group) and it.group is :write_in(_) and it.answers.size == 1
+  })
+
+  if not has_own_group { found.push(Destination { group: none, name: "A group of its own" }) }
   for named in listed {
     if not shown.groups.any(it => it.group == named.group) {
       found.push(Destination { group: named.group, name: named.name })
