@@ -39,17 +39,29 @@ pub fn Ending.clashes_with(self, other: Ending) -> Bool {
   (@is_in_letters or other.is_in_letters) and @number != other.number
 }
 
-// The endings of each spelling that has any. Answers that are spelled alike share a group, so
-// "SeasonII" ends with a number if someone else typed "Season II".
-pub fn by_spelling(texts: [Text], spellings: [Text]) -> Map<Text, List<Ending>> {
-  require texts.size == spellings.size
+// The endings of one prompt's answers. Those that are spelled alike share a group, so "SeasonII"
+// ends with a number if someone else typed "Season II".
+pub type Endings { by_spelling: Map<Text, List<Ending>> }
 
-  var found = Map<Text, List<Ending>>()
+pub fn Endings.new(texts: [Text], spellings: [Text]) -> Endings {
+  require texts.size == spellings.size
+  claim every i, text in texts {
+    every ending in of(text) { result.of(spellings[i]).has(ending) }
+  }
+
+  var by_spelling = Map<Text, List<Ending>>()
   for i, text in texts {
     ending = number_at_end(text) else continue
-    edit known = found.get_or_insert(spellings[i], [])
+    edit known = by_spelling.get_or_insert(spellings[i], [])
     if not known.has(ending) { known.push(ending) }
   }
 
-  found
+  Endings { by_spelling }
+}
+
+pub fn Endings.of(self, spelling: Str) -> List<Ending> { @by_spelling.get(spelling) else [] }
+
+// Whether answers with these two spellings end with different numbers.
+pub fn Endings.clash(self, a: Str, b: Str) -> Bool {
+  @of(a).any(mine => @of(b).any(theirs => mine.clashes_with(theirs)))
 }

@@ -66,6 +66,14 @@ pub fn Target.typos_from(self, spelling: Str, ends: [Ending]) -> Int? {
     }
   }
 
+  // It's only ever a typo for a name that doesn't end with a different number.
+  claim if result is some(count) and count > 0 {
+    any name in @spellings {
+      typos.between(spelling, name, typos.forgiven_in(spelling)) == count
+        and not @ends_otherwise(name, ends)
+    }
+  }
+
   fewest_typos(spelling, @spellings, name => @ends_otherwise(name, ends))
 }
 

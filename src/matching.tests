@@ -90,11 +90,19 @@ test "a different number is never a typo, if the answer and the name both have n
 
 test "only a whole last word is read as a number, and it never spoils a name that's spelled right" {
   parts = cast_of(["The Storm, Part I", "The Storm, Part II", "Henry V Returns", "Part XX"])
-  for answer in ["Storm Part 02", "Storm Part I I", "Storm PartIII", "Storm Part Ⅱ", "Storm Part²"] {
+  for answer in [
+    "Storm Part 02", "Storm Part I I", "Storm PartIII", "Storm Part Ⅱ", "Storm Part²",
+  ] {
     expect closest_to_typed(answer, parts) == ["The Storm, Part II"]
   }
 
-  for answer in ["Storm Part Ⅲ", "TheStorm Part III 🎉", "Storm Part 1/2", "Storm Part 0", "Storm Part₃"] {
+  for answer in [
+    "Storm Part Ⅲ",
+    "TheStorm Part III 🎉",
+    "Storm Part 1/2",
+    "Storm Part 0",
+    "Storm Part₃",
+  ] {
     expect closest_to_typed(answer, parts).is_empty()
   }
 

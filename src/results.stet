@@ -54,8 +54,11 @@ export query of_round(_user: User, db: State, id: Text) -> Results? {
   }
 }
 
-// A group of write-ins is named after its most given spelling. In a tie that's the one that began
-// the group, and failing that the first in the alphabet.
+spec fn times_given(spelling: Str, answers: [Answer]) -> Int {
+  answers.count(answer => answer.spelling == spelling)
+}
+
+// A group of write-ins is named after its most given spelling.
 pub fn group_name(db: State, round_id: Str, saved: Board, group: Group) -> Text {
   // No answer in it was given more often than the one that names it.
   spec members = saved.answers.filter(answer => answer.place == :grouped(group))
@@ -71,13 +74,22 @@ pub fn group_name(db: State, round_id: Str, saved: Board, group: Group) -> Text 
     :entry(id) => entries.name_of(db, saved.source, id)
     :write_in(id) => {
       answers = saved.answers.filter(answer => answer.place == :grouped(group))
-      commonest = grouping.by_popularity(answers.map(answer => copy answer.spelling))[0]
-      first = first_spelling(db, round_id, saved, id)
-      most_given = answers.filter(answer => answer.spelling == commonest)
-      founding = answers.filter(answer => answer.spelling == first)
-      commonest_text(if founding.size == most_given.size { founding } else { most_given })
+      spelling = most_given(answers, first_spelling(db, round_id, saved, id))
+      commonest_text(answers.filter(answer => answer.spelling == spelling))
     }
   }
+}
+
+// A tie goes to the spelling that began the group, and failing that by the alphabet.
+fn most_given(answers: [Answer], first: Text?) -> Text {
+  claim every other in answers {
+    times_given(other.spelling, answers) <= times_given(result, answers)
+  }
+
+  counts = grouping.counted(answers.map(answer => copy answer.spelling))
+  spellings = counts.keys()
+  spellings.min_by(it => (-(counts.get(it) else never), it != first, copy it))
+    else panic("a group has answers")
 }
 
 // The spelling that began a group of write-ins, which may have been moved out since. For a group
@@ -89,10 +101,6 @@ fn first_spelling(db: State, round_id: Str, saved: Board, group_id: Str) -> Text
   (_, ruling) = try rulings.first_where(((key, _)) => key.1 > group_id)
   :set_apart(text) = ruling.decision else return none
   saved.answers.first_where(answer => answer.text.trim() == text)?.spelling
-}
-
-spec fn times_given(spelling: Str, answers: [Answer]) -> Int {
-  answers.count(answer => answer.spelling == spelling)
 }
 
 pub fn board_result(db: State, round_id: Str, saved: Board) -> BoardResult {
@@ -131,8 +139,11 @@ pub fn board_result(db: State, round_id: Str, saved: Board) -> BoardResult {
 }
 
 fn ties_between(db: State, saved: Board, entry_ids: [Text], answers: [Answer]) -> List<Tie> {
-  between =
-    entry_ids.map(id => NamedGroup { group: :entry(id), name: entries.name_of(db, saved.source, id) })
+  between = entry_ids.map(id => NamedGroup {
+    group: :entry(id),
+    name: entries.name_of(db, saved.source, id),
+  })
+
   by_spelling(db, answers).map(answer => Tie { answer, between })
 }
 
@@ -155,5 +166,7 @@ pub fn spelled(db: State, answers: [Answer], spelling: Str) -> Spelled? {
 }
 
 fn commonest_text(answers: [Answer]) -> Text {
+  claim any answer in answers { answer.text.trim() == result }
+
   grouping.by_popularity(answers.map(answer => Text(answer.text.trim())))[0]
 }

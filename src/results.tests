@@ -85,7 +85,8 @@ test "a round that closed under earlier rules keeps its groups, which are named 
     place: :grouped(:write_in(first)),
   })
 
-  shown = board_result(State {}, "week", Board { question: "What?", goal: :crowd, accepted: [], answers })
+  shown =
+    board_result(State {}, "week", Board { question: "What?", goal: :crowd, accepted: [], answers })
   expect shown.groups.map(it => Text("{it.size} {it.name} {it.points}"))
     == ["3 Mouse 5", "2 Platform 9½ 2", "1 Roope 0", "1 Rope 0"]
 }

@@ -69,7 +69,9 @@ fn decide_move(
   // go to a new group unless it's the only spelling in a group of write-ins.
   claim succeeds == match to {
     none => answer.place is not :grouped(:write_in(_))
-      or boards[position].answers.any(it => it.place == answer.place and it.spelling != answer.spelling)
+      or boards[position].answers.any(
+        it => it.place == answer.place and it.spelling != answer.spelling
+      )
     some(group) => answer.place != :grouped(group)
       and (boards[position].answers.any(other => other.place == :grouped(group))
         or (group is :entry(id) and access.may_rule_for(db, prompt, boards, id)))
@@ -89,7 +91,8 @@ fn decide_move(
 
   saved = boards[position]
   group = to else {
-    has_company = saved.answers.any(it => it.place == answer.place and it.spelling != answer.spelling)
+    has_company =
+      saved.answers.any(it => it.place == answer.place and it.spelling != answer.spelling)
     if answer.place is :grouped(:write_in(_)) and not has_company {
       fail calls.invalid("That answer already has a group of its own.")
     }

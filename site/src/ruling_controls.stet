@@ -98,7 +98,10 @@ fn destinations(shown: BoardResult, answer: Spelled, listed: [NamedGroup]) -> Li
     answer.place == :grouped(it.group) and it.group is :write_in(_) and it.answers.size == 1
   })
 
-  if not has_own_group { found.push(Destination { group: none, name: "A group of its own" }) }
+  if not has_own_group {
+    found.push(Destination { group: none, name: "A group of its own" })
+  }
+
   for named in listed {
     if not shown.groups.any(it => it.group == named.group) {
       found.push(Destination { group: named.group, name: named.name })
