@@ -31,6 +31,7 @@ fn folded_chars(text: Str, is_kept: fn(Char) -> Bool) -> Text {
 
 // Reads "9¾" as "9 3/4", and "Alien³" as "Alien 3".
 fn with_plain_digits(text: Str) -> Text {
+  if text.is_ascii() { return text }
   var plain = ""
   for letter in text.chars {
     if unicode.category(letter) is :other_number {
@@ -88,9 +89,15 @@ pub fn between(a: Str, b: Str, most: Typos) -> Int? {
 
   proof utf8_back(a, b)
   if (a.char_count() - b.char_count()).abs() > most { return none }
-  (a_chars, b_chars) = (chars_of(a), chars_of(b))
+
+  // Closing a round compares millions of pairs, and decoding them would take most of its time.
+  if a.is_ascii() and b.is_ascii() { return fewest(a.bytes, b.bytes, most) }
+  fewest(chars_of(a), chars_of(b), most)
+}
+
+fn fewest<T: Equal + Copy>(a: [T], b: [T], most: Typos) -> Int? {
   for count in 0..=most {
-    if is_within(a_chars, b_chars, count) { return count }
+    if is_within(a, b, count) { return count }
   }
 
   none
@@ -117,7 +124,7 @@ fn chars_of(text: Str) -> List<Char> {
 
 // Tries each kind of typo at the first place where the two differ.
 // allow(deep-input): Each call uses up one of the two typos that can be forgiven.
-fn is_within(a: [Char], b: [Char], most: Int) -> Bool {
+fn is_within<T: Equal + Copy>(a: [T], b: [T], most: Int) -> Bool {
   claim if most == 0 { result == (a == b) }
   claim terminates
   decreases most

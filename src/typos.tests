@@ -79,7 +79,9 @@ test "typos are counted as the textbook counts them" {
   for a in words {
     for b in words {
       distance = distance_by_table(a, b)
-      expect between(a, b, 2) == if distance <= 2 { some(distance) } else { none }
+      expected = if distance <= 2 { some(distance) } else { none }
+      expect between(a, b, 2) == expected
+      expect between(a.replace("c", "ж"), b.replace("c", "ж"), 2) == expected
     }
   }
 }
