@@ -367,6 +367,16 @@ test "a group of its own is offered and allowed just where it would part an answ
   })
 }
 
+test "the dialog says when an answer has nowhere to go" with test_tabs {
+  play(() => {
+    game = closed_on_anything(["Mouse", "mouse"])
+    tab = game.host.open_tab("/rounds/{game.id}")
+    tab.click("Move “Mouse” in prompt 1")
+    expect tab.count(css("[role=option]")) == 0
+    expect tab.is_visible("There's no other group to choose.")
+  })
+}
+
 test "of two hosts who each set one of a group's two spellings apart, just one succeeds" {
   play(() => {
     game = closed_on_pip(["Skipper", "Skiper"])

@@ -84,6 +84,7 @@ view GroupPicker(
       >
         view row(destination) { {destination.name} }
       </combobox.Combobox>
+      if @listed is not none and @offered.is_empty() { <p>"There's no other group to choose."</p> }
       <button on.click={on.close()}>"Cancel"</button>
     </div>
   </dialog.Dialog>
