@@ -95,8 +95,8 @@ Answers:
 - A fraction, or a raised, lowered or circled digit, is read as its plain digits: "9¾" as "9 3/4", and "Alien³" as "Alien 3". If a list was saved with both "Alien³" and "Alien 3", that answer waits for a ruling, and neither entry can be edited without giving it another name.
 - Answers are grouped by their prompt's list alone, as it is at closing.
 - Where an answer and a name or a nickname both have numbers, a different number is never a typo. Only a letter parts two numbers, so "1x12" isn't "11x2", but "1.12" is "11.2".
-- Where the last word of an answer, a name or a nickname is a Roman numeral up to XX or an English number up to twenty, it's never a typo for one whose last word is a different number, in letters or in digits. That goes for lists and for write-ins. Any space or punctuation parts words, and "02" is the same number as "II".
-- Answers that are spelled alike end with every number that any of them does. So "SeasonII" is no typo for "Season III" if someone else typed "Season II".
+- Where the last word of an answer, a name or a nickname is a Roman numeral up to XX or an English number from zero to twenty, it's never a typo for one whose last word is a different number, in letters or in digits. That goes for lists and for write-ins. Any space or punctuation parts words, and "02" is the same number as "II".
+- Answers that are spelled alike end with every number that any of them does. So "SeasonII" is no typo for "Season III" if someone else typed "Season II". The same goes for one entry's names.
 - An answer that matches nothing on its prompt's list is a write-in, and so is every answer to a crowd prompt on anything.
 - Two write-ins are near if the longer has five letters or more, they're within the typos that the longer is forgiven, they have the same numbers in digits, and they don't end with different numbers.
 - The spellings of write-ins are taken with the most given first. Among equals, the one that's near the write-ins of most players who spelled theirs otherwise goes first, and only then the alphabet.

@@ -60,12 +60,13 @@ Of scores:
 
 Of the functions that decide. Each is proved by itself. That the app gives it the right input, and saves or shows its answer, is only tested:
 - A player's sheet of answers holds only what they sent, and leaves a prompt out only if that's blank.
-- An answer is matched by its letters, with or without a leading "the". Choosing between those never takes it further from the list's names, and never changes a name that was typed correctly. A "the" that's set apart is dropped, unless it completes a name exactly.
+- An answer is matched by its letters, with or without a leading "the". Choosing between those never takes it further from the list's names, leaving aside numbers in letters, and never changes a name that was typed correctly. A "the" that's set apart is dropped, unless it completes a name exactly.
 - Two answers to a prompt that have the same letters are spelled alike. The exception is where just one sets its "the" apart and the letters are near a name, as with "the Ron" and "Theron".
-- An answer that has numbers never matches a name that has different ones. It can match a name that has none.
+- An answer that has numbers in digits never matches a name that has different ones. It can match a name that has none. Nor is it ever a typo for a name that was found to end with a different number, if either is in letters. Finding those numbers is only tested.
 - Grouping puts an answer with its one closest entry, and has it wait if several are closest.
-- Write-ins that are spelled alike share a group. At closing, all of a group's write-ins are within a small typo of one spelling, though that may not be the name that the results show.
-- A host may move an answer just to another group on its prompt, to a new one, or to an entry of its prompt's list. A removed entry is allowed only if the round's results name it.
+- Write-ins that are spelled alike share a group. At closing, a group's other write-ins are all near the spelling that began it, and two that are near each other and no other share a group. "Near" is as NOTES.md has it, and is the same both ways round.
+- A group of write-ins is named by what one of its players typed, and no spelling in it was given more often than theirs.
+- A host may move an answer just to another group on its prompt, to a new one, or to an entry of its prompt's list. A removed entry is allowed only if the round's results name it, and a new group only if the answer isn't the only spelling in a group of write-ins.
 - Regrouping moves every answer with the chosen spelling, and changes nothing else. Accepting or rejecting a group changes only that.
 - A list counts as in use, which stops it being deleted, just if a draft or an open round has a prompt on it.
 - A rank is one more than the number of players who are ahead. A round's winners are all who scored most, unless nobody scored. The banner that names them on the results works them out separately, and is only tested.
@@ -85,19 +86,19 @@ The proofs take Stet's store on trust, and say nothing of a call that panics. Ap
 
 ## What's only tested
 
-- Which letters an answer has once its case, accents, spaces and punctuation are gone, which numbers it has, whether it sets a "the" apart, and that one which is run in, as in "ThePip", is dropped.
+- Which letters an answer has once its case, accents, spaces and punctuation are gone, how its fractions and raised digits are read, which numbers it has and ends with, whether it sets a "the" apart, and that one which is run in, as in "ThePip", is dropped.
 - That every entry of the prompt's list, by each of its names and nicknames, is among those that answers are compared with.
 - Reading a paste or a host's typed answers, with their limits and their messages, and that names on a list and of lists aren't repeated.
 - That a draft accepts only entries of each prompt's list, and can't use a deleted one.
 - Counting typos, and how many are forgiven, which decide what's near and what's closest. The count is compared with the textbook algorithm.
-- That a misspelled write-in does join a commoner one, and that one with a different number doesn't.
+- Which write-in begins a group, and which group one joins if it's near several. That's compared with a plain version of the rule.
 - That valid answers and rulings are saved, and that a round closes on time, after a restart too, and is grouped by its lists as they are then.
-- That a club which was saved before there were lists keeps everything. src/club_before_lists/ has one that the earlier build wrote.
-- That "Answers that matched nothing" reads the latest eight closed rounds, has just their write-ins with the right texts, counts and order, and is refused to players. Its rows are compared with the write-ins that closing a round would find.
+- That a club which was saved before there were lists keeps everything. src/club_before_lists/ has one that the earlier build wrote. A round that closed under earlier rules for grouping keeps its groups and points.
+- That "Answers that matched nothing" reads the latest eight closed rounds, has just their write-ins with the right texts, counts and order, and is refused to players. Its rows are compared with the write-ins that closing a round would find, of those that a host could add.
 - That a ruling is applied to the answer or the group that the host chose, and that its words name those.
-- The leaderboard's last four rounds, and its counts of wins, rounds played and ranks climbed. How the saved results are turned into what the page shows, such as a group's name.
+- The leaderboard's last four rounds, and its counts of wins, rounds played and ranks climbed. How the saved results are turned into what the page shows, such as which of two tied spellings names a group, and which moves a host is offered.
 - That no other reply gives away a player's answer early, and that none gives away a draft, an accepted answer, how many answers a host typed or an email address. Each scene is played twice with a different secret, and the replies to reads and writes are compared. Closing a round is left out for answers, since it's meant to reveal them. Timing and mail aren't compared.
-- The screens, signing in, and what happens with stale screens, races, lost replies and crashes. A usual run tries the five races in only about ten orders each, and `stet test FILE --for 3m` runs them thousands of times.
+- The screens, signing in, and what happens with stale screens, races, lost replies and crashes. A usual run tries the six races in only about ten orders each, and `stet test FILE --for 3m` runs them thousands of times.
 
 That only a host can set someone else's name isn't proved, but is checked at each change.
 
@@ -105,13 +106,15 @@ That only a host can set someone else's name isn't proved, but is checked at eac
 
 Nothing else is saved while a round is being closed. On one machine that took about 2 seconds for 1,000 players, 12 prompts and 1,400 names and nicknames, with 3 answers in 10 being write-ins. With 2,000 players, 3,300 names and every answer different, it took about 10 seconds, and "Close now" was refused as too much work. A round like it still closed at its closing time.
 
-That time grows with the number of different answers times the number of names on the prompt's list. With 12 prompts and 60 players whose answers all differed, a list of 500 entries with 2 nicknames each took 0.2 seconds. The longest paste, in which each has 20 nicknames of 60 letters, took 3 or 4 seconds, and up to 9 in other alphabets. Pasting it or reading it took about 0.1 seconds.
+That time grows with the number of different answers times the number of names on the prompt's list. With 12 prompts and 60 players whose answers all differed, a list of 500 entries with 2 nicknames each took 0.2 seconds. The longest paste, in which each has 20 nicknames of 60 letters, took 2 seconds, and up to 9 in other alphabets. Pasting it or reading it took about 0.1 seconds.
+
+Write-ins are also compared with each other. For 1,000 players and 12 prompts on anything, that took 1 second when they all differed, and about 4 when they were all 60 letters long and nearly the same.
 
 A list's answers that matched nothing are found again after each save, while a host has that list on the screen. For eight such rounds of 60 players that took 0.1 seconds, and 0.5 on the longest paste. For 1,000 players, with 96,000 rows, it took 1.2 seconds. It's slower where names and answers have nearly the same letters: 5,900 different answers such as "Episode 4321" took 2 seconds against 1,500 names like them. The screen doesn't wait for the rows, and still shows the list if they can't be found.
 
 ## Finding your way
 
-- src/ is the server. state.stet has the tables and their rules, and access.stet says who may see what. An answer goes through typos, matching, grouping and scoring.stet, which are plain functions. lists.stet and entries.stet keep the lists, pasting.stet reads lines of entries, and unmatched.stet finds the answers that a list missed. routes.stet lists the files that the page calls.
+- src/ is the server. state.stet has the tables and their rules, and access.stet says who may see what. An answer goes through typos, endings, matching, write_ins, grouping and scoring.stet, which are plain functions. lists.stet and entries.stet keep the lists, pasting.stet reads lines of entries, and unmatched.stet finds the answers that a list missed. routes.stet lists the files that the page calls.
 - site/src/ is the page, which starts in app.stet. A file's styles are beside it.
 - Run `stet prove --thorough` and `stet test --thorough --scripts` before you land a change, and `stet accept` if it changes a saved type.
 
