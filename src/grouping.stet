@@ -75,6 +75,13 @@ pub fn board_for(prompt: Prompt, typed: [Typed], list: [Target]) -> Board {
     Answer { player_id: typed[i].player_id, text: typed[i].text, spelling: spellings[i], place }
   })
 
+  // Each group of write-ins was begun by one of these answers, so a pair can only share one.
+  prove every answer in answers {
+    if answer.place is :grouped(:write_in(first)) {
+      any began in answers { began.spelling == first and began.place == answer.place }
+    }
+  }
+
   accepted = prompt.accepted.map(id => Group.entry(id))
   Board { question: prompt.question, goal: prompt.goal, accepted, answers, source: prompt.source }
 }
