@@ -2,6 +2,8 @@
 
 A fan club's weekly guessing game. A host keeps the series' cast and other lists, such as episodes or places, and posts a round of prompts. Each is answered from one list, or with anything, and players type hidden answers. At closing the app groups the answers by the entry that they name, forgiving small typos. Some prompts reward matching the crowd, and others being right and alone. The host rules on answers that could be either of two entries, and a leaderboard adds it all up. Each list's screen shows a host the recent answers that matched nothing, to add as nicknames. NOTES.md has the rules.
 
+A crowd prompt is worth 5 for being in the biggest group (or in any that tie for it), 2 for any other match, and 0 for matching nobody. A lone prompt is worth 5 for being the only one with an accepted answer, and otherwise 0. A host can make and delete lists, and close a round early.
+
 ## Starting it
 
     ADMIN_EMAIL=you@example.com ADMIN_PASSWORD='a long password' stet run --watch
@@ -11,6 +13,8 @@ Open http://127.0.0.1:8081 and sign in as that admin, who is the first host. Add
 Anyone with an email address can join, so one person with two addresses could match themselves. To have hosts invite everyone, change share/joining.stet. A host isn't told when an invitation can't be delivered: it's still listed as invited, and only the server's log says so. Admins give roles on the People screen, and can demote or disable each other.
 
 ## Where grouping can be wrong
+
+**A different word can pass for a typo,** as "Dog" does for a listed "Log".
 
 **A run-in "the" is a guess.** "ThePip" and "Theo" look alike, so the prompt's list decides, and nothing warns the host when it's wrong:
 - A word that only begins with those letters can lose them, so "Theory" counts for a Rory.
@@ -25,7 +29,7 @@ A host can move the first two kinds, and can join "TheSeagull" to "seagul". A pl
 - If it's run in. "SeasonII" joins "Season III", and "Storm Part2" counts as "Storm Part I", unless someone who spelled theirs alike set the number apart. "Try an answer" can't know of them.
 - If it's in mid-answer, as in "Henry V Returns" and "Henry VI Returns".
 - If it's larger, an ordinal or in another language, as in "Part XXI" and "Part XXII".
-- If a third write-in without a number is near both, and begins their group. "Season Fine" joins up "Season Five" and "Season Nine".
+- If a third write-in without a number is near both, and begins their group. "Season Fine" joins up "Season Five" and "Season Nine", and a plain "Season" joins up "Season II" and "Season IV".
 
 The same number in another form is only matched if it's within a small typo. So on a list "Storm Part 2" counts as "Storm Part II", but "Storm Part Two" needs a nickname. A host can move all of these.
 
@@ -54,7 +58,7 @@ Of every change that the app saves (src/state.stet, whose rules are also checked
 - Only a host changes a list or a round, apart from closing one that's due. A deleted list and a removed entry stay saved, for the results that name them.
 
 Of scores:
-- Each answer scores what NOTES.md says. Answers in one group score alike, a bigger crowd never scores less, and an answer that waits scores nothing.
+- Each answer scores the points that are given above. Answers in one group score alike, a bigger crowd never scores less, and an answer that waits scores nothing.
 - A player's score for a round is the sum of their answers' points. A round's scores list just those who answered, and say exactly how many answers are waiting.
 - The all-time leaderboard has everyone who has scored, with the sum of their points in every closed round.
 
