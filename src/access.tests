@@ -3,21 +3,23 @@ import server/access_test { Customer }
 import server/scenarios { TestClient, anonymous, checkpoint }
 import server/two_worlds
 import ./account { joined, mailed_code, signed_in }
-import ./answers { answer, answering }
 import ./board { Group }
-import ./entries { host_with_cast }
-import ./closing { Game }
-import ./drafts { two_prompts }
+import ./entries
+import ./closing
+import ./drafts
 import ./main { play }
 import ./people { invited }
 import ./results { GroupResult, Spelled }
-import ./round { AnswerText, Plan, Prompt, cabin }
+import ./round { AnswerText, Plan, Prompt }
 import ./rounds
-import ./rulings { accepting, moving }
-import ./schedule { open_round, posting }
+import ./rulings
+import ./schedule
 import ./sample
 import ./reset
 import ./unmatched
+import ./helpers/clubs { host_with_cast }
+import ./helpers/games { Game, accepting, moving }
+import ./helpers/playing { answer, answering, cabin, open_round, posting, two_prompts }
 
 // This fails if a user can see or change what's another's, or use what's only for staff. It finds
 // each export by itself, so keep it as the app grows. If the app is meant to share

@@ -2,31 +2,13 @@ import calls { ExportCall }
 import test_tabs { css }
 import server/scenarios { TestClient, anonymous, kill, start, wait }
 import ./account { joined }
-import ./entries { host_with_cast }
 import ./main { play }
 import ./rounds
-import ./schedule { open_round }
+import ./schedule
+import ./helpers/clubs { host_with_cast }
+import ./helpers/playing { answer, answering, open_round, saved_answers }
 
 with scenarios
-
-// The call that gives a player's answers to the round from `open_round`.
-pub fn answering(
-  player: TestClient,
-  id: Str,
-  crowd: AnswerText,
-  lone: AnswerText = "",
-) -> ExportCall<List<Line>> {
-  lines: List<Line> = [Line { prompt_id: 1, text: crowd }, Line { prompt_id: 2, text: lone }]
-  Server.answers.save(id, Edit.of(player.send(Server.answers.mine(id)), lines))
-}
-
-pub fn answer(player: TestClient, id: Str, crowd: AnswerText, lone: AnswerText = "") {
-  _ = player.send(answering(player, id, crowd, lone))
-}
-
-pub fn saved_answers(player: TestClient, id: Str) -> List<Text> {
-  player.send(Server.answers.mine(id)).map(line => Text(line.text))
-}
 
 test "each player reads only their own answers, which last through a restart" {
   play(() => {

@@ -5,86 +5,18 @@ import server/private_rows { Private }
 import server/saved_state
 import server/scenarios { TestClient, anonymous, becomes_true, kill, start, wait }
 import ./account { joined }
-import ./answers { answer, answering }
-import ./entries { host_with_cast, member_named }
+import ./entries
 import ./entry { Entry, EntryName }
 import ./main { play }
 import ./people { invited }
 import ./results { Results }
 import ./round { AnswerText, Plan, Prompt, Prompts, Sheet }
-import ./schedule { open_round, posting }
-import ./drafts
+import ./schedule
+import ./helpers/clubs { host_with_cast, member_named }
+import ./helpers/games { Game, answered_game, closed_game, first_standings }
+import ./helpers/playing { answer, answering, open_round }
 
 with scenarios
-
-pub data Game { host: TestClient, ann: TestClient, id: Text }
-
-// An open round that five players have answered. Worked out by hand, it scores like this:
-// - The crowd prompt has two for Pip and two for Mara, who all score 5. Ed's "Mora" waits.
-// - On the lone prompt only Ann scores 5. Bo and Cy share Pip, Di's Barnacle isn't accepted, and
-//   Ed's "Skipper" is a write-in.
-pub fn answered_game() -> Game {
-  (host, ann) = (host_with_cast(), joined("ann"))
-  id = open_round(host)
-  answer(ann, id, "Pip", "the captian")
-  answer(joined("bo"), id, "pip toliver", "Pip")
-  answer(joined("cy"), id, "Mara", "Pip")
-  answer(joined("di"), id, "Captain", "Barnacle")
-  answer(joined("ed"), id, "Mora", "Skipper")
-  Game { host, ann, id }
-}
-
-pub const first_standings = "1 ann 10, 2 bo 5, 2 cy 5, 2 di 5, 5 ed 0"
-
-pub fn closed_game() -> Game {
-  game = answered_game()
-  game.host.send(Server.closing.close_now(game.id))
-  game
-}
-
-// Posts a round of just this prompt, which a new player answers with each text. They're called ann,
-// fan1, fan2 and so on.
-pub fn game_of(host: TestClient, prompt: Prompt, texts: [AnswerText]) -> Game {
-  id = host.send(Server.drafts.create(Plan { title: "Shore leave", prompts: [prompt] }))
-  host.send(posting(host, id))
-  game = Game { host, ann: joined("ann"), id }
-  for i, text in texts {
-    player = if i == 0 { copy game.ann } else { joined("fan{i}") }
-    lines: List<answers.Line> = [answers.Line { prompt_id: prompt.id, text }]
-    _ = player.send(Server.answers.save(id, Edit.of(player.send(Server.answers.mine(id)), lines)))
-  }
-
-  game
-}
-
-pub fn Game.close_now(self) { @host.send(Server.closing.close_now(@id)) }
-
-// The first prompt's groups and then its ties, each with what was typed. A + marks a write-in.
-pub fn Game.groups(self) -> List<Text> {
-  shown = copy @results().boards[0]
-  groups = shown.groups.map(it => {
-    mark = if it.group is :write_in(_) { "+" } else { "" }
-    Text(
-      "{it.size} {mark}{it.name} for {it.points}: {it.answers.map(one => copy one.spelling).join(" ")}"
-    )
-  })
-
-  groups + shown.ties.map(it => {
-    Text(
-      "{it.answer.players.size} {it.between.map(one => copy one.name).join(" or ")}: {it.answer.spelling}"
-    )
-  })
-}
-
-pub fn Game.results(self) -> Results {
-  @ann.send(Server.results.of_round(@id)) else panic("it hasn't closed")
-}
-
-pub fn Game.has_closed(self) -> Bool { @ann.send(Server.results.of_round(@id)) is not none }
-
-pub fn Game.standings(self) -> Text {
-  @results().standings.map(row => "{row.rank} {row.name} {row.points}").join(", ")
-}
 
 test "a round closes by itself on time, and not before" {
   play(() => {

@@ -1,25 +1,15 @@
 import test_tabs { css }
 import server/scenarios { TestClient, wait }
 import ./account { joined, sign_in_by_form }
-import ./entries { host_with_cast, member_named }
-import ./lists { new_ports }
+import ./entries
+import ./lists
 import ./main { play }
 import ./round { Prompt }
 import ./rounds
+import ./helpers/clubs { host_with_cast, list_named, member_named, new_ports }
+import ./helpers/playing { two_prompts }
 
 with scenarios
-
-// Prompt 1 is a crowd prompt, and prompt 2 is a lone one.
-pub fn two_prompts(host: TestClient, accepted: [Str] = ["Mara Quill", "Pip Tolliver"]) -> Plan {
-  ids = accepted.map(name => member_named(host, name).id)
-  Plan {
-    title: "Week 1",
-    prompts: [
-      Prompt { id: 1, question: "Name the best sidekick" },
-      Prompt { id: 2, question: "Name someone who steered", goal: :lone, accepted: ids },
-    ],
-  }
-}
 
 test "a player can't see, write or delete a draft" {
   play(() => {
@@ -132,7 +122,7 @@ test "a host whose list is deleted while they write is told, and can choose anot
     tab.type("Prompt 1", "Name a port")
     tab.type("Goal of prompt 1", "Right and alone")
     tab.type("Prompt 1 is answered from", "Ports")
-    host.send(Server.lists.delete(Seen.of(lists.list_named(host, "Ports"))))
+    host.send(Server.lists.delete(Seen.of(list_named(host, "Ports"))))
     wait(2s)
     tab.click("Save draft")
     expect tab.is_visible("The list for prompt 1 has been deleted.")

@@ -2,28 +2,9 @@ import test_tabs { css }
 import server/scenarios { TestClient, anonymous, wait }
 import ./account { joined, signed_in }
 import ./main { play }
+import ./helpers/clubs { host_with_cast, member_named }
 
 with scenarios
-
-// Signs the admin in, and adds four characters. "Mora" is one typo from each of the twins.
-pub fn host_with_cast() -> TestClient {
-  host = signed_in("admin")
-  for names in [
-    Names { name: "Mara Quill", nicknames: ["Mara", "The Captain", "Quill"] },
-    Names { name: "Mira Quill", nicknames: ["Mira", "Quill"] },
-    Names { name: "Pip Tolliver", nicknames: ["Pip"] },
-    Names { name: "Barnacle" },
-  ] {
-    _ = host.send(Server.entries.add(:cast, names))
-  }
-
-  host
-}
-
-pub fn member_named(client: TestClient, name: Str) -> Member {
-  members = client.send(Server.entries.on_list(:cast)).map(listed => copy listed.member)
-  members.first_where(member => member.names.name == name) else panic("not in the cast")
-}
 
 test "a new club has no cast, and a visitor can't ask for it" with test_tabs {
   play(() => {

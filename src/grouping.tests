@@ -1,8 +1,8 @@
 import random
 import ./entry { Entry }
-import ./matching { small_cast, ways_to_count }
 import ./scoring
 import ./typos
+import ./helpers/fixtures { open_board, small_cast, ways_to_count }
 
 // Says where each answer goes: to a character's id, a +write-in, or a ruling between ids.
 fn grouped(texts: [AnswerText]) -> List<Text> {
@@ -75,11 +75,6 @@ test "the order of the answers makes no difference" (picks: List<Sample>) {
 }
 
 // ## A crowd prompt on anything
-
-pub fn open_board(texts: [AnswerText]) -> Board {
-  typed = List.filled_by(texts.size, i => Typed { player_id: "fan{i}", text: texts[i] })
-  board_for(Prompt { id: 1, question: "What?", source: :anything }, typed, [])
-}
 
 fn points_for(texts: [AnswerText]) -> List<Int> { scoring.points_of(open_board(texts)) }
 

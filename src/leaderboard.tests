@@ -3,22 +3,22 @@ import test_tabs { BrowserTab, css }
 import server/backend
 import server/scenarios { TestClient, anonymous, wait }
 import ./account { joined, signed_in }
-import ./answers { answer }
-import ./entries { host_with_cast }
-import ./closing { closed_game }
-import ./drafts { two_prompts }
+import ./closing
+import ./drafts
 import ./main { play }
-import ./results { rows_of }
 import ./round { Plan, Prompt, Round }
 import ./rounds
-import ./rulings { counting_as }
-import ./schedule { open_round }
+import ./schedule
+import ./helpers/clubs { host_with_cast }
+import ./helpers/games { closed_game, counting_as }
+import ./helpers/playing { answer, open_round, two_prompts }
+import ./helpers/screens { rows_on }
 
 with scenarios, test_tabs
 
 // Each row has the rank, the name, the points, the last round's, the wins and the rounds played.
 fn table_on(tab: BrowserTab) -> List<Text> {
-  rows_of(tab, "tbody tr > :not(:nth-child(2)), tbody .name", 6)
+  rows_on(tab, "tbody tr > :not(:nth-child(2)), tbody .name", 6)
 }
 
 test "the leaderboard is empty at first, and hidden from visitors" {
@@ -53,7 +53,7 @@ test "the leaderboard adds up the closed rounds, and follows a ruling on an old 
 
     game.host.send(counting_as(game, 0, "Mora", "Mara Quill"))
     wait(2s)
-    expect rows_of(tab, ".step > *", 2) == ["1st | 12 points", "2nd | 7 points", "3rd | 5 points"]
+    expect rows_on(tab, ".step > *", 2) == ["1st | 12 points", "2nd | 7 points", "3rd | 5 points"]
     expect tab.count(css(".alert")) == 0
   })
 }

@@ -2,41 +2,21 @@ import tasks
 import test_tabs { css }
 import server/scenarios { TestClient, anonymous, wait }
 import ./account { joined, signed_in }
-import ./closing { Game, game_of }
 import ./drafts
-import ./entries { Names, host_with_cast, member_named }
+import ./entries { Names }
 import ./entry { Source }
 import ./main { play }
-import ./results { bars }
 import ./round { Plan, Prompt }
-import ./rulings { counting_as, moving }
-import ./sample
-import ./schedule { posting }
+import ./rulings
+import ./helpers/clubs {
+  host_with_cast, host_with_sample, list_named, member_named, member_on, names_on, new_list,
+  new_ports,
+}
+import ./helpers/games { Game, counting_as, game_of, moving }
+import ./helpers/playing { posting }
+import ./helpers/screens { bars }
 
 with scenarios
-
-pub fn new_list(host: TestClient, name: ListName) -> Source {
-  :list(host.send(Server.lists.create(name)))
-}
-
-pub fn new_ports(host: TestClient) -> Source {
-  ports = new_list(host, "Ports")
-  host.send(Server.entries.paste(ports, """
-    Gull Rock | The Rock
-    Barnacle Bay | Barnacle
-    North Light | The Light
-    South Light | The Light
-    """))
-  ports
-}
-
-pub fn list_named(client: TestClient, name: Str) -> ShownList {
-  client.send(Server.lists.all()).first_where(it => it.name == name) else panic("no such list")
-}
-
-pub fn names_on(client: TestClient, list: Source) -> List<Text> {
-  client.send(Server.entries.on_list(list)).map(it => Text(it.member.names.name))
-}
 
 test "a list's name isn't another list's or “Cast”, whatever its case, until that's deleted" {
   play(() => {
@@ -130,13 +110,7 @@ test "of two pastes at once that share a name, one is taken whole and the other 
 
 // ## Prompts on a list
 
-pub fn host_with_sample() -> TestClient {
-  host = signed_in("admin")
-  _ = host.send(Server.sample.load())
-  host
-}
-
-pub fn ports_game() -> (Game, Source) {
+fn ports_game() -> (Game, Source) {
   host = host_with_sample()
   ports = new_ports(host)
   game = game_of(host, Prompt { id: 1, question: "Where to?", source: ports }, [
@@ -144,11 +118,6 @@ pub fn ports_game() -> (Game, Source) {
   ])
 
   (game, ports)
-}
-
-pub fn member_on(client: TestClient, list: Source, name: Str) -> entries.Member {
-  members = client.send(Server.entries.on_list(list)).map(listed => copy listed.member)
-  members.first_where(member => member.names.name == name) else panic("not on the list")
 }
 
 test "a prompt's answers are matched to its list alone, and a host can't move one off it" {

@@ -2,13 +2,12 @@
 import test_tabs { css }
 import server/scenarios { TestClient, anonymous, checkpoint, wait }
 import ./account { joined, mailed_code, signed_in }  // `joined` is for stet eval
-import ./answers { saved_answers }
-import ./closing { Game }
 import ./reset
-import ./results { bars, standings_on }
 import ./rounds
-import ./rulings { counting_as }
 import ./unmatched
+import ./helpers/games { Game, counting_as }
+import ./helpers/playing { saved_answers }
+import ./helpers/screens { bars, standings_on }
 
 // Starts the server and runs a scene. Put any settings that the server needs here, as in "LIMIT=5".
 pub fn play(scene: fn()) { play_on([], scene) }

@@ -1,16 +1,7 @@
 import random
 import unicode
 import ./entry { EntryName }
-
-// Each character's id is the first word of their name.
-pub fn small_cast() -> List<Target> {
-  [
-    Target("mara", Entry { name: "Mara Quill", nicknames: ["Mara", "The Captain", "Quill"] }),
-    Target("mira", Entry { name: "Mira Quill", nicknames: ["Mira", "Quill"] }),
-    Target("pip", Entry { name: "Pip Tolliver", nicknames: ["Pip", "Pipp"] }),
-    Target("barnacle", Entry { name: "Barnacle" }),
-  ]
-}
+import ./helpers/fixtures { small_cast, ways_to_count }
 
 fn named_by(answer: Str) -> List<Text> { closest_to_typed(answer, small_cast()) }
 
@@ -109,16 +100,6 @@ test "only a whole last word is read as a number, and it never spoils a name tha
   expect closest_to_typed("Storm Part", parts) == ["The Storm, Part I"]
   expect closest_to_typed("Henry VI Returns", parts) == ["Henry V Returns"]
   expect closest_to_typed("Part XXI", parts) == ["Part XX"]
-}
-
-// The numbers from 1 to 20, in each way that an answer may end with one.
-pub fn ways_to_count() -> List<List<Text>> {
-  [
-    "1 2 3 4 5 6 7 8 9 10 11 12 13 14 15 16 17 18 19 20",
-    "I II III IV V VI VII VIII IX X XI XII XIII XIV XV XVI XVII XVIII XIX XX",
-    "one two three four five six seven eight nine ten eleven twelve thirteen fourteen fifteen "
-      + "sixteen seventeen eighteen nineteen twenty",
-  ].map(line => line.words().list().map(word => Text(word)))
 }
 
 test "an answer that ends in a number counts just as a name that's near and has that number" {

@@ -1,28 +1,16 @@
 import test_tabs { BrowserTab, css }
 import server/scenarios { becomes_true, wait }
 import ./account { joined, signed_in }
-import ./answers { answer }
-import ./entries { host_with_cast }
-import ./closing { answered_game, closed_game }
-import ./grouping { open_board }
+import ./closing
 import ./main { play }
 import ./round { AnswerText }
-import ./schedule { open_round }
+import ./helpers/clubs { host_with_cast }
+import ./helpers/fixtures { open_board }
+import ./helpers/games { answered_game, closed_game }
+import ./helpers/playing { answer, open_round }
+import ./helpers/screens { bars, standings_on }
 
 with scenarios, test_tabs
-
-// Reads the texts that match, and joins each `width` of them into a row.
-pub fn rows_of(tab: BrowserTab, selector: Str, width: Int) -> List<Text> {
-  tab.texts(css(selector)).chunks(width).map(cells => cells.join(" | "))
-}
-
-pub fn bars(tab: BrowserTab, prompt: Int) -> List<Text> {
-  rows_of(tab, "#prompt-{prompt} .bar > :not(.fill, button)", 3)
-}
-
-pub fn standings_on(tab: BrowserTab) -> List<Text> {
-  rows_of(tab, ".standings .rank, .standings .name, .standings .points", 3)
-}
 
 test "the results show each group, who was in it, and what it scored" {
   play(() => {

@@ -2,20 +2,16 @@
 import calls { Edit, Seen }
 import test_tabs { css }
 import server/scenarios { TestClient }
-import ./closing { game_of }
 import ./drafts
-import ./entries { Names, host_with_cast, member_named }
-import ./lists { host_with_sample, new_ports }
+import ./entries { Names }
 import ./main { play }
 import ./rounds
-import ./rulings { accepting, counting_as, moving }
-import ./schedule { posting }
+import ./rulings
+import ./helpers/clubs { host_with_cast, host_with_sample, member_named, new_ports }
+import ./helpers/games { accepting, counting_as, game_of, moving }
+import ./helpers/playing { cabin, posting }
 
 with scenarios
-
-pub fn cabin(own_lines: Str = "Spyglass | Telescope\nCompass\nLogbook | Log") -> Prompt {
-  Prompt { id: 1, question: "What's in the cabin?", goal: :lone, source: :anything, own_lines }
-}
 
 fn drafted(host: TestClient, prompt: Prompt) -> Text {
   host.send(Server.drafts.create(Plan { title: "Week 1", prompts: [prompt] }))

@@ -1,12 +1,12 @@
 import test_tabs { css }
 import server/scenarios { wait }
 import ./account { joined, signed_in }
-import ./answers { answer }
-import ./closing { closed_game }
-import ./drafts { two_prompts }
+import ./closing
+import ./drafts
 import ./main { play }
-import ./results { standings_on }
-import ./schedule { open_round }
+import ./helpers/games { closed_game }
+import ./helpers/playing { answer, open_round, two_prompts }
+import ./helpers/screens { standings_on }
 
 with scenarios, test_tabs
 

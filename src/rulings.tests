@@ -3,46 +3,20 @@ import tasks
 import test_tabs { BrowserTab, css }
 import server/scenarios { becomes_true, wait }
 import ./account { joined }
-import ./answers { answer }
-import ./entries { host_with_cast, member_named }
-import ./closing { Game, answered_game, closed_game, first_standings, game_of }
-import ./lists { host_with_sample }
+import ./entries
+import ./closing
 import ./main { play }
 import ./people { invited }
-import ./results { bars, standings_on }
-import ./schedule { open_round }
 import ./round { AnswerText }
+import ./helpers/clubs { host_with_cast, host_with_sample, member_named }
+import ./helpers/games {
+  Game, accepting, answer_in, answered_game, closed_game, counting_as, first_standings, game_of,
+  group_in, moving,
+}
+import ./helpers/playing { answer, open_round }
+import ./helpers/screens { bars, standings_on }
 
 with scenarios
-
-fn answer_in(game: Game, position: Int, text: Str) -> Spelled {
-  shown = copy game.results().boards[position]
-  answers = shown.groups.flat_map(it => copy it.answers) + shown.ties.map(it => copy it.answer)
-  answers.first_where(it => it.text == text) else panic("nobody typed that")
-}
-
-pub fn group_in(game: Game, position: Int, name: Str) -> GroupResult {
-  game.results().boards[position].groups.first_where(it => it.name == name)
-    else panic("no such group")
-}
-
-pub fn moving(game: Game, position: Int, text: Str, to: Group?) -> ExportCall<()> {
-  Server.rulings.regroup(game.id, position, Seen.of(answer_in(game, position, text)), to)
-}
-
-// The call that counts an answer as the character who has this name.
-pub fn counting_as(game: Game, position: Int, text: Str, name: Str) -> ExportCall<()> {
-  moving(game, position, text, :entry(member_named(game.host, name).id))
-}
-
-pub fn accepting(game: Game, position: Int, name: Str, is_accepted: Bool) -> ExportCall<()> {
-  Server.rulings.set_accepted(
-    game.id,
-    position,
-    Seen.of(group_in(game, position, name)),
-    is_accepted,
-  )
-}
 
 test "ruling on a tie rescores even the players whose answers didn't move" {
   play(() => {

@@ -1,9 +1,9 @@
 import test_tabs { css }
 import server/scenarios
 import ./account { joined, signed_in }
-import ./lists { list_named, new_list }
 import ./main { play }
 import ./entries
+import ./helpers/clubs { list_named, new_list }
 
 test "a host loads the sample once, and can post it as it is" with scenarios, test_tabs {
   play(() => {

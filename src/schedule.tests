@@ -1,28 +1,13 @@
 import calls { ExportCall }
 import server/scenarios { TestClient, wait }
 import ./account { joined }
-import ./entries { host_with_cast }
-import ./drafts { two_prompts }
+import ./drafts
 import ./main { play }
 import ./rounds
+import ./helpers/clubs { host_with_cast }
+import ./helpers/playing { open_round, posting, two_prompts }
 
 with scenarios
-
-// The call that posts a draft, to close after `open_for`.
-pub fn posting(host: TestClient, id: Str, open_for: Duration = 1h) -> ExportCall<()> {
-  Server.schedule.post(id, Seen.of(host.send(Server.drafts.plan_of(id))), Clock.now() + open_for)
-}
-
-// Posts the round from `two_prompts`, and returns its id.
-pub fn open_round(
-  host: TestClient,
-  title: round.Title = "Week 1",
-  open_for: Duration = 1h,
-) -> Text {
-  id = host.send(Server.drafts.create(Plan { ..two_prompts(host), title }))
-  host.send(posting(host, id, open_for))
-  id
-}
 
 fn postponing(client: TestClient, id: Str, delay: Duration) -> ExportCall<Moment> {
   :open(closes) = client.send(Server.rounds.one(id)).stage else panic("it isn't open")

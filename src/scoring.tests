@@ -1,17 +1,4 @@
-import ./board { Answer }
-import ./round { Goal }
-
-// Each word is one player's answer, and "?" waits for a ruling. Only "a" and "b" are accepted.
-pub fn board_of(goal: Goal, words: Str) -> Board {
-  var answers = List<Answer>()
-  for word in words.words() {
-    place: Place = if word == "?" { :waiting(["a", "b"]) } else { :grouped(:entry(word)) }
-    text = round.AnswerText.of(word) else panic("that's too long")
-    answers.push(Answer { player_id: "p{answers.size + 1}", text, spelling: word, place })
-  }
-
-  Board { question: "Who?", goal, accepted: [:entry("a"), :entry("b")], answers }
-}
+import ./helpers/fixtures { board_of }
 
 test "the biggest crowd scores 5, a smaller one 2, and an answer by itself nothing" {
   expect points_of(board_of(:crowd, "c b c a c b")) == [5, 2, 5, 0, 5, 2]

@@ -1,7 +1,8 @@
 // These tests break each rule in `State.rules` on purpose. The mutations never do, so nothing else
 // would notice if a rule were weakened or removed.
 import ./round { Plan, Prompt, Stage }
-import ./scoring { board_of }
+import ./scoring
+import ./helpers/fixtures { board_of }
 
 const closing = Moment.epoch() + 1h
 

@@ -5,18 +5,20 @@ import test_tabs { BrowserTab, css }
 import server/scenarios { TestClient, anonymous, wait }
 import ./account { joined }
 import ./answers { Line }
-import ./closing { Game, game_of }
 import ./drafts
-import ./entries { Names, member_named }
-import ./lists { host_with_sample, list_named, member_on, new_list }
+import ./entries { Names }
+import ./lists
 import ./main { play }
-import ./matching { small_cast }
+import ./matching
 import ./people { invited }
 import ./round { AnswerText, Plan, Prompt, Prompts }
-import ./rulings { counting_as }
-import ./schedule { posting }
 import ./rounds
 import ./grouping
+import ./helpers/clubs { host_with_sample, list_named, member_named, member_on, new_list }
+import ./helpers/fixtures { small_cast }
+import ./helpers/games { Game, counting_as, game_of }
+import ./helpers/playing { posting }
+import ./helpers/screens { unmatched_on }
 
 with scenarios
 
@@ -400,10 +402,6 @@ test "when hosts add rows at once, a row goes to one entry, and an entry loses n
 
 // ## The screen
 
-fn rows_on(tab: BrowserTab) -> List<Text> {
-  tab.texts(css(".unmatched tbody td")).chunks(3).map(cells => Text("{cells[0]} {cells[1]}"))
-}
-
 test "a host sees each list's rows on its screen, if it has any, and a player sees none"
     with test_tabs {
   play(() => {
@@ -413,9 +411,9 @@ test "a host sees each list's rows on its screen, if it has any, and a player se
     club.play_two_weeks()
     wait(2s)
     expect tab.texts(css(".unmatched h2")) == ["Answers that matched nothing"]
-    expect rows_on(tab) == after_week_2 and tab.count(css(".unmatched > button")) == 0
+    expect unmatched_on(tab) == after_week_2 and tab.count(css(".unmatched > button")) == 0
     tab.click("Lanternfall episodes")
-    expect rows_on(tab) == ["Captain Mara 1", "Ep 2 1"]
+    expect unmatched_on(tab) == ["Captain Mara 1", "Ep 2 1"]
 
     fan_tab = club.fans[0].open_tab("/cast")
     expect fan_tab.is_visible("Mara Quill") and not fan_tab.has_text(css("main"), "matched nothing")
@@ -434,7 +432,7 @@ test "a host picks an entry for a row, and the rows that now match go" with test
     tab.click(css("[role=option]", text: "Mara Quill"))
     expect tab.is_visible("“Captain Mara” now counts as Mara Quill.")
     expect tab.count(css("[role=option]")) == 0
-    expect rows_on(tab) == ["Doctor Okafor 2", "Ambrose Vane 1"]
+    expect unmatched_on(tab) == ["Doctor Okafor 2", "Ambrose Vane 1"]
     expect tab.texts(css(".cast .badge")).has("Captain Mara")
 
     tab.click("Lanternfall episodes")
@@ -442,7 +440,7 @@ test "a host picks an entry for a row, and the rows that now match go" with test
     expect tab.texts(css("[role=option]"))
       == ["A Mutiny of One", "First Light", "Fog Over Gull Rock", "The Last Lantern"]
     tab.click(css("[role=option]", text: "A Mutiny of One"))
-    expect rows_on(tab) == ["Captain Mara 1"]
+    expect unmatched_on(tab) == ["Captain Mara 1"]
   })
 }
 
@@ -464,7 +462,7 @@ test "a host is told why a row wasn't added, and the row stays" with test_tabs {
     wait(5s)
     expect tab.texts(css("dialog .alert")) == ["That entry is no longer on the list."]
     tab.click("Cancel")
-    expect rows_on(tab) == after_week_1
+    expect unmatched_on(tab) == after_week_1
   })
 }
 
@@ -477,9 +475,9 @@ test "twenty rows show until the host asks for the rest, and the list stays on t
     expected = extras.sorted().map(text => Text("{text} 1"))
     tab = club.host.open_tab("/cast")
     tab.resize(each(390, 1280), 700)
-    expect rows_on(tab) == expected[..20]
+    expect unmatched_on(tab) == expected[..20]
     expect tab.bounding_boxes(css(".cast > li"))[0].y < 500.0
     tab.click("Show all 21")
-    expect rows_on(tab) == expected and not tab.is_visible("Show all 21")
+    expect unmatched_on(tab) == expected and not tab.is_visible("Show all 21")
   })
 }

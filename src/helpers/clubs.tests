@@ -1,0 +1,61 @@
+// Gives a scene's club its lists, and reads them back.
+import server/scenarios { TestClient }
+import ../account { signed_in }
+import ../entries { Member, Names }
+import ../entry { ListName, Source }
+import ../lists { ShownList }
+import ../sample
+
+// Signs the admin in, and adds four characters. "Mora" is one typo from each of the twins.
+pub fn host_with_cast() -> TestClient {
+  host = signed_in("admin")
+  for names in [
+    Names { name: "Mara Quill", nicknames: ["Mara", "The Captain", "Quill"] },
+    Names { name: "Mira Quill", nicknames: ["Mira", "Quill"] },
+    Names { name: "Pip Tolliver", nicknames: ["Pip"] },
+    Names { name: "Barnacle" },
+  ] {
+    _ = host.send(Server.entries.add(:cast, names))
+  }
+
+  host
+}
+
+pub fn host_with_sample() -> TestClient {
+  host = signed_in("admin")
+  _ = host.send(Server.sample.load())
+  host
+}
+
+pub fn new_list(host: TestClient, name: ListName) -> Source {
+  :list(host.send(Server.lists.create(name)))
+}
+
+pub fn new_ports(host: TestClient) -> Source {
+  ports = new_list(host, "Ports")
+  host.send(Server.entries.paste(ports, """
+    Gull Rock | The Rock
+    Barnacle Bay | Barnacle
+    North Light | The Light
+    South Light | The Light
+    """))
+  ports
+}
+
+pub fn list_named(client: TestClient, name: Str) -> ShownList {
+  client.send(Server.lists.all()).first_where(it => it.name == name) else panic("no such list")
+}
+
+pub fn names_on(client: TestClient, list: Source) -> List<Text> {
+  client.send(Server.entries.on_list(list)).map(it => Text(it.member.names.name))
+}
+
+pub fn member_on(client: TestClient, list: Source, name: Str) -> Member {
+  members = client.send(Server.entries.on_list(list)).map(listed => copy listed.member)
+  members.first_where(member => member.names.name == name) else panic("not on the list")
+}
+
+pub fn member_named(client: TestClient, name: Str) -> Member {
+  members = client.send(Server.entries.on_list(:cast)).map(listed => copy listed.member)
+  members.first_where(member => member.names.name == name) else panic("not in the cast")
+}
