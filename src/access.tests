@@ -17,9 +17,14 @@ import ./schedule
 import ./sample
 import ./reset
 import ./unmatched
-import ./helpers/clubs { host_with_cast }
+import ./helpers/clubs { delete_sample_draft, host_with_cast, host_with_sample }
 import ./helpers/games { Game, accepting, moving }
 import ./helpers/playing { answer, answering, cabin, open_round, posting, two_prompts }
+
+const needing_no_cast = Plan {
+  title: "Week 1",
+  prompts: [Prompt { id: 1, question: "Who?" }, Prompt { id: 2, question: "Why?" }],
+}
 
 // This fails if a user can see or change what's another's, or use what's only for staff. It finds
 // each export by itself, so keep it as the app grows. If the app is meant to share
@@ -53,8 +58,8 @@ test "only hosts can tell what a player's email address is" with scenarios {
       () => admin.post_call(Server.people.invite("Ann", "ann@example.com", :player)),
       () => admin.post_call(Server.people.invite("Ann", "amy@example.com", :player)),
     )
-    id = crowd_round(admin)
-    answer(bo, id, "ann@example.com")
+    id = open_round(admin, needing_no_cast, Clock.now() + 24h)
+    answer(bo, id, ["ann@example.com"])
     pry([bo, anonymous()], id)
   })
 }
@@ -91,7 +96,7 @@ test "a player can't tell which answers an open round accepts" with scenarios {
       () => host.post_call(posting(host, host.send(Server.drafts.create(other_plan)))),
     )
     id = copy bo.send(Server.rounds.list())[0].id
-    answer(bo, id, "Pip", "Barnacle")
+    answer(bo, id, ["Pip", "Barnacle"])
     pry([bo, anonymous()], id)
   })
 }
@@ -112,7 +117,7 @@ test "a player can't tell which answers a host typed, or how many" with scenario
       () => host.post_call(posting(host, host.send(Server.drafts.create(plans[1])))),
     )
     id = copy bo.send(Server.rounds.list())[0].id
-    answer(bo, id, "Compass", "Hammock")
+    answer(bo, id, ["Compass", "Hammock"])
     pry([bo, anonymous()], id)
   })
 }
@@ -127,33 +132,32 @@ test "neither another player nor a host can tell what someone has answered in an
   two_worlds.run(
     play,
     worlds => {
-      (host, ann, bo) = (signed_in("admin"), joined("ann"), joined("bo"))
-      load_sample_cast(host)
+      (host, ann, bo) = (host_with_sample(), joined("ann"), joined("bo"))
+      delete_sample_draft(host)
       earlier = Game { host, ann, id: open_round(host) }
-      answer(ann, earlier.id, "Pip", "Mara")
+      answer(ann, earlier.id, ["Pip", "Mara"])
       host.send(Server.closing.close_now(earlier.id))
       if not has_cast { remove_cast(host) }
 
-      id = if has_cast { open_round(host) } else { crowd_round(host) }
+      id = if has_cast {
+        open_round(host)
+      } else {
+        open_round(host, needing_no_cast, Clock.now() + 24h)
+      }
+
       _ = worlds.secretly_either(
         owner: ann,
         outsiders: [copy bo, copy host, anonymous()],
-        () => ann.post_call(answering(ann, id, "Pip", "Mara")),
-        () => ann.post_call(answering(ann, id, "Mora")),
+        () => ann.post_call(answering(ann, id, ["Pip", "Mara"])),
+        () => ann.post_call(answering(ann, id, ["Mora"])),
       )
-      answer(bo, id, "Pip", "Mara")
+      answer(bo, id, ["Pip", "Mara"])
       host.send(moving(earlier, 0, "Pip", none))
       host.send(accepting(earlier, 1, "Mara Quill", false))
       pry([bo, host, anonymous()], id)
     },
     except: ["POST /_calls/closing/close_now"],
   )
-}
-
-// This deletes the sample's draft, which would stop its characters from being removed.
-fn load_sample_cast(host: TestClient) {
-  id = host.send(Server.sample.load())
-  host.send(Server.drafts.delete(id, Seen.of(host.send(Server.drafts.plan_of(id)))))
 }
 
 fn remove_cast(host: TestClient) {
@@ -203,18 +207,6 @@ fn pry(outsiders: [TestClient], id: Str) {
   }
 }
 
-// Posts a round of two prompts that needs no cast, and returns its id.
-fn crowd_round(host: TestClient) -> Text {
-  plan = Plan {
-    title: "Week 1",
-    prompts: [Prompt { id: 1, question: "Who?" }, Prompt { id: 2, question: "Why?" }],
-  }
-
-  id = host.send(Server.drafts.create(plan))
-  host.send(posting(host, id, 24h))
-  id
-}
-
 // List what a lower role may use after `except`, so that a route that's added later is refused too.
 const only_for_admins = """
   /_calls/people/* except /_calls/people/list /_calls/people/invite /_calls/people/withdraw
@@ -233,8 +225,8 @@ fn set_up_users(name: Str) -> Customer {
   (user, signed_out, admin) = (joined(name), joined("old-{name}"), signed_in("admin"))
   expect signed_out.post("/_calls/sign_out", "").status() == 204
   ((host, _), (leaver, leaver_id)) = (invited("host-{name}", :host), invited("left-{name}", :host))
-  id = crowd_round(admin)
-  answer(user, id, AnswerText.of("{name}'s answer") else panic("that's too long"))
+  id = open_round(admin, needing_no_cast, Clock.now() + 24h)
+  answer(user, id, [AnswerText.of("{name}'s answer") else panic("that's too long")])
   Customer {
     people: [user],
     staff: [copy admin, copy host],  // They may see every user's data.

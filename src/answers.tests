@@ -14,7 +14,7 @@ test "each player reads only their own answers, which last through a restart" {
   play(() => {
     (host, ann, bo) = (host_with_cast(), joined("ann"), joined("bo"))
     id = open_round(host)
-    answer(ann, id, "Pip", "Mara")
+    answer(ann, id, ["Pip", "Mara"])
     kill()
     start([])
     expect saved_answers(ann, id) == ["Pip", "Mara"]
@@ -26,10 +26,10 @@ test "each player reads only their own answers, which last through a restart" {
 test "an answer can't be given, changed or cleared after the closing time" {
   play(() => {
     (ann, bo, id) = (joined("ann"), joined("bo"), open_round(host_with_cast()))
-    answer(ann, id, "Pip")
+    answer(ann, id, ["Pip"])
     wait(1h)
-    expect answer(bo, id, "Pip") fails e and e.message == "This round has closed."
-    expect answer(ann, id, each("Mara", "")) fails e and e.message == "This round has closed."
+    expect answer(bo, id, ["Pip"]) fails e and e.message == "This round has closed."
+    expect answer(ann, id, [each("Mara", "")]) fails e and e.message == "This round has closed."
     expect saved_answers(ann, id) == ["Pip", ""]
   })
 }
@@ -37,8 +37,8 @@ test "an answer can't be given, changed or cleared after the closing time" {
 test "a zero-width space is no answer" {
   play(() => {
     (ann, id) = (joined("ann"), open_round(host_with_cast()))
-    answer(ann, id, "Pip")
-    answer(ann, id, "\u{200b}", " \u{2060}")
+    answer(ann, id, ["Pip"])
+    answer(ann, id, ["\u{200b}", " \u{2060}"])
     expect saved_answers(ann, id) == ["", ""] and ann.send(Server.rounds.one(id)).players.is_empty()
   })
 }
@@ -47,7 +47,7 @@ test "a host can't answer, and a player can't answer a prompt twice" {
   play(() => {
     (host, ann) = (host_with_cast(), joined("ann"))
     id = open_round(host)
-    expect answer(host, id, "Pip") fails e and e.message.starts_with("Hosts don't play")
+    expect answer(host, id, ["Pip"]) fails e and e.message.starts_with("Hosts don't play")
     twice: List<Line> = [Line { prompt_id: 1, text: "Pip" }, Line { prompt_id: 1, text: "Pip" }]
     expect ann.send(
       Server.answers.save(id, Edit.of(ann.send(Server.answers.mine(id)), twice))
@@ -60,13 +60,13 @@ test "a round can be taken back only while it has no answers, and a late answer 
   play(() => {
     (host, ann) = (host_with_cast(), joined("ann"))
     id = open_round(host)
-    answer(ann, id, "Pip")
+    answer(ann, id, ["Pip"])
     expect host.send(Server.schedule.take_back(id)) fails e
       and e.message.starts_with("Someone has answered")
-    answer(ann, id, " ")
+    answer(ann, id, [" "])
     expect ann.send(Server.schedule.take_back(id)) fails e and e.kind is :forbidden
 
-    (late, tab) = (answering(ann, id, "Pip"), host.open_tab("/rounds/{id}"))
+    (late, tab) = (answering(ann, id, ["Pip"]), host.open_tab("/rounds/{id}"))
     tab.click("Take back to edit")
     expect tab.is_visible("Post round")
     expect ann.send(late) fails e and e.message.contains("taken it back")
@@ -78,7 +78,7 @@ test "a round can be taken back only while it has no answers, and a late answer 
 test "a player answers, changes their mind, and sees who else has played" with test_tabs {
   play(() => {
     (ann, id) = (joined("ann"), open_round(host_with_cast()))
-    answer(joined("bo"), id, "Barnacle")
+    answer(joined("bo"), id, ["Barnacle"])
     tab = ann.open_tab("/rounds/{id}")
     expect tab.is_visible("No answers yet") and tab.is_visible("1 fan has answered")
     tab.type("Name the best sidekick", "Pip")
@@ -112,8 +112,8 @@ test "answers are saved whatever the network does" with test_tabs {
 test "a save that arrives late doesn't undo a newer one" {
   play(() => {
     (ann, id) = (joined("ann"), open_round(host_with_cast()))
-    late = answering(ann, id, "Pip")
-    answer(ann, id, "Mara")
+    late = answering(ann, id, ["Pip"])
+    answer(ann, id, ["Mara"])
     expect ann.send(late) fails e and e.code == "changed_elsewhere"
   })
 }

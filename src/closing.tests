@@ -12,7 +12,7 @@ import ./people { invited }
 import ./results { Results }
 import ./round { AnswerText, Plan, Prompt, Prompts, Sheet }
 import ./schedule
-import ./helpers/clubs { host_with_cast, member_named }
+import ./helpers/clubs { host_with_cast, member_on }
 import ./helpers/games { Game, answered_game, closed_game, first_standings }
 import ./helpers/playing { answer, answering, open_round }
 
@@ -45,7 +45,7 @@ test "only a host closes a round early, and it then stays closed" {
     Game { host, ann, id } = answered_game()
     expect ann.send(Server.closing.close_now(id)) fails e and e.kind is :forbidden
     host.send(Server.closing.close_now(id))
-    expect answer(ann, id, "Mara") fails e and e.message == "This round has closed."
+    expect answer(ann, id, ["Mara"]) fails e and e.message == "This round has closed."
     expect host.send(Server.closing.close_now(id)) fails e and e.message == "This round has closed."
     expect host.send(Server.schedule.take_back(id)) fails e
       and e.message == "This round has closed."
@@ -56,7 +56,7 @@ test "an answer that races the closing is either counted or refused" {
   play(() => {
     host = host_with_cast()
     (players, id) = ([joined("ann"), joined("bo")], open_round(host))
-    saves = players.map(player => answering(player, id, "Pip"))
+    saves = players.map(player => answering(player, id, ["Pip"]))
     simulate(only: [], () => {
       replies = tasks.map_index(3, i => {
         if i == 2 {
@@ -77,7 +77,7 @@ test "changing the cast after closing changes no result" {
   play(() => {
     game = closed_game()
     at_closing = game.results()
-    game.host.send(Server.entries.remove(Seen.of(member_named(game.host, "Mira Quill"))))
+    game.host.send(Server.entries.remove(Seen.of(member_on(game.host, :cast, "Mira Quill"))))
     _ = game.host.send(Server.entries.add(:cast, entries.Names { name: "Mora" }))
     expect game.results() == at_closing
   })
@@ -86,7 +86,7 @@ test "changing the cast after closing changes no result" {
 test "a player who is disabled or made a host keeps their answers and their points" {
   play(() => {
     (game, (flo, flo_id)) = (answered_game(), invited("flo"))
-    answer(flo, game.id, "ThePip")
+    answer(flo, game.id, ["ThePip"])
     game.host.send(
       each(Server.people.set_disabled(flo_id, true), Server.people.set_role(flo_id, :host))
     )

@@ -2,7 +2,7 @@ import test_tabs { css }
 import server/scenarios { TestClient, anonymous, wait }
 import ./account { joined, signed_in }
 import ./main { play }
-import ./helpers/clubs { host_with_cast, member_named }
+import ./helpers/clubs { host_with_cast, member_on }
 
 with scenarios
 
@@ -78,7 +78,7 @@ test "two characters can't have names that differ only in their spaces" {
 
 test "the server doesn't let a player change the cast" {
   play(() => {
-    (pip, ann) = (member_named(host_with_cast(), "Pip Tolliver"), joined("ann"))
+    (pip, ann) = (member_on(host_with_cast(), :cast, "Pip Tolliver"), joined("ann"))
     renaming = Edit.of(pip.names, Names { name: "Ann" })
     expect ann.send(Server.entries.add(:cast, Names { name: "Ann" })) fails e
       and e.kind is :forbidden
@@ -90,7 +90,7 @@ test "the server doesn't let a player change the cast" {
 test "a screen that's out of date can't undo an edit to a character" {
   play(() => {
     host = host_with_cast()
-    pip = member_named(host, "Pip Tolliver")
+    pip = member_on(host, :cast, "Pip Tolliver")
     _ = host.send(Server.entries.update(pip.id, Edit.of(pip.names, Names { name: "Philip" })))
     late_edit = Server.entries.update(pip.id, Edit.of(pip.names, Names { name: "Pippin" }))
     expect host.send(late_edit) fails e and e.code == "changed_elsewhere"

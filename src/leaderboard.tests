@@ -4,14 +4,12 @@ import server/backend
 import server/scenarios { TestClient, anonymous, wait }
 import ./account { joined, signed_in }
 import ./closing
-import ./drafts
 import ./main { play }
 import ./round { Plan, Prompt, Round }
 import ./rounds
-import ./schedule
 import ./helpers/clubs { host_with_cast }
 import ./helpers/games { closed_game, counting_as }
-import ./helpers/playing { answer, open_round, two_prompts }
+import ./helpers/playing { answer, open_round }
 import ./helpers/screens { rows_on }
 
 with scenarios, test_tabs
@@ -34,10 +32,10 @@ test "the leaderboard adds up the closed rounds, and follows a ruling on an old 
   play(() => {
     game = closed_game()
     (bo, second) = (signed_in("bo"), open_round(game.host))
-    answer(bo, second, "Barnacle", "Pip")
-    answer(joined("flo"), second, "Barnacle")
+    answer(bo, second, ["Barnacle", "Pip"])
+    answer(joined("flo"), second, ["Barnacle"])
     game.host.send(Server.closing.close_now(second))
-    answer(bo, open_round(game.host), "Pip", "Pip")
+    answer(bo, open_round(game.host), ["Pip", "Pip"])
 
     tab = game.ann.open_tab("/leaderboard")
     expect tab.is_visible("Points from 2 rounds") and tab.count(css(".alert")) == 1
@@ -62,8 +60,8 @@ test "the last four rounds are those that closed last, whenever they were posted
   play(() => {
     game = closed_game()
     ids = List.filled_by(4, _ => open_round(game.host))
-    answer(game.ann, ids[0], "Pip", "Mara")
-    answer(game.ann, ids[3], "Pip")
+    answer(game.ann, ids[0], ["Pip", "Mara"])
+    answer(game.ann, ids[3], ["Pip"])
     for id in ids.reversed() {
       wait(1s)
       game.host.send(Server.closing.close_now(id))
@@ -76,17 +74,11 @@ test "the last four rounds are those that closed last, whenever they were posted
   })
 }
 
-fn round_closing_at(host: TestClient, closes: Moment) -> Text {
-  id = host.send(Server.drafts.create(two_prompts(host)))
-  host.send(Server.schedule.post(id, Seen.of(host.send(Server.drafts.plan_of(id))), closes))
-  id
-}
-
 test "of two rounds that close together, the list and the leaderboard take the same one as the last" {
   play(() => {
     (host, ann, closes) = (host_with_cast(), joined("ann"), Clock.now() + 1h)
-    ids = List.filled_by(2, _ => round_closing_at(host, closes))
-    answer(ann, ids[1], "Pip", "Mara")
+    ids = List.filled_by(2, _ => open_round(host, closes: closes))
+    answer(ann, ids[1], ["Pip", "Mara"])
     wait(61m)
     expect ann.send(Server.leaderboard.over(:all_time)).entries[0].latest == 5
     expect ann.send(Server.rounds.list())[0].points == 5

@@ -9,11 +9,10 @@ import ./main { play }
 import ./round { Plan, Prompt }
 import ./rulings
 import ./helpers/clubs {
-  host_with_cast, host_with_sample, list_named, member_named, member_on, names_on, new_list,
-  new_ports,
+  host_with_cast, host_with_sample, list_named, member_on, names_on, new_list, new_ports,
 }
-import ./helpers/games { Game, counting_as, game_of, moving }
-import ./helpers/playing { posting }
+import ./helpers/games { Game, closed_game_of, counting_as, game_of, moving }
+import ./helpers/playing { open_round }
 import ./helpers/screens { bars }
 
 with scenarios
@@ -197,11 +196,9 @@ test "episodes are told apart by their numbers, and from the cast" {
       )
     )
 
-    game = game_of(host, Prompt { id: 1, question: "Best episode?", source: episodes }, [
+    game = closed_game_of(host, Prompt { id: 1, question: "Best episode?", source: episodes }, [
       "Episod 2", "hello sailor", "Barnacle", "Episode 3", "Episode 21", "Episode",
     ])
-
-    game.close_now()
     expect game.groups() == [
       "2 Hello, Sailor for 5: episod2 hellosailor",
       "1 Barnacle for 0: barnacle",
@@ -234,7 +231,7 @@ test "a lone prompt accepts only entries of its own list, which then can't be re
   play(() => {
     host = host_with_cast()
     ports = new_ports(host)
-    (pip, rock) = (member_named(host, "Pip Tolliver"), member_on(host, ports, "Gull Rock"))
+    (pip, rock) = (member_on(host, :cast, "Pip Tolliver"), member_on(host, ports, "Gull Rock"))
     prompt = Prompt {
       id: 1,
       question: "A rock?",
@@ -351,16 +348,15 @@ test "the answer sheet says what each prompt is answered from, and has just the 
   play(() => {
     (host, ann) = (host_with_cast(), joined("ann"))
     (ports, _) = (new_ports(host), new_list(host, "Ships"))
-    id = host.send(Server.drafts.create(Plan {
+    id = open_round(host, Plan {
       title: "Week 1",
       prompts: [
         Prompt { id: 1, question: "Where from?", source: ports },
         Prompt { id: 2, question: "With whom?" },
         Prompt { id: 3, question: "Where to?", source: ports },
       ],
-    }))
+    })
 
-    host.send(posting(host, id))
     tab = ann.open_tab("/rounds/{id}")
     expect tab.texts(css(".source"))
       == ["Answered from “Ports”", "Answered from the cast", "Answered from “Ports”"]

@@ -132,7 +132,7 @@ test "nobody wins a round in which nobody scored" {
   play(() => {
     (host, ann) = (host_with_cast(), joined("ann"))
     id = open_round(host)
-    answer(ann, id, "Pip")
+    answer(ann, id, ["Pip"])
     host.send(Server.closing.close_now(id))
     tab = ann.open_tab("/rounds/{id}")
     expect tab.is_visible("Nobody has scored") and bars(tab, 1) == ["1 | Pip Tolliver | No match"]

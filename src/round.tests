@@ -7,8 +7,8 @@ import ./entries { Names }
 import ./main { play }
 import ./rounds
 import ./rulings
-import ./helpers/clubs { host_with_cast, host_with_sample, member_named, new_ports }
-import ./helpers/games { accepting, counting_as, game_of, moving }
+import ./helpers/clubs { host_with_cast, host_with_sample, member_on, new_ports }
+import ./helpers/games { accepting, closed_game_of, counting_as, game_of, moving }
 import ./helpers/playing { cabin, posting }
 
 with scenarios
@@ -20,8 +20,7 @@ fn drafted(host: TestClient, prompt: Prompt) -> Text {
 test "on a crowd prompt for anything, every answer is a write-in" {
   play(() => {
     prompt = Prompt { ..cabin("Map\nDog | Doc"), question: "What would you pack?", goal: :crowd }
-    game = game_of(host_with_sample(), prompt, ["Map", "map", "Mara", "Dog", "Doc"])
-    game.close_now()
+    game = closed_game_of(host_with_sample(), prompt, ["Map", "map", "Mara", "Dog", "Doc"])
     expect game.groups()
       == ["2 +Map for 5: map", "1 +Doc for 0: doc", "1 +Dog for 0: dog", "1 +Mara for 0: mara"]
     expect game.host.send(Server.rulings.entries_for(game.id, 0)).is_empty()
@@ -61,15 +60,15 @@ test "the answers that a host typed are a lone prompt's own list, which is secre
 
 test "a host rules for any answer that they typed, even one that they've rejected, and no other" {
   play(() => {
-    game =
-      game_of(host_with_cast(), cabin("Red Lamp | Lamp\nOil Lamp | Lamp\nRum"), ["lamp", "Rum"])
-    game.close_now()
+    game = closed_game_of(host_with_cast(), cabin("Red Lamp | Lamp\nOil Lamp | Lamp\nRum"), [
+      "lamp", "Rum",
+    ])
     expect game.groups() == ["1 Rum for 5: rum", "1 Red Lamp or Oil Lamp: lamp"]
     game.host.send(accepting(game, 0, "Rum", false))
     game.host.send(moving(game, 0, "Rum", none))
     offered = game.host.send(Server.rulings.entries_for(game.id, 0))
     expect offered.map(it => copy it.name) == ["Red Lamp", "Oil Lamp", "Rum"]
-    for id in ["Lamp", member_named(game.host, "Barnacle").id] {
+    for id in ["Lamp", member_on(game.host, :cast, "Barnacle").id] {
       expect game.host.send(moving(game, 0, "lamp", :entry(id))) fails e and e.kind is :not_found
     }
 
@@ -90,7 +89,7 @@ test "a host types from 1 to 50 accepted answers, under the rules for a paste" {
       and e.message == "Prompt 1, line 3: Barnacle is already on the list."
 
     // An id from the cast is no accepted answer here.
-    pip = member_named(host, "Pip Tolliver")
+    pip = member_on(host, :cast, "Pip Tolliver")
     expect host.send(posting(host, drafted(host, Prompt {
       ..cabin(" \n"),
       accepted: [pip.id],

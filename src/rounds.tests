@@ -19,7 +19,8 @@ test "the first screen leads a player to the open round, and shows how they've d
       == ["Week 1", "Awaiting a ruling", "You scored 10"]
     expect standings_on(tab)[..2] == ["1 | ann | 10", "2 | bo | 5"]
 
-    answer(joined("flo"), open_round(game.host, "Week 2"), "Pip", "Pip")
+    second = open_round(game.host, Plan { ..two_prompts(game.host), title: "Week 2" })
+    answer(joined("flo"), second, ["Pip", "Pip"])
     wait(2s)
     expect tab.is_visible("1 fan has answered. You've answered 0 of 2.")
     tab.click("Play now")
@@ -34,8 +35,8 @@ test "a player who is outside the top five still sees their rank" {
   play(() => {
     (host, zoe) = (closed_game().host, joined("zoe"))
     id = open_round(host)
-    answer(zoe, id, "Pip")
-    answer(joined("flo"), id, "Mara")
+    answer(zoe, id, ["Pip"])
+    answer(joined("flo"), id, ["Mara"])
     host.send(Server.closing.close_now(id))
     expect standings_on(zoe.open_tab("/"))[4..] == ["5 | ed | 0", "5 | zoe | 0"]
   })
@@ -60,10 +61,11 @@ test "the first screen leads a host to the answers that wait" {
 test "rounds are listed with drafts first, then those that close soonest, then the latest results" {
   play(() => {
     host = closed_game().host
-    _ = open_round(host, "Brief", 1m)
-    _ = open_round(host, "Later", 9h)
-    _ = open_round(host, "Sooner", 2h)
-    _ = host.send(Server.drafts.create(Plan { ..two_prompts(host), title: "Next" }))
+    plan = two_prompts(host)
+    _ = open_round(host, Plan { ..plan, title: "Brief" }, Clock.now() + 1m)
+    _ = open_round(host, Plan { ..plan, title: "Later" }, Clock.now() + 9h)
+    _ = open_round(host, Plan { ..plan, title: "Sooner" }, Clock.now() + 2h)
+    _ = host.send(Server.drafts.create(Plan { ..plan, title: "Next" }))
     wait(2m)
     expect host.open_tab("/rounds").texts(css(".rounds a"))
       == ["Next", "Sooner", "Later", "Brief", "Week 1"]

@@ -1,19 +1,19 @@
 import calls { ExportCall }
 import tasks
 import test_tabs { BrowserTab, css }
-import server/scenarios { becomes_true, wait }
+import server/scenarios { TestClient, becomes_true, wait }
 import ./account { joined }
 import ./entries
 import ./closing
 import ./main { play }
 import ./people { invited }
 import ./round { AnswerText }
-import ./helpers/clubs { host_with_cast, host_with_sample, member_named }
+import ./helpers/clubs { host_with_cast, host_with_sample, member_on }
 import ./helpers/games {
-  Game, accepting, answer_in, answered_game, closed_game, counting_as, first_standings, game_of,
-  group_in, moving,
+  Game, accepting, answer_in, answered_game, closed_game, closed_game_of, counting_as,
+  first_standings, group_in, moving,
 }
-import ./helpers/playing { answer, open_round }
+import ./helpers/playing { answer, cabin, on_anything, open_round }
 import ./helpers/screens { bars, standings_on }
 
 with scenarios
@@ -49,7 +49,7 @@ test "a ruling moves an answer however its “the” was typed" {
   play(() => {
     game = answered_game()
     texts: [AnswerText] = ["the mora", "the-mora", "TheMora", "the\u{a0}mora"]
-    for i, text in texts { answer(joined("fan{i}"), game.id, text) }
+    for i, text in texts { answer(joined("fan{i}"), game.id, [text]) }
     game.host.send(Server.closing.close_now(game.id))
     expect game.results().waiting == 5
     game.host.send(counting_as(game, 0, "Mora", "Mira Quill"))
@@ -64,8 +64,8 @@ test "“the Ron” and “Theron” are different answers, and a ruling moves j
       _ = game.host.send(Server.entries.add(:cast, names))
     }
 
-    answer(joined("flo"), game.id, "the Ron")
-    answer(joined("gil"), game.id, "Theron")
+    answer(joined("flo"), game.id, ["the Ron"])
+    answer(joined("gil"), game.id, ["Theron"])
     game.host.send(Server.closing.close_now(game.id))
     expect group_in(game, 0, "Theron").size == 1 and group_in(game, 0, "Ron").size == 1
     game.host.send(counting_as(game, 0, "the Ron", "Barnacle"))
@@ -154,15 +154,9 @@ test "a ruling is saved once, with its scores, even if the server crashes or its
 
 // ## The names of write-ins
 
-fn closed_on_anything(texts: [AnswerText]) -> Game {
-  game = game_of(host_with_cast(), Prompt { id: 1, question: "What?", source: :anything }, texts)
-  game.close_now()
-  game
-}
-
 test "a group is shown, offered and recorded by its most given spelling" with test_tabs {
   play(() => {
-    game = closed_on_anything(["Mouse", "mouse", "House", "Rope"])
+    game = closed_game_of(host_with_cast(), on_anything, ["Mouse", "mouse", "House", "Rope"])
     tab = game.host.open_tab("/rounds/{game.id}")
     expect bars(tab, 1) == ["3 | Mouse | +5 each", "1 | Rope | No match"]
     tab.click("Move “Rope” in prompt 1")
@@ -173,16 +167,7 @@ test "a group is shown, offered and recorded by its most given spelling" with te
 
 test "a host is asked to accept a group by its most given spelling" with test_tabs {
   play(() => {
-    prompt = Prompt {
-      id: 1,
-      question: "What?",
-      goal: :lone,
-      source: :anything,
-      own_lines: "Compass",
-    }
-
-    game = game_of(host_with_cast(), prompt, ["Sextant", "Sextant!", "Extant"])
-    game.close_now()
+    game = closed_game_of(host_with_cast(), cabin("Compass"), ["Sextant", "Sextant!", "Extant"])
     tab = game.host.open_tab("/rounds/{game.id}")
     tab.click("Accept Sextant in prompt 1")
     expect tab.texts(css(".rulings p")) == ["Admin accepted Sextant."]
@@ -191,8 +176,9 @@ test "a host is asked to accept a group by its most given spelling" with test_ta
 
 test "a group is called by the spelling that its typos are nearest to" {
   play(() => {
-    game =
-      closed_on_anything(["parrot", "parot", "parrott", "parret", "Lantern", "Lanern", "Lanterm"])
+    game = closed_game_of(host_with_cast(), on_anything, [
+      "parrot", "parot", "parrott", "parret", "Lantern", "Lanern", "Lanterm",
+    ])
     expect game.results().boards[0].groups.map(it => Text("{it.size} {it.name}"))
       == ["4 parrot", "3 Lantern"]
   })
@@ -200,7 +186,7 @@ test "a group is called by the spelling that its typos are nearest to" {
 
 test "of tied spellings, the one that began the group names it, and then the alphabet" {
   play(() => {
-    game = closed_on_anything(["parrot", "parot", "parrott", "Parret"])
+    game = closed_game_of(host_with_cast(), on_anything, ["parrot", "parot", "parrott", "Parret"])
     expect game.groups() == ["4 +parrot for 5: parot parret parrot parrott"]
     game.host.send(moving(game, 0, "parrot", none))
     expect game.groups() == ["3 +parot for 5: parot parret parrott", "1 +parrot for 0: parrot"]
@@ -269,7 +255,7 @@ test "a host can rule for a character who has been taken off the list since clos
     game = closed_game()
     game.host.send(moving(game, 1, "the captian", none))
     for name in ["Mara Quill", "Mira Quill"] {
-      game.host.send(Server.entries.remove(Seen.of(member_named(game.host, name))))
+      game.host.send(Server.entries.remove(Seen.of(member_on(game.host, :cast, name))))
     }
 
     tab = game.host.open_tab("/rounds/{game.id}")
@@ -292,17 +278,15 @@ fn is_offered_own_group(tab: BrowserTab, text: Str) -> Bool {
   is_offered
 }
 
-fn closed_on_pip(texts: [AnswerText]) -> Game {
-  host = host_with_sample()
-  accepted: List<Text> = [member_named(host, "Pip Tolliver").id]
-  game = game_of(host, Prompt { id: 1, question: "Who?", goal: :lone, accepted }, texts)
-  game.close_now()
-  game
+fn only_pip(host: TestClient) -> Prompt {
+  pip = member_on(host, :cast, "Pip Tolliver")
+  Prompt { id: 1, question: "Who?", goal: :lone, accepted: [pip.id] }
 }
 
 test "a write-in that's already alone can't be given a group of its own" with test_tabs {
   play(() => {
-    game = closed_on_pip(["Pip", "Skipper"])
+    host = host_with_sample()
+    game = closed_game_of(host, only_pip(host), ["Pip", "Skipper"])
     game.host.send(accepting(game, 0, "Skipper", true))
     both_score: List<Text> = ["1 Pip Tolliver for 5: pip", "1 +Skipper for 5: skipper"]
     expect game.groups() == both_score
@@ -323,7 +307,10 @@ test "a write-in that's already alone can't be given a group of its own" with te
 test "a group of its own is offered and allowed just where it would part an answer from something"
     with test_tabs {
   play(() => {
-    game = closed_on_pip(["Pip", "Mora", "Skipper", "Seagull", "seagull!", "Kraken", "Krakken"])
+    host = host_with_sample()
+    game = closed_game_of(host, only_pip(host), [
+      "Pip", "Mora", "Skipper", "Seagull", "seagull!", "Kraken", "Krakken",
+    ])
     tab = game.host.open_tab("/rounds/{game.id}")
 
     // These are taken in order, so setting "Kraken" apart leaves "Krakken" alone.
@@ -343,7 +330,7 @@ test "a group of its own is offered and allowed just where it would part an answ
 
 test "the dialog says when an answer has nowhere to go" with test_tabs {
   play(() => {
-    game = closed_on_anything(["Mouse", "mouse"])
+    game = closed_game_of(host_with_cast(), on_anything, ["Mouse", "mouse"])
     tab = game.host.open_tab("/rounds/{game.id}")
     tab.click("Move “Mouse” in prompt 1")
     expect tab.count(css("[role=option]")) == 0
@@ -353,7 +340,8 @@ test "the dialog says when an answer has nowhere to go" with test_tabs {
 
 test "of two hosts who each set one of a group's two spellings apart, just one succeeds" {
   play(() => {
-    game = closed_on_pip(["Skipper", "Skiper"])
+    host = host_with_sample()
+    game = closed_game_of(host, only_pip(host), ["Skipper", "Skiper"])
     game.host.send(accepting(game, 0, "Skiper", true))
     hosts = [copy game.host, invited("flo", :host).0]
     moves = ["Skipper", "Skiper"].map(text => moving(game, 0, text, none))

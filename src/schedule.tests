@@ -35,7 +35,7 @@ test "a round isn't posted with a bad closing time, or a lone prompt that accept
       (24h * 3650, "Choose a time within a year."),
       (1h, "Prompt 2 needs at least one accepted answer."),
     ] {
-      expect host.send(posting(host, id, open_for)) fails e and e.message == message
+      expect host.send(posting(host, id, Clock.now() + open_for)) fails e and e.message == message
     }
   })
 }

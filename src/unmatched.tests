@@ -3,21 +3,16 @@ import random
 import tasks
 import test_tabs { BrowserTab, css }
 import server/scenarios { TestClient, anonymous, wait }
-import ./account { joined }
-import ./answers { Line }
-import ./drafts
 import ./entries { Names }
 import ./lists
 import ./main { play }
 import ./matching
 import ./people { invited }
 import ./round { AnswerText, Plan, Prompt, Prompts }
-import ./rounds
 import ./grouping
-import ./helpers/clubs { host_with_sample, list_named, member_named, member_on, new_list }
+import ./helpers/clubs { delete_sample_draft, host_with_sample, list_named, member_on, new_list }
 import ./helpers/fixtures { small_cast }
-import ./helpers/games { Game, counting_as, game_of }
-import ./helpers/playing { posting }
+import ./helpers/games { Asked, Game, closed_game_of, counting_as, game_among, new_players }
 import ./helpers/screens { unmatched_on }
 
 with scenarios
@@ -122,33 +117,18 @@ test "whichever entry a row is added to, its text then gives just that entry" (s
 
 data Club { host: TestClient, fans: List<TestClient>, episodes: Source }
 
-// A prompt's list, and what each fan types for it.
-data Asked { source: Source, texts: List<AnswerText> }
-
 fn sample_club(fan_count: Size) -> Club {
   host = host_with_sample()
   episodes = Source.list(list_named(host, "Lanternfall episodes").id)
-  Club { host, fans: List.filled_by(fan_count, i => joined("fan{i}")), episodes }
+  Club { host, fans: new_players(fan_count), episodes }
 }
 
-fn on_cast(texts: [AnswerText]) -> Asked { Asked { source: :cast, texts } }
-
-fn Club.open_week(self, asked: [Asked]) -> Game {
-  prompts =
-    List.filled_by(asked.size, id => Prompt { id, question: "Who?", source: asked[id].source })
-  plan = Plan { title: "This week", prompts: Prompts.of(prompts) else panic("too many prompts") }
-  id = @host.send(Server.drafts.create(plan))
-  @host.send(posting(@host, id))
-  for i, fan in @fans {
-    lines = prompts.map(it => Line { prompt_id: it.id, text: asked[it.id].texts.get(i) else "" })
-    _ = fan.send(Server.answers.save(id, Edit.of(fan.send(Server.answers.mine(id)), lines)))
-  }
-
-  Game { host: @host, ann: @fans[0], id }
+fn asked_on(source: Source, texts: [AnswerText]) -> Asked {
+  Asked { prompt: Prompt { id: 1, question: "Who?", source }, texts }
 }
 
 fn Club.play_week(self, asked: [Asked]) -> ignorable Game {
-  game = @open_week(asked)
+  game = game_among(@host, @fans, asked)
   game.close_now()
   game
 }
@@ -157,17 +137,14 @@ fn Club.rows(self, list: Source) -> List<Text> {
   described(@host.send(Server.unmatched.on_list(list)))
 }
 
-// This first deletes the sample's draft, which accepts every character.
 fn Club.remove(self, name: Str) {
-  draft = @host.send(Server.rounds.list()).first_where(it => it.stage is :draft)
-  id = draft?.id else panic("the sample has a draft")
-  @host.send(Server.drafts.delete(id, Seen.of(@host.send(Server.drafts.plan_of(id)))))
-  @host.send(Server.entries.remove(Seen.of(member_named(@host, name))))
+  delete_sample_draft(@host)
+  @host.send(Server.entries.remove(Seen.of(member_on(@host, :cast, name))))
 }
 
 fn Club.play_week_1(self) -> ignorable Game {
   @play_week([
-    on_cast([
+    asked_on(:cast, [
       "Captain Mara", "Captain Mara", "captain mara!", "Captain Marra", "Doctor Okafor",
       "Ambrose Vane", "gus haloran", "Quill",
     ]),
@@ -181,9 +158,9 @@ const after_week_1: List<Text> = [
 fn Club.play_two_weeks(self) {
   @host.send(counting_as(@play_week_1(), 0, "Doctor Okafor", "Dr. Zoë Okafor"))
   @play_week([
-    on_cast(["Doctor Okafor"]),
-    Asked { source: @episodes, texts: ["Ep 2", "Captain Mara"] },
-    Asked { source: :anything, texts: ["Hammock"] },
+    asked_on(:cast, ["Doctor Okafor"]),
+    asked_on(@episodes, ["Ep 2", "Captain Mara"]),
+    asked_on(:anything, ["Hammock"]),
   ])
 }
 
@@ -215,16 +192,16 @@ test "a list's rows count only its own prompts' answers, even one that a host ha
 test "the rows come from the latest eight closed rounds that use the list" {
   play(() => {
     club = sample_club(1)
-    club.play_week([on_cast(["Seagull"])])
-    club.play_week([on_cast(["Parrot"]), on_cast(["Pip"])])
-    for _ in 0..6 { club.play_week([on_cast(["Pip"])]) }
+    club.play_week([asked_on(:cast, ["Seagull"])])
+    club.play_week([asked_on(:cast, ["Parrot"]), asked_on(:cast, ["Pip"])])
+    for _ in 0..6 { club.play_week([asked_on(:cast, ["Pip"])]) }
     expect club.rows(:cast) == ["Parrot 1", "Seagull 1"]
-    club.play_week([on_cast([])])
+    club.play_week([asked_on(:cast, [])])
     expect club.rows(:cast) == ["Parrot 1"]
-    club.play_week([Asked { source: :anything, texts: ["Hammock"] }])
+    club.play_week([asked_on(:anything, ["Hammock"])])
     expect club.rows(:cast) == ["Parrot 1"]
 
-    open = club.open_week([on_cast(["Kraken"])])
+    open = game_among(club.host, club.fans, [asked_on(:cast, ["Kraken"])])
     expect club.rows(:cast) == ["Parrot 1"]
     open.close_now()
     expect club.rows(:cast) == ["Kraken 1"]
@@ -234,9 +211,9 @@ test "the rows come from the latest eight closed rounds that use the list" {
 test "the latest rounds are those that closed last, and not those that were written last" {
   play(() => {
     club = sample_club(1)
-    long_open = club.open_week([on_cast(["Seagull"])])
-    club.play_week([on_cast(["Parrot"])])
-    for _ in 0..7 { club.play_week([on_cast(["Pip"])]) }
+    long_open = game_among(club.host, club.fans, [asked_on(:cast, ["Seagull"])])
+    club.play_week([asked_on(:cast, ["Parrot"])])
+    for _ in 0..7 { club.play_week([asked_on(:cast, ["Pip"])]) }
     wait(1m)
     long_open.close_now()
     expect club.rows(:cast) == ["Seagull 1"]
@@ -246,8 +223,8 @@ test "the latest rounds are those that closed last, and not those that were writ
 test "the rows go by the list as it is now, and join answers to different prompts" {
   play(() => {
     club = sample_club(3)
-    club.play_week([on_cast(["TheBarney", "TheSeagull", "Skipper"])])
-    club.play_week([on_cast(["seagull", " seagull ", "Barney"])])
+    club.play_week([asked_on(:cast, ["TheBarney", "TheSeagull", "Skipper"])])
+    club.play_week([asked_on(:cast, ["seagull", " seagull ", "Barney"])])
     expect club.rows(:cast) == ["seagull 3", "Skipper 1"]
 
     _ = club.host.send(Server.entries.add(:cast, Names { name: "Skipper" }))
@@ -271,8 +248,7 @@ test "a part counts as the one with its number, and one that isn't listed matche
       == ["The Storm, Part II", "The Storm, Part II", "The Storm, Part I", ""]
 
     prompt = Prompt { id: 1, question: "Which part?", source: parts }
-    game = game_of(host, prompt, texts.map(text => AnswerText.of(text) else never))
-    game.close_now()
+    game = closed_game_of(host, prompt, texts.map(text => AnswerText.of(text) else never))
     expect game.groups() == [
       "2 The Storm, Part II for 5: stormpart2 strompartii",
       "1 The Storm, Part I for 0: stormpart1",
@@ -285,13 +261,15 @@ test "a part counts as the one with its number, and one that isn't listed matche
 // ## Adding a row
 
 fn Club.adding(self, text: EntryName, name: Str) -> ExportCall<()> {
-  Server.unmatched.add_nickname(member_named(@host, name).id, text)
+  Server.unmatched.add_nickname(member_on(@host, :cast, name).id, text)
 }
 
-fn Club.nicknames(self, name: Str) -> Text { member_named(@host, name).names.nicknames.join(", ") }
+fn Club.nicknames(self, name: Str) -> Text {
+  member_on(@host, :cast, name).names.nicknames.join(", ")
+}
 
 fn Club.set_nicknames(self, name: Str, nicknames: [EntryName]) {
-  member = member_named(@host, name)
+  member = member_on(@host, :cast, name)
   names = Names { ..member.names, nicknames: Nicknames.of(nicknames) else panic("too many") }
   _ = @host.send(Server.entries.update(member.id, Edit.of(member.names, names)))
 }
@@ -358,7 +336,8 @@ test "a row isn't added to an entry that has been removed, or whose list has bee
 test "adding a row and editing its entry never undo each other" {
   play(() => {
     club = sample_club(0)
-    (adding, pip) = (club.adding("Squeak", "Pip Tolliver"), member_named(club.host, "Pip Tolliver"))
+    (adding, pip) =
+      (club.adding("Squeak", "Pip Tolliver"), member_on(club.host, :cast, "Pip Tolliver"))
     editing = Server.entries.update(pip.id, Edit.of(pip.names, Names { name: "Philip" }))
     if each(true, false) {
       _ = club.host.send(editing)
@@ -471,7 +450,7 @@ test "twenty rows show until the host asks for the rest, and the list stays on t
   play(() => {
     club = sample_club(7)
     extras = List.filled_by(21, i => AnswerText.of("Extra {i + 1}") else never)
-    club.play_week(extras.chunks(7).map(texts => on_cast(texts)))
+    club.play_week(extras.chunks(7).map(texts => asked_on(:cast, texts)))
     expected = extras.sorted().map(text => Text("{text} 1"))
     tab = club.host.open_tab("/cast")
     tab.resize(each(390, 1280), 700)

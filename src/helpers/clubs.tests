@@ -1,9 +1,12 @@
 // Gives a scene's club its lists, and reads them back.
+import calls { Seen }
 import server/scenarios { TestClient }
 import ../account { signed_in }
+import ../drafts
 import ../entries { Member, Names }
 import ../entry { ListName, Source }
 import ../lists { ShownList }
+import ../rounds
 import ../sample
 
 // Signs the admin in, and adds four characters. "Mora" is one typo from each of the twins.
@@ -25,6 +28,13 @@ pub fn host_with_sample() -> TestClient {
   host = signed_in("admin")
   _ = host.send(Server.sample.load())
   host
+}
+
+// The sample's draft accepts every character, which stops them from being removed.
+pub fn delete_sample_draft(host: TestClient) {
+  draft = host.send(Server.rounds.list()).first_where(it => it.stage is :draft)
+  id = draft?.id else panic("the sample has a draft")
+  host.send(Server.drafts.delete(id, Seen.of(host.send(Server.drafts.plan_of(id)))))
 }
 
 pub fn new_list(host: TestClient, name: ListName) -> Source {
@@ -53,9 +63,4 @@ pub fn names_on(client: TestClient, list: Source) -> List<Text> {
 pub fn member_on(client: TestClient, list: Source, name: Str) -> Member {
   members = client.send(Server.entries.on_list(list)).map(listed => copy listed.member)
   members.first_where(member => member.names.name == name) else panic("not on the list")
-}
-
-pub fn member_named(client: TestClient, name: Str) -> Member {
-  members = client.send(Server.entries.on_list(:cast)).map(listed => copy listed.member)
-  members.first_where(member => member.names.name == name) else panic("not in the cast")
 }

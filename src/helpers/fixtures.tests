@@ -4,6 +4,7 @@ import ../entry { Entry }
 import ../grouping { Typed, board_for }
 import ../matching { Target }
 import ../round { AnswerText, Goal, Prompt }
+import ./playing { on_anything }
 
 // Each character's id is the first word of their name.
 pub fn small_cast() -> List<Target> {
@@ -27,7 +28,7 @@ pub fn ways_to_count() -> List<List<Text>> {
 
 pub fn open_board(texts: [AnswerText]) -> Board {
   typed = List.filled_by(texts.size, i => Typed { player_id: "fan{i}", text: texts[i] })
-  board_for(Prompt { id: 1, question: "What?", source: :anything }, typed, [])
+  board_for(on_anything, typed, [])
 }
 
 // Each word is one player's answer, and "?" waits for a ruling. Only "a" and "b" are accepted.

@@ -1,16 +1,14 @@
 // Rounds that have been answered, with their results and a host's rulings on them.
-import calls { Edit, ExportCall, Seen }
+import calls { ExportCall, Seen }
 import server/scenarios { TestClient }
 import ../account { joined }
-import ../answers
 import ../board { Group }
 import ../closing
-import ../drafts
 import ../results { GroupResult, Results, Spelled }
-import ../round { AnswerText, Plan, Prompt }
+import ../round { AnswerText, Plan, Prompt, Prompts }
 import ../rulings
-import ./clubs { host_with_cast, member_named }
-import ./playing { answer, open_round, posting }
+import ./clubs { host_with_cast, member_on }
+import ./playing { answer, open_round }
 
 pub data Game { host: TestClient, ann: TestClient, id: Text }
 
@@ -21,11 +19,11 @@ pub data Game { host: TestClient, ann: TestClient, id: Text }
 pub fn answered_game() -> Game {
   (host, ann) = (host_with_cast(), joined("ann"))
   id = open_round(host)
-  answer(ann, id, "Pip", "the captian")
-  answer(joined("bo"), id, "pip toliver", "Pip")
-  answer(joined("cy"), id, "Mara", "Pip")
-  answer(joined("di"), id, "Captain", "Barnacle")
-  answer(joined("ed"), id, "Mora", "Skipper")
+  answer(ann, id, ["Pip", "the captian"])
+  answer(joined("bo"), id, ["pip toliver", "Pip"])
+  answer(joined("cy"), id, ["Mara", "Pip"])
+  answer(joined("di"), id, ["Captain", "Barnacle"])
+  answer(joined("ed"), id, ["Mora", "Skipper"])
   Game { host, ann, id }
 }
 
@@ -33,22 +31,35 @@ pub const first_standings = "1 ann 10, 2 bo 5, 2 cy 5, 2 di 5, 5 ed 0"
 
 pub fn closed_game() -> Game {
   game = answered_game()
-  game.host.send(Server.closing.close_now(game.id))
+  game.close_now()
   game
 }
 
-// Posts a round of just this prompt, which a new player answers with each text. They're called ann,
-// fan1, fan2 and so on.
-pub fn game_of(host: TestClient, prompt: Prompt, texts: [AnswerText]) -> Game {
-  id = host.send(Server.drafts.create(Plan { title: "Shore leave", prompts: [prompt] }))
-  host.send(posting(host, id))
-  game = Game { host, ann: joined("ann"), id }
-  for i, text in texts {
-    player = if i == 0 { copy game.ann } else { joined("fan{i}") }
-    lines: List<answers.Line> = [answers.Line { prompt_id: prompt.id, text }]
-    _ = player.send(Server.answers.save(id, Edit.of(player.send(Server.answers.mine(id)), lines)))
-  }
+// A prompt, and what each player types for it, in order.
+pub data Asked { prompt: Prompt, texts: List<AnswerText> }
 
+// They're called ann, fan1, fan2 and so on.
+pub fn new_players(count: Size) -> List<TestClient> {
+  List.filled_by(count, i => joined(if i == 0 { "ann" } else { "fan{i}" }))
+}
+
+// Posts a round of these prompts, and has the players answer it.
+pub fn game_among(host: TestClient, players: [TestClient], asked: [Asked]) -> Game {
+  numbered = List.filled_by(asked.size, i => Prompt { ..asked[i].prompt, id: i + 1 })
+  prompts = Prompts.of(numbered) else panic("that's too many prompts")
+  id = open_round(host, Plan { title: "Shore leave", prompts })
+  for i, player in players { answer(player, id, asked.map(it => it.texts.get(i) else "")) }
+  Game { host, ann: players[0], id }
+}
+
+// An open round of just this prompt, which a new player has answered with each text.
+pub fn game_of(host: TestClient, prompt: Prompt, texts: [AnswerText]) -> Game {
+  game_among(host, new_players(texts.size), [Asked { prompt, texts }])
+}
+
+pub fn closed_game_of(host: TestClient, prompt: Prompt, texts: [AnswerText]) -> Game {
+  game = game_of(host, prompt, texts)
+  game.close_now()
   game
 }
 
@@ -102,7 +113,7 @@ pub fn moving(game: Game, position: Int, text: Str, to: Group?) -> ExportCall<()
 
 // The call that counts an answer as the character who has this name.
 pub fn counting_as(game: Game, position: Int, text: Str, name: Str) -> ExportCall<()> {
-  moving(game, position, text, :entry(member_named(game.host, name).id))
+  moving(game, position, text, :entry(member_on(game.host, :cast, name).id))
 }
 
 pub fn accepting(game: Game, position: Int, name: Str, is_accepted: Bool) -> ExportCall<()> {
