@@ -16,6 +16,17 @@ pub fn small_cast() -> List<Target> {
   ]
 }
 
+// Says where each answer goes in `small_cast`: to a character's id, a +write-in, or a ruling between ids.
+pub fn places_for(texts: [AnswerText]) -> List<Text> {
+  typed = texts.map(text => Typed { player_id: "someone", text })
+  board_for(Prompt { id: 1, question: "Who?" }, typed, small_cast()).answers
+    .map(answer => match answer.place {
+      :grouped(:entry(id)) => copy id
+      :grouped(:write_in(id)) => "+{id}"
+      :waiting(ids) => ids.join(" or ")
+    })
+}
+
 // The numbers from 1 to 20, in each way that an answer may end with one.
 pub fn ways_to_count() -> List<List<Text>> {
   [
