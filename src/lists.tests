@@ -8,7 +8,9 @@ import ./entry { Source }
 import ./main { play }
 import ./round { Plan, Prompt }
 import ./rulings
-import ./helpers/clubs { host_with_cast, host_with_sample, list_named, member_on, names_on, new_list, new_ports }
+import ./helpers/clubs {
+  host_with_cast, host_with_sample, list_named, member_on, names_on, new_list, new_ports,
+}
 import ./helpers/games { Game, closed_game_of, counting_as, game_of, moving }
 import ./helpers/playing { open_round }
 import ./helpers/screens { bars }
@@ -210,6 +212,19 @@ test "episodes are told apart by their numbers, and from the cast" {
     host.send(Server.entries.paste(:cast, "Guard 1"))
     expect host.send(Server.entries.try_answer(:cast, "Guard 2")).is_empty()
     expect host.send(Server.entries.try_answer(:cast, "Pip1")) == ["Pip Tolliver"]
+  })
+}
+
+test "numbers are compared digit by digit, and only a letter parts two" {
+  play(() => {
+    host = host_with_sample()
+    episodes = Source.list(list_named(host, "Lanternfall episodes").id)
+    expect host.send(Server.entries.try_answer(episodes, "Episod 1")) == ["First Light"]
+    expect host.send(Server.entries.try_answer(episodes, "Episode 01")).is_empty()
+    expect host.send(Server.entries.paste(episodes, "1.12\n11.2")) fails e
+      and e.message == "Line 2: 1.12 is already on the list."
+    host.send(Server.entries.paste(episodes, "1x12\n11x2"))
+    expect names_on(host, episodes)[..2] == ["11x2", "1x12"]
   })
 }
 

@@ -102,6 +102,13 @@ test "only a whole last word is read as a number, and it never spoils a name tha
   expect closest_to_typed("Part XXI", parts) == ["Part XX"]
 }
 
+test "an entry's names that are spelled alike end with the number that any of them does" {
+  run_in = Entry { name: "Storm PartII" }
+  expect closest_to_typed("Storm Part III", [Target("ii", run_in)]) == ["ii"]
+  set_apart = Entry { ..run_in, nicknames: ["Storm Part II"] }
+  expect closest_to_typed("Storm Part III", [Target("ii", set_apart)]).is_empty()
+}
+
 test "an answer that ends in a number counts just as a name that's near and has that number" {
   (typed, named) = (ways_to_count()[each(0..3)], ways_to_count()[each(0..3)])
   (before, after) = each(("Part ", ""), ("The Storm, part-", "!"))

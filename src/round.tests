@@ -8,7 +8,9 @@ import ./main { play }
 import ./rounds
 import ./rulings
 import ./helpers/clubs { host_with_cast, host_with_sample, member_on, new_ports }
-import ./helpers/games { accepting, closed_game_of, counting_as, game_of, moving }
+import ./helpers/games {
+  Asked, accepting, closed_game_of, counting_as, game_among, game_of, moving, new_players,
+}
 import ./helpers/playing { cabin, posting }
 
 with scenarios
@@ -75,6 +77,22 @@ test "a host rules for any answer that they typed, even one that they've rejecte
     game.host.send(moving(game, 0, "lamp", offered[1].group))
     game.host.send(moving(game, 0, "Rum", offered[2].group))
     expect game.groups() == ["1 Oil Lamp for 5: lamp", "1 Rum for 0: rum"]
+  })
+}
+
+test "each prompt on anything has its own list, even if another's has the same name on it" {
+  play(() => {
+    game = game_among(host_with_cast(), new_players(2), [
+      Asked { prompt: cabin("Compass | Needle"), texts: ["Needle", "Grog"] },
+      Asked { prompt: cabin("Compass\nRum | Grog"), texts: ["Needle", "Grog"] },
+    ])
+
+    game.close_now()
+    expect game.groups(0) == ["1 Compass for 5: needle", "1 +Grog for 0: grog"]
+    expect game.groups(1) == ["1 Rum for 5: grog", "1 +Needle for 0: needle"]
+    offered = [0, 1].map(position => game.host.send(Server.rulings.entries_for(game.id, position)))
+    expect offered.map(groups => groups.map(it => copy it.name).join(" and "))
+      == ["Compass", "Compass and Rum"]
   })
 }
 

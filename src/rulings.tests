@@ -1,7 +1,7 @@
 import calls { ExportCall }
 import tasks
 import test_tabs { BrowserTab, css }
-import server/scenarios { TestClient, becomes_true, wait }
+import server/scenarios { TestClient, becomes_true, kill, start, wait }
 import ./account { joined }
 import ./entries
 import ./closing
@@ -9,7 +9,10 @@ import ./main { play }
 import ./people { invited }
 import ./round { AnswerText }
 import ./helpers/clubs { host_with_cast, host_with_sample, member_on }
-import ./helpers/games { Game, accepting, answer_in, answered_game, closed_game, closed_game_of, counting_as, first_standings, group_in, moving }
+import ./helpers/games {
+  Asked, Game, accepting, answer_in, answered_game, closed_game, closed_game_of, counting_as,
+  first_standings, game_among, group_in, moving, new_players,
+}
 import ./helpers/playing { answer, cabin, on_anything, open_round }
 import ./helpers/screens { bars, standings_on }
 
@@ -191,6 +194,28 @@ test "of tied spellings, the one that began the group names it, and then the alp
     // A group that a host made was begun by the answer that they set apart.
     game.host.send(moving(game, 0, "Parret", group_in(game, 0, "parrot").group))
     expect game.groups() == ["2 +parot for 5: parot parrott", "2 +parrot for 5: parret parrot"]
+  })
+}
+
+test "each group that a host made is named by its own ruling, after a restart too" {
+  play(() => {
+    game = game_among(host_with_cast(), new_players(4), [
+      Asked { prompt: on_anything, texts: ["Tent", "Tents", "Tents", "Map"] },
+      Asked { prompt: on_anything, texts: ["Rope", "Ropes", "Ropes", "Axe"] },
+    ])
+
+    game.close_now()
+    game.host.send(moving(game, 0, "Tent", none))
+    game.host.send(moving(game, 1, "Rope", none))
+    game.host.send(moving(game, 0, "Map", group_in(game, 0, "Tent").group))
+    game.host.send(moving(game, 1, "Axe", group_in(game, 1, "Rope").group))
+    if each(false, true) {
+      kill()
+      start([])
+    }
+
+    expect game.groups(0) == ["2 +Tent for 5: map tent", "2 +Tents for 5: tents"]
+    expect game.groups(1) == ["2 +Rope for 5: axe rope", "2 +Ropes for 5: ropes"]
   })
 }
 

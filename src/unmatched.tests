@@ -300,6 +300,18 @@ test "adding a row clears those that now match, until the nickname is removed ag
   })
 }
 
+test "adding a row whose “the” is run in leaves a row for the answers that had none" {
+  play(() => {
+    club = sample_club(3)
+    birds = new_list(club.host, "Birds")
+    id = club.host.send(Server.entries.add(birds, Names { name: "Gull" }))
+    club.play_week([asked_on(birds, ["TheSeagull", "TheSeagull", "seagull"])])
+    expect club.rows(birds) == ["TheSeagull 3"]
+    club.host.send(Server.unmatched.add_nickname(id, "TheSeagull"))
+    expect club.rows(birds) == ["seagull 1"]
+  })
+}
+
 test "a row can be an entry's 20th nickname, but not its 21st" {
   play(() => {
     club = sample_club(8)

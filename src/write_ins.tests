@@ -74,6 +74,13 @@ test "a write-in joins the nearest group, but only by the spelling that began it
     == [5, 5, 5, 5, 5, 0]
 }
 
+test "a write-in that's equally near two groups joins the one that's given more" {
+  texts: [AnswerText] = ["Butter", "Batter", "Batter", "Butler", "Butler"]
+  expect firsts_for(texts + ["Batter"])[0] == "batter"
+  expect points_for(texts + ["Batter"]) == [5, 5, 5, 2, 2, 5]
+  expect firsts_for(texts + ["Butler"])[0] == "butler"
+}
+
 test "a different number in letters is no typo, though a misspelled one is" {
   expect firsts_for(["Season II", "Season III", "Season IV"])
     == ["seasonii", "seasoniii", "seasoniv"]

@@ -73,9 +73,9 @@ pub fn Game.results(self) -> Results {
 
 pub fn Game.has_closed(self) -> Bool { @ann.send(Server.results.of_round(@id)) is not none }
 
-// The first prompt's groups and then its ties, each with what was typed. A + marks a write-in.
-pub fn Game.groups(self) -> List<Text> {
-  shown = copy @results().boards[0]
+// One prompt's groups and then its ties, each with what was typed. A + marks a write-in.
+pub fn Game.groups(self, position: Int = 0) -> List<Text> {
+  shown = copy @results().boards[position]
   groups = shown.groups.map(it => {
     mark = if it.group is :write_in(_) { "+" } else { "" }
     Text(
