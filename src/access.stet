@@ -6,11 +6,11 @@ import server/backend { Staff, Tx, User }
 import server/private_rows { Private }
 import ./board { Board, Ruling }
 import ./entry { Entry, SavedList, Source }
+import ./reading
 import ./roles { Role }
 import ./round { Prompt, Round, Sheet }
 import ./scoring { Scores }
 import ./state { State }
-import ./typos
 
 pub fn is_host(user: User) -> Bool { user.role >= Role.host.rank() }
 
@@ -45,7 +45,7 @@ pub fn check_list(db: State, list: Source) {
 // The entries on a list and their ids, in order of name.
 pub fn entries_on(db: State, list: Source) -> List<(Text, Entry)> {
   listed = db.entries.all().to_list().filter(((_, it)) => it.list == list and not it.is_removed)
-  listed.sorted_by(((_, saved)) => typos.spelling_of(saved.name))
+  listed.sorted_by(((_, saved)) => reading.spelling_of(saved.name))
 }
 
 pub fn listed_entry(db: State, id: Str) -> Entry {
@@ -67,7 +67,7 @@ pub fn entries_to_rule_for(db: State, prompt: Prompt, boards: [Board]) -> List<T
     saved.list == prompt.source and (not saved.is_removed or boards.any(it => it.names_entry(id)))
   })
 
-  offered.sorted_by(((_, saved)) => typos.spelling_of(saved.name)).map(((id, _)) => copy id)
+  offered.sorted_by(((_, saved)) => reading.spelling_of(saved.name)).map(((id, _)) => copy id)
 }
 
 pub spec fn may_rule_for(db: State, prompt: Prompt, boards: [Board], id: Text) -> Bool {

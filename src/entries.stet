@@ -5,9 +5,9 @@ import ./access
 import ./entry { Entry, EntryName, Nicknames, Source, TakenNames }
 import ./matching { Target }
 import ./pasting
+import ./reading { spelling_of }
 import ./round { Prompt }
 import ./state { State }
-import ./typos { spelling_of }
 
 pub data Names { name: EntryName, nicknames: Nicknames = [] }
 pub data Member { key id: Text, names: Names }

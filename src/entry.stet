@@ -1,5 +1,5 @@
 // The lists that answers are matched to, and their entries, such as the cast and its characters.
-import ./typos { letters_of, spelling_of }
+import ./reading { letters_of, spelling_of }
 
 pub type EntryName = Text
   where not it.is_blank() and it.char_count() <= 60, "Enter a name of up to 60 characters."

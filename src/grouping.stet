@@ -1,7 +1,7 @@
 // Sorts a prompt's answers into groups when its round closes.
 import ./board { Answer, Board, Group, Place }
-import ./endings { Endings }
 import ./matching { Target }
+import ./reading { Endings }
 import ./round { AnswerText, Prompt }
 import ./write_ins { are_near }
 
@@ -89,7 +89,7 @@ pub fn board_for(prompt: Prompt, typed: [Typed], list: [Target]) -> Board {
 fn texts_of(typed: [Typed]) -> List<Text> { typed.map(it => Text(it.text)) }
 
 fn spellings_of(typed: [Typed], list: [Target]) -> List<Text> {
-  matching.spellings_of(texts_of(typed), list)
+  reading.spellings_of(texts_of(typed), list)
 }
 
 fn places_of(spellings: [Text], ends: Endings, list: [Target]) -> Map<Text, Place> {

@@ -1,6 +1,5 @@
 import ./helpers/fixtures { places_for }
 
-
 test "names, nicknames and typos go to their character, and a tie waits" {
   expect places_for(["Mara Quill", "the captian", "Mora", "MIRA!", "Quill", "Seagull"])
     == ["mara", "mara", "mara or mira", "mira", "mara or mira", "+seagull"]
@@ -9,12 +8,6 @@ test "names, nicknames and typos go to their character, and a tie waits" {
 
 test "a tie waits even if everyone else has chosen one of the two" {
   expect places_for(["Mara", "Mara", "Mara", "Mora"])[3] == "mara or mira"
-}
-
-test "a write-in's “the” is dropped even with no space, if someone gave the rest" {
-  expect places_for(["TheSeagull", each("seagull", "the seagull")]) == ["+seagull", "+seagull"]
-  expect places_for(["theater", "Theatre"]) == ["+theater", "+theater"]
-  expect places_for(["the cake", "the lake"]) == ["+cake", "+lake"]
 }
 
 const samples: [AnswerText] = [

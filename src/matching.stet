@@ -1,6 +1,6 @@
 // Which entry of a list an answer names.
-import ./endings { Ending }
 import ./entry { Entry }
+import ./reading { Ending }
 import ./typos
 
 // An entry, with every spelling that names it. `names` has just one for each name, which
@@ -15,32 +15,32 @@ pub data Target {
 // A name is kept with its "the" too, so that a typo in that word is forgiven like any other.
 pub fn Target.new(id: Str, named: Entry) -> Target {
   claim result.id == id and result.has_each_spelling()
-  claim every name in named.all_names() { result.names.has(typos.spelling_of(name)) }
+  claim every name in named.all_names() { result.names.has(reading.spelling_of(name)) }
 
   var spellings = List<Text>()
   for at, name in named.all_names() {
-    invariant every done in named.all_names()[..at] { spellings.has(typos.spelling_of(done)) }
+    invariant every done in named.all_names()[..at] { spellings.has(reading.spelling_of(done)) }
     invariant every spelling in spellings {
       any one in named.all_names() {
-        spelling == typos.spelling_of(one) or spelling == typos.letters_of(one)
+        spelling == reading.spelling_of(one) or spelling == reading.letters_of(one)
       }
     }
 
-    for spelling in [typos.spelling_of(name), typos.letters_of(name)] {
+    for spelling in [reading.spelling_of(name), reading.letters_of(name)] {
       if not spellings.has(spelling) { spellings.push(spelling) }
     }
   }
 
-  names = named.all_names().map(name => typos.spelling_of(name))
-  Target { id, names, spellings, endings: endings_of(named) }
+  names = named.all_names().map(name => reading.spelling_of(name))
+  Target { id, names, spellings, endings: endings_in(named) }
 }
 
-fn endings_of(named: Entry) -> List<(Text, Ending)> {
+fn endings_in(named: Entry) -> List<(Text, Ending)> {
   var found = List<(Text, Ending)>()
   for name in named.all_names() {
-    for ending in endings.of(name) {
-      found.push((typos.spelling_of(name), ending))
-      found.push((typos.letters_of(name), ending))
+    for ending in reading.endings_of(name) {
+      found.push((reading.spelling_of(name), ending))
+      found.push((reading.letters_of(name), ending))
     }
   }
 
@@ -50,7 +50,7 @@ fn endings_of(named: Entry) -> List<(Text, Ending)> {
 // Whether its spellings are its names, and otherwise only those with a "the" before them.
 pub spec fn Target.has_each_spelling(self) -> Bool {
   (every name in @names { @spellings.has(name) }) and every spelling in @spellings {
-    @names.has(spelling) or (typos.after_the(spelling) is some(rest) and @names.has(rest))
+    @names.has(spelling) or (reading.after_the(spelling) is some(rest) and @names.has(rest))
   }
 }
 
@@ -58,11 +58,11 @@ pub spec fn Target.has_each_spelling(self) -> Bool {
 // many to forgive. The allowance depends only on the answer, so it favors no entry.
 pub fn Target.typos_from(self, spelling: Str, ends: [Ending]) -> Int? {
   // An answer that has numbers is only ever near a name that has the same ones, or none.
-  claim if result is not none and not typos.numbers_in(spelling).is_empty() {
+  claim if result is not none and not reading.numbers_in(spelling).is_empty() {
     any name in @spellings {
       typos.between(spelling, name, typos.forgiven_in(spelling)) == result
-        and (typos.numbers_in(name).is_empty()
-          or typos.numbers_in(name) == typos.numbers_in(spelling))
+        and (reading.numbers_in(name).is_empty()
+          or reading.numbers_in(name) == reading.numbers_in(spelling))
     }
   }
 
@@ -99,88 +99,23 @@ fn fewest_typos(spelling: Str, names: [Text], needs_exact: fn(Str) -> Bool) -> I
 
 // "Episode 3" is no typo for "Episode 2", though "Episode" is, and "Pip1" is one for "Pip".
 fn have_different_numbers(spelling: Str, name: Str) -> Bool {
-  (typed, named) = (typos.numbers_in(spelling), typos.numbers_in(name))
+  (typed, named) = (reading.numbers_in(spelling), reading.numbers_in(name))
   not typed.is_empty() and not named.is_empty() and typed != named
 }
 
 // The typos between an answer and the nearest name on the list, if they can be forgiven. This
 // is for deciding about a "the". That goes by letters alone, since the spaces that set an ending
 // apart mustn't change how an answer is spelled.
-fn typos_to_names(spelling: Str, list: [Target]) -> Int? {
+pub fn typos_to_names(spelling: Str, list: [Target]) -> Int? {
   claim if result is some(count) { count >= 0 }
   claim (result == 0) == list.any(target => target.names.has(spelling))
 
   list.filter_map(target => fewest_typos(spelling, target.names, _ => false)).min()
 }
 
-// The spelling of each of a prompt's answers. Those that have the same one are the same answer.
-pub fn spellings_of(texts: [Text], list: [Target]) -> List<Text> {
-  claim result.size == texts.size
-
-  // Only an answer's letters make a difference, except that a space may tell "the Ron" from a name
-  // like Theron.
-  claim every i, mine in texts {
-    every j, theirs in texts {
-      letters = typos.letters_of(mine)
-      if letters == typos.letters_of(theirs)
-          and (typos.spelling_of(mine) == typos.spelling_of(theirs)
-            or typos_to_names(letters, list) is none) {
-        result[i] == result[j]
-      }
-    }
-  }
-
-  // Only a leading "the" is dropped.
-  claim every i, text in texts {
-    result[i] == typos.letters_of(text) or typos.after_the(typos.letters_of(text)) == result[i]
-  }
-
-  // Deciding about a "the" never takes an answer further from the list than it was as typed.
-  claim every i, text in texts {
-    if typos_to_names(typos.spelling_of(text), list) is some(as_typed) {
-      typos_to_names(result[i], list) is some(count) and count <= as_typed
-    }
-  }
-
-  // A name that's typed correctly is never read as anything else.
-  claim every i, text in texts {
-    if typos_to_names(typos.spelling_of(text), list) == 0 { result[i] == typos.spelling_of(text) }
-  }
-
-  // The word "the" makes no difference, unless it completes a name with no typo at all.
-  claim every i, text in texts {
-    if typos.spelling_of(text) != typos.letters_of(text) {
-      result[i] == typos.spelling_of(text) or typos_to_names(typos.letters_of(text), list) == 0
-    }
-  }
-
-  given = texts.map(text => typos.spelling_of(text))
-  texts.map(text => spelling_among(text, list, given))
-}
-
-// One answer's spelling. `given` has the `typos.spelling_of` of every answer beside it.
-pub fn spelling_among(text: Str, list: [Target], given: [Text]) -> Text {
-  without_the(typos.letters_of(text), typos.spelling_of(text), list, given)
-}
-
-// It takes the list and the other answers to tell that "ThePip" begins with the word "the", and
-// that "Theo" and "theater" don't. `as_typed` has already lost a "the" that was set apart.
-fn without_the(letters: Str, as_typed: Str, list: [Target], given: [Text]) -> Text {
-  rest = typos.after_the(letters) else return letters
-  (typos_with, typos_without) = (typos_to_names(letters, list), typos_to_names(rest, list))
-  if as_typed == rest {
-    has_stray_space = typos_with == 0 and typos_without != 0  // as in "The resa"
-    return if has_stray_space { letters } else { rest }
-  }
-
-  if typos_with is some(count) and count <= (typos_without else count) { return letters }
-  is_write_in = closest(rest, [], list).is_empty() and closest(letters, [], list).is_empty()
-  if is_write_in and not given.has(rest) { letters } else { rest }
-}
-
 // The ids of the entries that one answer is closest to, as it was typed.
 pub fn closest_to_typed(text: Str, list: [Target]) -> List<Text> {
-  closest(spellings_of([Text(text)], list)[0], endings.of(text), list)
+  closest(reading.spellings_of([Text(text)], list)[0], reading.endings_of(text), list)
 }
 
 // Whether the answer is within a small typo of this entry, and no other is nearer.
@@ -215,30 +150,30 @@ pub proof fn new_name_is_found(text: Str, named: Target, before: [Target], after
   require closest_to_typed(text, before).is_empty()
   require every target in before + after { target.has_each_spelling() }
   require every target in after { target.id == named.id or before.has(target) }
-  require after.has(named) and named.names.has(typos.spelling_of(text))
+  require after.has(named) and named.names.has(reading.spelling_of(text))
 
   claim has_only(closest_to_typed(text, after), named.id)
 
-  typed = typos.spelling_of(text)
+  typed = reading.spelling_of(text)
   prove every target in before { not target.spellings.has(typed) } by {
     own_name_is_found(text, target, before)
   }
 
   prove typos_to_names(typed, after) == 0
-  prove spellings_of([Text(text)], after)[0] == typed
+  prove reading.spellings_of([Text(text)], after)[0] == typed
 }
 
 // An answer that's one of an entry's spellings is no write-in, whatever becomes of its "the".
 proof fn own_name_is_found(text: Str, target: Target, list: [Target]) {
   require list.has(target) and every other in list { other.has_each_spelling() }
-  claim if target.spellings.has(typos.spelling_of(text)) {
+  claim if target.spellings.has(reading.spelling_of(text)) {
     not closest_to_typed(text, list).is_empty()
   }
 
-  typed = typos.spelling_of(text)
+  typed = reading.spelling_of(text)
   if target.spellings.has(typed) {
-    spelling = spellings_of([Text(text)], list)[0]
-    prove spelling == spelling_among(text, list, [typed])
+    spelling = reading.spellings_of([Text(text)], list)[0]
+    prove spelling == reading.spelling_among(text, list, [typed])
     prove spelling == typed or list.any(other => other.names.has(spelling))
     prove any other in list { other.spellings.has(spelling) }
   }

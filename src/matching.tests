@@ -1,9 +1,5 @@
-import random
-import unicode
 import ./entry { EntryName }
-import ./helpers/fixtures { small_cast, ways_to_count }
-
-fn named_by(answer: Str) -> List<Text> { closest_to_typed(answer, small_cast()) }
+import ./helpers/fixtures { cast_of, named_by, small_cast, ways_to_count }
 
 test "a name or a nickname is matched through a small typo" {
   expect named_by(each("Mara Quill", "captain", "the captian", "teh captain")) == ["mara"]
@@ -25,46 +21,6 @@ test "being equally close to two of one character's names is no tie" {
 test "an answer that's too far from every name matches nobody" {
   expect named_by(each("Moro", "Pi", "Bornicel", "the lighthouse")).is_empty()
   expect closest("mara", [], []).is_empty()
-}
-
-test "a leading “the” is ignored however it's joined on" {
-  expect named_by(each("the pip", "the-pip", "ThePip", "thepip", "the\u{a0}pip", "ThePips"))
-    == ["pip"]
-  expect named_by("TheMora") == ["mara", "mira"]
-}
-
-test "a name that begins with those three letters keeps them" {
-  names: [EntryName] = ["Theo", "Theron", "Ron", "Bo"]
-  cast = names.map(name => Target(name, Entry { name }))
-  for (answer, name) in [
-    ("Theo", "Theo"),
-    ("Theoo", "Theo"),
-    ("the Theo", "Theo"),
-    ("Theron", "Theron"),
-    ("the Ron", "Ron"),
-    ("Ron", "Ron"),
-    ("the Bo", "Bo"),
-  ] {
-    expect closest_to_typed(answer, cast) == [name]
-  }
-}
-
-fn cast_of(names: [EntryName]) -> List<Target> { names.map(name => Target(name, Entry { name })) }
-
-test "a typo that happens to spell “the” is forgiven like any other" {
-  expect closest_to_typed("Thelby", cast_of(["Shelby"])) == ["Shelby"]
-  expect closest_to_typed("Thessa", cast_of(["Tessa"])) == ["Tessa"]
-  expect closest_to_typed("Thea", cast_of(["Rhea", "Shea"])) == ["Rhea", "Shea"]
-}
-
-test "a “the” that's typed as a word isn't taken for the start of someone's name" {
-  cast = cast_of(["Theo", "Theresa", "Theron", "Ron", "Hector"])
-  expect closest_to_typed(each("the dress", "the rest", "the Jo", "the actor"), cast).is_empty()
-  expect closest_to_typed(each("the Rin", "the-ron"), cast) == ["Ron"]
-}
-
-test "a stray space after “the” doesn't spoil a name" {
-  expect closest_to_typed("The resa", cast_of(["Theresa", "Rosa"])) == ["Theresa"]
 }
 
 test "a different number is never a typo, if the answer and the name both have numbers" {
@@ -115,26 +71,10 @@ test "an answer that ends in a number counts just as a name that's near and has 
   for i, number in typed {
     for j, other in named {
       (answer, name) = ("{before}{number}{after}", "{before}{other}")
-      (spelling, listed) = (typos.spelling_of(answer), typos.spelling_of(name))
+      (spelling, listed) = (reading.spelling_of(answer), reading.spelling_of(name))
       is_near = typos.distance_by_table(spelling, listed) <= typos.forgiven_in(spelling)
       matches = closest_to_typed(answer, cast_of([EntryName.of(name) else never]))
       expect matches.size == if i == j and is_near { 1 } else { 0 }
     }
-  }
-}
-
-const plain_answers: [Str] = ["pip", "pi", "mora", "captain", "captn", "barnicel", "seagull"]
-const gaps: [Str] = ["", " ", "-", "\u{a0}", "’", ". "]
-
-test "case, spaces, punctuation and a leading “the” never change who is named" (seed: u32) {
-  var rng = random.new(seed)
-  for plain in plain_answers {
-    var dressed = ""
-    for letter in "{["", "the"][rng.below(2)]}{plain}".chars {
-      dressed.add(gaps[rng.below(gaps.size)])
-      dressed.push_char(if rng.below(2) == 0 { letter } else { unicode.upper_char(letter) })
-    }
-
-    expect named_by(dressed) == named_by(plain)
   }
 }

@@ -9,10 +9,7 @@ import ./main { play }
 import ./people { invited }
 import ./round { AnswerText }
 import ./helpers/clubs { host_with_cast, host_with_sample, member_on }
-import ./helpers/games {
-  Asked, Game, accepting, answer_in, answered_game, closed_game, closed_game_of, counting_as,
-  first_standings, game_among, group_in, moving, new_players,
-}
+import ./helpers/games { Asked, Game, accepting, answer_in, answered_game, closed_game, closed_game_of, counting_as, first_standings, game_among, group_in, moving, new_players }
 import ./helpers/playing { answer, cabin, on_anything, open_round }
 import ./helpers/screens { bars, standings_on }
 

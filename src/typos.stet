@@ -1,77 +1,7 @@
-// How alike two pieces of typing are.
-import text_search
-import unicode
+// Counts the typos between two spellings.
 
 // No answer is forgiven more typos than this.
 pub type Typos = Int where 0 <= it <= 2
-
-// What's left of some text without its case, accents, spaces and punctuation. If it has no letters
-// or digits beyond a "the", its emoji are kept, and failing those its punctuation. So such
-// answers are still told from each other.
-pub fn letters_of(text: Str) -> Text {
-  letters = folded_chars(text, is_spelled)
-  if letters != "" and letters != "the" { return letters }
-  with_emoji = folded_chars(text, it => is_spelled(it) or unicode.category(it) is :other_symbol)
-  if not with_emoji.is_empty() { return with_emoji }
-  folded_chars(text, it => not it.is_space() and not unicode.is_default_ignorable(it))
-}
-
-fn is_spelled(letter: Char) -> Bool {
-  unicode.is_word_char(letter) and not unicode.is_default_ignorable(letter)
-}
-
-fn folded_chars(text: Str, is_kept: fn(Char) -> Bool) -> Text {
-  var kept = ""
-  for letter in text_search.fold(with_plain_digits(text)).chars {
-    if is_kept(letter) { kept.push_char(letter) }
-  }
-
-  kept
-}
-
-// Reads "9¾" as "9 3/4", and "Alien³" as "Alien 3".
-fn with_plain_digits(text: Str) -> Text {
-  if text.is_ascii() { return text }
-  var plain = ""
-  for letter in text.chars {
-    if unicode.category(letter) is :other_number {
-      plain.add(" {unicode.nfkd("{letter}")} ")
-    } else {
-      plain.push_char(letter)
-    }
-  }
-
-  plain
-}
-
-// The letters of some text, without its first word if that's "the".
-pub fn spelling_of(text: Str) -> Text {
-  claim result == letters_of(text) or after_the(letters_of(text)) == result
-
-  letters = letters_of(text)
-  rest = after_the(letters) else return letters
-  words = unicode.trim_where(text, it => not is_spelled(it))
-  (first_word, _) = unicode.split_prefix_where(words, is_spelled)
-  if letters_of(first_word) == "the" { rest } else { letters }
-}
-
-// Any space or punctuation parts two words.
-pub fn last_word(text: Str) -> Text {
-  plain = with_plain_digits(text)
-  words = unicode.trim_where(plain, it => not is_spelled(it))
-  unicode.split_suffix_where(words, is_spelled).1
-}
-
-// It's none unless the letters begin with "the", and go on.
-pub fn after_the(letters: Str) -> Text? {
-  rest = try letters.strip_prefix("the")
-  if rest.is_empty() { none } else { Text(rest) }
-}
-
-// Each run of digits, in order.
-pub fn numbers_in(spelling: Str) -> List<Str> {
-  unicode.split_where(spelling, it => not unicode.is_digit(it)).filter(it => not it.is_empty())
-}
 
 // A short answer is forgiven less, since a typo or two would turn it into any other short word.
 pub fn forgiven_in(spelling: Str) -> Typos {

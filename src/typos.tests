@@ -1,44 +1,3 @@
-expect spelling_of(each("Dr. Zoë Oke", " dr zoe-oke! ", "The DR ZOE OKE")) == "drzoeoke"
-expect spelling_of("Theo") == "theo" and spelling_of("the") == "the"
-expect spelling_of("Unit 7") != spelling_of("Unit 9")
-expect spelling_of("❤️") != spelling_of("☀️")
-expect spelling_of("Мара") == spelling_of("МАРА")
-
-test "any space or punctuation sets a leading “the” apart" {
-  gap = each(" ", "-", "\u{a0}", "\t", "_", ". ", "\u{3000}", "\u{200b}")
-  expect spelling_of("the{gap}pip") == "pip" and spelling_of("{gap}“Thé{gap}Pip”") == "pip"
-}
-
-test "an emoji is an answer like any other, and so is a face made of punctuation" {
-  expect spelling_of(each("the 🐱", "The🐱", "🐱!", " 🐱 ")) == "🐱"
-  expect spelling_of("Pip 🐱") == "pip" and spelling_of("the !") == "the"
-  expect spelling_of(":-)") != spelling_of(":-(")
-  expect spelling_of("? ? ?") == spelling_of("???")
-}
-
-test "spacing out any answer leaves its letters as they were" (text: Text) {
-  gap = each(" ", "\u{a0}", "\u{200b}")
-  var spaced = ""
-  for piece in unicode.graphemes(text) { spaced.add("{piece}{gap}") }
-  expect letters_of(spaced) == letters_of(text)
-}
-
-test "every sign that stands for digits is read as those digits" {
-  var signs = 0
-  for code in 0..0x20000 {
-    sign = Char.of(code) else continue
-    if unicode.category(sign) is not :other_number { continue }
-    plain = unicode.nfkd("{sign}")
-    if not plain.chars.any(it => it.is_digit()) { continue }
-    signs += 1
-    expect spelling_of("Room 9{sign}") == spelling_of("Room 9 {plain}")
-    expect spelling_of("The{sign}") == spelling_of("The {plain}")
-    expect spelling_of("Room{sign}") != spelling_of("Room")
-  }
-
-  expect signs > 100
-}
-
 expect [2, 3, 7, 8].map(size => Int(forgiven_in("я".repeat(size)))) == [0, 1, 1, 2]
 
 expect between("mara", "mara", 0) == 0

@@ -3,10 +3,10 @@ import calls
 import fields
 import server/backend { Staff }
 import ./access
-import ./endings
 import ./entries
 import ./entry { Entry, EntryName, Nicknames, Source }
 import ./matching { Target }
+import ./reading
 import ./round { AnswerText }
 import ./state { State }
 import ./typos { may_be_within }
@@ -105,7 +105,7 @@ fn rows_of(texts: [EntryName], list: [Target]) -> List<Row> {
   claim result.sum(row => row.count) <= texts.size
 
   ways = in_order(counted(texts))
-  given = ways.map(way => typos.spelling_of(way.text))
+  given = ways.map(way => reading.spelling_of(way.text))
   fingerprints = list.map(target => target.spellings.map(it => typos.fingerprint(it)))
 
   // The commonest way of typing a spelling comes first, and so gives the row its text. But that has
@@ -116,11 +116,11 @@ fn rows_of(texts: [EntryName], list: [Target]) -> List<Row> {
     invariant rows.values().sum(row => row.count) <= ways[..at].sum(it => it.count)
 
     near = entries_near(way.text, list, fingerprints)
-    spelling = matching.spelling_among(way.text, near, given)
+    spelling = reading.spelling_among(way.text, near, given)
     edit row = rows.get_or_insert(spelling, Row { text: way.text, count: 0 })
     row.count += way.count
     if missed.has(spelling) { continue }
-    if matching.closest(spelling, endings.of(way.text), near).is_empty() {
+    if matching.closest(spelling, reading.endings_of(way.text), near).is_empty() {
       missed.add(spelling)
       row.text = way.text
     }
@@ -143,10 +143,10 @@ fn counted(texts: [EntryName]) -> List<Row> {
 // rows are found again after each save in the club, and matching eight rounds' answers to every
 // name would take seconds.
 fn entries_near(text: Str, list: [Target], fingerprints: [List<u64>]) -> List<Target> {
-  letters = typos.letters_of(text)
+  letters = reading.letters_of(text)
   most = typos.forgiven_in(letters)
   whole = typos.fingerprint(letters)
-  rest = typos.fingerprint(typos.after_the(letters) else letters)
+  rest = typos.fingerprint(reading.after_the(letters) else letters)
   var near = List<Target>()
   for i, names in fingerprints {
     may_match = names.any(it => may_be_within(it, whole, most) or may_be_within(it, rest, most))
@@ -161,6 +161,6 @@ fn in_order(rows: [Row]) -> List<Row> {
   claim every row in result { rows.has(row) }
   claim result.sum(row => row.count) == rows.sum(row => row.count)
 
-  keyed = rows.map(row => (-row.count, typos.letters_of(row.text), copy row.text))
+  keyed = rows.map(row => (-row.count, reading.letters_of(row.text), copy row.text))
   keyed.sorted().map(((count, _, text)) => Row { text, count: -count })
 }

@@ -86,13 +86,14 @@ fn plain_rows(texts: [EntryName], list: [Target]) -> List<Row> {
   var rows = List<Row>()
   for answer in missed {
     alike = missed.filter(it => it.spelling == answer.spelling).map(it => as_name(it.text))
-    ways = alike.sorted_by(way => (-alike.count(it => it == way), typos.letters_of(way), copy way))
+    ways =
+      alike.sorted_by(way => (-alike.count(it => it == way), reading.letters_of(way), copy way))
     text = ways.first_where(way => matching.closest_to_typed(way, list).is_empty()) else continue
     row = Row { text, count: alike.size }
     if not rows.has(row) { rows.push(row) }
   }
 
-  rows.sorted_by(row => (-row.count, typos.letters_of(row.text), copy row.text))
+  rows.sorted_by(row => (-row.count, reading.letters_of(row.text), copy row.text))
 }
 
 test "the rows are the write-ins that closing a round would find" (seed: u32) {

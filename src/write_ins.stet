@@ -1,5 +1,5 @@
 // Groups the answers that match nothing on their prompt's list.
-import ./endings { Endings }
+import ./reading { Endings }
 import ./typos
 
 // Write-ins have no list to be checked against, and "cake" is as likely to be meant as "lake".
@@ -87,7 +87,7 @@ pub proof fn nearness_is_mutual(a: Str, b: Str, ends: Endings) {
 fn typos_apart(a: Str, b: Str, ends: Endings) -> Int? {
   spec most = max(typos.forgiven_in(a), typos.forgiven_in(b))
   claim if max(a.char_count(), b.char_count()) >= 5
-      and typos.numbers_in(a) == typos.numbers_in(b)
+      and reading.numbers_in(a) == reading.numbers_in(b)
       and not ends.clash(a, b) {
     result == typos.between(a, b, most) or result == typos.between(b, a, most)
   } else {
@@ -99,5 +99,5 @@ fn typos_apart(a: Str, b: Str, ends: Endings) -> Int? {
   count = try typos.between(longer, shorter, typos.forgiven_in(longer))
 
   // A different number is never a typo, since "episode 12" and "episode 13" are different answers.
-  if typos.numbers_in(a) != typos.numbers_in(b) or ends.clash(a, b) { none } else { count }
+  if reading.numbers_in(a) != reading.numbers_in(b) or ends.clash(a, b) { none } else { count }
 }

@@ -159,7 +159,7 @@ fn drawn_write_ins(seed: u32) -> List<AnswerText> {
 fn plain_typos(a: Str, b: Str) -> Int? {
   (longer, count) = (max(a.size, b.size), typos.distance_by_table(a, b))
   forgiven = if longer >= 8 { 2 } else { 1 }
-  is_near = longer >= 5 and count <= forgiven and typos.numbers_in(a) == typos.numbers_in(b)
+  is_near = longer >= 5 and count <= forgiven and reading.numbers_in(a) == reading.numbers_in(b)
   if is_near { count } else { none }
 }
 

@@ -1,8 +1,8 @@
 // Lists, boards and numbers for the tests that need no server.
 import ../board { Answer, Board, Place }
-import ../entry { Entry }
+import ../entry { Entry, EntryName }
 import ../grouping { Typed, board_for }
-import ../matching { Target }
+import ../matching { Target, closest_to_typed }
 import ../round { AnswerText, Goal, Prompt }
 import ./playing { on_anything }
 
@@ -16,7 +16,14 @@ pub fn small_cast() -> List<Target> {
   ]
 }
 
-// Says where each answer goes in `small_cast`: to a character's id, a +write-in, or a ruling between ids.
+// Each character's id is their name.
+pub fn cast_of(names: [EntryName]) -> List<Target> { names.map(name => Target(name, Entry { name })) }
+
+// The ids of those in `small_cast` whom this answer is closest to.
+pub fn named_by(answer: Str) -> List<Text> { closest_to_typed(answer, small_cast()) }
+
+// Says where each answer goes in `small_cast`: to a character's id, a +write-in, or a ruling
+// between ids.
 pub fn places_for(texts: [AnswerText]) -> List<Text> {
   typed = texts.map(text => Typed { player_id: "someone", text })
   board_for(Prompt { id: 1, question: "Who?" }, typed, small_cast()).answers
