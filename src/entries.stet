@@ -61,7 +61,7 @@ export query on_list(_user: User, db: State, list: Source) -> List<ListedMember>
   access.check_list(db, list)
   var users_of = Map<Text, Int>()
   for target in targets(db, list) {
-    for spelling in target.spellings { users_of.get_or_insert(spelling, 0) += 1 }
+    for name in target.readings { users_of.get_or_insert(name.spelling, 0) += 1 }
   }
 
   access.entries_on(db, list).map(((id, saved)) => ListedMember {

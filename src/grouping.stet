@@ -1,7 +1,7 @@
 // Sorts a prompt's answers into groups when its round closes.
 import ./board { Answer, Board, Group, Place }
-import ./matching { Target }
-import ./reading { Endings }
+import ./matching { Target, is_write_in }
+import ./reading { Reading }
 import ./round { AnswerText, Prompt }
 import ./write_ins { are_near }
 
@@ -16,23 +16,25 @@ spec fn is_rightly_placed(place: Place, closest: [Text]) -> Bool {
   }
 }
 
-// A group of write-ins is known by a spelling, and holds nothing that's far from that.
-spec fn is_near_its_group(spelling: Str, place: Place, ends: Endings) -> Bool {
-  :grouped(:write_in(first)) = place else return true
-  spelling == first or are_near(spelling, first, ends)
+// A group of write-ins is known by the spelling of one of its prompt's answers, and holds nothing
+// that's far from that.
+spec fn is_near_its_group(answer: Reading, place: Place, all: [Reading]) -> Bool {
+  :grouped(:write_in(id)) = place else return true
+  any first in all {
+    first.spelling == id and (answer == first or are_near(answer, first))
+  }
 }
 
 // Whether these two are write-ins that are near each other, and near no other.
-spec fn are_a_pair(mine: Answer, theirs: Answer, answers: [Answer], ends: Endings) -> Bool {
-  mine.place is :grouped(:write_in(_))
-    and theirs.place is :grouped(:write_in(_))
-    and are_near(mine.spelling, theirs.spelling, ends)
-    and every other in answers {
-      other.place is not :grouped(:write_in(_))
-        or other.spelling == mine.spelling
-        or other.spelling == theirs.spelling
-        or not (are_near(mine.spelling, other.spelling, ends)
-          or are_near(theirs.spelling, other.spelling, ends))
+spec fn are_a_pair(mine: Reading, theirs: Reading, all: [Reading], list: [Target]) -> Bool {
+  is_write_in(mine, list)
+    and is_write_in(theirs, list)
+    and are_near(mine, theirs)
+    and every other in all {
+      not is_write_in(other, list)
+        or other == mine
+        or other == theirs
+        or not (are_near(mine, other) or are_near(theirs, other))
     }
 }
 
@@ -45,13 +47,10 @@ pub fn board_for(prompt: Prompt, typed: [Typed], list: [Target]) -> Board {
     answer.player_id == typed[i].player_id and answer.text == typed[i].text
   }
 
-  claim result.answers.map(answer => answer.spelling) == spellings_of(typed, list)
-  spec ends = Endings(texts_of(typed), spellings_of(typed, list))
-  claim every answer in result.answers {
-    is_rightly_placed(
-      answer.place,
-      matching.closest(answer.spelling, ends.of(answer.spelling), list),
-    )
+  spec all = readings_of(typed, list)
+  claim every i, answer in result.answers { answer.spelling == all[i].spelling }
+  claim every i, answer in result.answers {
+    is_rightly_placed(answer.place, matching.closest(all[i], list))
   }
 
   // No answer counts as anything that isn't on this list.
@@ -61,88 +60,76 @@ pub fn board_for(prompt: Prompt, typed: [Typed], list: [Target]) -> Board {
 
   // These cover write-ins, whose groups the claim above leaves open.
   claim result.keeps_alike_together()
-  claim every answer in result.answers { is_near_its_group(answer.spelling, answer.place, ends) }
-  claim every mine in result.answers {
-    every theirs in result.answers {
-      if are_a_pair(mine, theirs, result.answers, ends) { mine.place == theirs.place }
+  claim every i, answer in result.answers { is_near_its_group(all[i], answer.place, all) }
+  claim every i, mine in result.answers {
+    every j, theirs in result.answers {
+      if are_a_pair(all[i], all[j], all, list) { mine.place == theirs.place }
     }
   }
 
-  spellings = spellings_of(typed, list)
-  places = places_of(spellings, Endings(texts_of(typed), spellings), list)
-  answers = List.filled_by(typed.size, i => {
-    place = places.get(spellings[i]) else panic("each spelling has a place")
-    Answer { player_id: typed[i].player_id, text: typed[i].text, spelling: spellings[i], place }
+  readings = readings_of(typed, list)
+  places = places_of(readings, list)
+  answers = List.filled_by(typed.size, i => Answer {
+    player_id: typed[i].player_id,
+    text: typed[i].text,
+    spelling: readings[i].spelling,
+    place: places.get(readings[i]) else panic("each reading has a place"),
   })
-
-  // Each group of write-ins was begun by one of these answers, so a pair can only share one.
-  prove every answer in answers {
-    if answer.place is :grouped(:write_in(first)) {
-      any began in answers { began.spelling == first and began.place == answer.place }
-    }
-  }
 
   accepted = prompt.accepted.map(id => Group.entry(id))
   Board { question: prompt.question, goal: prompt.goal, accepted, answers, source: prompt.source }
 }
 
-fn texts_of(typed: [Typed]) -> List<Text> { typed.map(it => Text(it.text)) }
-
-fn spellings_of(typed: [Typed], list: [Target]) -> List<Text> {
-  reading.spellings_of(texts_of(typed), list)
+fn readings_of(typed: [Typed], list: [Target]) -> List<Reading> {
+  reading.of_answers(typed.map(it => Text(it.text)), list)
 }
 
-fn places_of(spellings: [Text], ends: Endings, list: [Target]) -> Map<Text, Place> {
-  claim every spelling: Text { result.has(spelling) == spellings.has(spelling) }
-  claim every spelling, place in result {
-    is_rightly_placed(place, matching.closest(spelling, ends.of(spelling), list))
-      and is_near_its_group(spelling, place, ends)
+fn places_of(all: [Reading], list: [Target]) -> Map<Reading, Place> {
+  claim every answer: Reading { result.has(answer) == all.has(answer) }
+  claim every answer, place in result {
+    is_rightly_placed(place, matching.closest(answer, list))
+      and is_near_its_group(answer, place, all)
   }
 
-  claim every _, place in result {
-    if place is :grouped(:write_in(first)) {
-      result.get(first) == place and every _, other in result {
-        if other is :grouped(:write_in(theirs)) {
-          theirs == first or not are_near(first, theirs, ends)
-        }
-      }
+  claim every mine, my_place in result {
+    every theirs, their_place in result {
+      if are_a_pair(mine, theirs, all, list) { my_place == their_place }
     }
   }
 
-  var places = Map<Text, Place>(), unlisted = Map<Text, Int>()
-  counts = counted(spellings)
-  for spelling, count in counts {
-    invariant every text: Text {
-      (places.has(text) or unlisted.has(text)) == (counts.has(text) and not _rest.has(text))
+  var places = Map<Reading, Place>(), unlisted = Map<Reading, Int>()
+  counts = counted(all)
+  for answer, count in counts {
+    invariant every one: Reading {
+      (places.has(one) or unlisted.has(one)) == (counts.has(one) and not _rest.has(one))
     }
 
-    invariant every text, _ in unlisted { matching.closest(text, ends.of(text), list).is_empty() }
-    invariant every text, place in places {
-      place is not :grouped(:write_in(_))
-        and is_rightly_placed(place, matching.closest(text, ends.of(text), list))
+    invariant every one, _ in unlisted { is_write_in(one, list) }
+    invariant every one, place in places {
+      place is not :grouped(:write_in(_)) and is_rightly_placed(place, matching.closest(one, list))
     }
 
-    closest = matching.closest(spelling, ends.of(spelling), list)
+    closest = matching.closest(answer, list)
     match closest {
-      [] => unlisted[spelling] = count
-      [id] => places[spelling] = :grouped(:entry(id))
-      else => places[spelling] = :waiting(closest)
+      [] => unlisted[answer] = count
+      [id] => places[answer] = :grouped(:entry(id))
+      else => places[answer] = :waiting(closest)
     }
   }
 
-  first_of = write_ins.grouped(unlisted, ends)
+  first_of = write_ins.grouped(unlisted)
   spec listed = places
-  for spelling, first in first_of {
-    invariant every text: Text {
-      places.get(text)
-        == if first_of.get(text) is some(its_first) and not _rest.has(text) {
-          some(Place.grouped(:write_in(its_first)))
+  for answer, first in first_of {
+    invariant every one: Reading {
+      places.get(one)
+        == if first_of.get(one) is some(its_first) and not _rest.has(one) {
+          some(Place.grouped(:write_in(its_first.spelling)))
         } else {
-          listed.get(text)
+          listed.get(one)
         }
     }
 
-    places[spelling] = :grouped(:write_in(first))
+    places[answer] = :grouped(:write_in(first.spelling))
   }
 
   places
@@ -157,11 +144,11 @@ pub fn by_popularity(texts: [Text]) -> List<Text> {
   counts.keys().sorted_by(text => (-(counts.get(text) else 0), copy text))
 }
 
-pub fn counted(texts: [Text]) -> Map<Text, Int> {
-  claim every text: Text { result.has(text) == texts.has(text) }
-  claim every text, count in result { count == texts.count(it => it == text) }
+pub fn counted<T: Key + Copy>(items: [T]) -> Map<T, Int> {
+  claim every item: T { result.has(item) == items.has(item) }
+  claim every item, count in result { count == items.count(it => it == item) }
 
-  var counts = Map<Text, Int>()
-  for text in texts { counts.get_or_insert(text, 0) += 1 }
+  var counts = Map<T, Int>()
+  for item in items { counts.get_or_insert(item, 0) += 1 }
   counts
 }

@@ -1,145 +1,120 @@
 // Which entry of a list an answer names.
 import ./entry { Entry }
-import ./reading { Ending }
+import ./reading { Reading, after_the, letters_of, numbers_in, spelling_of }
 import ./typos
 
-// An entry, with every spelling that names it. `names` has just one for each name, which
-// leaves out a leading word "the". `endings` has the spellings of those that end with a number.
-pub data Target {
-  id: Text,
-  names: List<Text>,
-  spellings: List<Text>,
-  endings: List<(Text, Ending)>,
-}
+// An entry, as answers are compared with it. `readings` has one for each spelling that names it.
+// `bare` has just the `spelling_of` each name, without a leading word "the" or an ending.
+pub data Target { id: Text, readings: List<Reading>, bare: List<Reading> }
 
 // A name is kept with its "the" too, so that a typo in that word is forgiven like any other.
 pub fn Target.new(id: Str, named: Entry) -> Target {
   claim result.id == id and result.has_each_spelling()
-  claim every name in named.all_names() { result.names.has(reading.spelling_of(name)) }
+  claim every name in named.all_names() { is_among(spelling_of(name), result.bare) }
 
-  var spellings = List<Text>()
-  for at, name in named.all_names() {
-    invariant every done in named.all_names()[..at] { spellings.has(reading.spelling_of(done)) }
-    invariant every spelling in spellings {
-      any one in named.all_names() {
-        spelling == reading.spelling_of(one) or spelling == reading.letters_of(one)
-      }
-    }
-
-    for spelling in [reading.spelling_of(name), reading.letters_of(name)] {
-      if not spellings.has(spelling) { spellings.push(spelling) }
-    }
-  }
-
-  names = named.all_names().map(name => reading.spelling_of(name))
-  Target { id, names, spellings, endings: endings_in(named) }
+  names = named.all_names()
+  both_ways = names.flat_map(name => readings_of(name))
+  bare = names.map(name => Reading { spelling: spelling_of(name) })
+  Target { id, readings: reading.pooled(both_ways).values(), bare }
 }
 
-fn endings_in(named: Entry) -> List<(Text, Ending)> {
-  var found = List<(Text, Ending)>()
-  for name in named.all_names() {
-    for ending in reading.endings_of(name) {
-      found.push((reading.spelling_of(name), ending))
-      found.push((reading.letters_of(name), ending))
-    }
-  }
-
-  found
+fn readings_of(name: Str) -> List<Reading> {
+  endings = reading.endings_of(name)
+  [
+    Reading { spelling: spelling_of(name), endings },
+    Reading { spelling: letters_of(name), endings },
+  ]
 }
 
-// Whether its spellings are its names, and otherwise only those with a "the" before them.
+pub spec fn is_among(spelling: Str, readings: [Reading]) -> Bool {
+  readings.any(it => it.spelling == spelling)
+}
+
+// Whether it's read by its bare spellings, and otherwise only by those with a "the" before them.
 pub spec fn Target.has_each_spelling(self) -> Bool {
-  (every name in @names { @spellings.has(name) }) and every spelling in @spellings {
-    @names.has(spelling) or (reading.after_the(spelling) is some(rest) and @names.has(rest))
+  (every name in @bare { is_among(name.spelling, @readings) }) and every name in @readings {
+    is_among(name.spelling, @bare)
+      or (after_the(name.spelling) is some(rest) and is_among(rest, @bare))
   }
 }
 
 // The typos between an answer and the nearest of an entry's names, or none if there are too
 // many to forgive. The allowance depends only on the answer, so it favors no entry.
-pub fn Target.typos_from(self, spelling: Str, ends: [Ending]) -> Int? {
+pub fn Target.typos_from(self, answer: Reading) -> Int? {
+  spec most = typos.forgiven_in(answer.spelling)
+
   // An answer that has numbers is only ever near a name that has the same ones, or none.
-  claim if result is not none and not reading.numbers_in(spelling).is_empty() {
-    any name in @spellings {
-      typos.between(spelling, name, typos.forgiven_in(spelling)) == result
-        and (reading.numbers_in(name).is_empty()
-          or reading.numbers_in(name) == reading.numbers_in(spelling))
+  claim if result is not none and not numbers_in(answer.spelling).is_empty() {
+    any name in @readings {
+      typos.between(answer.spelling, name.spelling, most) == result
+        and (numbers_in(name.spelling).is_empty()
+          or numbers_in(name.spelling) == numbers_in(answer.spelling))
     }
   }
 
   // It's only ever a typo for a name that doesn't end with a different number.
   claim if result is some(count) and count > 0 {
-    any name in @spellings {
-      typos.between(spelling, name, typos.forgiven_in(spelling)) == count
-        and not @ends_otherwise(name, ends)
+    any name in @readings {
+      typos.between(answer.spelling, name.spelling, most) == count
+        and not reading.end_differently(answer, name)
     }
   }
 
-  fewest_typos(spelling, @spellings, name => @ends_otherwise(name, ends))
+  fewest_typos(answer, @readings)
 }
 
-// Whether this one of its spellings ends with a different number than an answer does.
-fn Target.ends_otherwise(self, name: Str, ends: [Ending]) -> Bool {
-  @endings.any(((spelling, ending)) => spelling == name and ends.any(it => it.clashes_with(ending)))
-}
-
-// A name that `needs_exact` is forgiven no typo.
-fn fewest_typos(spelling: Str, names: [Text], needs_exact: fn(Str) -> Bool) -> Int? {
-  claim (result == 0) == names.has(spelling)
+fn fewest_typos(answer: Reading, names: [Reading]) -> Int? {
+  claim (result == 0) == is_among(answer.spelling, names)
   claim if result is some(count) { count >= 0 }
 
-  most = typos.forgiven_in(spelling)
+  most = typos.forgiven_in(answer.spelling)
   counts = names.filter_map(name => {
-    count = try typos.between(spelling, name, most)
-    if have_different_numbers(spelling, name) or (count > 0 and needs_exact(name)) { return none }
-    some(count)
+    count = try typos.between(answer.spelling, name.spelling, most)
+    if count == 0 or reading.numbers_agree_on_list(answer, name) { some(count) } else { none }
   })
 
   counts.min()
 }
 
-// "Episode 3" is no typo for "Episode 2", though "Episode" is, and "Pip1" is one for "Pip".
-fn have_different_numbers(spelling: Str, name: Str) -> Bool {
-  (typed, named) = (reading.numbers_in(spelling), reading.numbers_in(name))
-  not typed.is_empty() and not named.is_empty() and typed != named
-}
-
-// The typos between an answer and the nearest name on the list, if they can be forgiven. This
-// is for deciding about a "the". That goes by letters alone, since the spaces that set an ending
-// apart mustn't change how an answer is spelled.
+// The typos between a spelling and the nearest bare name on the list, if they can be forgiven. This
+// is for deciding about a "the".
 pub fn typos_to_names(spelling: Str, list: [Target]) -> Int? {
   claim if result is some(count) { count >= 0 }
-  claim (result == 0) == list.any(target => target.names.has(spelling))
+  claim (result == 0) == list.any(target => is_among(spelling, target.bare))
 
-  list.filter_map(target => fewest_typos(spelling, target.names, _ => false)).min()
+  answer = Reading { spelling }
+  list.filter_map(target => fewest_typos(answer, target.bare)).min()
 }
 
 // The ids of the entries that one answer is closest to, as it was typed.
 pub fn closest_to_typed(text: Str, list: [Target]) -> List<Text> {
-  closest(reading.spellings_of([Text(text)], list)[0], reading.endings_of(text), list)
+  closest(reading.of_answers([Text(text)], list)[0], list)
 }
 
 // Whether the answer is within a small typo of this entry, and no other is nearer.
-pub spec fn is_closest(target: Target, spelling: Str, ends: [Ending], list: [Target]) -> Bool {
-  target.typos_from(spelling, ends) is some(count)
-    and every other in list { (other.typos_from(spelling, ends) else count) >= count }
+pub spec fn is_closest(target: Target, answer: Reading, list: [Target]) -> Bool {
+  target.typos_from(answer) is some(count)
+    and every other in list { (other.typos_from(answer) else count) >= count }
 }
 
 // The ids of the entries that an answer is closest to. There are several if they tie.
-pub fn closest(spelling: Str, ends: [Ending], list: [Target]) -> List<Text> {
+pub fn closest(answer: Reading, list: [Target]) -> List<Text> {
   claim every target in list {
-    if is_closest(target, spelling, ends, list) { result.has(target.id) }
+    if is_closest(target, answer, list) { result.has(target.id) }
   }
 
   claim every id in result {
-    any target in list { target.id == id and is_closest(target, spelling, ends, list) }
+    any target in list { target.id == id and is_closest(target, answer, list) }
   }
 
   // Nothing is listed twice, which would pass for a tie.
-  claim result.size == list.count(target => is_closest(target, spelling, ends, list))
+  claim result.size == list.count(target => is_closest(target, answer, list))
 
-  fewest = list.filter_map(target => target.typos_from(spelling, ends)).min() else return []
-  list.filter(target => target.typos_from(spelling, ends) == fewest).map(target => target.id)
+  fewest = list.filter_map(target => target.typos_from(answer)).min() else return []
+  list.filter(target => target.typos_from(answer) == fewest).map(target => target.id)
 }
+
+pub fn is_write_in(answer: Reading, list: [Target]) -> Bool { closest(answer, list).is_empty() }
 
 pub spec fn has_only(ids: [Text], id: Text) -> Bool {
   ids.has(id) and every other in ids { other == id }
@@ -150,12 +125,12 @@ pub proof fn new_name_is_found(text: Str, named: Target, before: [Target], after
   require closest_to_typed(text, before).is_empty()
   require every target in before + after { target.has_each_spelling() }
   require every target in after { target.id == named.id or before.has(target) }
-  require after.has(named) and named.names.has(reading.spelling_of(text))
+  require after.has(named) and is_among(spelling_of(text), named.bare)
 
   claim has_only(closest_to_typed(text, after), named.id)
 
-  typed = reading.spelling_of(text)
-  prove every target in before { not target.spellings.has(typed) } by {
+  typed = spelling_of(text)
+  prove every target in before { not is_among(typed, target.readings) } by {
     own_name_is_found(text, target, before)
   }
 
@@ -166,15 +141,15 @@ pub proof fn new_name_is_found(text: Str, named: Target, before: [Target], after
 // An answer that's one of an entry's spellings is no write-in, whatever becomes of its "the".
 proof fn own_name_is_found(text: Str, target: Target, list: [Target]) {
   require list.has(target) and every other in list { other.has_each_spelling() }
-  claim if target.spellings.has(reading.spelling_of(text)) {
+  claim if is_among(spelling_of(text), target.readings) {
     not closest_to_typed(text, list).is_empty()
   }
 
-  typed = reading.spelling_of(text)
-  if target.spellings.has(typed) {
+  typed = spelling_of(text)
+  if is_among(typed, target.readings) {
     spelling = reading.spellings_of([Text(text)], list)[0]
     prove spelling == reading.spelling_among(text, list, [typed])
-    prove spelling == typed or list.any(other => other.names.has(spelling))
-    prove any other in list { other.spellings.has(spelling) }
+    prove spelling == typed or list.any(other => is_among(spelling, other.bare))
+    prove any other in list { is_among(spelling, other.readings) }
   }
 }

@@ -20,7 +20,7 @@ test "being equally close to two of one character's names is no tie" {
 
 test "an answer that's too far from every name matches nobody" {
   expect named_by(each("Moro", "Pi", "Bornicel", "the lighthouse")).is_empty()
-  expect closest("mara", [], []).is_empty()
+  expect closest(Reading { spelling: "mara" }, []).is_empty()
 }
 
 test "a different number is never a typo, if the answer and the name both have numbers" {

@@ -1,8 +1,60 @@
 // How an answer or a name is read: which letters it has, whether it keeps a leading "the", and
-// which numbers it has.
+// which numbers it has. Matching and grouping compare these readings, and never what was typed.
 import text_search
 import unicode
-import ./matching { Target, closest, typos_to_names }
+import ./matching { Target, is_write_in, typos_to_names }
+
+// Texts that have the same `spelling` are "spelled alike". That has lost its spaces, so `endings`
+// keeps the number that was the last word, as in "Part II". There can be several once readings have
+// been `pooled`.
+pub data Reading { spelling: Text, endings: List<Ending> = [] }
+
+// `number` is in digits, with no leading zeros.
+pub data Ending { number: Text, is_in_letters: Bool }
+
+// Reads all of a prompt's answers, in order.
+pub fn of_answers(texts: [Text], list: [Target]) -> List<Reading> {
+  claim result.size == texts.size
+  claim every i, text in texts {
+    result[i].spelling == spellings_of(texts, list)[i]
+      and every ending in endings_of(text) { result[i].endings.has(ending) }
+  }
+
+  claim every mine in result {
+    every theirs in result { mine.spelling != theirs.spelling or mine == theirs }
+  }
+
+  spellings = spellings_of(texts, list)
+  by_spelling = pooled(List.filled_by(texts.size, i => Reading {
+    spelling: spellings[i],
+    endings: endings_of(texts[i]),
+  }))
+
+  spellings.map(spelling => by_spelling.get(spelling) else panic("each spelling has a reading"))
+}
+
+// One reading for each spelling, which ends with every number that any of those did. So "SeasonII"
+// ends with a number if someone else typed "Season II".
+pub fn pooled(readings: [Reading]) -> Map<Text, Reading> {
+  claim every spelling, one in result {
+    one.spelling == spelling and readings.any(it => it.spelling == spelling)
+  }
+
+  claim every one in readings {
+    result.get(one.spelling) is some(pool)
+      and every ending in one.endings { pool.endings.has(ending) }
+  }
+
+  var by_spelling = Map<Text, Reading>()
+  for one in readings {
+    edit pool = by_spelling.get_or_insert(one.spelling, Reading { spelling: one.spelling })
+    for ending in one.endings {
+      if not pool.endings.has(ending) { pool.endings.push(ending) }
+    }
+  }
+
+  by_spelling
+}
 
 // ## Letters
 
@@ -115,6 +167,7 @@ pub fn spelling_among(text: Str, list: [Target], given: [Text]) -> Text {
 
 // It takes the list and the other answers to tell that "ThePip" begins with the word "the", and
 // that "Theo" and "theater" don't. `as_typed` has already lost a "the" that was set apart.
+// This goes by letters alone, since the spaces around a last number mustn't change a spelling.
 fn without_the(letters: Str, as_typed: Str, list: [Target], given: [Text]) -> Text {
   rest = after_the(letters) else return letters
   (typos_with, typos_without) = (typos_to_names(letters, list), typos_to_names(rest, list))
@@ -124,8 +177,9 @@ fn without_the(letters: Str, as_typed: Str, list: [Target], given: [Text]) -> Te
   }
 
   if typos_with is some(count) and count <= (typos_without else count) { return letters }
-  is_write_in = closest(rest, [], list).is_empty() and closest(letters, [], list).is_empty()
-  if is_write_in and not given.has(rest) { letters } else { rest }
+  is_unlisted = is_write_in(Reading { spelling: rest }, list)
+    and is_write_in(Reading { spelling: letters }, list)
+  if is_unlisted and not given.has(rest) { letters } else { rest }
 }
 
 // ## Numbers
@@ -134,9 +188,6 @@ fn without_the(letters: Str, as_typed: Str, list: [Target], given: [Text]) -> Te
 pub fn numbers_in(spelling: Str) -> List<Str> {
   unicode.split_where(spelling, it => not unicode.is_digit(it)).filter(it => not it.is_empty())
 }
-
-// `number` is in digits, with no leading zeros.
-pub data Ending { number: Text, is_in_letters: Bool }
 
 const numerals: [Str] = [
   "i", "ii", "iii", "iv", "v", "vi", "vii", "viii", "ix", "x", "xi", "xii", "xiii", "xiv", "xv",
@@ -151,19 +202,16 @@ const number_words: [Str] = [
 
 // It has one if the last word is a number, and is otherwise empty.
 pub fn endings_of(text: Str) -> List<Ending> {
-  if number_at_end(text) is some(ending) { [ending] } else { [] }
-}
-
-fn number_at_end(text: Str) -> Ending? {
   word = letters_of(unicode.nfkd(last_word(text)))  // A numeral may be one sign, as Ⅳ.
-  if numerals.find(word) is some(at) { return Ending { number: "{at + 1}", is_in_letters: true } }
-  if number_words.find(word) is some(at) { return Ending { number: "{at}", is_in_letters: true } }
-  if numbers_in(word) != [word[..]] { return none }
+  if numerals.find(word) is some(at) { return [Ending { number: "{at + 1}", is_in_letters: true }] }
+  if number_words.find(word) is some(at) { return [Ending { number: "{at}", is_in_letters: true }] }
+  if numbers_in(word) != [word[..]] { return [] }
 
   // Only a letter parts two numbers, so "Part 1/2" doesn't end with a 2.
   letters = letters_of(text)
-  (_, number) = unicode.split_prefix_where(try numbers_in(letters).last(), it => it == '0')
-  Ending { number: if number.is_empty() { "0" } else { number }, is_in_letters: false }
+  digits = numbers_in(letters).last() else return []
+  (_, number) = unicode.split_prefix_where(digits, it => it == '0')
+  [Ending { number: if number.is_empty() { "0" } else { number }, is_in_letters: false }]
 }
 
 // Any space or punctuation parts two words.
@@ -173,34 +221,22 @@ fn last_word(text: Str) -> Text {
   unicode.split_suffix_where(words, is_spelled).1
 }
 
-// Two that are both in digits are compared as any other digits are, with `numbers_in`.
-pub fn Ending.clashes_with(self, other: Ending) -> Bool {
-  (@is_in_letters or other.is_in_letters) and @number != other.number
+// ## When a different number is no typo
+// Lists and write-ins differ only where just one of the two has digits. "Pip1" can be a typo for a
+// listed "Pip", and "Episode" for a listed "Episode 2". As write-ins, neither can.
+
+pub fn numbers_agree_on_list(answer: Reading, name: Reading) -> Bool {
+  (typed, named) = (numbers_in(answer.spelling), numbers_in(name.spelling))
+  (typed == named or typed.is_empty() or named.is_empty()) and not end_differently(answer, name)
 }
 
-// The endings of one prompt's answers. Those that are spelled alike share a group, so "SeasonII"
-// ends with a number if someone else typed "Season II".
-pub type Endings { by_spelling: Map<Text, List<Ending>> }
-
-pub fn Endings.new(texts: [Text], spellings: [Text]) -> Endings {
-  require texts.size == spellings.size
-  claim every i, text in texts {
-    every ending in endings_of(text) { result.of(spellings[i]).has(ending) }
-  }
-
-  var by_spelling = Map<Text, List<Ending>>()
-  for i, text in texts {
-    ending = number_at_end(text) else continue
-    edit known = by_spelling.get_or_insert(spellings[i], [])
-    if not known.has(ending) { known.push(ending) }
-  }
-
-  Endings { by_spelling }
+pub fn numbers_agree_as_write_ins(a: Reading, b: Reading) -> Bool {
+  numbers_in(a.spelling) == numbers_in(b.spelling) and not end_differently(a, b)
 }
 
-pub fn Endings.of(self, spelling: Str) -> List<Ending> { @by_spelling.get(spelling) else [] }
-
-// Whether answers with these two spellings end with different numbers.
-pub fn Endings.clash(self, a: Str, b: Str) -> Bool {
-  @of(a).any(mine => @of(b).any(theirs => mine.clashes_with(theirs)))
+// Two endings that are both in digits don't count, since the rules above compare those.
+pub fn end_differently(a: Reading, b: Reading) -> Bool {
+  a.endings.any(mine => b.endings.any(theirs => {
+    (mine.is_in_letters or theirs.is_in_letters) and mine.number != theirs.number
+  }))
 }

@@ -6,7 +6,7 @@ import ./access
 import ./entries
 import ./entry { Entry, EntryName, Nicknames, Source }
 import ./matching { Target }
-import ./reading
+import ./reading { Reading }
 import ./round { AnswerText }
 import ./state { State }
 import ./typos { may_be_within }
@@ -106,7 +106,7 @@ fn rows_of(texts: [EntryName], list: [Target]) -> List<Row> {
 
   ways = in_order(counted(texts))
   given = ways.map(way => reading.spelling_of(way.text))
-  fingerprints = list.map(target => target.spellings.map(it => typos.fingerprint(it)))
+  fingerprints = list.map(target => target.readings.map(it => typos.fingerprint(it.spelling)))
 
   // The commonest way of typing a spelling comes first, and so gives the row its text. But that has
   // to match nothing by itself, or a host couldn't add it. "PartIII" may pass for "Part II".
@@ -120,7 +120,7 @@ fn rows_of(texts: [EntryName], list: [Target]) -> List<Row> {
     edit row = rows.get_or_insert(spelling, Row { text: way.text, count: 0 })
     row.count += way.count
     if missed.has(spelling) { continue }
-    if matching.closest(spelling, reading.endings_of(way.text), near).is_empty() {
+    if matching.is_write_in(Reading { spelling, endings: reading.endings_of(way.text) }, near) {
       missed.add(spelling)
       row.text = way.text
     }
