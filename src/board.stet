@@ -3,7 +3,9 @@ import server/store
 import ./entry { Source }
 import ./round { AnswerText, Goal, Prompt, Question }
 
-// A group is an entry's, or holds write-ins, which name nothing on the list.
+// A group is an entry's, or holds write-ins, which name nothing on the list. The id of those is
+// the spelling that began the group at closing, but a made-up one if a host made the group.
+// group_names.stet has the whole of that.
 pub type Group = entry(id: Text) | write_in(id: Text)
 
 pub Group is store.Row { entry as "character" }
@@ -28,6 +30,14 @@ pub fn Place.entry_ids(self) -> List<Text> {
     :grouped(:write_in(_)) => []
     :waiting(ids) => ids
   }
+}
+
+pub fn Board.answers_by_place(self) -> Map<Place, List<Answer>> {
+  claim every place, answers in result { answers == @answers.filter(it => it.place == place) }
+
+  var by_place = Map<Place, List<Answer>>()
+  for answer in @answers { by_place.get_or_insert(answer.place, []).push(answer) }
+  by_place
 }
 
 // Whether its results show this entry, as a group, in a tie or as an accepted answer.

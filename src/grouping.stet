@@ -1,5 +1,6 @@
 // Sorts a prompt's answers into groups when its round closes.
 import ./board { Answer, Board, Group, Place }
+import ./counting { counted }
 import ./matching { Target, is_write_in }
 import ./reading { Reading }
 import ./round { AnswerText, Prompt }
@@ -133,22 +134,4 @@ fn places_of(all: [Reading], list: [Target]) -> Map<Reading, Place> {
   }
 
   places
-}
-
-// Each text once, with the commonest first. Ties go by the alphabet, so that nothing depends on
-// who answered first.
-pub fn by_popularity(texts: [Text]) -> List<Text> {
-  claim every text: Text { result.has(text) == texts.has(text) }
-
-  counts = counted(texts)
-  counts.keys().sorted_by(text => (-(counts.get(text) else 0), copy text))
-}
-
-pub fn counted<T: Key + Copy>(items: [T]) -> Map<T, Int> {
-  claim every item: T { result.has(item) == items.has(item) }
-  claim every item, count in result { count == items.count(it => it == item) }
-
-  var counts = Map<T, Int>()
-  for item in items { counts.get_or_insert(item, 0) += 1 }
-  counts
 }

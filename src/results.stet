@@ -4,8 +4,10 @@ import server/backend { User }
 import ./access
 import ./account
 import ./board { Answer, Board, Group, Place }
+import ./counting { commonest_first }
 import ./entries
-import ./grouping
+import ./entry { Source }
+import ./group_names
 import ./lists { NamedSource }
 import ./round { Goal }
 import ./scoring
@@ -54,55 +56,6 @@ export query of_round(_user: User, db: State, id: Text) -> Results? {
   }
 }
 
-spec fn times_given(spelling: Str, answers: [Answer]) -> Int {
-  answers.count(answer => answer.spelling == spelling)
-}
-
-// A group of write-ins is named after its most given spelling.
-pub fn group_name(db: State, round_id: Str, saved: Board, group: Group) -> Text {
-  // No answer in it was given more often than the one that names it.
-  spec members = saved.answers.filter(answer => answer.place == :grouped(group))
-  claim if group is :write_in(_) {
-    any named in members {
-      named.text.trim() == result and every other in members {
-        times_given(other.spelling, members) <= times_given(named.spelling, members)
-      }
-    }
-  }
-
-  match group {
-    :entry(id) => entries.name_of(db, saved.source, id)
-    :write_in(id) => {
-      answers = saved.answers.filter(answer => answer.place == :grouped(group))
-      spelling = most_given(answers, first_spelling(db, round_id, saved, id))
-      commonest_text(answers.filter(answer => answer.spelling == spelling))
-    }
-  }
-}
-
-// A tie goes to the spelling that began the group, and failing that by the alphabet.
-fn most_given(answers: [Answer], first: Text?) -> Text {
-  claim every other in answers {
-    times_given(other.spelling, answers) <= times_given(result, answers)
-  }
-
-  counts = grouping.counted(answers.map(answer => copy answer.spelling))
-  spellings = counts.keys()
-  spellings.min_by(it => (-(counts.get(it) else never), it != first, copy it))
-    else panic("a group has answers")
-}
-
-// The spelling that began a group of write-ins, which may have been moved out since. For a group
-// that was there at closing, it's the id. A host's group got its id just before the ruling that set
-// that spelling apart, and ids sort by when they were made.
-fn first_spelling(db: State, round_id: Str, saved: Board, group_id: Str) -> Text? {
-  if saved.answers.any(answer => answer.spelling == group_id) { return Text(group_id) }
-  rulings = access.rulings(db, round_id)
-  (_, ruling) = try rulings.first_where(((key, _)) => key.1 > group_id)
-  :set_apart(text) = ruling.decision else return none
-  saved.answers.first_where(answer => answer.text.trim() == text)?.spelling
-}
-
 pub fn board_result(db: State, round_id: Str, saved: Board) -> BoardResult {
   var shown = BoardResult {
     question: saved.question,
@@ -110,18 +63,15 @@ pub fn board_result(db: State, round_id: Str, saved: Board) -> BoardResult {
     source: lists.named(db, saved.source),
   }
 
-  var members = Map<Place, List<Answer>>(), points = Map<Place, Int>()
-  for i, earned in scoring.points_of(saved) {
-    answer = saved.answers[i]
-    members.get_or_insert(answer.place, []).push(answer)
-    points[answer.place] = earned
-  }
+  var points = Map<Place, Int>()
+  for i, earned in scoring.points_of(saved) { points[saved.answers[i].place] = earned }
 
-  for place, answers in members {
+  by_place = saved.answers_by_place()
+  for place, answers in by_place {
     match place {
       :grouped(group) => shown.groups.push(GroupResult {
         group,
-        name: group_name(db, round_id, saved, group),
+        name: group_names.of(db, round_id, saved, group, answers),
         size: answers.size,
         points: points.get(place) else panic("each place was scored"),
         is_accepted: saved.accepted.has(group),
@@ -132,24 +82,27 @@ pub fn board_result(db: State, round_id: Str, saved: Board) -> BoardResult {
   }
 
   shown.groups.sort_by(it => (-it.points, -it.size, it.name[..]))
-  shown.unclaimed = saved.accepted
-    .filter(group => group is :entry(_) and not members.has(:grouped(group)))
-    .map(group => NamedGroup { group, name: group_name(db, round_id, saved, group) })
+  for group in saved.accepted {
+    if group is :entry(id) and not by_place.has(:grouped(group)) {
+      shown.unclaimed.push(named_entry(db, saved.source, id))
+    }
+  }
+
   shown
 }
 
-fn ties_between(db: State, saved: Board, entry_ids: [Text], answers: [Answer]) -> List<Tie> {
-  between = entry_ids.map(id => NamedGroup {
-    group: :entry(id),
-    name: entries.name_of(db, saved.source, id),
-  })
+pub fn named_entry(db: State, source: Source, id: Str) -> NamedGroup {
+  NamedGroup { group: :entry(id), name: entries.name_of(db, source, id) }
+}
 
+fn ties_between(db: State, saved: Board, entry_ids: [Text], answers: [Answer]) -> List<Tie> {
+  between = entry_ids.map(id => named_entry(db, saved.source, id))
   by_spelling(db, answers).map(answer => Tie { answer, between })
 }
 
 // The commonest spelling comes first.
 fn by_spelling(db: State, answers: [Answer]) -> List<Spelled> {
-  spellings = grouping.by_popularity(answers.map(answer => copy answer.spelling))
+  spellings = commonest_first(answers.map(answer => copy answer.spelling))
   spellings.filter_map(spelling => spelled(db, answers, spelling))
 }
 
@@ -159,14 +112,8 @@ pub fn spelled(db: State, answers: [Answer], spelling: Str) -> Spelled? {
   players = alike.map(it => Player { id: it.player_id, name: account.name_of(db, it.player_id) })
   Spelled {
     spelling,
-    text: commonest_text(alike),
+    text: group_names.commonest_text(alike),
     place: first.place,
     players: players.sorted_by(player => unicode.name_key(player.name)),
   }
-}
-
-fn commonest_text(answers: [Answer]) -> Text {
-  claim any answer in answers { answer.text.trim() == result }
-
-  grouping.by_popularity(answers.map(answer => Text(answer.text.trim())))[0]
 }

@@ -3,9 +3,7 @@ import server/scenarios { becomes_true, wait }
 import ./account { joined, signed_in }
 import ./closing
 import ./main { play }
-import ./round { AnswerText }
 import ./helpers/clubs { host_with_cast }
-import ./helpers/fixtures { open_board }
 import ./helpers/games { answered_game, closed_game }
 import ./helpers/playing { answer, open_round }
 import ./helpers/screens { bars, standings_on }
@@ -30,53 +28,6 @@ test "the results show each group, who was in it, and what it scored" {
     expect tab.attribute(css("#prompt-2 .scored .fill"), "style")?.contains("50%") == true
     expect tab.attribute(css("#prompt-2 li:nth-child(2) .fill"), "style")?.contains("100%") == true
   })
-}
-
-const ways: [AnswerText] = [
-  "Mouse", "mouse", "the mouse ", "House", "HOUSE", "Louse", "Ant", "ant!",
-]
-
-type Way = Int where 0 <= it < 8
-
-test "however answers are typed or moved, a group has the words shown for a most given spelling" (
-  picks: List<Way>,
-  moves: List<(u8, u8)>,
-) {
-  var saved = open_board(picks.map(pick => copy ways[pick]))
-  for (from, to) in moves {
-    if picks.is_empty() { break }
-    :grouped(group) = copy saved.answers[to % picks.size].place else panic("there's no list")
-    saved.regroup(copy saved.answers[from % picks.size].spelling, group)
-  }
-
-  for group in board_result(State {}, "week", saved).groups {
-    named = group.answers.first_where(it => it.text == group.name)
-    expect named?.players.size == group.answers.map(it => it.players.size).max()
-  }
-}
-
-test "a round that closed under earlier rules keeps its groups, which are named by today's" {
-  saved_as: [(AnswerText, Str, Str)] = [
-    ("House", "house", "mouse"),
-    ("Mouse", "mouse", "mouse"),
-    ("mouse", "mouse", "mouse"),
-    ("Platform 9¾", "platform9", "platform9"),
-    ("Platform 9½", "platform9", "platform9"),
-    ("Rope", "rope", "rope"),
-    ("Roope", "roope", "roope"),
-  ]
-
-  answers = saved_as.map(((text, spelling, first)) => Answer {
-    player_id: Text(text),
-    text,
-    spelling,
-    place: :grouped(:write_in(first)),
-  })
-
-  shown =
-    board_result(State {}, "week", Board { question: "What?", goal: :crowd, accepted: [], answers })
-  expect shown.groups.map(it => Text("{it.size} {it.name} {it.points}"))
-    == ["3 Mouse 5", "2 Platform 9½ 2", "1 Roope 0", "1 Rope 0"]
 }
 
 test "the results say who leads, how you did, and that scores may change" {

@@ -4,7 +4,7 @@ import server/backend { Staff, Tx, User }
 import ./access
 import ./account
 import ./board { Board, Decision, Group, Ruling }
-import ./entries
+import ./group_names
 import ./results { GroupResult, NamedGroup, Spelled }
 import ./round { Prompt }
 import ./scoring
@@ -27,7 +27,7 @@ export query of_round(_user: User, db: State, id: Text) -> List<ShownRuling> {
 export query entries_for(host: Staff, db: State, id: Text, position: Int) -> List<NamedGroup> {
   (prompt, boards) = access.boards_to_rule_on(db, host, id, position)
   access.entries_to_rule_for(db, prompt, boards)
-    .map(it => NamedGroup { group: :entry(it), name: entries.name_of(db, prompt.source, it) })
+    .map(it => results.named_entry(db, prompt.source, it))
 }
 
 // Moves the answers that are spelled like `seen` to a group, or with none to a new one of their
@@ -47,10 +47,13 @@ export mutation regroup(
   seen.check_unchanged(answer)
 
   decision = decide_move(db, id, prompt, boards, position, answer, to)
+  (group, ruling_id) = match to {
+    some(chosen) => (copy chosen, tx.new_id())
+    none => group_names.new_group(edit tx)
+  }
 
-  // The results find what began a new group by the ruling whose id comes next after the group's.
-  boards[position].regroup(answer.spelling, to else :write_in(tx.new_id()))
-  save_ruling(edit db, edit tx, id, boards, position, decision)
+  boards[position].regroup(answer.spelling, group)
+  save_ruling(edit db, tx, id, ruling_id, boards, position, decision)
 }
 
 fn decide_move(
@@ -101,14 +104,15 @@ fn decide_move(
   }
 
   if answer.place == :grouped(group) { fail calls.invalid("That answer is already in that group.") }
-  if not saved.answers.any(other => other.place == :grouped(group)) {
+  joined = saved.answers.filter(it => it.place == :grouped(group))
+  if joined.is_empty() {
     :entry(entry_id) = group else fail calls.invalid("That group has been merged into another.")
     if not access.entries_to_rule_for(db, prompt, boards).has(entry_id) {
       fail calls.not_found("That isn't on this prompt's list.")
     }
   }
 
-  :counted_as(answer.text, results.group_name(db, round_id, saved, group))
+  :counted_as(answer.text, group_names.of(db, round_id, saved, group, joined))
 }
 
 // Settles whether a group is a right answer to a lone prompt, as when a fan knows better than the
@@ -132,23 +136,20 @@ export mutation set_accepted(
 
   boards[position].set_accepted(shown.group, is_accepted)
   decision: Decision = if is_accepted { :accepted(shown.name) } else { :rejected(shown.name) }
-  save_ruling(edit db, edit tx, id, boards, position, decision)
+  ruling_id = tx.new_id()
+  save_ruling(edit db, tx, id, ruling_id, boards, position, decision)
 }
 
 fn save_ruling(
   edit db: State,
-  edit tx: Tx,
+  tx: Tx,
   id: Str,
+  ruling_id: Str,
   take boards: List<Board>,
   position: Int,
   decision: Decision,
 ) {
   db.scores.put(id, scoring.scores_of(boards))
   db.boards.put(id, boards)
-  db.rulings.insert((id, tx.new_id()), Ruling {
-    host_id: tx.user_id,
-    at: tx.now,
-    position,
-    decision,
-  })
+  db.rulings.insert((id, ruling_id), Ruling { host_id: tx.user_id, at: tx.now, position, decision })
 }

@@ -1,7 +1,7 @@
 import calls { ExportCall }
 import tasks
 import test_tabs { BrowserTab, css }
-import server/scenarios { TestClient, becomes_true, kill, start, wait }
+import server/scenarios { TestClient, becomes_true, wait }
 import ./account { joined }
 import ./entries
 import ./closing
@@ -9,8 +9,11 @@ import ./main { play }
 import ./people { invited }
 import ./round { AnswerText }
 import ./helpers/clubs { host_with_cast, host_with_sample, member_on }
-import ./helpers/games { Asked, Game, accepting, answer_in, answered_game, closed_game, closed_game_of, counting_as, first_standings, game_among, group_in, moving, new_players }
-import ./helpers/playing { answer, cabin, on_anything, open_round }
+import ./helpers/games {
+  Game, accepting, answer_in, answered_game, closed_game, closed_game_of, counting_as,
+  first_standings, group_in, moving,
+}
+import ./helpers/playing { answer, on_anything, open_round }
 import ./helpers/screens { bars, standings_on }
 
 with scenarios
@@ -146,73 +149,6 @@ test "a ruling is saved once, with its scores, even if the server crashes or its
     same_call.send(move)
     expect game.standings() == "1 ann 7, 2 cy 5, 2 di 5, 2 ed 5, 5 bo 2"
     expect game.ann.send(Server.rulings.of_round(game.id)).size == 1
-  })
-}
-
-// ## The names of write-ins
-
-test "a group is shown, offered and recorded by its most given spelling" with test_tabs {
-  play(() => {
-    game = closed_game_of(host_with_cast(), on_anything, ["Mouse", "mouse", "House", "Rope"])
-    tab = game.host.open_tab("/rounds/{game.id}")
-    expect bars(tab, 1) == ["3 | Mouse | +5 each", "1 | Rope | No match"]
-    tab.click("Move “Rope” in prompt 1")
-    tab.click(css("[role=option]", text: "Mouse (3)"))
-    expect tab.texts(css(".rulings p")) == ["Admin counted “Rope” as Mouse."]
-  })
-}
-
-test "a host is asked to accept a group by its most given spelling" with test_tabs {
-  play(() => {
-    game = closed_game_of(host_with_cast(), cabin("Compass"), ["Sextant", "Sextant!", "Extant"])
-    tab = game.host.open_tab("/rounds/{game.id}")
-    tab.click("Accept Sextant in prompt 1")
-    expect tab.texts(css(".rulings p")) == ["Admin accepted Sextant."]
-  })
-}
-
-test "a group is called by the spelling that its typos are nearest to" {
-  play(() => {
-    game = closed_game_of(host_with_cast(), on_anything, [
-      "parrot", "parot", "parrott", "parret", "Lantern", "Lanern", "Lanterm",
-    ])
-    expect game.results().boards[0].groups.map(it => Text("{it.size} {it.name}"))
-      == ["4 parrot", "3 Lantern"]
-  })
-}
-
-test "of tied spellings, the one that began the group names it, and then the alphabet" {
-  play(() => {
-    game = closed_game_of(host_with_cast(), on_anything, ["parrot", "parot", "parrott", "Parret"])
-    expect game.groups() == ["4 +parrot for 5: parot parret parrot parrott"]
-    game.host.send(moving(game, 0, "parrot", none))
-    expect game.groups() == ["3 +parot for 5: parot parret parrott", "1 +parrot for 0: parrot"]
-
-    // A group that a host made was begun by the answer that they set apart.
-    game.host.send(moving(game, 0, "Parret", group_in(game, 0, "parrot").group))
-    expect game.groups() == ["2 +parot for 5: parot parrott", "2 +parrot for 5: parret parrot"]
-  })
-}
-
-test "each group that a host made is named by its own ruling, after a restart too" {
-  play(() => {
-    game = game_among(host_with_cast(), new_players(4), [
-      Asked { prompt: on_anything, texts: ["Tent", "Tents", "Tents", "Map"] },
-      Asked { prompt: on_anything, texts: ["Rope", "Ropes", "Ropes", "Axe"] },
-    ])
-
-    game.close_now()
-    game.host.send(moving(game, 0, "Tent", none))
-    game.host.send(moving(game, 1, "Rope", none))
-    game.host.send(moving(game, 0, "Map", group_in(game, 0, "Tent").group))
-    game.host.send(moving(game, 1, "Axe", group_in(game, 1, "Rope").group))
-    if each(false, true) {
-      kill()
-      start([])
-    }
-
-    expect game.groups(0) == ["2 +Tent for 5: map tent", "2 +Tents for 5: tents"]
-    expect game.groups(1) == ["2 +Rope for 5: axe rope", "2 +Ropes for 5: ropes"]
   })
 }
 
