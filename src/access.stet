@@ -42,9 +42,13 @@ pub fn check_list(db: State, list: Source) {
   if not has_list(db, list) { fail calls.not_found(no_such_list) }
 }
 
-// The entries on a list and their ids, in order of name.
-pub fn entries_on(db: State, list: Source) -> List<(Text, Entry)> {
-  listed = db.entries.all().to_list().filter(((_, it)) => it.list == list and not it.is_removed)
+// The entries on a list and their ids, in order of name. One that has been removed is left out,
+// unless a board in `or_named_in` names it.
+pub fn entries_on(db: State, list: Source, or_named_in: [Board] = []) -> List<(Text, Entry)> {
+  listed = db.entries.all().to_list().filter(((id, saved)) => {
+    saved.list == list and (not saved.is_removed or or_named_in.any(it => it.names_entry(id)))
+  })
+
   listed.sorted_by(((_, saved)) => reading.spelling_of(saved.name))
 }
 
@@ -55,26 +59,6 @@ pub fn listed_entry(db: State, id: Str) -> Entry {
   }
 
   fail calls.not_found("That entry is no longer on the list.")
-}
-
-// The ids of the entries that a host may count an answer to this prompt as. Its list may have
-// been deleted, and an entry removed if the round's `boards` name it.
-pub fn entries_to_rule_for(db: State, prompt: Prompt, boards: [Board]) -> List<Text> {
-  claim every id: Text { result.has(id) == may_rule_for(db, prompt, boards, id) }
-
-  if prompt.source is :anything { return prompt.own_list().map(it => Text(it.name)) }
-  offered = db.entries.all().to_list().filter(((id, saved)) => {
-    saved.list == prompt.source and (not saved.is_removed or boards.any(it => it.names_entry(id)))
-  })
-
-  offered.sorted_by(((_, saved)) => reading.spelling_of(saved.name)).map(((id, _)) => copy id)
-}
-
-pub spec fn may_rule_for(db: State, prompt: Prompt, boards: [Board], id: Text) -> Bool {
-  if prompt.source is :anything { return prompt.own_list().any(it => it.name == id) }
-  db.entries.row(id) is some(saved)
-    and saved.list == prompt.source
-    and (not saved.is_removed or boards.any(it => it.names_entry(id)))
 }
 
 // ## Rounds

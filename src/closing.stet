@@ -3,8 +3,8 @@ import server/backend { Staff, Tx }
 import server/jobs
 import ./access
 import ./board { Board }
-import ./entries
 import ./grouping { Typed }
+import ./prompt_lists
 import ./round { Prompt, Round }
 import ./scoring
 import ./state { database, State }
@@ -53,5 +53,5 @@ fn boards_for(db: State, id: Str, saved: Round) -> List<Board> {
 fn board_for(db: State, prompt: Prompt, typed: [Typed]) -> Board {
   claim db.keeps_to_list(result, prompt)
 
-  grouping.board_for(prompt, typed, entries.targets_for(db, prompt))
+  grouping.board_for(prompt, typed, prompt_lists.targets(db, prompt))
 }

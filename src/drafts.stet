@@ -2,9 +2,8 @@
 import calls { Edit, Seen }
 import server/backend { Staff, Tx }
 import ./access
-import ./entry { TakenNames }
-import ./pasting
-import ./round { Plan, Prompt, Round }
+import ./prompt_lists
+import ./round { Plan, Round }
 import ./state { State }
 
 export query next_title(_host: Staff, db: State) -> Text { "Week {db.rounds.size() + 1}" }
@@ -36,25 +35,8 @@ fn tidied(db: State, take plan: Plan) -> Plan {
 
   for i, edit prompt in plan.prompts {
     if not prompt.has_own_list() { prompt.own_lines = "" }
-    prompt.accepted = accepted_by(db, prompt, i + 1)
+    prompt.accepted = prompt_lists.ids_to_accept(db, prompt, i + 1)
   }
 
   plan
-}
-
-fn accepted_by(db: State, prompt: Prompt, number: Int) -> List<Text> {
-  if prompt.source is :anything {
-    pasting.check(prompt.own_lines, TakenNames([]), 50) catch bad {
-      fail calls.invalid("Prompt {number}, line {bad.number}: {bad.reason}")
-    }
-
-    return prompt.own_list().map(it => Text(it.name))
-  }
-
-  if not access.has_list(db, prompt.source) {
-    fail calls.invalid("The list for prompt {number} has been deleted.")
-  }
-
-  ids = access.entries_on(db, prompt.source).map(((id, _)) => copy id)
-  ids.filter(id => prompt.goal is :lone and prompt.accepted.has(id))
 }

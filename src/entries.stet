@@ -5,8 +5,8 @@ import ./access
 import ./entry { Entry, EntryName, Nicknames, Source, TakenNames }
 import ./matching { Target }
 import ./pasting
+import ./prompt_lists
 import ./reading { spelling_of }
-import ./round { Prompt }
 import ./state { State }
 
 pub data Names { name: EntryName, nicknames: Nicknames = [] }
@@ -37,26 +37,6 @@ pub fn targets(db: State, list: Source) -> List<Target> {
   access.entries_on(db, list).map(((id, saved)) => Target(id, saved))
 }
 
-// All that this prompt's answers are matched to.
-pub fn targets_for(db: State, prompt: Prompt) -> List<Target> {
-  claim every target in result {
-    if prompt.source is :anything {
-      prompt.own_list().any(it => it.name == target.id)
-    } else {
-      db.entries.row(target.id)?.list == prompt.source
-    }
-  }
-
-  if prompt.source is :anything { return prompt.own_list().map(it => Target(it.name, it)) }
-  targets(db, prompt.source)
-}
-
-// This also finds an entry that has been taken off its list.
-pub fn name_of(db: State, list: Source, id: Str) -> Text {
-  if list is :anything { return id }
-  db.entries.get(id)?.name else panic("an entry's row is never removed")
-}
-
 export query on_list(_user: User, db: State, list: Source) -> List<ListedMember> {
   access.check_list(db, list)
   var users_of = Map<Text, Int>()
@@ -73,7 +53,7 @@ export query on_list(_user: User, db: State, list: Source) -> List<ListedMember>
 // The names of the entries that this answer would be closest to if a round closed now.
 export query try_answer(_user: User, db: State, list: Source, answer: EntryName) -> List<Text> {
   access.check_list(db, list)
-  matching.closest_to_typed(answer, targets(db, list)).map(id => name_of(db, list, id))
+  matching.closest_to_typed(answer, targets(db, list)).map(id => prompt_lists.name_of(db, list, id))
 }
 
 export mutation add(_host: Staff, edit db: State, edit tx: Tx, list: Source, names: Names) -> Text {
@@ -88,11 +68,11 @@ export mutation add(_host: Staff, edit db: State, edit tx: Tx, list: Source, nam
 export mutation paste(_host: Staff, edit db: State, edit tx: Tx, list: Source, lines: Text) {
   access.check_list(db, list)
   if lines.is_blank() { fail calls.invalid("Enter at least one name.") }
-  pasting.check(lines, names_of(access.entries_on(db, list)), 500) catch bad {
+  pasted = pasting.new_entries(lines, list, names_of(access.entries_on(db, list)), 500) catch bad {
     fail calls.invalid("Line {bad.number}: {bad.reason}")
   }
 
-  for added in pasting.entries_in(lines, list) { db.entries.insert(tx.new_id(), added) }
+  for added in take pasted { db.entries.insert(tx.new_id(), added) }
 }
 
 export mutation update(_host: Staff, edit db: State, id: Text, change: Edit<Names>) -> Names {

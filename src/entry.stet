@@ -14,7 +14,7 @@ pub type ListName = Text
 pub data SavedList { name: ListName, is_deleted: Bool = false }
 
 // The list that an entry is on, or that a prompt is answered from. A prompt on anything has only
-// its own list, whose entries have no rows and use their names as ids.
+// its own list, as prompt_lists.stet explains.
 pub type Source = cast | list(id: Text) | anything
 
 pub data Entry {

@@ -4,7 +4,7 @@ import server/backend { Tx }
 import ./access
 import ./board { Answer, Board, Group }
 import ./counting { commonest_first }
-import ./entries
+import ./prompt_lists
 import ./state { State }
 
 spec fn times_given(spelling: Str, answers: [Answer]) -> Int {
@@ -26,7 +26,7 @@ pub fn of(db: State, round_id: Str, saved: Board, group: Group, answers: [Answer
   }
 
   match group {
-    :entry(id) => entries.name_of(db, saved.source, id)
+    :entry(id) => prompt_lists.name_of(db, saved.source, id)
     :write_in(id) => {
       spellings = answers.map(answer => copy answer.spelling)
       ranked = commonest_first(spellings, favorite: first_spelling(db, round_id, saved, id))

@@ -8,7 +8,9 @@ import ./entry { Source }
 import ./main { play }
 import ./round { Plan, Prompt }
 import ./rulings
-import ./helpers/clubs { host_with_cast, host_with_sample, list_named, member_on, names_on, new_list, new_ports }
+import ./helpers/clubs {
+  host_with_cast, host_with_sample, list_named, member_on, names_on, new_list, new_ports,
+}
 import ./helpers/games { Game, closed_game_of, counting_as, game_of, moving }
 import ./helpers/playing { open_round }
 import ./helpers/screens { bars }

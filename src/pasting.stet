@@ -6,31 +6,39 @@ import ./entry { Entry, EntryName, Nicknames, Source, TakenNames }
 // `number` counts from 1, and counts blank lines too.
 pub data BadLine { number: Int, reason: Text }
 
-// Fails at the first line that breaks a rule, repeats a name or is one entry more than `most`.
-pub fn check(text: Str, take taken: TakenNames, most: Int) {
-  var count = 0
+// Reads what a host has just typed. It fails at the first line that breaks a rule, repeats a name
+// or is one entry more than `most`.
+pub fn new_entries(text: Str, list: Source, take taken: TakenNames, most: Int) -> List<Entry> {
+  claim if succeeds {
+    every added in result { added.list == list }
+  }
+
+  var found = List<Entry>()
   for i, line in text.lines() {
     if line.is_blank() { continue }
     number = i + 1
-    count += 1
-    if count > most { fail BadLine { number, reason: "Keep to {most} entries." } }
-    (name, _) = names_on(line, number)
-    if taken.clash_with(name) is some(reason) { fail BadLine { number, reason } }
-    taken.add(name)
+    if found.size >= most { fail BadLine { number, reason: "Keep to {most} entries." } }
+    added = entry_on(line, number, list)
+    if taken.clash_with(added.name) is some(reason) { fail BadLine { number, reason } }
+    taken.add(added.name)
+    found.push(added)
   }
+
+  found
 }
 
-// The text has to have passed `check`.
-pub fn entries_in(text: Str, list: Source) -> List<Entry> {
-  claim every added in result { added.list == list }
+// Reads lines that were saved earlier. It doesn't look for repeats, since two names that differed
+// under an earlier release's rules may be spelled alike now.
+pub fn saved_entries(text: Str, list: Source) -> List<Entry> {
+  var found = List<Entry>()
+  for i, line in text.lines() {
+    if not line.is_blank() { found.push(entry_on(line, i + 1, list)) }
+  }
 
-  text.lines().filter(line => not line.is_blank()).map(line => {
-    (name, nicknames) = names_on(line, 0) catch _ { panic("each line was checked") }
-    Entry { name, nicknames, list }
-  })
+  found
 }
 
-fn names_on(line: Str, number: Int) -> (EntryName, Nicknames) {
+fn entry_on(line: Str, number: Int, list: Source) -> Entry {
   parts = line.split('|').list().map(part => unicode.trim(part))
   name = EntryName.of(parts[0])
     else fail BadLine { number, reason: "Enter a name of up to 60 characters." }
@@ -44,5 +52,5 @@ fn names_on(line: Str, number: Int) -> (EntryName, Nicknames) {
   }
 
   nicknames = Nicknames.of(others) else fail BadLine { number, reason: "Keep to 20 nicknames." }
-  (name, nicknames)
+  Entry { name, nicknames, list }
 }

@@ -1,7 +1,10 @@
 // Each entry's names, or else the message for the first bad line. The list has a Gull Rock.
 fn pasted(text: Str, most: Int = 500) -> Text {
-  check(text, TakenNames(["Gull Rock"]), most) catch bad { return "{bad.number}: {bad.reason}" }
-  entries_in(text, :cast).map(it => it.all_names().join("/")).join("; ")
+  added = new_entries(text, :cast, TakenNames(["Gull Rock"]), most) catch bad {
+    return "{bad.number}: {bad.reason}"
+  }
+
+  added.map(it => it.all_names().join("/")).join("; ")
 }
 
 test "blank lines, empty nicknames and spaces around a bar are skipped" {
@@ -36,10 +39,17 @@ test "any text is either refused or read, with an entry for each line that isn't
   lines: List<List<Text>>,
 ) {
   text = lines.map(parts => parts.join("|")).join("\n")
-  check(text, TakenNames([]), 500) catch bad {
+  added = new_entries(text, :cast, TakenNames([]), 500) catch bad {
     expect not text.lines()[bad.number - 1].is_blank()
     return
   }
 
-  expect entries_in(text, :cast).size == text.lines().count(line => not line.is_blank())
+  expect added.size == text.lines().count(line => not line.is_blank())
+  expect saved_entries(text, :cast) == added
+}
+
+test "saved lines are still read once two of their names have come to be spelled alike" {
+  expect pasted("Alien³\nAlien 3") == "2: Alien³ is already on the list."
+  expect saved_entries("Alien³\nAlien 3", :anything).map(it => Text(it.name))
+    == ["Alien³", "Alien 3"]
 }

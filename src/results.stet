@@ -5,10 +5,10 @@ import ./access
 import ./account
 import ./board { Answer, Board, Group, Place }
 import ./counting { commonest_first }
-import ./entries
 import ./entry { Source }
 import ./group_names
 import ./lists { NamedSource }
+import ./prompt_lists
 import ./round { Goal }
 import ./scoring
 import ./standings { Standing }
@@ -92,7 +92,7 @@ pub fn board_result(db: State, round_id: Str, saved: Board) -> BoardResult {
 }
 
 pub fn named_entry(db: State, source: Source, id: Str) -> NamedGroup {
-  NamedGroup { group: :entry(id), name: entries.name_of(db, source, id) }
+  NamedGroup { group: :entry(id), name: prompt_lists.name_of(db, source, id) }
 }
 
 fn ties_between(db: State, saved: Board, entry_ids: [Text], answers: [Answer]) -> List<Tie> {

@@ -14,7 +14,7 @@ pub type Question = Text
 pub type Goal = crowd | lone
 
 // `accepted` has the ids of the entries that are right answers to a lone prompt. If that's on
-// anything, they're the names in `own_lines`, which the host typed as for a paste.
+// anything, they're all of those in `own_lines`, which the host typed as for a paste.
 pub data Prompt {
   key id: Int,
   question: Question,
@@ -30,7 +30,8 @@ pub fn Prompt.own_list(self) -> List<Entry> {
   // So every answer to a crowd prompt on anything is a write-in.
   claim if @goal is :crowd { result.is_empty() }
 
-  if @has_own_list() { pasting.entries_in(@own_lines, :anything) } else { [] }
+  if not @has_own_list() { return [] }
+  pasting.saved_entries(@own_lines, :anything) catch _ { panic("a bad line is never saved") }
 }
 
 pub type Prompts = List<Prompt> where 1 <= it.size <= 12, "A round has from 1 to 12 prompts."

@@ -3,8 +3,8 @@ import unicode
 import server/backend { User }
 import ./access
 import ./account
-import ./entries
 import ./lists { NamedSource }
+import ./prompt_lists
 import ./round { Plan, Round, Stage }
 import ./state { State }
 
@@ -42,7 +42,7 @@ export query one(user: User, db: State, id: Text) -> Overview {
   shown = access.round_for(db, user, id)
   var accepted_names = Map<Text, Text>()
   for prompt in shown.plan.prompts {
-    for it in prompt.accepted { accepted_names[it] = entries.name_of(db, prompt.source, it) }
+    for it in prompt.accepted { accepted_names[it] = prompt_lists.name_of(db, prompt.source, it) }
   }
 
   players = access.player_ids(db, id)

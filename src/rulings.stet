@@ -5,6 +5,7 @@ import ./access
 import ./account
 import ./board { Board, Decision, Group, Ruling }
 import ./group_names
+import ./prompt_lists
 import ./results { GroupResult, NamedGroup, Spelled }
 import ./round { Prompt }
 import ./scoring
@@ -26,7 +27,7 @@ export query of_round(_user: User, db: State, id: Text) -> List<ShownRuling> {
 // The entries that an answer to the prompt at `position` may be counted as.
 export query entries_for(host: Staff, db: State, id: Text, position: Int) -> List<NamedGroup> {
   (prompt, boards) = access.boards_to_rule_on(db, host, id, position)
-  access.entries_to_rule_for(db, prompt, boards)
+  prompt_lists.ids_to_rule_for(db, prompt, boards)
     .map(it => results.named_entry(db, prompt.source, it))
 }
 
@@ -77,7 +78,7 @@ fn decide_move(
       )
     some(group) => answer.place != :grouped(group)
       and (boards[position].answers.any(other => other.place == :grouped(group))
-        or (group is :entry(id) and access.may_rule_for(db, prompt, boards, id)))
+        or (group is :entry(id) and prompt_lists.may_rule_for(db, prompt, boards, id)))
   }
 
   // What's accepted is a group, so a move that left a write-in in the same company could only
@@ -107,7 +108,7 @@ fn decide_move(
   joined = saved.answers.filter(it => it.place == :grouped(group))
   if joined.is_empty() {
     :entry(entry_id) = group else fail calls.invalid("That group has been merged into another.")
-    if not access.entries_to_rule_for(db, prompt, boards).has(entry_id) {
+    if not prompt_lists.ids_to_rule_for(db, prompt, boards).has(entry_id) {
       fail calls.not_found("That isn't on this prompt's list.")
     }
   }

@@ -6,6 +6,7 @@ import ./access
 import ./entries
 import ./entry { Entry, EntryName, Nicknames, Source }
 import ./matching { Target }
+import ./prompt_lists
 import ./reading { Reading }
 import ./round { AnswerText }
 import ./state { State }
@@ -83,7 +84,7 @@ export mutation add_nickname(_host: Staff, edit db: State, id: Text, text: Entry
   before = entries.targets(db, saved.list)
   matches = matching.closest_to_typed(text, before)
   if not matches.is_empty() {
-    names = matches.map(it => entries.name_of(db, saved.list, it))
+    names = matches.map(it => prompt_lists.name_of(db, saved.list, it))
     fail calls.invalid("“{text}” already matches {names.join(" or ")}.")
   }
 
