@@ -4,7 +4,7 @@ import ./reading { Reading, after_the, letters_of, numbers_in, spelling_of }
 import ./typos
 
 // An entry, as answers are compared with it. `readings` has one for each spelling that names it.
-// `bare` has just the `spelling_of` each name, without a leading word "the" or an ending.
+// `bare` has one for each name, without its first word if that's "the".
 pub data Target { id: Text, readings: List<Reading>, bare: List<Reading> }
 
 // A name is kept with its "the" too, so that a typo in that word is forgiven like any other.
@@ -13,17 +13,9 @@ pub fn Target.new(id: Str, named: Entry) -> Target {
   claim every name in named.all_names() { is_among(spelling_of(name), result.bare) }
 
   names = named.all_names()
-  both_ways = names.flat_map(name => readings_of(name))
-  bare = names.map(name => Reading { spelling: spelling_of(name) })
-  Target { id, readings: reading.pooled(both_ways).values(), bare }
-}
-
-fn readings_of(name: Str) -> List<Reading> {
-  endings = reading.endings_of(name)
-  [
-    Reading { spelling: spelling_of(name), endings },
-    Reading { spelling: letters_of(name), endings },
-  ]
+  bare = names.map(it => Reading { spelling: spelling_of(it), endings: reading.endings_of(it) })
+  whole = List.filled_by(names.size, i => Reading { ..bare[i], spelling: letters_of(names[i]) })
+  Target { id, readings: reading.pooled(bare + whole).values(), bare }
 }
 
 pub spec fn is_among(spelling: Str, readings: [Reading]) -> Bool {
@@ -40,7 +32,7 @@ pub spec fn Target.has_each_spelling(self) -> Bool {
 
 // The typos between an answer and the nearest of an entry's names, or none if there are too
 // many to forgive. The allowance depends only on the answer, so it favors no entry.
-pub fn Target.typos_from(self, answer: Reading) -> Int? {
+pub inline fn Target.typos_from(self, answer: Reading) -> Int? {
   spec most = typos.forgiven_in(answer.spelling)
 
   // An answer that has numbers is only ever near a name that has the same ones, or none.
@@ -63,17 +55,21 @@ pub fn Target.typos_from(self, answer: Reading) -> Int? {
   fewest_typos(answer, @readings)
 }
 
-fn fewest_typos(answer: Reading, names: [Reading]) -> Int? {
+// This and `typos_from` are inline so that the allowance is found once for a whole list.
+inline fn fewest_typos(answer: Reading, names: [Reading]) -> Int? {
   claim (result == 0) == is_among(answer.spelling, names)
   claim if result is some(count) { count >= 0 }
 
   most = typos.forgiven_in(answer.spelling)
-  counts = names.filter_map(name => {
-    count = try typos.between(answer.spelling, name.spelling, most)
-    if count == 0 or reading.numbers_agree_on_list(answer, name) { some(count) } else { none }
-  })
+  var fewest: Int? = none
+  for name in names {
+    count = typos.between(answer.spelling, name.spelling, most) else continue
+    if count == 0 or reading.numbers_agree_on_list(answer, name) {
+      fewest = min(count, fewest else count)
+    }
+  }
 
-  counts.min()
+  fewest
 }
 
 // The typos between a spelling and the nearest bare name on the list, if they can be forgiven. This
@@ -114,7 +110,11 @@ pub fn closest(answer: Reading, list: [Target]) -> List<Text> {
   list.filter(target => target.typos_from(answer) == fewest).map(target => target.id)
 }
 
-pub fn is_write_in(answer: Reading, list: [Target]) -> Bool { closest(answer, list).is_empty() }
+pub fn is_write_in(answer: Reading, list: [Target]) -> Bool {
+  claim result == closest(answer, list).is_empty()
+
+  list.all(target => target.typos_from(answer) is none)
+}
 
 pub spec fn has_only(ids: [Text], id: Text) -> Bool {
   ids.has(id) and every other in ids { other == id }

@@ -170,13 +170,16 @@ pub fn spelling_among(text: Str, list: [Target], given: [Text]) -> Text {
 // This goes by letters alone, since the spaces around a last number mustn't change a spelling.
 fn without_the(letters: Str, as_typed: Str, list: [Target], given: [Text]) -> Text {
   rest = after_the(letters) else return letters
-  (typos_with, typos_without) = (typos_to_names(letters, list), typos_to_names(rest, list))
+  typos_with = typos_to_names(letters, list)
   if as_typed == rest {
-    has_stray_space = typos_with == 0 and typos_without != 0  // as in "The resa"
+    has_stray_space = typos_with == 0 and typos_to_names(rest, list) != 0  // as in "The resa"
     return if has_stray_space { letters } else { rest }
   }
 
-  if typos_with is some(count) and count <= (typos_without else count) { return letters }
+  if typos_with is some(count) and count <= (typos_to_names(rest, list) else count) {
+    return letters
+  }
+
   is_unlisted = is_write_in(Reading { spelling: rest }, list)
     and is_write_in(Reading { spelling: letters }, list)
   if is_unlisted and not given.has(rest) { letters } else { rest }

@@ -3,18 +3,20 @@ import calls
 import fields
 import server/backend { Staff }
 import ./access
+import ./counting { counted }
 import ./entries
 import ./entry { Entry, EntryName, Nicknames, Source }
 import ./matching { Target }
 import ./prompt_lists
-import ./reading { Reading }
+import ./reading { Reading, letters_of }
 import ./round { AnswerText }
 import ./state { State }
-import ./typos { may_be_within }
+import ./typos
 
 const rounds_read = 8
 
-// Answers that are spelled alike. `text` is the commonest way that they were typed.
+// Answers that are spelled alike. `text` is the commonest way that they were typed, of those that
+// match nothing by themselves, and `count` counts every way.
 pub data Row { key text: EntryName, count: Int }
 
 pub Row is fields.Fields
@@ -101,67 +103,98 @@ fn as_name(answer: AnswerText) -> EntryName {
   EntryName.of(answer.trim()) else panic("a blank answer isn't saved")
 }
 
+// ## Making rows
+
+// One way of typing an answer, letter for letter, and how many times it was given.
+data Way { text: EntryName, times: Int }
+
 fn rows_of(texts: [EntryName], list: [Target]) -> List<Row> {
   claim every row in result { texts.has(row.text) }
   claim result.sum(row => row.count) <= texts.size
 
-  ways = in_order(counted(texts))
-  given = ways.map(way => reading.spelling_of(way.text))
-  fingerprints = list.map(target => target.readings.map(it => typos.fingerprint(it.spelling)))
-
-  // The commonest way of typing a spelling comes first, and so gives the row its text. But that has
-  // to match nothing by itself, or a host couldn't add it. "PartIII" may pass for "Part II".
-  var rows = Map<Text, Row>(), missed = Set<Text>()
-  for at, way in ways {
-    invariant every _, row in rows { texts.has(row.text) and row.count >= 0 }
-    invariant rows.values().sum(row => row.count) <= ways[..at].sum(it => it.count)
-
-    near = entries_near(way.text, list, fingerprints)
-    spelling = reading.spelling_among(way.text, near, given)
-    edit row = rows.get_or_insert(spelling, Row { text: way.text, count: 0 })
-    row.count += way.count
-    if missed.has(spelling) { continue }
-    if matching.is_write_in(Reading { spelling, endings: reading.endings_of(way.text) }, near) {
-      missed.add(spelling)
-      row.text = way.text
-    }
+  sieve = Sieve(list)
+  var rows = List<Row>()
+  for spelling, ways in by_spelling(ways_of(texts), sieve) {
+    if row_for(spelling, ways, sieve) is some(row) { rows.push(row) }
   }
 
-  rows.retain((spelling, _) => missed.has(spelling))
-  in_order(rows.values())
+  rows.sorted_by(row => rank(row.text, row.count))
 }
 
-fn counted(texts: [EntryName]) -> List<Row> {
-  claim every row in result { texts.has(row.text) and row.count > 0 }
-  claim result.sum(row => row.count) == texts.size
+// The commonest comes first.
+fn ways_of(texts: [EntryName]) -> List<Way> {
+  claim every way in result { texts.has(way.text) and way.times > 0 }
+  claim result.sum(way => way.times) == texts.size
 
-  var counts = Map<EntryName, Int>()
-  for text in texts { counts.get_or_insert(text, 0) += 1 }
-  counts.map((text, count) => Row { text, count })
-}
-
-// Leaves out most of the entries that an answer is far from, with or without a leading "the". The
-// rows are found again after each save in the club, and matching eight rounds' answers to every
-// name would take seconds.
-fn entries_near(text: Str, list: [Target], fingerprints: [List<u64>]) -> List<Target> {
-  letters = reading.letters_of(text)
-  most = typos.forgiven_in(letters)
-  whole = typos.fingerprint(letters)
-  rest = typos.fingerprint(reading.after_the(letters) else letters)
-  var near = List<Target>()
-  for i, names in fingerprints {
-    may_match = names.any(it => may_be_within(it, whole, most) or may_be_within(it, rest, most))
-    if may_match { near.push(list[i]) }
-  }
-
-  near
+  ways = counted(texts).map((text, times) => Way { text, times })
+  ways.sorted_by(way => rank(way.text, way.times))
 }
 
 // The most given comes first. Ties go by the letters, or else "Zed" would come before "ant".
-fn in_order(rows: [Row]) -> List<Row> {
-  claim every row in result { rows.has(row) }
-  claim result.sum(row => row.count) == rows.sum(row => row.count)
+fn rank(text: Str, count: Int) -> (Int, Text, Text) { (-count, letters_of(text), Text(text)) }
 
-  keyed = rows.map(row => (-row.count, reading.letters_of(row.text), copy row.text))
-  keyed.sorted().map(((count, _, text)) => Row { text, count: -count })
+// Gathers the ways that are spelled alike, and keeps their order.
+fn by_spelling(ways: [Way], sieve: Sieve) -> Map<Text, List<Way>> {
+  given = ways.map(way => reading.spelling_of(way.text))
+  var alike = Map<Text, List<Way>>()
+  for way in ways {
+    alike.get_or_insert(sieve.spelling_among(way.text, given), []).push(way)
+  }
+
+  alike
+}
+
+// A host can only add a text that matches nothing by itself, so it's none if every way matches.
+// Some may and others not, since "PartIII" passes for "Part II" and "Part III" doesn't.
+fn row_for(spelling: Str, ways: [Way], sieve: Sieve) -> Row? {
+  near = sieve.near([spelling])
+  shown = try ways.first_where(way => {
+    matching.is_write_in(Reading { spelling, endings: reading.endings_of(way.text) }, near)
+  })
+
+  Row { text: shown.text, count: ways.sum(way => way.times) }
+}
+
+// ## Leaving out distant entries
+// The rows are found again after each save in the club, and matching eight rounds' answers to every
+// name would take seconds.
+
+// `by_length` has the fingerprint of each spelling on the list, and the position of its entry.
+type Sieve { list: [Target], by_length: Map<Int, List<(u64, Int)>> }
+
+fn Sieve.new(list: [Target]) -> Sieve {
+  var by_length = Map<Int, List<(u64, Int)>>()
+  for at, target in list {
+    for name in target.readings {
+      edit same_length = by_length.get_or_insert(name.spelling.char_count(), [])
+      same_length.push((typos.fingerprint(name.spelling), at))
+    }
+  }
+
+  Sieve { list, by_length }
+}
+
+// It has every entry that one of these spellings could match, and few others.
+fn Sieve.near(self, spellings: [Str]) -> List<Target> {
+  var positions = Set<Int>()
+  for spelling in spellings {
+    (mine, most) = (typos.fingerprint(spelling), typos.forgiven_in(spelling))
+    for length in spelling.char_count() - most..=spelling.char_count() + most {
+      fingerprints = @by_length.get(length) else continue
+      for (theirs, at) in fingerprints {
+        if typos.may_be_within(mine, theirs, most) { positions.add(at) }
+      }
+    }
+  }
+
+  var near = List<Target>()
+  for at in positions { near.push(@list[at]) }
+  near
+}
+
+// The list only has a say in a spelling whose letters begin with "the".
+fn Sieve.spelling_among(self, text: Str, given: [Text]) -> Text {
+  letters = letters_of(text)
+  rest = reading.after_the(letters) else return letters
+  reading.spelling_among(text, @near([letters, rest]), given)
 }

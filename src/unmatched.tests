@@ -77,7 +77,7 @@ fn targets_of(list: [Entry]) -> List<Target> {
   List.filled_by(list.size, i => Target("{i}", list[i]))
 }
 
-// The ticket's rule, with no shortcuts: close one prompt that got every answer, and count its
+// NOTES.md's rule, with no shortcuts: close one prompt that got every answer, and count its
 // write-ins by their spelling. A row's text has to be one that a host could add.
 fn plain_rows(texts: [EntryName], list: [Target]) -> List<Row> {
   typed = texts.map(text => grouping.Typed { player_id: "", text })
