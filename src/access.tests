@@ -162,7 +162,7 @@ test "neither another player nor a host can tell what someone has answered in an
 
 fn remove_cast(host: TestClient) {
   for listed in host.send(Server.entries.on_list(:cast)) {
-    host.send(Server.entries.remove(Seen.of(listed.member)))
+    host.send(Server.entries.remove(Seen.of(listed.entry)))
   }
 }
 
@@ -172,8 +172,8 @@ fn pry(outsiders: [TestClient], id: Str) {
   (admin, _) = (signed_in("admin"), joined("forgetful"))
   closes = if admin.send(Server.rounds.one(id)).stage is :open(at) { at } else { Clock.now() }
   listed = admin.send(Server.entries.on_list(:cast))
-    .first_where(it => it.member.names.name == "Pip Tolliver")
-  group = Group.entry(listed?.member.id else "pip")
+    .first_where(it => it.entry.names.name == "Pip Tolliver")
+  group = Group.entry(listed?.entry.id else "pip")
   spelled = Spelled { spelling: "pip", text: "Pip", place: :grouped(group), players: [] }
   shown = GroupResult {
     group,
@@ -190,7 +190,7 @@ fn pry(outsiders: [TestClient], id: Str) {
     _ = outsider.post_call(Server.schedule.move_closing(id, Edit.of(closes, closes + 1h)))
     _ = outsider.post_call(Server.rulings.entries_for(id, 0))
     _ = outsider.post_call(Server.sample.load())
-    _ = outsider.post_call(Server.unmatched.add_nickname(listed?.member.id else "pip", "Compass"))
+    _ = outsider.post_call(Server.unmatched.add_nickname(listed?.entry.id else "pip", "Compass"))
     for list in [entry.Source.cast, :anything, :list(id)] {
       _ = outsider.post_call(Server.entries.on_list(list))
       _ = outsider.post_call(Server.unmatched.on_list(list))

@@ -12,7 +12,7 @@ import ./people { invited }
 import ./results { Results }
 import ./round { AnswerText, Plan, Prompt, Prompts, Sheet }
 import ./schedule
-import ./helpers/clubs { host_with_cast, member_on }
+import ./helpers/clubs { entry_on, host_with_cast }
 import ./helpers/games { Game, answered_game, closed_game, first_standings }
 import ./helpers/playing { answer, answering, open_round }
 
@@ -77,7 +77,7 @@ test "changing the cast after closing changes no result" {
   play(() => {
     game = closed_game()
     at_closing = game.results()
-    game.host.send(Server.entries.remove(Seen.of(member_on(game.host, :cast, "Mira Quill"))))
+    game.host.send(Server.entries.remove(Seen.of(entry_on(game.host, :cast, "Mira Quill"))))
     _ = game.host.send(Server.entries.add(:cast, entries.Names { name: "Mora" }))
     expect game.results() == at_closing
   })

@@ -6,7 +6,7 @@ import ./lists
 import ./main { play }
 import ./round { Prompt }
 import ./rounds
-import ./helpers/clubs { host_with_cast, list_named, member_on, new_ports }
+import ./helpers/clubs { entry_on, host_with_cast, list_named, new_ports }
 import ./helpers/playing { two_prompts }
 
 with scenarios
@@ -48,7 +48,7 @@ test "a draft has each prompt once, and accepts only characters who are in the c
 
     plan.prompts[1].id = 1
     expect host.send(Server.drafts.create(plan)) fails e and e.message.contains("same prompt twice")
-    expect host.send(Server.entries.remove(Seen.of(member_on(host, :cast, "Pip Tolliver")))) fails e
+    expect host.send(Server.entries.remove(Seen.of(entry_on(host, :cast, "Pip Tolliver")))) fails e
       and e.message == "They're an accepted answer in “Week 1”, which hasn't closed."
   })
 }

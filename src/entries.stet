@@ -1,5 +1,6 @@
 // The entries on each list and their nicknames, which the hosts keep.
 import calls { Edit, Seen }
+import json { Json }
 import server/backend { Staff, Tx, User }
 import ./access
 import ./entry { Entry, EntryName, Nicknames, Source, TakenNames }
@@ -10,13 +11,16 @@ import ./reading { spelling_of }
 import ./state { State }
 
 pub data Names { name: EntryName, nicknames: Nicknames = [] }
-pub data Member { key id: Text, names: Names }
+pub data ShownEntry { key id: Text, names: Names }
 
 // `shared` has those of the names that another entry on the list goes by too.
-pub data ListedMember { member: Member, shared: List<EntryName> }
+pub data ListedEntry { entry: ShownEntry, shared: List<EntryName> }
 
-fn Member.new(id: Str, saved: Entry) -> Member {
-  Member { id, names: Names { name: saved.name, nicknames: saved.nicknames } }
+// A tab that was opened under an earlier release still reads it by that name.
+pub ListedEntry is Json { entry as "member" }
+
+fn ShownEntry.new(id: Str, saved: Entry) -> ShownEntry {
+  ShownEntry { id, names: Names { name: saved.name, nicknames: saved.nicknames } }
 }
 
 pub fn targets(db: State, list: Source) -> List<Target> {
@@ -37,15 +41,15 @@ pub fn targets(db: State, list: Source) -> List<Target> {
   access.entries_on(db, list).map(((id, saved)) => Target(id, saved))
 }
 
-export query on_list(_user: User, db: State, list: Source) -> List<ListedMember> {
+export query on_list(_user: User, db: State, list: Source) -> List<ListedEntry> {
   access.check_list(db, list)
   var users_of = Map<Text, Int>()
   for target in targets(db, list) {
     for name in target.readings { users_of.get_or_insert(name.spelling, 0) += 1 }
   }
 
-  access.entries_on(db, list).map(((id, saved)) => ListedMember {
-    member: Member(id, saved),
+  access.entries_on(db, list).map(((id, saved)) => ListedEntry {
+    entry: ShownEntry(id, saved),
     shared: saved.all_names().filter(name => users_of.get(spelling_of(name)) != 1),
   })
 }
@@ -77,16 +81,16 @@ export mutation paste(_host: Staff, edit db: State, edit tx: Tx, list: Source, l
 
 export mutation update(_host: Staff, edit db: State, id: Text, change: Edit<Names>) -> Names {
   saved = access.listed_entry(db, id)
-  names = change.over(Member(id, saved).names)
+  names = change.over(ShownEntry(id, saved).names)
   check_name_is_free(db, saved.list, id, names.name)
   db.entries.put(id, Entry { ..saved, name: names.name, nicknames: names.nicknames })
   names
 }
 
-export mutation remove(_host: Staff, edit db: State, seen: Seen<Member>) {
+export mutation remove(_host: Staff, edit db: State, seen: Seen<ShownEntry>) {
   id = seen.value.id
   saved = access.listed_entry(db, id)
-  seen.check_unchanged(Member(id, saved))
+  seen.check_unchanged(ShownEntry(id, saved))
   check_not_accepted(db, saved.list, id)
   db.entries.put(id, Entry { ..saved, is_removed: true })
 }

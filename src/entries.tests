@@ -2,7 +2,7 @@ import test_tabs { css }
 import server/scenarios { TestClient, anonymous, wait }
 import ./account { joined, signed_in }
 import ./main { play }
-import ./helpers/clubs { host_with_cast, member_on }
+import ./helpers/clubs { entry_on, host_with_cast }
 
 with scenarios
 
@@ -13,6 +13,12 @@ test "a new club has no cast, and a visitor can't ask for it" with test_tabs {
   })
 }
 
+test "an entry is sent under the name that an earlier release's open tab reads" {
+  play(() => {
+    expect host_with_cast().post_call(Server.entries.on_list(:cast)).contains(`"member":{"id":`)
+  })
+}
+
 test "a host adds, edits and removes a character" with test_tabs {
   play(() => {
     tab = signed_in("admin").open_tab("/cast")
@@ -20,14 +26,14 @@ test "a host adds, edits and removes a character" with test_tabs {
     tab.type("Name", "Pip")
     tab.type("Nicknames", "Squeak, Cabin Boy")
     tab.click("Save")
-    expect tab.texts(css(".cast .badge")) == ["Squeak", "Cabin Boy"]
+    expect tab.texts(css(".entry-cards .badge")) == ["Squeak", "Cabin Boy"]
 
     tab.click("Edit Pip")
     tab.type("Name", "Pip Tolliver")
     tab.type("Nicknames", "Pip,")
     tab.click("Save")
-    expect tab.texts(css(".cast h2")) == ["Pip Tolliver"]
-    expect tab.texts(css(".cast .badge")) == ["Squeak", "Cabin Boy", "Pip"]
+    expect tab.texts(css(".entry-cards h2")) == ["Pip Tolliver"]
+    expect tab.texts(css(".entry-cards .badge")) == ["Squeak", "Cabin Boy", "Pip"]
 
     tab.click("Remove Pip Tolliver")
     tab.click("Remove")
@@ -52,7 +58,8 @@ test "a player reads the cast in order, and tries answers against it" with test_
   play(() => {
     _ = host_with_cast()
     tab = joined("ann").open_tab("/cast")
-    expect tab.texts(css(".cast h2")) == ["Barnacle", "Mara Quill", "Mira Quill", "Pip Tolliver"]
+    expect tab.texts(css(".entry-cards h2"))
+      == ["Barnacle", "Mara Quill", "Mira Quill", "Pip Tolliver"]
     expect tab.texts(css(".badge.warning")) == ["Quill (shared)", "Quill (shared)"]
     expect tab.texts(css("main button")) == ["Cast"]  // That's its tab.
     for (answer, verdict) in [
@@ -78,7 +85,7 @@ test "two characters can't have names that differ only in their spaces" {
 
 test "the server doesn't let a player change the cast" {
   play(() => {
-    (pip, ann) = (member_on(host_with_cast(), :cast, "Pip Tolliver"), joined("ann"))
+    (pip, ann) = (entry_on(host_with_cast(), :cast, "Pip Tolliver"), joined("ann"))
     renaming = Edit.of(pip.names, Names { name: "Ann" })
     expect ann.send(Server.entries.add(:cast, Names { name: "Ann" })) fails e
       and e.kind is :forbidden
@@ -90,7 +97,7 @@ test "the server doesn't let a player change the cast" {
 test "a screen that's out of date can't undo an edit to a character" {
   play(() => {
     host = host_with_cast()
-    pip = member_on(host, :cast, "Pip Tolliver")
+    pip = entry_on(host, :cast, "Pip Tolliver")
     _ = host.send(Server.entries.update(pip.id, Edit.of(pip.names, Names { name: "Philip" })))
     late_edit = Server.entries.update(pip.id, Edit.of(pip.names, Names { name: "Pippin" }))
     expect host.send(late_edit) fails e and e.code == "changed_elsewhere"

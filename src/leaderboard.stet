@@ -1,5 +1,6 @@
 // Adds up the closed rounds.
 import fields
+import json { Json }
 import server/backend { User }
 import ./access
 import ./scoring { Scores }
@@ -11,24 +12,27 @@ pub type Span = all_time | last_four
 
 // `latest` is their points in the last round, if they played it. `climb` is how many ranks that
 // round moved them up, if they had a rank before it.
-pub data Entry { standing: Standing, played: Int, wins: Int, latest: Int?, climb: Int? }
+pub data PlayerLine { standing: Standing, played: Int, wins: Int, latest: Int?, climb: Int? }
 
-pub Entry is fields.Fields
+pub PlayerLine is fields.Fields
 
-pub data Leaderboard { entries: List<Entry>, round_count: Int, waiting: Int }
+pub data Leaderboard { lines: List<PlayerLine>, round_count: Int, waiting: Int }
+
+// A tab that was opened under an earlier release still reads them by that name.
+pub Leaderboard is Json { lines as "entries" }
 
 export query over(_user: User, db: State, span: Span) -> Leaderboard {
   claim succeeds
   claim if succeeds and span is :all_time {
-    every entry in result.entries {
-      entry.standing.points == access.saved_total(db, entry.standing.player_id)
+    every line in result.lines {
+      line.standing.points == access.saved_total(db, line.standing.player_id)
     }
   }
 
   // Nobody who has scored is left off.
   claim if succeeds and span is :all_time {
     every id: Text {
-      access.saved_total(db, id) == 0 or result.entries.any(entry => entry.standing.player_id == id)
+      access.saved_total(db, id) == 0 or result.lines.any(line => line.standing.player_id == id)
     }
   }
 
@@ -36,9 +40,9 @@ export query over(_user: User, db: State, span: Span) -> Leaderboard {
   counted = within(span, history)
   earlier_totals = totals_of(within(span, history[..max(0, history.size - 1)]))
   winners = counted.flat_map(scores => scores.winners())
-  entries = standings.ranked(db, totals_of(counted)).map(standing => {
+  lines = standings.ranked(db, totals_of(counted)).map(standing => {
     id = standing.player_id
-    Entry {
+    PlayerLine {
       standing,
       played: counted.count(scores => scores.points.has(id)),
       wins: winners.count(winner => winner == id),
@@ -47,7 +51,7 @@ export query over(_user: User, db: State, span: Span) -> Leaderboard {
     }
   })
 
-  Leaderboard { entries, round_count: counted.size, waiting: counted.sum(scores => scores.waiting) }
+  Leaderboard { lines, round_count: counted.size, waiting: counted.sum(scores => scores.waiting) }
 }
 
 fn within(span: Span, history: [Scores]) -> [Scores] {

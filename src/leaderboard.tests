@@ -28,6 +28,12 @@ test "the leaderboard is empty at first, and hidden from visitors" {
   })
 }
 
+test "the lines are sent under the name that an earlier release's open tab reads" {
+  play(() => {
+    expect joined("ann").post_call(Server.leaderboard.over(:all_time)).contains(`"entries":[]`)
+  })
+}
+
 test "the leaderboard adds up the closed rounds, and follows a ruling on an old one" {
   play(() => {
     game = closed_game()
@@ -80,7 +86,7 @@ test "of two rounds that close together, the list and the leaderboard take the s
     ids = List.filled_by(2, _ => open_round(host, closes: closes))
     answer(ann, ids[1], ["Pip", "Mara"])
     wait(61m)
-    expect ann.send(Server.leaderboard.over(:all_time)).entries[0].latest == 5
+    expect ann.send(Server.leaderboard.over(:all_time)).lines[0].latest == 5
     expect ann.send(Server.rounds.list())[0].points == 5
   })
 }
@@ -101,7 +107,7 @@ test "the leaderboard's last four rounds are the first four in the list" (days: 
   }
 
   ann = backend.fake_user("ann")
-  (listed, entry) = (rounds.list(ann, db), over(ann, db, :last_four).entries[0])
-  expect entry.latest == listed[0].points
-  expect entry.standing.points == listed[..4].sum(it => it.points else 0)
+  (listed, line) = (rounds.list(ann, db), over(ann, db, :last_four).lines[0])
+  expect line.latest == listed[0].points
+  expect line.standing.points == listed[..4].sum(it => it.points else 0)
 }

@@ -9,7 +9,7 @@ import ./main { play }
 import ./round { Plan, Prompt }
 import ./rulings
 import ./helpers/clubs {
-  host_with_cast, host_with_sample, list_named, member_on, names_on, new_list, new_ports,
+  entry_on, host_with_cast, host_with_sample, list_named, names_on, new_list, new_ports,
 }
 import ./helpers/games { Game, closed_game_of, counting_as, game_of, moving }
 import ./helpers/playing { open_round }
@@ -74,7 +74,7 @@ test "only a host changes a list, and nobody changes one that's deleted" {
         client.post_call(Server.entries.add(ships, Names { name: "Tern" })),
         client.post_call(Server.entries.paste(ships, "Tern")),
         client.post_call(Server.entries.update(id, Edit.of(names, Names { name: "Tern" }))),
-        client.post_call(Server.entries.remove(Seen.of(entries.Member { id, names }))),
+        client.post_call(Server.entries.remove(Seen.of(entries.ShownEntry { id, names }))),
       ].all(reply => reply.status() == status)
     }
   })
@@ -137,7 +137,7 @@ test "a prompt's answers are matched to its list alone, and a host can't move on
 test "a list can't be deleted until its rounds have closed, and they can be ruled on afterward" {
   play(() => {
     (game, ports) = ports_game()
-    (host, north) = (copy game.host, member_on(game.host, ports, "North Light"))
+    (host, north) = (copy game.host, entry_on(game.host, ports, "North Light"))
     deleting = Server.lists.delete(Seen.of(list_named(host, "Ports")))
     expect host.send(deleting) fails e
       and e.message == "That list is used in “Shore leave”, which hasn't closed."
@@ -164,7 +164,7 @@ test "a list counts as it is at closing, and a removed entry is ruled for only i
   play(() => {
     (game, ports) = ports_game()
     host = copy game.host
-    (bay, south) = (member_on(host, ports, "Barnacle Bay"), member_on(host, ports, "South Light"))
+    (bay, south) = (entry_on(host, ports, "Barnacle Bay"), entry_on(host, ports, "South Light"))
     host.send(Server.entries.remove(Seen.of(bay)))
     host.send(Server.entries.paste(ports, "Pip's Landing | Pip"))
     game.close_now()
@@ -207,7 +207,7 @@ test "episodes are told apart by their numbers, and from the cast" {
       "1 Hello, Sailor or The Pilot: episode",
     ]
     expect game.results().boards[0].groups[1].group
-      == :entry(member_on(host, episodes, "Barnacle").id)
+      == :entry(entry_on(host, episodes, "Barnacle").id)
 
     host.send(Server.entries.paste(:cast, "Guard 1"))
     expect host.send(Server.entries.try_answer(:cast, "Guard 2")).is_empty()
@@ -244,7 +244,7 @@ test "a lone prompt accepts only entries of its own list, which then can't be re
   play(() => {
     host = host_with_cast()
     ports = new_ports(host)
-    (pip, rock) = (member_on(host, :cast, "Pip Tolliver"), member_on(host, ports, "Gull Rock"))
+    (pip, rock) = (entry_on(host, :cast, "Pip Tolliver"), entry_on(host, ports, "Gull Rock"))
     prompt = Prompt {
       id: 1,
       question: "A rock?",
@@ -301,7 +301,7 @@ test "a paste that repeats a name adds nothing, and its text stays to be mended"
     expect tab.value("Entries") == "Skull Cove\n\nthe gull rock"
     tab.type("Entries", "Skull Cove")
     tab.click("Add all")
-    expect tab.texts(css(".cast h2"))
+    expect tab.texts(css(".entry-cards h2"))
       == ["Barnacle Bay", "Gull Rock", "North Light", "Skull Cove", "South Light"]
   })
 }
@@ -323,7 +323,7 @@ test "a host makes a list, adds to it, renames it and deletes it" with test_tabs
     tab.click("Rename list")
     tab.type("Name", "Ships")
     tab.click("Save")
-    expect tab.texts(css("[role=tab], h1, .cast h2")) == ["Cast", "Ships", "Ships", "Petrel"]
+    expect tab.texts(css("[role=tab], h1, .entry-cards h2")) == ["Cast", "Ships", "Ships", "Petrel"]
 
     tab.click("Delete list")
     tab.click("Delete")
@@ -340,7 +340,7 @@ test "a player reads every list, and tries an answer against each" with test_tab
     expect tab.texts(css("main button")) == ["Cast", "episodes", "Ships"]
     tab.click("Ships")
     tab.reload()
-    expect tab.texts(css(".cast h2")) == ["Petrel"] and tab.count(css("main button")) == 3
+    expect tab.texts(css(".entry-cards h2")) == ["Petrel"] and tab.count(css("main button")) == 3
     for (answer, verdict) in [
       ("the petrol", "Counts as Petrel."),
       ("Pip", "Nothing on the list. It would be a write-in."),

@@ -43,8 +43,8 @@ test "a club that was saved before there were lists keeps everything" with scena
     (host, ann) = (after_reset("admin"), after_reset("ann"))
     [draft, open, closed] = host.send(Server.rounds.list()) else panic("it has three rounds")
     tab = ann.open_tab("/cast")
-    expect tab.texts(css(".cast h2")) == ["Mara Quill", "Mira Quill", "Pip Tolliver"]
-    expect tab.texts(css(".cast .badge")) == ["Mara", "The Captain", "Mira", "Pip"]
+    expect tab.texts(css(".entry-cards h2")) == ["Mara Quill", "Mira Quill", "Pip Tolliver"]
+    expect tab.texts(css(".entry-cards .badge")) == ["Mara", "The Captain", "Mira", "Pip"]
     expect host.open_tab("/rounds/{draft.id}").is_visible("Accepted: Mara Quill and Pip Tolliver")
     for summary in [draft, open, closed] {
       expect host.send(Server.rounds.one(summary.id)).sources.all(it => it.source is :cast)

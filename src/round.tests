@@ -7,10 +7,8 @@ import ./entries { Names }
 import ./main { play }
 import ./rounds
 import ./rulings
-import ./helpers/clubs { host_with_cast, host_with_sample, member_on, new_ports }
-import ./helpers/games {
-  Asked, accepting, closed_game_of, counting_as, game_among, game_of, moving, new_players,
-}
+import ./helpers/clubs { entry_on, host_with_cast, host_with_sample, new_ports }
+import ./helpers/games { Asked, accepting, closed_game_of, counting_as, game_among, game_of, moving, new_players }
 import ./helpers/playing { cabin, posting }
 
 with scenarios
@@ -70,7 +68,7 @@ test "a host rules for any answer that they typed, even one that they've rejecte
     game.host.send(moving(game, 0, "Rum", none))
     offered = game.host.send(Server.rulings.entries_for(game.id, 0))
     expect offered.map(it => copy it.name) == ["Red Lamp", "Oil Lamp", "Rum"]
-    for id in ["Lamp", member_on(game.host, :cast, "Barnacle").id] {
+    for id in ["Lamp", entry_on(game.host, :cast, "Barnacle").id] {
       expect game.host.send(moving(game, 0, "lamp", :entry(id))) fails e and e.kind is :not_found
     }
 
@@ -107,7 +105,7 @@ test "a host types from 1 to 50 accepted answers, under the rules for a paste" {
       and e.message == "Prompt 1, line 3: Barnacle is already on the list."
 
     // An id from the cast is no accepted answer here.
-    pip = member_on(host, :cast, "Pip Tolliver")
+    pip = entry_on(host, :cast, "Pip Tolliver")
     expect host.send(posting(host, drafted(host, Prompt {
       ..cabin(" \n"),
       accepted: [pip.id],

@@ -42,7 +42,9 @@ export query one(user: User, db: State, id: Text) -> Overview {
   shown = access.round_for(db, user, id)
   var accepted_names = Map<Text, Text>()
   for prompt in shown.plan.prompts {
-    for it in prompt.accepted { accepted_names[it] = prompt_lists.name_of(db, prompt.source, it) }
+    for it in prompt.accepted {
+      accepted_names[it] = prompt_lists.name_of(db, prompt.source, it)
+    }
   }
 
   players = access.player_ids(db, id)

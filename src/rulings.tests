@@ -8,11 +8,8 @@ import ./closing
 import ./main { play }
 import ./people { invited }
 import ./round { AnswerText }
-import ./helpers/clubs { host_with_cast, host_with_sample, member_on }
-import ./helpers/games {
-  Game, accepting, answer_in, answered_game, closed_game, closed_game_of, counting_as,
-  first_standings, group_in, moving,
-}
+import ./helpers/clubs { entry_on, host_with_cast, host_with_sample }
+import ./helpers/games { Game, accepting, answer_in, answered_game, closed_game, closed_game_of, counting_as, first_standings, group_in, moving }
 import ./helpers/playing { answer, on_anything, open_round }
 import ./helpers/screens { bars, standings_on }
 
@@ -210,7 +207,7 @@ test "a host can rule for a character who has been taken off the list since clos
     game = closed_game()
     game.host.send(moving(game, 1, "the captian", none))
     for name in ["Mara Quill", "Mira Quill"] {
-      game.host.send(Server.entries.remove(Seen.of(member_on(game.host, :cast, name))))
+      game.host.send(Server.entries.remove(Seen.of(entry_on(game.host, :cast, name))))
     }
 
     tab = game.host.open_tab("/rounds/{game.id}")
@@ -234,7 +231,7 @@ fn is_offered_own_group(tab: BrowserTab, text: Str) -> Bool {
 }
 
 fn only_pip(host: TestClient) -> Prompt {
-  pip = member_on(host, :cast, "Pip Tolliver")
+  pip = entry_on(host, :cast, "Pip Tolliver")
   Prompt { id: 1, question: "Who?", goal: :lone, accepted: [pip.id] }
 }
 

@@ -4,7 +4,7 @@ import server/scenarios { wait }
 import ./account { join_by_form, joined, signed_in }
 import ./main { play }
 import ./entries
-import ./helpers/clubs { list_named, member_on, new_list }
+import ./helpers/clubs { entry_on, list_named, new_list }
 import ./helpers/screens { bars, rows_on, standings_on }
 
 test "a host loads the sample once, and can post it as it is" with scenarios, test_tabs {
@@ -74,7 +74,7 @@ test "a first round is played, ruled on and added up, and new names change no sc
     expect rows_on(desk, "tbody .name, tbody td:is(:nth-child(1), :nth-child(3))", 3)
       == ["1 | Ann | 5", "1 | Bo | 5", "1 | Cy | 5", "1 | Di | 5"]
 
-    mara = member_on(host, :cast, "Mara Quill")
+    mara = entry_on(host, :cast, "Mara Quill")
     renamed = entries.Names { ..mara.names, name: "Mara Quille" }
     _ = host.send(Server.entries.update(mara.id, Edit.of(mara.names, renamed)))
     _ = host.send(Server.account.rename(Edit.of(host.send(Server.account.my_name()), "Rosa")))

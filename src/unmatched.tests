@@ -10,7 +10,7 @@ import ./matching
 import ./people { invited }
 import ./round { AnswerText, Plan, Prompt, Prompts }
 import ./grouping
-import ./helpers/clubs { delete_sample_draft, host_with_sample, list_named, member_on, new_list }
+import ./helpers/clubs { delete_sample_draft, entry_on, host_with_sample, list_named, new_list }
 import ./helpers/fixtures { small_cast }
 import ./helpers/games { Asked, Game, closed_game_of, counting_as, game_among, new_players }
 import ./helpers/screens { unmatched_on }
@@ -140,7 +140,7 @@ fn Club.rows(self, list: Source) -> List<Text> {
 
 fn Club.remove(self, name: Str) {
   delete_sample_draft(@host)
-  @host.send(Server.entries.remove(Seen.of(member_on(@host, :cast, name))))
+  @host.send(Server.entries.remove(Seen.of(entry_on(@host, :cast, name))))
 }
 
 fn Club.play_week_1(self) -> ignorable Game {
@@ -262,17 +262,17 @@ test "a part counts as the one with its number, and one that isn't listed matche
 // ## Adding a row
 
 fn Club.adding(self, text: EntryName, name: Str) -> ExportCall<()> {
-  Server.unmatched.add_nickname(member_on(@host, :cast, name).id, text)
+  Server.unmatched.add_nickname(entry_on(@host, :cast, name).id, text)
 }
 
 fn Club.nicknames(self, name: Str) -> Text {
-  member_on(@host, :cast, name).names.nicknames.join(", ")
+  entry_on(@host, :cast, name).names.nicknames.join(", ")
 }
 
 fn Club.set_nicknames(self, name: Str, nicknames: [EntryName]) {
-  member = member_on(@host, :cast, name)
-  names = Names { ..member.names, nicknames: Nicknames.of(nicknames) else panic("too many") }
-  _ = @host.send(Server.entries.update(member.id, Edit.of(member.names, names)))
+  entry = entry_on(@host, :cast, name)
+  names = Names { ..entry.names, nicknames: Nicknames.of(nicknames) else panic("too many") }
+  _ = @host.send(Server.entries.update(entry.id, Edit.of(entry.names, names)))
 }
 
 fn titles(count: Size) -> List<EntryName> {
@@ -338,7 +338,7 @@ test "a row isn't added to an entry that has been removed, or whose list has bee
     expect club.host.send(adding) fails e and e.message == "That entry is no longer on the list."
     expect club.rows(:cast) == after_week_2
 
-    id = copy member_on(club.host, club.episodes, "A Mutiny of One").id
+    id = copy entry_on(club.host, club.episodes, "A Mutiny of One").id
     club.host.send(Server.lists.delete(Seen.of(list_named(club.host, "Lanternfall episodes"))))
     expect club.host.send(Server.unmatched.add_nickname(id, "Ep 2")) fails e
       and e.message == "That list has been deleted."
@@ -350,7 +350,7 @@ test "adding a row and editing its entry never undo each other" {
   play(() => {
     club = sample_club(0)
     (adding, pip) =
-      (club.adding("Squeak", "Pip Tolliver"), member_on(club.host, :cast, "Pip Tolliver"))
+      (club.adding("Squeak", "Pip Tolliver"), entry_on(club.host, :cast, "Pip Tolliver"))
     editing = Server.entries.update(pip.id, Edit.of(pip.names, Names { name: "Philip" }))
     if each(true, false) {
       _ = club.host.send(editing)
@@ -425,7 +425,7 @@ test "a host picks an entry for a row, and the rows that now match go" with test
     expect tab.is_visible("“Captain Mara” now counts as Mara Quill.")
     expect tab.count(css("[role=option]")) == 0
     expect unmatched_on(tab) == ["Doctor Okafor 2", "Ambrose Vane 1"]
-    expect tab.texts(css(".cast .badge")).has("Captain Mara")
+    expect tab.texts(css(".entry-cards .badge")).has("Captain Mara")
 
     tab.click("Lanternfall episodes")
     tab.click("Add “Ep 2” as a nickname")
@@ -468,7 +468,7 @@ test "twenty rows show until the host asks for the rest, and the list stays on t
     tab = club.host.open_tab("/cast")
     tab.resize(each(390, 1280), 700)
     expect unmatched_on(tab) == expected[..20]
-    expect tab.bounding_boxes(css(".cast > li"))[0].y < 500.0
+    expect tab.bounding_boxes(css(".entry-cards > li"))[0].y < 500.0
     tab.click("Show all 21")
     expect unmatched_on(tab) == expected and not tab.is_visible("Show all 21")
   })

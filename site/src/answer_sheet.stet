@@ -77,15 +77,15 @@ view SaveStatus(lines: [Line], is_unsaved: Bool) {
 // One of the round's lists, for a player who has forgotten a name and doesn't want to leave their
 // answers.
 view CheatSheet(named: NamedSource) {
-  live members = Server.entries.on_list(named.source)
+  live on_list = Server.entries.on_list(named.source)
 
   <details>
     <summary>
       if named.source is :cast { "Who's who" } else { {named.name} }
     </summary>
     <ul class="list cheat-sheet">
-      for listed in @members else [] key listed.member.id {
-        names = listed.member.names
+      for listed in @on_list else [] key listed.entry.id {
+        names = listed.entry.names
         <li><div><strong>{names.name}</strong><small>{names.nicknames.join(", ")}</small></div></li>
       }
     </ul>

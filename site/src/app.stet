@@ -5,10 +5,10 @@ import drafts
 import site
 import ./layout { Layout, Lobby }
 import ./account_screen
-import ./cast_screen
 import ./draft_screens
 import ./home_screen
 import ./leaderboard_screen
+import ./lists_screen
 import ./people_screen
 import ./reset_screens
 import ./round_screen

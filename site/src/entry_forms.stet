@@ -3,7 +3,7 @@ import drafts
 import editing { Draft }
 import widgets/combobox
 import widgets/dialog
-import ../../src/entries { Member, Names }
+import ../../src/entries { Names, ShownEntry }
 import ../../src/entry { Source }
 import ./layout { Field, FormButtons }
 
@@ -32,20 +32,20 @@ pub view NewEntryDialog(list: Source, on.close) {
   </dialog.Dialog>
 }
 
-pub view EntryEditor(list: Source, member: Member, on.close) {
-  var draft = Draft.of(member.names)
+pub view EntryEditor(list: Source, entry: ShownEntry, on.close) {
+  var draft = Draft.of(entry.names)
 
   <dialog.Dialog aria-label="Edit {noun(list)}" on.close={on.close()}>
     <form
       edits={edit @draft}
-      key={member.id}
+      key={entry.id}
       on.submit={
-        await Server.entries.update(member.id, form)
+        await Server.entries.update(entry.id, form)
         on.close()
       }
     >
       <h2>"Edit {noun(list)}"</h2>
-      <drafts.Autosave name="{noun(list)} {member.id}"/>
+      <drafts.Autosave name="{noun(list)} {entry.id}"/>
       <NameFields names={edit @draft} on.cancel={on.close()}/>
     </form>
   </dialog.Dialog>

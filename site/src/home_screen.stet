@@ -3,7 +3,7 @@ import icons { Icon }
 import router
 import ../../src/account
 import ../../src/entries
-import ../../src/leaderboard { Entry }
+import ../../src/leaderboard { PlayerLine }
 import ../../src/round { Goal }
 import ../../src/rounds { Summary }
 import ../../src/sample
@@ -36,7 +36,7 @@ view HomeScreen() at "/" in Shell {
       <Shelf title="Previously on…" summaries={@closed[..min(4, @closed.size)]}/>
       <HowToPlay/>
     </div>
-    <Leaders entries={@board.entries} my_id={@my_id}/>
+    <Leaders lines={@board.lines} my_id={@my_id}/>
   </div>
 }
 
@@ -79,9 +79,9 @@ view OffAir(is_host: Bool) {
 }
 
 view FirstSteps() {
-  live members = Server.entries.on_list(:cast)
+  live on_list = Server.entries.on_list(:cast)
 
-  if @members?.is_empty() != true { return }
+  if @on_list?.is_empty() != true { return }
   <div class="card stack">
     <h2>"Start with the cast"</h2>
     <p>
@@ -107,13 +107,13 @@ view Shelf(title: Str, summaries: [Summary]) {
 }
 
 // The top five, and this person wherever they are.
-view Leaders(entries: [Entry], my_id: Str) {
-  live everyone = entries.map(it => copy it.standing)
+view Leaders(lines: [PlayerLine], my_id: Str) {
+  live everyone = lines.map(it => copy it.standing)
   live cut = min(5, @everyone.size)
 
   <aside class="card stack">
     <h2>"Top fans"</h2>
-    if entries.is_empty() {
+    if lines.is_empty() {
       <p class="muted">"The top spot is still free."</p>
     } else {
       <StandingsList

@@ -12,6 +12,6 @@
 
 /* A phone only has room for the rank, the name and the points. */
 @media (max-width: 40rem) {
-  .entries :global(:is(th, td)) { padding-inline: 0.375rem; white-space: normal }
-  .entries :global(:is(th, td):nth-child(n + 4)) { display: none }
+  .player-lines :global(:is(th, td)) { padding-inline: 0.375rem; white-space: normal }
+  .player-lines :global(:is(th, td):nth-child(n + 4)) { display: none }
 }

@@ -4,7 +4,7 @@ import locale
 import extra/data_table
 import widgets/tabs
 import ../../src/account
-import ../../src/leaderboard { Entry, Span }
+import ../../src/leaderboard { PlayerLine, Span }
 import ../../src/standings { Standing }
 import ./layout { Shell }
 import ./round_results { WaitingNotice }
@@ -34,17 +34,17 @@ view LeaderboardScreen(edit span: Span = :all_time) at "/leaderboard" in Shell {
   </header>
   <tabs.Panel id="span" class="stack">
     <WaitingNotice waiting={@board.waiting}/>
-    if @board.entries.is_empty() {
+    if @board.lines.is_empty() {
       <p class="empty">"Scores will appear here when a round closes."</p>
     } else {
-      <Podium entries={@board.entries}/>
-      <div class="card stack entries"><EntryTable entries={@board.entries} my_id={@my_id}/></div>
+      <Podium lines={@board.lines}/>
+      <div class="card stack player-lines"><LineTable lines={@board.lines} my_id={@my_id}/></div>
     }
   </tabs.Panel>
 }
 
-view Podium(entries: [Entry]) {
-  live scorers = entries.map(it => copy it.standing).filter(it => it.points > 0)
+view Podium(lines: [PlayerLine]) {
+  live scorers = lines.map(it => copy it.standing).filter(it => it.points > 0)
 
   if @scorers.is_empty() { return }
   <ol class="podium marquee">
@@ -71,7 +71,7 @@ view Step(sharers: [Standing]) {
   </li>
 }
 
-view EntryTable(entries: List<Entry>, my_id: Str) {
+view LineTable(lines: List<PlayerLine>, my_id: Str) {
   live columns = [
     data_table.column("standing.rank", "Rank", width: 76),
     data_table.column("standing.name", "Player"),
@@ -81,18 +81,18 @@ view EntryTable(entries: List<Entry>, my_id: Str) {
     data_table.column("played", "Played"),
   ]
   live table =
-    data_table.table(entries, it => it.standing.player_id, @columns, default_sort: "standing.rank")
+    data_table.table(lines, it => it.standing.player_id, @columns, default_sort: "standing.rank")
 
   <data_table.Search table={@table}/>
   <data_table.Table table={@table} label="Leaderboard" cards={false}>
-    view cell(entry, field) {
-      standing = entry.standing
+    view cell(line, field) {
+      standing = line.standing
       match field {
-        "standing.rank" => { <Climb ranks={entry.climb else 0}/> "{standing.rank}" }
+        "standing.rank" => { <Climb ranks={line.climb else 0}/> "{standing.rank}" }
         "standing.name" => <PlayerName name={standing.name} is_me={standing.player_id == my_id}/>
         "standing.points" => <strong>{standing.points}</strong>
-        "latest" => if entry.latest is some(points) { "+{points}" } else { "–" }
-        else => "{@table.cell_text(entry, field)}"
+        "latest" => if line.latest is some(points) { "+{points}" } else { "–" }
+        else => "{@table.cell_text(line, field)}"
       }
     }
   </data_table.Table>

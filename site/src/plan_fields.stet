@@ -133,11 +133,11 @@ view SourceField(source: Source, number: Int, lists: [ShownList], on.change: Sou
 
 view AcceptedField(edit accepted: Draft<List<Text>>, number: Int, list: Source) {
   var search = ""
-  live members = Server.entries.on_list(list)
+  live on_list = Server.entries.on_list(list)
 
   // Until the list has come, a change would drop what's already accepted.
-  listed = @members else return
-  options = listed.map(it => Option { value: it.member.id, label: it.member.names.name })
+  listed = @on_list else return
+  options = listed.map(it => Option { value: it.entry.id, label: it.entry.names.name })
 
   <combobox.MultiSelect
     aria-label="Accepted answers for prompt {number}"

@@ -4,14 +4,14 @@ import extra/data_table
 import widgets/combobox
 import widgets/dialog
 import widgets/toasts
-import ../../src/entries { ListedMember, Member }
+import ../../src/entries { ListedEntry, ShownEntry }
 import ../../src/entry { EntryName, Source }
 import ../../src/unmatched { Row }
 
 const rows_at_first = 20
 
 // The query isn't awaited, so the list doesn't wait for it, and still shows if it fails.
-pub view UnmatchedAnswers(list: Source, members: [ListedMember]) {
+pub view UnmatchedAnswers(list: Source, on_list: [ListedEntry]) {
   live rows = Server.unmatched.on_list(list)
   var adding: EntryName? = none
 
@@ -32,7 +32,7 @@ pub view UnmatchedAnswers(list: Source, members: [ListedMember]) {
 
   // This is outside the rows, so that it stays open if another host's change takes its row away.
   if @adding is some(text) {
-    <EntryPicker text={text} members={members} on.close={@adding = none}/>
+    <EntryPicker text={text} on_list={on_list} on.close={@adding = none}/>
   }
 }
 
@@ -72,21 +72,21 @@ view RowTable(rows: List<Row>, on.add: EntryName) {
   }
 }
 
-view EntryPicker(text: EntryName, members: [ListedMember], on.close) {
+view EntryPicker(text: EntryName, on_list: [ListedEntry], on.close) {
   var search = ""
   var refusal = ""
-  live offered = members.filter(it => text_search.contains(it.member.names.name, @search))
+  live offered = on_list.filter(it => text_search.contains(it.entry.names.name, @search))
 
-  action add(member: Member) {
+  action add(entry: ShownEntry) {
     skip if running
 
     @refusal = ""
-    await Server.unmatched.add_nickname(member.id, text) catch e {
+    await Server.unmatched.add_nickname(entry.id, text) catch e {
       @refusal = e.message
       return
     }
 
-    toasts.show("“{text}” now counts as {member.names.name}.", kind: :success)
+    toasts.show("“{text}” now counts as {entry.names.name}.", kind: :success)
     await on.close()
   }
 
@@ -103,9 +103,9 @@ view EntryPicker(text: EntryName, members: [ListedMember], on.close) {
         options={@offered}
         no_options="Nothing on the list has that name."
         on.input={@search = value}
-        on.pick={add(value.member)}
+        on.pick={add(value.entry)}
       >
-        view row(listed) { {listed.member.names.name} }
+        view row(listed) { {listed.entry.names.name} }
       </combobox.Combobox>
       <button on.click={on.close()}>"Cancel"</button>
     </div>

@@ -3,7 +3,7 @@ import calls { Seen }
 import server/scenarios { TestClient }
 import ../account { signed_in }
 import ../drafts
-import ../entries { Member, Names }
+import ../entries { Names, ShownEntry }
 import ../entry { ListName, Source }
 import ../lists { ShownList }
 import ../rounds
@@ -57,10 +57,10 @@ pub fn list_named(client: TestClient, name: Str) -> ShownList {
 }
 
 pub fn names_on(client: TestClient, list: Source) -> List<Text> {
-  client.send(Server.entries.on_list(list)).map(it => Text(it.member.names.name))
+  client.send(Server.entries.on_list(list)).map(it => Text(it.entry.names.name))
 }
 
-pub fn member_on(client: TestClient, list: Source, name: Str) -> Member {
-  members = client.send(Server.entries.on_list(list)).map(listed => copy listed.member)
-  members.first_where(member => member.names.name == name) else panic("not on the list")
+pub fn entry_on(client: TestClient, list: Source, name: Str) -> ShownEntry {
+  shown = client.send(Server.entries.on_list(list)).map(listed => copy listed.entry)
+  shown.first_where(it => it.names.name == name) else panic("not on the list")
 }

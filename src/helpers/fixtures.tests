@@ -17,7 +17,9 @@ pub fn small_cast() -> List<Target> {
 }
 
 // Each character's id is their name.
-pub fn cast_of(names: [EntryName]) -> List<Target> { names.map(name => Target(name, Entry { name })) }
+pub fn cast_of(names: [EntryName]) -> List<Target> {
+  names.map(name => Target(name, Entry { name }))
+}
 
 // The ids of those in `small_cast` whom this answer is closest to.
 pub fn named_by(answer: Str) -> List<Text> { closest_to_typed(answer, small_cast()) }

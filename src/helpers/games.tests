@@ -7,7 +7,7 @@ import ../closing
 import ../results { GroupResult, Results, Spelled }
 import ../round { AnswerText, Plan, Prompt, Prompts }
 import ../rulings
-import ./clubs { host_with_cast, member_on }
+import ./clubs { entry_on, host_with_cast }
 import ./playing { answer, open_round }
 
 pub data Game { host: TestClient, ann: TestClient, id: Text }
@@ -113,7 +113,7 @@ pub fn moving(game: Game, position: Int, text: Str, to: Group?) -> ExportCall<()
 
 // The call that counts an answer as the character who has this name.
 pub fn counting_as(game: Game, position: Int, text: Str, name: Str) -> ExportCall<()> {
-  moving(game, position, text, :entry(member_on(game.host, :cast, name).id))
+  moving(game, position, text, :entry(entry_on(game.host, :cast, name).id))
 }
 
 pub fn accepting(game: Game, position: Int, name: Str, is_accepted: Bool) -> ExportCall<()> {

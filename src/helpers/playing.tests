@@ -5,11 +5,11 @@ import ../answers { Line }
 import ../drafts
 import ../round { AnswerText, Plan, Prompt }
 import ../schedule
-import ./clubs { member_on }
+import ./clubs { entry_on }
 
 // Prompt 1 is a crowd prompt, and prompt 2 is a lone one.
 pub fn two_prompts(host: TestClient, accepted: [Str] = ["Mara Quill", "Pip Tolliver"]) -> Plan {
-  ids = accepted.map(name => member_on(host, :cast, name).id)
+  ids = accepted.map(name => entry_on(host, :cast, name).id)
   Plan {
     title: "Week 1",
     prompts: [

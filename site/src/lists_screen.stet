@@ -7,7 +7,7 @@ import locale
 import widgets/dialog
 import widgets/tabs
 import ../../src/account
-import ../../src/entries { ListedMember }
+import ../../src/entries { ListedEntry }
 import ../../src/entry { EntryName, Source }
 import ../../src/lists
 import ./entry_forms { EntryEditor, NewEntryDialog, PasteDialog }
@@ -15,9 +15,10 @@ import ./layout { Shell }
 import ./list_forms { ListButtons, NewListDialog }
 import ./unmatched_answers { UnmatchedAnswers }
 
-// `list` is the id of the list that's shown, or none for the cast.
-view CastScreen(edit list: Text? = none) at "/cast" in Shell {
-  live members = await Server.entries.on_list(source_of(@list))
+// `list` is the id of the list that's shown, or none for the cast. Every list is at /cast, which
+// people may have bookmarked.
+view ListsScreen(edit list: Text? = none) at "/cast" in Shell {
+  live on_list = await Server.entries.on_list(source_of(@list))
   live others = await Server.lists.all()
   live is_host = await Server.account.is_host()
   live source = source_of(@list)
@@ -62,7 +63,7 @@ view CastScreen(edit list: Text? = none) at "/cast" in Shell {
         </button>
       }
     </header>
-    if @members.is_empty() {
+    if @on_list.is_empty() {
       <p class="empty">
         if @source is :cast { "Nobody is on the list yet." } else { "Nothing is on the list yet." }
       </p>
@@ -70,13 +71,13 @@ view CastScreen(edit list: Text? = none) at "/cast" in Shell {
       <AnswerTester list={@source}/>
     }
     <div class="entries">
-      <ul class="cast" tabindex="-1">
-        for listed in @members key listed.member.id {
+      <ul class="entry-cards" tabindex="-1">
+        for listed in @on_list key listed.entry.id {
           <EntryCard list={@source} listed={listed} may_edit={@is_host}/>
         }
       </ul>
       if @is_host {
-        <UnmatchedAnswers key={@source} list={@source} members={@members}/>
+        <UnmatchedAnswers key={@source} list={@source} on_list={@on_list}/>
       }
     </div>
   </tabs.Panel>
@@ -127,9 +128,9 @@ view Verdict(list: Source, answer: EntryName) {
   }
 }
 
-view EntryCard(list: Source, listed: ListedMember, may_edit: Bool) {
-  live names = listed.member.names
-  live decision = calls.deciding_on(listed.member)
+view EntryCard(list: Source, listed: ListedEntry, may_edit: Bool) {
+  live names = listed.entry.names
+  live decision = calls.deciding_on(listed.entry)
   var is_editing = false
 
   action remove() {
@@ -182,7 +183,7 @@ view EntryCard(list: Source, listed: ListedMember, may_edit: Bool) {
       }
     </p>
     if @is_editing {
-      <EntryEditor list={list} member={listed.member} on.close={@is_editing = false}/>
+      <EntryEditor list={list} entry={listed.entry} on.close={@is_editing = false}/>
     }
   </li>
 }
