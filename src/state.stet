@@ -69,41 +69,49 @@ pub State is saved_state.Stored {
     State { names, lists, entries, rounds, sheets, boards, scores, rulings } = after
     is_host = tx.role >= Role.host.rank()
 
+    // ## People
+
     only_own_name = names.all_changes(before.names, (member_id, _, _) => member_id == tx.user_id)
     tx.guard_rule("only a host can set someone else's name", only_own_name or is_host)
 
-    hosts_keep_lists = lists.all_changes(before.lists, (_, _, _) => is_host)
+    // ## Lists
+
+    hosts_edit_lists = lists.all_changes(before.lists, (_, _, _) => is_host)
       and entries.all_changes(before.entries, (_, _, _) => is_host)
-    kept_lists = tx.keeps_rule("only a host changes a list", hosts_keep_lists)
-    proved require kept_lists
+    kept_hosts_edit_lists = tx.keeps_rule("only a host changes a list", hosts_edit_lists)
+    proved require kept_hosts_edit_lists
 
     // Past results name lists and entries by these rows.
     rows_stay = lists.all_changes(before.lists, (_, _, saved) => saved is not none)
       and entries.all_changes(before.entries, (_, _, saved) => saved is not none)
-    kept_rows = tx.keeps_rule("a list's or an entry's row is never removed", rows_stay)
-    proved require kept_rows
+    kept_rows_stay = tx.keeps_rule("a list's or an entry's row is never removed", rows_stay)
+    proved require kept_rows_stay
 
     entries_stay = entries.all_changes(before.entries, (_, old_entry, new_entry) => {
       old_entry is none or new_entry?.list == old_entry?.list
     })
 
-    kept_entries = tx.keeps_rule("an entry never moves to another list", entries_stay)
-    proved require kept_entries
+    kept_entries_stay = tx.keeps_rule("an entry never moves to another list", entries_stay)
+    proved require kept_entries_stay
 
     lists_are_same = lists.all_changes(before.lists, (_, _, _) => false)
       and entries.all_changes(before.entries, (_, _, _) => false)
     results_stay = boards.all_changes(before.boards, (_, _, _) => lists_are_same)
       and scores.all_changes(before.scores, (_, _, _) => lists_are_same)
-    kept_results = tx.keeps_rule("no change to a list alters any groups or scores", results_stay)
-    proved require kept_results
+    kept_results_stay =
+      tx.keeps_rule("no change to a list alters any groups or scores", results_stay)
+    proved require kept_results_stay
+
+    // ## Rounds
 
     hosts_run_rounds = rounds.all_changes(before.rounds, (_, old_round, new_round) => {
       is_due = old_round?.stage is some(:open(closes)) and closes <= tx.now
       is_host or (is_due and new_round?.stage is some(:closed(_)))
     })
 
-    kept_hosts = tx.keeps_rule("only a host or the clock changes a round", hosts_run_rounds)
-    proved require kept_hosts
+    kept_hosts_run_rounds =
+      tx.keeps_rule("only a host or the clock changes a round", hosts_run_rounds)
+    proved require kept_hosts_run_rounds
 
     // A host may still take back a round that nobody has answered.
     prompts_stay = rounds.all_changes(before.rounds, (id, old_round, new_round) => {
@@ -113,22 +121,27 @@ pub State is saved_state.Stored {
       now.plan == was.plan and now.stage is not :draft
     })
 
-    kept_prompts = tx.keeps_rule("a posted round's prompts never change", prompts_stay)
-    proved require kept_prompts
+    kept_prompts_stay = tx.keeps_rule("a posted round's prompts never change", prompts_stay)
+    proved require kept_prompts_stay
+
+    // ## Answers
 
     only_own_sheet = sheets.all_changes(before.sheets, ((_, player_id), _, sheet) => {
       player_id == tx.user_id and not is_host and (sheet is none or sheet?.owner == player_id)
     })
 
-    kept_owners = tx.keeps_rule("only a player can give or change their answers", only_own_sheet)
-    proved require kept_owners
+    kept_only_own_sheet =
+      tx.keeps_rule("only a player can give or change their answers", only_own_sheet)
+    proved require kept_only_own_sheet
 
     in_time = sheets.all_changes(before.sheets, ((round_id, _), _, _) => {
       before.rounds.get(round_id)?.stage is some(:open(closes)) and tx.now < closes
     })
 
-    kept_deadline = tx.keeps_rule("answers change only while their round is open", in_time)
-    proved require kept_deadline
+    kept_in_time = tx.keeps_rule("answers change only while their round is open", in_time)
+    proved require kept_in_time
+
+    // ## Closing
 
     stays_closed = rounds.all_changes(
       before.rounds,
@@ -138,14 +151,14 @@ pub State is saved_state.Stored {
         else => true
       },
     )
-    kept_closed = tx.keeps_rule("a round never reopens", stays_closed)
-    proved require kept_closed
+    kept_stays_closed = tx.keeps_rule("a round never reopens", stays_closed)
+    proved require kept_stays_closed
 
     after_closing =
       boards.all_changes(before.boards, (id, _, _) => rounds.get(id)?.stage is some(:closed(_)))
-    kept_hidden =
+    kept_after_closing =
       tx.keeps_rule("answers are only revealed once their round has closed", after_closing)
-    proved require kept_hidden
+    proved require kept_after_closing
 
     from_sheets = boards.all_changes(before.boards, (id, old_boards, new_boards) => {
       (none, some(first)) = (old_boards, new_boards) else return true
@@ -153,13 +166,16 @@ pub State is saved_state.Stored {
       shows_sheets(first, prompts, access.revealed_sheets(after, id))
     })
 
-    kept_sheets = tx.keeps_rule("a round's first boards show its prompts and sheets", from_sheets)
-    proved require kept_sheets
+    kept_from_sheets =
+      tx.keeps_rule("a round's first boards show its prompts and sheets", from_sheets)
+    proved require kept_from_sheets
+
+    // ## Groups and scores
 
     rescored = boards.all_changes(before.boards, (id, _, _) => after.is_scored(id))
       and scores.all_changes(before.scores, (id, _, _) => after.is_scored(id))
-    kept_scores = tx.keeps_rule("a round's scores are those of its groups", rescored)
-    proved require kept_scores
+    kept_rescored = tx.keeps_rule("a round's scores are those of its groups", rescored)
+    proved require kept_rescored
 
     only_regrouped = boards.all_changes(before.boards, (_, old_boards, new_boards) => {
       was = old_boards else return true
@@ -169,17 +185,17 @@ pub State is saved_state.Stored {
         and every i, saved in now { saved.is_same_but_for_rulings(was[i]) }
     })
 
-    kept_answers =
+    kept_only_regrouped =
       tx.keeps_rule("only a host regroups answers, and nobody rewrites them", only_regrouped)
-    proved require kept_answers
+    proved require kept_only_regrouped
 
     // A proof starts from any rows at all, so this lets off boards that were already split.
     not_split = boards.all_changes(before.boards, (_, old_boards, new_boards) => {
       keep_alike_together(new_boards else []) or not keep_alike_together(old_boards else [])
     })
 
-    kept_together = tx.keeps_rule("answers that are spelled alike stay together", not_split)
-    proved require kept_together
+    kept_not_split = tx.keeps_rule("answers that are spelled alike stay together", not_split)
+    proved require kept_not_split
 
     // This too lets off boards that had already strayed.
     on_own_lists = boards.all_changes(before.boards, (id, old_boards, new_boards) => {
@@ -188,9 +204,11 @@ pub State is saved_state.Stored {
         or not after.keeps_to_lists(old_boards else [], prompts)
     })
 
-    kept_to_lists =
+    kept_on_own_lists =
       tx.keeps_rule("an answer only counts as an entry of its prompt's list", on_own_lists)
-    proved require kept_to_lists
+    proved require kept_on_own_lists
+
+    // ## Rulings
 
     on_record = boards.all_changes(before.boards, (id, old_boards, new_boards) => {
       (some(was), some(now)) = (old_boards, new_boards) else return true
@@ -199,15 +217,17 @@ pub State is saved_state.Stored {
       }
     })
 
-    kept_record = tx.keeps_rule("each change to a board leaves a ruling", on_record)
-    proved require kept_record
+    kept_on_record = tx.keeps_rule("each change to a board leaves a ruling", on_record)
+    proved require kept_on_record
 
     only_added = rulings.all_changes(before.rulings, (_, old_ruling, ruling) => {
       old_ruling is none and is_host and ruling?.host_id == tx.user_id and ruling?.at == tx.now
     })
 
-    kept_rulings = tx.keeps_rule("a ruling names its host, and stays on record", only_added)
-    proved require kept_rulings
+    kept_only_added = tx.keeps_rule("a ruling names its host, and stays on record", only_added)
+    proved require kept_only_added
+
+    // ## The invariants
 
     // No change relies on `invariants` to refuse it.
     if not tx.skips_proof {
