@@ -32,14 +32,6 @@ pub fn Place.entry_ids(self) -> List<Text> {
   }
 }
 
-pub fn Board.answers_by_place(self) -> Map<Place, List<Answer>> {
-  claim every place, answers in result { answers == @answers.filter(it => it.place == place) }
-
-  var by_place = Map<Place, List<Answer>>()
-  for answer in @answers { by_place.get_or_insert(answer.place, []).push(answer) }
-  by_place
-}
-
 // Whether its results show this entry, as a group, in a tie or as an accepted answer.
 pub fn Board.names_entry(self, id: Text) -> Bool {
   @accepted.has(:entry(id)) or @answers.any(answer => answer.place.entry_ids().has(id))

@@ -18,5 +18,7 @@ pub fn commonest_first(texts: [Text], favorite: Text? = none) -> List<Text> {
   }
 
   counts = counted(texts)
-  counts.keys().sorted_by(text => (-(counts.get(text) else never), text != favorite, copy text))
+  ranked = counts.keys().sorted_by(it => (-(counts.get(it) else never), it != favorite, copy it))
+  prove every text in ranked { (counts.get(text) else 0) <= (counts.get(ranked[0]) else 0) }
+  ranked
 }

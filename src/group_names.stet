@@ -28,11 +28,18 @@ pub fn of(db: State, round_id: Str, saved: Board, group: Group, answers: [Answer
   match group {
     :entry(id) => prompt_lists.name_of(db, saved.source, id)
     :write_in(id) => {
-      spellings = answers.map(answer => copy answer.spelling)
-      ranked = commonest_first(spellings, favorite: first_spelling(db, round_id, saved, id))
-      commonest_text(answers.filter(answer => answer.spelling == ranked[0]))
+      spelling = most_given(answers, first_spelling(db, round_id, saved, id))
+      commonest_text(answers.filter(answer => answer.spelling == spelling))
     }
   }
+}
+
+fn most_given(answers: [Answer], first: Text?) -> Text {
+  claim every other in answers {
+    times_given(other.spelling, answers) <= times_given(result, answers)
+  }
+
+  commonest_first(answers.map(answer => copy answer.spelling), favorite: first)[0]
 }
 
 // The words that are shown for answers that are spelled alike.
@@ -50,6 +57,8 @@ pub fn commonest_text(answers: [Answer]) -> Text {
 
 // A group for an answer that a host sets apart, and the id that its ruling has to be saved under.
 pub fn new_group(edit tx: Tx) -> (Group, Text) {
+  claim result.0 is :write_in(_)
+
   group_id = tx.new_id()
   ruling_id = tx.new_id()
   (:write_in(group_id), ruling_id)

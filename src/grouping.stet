@@ -1,7 +1,7 @@
 // Sorts a prompt's answers into groups when its round closes.
 import ./board { Answer, Board, Group, Place }
 import ./counting { counted }
-import ./matching { Target, is_write_in }
+import ./matching { Target }
 import ./reading { Reading }
 import ./round { AnswerText, Prompt }
 import ./write_ins { are_near }
@@ -28,11 +28,11 @@ spec fn is_near_its_group(answer: Reading, place: Place, all: [Reading]) -> Bool
 
 // Whether these two are write-ins that are near each other, and near no other.
 spec fn are_a_pair(mine: Reading, theirs: Reading, all: [Reading], list: [Target]) -> Bool {
-  is_write_in(mine, list)
-    and is_write_in(theirs, list)
+  matching.closest(mine, list).is_empty()
+    and matching.closest(theirs, list).is_empty()
     and are_near(mine, theirs)
     and every other in all {
-      not is_write_in(other, list)
+      not matching.closest(other, list).is_empty()
         or other == mine
         or other == theirs
         or not (are_near(mine, other) or are_near(theirs, other))
@@ -105,7 +105,7 @@ fn places_of(all: [Reading], list: [Target]) -> Map<Reading, Place> {
       (places.has(one) or unlisted.has(one)) == (counts.has(one) and not _rest.has(one))
     }
 
-    invariant every one, _ in unlisted { is_write_in(one, list) }
+    invariant every one, _ in unlisted { matching.closest(one, list).is_empty() }
     invariant every one, place in places {
       place is not :grouped(:write_in(_)) and is_rightly_placed(place, matching.closest(one, list))
     }
@@ -119,6 +119,14 @@ fn places_of(all: [Reading], list: [Target]) -> Map<Reading, Place> {
   }
 
   first_of = write_ins.grouped(unlisted)
+  prove every mine in all {
+    every theirs in all {
+      if are_a_pair(mine, theirs, all, list) {
+        first_of.has(mine) and first_of.get(mine) == first_of.get(theirs)
+      }
+    }
+  }
+
   spec listed = places
   for answer, first in first_of {
     invariant every one: Reading {

@@ -1,6 +1,5 @@
 import ./helpers/fixtures { places_for }
 
-
 test "names, nicknames and typos go to their character, and a tie waits" {
   expect places_for(["Mara Quill", "the captian", "Mora", "MIRA!", "Quill", "Seagull"])
     == ["mara", "mara", "mara or mira", "mira", "mara or mira", "+seagull"]

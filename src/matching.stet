@@ -61,15 +61,12 @@ inline fn fewest_typos(answer: Reading, names: [Reading]) -> Int? {
   claim if result is some(count) { count >= 0 }
 
   most = typos.forgiven_in(answer.spelling)
-  var fewest: Int? = none
-  for name in names {
-    count = typos.between(answer.spelling, name.spelling, most) else continue
-    if count == 0 or reading.numbers_agree_on_list(answer, name) {
-      fewest = min(count, fewest else count)
-    }
-  }
+  counts = names.filter_map(name => {
+    count = try typos.between(answer.spelling, name.spelling, most)
+    if count == 0 or reading.numbers_agree_on_list(answer, name) { some(count) } else { none }
+  })
 
-  fewest
+  counts.min()
 }
 
 // The typos between a spelling and the nearest bare name on the list, if they can be forgiven. This

@@ -40,20 +40,23 @@ pub fn pooled(readings: [Reading]) -> Map<Text, Reading> {
     one.spelling == spelling and readings.any(it => it.spelling == spelling)
   }
 
-  claim every one in readings {
-    result.get(one.spelling) is some(pool)
-      and every ending in one.endings { pool.endings.has(ending) }
-  }
+  claim every one in readings { is_pooled_in(result, one) }
 
   var by_spelling = Map<Text, Reading>()
-  for one in readings {
+  for at, one in readings {
+    invariant every done in readings[..at] { is_pooled_in(by_spelling, done) }
+
     edit pool = by_spelling.get_or_insert(one.spelling, Reading { spelling: one.spelling })
-    for ending in one.endings {
-      if not pool.endings.has(ending) { pool.endings.push(ending) }
-    }
+    unseen = one.endings.filter(ending => not pool.endings.has(ending))
+    pool.endings.append(unseen)
   }
 
   by_spelling
+}
+
+spec fn is_pooled_in(by_spelling: Map<Text, Reading>, one: Reading) -> Bool {
+  by_spelling.get(one.spelling) is some(pool)
+    and every ending in one.endings { pool.endings.has(ending) }
 }
 
 // ## Letters

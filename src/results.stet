@@ -66,7 +66,7 @@ pub fn board_result(db: State, round_id: Str, saved: Board) -> BoardResult {
   var points = Map<Place, Int>()
   for i, earned in scoring.points_of(saved) { points[saved.answers[i].place] = earned }
 
-  by_place = saved.answers_by_place()
+  by_place = saved.answers.group_by(answer => answer.place)
   for place, answers in by_place {
     match place {
       :grouped(group) => shown.groups.push(GroupResult {

@@ -8,7 +8,9 @@ import ./main { play }
 import ./rounds
 import ./rulings
 import ./helpers/clubs { entry_on, host_with_cast, host_with_sample, new_ports }
-import ./helpers/games { Asked, accepting, closed_game_of, counting_as, game_among, game_of, moving, new_players }
+import ./helpers/games {
+  Asked, accepting, closed_game_of, counting_as, game_among, game_of, moving, new_players,
+}
 import ./helpers/playing { cabin, posting }
 
 with scenarios

@@ -53,7 +53,9 @@ export mutation regroup(
     none => group_names.new_group(edit tx)
   }
 
+  spec was = boards[position]
   boards[position].regroup(answer.spelling, group)
+  prove if db.keeps_to_list(was, prompt) { db.keeps_to_list(boards[position], prompt) }
   save_ruling(edit db, tx, id, ruling_id, boards, position, decision)
 }
 

@@ -9,7 +9,10 @@ import ./main { play }
 import ./people { invited }
 import ./round { AnswerText }
 import ./helpers/clubs { entry_on, host_with_cast, host_with_sample }
-import ./helpers/games { Game, accepting, answer_in, answered_game, closed_game, closed_game_of, counting_as, first_standings, group_in, moving }
+import ./helpers/games {
+  Game, accepting, answer_in, answered_game, closed_game, closed_game_of, counting_as,
+  first_standings, group_in, moving,
+}
 import ./helpers/playing { answer, on_anything, open_round }
 import ./helpers/screens { bars, standings_on }
 

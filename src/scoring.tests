@@ -1,6 +1,5 @@
 import ./helpers/fixtures { board_of }
 
-
 test "the biggest crowd scores 5, a smaller one 2, and an answer by itself nothing" {
   expect points_of(board_of(:crowd, "c b c a c b")) == [5, 2, 5, 0, 5, 2]
 }

@@ -108,14 +108,23 @@ fn as_name(answer: AnswerText) -> EntryName {
 // One way of typing an answer, letter for letter, and how many times it was given.
 data Way { text: EntryName, times: Int }
 
+// The ways that have one spelling, with the commonest first.
+data Alike { spelling: Text, ways: List<Way> }
+
+spec fn times_of(ways: [Way]) -> Int { ways.sum(way => way.times) }
+
 fn rows_of(texts: [EntryName], list: [Target]) -> List<Row> {
   claim every row in result { texts.has(row.text) }
   claim result.sum(row => row.count) <= texts.size
 
   sieve = Sieve(list)
+  gathered = by_spelling(ways_of(texts), sieve)
   var rows = List<Row>()
-  for spelling, ways in by_spelling(ways_of(texts), sieve) {
-    if row_for(spelling, ways, sieve) is some(row) { rows.push(row) }
+  for at, alike in gathered {
+    invariant every row in rows { texts.has(row.text) }
+    invariant rows.sum(row => row.count) <= gathered[..at].sum(it => times_of(it.ways))
+
+    if row_for(alike, sieve) is some(row) { rows.push(row) }
   }
 
   rows.sorted_by(row => rank(row.text, row.count))
@@ -124,36 +133,49 @@ fn rows_of(texts: [EntryName], list: [Target]) -> List<Row> {
 // The commonest comes first.
 fn ways_of(texts: [EntryName]) -> List<Way> {
   claim every way in result { texts.has(way.text) and way.times > 0 }
-  claim result.sum(way => way.times) == texts.size
+  claim times_of(result) == texts.size
 
   ways = counted(texts).map((text, times) => Way { text, times })
   ways.sorted_by(way => rank(way.text, way.times))
 }
 
-// The most given comes first. Ties go by the letters, or else "Zed" would come before "ant".
-fn rank(text: Str, count: Int) -> (Int, Text, Text) { (-count, letters_of(text), Text(text)) }
-
-// Gathers the ways that are spelled alike, and keeps their order.
-fn by_spelling(ways: [Way], sieve: Sieve) -> Map<Text, List<Way>> {
-  given = ways.map(way => reading.spelling_of(way.text))
-  var alike = Map<Text, List<Way>>()
-  for way in ways {
-    alike.get_or_insert(sieve.spelling_among(way.text, given), []).push(way)
+fn by_spelling(ways: [Way], sieve: Sieve) -> List<Alike> {
+  claim every alike in result {
+    every way in alike.ways { ways.has(way) }
   }
 
-  alike
+  claim result.sum(alike => times_of(alike.ways)) == times_of(ways)
+
+  given = ways.map(way => reading.spelling_of(way.text))
+  var found = Map<Text, List<Way>>()
+  for at, way in ways {
+    invariant found.values().sum(times_of) == times_of(ways[..at])
+    invariant every _, its_ways in found { its_ways.all(it => ways.has(it)) }
+
+    found.get_or_insert(sieve.spelling_among(way.text, given), []).push(way)
+  }
+
+  found.map((spelling, its_ways) => Alike { spelling, ways: its_ways })
 }
 
-// A host can only add a text that matches nothing by itself, so it's none if every way matches.
+// A host can only add a way that matches nothing by itself, so there's no row if they all match.
 // Some may and others not, since "PartIII" passes for "Part II" and "Part III" doesn't.
-fn row_for(spelling: Str, ways: [Way], sieve: Sieve) -> Row? {
-  near = sieve.near([spelling])
-  shown = try ways.first_where(way => {
-    matching.is_write_in(Reading { spelling, endings: reading.endings_of(way.text) }, near)
+fn row_for(alike: Alike, sieve: Sieve) -> Row? {
+  claim if result is some(row) {
+    row.count == times_of(alike.ways) and alike.ways.any(way => way.text == row.text)
+  }
+
+  near = sieve.near([alike.spelling])
+  shown = try alike.ways.first_where(way => {
+    answer = Reading { spelling: alike.spelling, endings: reading.endings_of(way.text) }
+    matching.is_write_in(answer, near)
   })
 
-  Row { text: shown.text, count: ways.sum(way => way.times) }
+  Row { text: shown.text, count: alike.ways.sum(way => way.times) }
 }
+
+// The most given comes first. Ties go by the letters, or else "Zed" would come before "ant".
+fn rank(text: Str, count: Int) -> (Int, Text, Text) { (-count, letters_of(text), Text(text)) }
 
 // ## Leaving out distant entries
 // The rows are found again after each save in the club, and matching eight rounds' answers to every
