@@ -26,6 +26,10 @@ spec fn is_near_its_group(answer: Reading, place: Place, all: [Reading]) -> Bool
   }
 }
 
+spec fn began_group(answer: Reading, place: Place) -> Bool {
+  place is :grouped(:write_in(id)) and id == answer.spelling
+}
+
 // Whether these two are write-ins that are near each other, and near no other.
 spec fn are_a_pair(mine: Reading, theirs: Reading, all: [Reading], list: [Target]) -> Bool {
   matching.closest(mine, list).is_empty()
@@ -86,10 +90,29 @@ fn readings_of(typed: [Typed], list: [Target]) -> List<Reading> {
 }
 
 fn places_of(all: [Reading], list: [Target]) -> Map<Reading, Place> {
+  proved require every mine in all {
+    every theirs in all { mine.spelling != theirs.spelling or mine == theirs }
+  }
+
   claim every answer: Reading { result.has(answer) == all.has(answer) }
   claim every answer, place in result {
     is_rightly_placed(place, matching.closest(answer, list))
       and is_near_its_group(answer, place, all)
+  }
+
+  // Each group of write-ins was begun by one of its own, and no two by ones that are near.
+  claim every _, place in result {
+    if place is :grouped(:write_in(_)) {
+      any first in all { result.get(first) == place and began_group(first, place) }
+    }
+  }
+
+  claim every mine, my_place in result {
+    every theirs, their_place in result {
+      if began_group(mine, my_place) and began_group(theirs, their_place) {
+        mine == theirs or not are_near(mine, theirs)
+      }
+    }
   }
 
   claim every mine, my_place in result {
@@ -139,6 +162,16 @@ fn places_of(all: [Reading], list: [Target]) -> Map<Reading, Place> {
     }
 
     places[answer] = :grouped(:write_in(first.spelling))
+  }
+
+  prove every answer, place in places {
+    if place is :grouped(:write_in(_)) {
+      first_of.get(answer) is some(first)
+        and all.has(first)
+        and places.get(first) == place
+        and began_group(first, place)
+        and (first == answer or not began_group(answer, place))
+    }
   }
 
   places
