@@ -17,7 +17,7 @@ You need Stet, and Node 22.15 or later. Start the server in this folder:
 1. Open http://127.0.0.1:8081, and sign in with that address and password. You're the club's admin and its first host.
 2. Press "Try a sample series", which adds a cast, a list of episodes and a draft round. Then press "Post round".
 3. Hosts don't play, so open the same address in a private window, and press "Create an account". Join as Ann, with any email address. The code that you're asked for is printed in the terminal, in place of being mailed.
-4. Press "Play now", answer "Name the best sidekick" with `Pip`, and press "Save answers". Then sign out from the "Account" menu.
+4. Press "Play now", answer "Name the best sidekick" with `Pip`, and press "Save answers". Then press Ann's name at the top, and "Sign out".
 5. Do the same for three more players. Bo answers `pip toliver`, Cy answers `Mora` and Di answers `Mara`.
 6. The round would close by itself in a week. To close it early, press "Close now" in the host's window, and then "Close and reveal".
 7. Read the results. Ann and Bo both count as Pip Tolliver, and score 5 each. Di is alone with Mara Quill, and scores 0. Cy's answer waits, since it's one typo from both Mara Quill and Mira Quill.

@@ -53,13 +53,14 @@ test "a first round is played, ruled on and added up, and new names change no sc
     desk = host.open_tab("/")
     desk.click("Try a sample series")
     desk.click("Post round")
+    tab = open_tab("/", browser: "private")
     for (name, text) in [("Ann", "Pip"), ("Bo", "pip toliver"), ("Cy", "Mora"), ("Di", "Mara")] {
-      tab = open_tab("/", browser: name)
       join_by_form(tab, name)
       tab.click("Play now")
       tab.type("Name the best sidekick", text)
       tab.click("Save answers")
-      tab.close()
+      tab.click("Account")
+      tab.click("Sign out")
     }
 
     desk.click("Close now")
